@@ -1,0 +1,3 @@
+# Commentary That Keeps Score
+
+A cricket commentary editor for the terminal.
