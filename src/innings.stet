@@ -1,9 +1,20 @@
 // One side's innings: the score, the ball count, and who is at the crease. Nothing else can change
 // these, so the claims here hold for every score that the program shows.
-import ./delivery { Delivery, Wicket }
+import ./bowling { Bowling, balls_per_over }
+import ./delivery { Delivery, Runs, Wicket }
 
-pub const balls_per_over = 6
-pub const players_per_side = 11
+const players_per_side = 11
+const max_wickets = players_per_side - 1
+
+// Each reason follows the batter's name.
+pub table Refusal | reason: Str {
+  already_out     | "is already out"
+  no_vacancy      | "can't come in until a batter is out or retires"
+  not_batting     | "isn't at the crease"
+  nobody_left     | "can't retire, since nobody is left to come in"
+}
+
+pub data Fall { batter: Size, total: Size }
 
 pub data Dismissal { wicket: Wicket, bowler: Text }
 
@@ -16,11 +27,21 @@ pub data Batter {
   dismissal: Dismissal? = none,
 }
 
-pub data Extras { wides: Size = 0, no_balls: Size = 0, byes: Size = 0, leg_byes: Size = 0 }
+pub data Extras {
+  wides: Size = 0,
+  no_balls: Size = 0,
+  byes: Size = 0,
+  leg_byes: Size = 0,
+  penalties: Size = 0,
+}
 
-pub fn Extras.total(self) -> Size { @wides + @no_balls + @byes + @leg_byes }
+pub fn Extras.total(self) -> Size {
+  claim result == @sum()
 
-spec fn Extras.sum(self) -> Int { @wides + @no_balls + @byes + @leg_byes }
+  @wides + @no_balls + @byes + @leg_byes + @penalties
+}
+
+spec fn Extras.sum(self) -> Int { @wides + @no_balls + @byes + @leg_byes + @penalties }
 
 // A batter is known by their position in `batters`, which is the order of the team sheet.
 pub type Innings {
@@ -30,9 +51,17 @@ pub type Innings {
   pub readonly total: Size = 0,
   pub readonly extras: Extras = Extras {},
   pub readonly legal_balls: Size = 0,
+  pub readonly falls: List<Fall> = [],
+  // The batters in the order that they came in. A new batter joins it at the next ball, so until
+  // then another can be sent in instead.
+  pub readonly order: List<Size> = [],
+  pub readonly bowling: Bowling = Bowling.new(),
 } where striker < batters.size and non_striker < batters.size
   claim @total == @batters.sum(batter => batter.runs) + @extras.sum()
   claim @striker != @non_striker
+  // Nobody bats on after being out.
+  claim @falls.size >= max_wickets
+    or (@batters[@striker].dismissal is none and @batters[@non_striker].dismissal is none)
 
 // Places that `names` doesn't fill get a name such as "Batter 7".
 pub fn Innings.new(names: [Text]) -> Innings {
@@ -46,6 +75,8 @@ pub fn Innings.new(names: [Text]) -> Innings {
 }
 
 pub fn Innings.play(edit self, ball: Delivery) {
+  proved require not @is_all_out()
+
   // Wides and no-balls never advance the ball count, and every other ball advances it by one.
   claim @legal_balls == old @legal_balls + if ball.call is :wide | :no_ball { 0 } else { 1 }
   claim @total == old @total + ball.runs + if ball.call is :wide | :no_ball { 1 } else { 0 }
@@ -62,19 +93,116 @@ pub fn Innings.play(edit self, ball: Delivery) {
         }
   }
 
-  // Odd runs change the strike, and so does the end of an over. Together they cancel out.
-  spec swaps = (ball.runs % 2 == 1) != (ball.call is :fair and old @legal_balls % 6 == 5)
-  claim @striker == if swaps { old @non_striker } else { old @striker }
-  claim @non_striker == if swaps { old @striker } else { old @non_striker }
+  // Odd runs change the strike, and so does the end of an over. Together they cancel out. A batter
+  // who isn't out moves in the same way whether or not their partner is.
+  spec ends_over = ball.call is :fair and old @legal_balls % 6 == 5
+  spec swaps = (ball.runs % 2 == 1) != ends_over
+  claim if ball.wicket?.takes_non_striker != some(false) {
+    old @striker == if swaps { @non_striker } else { @striker }
+  }
 
+  claim if ball.wicket?.takes_non_striker != some(true) {
+    old @non_striker == if swaps { @striker } else { @non_striker }
+  }
+
+  // The bowling changes ends after each over, and at no other time.
+  claim @bowling.bowler == if ends_over { old @bowling.other_end } else { old @bowling.bowler }
+  claim @bowling.other_end == if ends_over { old @bowling.bowler } else { old @bowling.other_end }
+
+  _ = @order.push_unique(@striker)
+  _ = @order.push_unique(@non_striker)
   @total += ball.team_runs()
   @batters[@striker].face(ball)
   @extras.add(ball)
-  if ball.runs % 2 == 1 { swap(edit @striker, edit @non_striker) }
-  if ball.is_legal() {
-    @legal_balls += 1
-    if @legal_balls % balls_per_over == 0 { swap(edit @striker, edit @non_striker) }
+  @bowling.record(ball)
+  if ball.is_legal() { @legal_balls += 1 }
+  if ball.wicket is some(wicket) { @dismiss(wicket) }
+
+  if ball.runs % 2 == 1 { @change_strike() }
+  if ball.is_legal() and @legal_balls % balls_per_over == 0 {
+    @change_strike()
+    @bowling.change_ends()
   }
+}
+
+// The next batter takes the place of the one who is out, unless that ends the innings.
+fn Innings.dismiss(edit self, wicket: Wicket) {
+  require not @is_all_out()
+
+  batter = if wicket.takes_non_striker { @non_striker } else { @striker }
+  next = if @falls.size + 1 < max_wickets {
+    @next_in() else panic("a side of eleven has a batter left until its last wicket")
+  } else {
+    batter
+  }
+
+  @batters[batter].dismissal = Dismissal { wicket, bowler: @bowling.bowler }
+  @falls.push(Fall { batter, total: @total })
+  if wicket.takes_non_striker { @non_striker = next } else { @striker = next }
+}
+
+// A batter who has retired comes back only when nobody else is left.
+fn Innings.next_in(self) -> Size? {
+  claim if result is some(batter) { @is_available(batter) }
+
+  var retired: Size? = none
+  for batter in 0..@batters.size {
+    invariant if retired is some(found) { @is_available(found) }
+
+    if not @is_available(batter) { continue }
+    if not @order.has(batter) { return batter }
+    if retired is none { retired = batter }
+  }
+
+  retired
+}
+
+fn Innings.is_available(self, batter: Size) -> Bool {
+  batter < @batters.size and @batters[batter].dismissal is none and not @is_at_crease(batter)
+}
+
+pub fn Innings.is_at_crease(self, batter: Size) -> Bool {
+  batter == @striker or batter == @non_striker
+}
+
+pub fn Innings.is_all_out(self) -> Bool { @falls.size >= max_wickets }
+
+fn Innings.change_strike(edit self) { swap(edit @striker, edit @non_striker) }
+
+pub fn Innings.put_on(edit self, bowler: Str) { @bowling.put_on(bowler) }
+
+pub fn Innings.award_penalty(edit self, runs: Runs) {
+  @total += runs
+  @extras.penalties += runs
+}
+
+// Sends a batter in ahead of one who has only just come up on the team sheet.
+pub fn Innings.send_in(edit self, batter: Size) {
+  if not @is_at_crease(batter) {
+    if not @is_available(batter) { fail Refusal.already_out }
+    if not @order.has(@striker) {
+      @striker = batter
+    } else if not @order.has(@non_striker) {
+      @non_striker = batter
+    } else {
+      fail Refusal.no_vacancy
+    }
+  }
+
+  _ = @order.push_unique(batter)
+}
+
+// The batter leaves without being out, and may be sent in again.
+pub fn Innings.retire(edit self, batter: Size) {
+  if not @is_at_crease(batter) { fail Refusal.not_batting }
+  next = @next_in() else fail Refusal.nobody_left
+  _ = @order.push_unique(batter)
+  if batter == @striker { @striker = next } else { @non_striker = next }
+}
+
+pub fn Innings.give_strike(edit self, batter: Size) {
+  if not @is_at_crease(batter) { fail Refusal.not_batting }
+  if batter != @striker { @change_strike() }
 }
 
 fn Batter.face(edit self, ball: Delivery) {
