@@ -44,3 +44,23 @@ pub fn Delivery.runs_from(self, source: Source) -> Runs {
 pub fn Delivery.bowler_runs(self) -> Size {
   if @call is :wide or @source is :bat { @team_runs() } else { @team_runs() - @runs }
 }
+
+// A scorer's mark for the ball, such as 4, 2wd, nb+1, 1lb or W.
+pub fn Delivery.mark(self) -> Text {
+  suffix = match @source {
+    :bat => ""
+    :byes => "b"
+    :leg_byes => "lb"
+  }
+
+  var parts = List<Text>()
+  if @call is :wide {
+    parts.push(if @runs == 0 { "wd" } else { "{@team_runs()}wd" })
+  } else {
+    if @call is :no_ball { parts.push("nb") }
+    if @runs > 0 { parts.push("{@runs}{suffix}") }
+  }
+
+  if @wicket is not none { parts.push("W") }
+  if parts.is_empty() { "•" } else { parts.join("+") }
+}

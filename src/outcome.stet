@@ -1,0 +1,228 @@
+// Reads the outcome at the start of a paragraph: a call, runs and a wicket, in that order, of which
+// any may be missing. Positions are byte offsets in the paragraph.
+import unicode
+import ./delivery { Call, Delivery, Method, Runs, Source, Wicket }
+
+// The prose begins at `end`.
+pub data Outcome { ball: Delivery, end: Size }
+
+data Found<T> { value: T, end: Size }
+
+// In each list, a phrase comes before any shorter one that it starts with.
+const calls: [(Str, Call)] = [
+  ("wides", :wide),
+  ("wide ball", :wide),
+  ("wide", :wide),
+  ("wd", :wide),
+  ("no ball", :no_ball),
+  ("noball", :no_ball),
+  ("nb", :no_ball),
+]
+
+const methods: [(Str, Method)] = [
+  ("bowled", :bowled),
+  ("clean bowled", :bowled),
+  ("caught behind", :caught),
+  ("caught", :caught),
+  ("lbw", :lbw),
+  ("leg before", :lbw),
+  ("stumped", :stumped),
+  ("hit wicket", :hit_wicket),
+  ("run out", :run_out),
+  ("runout", :run_out),
+]
+
+const byes: [(Str, Source)] = [
+  ("byes", :byes),
+  ("bye", :byes),
+  ("leg byes", :leg_byes),
+  ("leg bye", :leg_byes),
+  ("lb", :leg_byes),
+]
+
+const named_runs: [(Str, Runs)] = [
+  ("dot ball", 0),
+  ("dot", 0),
+  ("no runs", 0),
+  ("no run", 0),
+  ("single", 1),
+]
+
+const number_words = [
+  "zero", "one", "two", "three", "four", "five", "six", "seven", "eight", "nine",
+]
+
+// Returns none if the paragraph doesn't start with an outcome.
+pub fn read(text: Str) -> Outcome? {
+  var ball = Delivery {}, end: Size = 0
+  if counted_call(text) is some(counted) {
+    (ball, end) = (counted.ball, counted.end)
+  } else {
+    if one_of(text, skip_spaces(text, 0), calls) is some(call) {
+      (ball.call, end) = (call.value, call.end)
+    }
+
+    // "Wide one" only describes the ball.
+    if phrase(text, 0, "wide one") is none
+        and runs(text, skip_link(text, end)) is some(scored)
+        and (is_joined(text, end) or is_closed(text, scored.end)) {
+      (ball.runs, ball.source, end) = (scored.value.0, scored.value.1, scored.end)
+    }
+  }
+
+  if wicket(text, skip_link(text, end)) is some(method)
+      and can_fall(method.value, ball, is_first: end == 0)
+      and (is_joined(text, end)
+        or is_closed(text, method.end)
+        or is_before_name(text, method.end)) {
+    (ball.wicket, end) = (Wicket { method: method.value }, method.end)
+  }
+
+  if end == 0 { return none }
+
+  // The call may come last, as in "Bowled! No ball!", which saves the batter.
+  if ball.call is :fair
+      and one_of(text, skip_link(text, end), calls) is some(call)
+      and call.value is :no_ball
+      and (is_joined(text, end) or is_closed(text, call.end)) {
+    (ball.call, end) = (:no_ball, call.end)
+    if ball.wicket?.method != some(:run_out) { ball.wicket = none }
+  }
+
+  Outcome { ball, end }
+}
+
+// Whether a batter can be out this way from a ball with the call and the runs read so far.
+fn can_fall(method: Method, ball: Delivery, is_first: Bool) -> Bool {
+  is_first
+    or method is :run_out
+    or (ball.call is :wide and ball.runs == 0 and method is :stumped | :hit_wicket)
+}
+
+// Reads "3 wides" or "1 no ball". As in a scorebook, the number includes the run for the call.
+fn counted_call(text: Str) -> Outcome? {
+  count = try number(text, skip_spaces(text, 0))
+  further = try Runs.of(count.value - 1)
+  if phrase(text, count.end, "wides") is some(end) {
+    return Outcome { ball: Delivery { call: :wide, runs: further }, end }
+  }
+
+  if phrase(text, count.end, "no balls") is some(end) {
+    return Outcome { ball: Delivery { call: :no_ball, runs: further, source: :byes }, end }
+  }
+
+  // "One wide of mid-on" is a single.
+  if count.value != 1 or phrase(text, count.end, "wide of") is not none { return none }
+  call = try one_of(text, count.end, calls)
+  Outcome { ball: Delivery { call: call.value }, end: call.end }
+}
+
+// Reads "four", "2 runs", "single", "leg bye", "2 byes" or "byes 2".
+fn runs(text: Str, at: Size) -> Found<(Runs, Source)>? {
+  if one_of(text, at, byes) is some(source) {
+    count = number(text, source.end) else Found { value: Runs(1), end: source.end }
+    return Found { value: (count.value, source.value), end: count.end }
+  }
+
+  var count = try (one_of(text, at, named_runs) else number(text, at))
+  if phrase(text, count.end, "run out") is none {
+    count.end = phrase(text, count.end, "runs") else phrase(text, count.end, "run") else count.end
+  }
+
+  if one_of(text, skip_link(text, count.end), byes) is some(source)
+      and (is_joined(text, count.end) or is_closed(text, source.end)) {
+    return Found { value: (count.value, source.value), end: source.end }
+  }
+
+  Found { value: (count.value, :bat), end: count.end }
+}
+
+// Reads "lbw", "Out! Caught" or "Wicket!", but not "Out comes the physio".
+fn wicket(text: Str, at: Size) -> Found<Method>? {
+  end = phrase(text, at, "out")
+    else phrase(text, at, "wicket")
+    else return one_of(text, at, methods)
+  if one_of(text, skip_link(text, end), methods) is some(method) { return method }
+  if is_closed(text, end) or is_before_name(text, end) {
+    Found { value: :other, end }
+  } else {
+    none
+  }
+}
+
+pub fn number_at_start(text: Str) -> Runs? { number(text, 0)?.value }
+
+fn number(text: Str, at: Size) -> Found<Runs>? {
+  for value, word in number_words {
+    if (phrase(text, at, word) else phrase(text, at, "{value}")) is some(end) {
+      return Found { value: Runs(value), end }
+    }
+  }
+
+  none
+}
+
+fn one_of<T: Plain>(text: Str, at: Size, choices: [(Str, T)]) -> Found<T>? {
+  for (words, value) in choices {
+    if phrase(text, at, words) is some(end) { return Found { value, end } }
+  }
+
+  none
+}
+
+// Returns where `words` end, if they come next in any case, with spaces or a hyphen between them.
+pub fn phrase(text: Str, at: Size, words: Str) -> Size? {
+  var end = skip_spaces(text, at)
+  for letter in words.bytes {
+    next = try text.get(end)
+    if letter == ' ' and next is ' ' | '-' {
+      end = skip_spaces(text, end + 1)
+    } else if next.lower_ascii() == letter {
+      end += 1
+    } else {
+      return none
+    }
+  }
+
+  if continues_word(text[end..], is_number: words[0].is_digit()) { none } else { end }
+}
+
+// "Fourth", "four-day", "one's", "1,000" and "2.30" don't start with outcomes.
+fn continues_word(rest: Str, is_number: Bool) -> Bool {
+  (next, size) = rest.decode_char(0) else return false
+  if unicode.is_letter(next) or next.is_digit() { return true }
+  (second, _) = rest.decode_char(size) else return false
+  match next {
+    '-' | '\'' | '’' => unicode.is_letter(second) or second.is_digit()
+    '.' | ',' | ':' | '/' => is_number and second.is_digit()
+    else => false
+  }
+}
+
+pub fn skip_spaces(text: Str, at: Size) -> Size { text.skip(at, " ") }
+
+// Skips what may come between two parts of an outcome, as in "no ball, four" or "wide and stumped".
+pub fn skip_link(text: Str, at: Size) -> Size {
+  if at == 0 { return skip_spaces(text, 0) }
+  (marks, _) = unicode.split_prefix_where(text[at..], char => {
+    char is ' ' | ',' | '!' | '.' | ':' | ';' | '+' | '-' | '–' | '—'
+  })
+
+  end = at + marks.size
+  phrase(text, end, "and") else phrase(text, end, "plus") else end
+}
+
+// A part that follows only spaces or a plus sign belongs to the outcome. After other punctuation it
+// may be the start of the prose, as in "No ball, two men were behind square", so it has to be
+// closed.
+fn is_joined(text: Str, at: Size) -> Bool { text[at..skip_link(text, at)].trim() is "" | "+" }
+
+fn is_closed(text: Str, at: Size) -> Bool {
+  (next, _) = text.decode_char(skip_spaces(text, at)) else return true
+  unicode.is_punctuation_or_symbol(next)
+}
+
+fn is_before_name(text: Str, at: Size) -> Bool {
+  phrase(text, at, "by") is not none
+    or (text.decode_char(skip_spaces(text, at)) is some((next, _)) and unicode.is_upper(next))
+}

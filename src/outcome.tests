@@ -1,0 +1,95 @@
+fn mark(text: Str) -> Text {
+  if read(text) is some(found) { found.ball.mark() } else { "prose" }
+}
+
+fn method(text: Str) -> Method? { read(text)?.ball.wicket?.method }
+
+fn expect_marks(expected: Str, paragraphs: [Str]) {
+  for text in paragraphs { expect (text, mark(text)[..]) == (text, expected) }
+}
+
+test "runs" {
+  expect_marks("•", ["dot", "Dot ball.", "no run, left alone", "0"])
+  expect_marks("1", ["single", "one", "1 run", "One wide of mid-on"])
+  expect_marks("4", ["four", "  FOUR! What a shot", "4 runs", "four Root drives", "Four—lovely"])
+  expect_marks("4", [
+    "Four wide of mid-on",
+    "Four, wide, and slapped away",
+    "four, bowled too short",
+  ])
+  expect_marks("4", ["Four, no ball could be worse"])
+  for value, word in number_words[1..] { expect_marks("{value + 1}", [word, "{value + 1}"]) }
+}
+
+test "wides and no-balls" {
+  expect_marks("wd", ["wide", "Wide down leg", "1 wide", "wd", "Wide one, left alone"])
+  expect_marks("2wd", ["2 wides", "wide 1", "wide, single"])
+  expect_marks("5wd", ["five wides", "wide four", "Wide, four byes!", "wide + 4 past the keeper"])
+  expect_marks("nb", ["no ball", "No-ball!", "1 no ball", "No ball, two men were behind square"])
+  expect_marks("nb+4", ["no ball four off the edge", "No ball, four!", "no-ball and four", "nb+4"])
+  expect_marks("nb+4", ["Four, no ball!"])
+  expect_marks("nb+2b", ["no ball 2 byes", "3 no balls"])
+}
+
+test "byes and leg byes" {
+  expect_marks("1b", ["bye", "1 bye"])
+  expect_marks("4b", ["four byes", "byes 4", "Four, byes."])
+  expect_marks("1lb", ["leg bye", "Leg-bye, off the pad"])
+  expect_marks("2lb", ["2 leg byes"])
+}
+
+test "wickets" {
+  expect method("Bowled him!") == :bowled and method("OUT! Caught at slip") == :caught
+  expect method("lbw") == :lbw and method("stumped") == :stumped
+  expect method("hit wicket") == :hit_wicket and method("Run-out!") == :run_out
+  expect method("Wicket!") == :other
+  expect_marks("1+W", ["1 run out", "one run, run out", "single, run out Duckett"])
+  expect_marks("2", ["Two, run out chance missed"])
+}
+
+test "a call saves the batter from some kinds of wicket" {
+  expect_marks("nb", ["no ball, bowled", "no ball caught", "Bowled! No ball!", "no ball stumped"])
+  expect_marks("wd", ["wide, caught", "wide lbw"])
+  expect_marks("wd+W", ["wide, stumped", "wide and stumped by Carey", "wide run out"])
+  expect_marks("nb+1+W", ["no ball 1 run out", "1, run out, no ball"])
+}
+
+test "words that only look like outcomes" {
+  expect_marks("prose", ["", " ", "Fourth slip goes in", "Four-day cricket", "One's mind wanders"])
+  expect_marks("prose", ["50 up", "1,000 runs", "2.30 restart", "Out comes the physio", "Dotted"])
+  expect_marks("prose", ["Widely expected", "Oneé", "And four more overs", "…four"])
+}
+
+test "the prose starts after the outcome" { expect read("No ball, four! Crunched")?.end == 13 }
+
+table Piece | text: Str {
+  space     | " "
+  comma     | ","
+  dash      | "—"
+  hyphen    | "-"
+  one       | "1"
+  nine      | "nine"
+  wide      | "wide"
+  wides     | "wides"
+  no_ball   | "no ball"
+  byes      | "byes"
+  run       | "run"
+  out       | "out"
+  bowled    | "bowled"
+  accent    | "É"
+}
+
+test "any paragraph can be read" (pieces: List<Piece>, is_spaced: Bool, rest: Text) {
+  text = pieces.map(piece => piece.text).join(if is_spaced { " " } else { "" }) + rest
+  found = read(text) else return
+  expect text.slice(0, found.end) is not none
+}
+
+test "a run out is the only wicket that falls to a no-ball" {
+  for (words, how) in methods {
+    for text in ["no ball {words}", "No ball! Out, {words}!", "{words}, no ball"] {
+      expect read(text)?.ball.call == :no_ball
+      expect method(text) == if how is :run_out { some(how) } else { none }
+    }
+  }
+}
