@@ -1,0 +1,147 @@
+// Finds players' names in prose, and completes them.
+import unicode
+
+// `key` ignores case. `start` and `end` are byte offsets.
+data Word { key: Text, start: Size, end: Size }
+
+pub data Span { start: Size, end: Size }
+
+// `player` is a position in the list that was searched.
+pub type Lookup = found(player: Size) | ambiguous | missing
+
+// Each of `choices` would replace the text from `start` to the cursor.
+pub data Completions { start: Size, choices: List<Text> }
+
+fn is_word_char(char: Char) -> Bool {
+  unicode.is_letter(char) or char.is_digit() or unicode.char_width(char) == 0
+}
+
+// Hyphens and apostrophes divide words, so that "Root's" names Root.
+fn words(text: Str) -> List<Word> {
+  var found = List<Word>(), rest = text
+  loop {
+    (_, from_word) = unicode.split_prefix_where(rest, char => not is_word_char(char))
+    (word, after) = unicode.split_prefix_where(from_word, is_word_char)
+    if word.is_empty() { return found }
+    found.push(Word {
+      key: unicode.name_key(word),
+      start: text.size - from_word.size,
+      end: text.size - after.size,
+    })
+
+    rest = after
+  }
+}
+
+// An initial isn't enough if the name has more to it, or every "a" would name A Smith.
+fn Word.identifies(self, name: [Word]) -> Bool {
+  @key.char_count() > 1 or name.all(part => part.key.char_count() == 1)
+}
+
+// How many words at the start of the two lists are the same.
+fn shared_words(first: [Word], second: [Word]) -> Size {
+  var count: Size = 0
+  while count < first.size and count < second.size and first[count].key == second[count].key {
+    count += 1
+  }
+
+  count
+}
+
+// Finds the player whose name, or part of it, `text` starts with. The longest match wins, and
+// then a whole name beats a part of one.
+pub fn leading(text: Str, players: [Text]) -> Lookup {
+  typed = words(text)
+  var best = Lookup.missing, best_rank = (0, false)
+  for player, name in players {
+    parts = words(name)
+    size = leading_size(text, typed, parts)
+    if size == 0 { continue }
+    rank = (Int(size), size == parts.size)
+    if rank > best_rank {
+      (best, best_rank) = (:found(player), rank)
+    } else if rank == best_rank {
+      best = :ambiguous
+    }
+  }
+
+  best
+}
+
+fn leading_size(text: Str, typed: [Word], name: [Word]) -> Size {
+  for from in 0..name.size {
+    size = shared_words(typed, name[from..])
+    if not typed[..size].any(word => word.identifies(name)) { continue }
+
+    // "Mitchell Marsh" doesn't name Mitchell Starc.
+    is_another = from + size < name.size
+      and size < typed.size
+      and text[typed[size - 1].end..].decode_char(1) is some((next, _))
+      and unicode.is_upper(next)
+    if not is_another { return size }
+  }
+
+  0
+}
+
+// Returns each word of `text` that's part of a name in `wanted`. A word doesn't count where it's
+// part of the full name of someone else in `everyone`, so "Ben Stokes" doesn't name Ben Duckett.
+pub fn mentions(text: Str, wanted: [Text], everyone: [Text]) -> List<Span> {
+  typed = words(text)
+  parts = wanted.flat_map(name => {
+    whole = words(name)
+    whole.filter(word => word.identifies(whole))
+  })
+
+  others = everyone
+    .filter(name => not wanted.has(name))
+    .map(name => words(name))
+    .filter(name => name.size > 1)
+  var spans = List<Span>(), at: Size = 0
+  while at < typed.size {
+    if others.first_where(name => shared_words(typed[at..], name) == name.size) is some(other) {
+      at += other.size
+      continue
+    }
+
+    word = typed[at]
+    if parts.any(part => part.key == word.key) {
+      spans.push(Span { start: word.start, end: word.end })
+    }
+
+    at += 1
+  }
+
+  spans
+}
+
+// Completes the word before the cursor to the end of a name, so "cra" gives "Crawley" and "za"
+// gives "Zak Crawley". Between words it offers surnames. The choices keep the order of `players`.
+pub fn complete(before_cursor: Str, players: [Text]) -> Completions {
+  (head, typed) = unicode.split_suffix_where(before_cursor, is_word_char)
+  key = unicode.name_key(typed)
+  var choices = List<Text>()
+  for name in players {
+    if typed.is_empty() {
+      _ = choices.push_unique(surname(name))
+      continue
+    }
+
+    for word in reverse words(name) {
+      if word.key.starts_with(key) { _ = choices.push_unique(name[word.start..]) }
+    }
+  }
+
+  Completions { start: head.size, choices }
+}
+
+// The last word, with any particles before it, as in "van der Dussen".
+pub fn surname(name: Str) -> Text {
+  parts = name.words().list()
+  var from = max(parts.size - 1, 0)
+  while from > 1 and parts[from - 1].chars.first() is some(first) and unicode.is_lower(first) {
+    from -= 1
+  }
+
+  parts[from..].join(" ")
+}

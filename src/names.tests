@@ -1,0 +1,51 @@
+const players: List<Text> = [
+  "Mitchell Starc", "Daryl Mitchell", "Ben Duckett", "Ben Stokes", "Quinton de Kock", "A Smith",
+  "Steve O'Keefe", "José Núñez",
+]
+
+fn named(text: Str, wanted: Text) -> List<Text> {
+  mentions(text, [wanted], players).map(span => copy text[span.start..span.end])
+}
+
+test "a player is found by any part of their name" {
+  expect leading(" starc, from the Pavilion End", players) == :found(0)
+  expect leading("Mitchell Starc Root", players) == :found(0)
+  expect leading("de Kock", players) == :found(4) and leading("o’keefe", players) == :found(6)
+  expect leading("NÚÑEZ", players) == :found(7)
+  expect leading("India", ["India A", "India"]) == :found(1)
+    and leading("b", ["A", "B"]) == :found(1)
+}
+
+test "a name that fits two players or none finds nobody" {
+  expect leading("Ben", players) == :ambiguous and leading("Mitchell", players) == :ambiguous
+  for text in ["", "Star", "a beauty", "Quinton Jones", "then Starc"] {
+    expect leading(text, players) == :missing
+  }
+}
+
+test "a mention is a whole word in any case" {
+  expect named("duckett's drive. Ben Duckett!", "Ben Duckett") == ["duckett", "Ben", "Duckett"]
+  expect named("Ducketts bend the rules", "Ben Duckett").is_empty()
+  expect named("a fine shot", "A Smith").is_empty()
+  expect named("Nu\u{301}n\u{303}ez drives", "José Núñez").size == 1
+}
+
+test "someone else's full name isn't a mention" {
+  expect named("Ben Stokes applauds", "Ben Duckett").is_empty()
+  expect named("Mitchell Starc beats Mitchell", "Daryl Mitchell") == ["Mitchell"]
+}
+
+test "a word is completed to the end of a name" {
+  expect complete("four, duc", players) == Completions { start: 6, choices: ["Duckett"] }
+  expect complete("be", players).choices == ["Ben Duckett", "Ben Stokes"]
+  expect complete("st", players).choices == ["Starc", "Stokes", "Steve O'Keefe"]
+  expect complete("é nú", players) == Completions { start: 3, choices: ["Núñez"] }
+  expect complete("xyz", players).choices.is_empty()
+  expect complete("four ", players[3..5]).choices == ["Stokes", "de Kock"]
+}
+
+test "any text can be searched for any name" (text: Text, name: Text) {
+  _ = leading(text, [name])
+  _ = complete(text, [name])
+  for span in mentions("{text} Joe {name}", ["Joe {name}"], [text]) { expect span.start < span.end }
+}
