@@ -227,3 +227,6 @@ pub fn Innings.next_ball(self) -> Text {
 
 // A count of balls as overs, such as 3.2.
 pub fn overs(balls: Size) -> Text { "{balls / balls_per_over}.{balls % balls_per_over}" }
+
+// The runs and the wickets, such as 23/1.
+pub fn Innings.score(self) -> Text { "{@total}/{@falls.size}" }

@@ -1,0 +1,112 @@
+// Works out the match from its paragraphs. It always starts from the first one and keeps nothing
+// between calls, which is how a correction reworks the rest.
+import ./bowling { balls_per_over }
+import ./delivery { Delivery }
+import ./innings { Innings }
+import ./outcome { Outcome }
+import ./teams { Problem, Team }
+
+part instructions
+
+// Who is in the middle as a paragraph begins.
+pub data Crease { striker: Text, non_striker: Text, bowler: Text }
+
+pub type Reading =
+  | prose
+  | delivery(number: Text, ball: Delivery, score: Text)
+  | instruction(effect: Text)
+  // An outcome or an instruction that couldn't be used. Its label's `problem` says why.
+  | ignored
+
+pub data Label {
+  reading: Reading,
+  crease: Crease,
+  // How many bytes of the paragraph are its outcome or its keyword.
+  head_size: Size = 0,
+  problem: Text? = none,
+}
+
+pub type Side = Int where 0 <= it <= 1
+
+pub data Turn { side: Side, innings: Innings }
+
+pub type Game {
+  pub readonly teams: [Team; 2],
+  pub readonly finished: List<Turn> = [],
+  pub readonly current: Turn,
+  // The deliveries of the over in progress, or of the one that has just ended.
+  pub readonly over: List<Delivery> = [],
+  // One for each paragraph.
+  pub readonly labels: List<Label> = [],
+}
+
+pub fn score(paragraphs: [Text]) -> Game {
+  claim result.labels.size == paragraphs.size
+
+  (sides, rejected) = team_sheets(paragraphs)
+  var game = Game {
+    teams: sides,
+    current: Turn { side: 0, innings: Innings.new(sides[0].players) },
+  }
+
+  for index, text in paragraphs {
+    var label = Label { reading: :prose, crease: game.crease() }
+    game.read(text, rejected.get(index), edit label) catch problem {
+      (label.reading, label.problem) = (:ignored, problem.message)
+    }
+
+    game.labels.push(label)
+  }
+
+  game
+}
+
+// If this fails, the score is as it was.
+fn Game.read(edit self, text: Str, sheet_problem: Problem?, edit label: Label) {
+  if instruction(text) is some((keyword, end)) {
+    label.head_size = end
+    if sheet_problem is some(problem) { fail problem }
+    label.reading = @obey(keyword, text[end..])
+  } else if outcome.read(text) is some(found) {
+    label.head_size = found.end
+    @bowl(text, found, edit label)
+  }
+}
+
+fn Game.bowl(edit self, text: Str, found: Outcome, edit label: Label) {
+  @require_play()
+  var ball = found.ball
+  if edit ball.wicket is some(wicket) { label.problem = @name_wicket(edit wicket, text, found.end) }
+
+  edit innings = @current.innings
+  if @over.count(earlier => earlier.is_legal()) == balls_per_over { @over.clear() }
+  if @over.is_empty() and innings.bowling.bowler == innings.bowling.other_end {
+    label.problem = label.problem else "{innings.bowling.bowler} bowled the last over too"
+  }
+
+  number = innings.next_ball()
+  innings.play(ball)
+  label.reading = :delivery(number, ball, innings.score())
+  @over.push(ball)
+}
+
+fn Game.require_play(self) {
+  if @current.innings.is_all_out() {
+    fail Problem { message: "Not counted, since the side is all out. Start the next with Innings:" }
+  }
+}
+
+pub fn Game.crease(self) -> Crease {
+  innings = @current.innings
+  Crease {
+    striker: innings.batters[innings.striker].name,
+    non_striker: innings.batters[innings.non_striker].name,
+    bowler: innings.bowling.bowler,
+  }
+}
+
+pub fn Game.batting(self) -> read Team { @teams[@current.side] }
+
+pub fn Game.fielding(self) -> read Team { @teams[1 - @current.side] }
+
+pub fn Game.players(self) -> List<Text> { @batting().players + @fielding().players }

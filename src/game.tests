@@ -1,0 +1,85 @@
+const sheets: List<Text> = [
+  "Team: Kent: Ann Abel, Bea Bell, Cat Cole, Dot Dean, Ann Eady",
+  "Team: Essex: Zoe Zane, Yas York, Xan Xu",
+]
+
+// The paragraphs are divided by bars.
+fn played(text: Str) -> Game { score(sheets + text.split('|').map(part => copy part)) }
+
+fn lines(game: Game) -> List<Text> {
+  game.labels[sheets.size..].map(label => match label.reading {
+    :delivery(number, ball, total) => "{number} {label.crease.striker} {ball.mark()} {total}"
+    :instruction(effect) => effect
+    :ignored => label.problem else panic("an ignored paragraph has a problem")
+    :prose => "prose"
+  })
+}
+
+fn last_line(text: Str) -> Text { lines(played(text)).last() else panic("there's a paragraph") }
+
+fn last_wicket(text: Str) -> Wicket? { played(text).over.last()?.wicket }
+
+test "every paragraph gets a label" {
+  expect lines(played("Good morning|four|wide|single|Note: Two slips|bowled|two")) == [
+    "prose",
+    "0.1 Ann Abel 4 4/0",
+    "0.2 Ann Abel wd 5/0",
+    "0.2 Ann Abel 1 6/0",
+    "prose",
+    "0.3 Bea Bell W 6/1",
+    "0.4 Cat Cole 2 8/1",
+  ]
+}
+
+test "play needn't wait for the team sheets" {
+  expect score(["single"]).crease().striker == "Batter 2"
+  expect score(["single"] + sheets).crease().striker == "Bea Bell"
+  expect last_line("Team: Surrey: Sue").starts_with("A match has one sheet")
+}
+
+test "a bowler stays on at their end" {
+  over = "0|0|0|0|0|0"
+  expect played("Bowler: Zane|{over}").crease().bowler == "Bowler 2"
+  expect played("Bowler: Zane|{over}|bowler: yas|{over}").crease().bowler == "Zoe Zane"
+  expect played("Bowler: Zane|{over}|Bowler: Zane|0").labels.last()?.problem
+    == "Zoe Zane bowled the last over too"
+  expect last_line("Bowler: Abel").starts_with("No player for Essex")
+}
+
+test "instructions move the batters" {
+  expect last_line("bowled|Batter: Dean, promoted|dot") == "0.2 Dot Dean • 0/1"
+  expect last_line("Strike: Bell|dot") == "0.1 Bea Bell • 0/0"
+  expect last_line("dot|Retired: Ann|dot") == "0.2 Cat Cole • 0/0"
+  expect last_line("dot|Retired: Abel|bowled|Batter: Abel|six") == "0.3 Ann Abel 6 6/1"
+  expect last_line("Strike: Cole") == "Cat Cole isn't at the crease"
+  expect last_line("bowled|Batter: Ann") == "More than one player for Kent has that name"
+}
+
+test "penalty runs are extras, and take no ball" {
+  expect lines(played("Penalty: five|dot")) == ["5 penalty runs to Kent", "0.1 Ann Abel • 5/0"]
+  expect last_line("Penalty: 50") == "Write it as Penalty: 5"
+}
+
+test "a wicket can name the fielder, or the batter who is run out" {
+  expect last_wicket("caught by York at slip")?.fielder == "Yas York"
+  expect last_wicket("Caught! Zane strikes")?.fielder is none
+  expect last_wicket("Bowler: Xu|caught and bowled")?.fielder == "Xan Xu"
+  expect last_wicket("run out by Xu") == Wicket { method: :run_out, fielder: "Xan Xu" }
+  expect last_wicket("Run out! Bell is short")
+    == Wicket { method: :run_out, takes_non_striker: true }
+  expect last_wicket("run out non-striker")?.takes_non_striker == true
+  expect played("run out Cole").labels.last()?.problem
+    == "Cat Cole isn't batting, so the striker is given out"
+}
+
+test "nothing counts between the last wicket and the next innings" {
+  all_out = "bowled|".repeat(10)
+  expect last_line("{all_out}four").starts_with("Not counted")
+  expect last_line("{all_out}Innings:|four") == "0.1 Zoe Zane 4 4/0"
+  expect played("{all_out}Innings:").finished.size == 1
+}
+
+test "the second side can bat first" {
+  game = played("Innings: Essex")
+  expect game.batting().name == "Essex" and game.finished.is_empty()
+}

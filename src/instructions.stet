@@ -1,0 +1,150 @@
+// What the outcomes alone can't say: paragraphs such as "Bowler: Starc", and the names in a wicket.
+part of game
+
+import ./delivery { Wicket }
+import ./names
+
+type Keyword = team | innings | bowler | batter | strike | retired | penalty | note
+
+// Returns the paragraph's keyword, and where the colon after it ends.
+fn instruction(text: Str) -> (Keyword, Size)? {
+  (head, some(_)) = text.cut(':') else return none
+  (try Keyword.from_name(head.trim().lower_ascii()), head.size + 1)
+}
+
+// The sheets apply to the whole match, wherever they are, so that play needn't wait for them.
+// Returns the two teams, and the problem with any other sheet by the index of its paragraph.
+fn team_sheets(paragraphs: [Text]) -> ([Team; 2], Map<Int, Problem>) {
+  var sides = [Team { name: "Team 1" }, Team { name: "Team 2" }], count = 0
+  var rejected = Map<Int, Problem>()
+  for index, text in paragraphs {
+    some((:team, end)) = instruction(text) else continue
+    {
+      team = teams.read(text[end..])
+      if count == 2 or (count == 1 and team.name == sides[0].name) {
+        fail Problem {
+          message: "A match has one sheet for each of two teams. Edit the earlier one",
+        }
+      }
+
+      sides[count] = team
+      count += 1
+    } catch problem {
+      rejected[index] = problem
+    }
+  }
+
+  (sides, rejected)
+}
+
+fn Game.obey(edit self, keyword: Keyword, text: Str) -> Reading {
+  match keyword {
+    :note => :prose
+    :team => :instruction("Team sheet")
+    :innings => :instruction(@start_innings(text))
+    :bowler => :instruction(@put_on(text))
+    :penalty => :instruction(@award_penalty(text))
+    :batter => @move_batter(text, "comes in", (edit innings, batter) => innings.send_in(batter))
+    :strike =>
+      @move_batter(text, "is on strike", (edit innings, batter) => innings.give_strike(batter))
+    :retired => @move_batter(text, "retires", (edit innings, batter) => innings.retire(batter))
+  }
+}
+
+// An innings in which nothing has happened is replaced, so this also says who bats first.
+fn Game.start_innings(edit self, text: Str) -> Text {
+  side = if text.is_blank() {
+    Side(1 - @current.side)
+  } else {
+    Side(find(text, @teams.map(team => team.name), "team"))
+  }
+
+  ended = replace(edit @current, Turn { side, innings: Innings.new(@teams[side].players) })
+  if ended.innings.legal_balls > 0
+      or ended.innings.total > 0
+      or not ended.innings.falls.is_empty() {
+    @finished.push(ended)
+  }
+
+  @over.clear()
+  "{@batting().name} to bat"
+}
+
+fn Game.put_on(edit self, text: Str) -> Text {
+  @require_play()
+  name = @fielding().players[find(text, @fielding().players, "player for {@fielding().name}")]
+  @current.innings.put_on(name)
+  "{name} to bowl"
+}
+
+fn Game.award_penalty(edit self, text: Str) -> Text {
+  runs = outcome.number_at_start(text) else fail Problem { message: "Write it as Penalty: 5" }
+  @current.innings.award_penalty(runs)
+  "{runs.with_noun("penalty run", "penalty runs")} to {@batting().name}"
+}
+
+fn Game.move_batter(
+  edit self,
+  text: Str,
+  effect: Str,
+  change: fn(edit Innings, Size) fails innings.Refusal,
+) -> Reading {
+  @require_play()
+  batter = found(@look_up_batter(text), "player for {@batting().name}")
+  name = @current.innings.batters[batter].name
+  change(edit @current.innings, batter) catch refusal {
+    fail Problem { message: "{name} {refusal.reason}" }
+  }
+
+  :instruction("{name} {effect}")
+}
+
+// Of two batters who share a name, the one at the crease is meant.
+fn Game.look_up_batter(self, text: Str) -> names.Lookup {
+  innings = @current.innings
+  lookup = names.leading(text, innings.batters.map(batter => batter.name))
+  if lookup is not :ambiguous { return lookup }
+  crease = @crease()
+  :found(place) = names.leading(text, [crease.striker, crease.non_striker]) else return :ambiguous
+  :found(if place == 0 { innings.striker } else { innings.non_striker })
+}
+
+// Reads the name after a wicket's outcome, which ends at `at`: the batter in "run out Duckett", or
+// the fielder in "caught by Smith". Returns a problem if that batter can't be the one who is out.
+fn Game.name_wicket(self, edit wicket: Wicket, text: Str, at: Size) -> Text? {
+  after_by = outcome.phrase(text, at, "by")
+  if wicket.method is :run_out and after_by is none {
+    start = outcome.skip_link(text, at)
+    wicket.takes_non_striker = outcome.phrase(text, start, "non striker") is not none
+    match @look_up_batter(text[start..]) {
+      :missing => {}
+      :ambiguous => return "That name fits more than one batter, so the striker is given out"
+      :found(batter) => {
+        wicket.takes_non_striker = batter == @current.innings.non_striker
+        if @current.innings.is_at_crease(batter) { return none }
+        return "{@current.innings.batters[batter].name} isn't batting, so the striker is given out"
+      }
+    }
+  }
+
+  // After punctuation, as in "Caught! Starc strikes", a name is probably not the fielder's.
+  start = outcome.skip_spaces(text, after_by else at)
+  if outcome.phrase(text, start, "and bowled") is not none {
+    wicket.fielder = @current.innings.bowling.bowler
+  } else if outcome.skip_link(text, start) == start
+      and names.leading(text[start..], @fielding().players) is :found(player) {
+    wicket.fielder = @fielding().players[player]
+  }
+
+  none
+}
+
+fn find(text: Str, choices: [Text], kind: Str) -> Size { found(names.leading(text, choices), kind) }
+
+fn found(lookup: names.Lookup, kind: Str) -> Size {
+  match lookup {
+    :found(position) => position
+    :ambiguous => fail Problem { message: "More than one {kind} has that name" }
+    :missing => fail Problem { message: "No {kind} has that name. Check the Team: paragraphs" }
+  }
+}
