@@ -4,6 +4,7 @@ import ./bowling { balls_per_over }
 import ./delivery { Delivery }
 import ./innings { Innings }
 import ./outcome { Outcome }
+import ./scorecard
 import ./teams { Problem, Team }
 
 part instructions
@@ -24,6 +25,8 @@ pub data Label {
   // How many bytes of the paragraph are its outcome or its keyword.
   head_size: Size = 0,
   problem: Text? = none,
+  // Lines to show after the paragraph, about a wicket or the end of an over.
+  remarks: List<Text> = [],
 }
 
 pub type Side = Int where 0 <= it <= 1
@@ -88,6 +91,7 @@ fn Game.bowl(edit self, text: Str, found: Outcome, edit label: Label) {
   innings.play(ball)
   label.reading = :delivery(number, ball, innings.score())
   @over.push(ball)
+  label.remarks = scorecard.remarks(self, label.crease.bowler)
 }
 
 fn Game.require_play(self) {

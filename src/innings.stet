@@ -54,7 +54,7 @@ pub type Innings {
   pub readonly falls: List<Fall> = [],
   // The batters in the order that they came in. A new batter joins it at the next ball, so until
   // then another can be sent in instead.
-  pub readonly order: List<Size> = [],
+  order: List<Size> = [],
   pub readonly bowling: Bowling = Bowling.new(),
 } where striker < batters.size and non_striker < batters.size
   claim @total == @batters.sum(batter => batter.runs) + @extras.sum()
@@ -109,8 +109,7 @@ pub fn Innings.play(edit self, ball: Delivery) {
   claim @bowling.bowler == if ends_over { old @bowling.other_end } else { old @bowling.bowler }
   claim @bowling.other_end == if ends_over { old @bowling.bowler } else { old @bowling.other_end }
 
-  _ = @order.push_unique(@striker)
-  _ = @order.push_unique(@non_striker)
+  @order = @appearances()
   @total += ball.team_runs()
   @batters[@striker].face(ball)
   @extras.add(ball)
@@ -165,6 +164,14 @@ pub fn Innings.is_at_crease(self, batter: Size) -> Bool {
   batter == @striker or batter == @non_striker
 }
 
+// Everyone who has come in, in order, including any newcomer.
+pub fn Innings.appearances(self) -> List<Size> {
+  var appeared = copy @order
+  _ = appeared.push_unique(@striker)
+  _ = appeared.push_unique(@non_striker)
+  appeared
+}
+
 pub fn Innings.is_all_out(self) -> Bool { @falls.size >= max_wickets }
 
 fn Innings.change_strike(edit self) { swap(edit @striker, edit @non_striker) }
@@ -196,7 +203,7 @@ pub fn Innings.send_in(edit self, batter: Size) {
 pub fn Innings.retire(edit self, batter: Size) {
   if not @is_at_crease(batter) { fail Refusal.not_batting }
   next = @next_in() else fail Refusal.nobody_left
-  _ = @order.push_unique(batter)
+  @order = @appearances()
   if batter == @striker { @striker = next } else { @non_striker = next }
 }
 
