@@ -1,3 +1,5 @@
+import ./model
+
 const sheets: List<Text> = [
   "Team: Kent: Ann Abel, Bea Bell, Cat Cole, Dot Dean, Ann Eady",
   "Team: Essex: Zoe Zane, Yas York, Xan Xu",
@@ -82,4 +84,30 @@ test "nothing counts between the last wicket and the next innings" {
 test "the second side can bat first" {
   game = played("Innings: Essex")
   expect game.batting().name == "Essex" and game.finished.is_empty()
+}
+
+fn expect_as_model(balls: [model.Ball]) {
+  game = score([copy model.sheet] + balls.map(ball => "{ball.words}. What a day."))
+  faced = game.labels.filter_map(label => {
+    :delivery(number, _, total) = label.reading else return none
+    model.Faced {
+      number,
+      striker: label.crease.striker,
+      other: label.crease.non_striker,
+      score: total,
+    }
+  })
+
+  expect faced == model.keep_score(balls).balls
+}
+
+test "the labels agree with a plain scorer" (balls: List<model.Ball>) { expect_as_model(balls) }
+
+test "any two outcomes at the end of an over agree with a plain scorer" {
+  last_two: List<model.Ball> = [each(model.Ball.all), each(model.Ball.all), :dot]
+  expect_as_model(List.filled(5, model.Ball.dot) + last_two)
+}
+
+test "a whole innings agrees with a plain scorer" {
+  expect_as_model(List.filled_by(200, index => model.Ball.all[index * 7 % model.Ball.all.size]))
 }

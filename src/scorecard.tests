@@ -1,3 +1,5 @@
+import ./model
+
 fn played(paragraphs: Str) -> Game {
   sheets = "Team: Kent: Ann, Bea, Cat, Dot, Eve|Team: Essex: Zoe, Yas, Xan|Bowler: Zoe"
   game.score("{sheets}|{paragraphs}".split('|').map(part => copy part))
@@ -45,4 +47,21 @@ test "a wicket, an over and the end of an innings are remarked on" {
     == ["Ann lbw b Zoe 4 (6)", "End of over 1 (5 runs): Kent 5/1, Zoe 1.0-0-5-1"]
   expect last_remarks("0|0|0|0|0|0|wide").is_empty()
   expect last_remarks("bowled|".repeat(9) + "stumped").last() == "Kent all out for 0"
+}
+
+// The first number on the card's row with this title, leaving out what's in parentheses.
+fn printed_runs(card: Str, title: Str) -> Int? {
+  row = try card.lines().first_where(line => line.starts_with("{title} "))
+  cells = row.split_text("  ").filter_map(cell => cell.trim().to_int())
+  cells.first()
+}
+
+test "the printed card agrees with a plain scorer, and adds up" (balls: List<model.Ball>) {
+  card = text(game.score([copy model.sheet] + balls.map(ball => copy ball.words)))
+  book = model.keep_score(balls)
+
+  // Someone who hasn't batted has no row.
+  expect model.side.map(name => printed_runs(card, name) else 0) == book.runs
+  expect printed_runs(card, "Extras") == book.extras
+  expect printed_runs(card, "Total") == book.runs.sum() + book.extras
 }
