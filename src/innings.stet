@@ -63,13 +63,15 @@ pub type Innings {
   claim @falls.size >= max_wickets
     or (@batters[@striker].dismissal is none and @batters[@non_striker].dismissal is none)
 
-// Places that `names` doesn't fill get a name such as "Batter 7".
+// The name for a place that the team sheet doesn't fill.
+pub fn stand_in(place: Size) -> Text { "Batter {place + 1}" }
+
 pub fn Innings.new(names: [Text]) -> Innings {
   claim result.total == 0 and result.legal_balls == 0
 
   Innings {
     batters: List.filled_by(max(names.size, players_per_side), place => Batter {
-      name: if place < names.size { names[place] } else { "Batter {place + 1}" },
+      name: if place < names.size { names[place] } else { stand_in(place) },
     }),
   }
 }

@@ -1,0 +1,96 @@
+// The paragraphs, the match that follows from them, and the flags that corrections leave.
+import ./game { Game, Label }
+import ./innings
+import ./names { Span }
+
+pub data Pair { striker: Text, non_striker: Text }
+
+// `written_for` is the pair that the prose is taken to describe. It follows each correction unless
+// that flags the paragraph, so a flag lasts until it's dealt with or the correction is taken back.
+pub data Paragraph { text: Text, written_for: Pair? = none }
+
+// `names` are the words in the paragraph that may now be wrong.
+pub data Flag { message: Text, names: List<Span> }
+
+pub type Commentary {
+  pub readonly paragraphs: List<Paragraph>,
+  pub readonly game: Game,
+  // One for each paragraph.
+  pub readonly flags: List<Flag?>,
+}
+
+// This is the only way to make or change a Commentary.
+pub fn Commentary.new(written: [Paragraph]) -> Commentary {
+  // The prose is left as written.
+  claim result.paragraphs.size == written.size
+  claim every index, paragraph in result.paragraphs { paragraph.text == written[index].text }
+
+  // The match depends on the text alone, and not on what it said before a correction.
+  claim identical(result.game, game.score(texts(written)))
+
+  scored = game.score(texts(written))
+  flags = List.filled_by(written.size, index => flag(written[index], scored.labels[index], scored))
+  paragraphs = List.filled_by(written.size, index => {
+    settled(written[index], scored.labels[index], is_flagged: flags[index] is not none)
+  })
+
+  Commentary { paragraphs, game: scored, flags }
+}
+
+fn texts(paragraphs: [Paragraph]) -> List<Text> { paragraphs.map(paragraph => paragraph.text) }
+
+// Puts `inserted` in place of the `count` paragraphs from `at`, and reworks the rest.
+pub fn Commentary.spliced(self, at: Size, count: Size, inserted: [Paragraph]) -> Commentary {
+  require at + count <= @paragraphs.size
+
+  Commentary.new(@paragraphs[..at] + inserted + @paragraphs[at + count..])
+}
+
+fn settled(paragraph: Paragraph, label: Label, is_flagged: Bool) -> Paragraph {
+  if is_flagged or label.reading is not :delivery(..) { return paragraph }
+  Paragraph {
+    text: paragraph.text,
+    written_for: Pair { striker: label.crease.striker, non_striker: label.crease.non_striker },
+  }
+}
+
+fn flag(paragraph: Paragraph, label: Label, scored: Game) -> Flag? {
+  former = try paragraph.written_for
+  striker = label.crease.striker
+  if label.reading is not :delivery(..) or is_same_batter(former.striker, striker, scored) {
+    return none
+  }
+
+  involved: List<Text> = [former.striker, former.non_striker, label.crease.non_striker]
+  others = involved.filter(name => name != striker)
+  spans = names.mentions(paragraph.text, others, scored.players() + [striker])
+    .filter(span => span.start >= label.head_size)
+  if spans.is_empty() { return none }
+  Flag { message: "Written with {former.striker} on strike, but {striker} faced it", names: spans }
+}
+
+// Giving "Batter 3" a name doesn't change who faced.
+fn is_same_batter(former: Str, current: Text, scored: Game) -> Bool {
+  former == current or scored.teams.any(team => {
+    team.players.find(current) is some(place) and former == innings.stand_in(place)
+  })
+}
+
+// Whether the paragraph has a flag or a problem.
+pub fn Commentary.needs_check(self, index: Size) -> Bool {
+  @flags[index] is not none or @game.labels[index].problem is not none
+}
+
+pub fn Commentary.check_count(self) -> Size {
+  var count: Size = 0
+  for index in 0..@paragraphs.size {
+    if @needs_check(index) { count += 1 }
+  }
+
+  count
+}
+
+// The messages of the paragraph's problem and its flag.
+pub fn Commentary.warnings(self, index: Size) -> List<Text> {
+  [@game.labels[index].problem, @flags[index]?.message].filter_map(message => message)
+}

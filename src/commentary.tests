@@ -1,0 +1,122 @@
+import ./model
+
+const sheet = "Team: Kent: Ann Abel, Bea Bell, Cat Cole, Dot Dean"
+
+// The paragraphs are divided by bars.
+fn written(text: Str) -> Commentary {
+  Commentary.new(text.split('|').map(part => Paragraph { text: part }))
+}
+
+fn Commentary.edited(self, index: Size, text: Str) -> Commentary {
+  @spliced(index, 1, [Paragraph { ..@paragraphs[index], text }])
+}
+
+fn Commentary.flagged(self) -> List<Text> {
+  var found = List<Text>()
+  for index, paragraph in @paragraphs {
+    if @flags[index] is not none { found.push(paragraph.text) }
+  }
+
+  found
+}
+
+test "a correction flags the prose that names the other batter, and only that" {
+  before = written(
+    "{sheet}|two|four, Abel drives|dot, left alone|dot, Bell ducks|dot, Cole pads up|Abel has a drink"
+  )
+  expect before.flagged().is_empty()
+
+  after = before.edited(1, "three")
+  expect after.flagged() == ["four, Abel drives"] and after.check_count() == 1
+  expect after.flags[2] == Flag {
+    message: "Written with Ann Abel on strike, but Bea Bell faced it",
+    names: [Span { start: 6, end: 10 }],
+  }
+
+  expect before.edited(1, "six").flagged().is_empty()
+}
+
+test "prose that names both batters is flagged until the correction is taken back" {
+  after = written("{sheet}|two|four, Abel nearly hits Bell").edited(1, "single")
+  expect after.flagged().size == 1 and after.edited(1, "dot").flagged().is_empty()
+}
+
+test "a flag outlasts other edits, and goes when the name is put right" {
+  after = written("{sheet}|two|four, Abel drives").edited(1, "single")
+  expect after.edited(1, "three").edited(2, "six, Abel pulls").flagged().size == 1
+  expect after.edited(2, "four, Bell drives").flagged().is_empty()
+}
+
+test "prose that's added after a correction isn't flagged by it" {
+  after = written("{sheet}|two|four").edited(1, "single")
+  expect after.edited(2, "four, and Abel applauds").flagged().is_empty()
+}
+
+test "inserting or removing a ball can flag a later one" {
+  before = written("{sheet}|bowled|four, Cole drives")
+  expect before.spliced(1, 1, []).flagged() == ["four, Cole drives"]
+  expect before.spliced(2, 0, [Paragraph { text: "bye" }]).flagged() == ["four, Cole drives"]
+}
+
+test "a ball that turns out to be a wide moves the end of the over" {
+  before = written("{sheet}|0|0|0|0|0|0, Abel blocks|4, Bell cuts|6, Bell hooks")
+  expect before.edited(1, "wide").flagged() == ["4, Bell cuts"]
+}
+
+test "naming the players flags nothing, and an outcome isn't a name" {
+  expect written("Hello|dot, Bell backs up").edited(0, sheet).flagged().is_empty()
+  expect written("{sheet}|bowled|bowled|0|dot").edited(3, "1").flagged().is_empty()
+}
+
+test "a ball after the last wicket is kept, and counts again if that's corrected" {
+  before = written("{sheet}|{"bowled|".repeat(10)}four")
+  expect before.needs_check(11) and before.game.current.innings.total == 0
+  expect before.edited(10, "dot").game.current.innings.total == 4
+}
+
+type Naming = nobody | striker | other | both
+type Correction = replace(model.Ball) | insert(model.Ball) | remove
+
+test "the flags agree with a plain scorer" (
+  play: List<(model.Ball, Naming)>,
+  position: u8,
+  correction: Correction,
+) {
+  var balls = play.map(step => step.0)
+  faced = model.keep_score(balls).balls
+  if faced.is_empty() { return }
+
+  var lines: List<Text> = [model.sheet], named = List<List<Text>>()
+  for index, ball in faced {
+    named.push(match play[index].1 {
+      :nobody => []
+      :striker => [ball.striker]
+      :other => [ball.other]
+      :both => [ball.other, ball.striker]
+    })
+
+    lines.push("{balls[index].words}. So {named[index].join(" and ")} it is.")
+  }
+
+  at = Int(position) % faced.size
+  (removed, added): (Size, List<model.Ball>) = match correction {
+    :replace(ball) => (1, [ball])
+    :insert(ball) => (0, [ball])
+    :remove => (1, [])
+  }
+
+  after = written(lines.join("|"))
+    .spliced(at + 1, removed, added.map(ball => Paragraph { text: ball.words }))
+  balls = balls[..at] + added + balls[at + removed..faced.size]
+
+  var expected = List<Text>()
+  for index, ball in model.keep_score(balls).balls {
+    if index < at + added.size { continue }
+    was = index - added.size + removed
+    if ball.striker != faced[was].striker and named[was].any(name => name != ball.striker) {
+      expected.push(lines[was + 1])
+    }
+  }
+
+  expect after.flagged() == expected
+}
