@@ -1,0 +1,37 @@
+import ./commentary { Paragraph }
+
+test "an export has the labeled commentary, any flags, and the scorecard" {
+  paragraphs = [
+    "Team: Kent: Ann, Bea",
+    "Team: Essex: Zoe",
+    "Note: Two slips.",
+    "Bowler: Zoe",
+    "Two, to cover.",
+    "Bowled! Ann misses.",
+  ].map(text => Paragraph { text })
+  corrected = Commentary.new(paragraphs).spliced(4, 1, [Paragraph { text: "Three, to cover." }])
+  expect text(corrected) == """
+    Kent v Essex
+
+    Team: Kent: Ann, Bea
+
+    Team: Essex: Zoe
+
+    Two slips.
+
+    Bowler: Zoe
+
+    0.1  Zoe to Ann (3/0)
+    Three, to cover.
+
+    0.2  Zoe to Bea (3/1)
+    Bowled! Ann misses.
+    [Check: Written with Ann on strike, but Bea faced it]
+
+    -- Bea b Zoe 0 (1) --
+
+    SCORECARD
+
+    {scorecard.text(corrected.game)}
+    """
+}

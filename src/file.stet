@@ -1,0 +1,47 @@
+// The file that holds a commentary. It has the paragraphs alone, since the score follows from them.
+import io
+import json { Json }
+import ./commentary { Commentary, Paragraph }
+
+data Saved { paragraphs: List<Paragraph> }
+
+Saved is Json { is_saved = true }
+
+// Another program has written the file since this one read it.
+pub data Changed {}
+
+Changed is Shown {
+  fn text(self) -> LogLine { "another program has changed the file" }
+}
+
+// `ours` is what the file may hold if nobody else has written it. After a save that failed, that's
+// either the old contents or the new.
+pub type File { path: Path, ours: List<Frozen<List<u8>>> }
+
+// A missing file is an empty commentary.
+pub fn open(path: Path) -> (File, Commentary) {
+  contents = io.read(path) catch io.Error { reason: :missing, .. } {
+    return (File { path, ours: [] }, Commentary.new([]))
+  }
+
+  paragraphs = if contents.is_empty() { [] } else { json.decode_saved<Saved>(contents).paragraphs }
+  (File { path, ours: [Frozen.of(contents)] }, Commentary.new(paragraphs))
+}
+
+pub fn File.exists(self) -> Bool { not @ours.is_empty() }
+
+// Unless it `overwrites`, this fails and leaves the file alone if someone else has changed it.
+pub fn File.save(edit self, written: Commentary, overwrites: Bool = false) {
+  encoded = concat([json.encode(Saved { paragraphs: written.paragraphs }), "\n"])
+  io.update(@path, wait: 1s, found => {
+    if found is some(bytes) {
+      if not overwrites and not @ours.any(known => known.value == bytes) { fail Changed {} }
+      @ours = [Frozen.of(copy bytes)]
+    }
+
+    @ours.push(Frozen.of(encoded))
+    encoded
+  })
+
+  @ours = [Frozen.of(encoded)]
+}

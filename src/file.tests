@@ -1,0 +1,57 @@
+import sim
+import system { FakeDisk }
+import ./commentary { Pair }
+
+with Fs, Disk, FileInfo, FileControl = FakeDisk.new()
+
+fn one_line(text: Str) -> Commentary { Commentary.new([Paragraph { text }]) }
+
+test "a flag is still there when the file is opened again" {
+  flagged = Paragraph {
+    text: "four, Bea drives",
+    written_for: Pair { striker: "Bea", non_striker: "Ann" },
+  }
+
+  var (file, _) = open("match")
+  file.save(Commentary.new([Paragraph { text: "Team: Kent: Ann, Bea" }, flagged]))
+  (_, again) = open("match")
+  expect again.paragraphs[1] == flagged and again.flags[1] is not none
+}
+
+test "any paragraphs read back the same" (paragraphs: List<Paragraph>) {
+  var (file, _) = open("match")
+  written = Commentary.new(paragraphs)
+  file.save(written)
+  expect open("match").1.paragraphs == written.paragraphs
+}
+
+test "an empty file is an empty commentary, and any other file is refused" {
+  io.save("empty", "")
+  expect open("empty").1.paragraphs.is_empty()
+  io.save("other", each("shopping list", "\{}", `{"paragraphs":[],"newer":1}`))
+  expect open("other") fails json.Error { .. }
+}
+
+test "one editor doesn't save over another's work unless it's told to" {
+  var (first, _) = open("match")
+  var (second, _) = open("match")
+  first.save(one_line("four"))
+  expect second.save(one_line("six")) fails Changed {}
+  first.save(one_line("four!"))
+  second.save(one_line("six"), overwrites: true)
+  expect open("match").1.paragraphs[0].text == "six"
+}
+
+test "a failing disk leaves one whole version, and the next save goes through" {
+  var (file, _) = open("match")
+  file.save(one_line("dot"))
+  simulate(() => {
+    for text in ["single", "two"] {
+      file.save(one_line(text)) catch io.Error(_) {}
+    }
+  })
+
+  expect open("match").1.paragraphs[0].text is "dot" | "single" | "two"
+  file.save(one_line("three"))
+  expect open("match").1.paragraphs[0].text == "three"
+}
