@@ -7,6 +7,7 @@ import screen_io { ScreenIo }
 import terminal
 import extra/term_ui as ui
 import ./app { App }
+import ./commentary { Commentary }
 import ./view
 
 // Edits cricket commentary.
@@ -30,7 +31,7 @@ fn run_on_screen(edit app: App) -> ui.Ending {
 
 fn main() -> u8 {
   _ = cli.read<Options>("program") catch e { return cli.report(e) }
-  var app = App.new()
+  var app = App.new(Commentary.new([]))
   ending = run_on_screen(edit app) catch e {
     return io.report(1, "program: can't use the terminal: {e}")
   }

@@ -4,7 +4,9 @@ import ./app { App }
 import ./innings { overs }
 
 pub fn show(edit app: App) {
-  ui.label("{app.innings.total} runs in {overs(app.innings.legal_balls)} overs")
+  ui.label(
+    "{app.shown.game.current.innings.total} runs in {overs(app.shown.game.current.innings.legal_balls)} overs"
+  )
   if ui.is_pressed(:char('q'), mods: :ctrl, help: "quit") { ui.quit() }
   ui.key_help()
 }

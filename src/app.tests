@@ -1,0 +1,149 @@
+const sheet = "Team: Kent: Ann Abel, Bea Bell, Cat Cole, Bo Best"
+
+fn App.type_text(edit self, text: Str) {
+  for char in text.chars { _ = @edit_draft(:key(:char(char), :plain)) }
+}
+
+fn App.retype(edit self, position: Size, text: Str) {
+  @go_to(position)
+  _ = @edit_draft(:key(:char('u'), :ctrl))
+  @type_text(text)
+}
+
+fn App.texts(self) -> Text {
+  @written().paragraphs.map(paragraph => paragraph.text).join("|")
+}
+
+// The paragraphs are divided by bars.
+fn typed(paragraphs: Str) -> App {
+  var app = App.new(Commentary.new([]))
+  for text in paragraphs.split('|') {
+    app.type_text(text)
+    app.go_to_end()
+  }
+
+  app
+}
+
+test "the score follows the draft as it's typed" {
+  var app = typed("four")
+  app.type_text("six")
+  expect app.shown.game.current.innings.total == 10 and app.texts() == "four|six"
+  app.type_text("th")
+  expect app.shown.game.current.innings.total == 4
+}
+
+test "a correction that ends with the same striker leaves no flag" {
+  var app = typed("{sheet}|single|dot, Abel backs up")
+  app.retype(1, "three")
+  app.go_to_end()
+  expect app.shown.check_count() == 0
+}
+
+test "a flag can be found and accepted, and undo brings it back" {
+  var app = typed("{sheet}|two|dot|four, Abel drives")
+  app.retype(1, "one")
+  expect app.go_to_next_check() and app.position == 3
+  expect app.accept_flag() and not app.go_to_next_check()
+  expect app.texts() == "{sheet}|one|dot|four, Abel drives"
+  expect app.undo() and app.shown.needs_check(3)
+}
+
+test "paragraphs are inserted, deleted and emptied" {
+  var app = typed("a|c|d|e")
+  app.go_to(1)
+  app.insert_above()
+  app.type_text("b")
+  app.go_to(2)
+  app.delete_paragraph()
+  expect app.texts() == "a|b|d|e" and app.draft.text() == "d"
+  app.retype(1, " ")
+  app.go_to(2)
+  expect app.texts() == "a|d|e" and app.draft.text() == "d"
+}
+
+test "canceling drops only the draft's changes, which can be redone" {
+  var app = typed("a|b")
+  app.cancel()
+  app.retype(0, "x")
+  app.cancel()
+  expect app.texts() == "a|b" and app.position == 2
+  expect app.redo() and app.texts() == "x|b"
+}
+
+test "a paste of several lines makes a paragraph of each" {
+  var app = typed("a")
+  app.paste("b\n")
+  app.paste("c\r\n\r\nd\te\r")
+  expect app.texts() == "a|b|c|d e" and app.position == 4
+}
+
+test "Tab goes through the names that fit, starting with those at the crease" {
+  var app = typed("{sheet}|single")
+  app.type_text("four, ")
+  expect app.complete() and app.draft.text() == "four, Bell"
+  app.type_text(" and b")
+  for expected in ["Bell", "Bea Bell", "Best", "Bo Best", "Bell"] {
+    expect app.complete() and app.draft.text() == "four, Bell and {expected}"
+  }
+
+  app.type_text(" q")
+  expect not app.complete()
+}
+
+type Step =
+  | single
+  | wicket
+  | prose
+  | erase
+  | enter
+  | go_to(u8)
+  | insert
+  | delete
+  | accept
+  | next_check
+  | complete
+  | paste
+  | cancel
+  | undo
+  | redo
+
+fn App.take_step(edit self, step: Step) {
+  match step {
+    :single => @type_text("1 ")
+    :wicket => @type_text("lbw ")
+    :prose => @type_text("Abel ")
+    :erase => _ = @edit_draft(:key(:char('u'), :ctrl))
+    :enter => @go_to_end()
+    :go_to(target) => @go_to(target % 6)
+    :insert => @insert_above()
+    :delete => @delete_paragraph()
+    :accept => _ = @accept_flag()
+    :next_check => _ = @go_to_next_check()
+    :complete => _ = @complete()
+    :paste => @paste("3 Bell\n2 Abel")
+    :cancel => @cancel()
+    :undo => _ = @undo()
+    :redo => _ = @redo()
+  }
+}
+
+test "after any edits, undo goes back to the start and redo to the end" (steps: List<Step>) {
+  start = typed("{sheet}|2|4 Abel|0 Bell").written()
+  var app = App.new(start.value)
+  for step in steps.first_items(40) {
+    (before, revision) = (app.written(), app.revision)
+    app.take_step(step)
+    expect app.shown.paragraphs[app.position].text == app.draft.text()
+
+    // Otherwise a change wouldn't be saved.
+    expect app.revision > revision or app.written().paragraphs == before.paragraphs
+  }
+
+  end = app.written()
+  var count = 0
+  while app.undo() { count += 1 }
+  expect app.written().paragraphs == start.paragraphs
+  for _ in 0..count { expect app.redo() }
+  expect app.written().paragraphs == end.paragraphs
+}
