@@ -22,6 +22,8 @@ pub type Reading =
 pub data Label {
   reading: Reading,
   crease: Crease,
+  // The number that a delivery here has, or would have. It's none once the side is all out.
+  next_ball: Text?,
   // How many bytes of the paragraph are its outcome or its keyword.
   head_size: Size = 0,
   problem: Text? = none,
@@ -53,7 +55,7 @@ pub fn score(paragraphs: [Text]) -> Game {
   }
 
   for index, text in paragraphs {
-    var label = Label { reading: :prose, crease: game.crease() }
+    var label = Label { reading: :prose, crease: game.crease(), next_ball: game.next_ball() }
     game.read(text, rejected.get(index), edit label) catch problem {
       (label.reading, label.problem) = (:ignored, problem.message)
     }
@@ -81,8 +83,8 @@ fn Game.bowl(edit self, text: Str, found: Outcome, edit label: Label) {
   var ball = found.ball
   if edit ball.wicket is some(wicket) { label.problem = @name_wicket(edit wicket, text, found.end) }
 
+  if @is_between_overs() { @over.clear() }
   edit innings = @current.innings
-  if @over.count(earlier => earlier.is_legal()) == balls_per_over { @over.clear() }
   if @over.is_empty() and innings.bowling.bowler == innings.bowling.other_end {
     label.problem = label.problem else "{innings.bowling.bowler} bowled the last over too"
   }
@@ -98,6 +100,14 @@ fn Game.require_play(self) {
   if @current.innings.is_all_out() {
     fail Problem { message: "Not counted, since the side is all out. Start the next with Innings:" }
   }
+}
+
+pub fn Game.is_between_overs(self) -> Bool {
+  @over.count(ball => ball.is_legal()) == balls_per_over
+}
+
+fn Game.next_ball(self) -> Text? {
+  if @current.innings.is_all_out() { none } else { @current.innings.next_ball() }
 }
 
 pub fn Game.crease(self) -> Crease {

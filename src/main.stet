@@ -17,11 +17,13 @@ data Options is cli.Cli {}
 const time_to_stop = 5s
 
 // Takes over the terminal, runs the view until it ends, and then puts the terminal back.
-fn run_on_screen(edit app: App) -> ui.Ending {
+fn run_on_screen(edit state: view.State) -> ui.Ending {
   (ending, received) = terminal.full_screen(time_to_stop, screen => with ScreenIo = screen.io() {
-    ui.run(edit app, (edit draft, edit provider) => with ui.View = edit provider {
-      view.show(edit draft)
-    })
+    ui.run(
+      edit state,
+      ui.Options { theme: view.theme },
+      (edit draft, edit provider) => with ui.View = edit provider { view.show(edit draft) },
+    )
   })
 
   // If a signal stopped the program, it exits by that signal once main has returned.
@@ -31,8 +33,8 @@ fn run_on_screen(edit app: App) -> ui.Ending {
 
 fn main() -> u8 {
   _ = cli.read<Options>("program") catch e { return cli.report(e) }
-  var app = App.new(Commentary.new([]))
-  ending = run_on_screen(edit app) catch e {
+  var state = view.State { app: App.new(Commentary.new([])) }
+  ending = run_on_screen(edit state) catch e {
     return io.report(1, "program: can't use the terminal: {e}")
   }
 

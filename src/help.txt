@@ -1,0 +1,28 @@
+Type a paragraph for each delivery, starting with its outcome. Anything else is a note.
+
+OUTCOMES
+  dot, single, two, 3 runs, four, six
+  wide, 2 wides, no ball, no ball four, bye, 2 leg byes
+  bowled, lbw, hit wicket, caught Smith, caught and bowled, stumped Carey
+  run out, run out Duckett, 1 run out by Smith, wide stumped, out!
+
+INSTRUCTIONS
+  Team: England: Zak Crawley, Ben Duckett   the first team given bats first
+  Bowler: Starc        stays on at this end until you name another
+  Batter: Stokes       comes in ahead of the next on the sheet
+  Strike: Root         is on strike, as when the batters crossed in a run out
+  Retired: Root        leaves, and may come back
+  Penalty: 5           extras for the batting side
+  Innings: Australia   starts the next innings
+  Note: Two slips      is prose, though it starts with an outcome
+
+KEYS
+  Enter                finish this paragraph, and go to the next ball
+  Tab                  complete a name, and again for another
+  Up, Down, PgUp, PgDn go to another paragraph, to correct it
+  Esc                  drop the changes to this paragraph
+  Ctrl-O, Ctrl-D       open a paragraph above, delete this one
+  Ctrl-N, Ctrl-K       go to the next flag, keep flagged prose as written
+  Ctrl-Z, Ctrl-R       undo, redo
+  Ctrl-T, Ctrl-X       show the scorecard, export
+  Ctrl-S, Ctrl-Q       save now (it also saves every second), quit

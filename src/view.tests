@@ -1,0 +1,91 @@
+// A Session runs the view with no terminal.
+import ./commentary { Commentary }
+
+const up = "\x1b[A"
+const clear_line = "\x15"
+const sheets = "Team: Kent: Ann Abel, Bea Bell, Cat Bell\rTeam: Essex: Zoe Zane\rBowler: zane\r"
+
+fn frame_after(keys: Str, size: (Int, Int) = (80, 24)) -> tui.Frame {
+  var state = State { app: App.new(Commentary.new([])) }, session = ui.Session.new(size, theme)
+  _ = session.render((edit provider) => with ui.View = edit provider { show(edit state) })
+  session.send_keys(keys)
+  session.render((edit provider) => with ui.View = edit provider { show(edit state) })
+}
+
+fn expect_on_screen(keys: Str, expected: [Str]) {
+  screen = frame_after(keys).text()
+  for text in expected { expect screen.contains(text) }
+}
+
+test "each paragraph is labeled, and so is the ball to come" {
+  expect_on_screen("{sheets}Hello\rfour, a\t drives\rwide\rsingle\r", [
+    " Kent 6/0   0.2 overs   Extras 1",
+    " On strike: Bea Bell 0 (0)   Ann Abel 5 (2)",
+    " Bowling:   Zoe Zane 0.2-0-6-0   This over 4 wd 1",
+    "       note                     │ Hello",
+    "   0.1 4      Abel          4/0 │ four, Abel drives",
+    "   0.2 wd     Abel          5/0 │ wide",
+    "   0.2 1      Abel          6/0 │ single",
+    "   0.3        B Bell            ┃",
+  ])
+}
+
+test "the names that Tab would give are offered" {
+  expect_on_screen("{sheets}six, be", ["Tab: Bell · Bea Bell"])
+  expect_on_screen("{sheets}six, xy\t", ["No player's name starts like that."])
+}
+
+test "a correction reworks the labels, and its flag can be accepted" {
+  corrected = "{sheets}two\rfour, Abel drives\r{up}{up}{clear_line}three\r"
+  expect_on_screen(corrected, [
+    "!  0.2 4      B Bell        7/0 │ four, Abel drives",
+    "Written with Ann Abel on strike",
+    "1 paragraph to check",
+  ])
+  expect_on_screen("{corrected}\x0e", ["press Ctrl-K"])
+  expect_on_screen("{corrected}\x0e\x0b", ["   0.2 4      B Bell        7/0 ┃ four, Abel drives"])
+  expect_on_screen("{corrected}\x1a", ["   0.2 4      Abel          6/0 │ four, Abel drives"])
+}
+
+test "typing over the scorecard or the help loses no key" {
+  expect_on_screen("{sheets}four\r\x14", ["Ann Abel  not out"])
+  expect_on_screen("\x07", ["OUTCOMES"])
+  expect_on_screen("{each("\x14", "\x07")}six", ["6/0 ┃ six"])
+}
+
+test "the cursor stays on the screen in a long match, and in a long paragraph" {
+  keys = each("dot\r".repeat(40), "dot\r".repeat(40) + up.repeat(30), "word ".repeat(150))
+  frame = frame_after("{keys}§", (40, 12))
+  (_, row) = frame.cursor else panic("there's no cursor")
+  expect frame.text().lines()[row].contains("§")
+}
+
+table Press    | keys: Str {
+  single       | "1 Abel "
+  wicket       | "lbw\r"
+  wide_letters | "界é"
+  enter        | "\r"
+  tab          | "\t"
+  up           | "\x1b[A"
+  down         | "\x1b[B"
+  page_up      | "\x1b[5~"
+  page_down    | "\x1b[6~"
+  left         | "\x1b[D"
+  backspace    | "\x7f"
+  insert       | "\x0f"
+  delete       | "\x04"
+  undo         | "\x1a"
+  next_check   | "\x0e"
+  scorecard    | "\x14"
+  click        | "\x1b[<0;9;6M\x1b[<0;9;6m"
+  paste        | "\x1b[200~4\r\x07Bell\x1b[201~"
+}
+
+test "any keys can be pressed on a screen of any size" (
+  presses: List<Press>,
+  columns: u8,
+  rows: u8,
+) {
+  keys = presses.first_items(20).map(press => press.keys).join("")
+  _ = frame_after("Team: K: Abel, Bell\r{keys}", (columns % 100, rows % 30))
+}
