@@ -1,29 +1,103 @@
-// program
+// commentary FILE
 //
-// Shows a screen on the terminal until the user quits.
+// Runs the editor on the terminal, and does its saving and exporting.
 import cli
 import io
+import json
+import printf
 import screen_io { ScreenIo }
 import terminal
 import extra/term_ui as ui
 import ./app { App }
 import ./commentary { Commentary }
+import ./export
+import ./file { File }
 import ./view
 
-// Edits cricket commentary.
-data Options is cli.Cli {}
+// Edits the cricket commentary in FILE, and keeps the score.
+data Options {
+  file: cli.File,
+  out: cli.File?,  // where Ctrl-X exports to (default: NAME-export.txt in this folder)
+  print: Bool,     // print the commentary and its scorecard, and don't edit it
+}
+
+Options is cli.Cli { file as "FILE", out as "-o --out OUT" }
+
+const save_interval = 1s
 
 // How long the program has to finish after a signal such as SIGTERM.
 const time_to_stop = 5s
 
-// Takes over the terminal, runs the view until it ends, and then puts the terminal back.
-fn run_on_screen(edit state: view.State) -> ui.Ending {
+type Failure { message: LogLine }
+
+type Session {
+  screen: view.State,
+  file: File,
+  // The app's revision that the file holds.
+  saved_revision: Size,
+  // Whether the screen says that another program has changed the file.
+  has_conflict: Bool = false,
+}
+
+fn Session.is_saved(self) -> Bool { @screen.app.revision == @saved_revision }
+
+// Play doesn't stop for a full disk, so editing goes on after a failure. Returns true if it saved.
+fn Session.save_or_warn(edit self, overwrites: Bool = false) -> Bool {
+  @has_conflict = false
+  @file.save(@screen.app.written(), overwrites) catch e {
+    @has_conflict = e is file.Changed(_)
+    @screen.alarm = "Not saved: {e}.{if @has_conflict { " Ctrl-S saves over it." } else { "" }}"
+    return false
+  }
+
+  @saved_revision = @screen.app.revision
+  @screen.alarm.clear()
+  true
+}
+
+fn Session.save_at_exit(edit self) {
+  if @is_saved() { return }
+  @file.save(@screen.app.written()) catch e {
+    print_export(@screen.app.written())
+    fail Failure { message: "can't save the commentary, so it's printed above: {e}" }
+  }
+}
+
+// Returns what to tell the user.
+fn export_to(out: Path, source: Path, written: Commentary) -> Text {
+  {
+    if io.is_same_file(out, source) {
+      return "Not exported, since that's the commentary's own file."
+    }
+
+    io.save(out, export.text(written))
+  } catch e {
+    return "Not exported: {e}"
+  }
+
+  checks = written.check_count()
+  remark = if checks == 0 { "" } else { ", with {checks} still to check" }
+  "Exported to {out.display()}{remark}"
+}
+
+fn show(edit session: Session, source: Path, out: Path) {
+  view.show(edit session.screen)
+  if ui.every("save", save_interval) and not session.is_saved() { _ = session.save_or_warn() }
+  if ui.is_pressed(:char('s'), mods: :ctrl)
+      and session.save_or_warn(overwrites: session.has_conflict) {
+    session.screen.notice = "Saved."
+  }
+
+  if ui.is_pressed(:char('x'), mods: :ctrl) {
+    session.screen.notice = export_to(out, source, session.screen.app.written())
+  }
+}
+
+fn edit_on_screen(edit session: Session, source: Path, out: Path) -> ui.Ending {
   (ending, received) = terminal.full_screen(time_to_stop, screen => with ScreenIo = screen.io() {
-    ui.run(
-      edit state,
-      ui.Options { theme: view.theme },
-      (edit draft, edit provider) => with ui.View = edit provider { view.show(edit draft) },
-    )
+    ui.run(edit session, ui.Options { theme: view.theme }, (edit draft, edit provider) => {
+      with ui.View = edit provider { show(edit draft, source, out) }
+    })
   })
 
   // If a signal stopped the program, it exits by that signal once main has returned.
@@ -31,16 +105,48 @@ fn run_on_screen(edit state: view.State) -> ui.Ending {
   ending
 }
 
-fn main() -> u8 {
-  _ = cli.read<Options>("program") catch e { return cli.report(e) }
-  var state = view.State { app: App.new(Commentary.new([])) }
-  ending = run_on_screen(edit state) catch e {
-    return io.report(1, "program: can't use the terminal: {e}")
+fn print_export(written: Commentary) {
+  for line in export.text(written).lines() { Console.print(printf.replace_control_chars(line)) }
+}
+
+fn export_path(options: Options) -> Path {
+  if options.out is some(out) { return out.path() }
+  name = options.file.text().split('/').last() else panic("splitting gives at least one part")
+  "./{name.trim_suffix(".json")}-export.txt"
+}
+
+fn run(options: Options) -> u8 {
+  source = options.file.path()
+  (opened, written) = file.open(source) catch e {
+    fail Failure {
+      message: match e {
+        io.Error(reason) => "can't read {reason}"
+        json.Error(reason) => "that file isn't a saved commentary: {reason}"
+      },
+    }
   }
 
-  // Save the user's work however it ended, but act on what they chose only after a quit.
+  if options.print {
+    if not opened.exists() { fail Failure { message: "there's no file {options.file}" } }
+    print_export(written)
+    return 0
+  }
+
+  app = App.new(written)
+  var session = Session { saved_revision: app.revision, screen: view.State { app }, file: opened }
+  ending = edit_on_screen(edit session, source, export_path(options)) catch e {
+    session.save_at_exit()
+    fail Failure { message: "can't use the terminal: {e}" }
+  }
+
+  session.save_at_exit()
   match ending {
     :quit => 0
     :interrupted => 130  // as a shell reports Ctrl-C
   }
+}
+
+fn main() -> u8 {
+  options = cli.read<Options>("commentary") catch e { return cli.report(e) }
+  run(options) catch failure { io.report(1, "commentary: {failure.message}") }
 }

@@ -1,37 +1,112 @@
-// These tests run the real main on a fake terminal. Time is simulated, so waiting takes no time.
-import sockets { FakeSignals }
-import system { FakeEnv, FakeLog, FakeStdin, FakeStdout }
-import unix { FakeTerminal }
-
-with Env = FakeEnv.new(),
-  Log = FakeLog.new(),
-  Signals = FakeSignals.new(),
-  Stdin = FakeStdin { input: [], stays_open: true },
-  Stdout, Console = FakeStdout.new(),
-  Terminal = FakeTerminal.new()
-
-test "Ctrl-Q quits, and the terminal is put back" {
-  // If the key were lost, the program would rightly keep running.
-  run_as_written()
-  Stdin.after(2s, "\x11")
-  expect main() == 0 and Terminal.mode is :normal
-  expect Stdout.out.contains("overs")
+// These tests run the real main on a simulated machine, where waiting takes no time.
+import tasks
+import extra/tui
+import server/scenarios {
+  HostProcess, becomes_true, read_file, run_command, start_command, write_file,
 }
 
-test "Ctrl-C isn't a success" {
-  run_as_written()
-  Stdin.after(1s, "\x03")
-  expect main() == 130
+const quit = "\x11"
+const export_key = "\x18"
+const save_key = "\x13"
+
+fn with_machine(scene: fn()) { scenarios.run(main, autostart: false, scene) }
+
+fn screen(editor: HostProcess) -> Text {
+  var pane = tui.Pane.new(80, 24, 0)
+  _ = pane.push(editor.terminal_output().bytes)
+  pane.frame(0).text()
 }
 
-test "the terminal is put back after SIGTERM" {
-  run_as_written()  // If the signal were lost, the program would rightly keep running.
-  Signals.after(1s, :term)
-  _ = main()
-  expect Terminal.mode is :normal and Signals.exit_signal == :term
+// Types the keys, and waits for the screen to show the text.
+fn press(editor: HostProcess, keys: Str, expected: Str) {
+  editor.type_text(keys)
+  expect becomes_true(3s, () => screen(editor).contains(expected))
 }
 
-test "it says so if there's no terminal" {
-  Terminal.attached = false
-  expect main() == 1 and Log.lines.any(line => line.contains("can't use the terminal"))
+fn start(arguments: Str) -> HostProcess {
+  editor = start_command(arguments, has_terminal: true)
+  press(editor, "", "overs")
+  editor
+}
+
+fn printed() -> Text { run_command("match.json --print").stdout }
+
+test "an unfinished paragraph is saved however the editor is stopped" with scenarios {
+  with_machine(() => {
+    editor = start("match.json")
+    press(editor, "four\rsix, over the", "10/0")
+    match each(0..4) {
+      0 => editor.type_text(quit)
+      1 => editor.type_text("\x03")
+      2 => editor.signal(:term)
+      else => editor.signal(:hup)
+    }
+
+    _ = editor.wait_for_exit(5s)
+    expect printed().contains("(10/0)\nsix, over the\n")
+  })
+}
+
+test "a killed editor has saved by itself, and the match carries on" with scenarios {
+  with_machine(() => {
+    first = start("match.json")
+    press(first, "single\r", "1/0")
+    _ = tasks.sleep(2s)
+    first.signal(:kill)
+
+    second = start("match.json")
+    press(second, "four", "0.2 4      Batter 2      5/0")
+    second.type_text(quit)
+    expect second.wait_for_exit(1s) == 0
+  })
+}
+
+test "Ctrl-X exports what --print prints" with scenarios {
+  with_machine(() => {
+    editor = start("match.json")
+    press(editor, "wide{export_key}", "Exported to ./match-export.txt")
+    press(editor, save_key, "Saved.")
+    expect read_file("match-export.txt") == printed() and printed().contains("SCORECARD")
+
+    press(start("match.json --out report"), export_key, "Exported to report")
+    expect read_file("report") == printed()
+    press(start("match.json --out match.json"), export_key, "Not exported")
+  })
+}
+
+test "two editors don't save over each other unless they're told to" with scenarios {
+  with_machine(() => {
+    (first, second) = (start("match.json"), start("match.json"))
+    press(first, "four{save_key}", "Saved.")
+    press(second, "six{save_key}", "another program has changed the file")
+    expect printed().contains("Team 1 4/0")
+
+    press(second, save_key, "Saved.")
+    expect printed().contains("Team 1 6/0") and not screen(second).contains("Not saved")
+  })
+}
+
+test "commentary that can't be saved is printed at the end" with scenarios {
+  with_machine(() => {
+    editor = start("missing/match.json")
+    press(editor, "four, what a shot", "Not saved")
+    editor.type_text(quit)
+    expect editor.wait_for_exit(1s) == 1
+    expect editor.terminal_output().contains("SCORECARD")
+  })
+}
+
+test "a file that isn't a commentary is left alone" with scenarios {
+  with_machine(() => {
+    write_file("list", "shopping list")
+    expect start_command("list", has_terminal: true).wait_for_exit(1s) == 1
+    expect read_file("list") == "shopping list"
+  })
+}
+
+test "it says so if there's no terminal, or nothing to print" with scenarios {
+  with_machine(() => {
+    expect run_command("match.json").stderr.contains("can't use the terminal")
+    expect run_command("match.json --print").exit_code == 1
+  })
 }

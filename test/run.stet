@@ -1,21 +1,21 @@
-// Types into the built program, PROGRAM, on a terminal of its own, and checks what it draws.
-//
-// Keep this to starting, a key or two and quitting. Test whole screens with a ui.Session.
+// Types into the built program, PROGRAM, on a terminal of its own: a short session, and then a
+// match as long as five full days of a Test.
 import exec
+import io
 import net
 import settings
 import tasks
 import extra/tui
 
-// Plays the program's output on `screen`, which is a terminal emulator, until that shows `text`.
-fn wait_for(terminal: net.Conn, edit screen: tui.Pane, text: Str) {
-  while not screen.frame(0).text().contains(text) {
-    output = tasks.limit_waits(10s, () => terminal.next()) catch _ { none }
-    _ = screen.push(output else panic("it didn't show {text}, but {screen.frame(0).text()}"))
-  }
-}
+const sheets = "Team: Kent: Ann Abel, Bea Bell\rTeam: Essex: Zoe Zane, Yas York\r"
+const up = "\x1b[A"
+const page_up = "\x1b[5~"
+const clear_line = "\x15"
+const export_key = "\x18"
+const quit = "\x11"
 
-fn main() {
+// Starts the editor, types each step's keys and waits for its text to show, and then quits.
+fn edit_match(steps: [(Str, Str)]) {
   program = settings.program("PROGRAM") else panic("PROGRAM isn't set")
   options = exec.Start {
     input: :terminal,
@@ -25,14 +25,45 @@ fn main() {
     input_permit: exec.any_input(),
   }
 
-  // To pass arguments, write "{program} ARG" in place of `program`.
-  :started(child) = exec.start(program, options) else panic("it didn't start")
+  :started(child) = exec.start("{program} match.json", options) else panic("it didn't start")
   terminal = Exec.stream(child, :input) else panic("it has no terminal")
   var screen = tui.Pane.new(80, 24, 0)
-  wait_for(terminal, edit screen, "0.0 overs")
-  terminal.add("\x11".bytes)
+  wait_for(terminal, edit screen, "overs")
+  for (keys, expected) in steps {
+    terminal.add(keys.bytes)
+    wait_for(terminal, edit screen, expected)
+  }
 
   // Read to the end, since it can't end while the terminal's buffer is full.
+  terminal.add(quit.bytes)
   while tasks.limit_waits(10s, () => terminal.next()) is not none {}
   if not exec.wait_for_end(child) is :exited(0) { panic("it didn't end cleanly") }
+}
+
+// Plays the program's output on `screen`, which is a terminal emulator, until that shows `text`.
+fn wait_for(terminal: net.Conn, edit screen: tui.Pane, text: Str) {
+  while not screen.frame(0).text().contains(text) {
+    output = tasks.limit_waits(30s, () => terminal.next()) catch _ { none }
+    _ = screen.push(output else panic("it didn't show {text}, but {screen.frame(0).text()}"))
+  }
+}
+
+fn main() {
+  edit_match([
+    ("{sheets}two\rfour, ab\t drives\r", "Kent 6/0"),
+    ("{up}{up}{clear_line}three", "Written with Ann Abel on strike"),
+  ])
+
+  // The flag is still there in a new session. Then 450 overs are pasted in, and the first ball's
+  // correction is taken back, which changes who faced every one of them.
+  over = "two, and Abel works it away past the diving man at square leg\r".repeat(6)
+  day = "Bowler: Zane\r{over}Bowler: York\r{over}".repeat(225)
+  edit_match([
+    ("", "1 paragraph to check"),
+    ("\x1b[200~{day}\x1b[201~", "Kent 5407/0   450.2 overs"),
+    (page_up.repeat(270), "┃ Team: Kent"),
+    ("\x1b[B\x1b[B{clear_line}two", "1,350 paragraphs to check"),
+    (export_key, "Exported"),
+  ])
+  if not io.read_text("match-export.txt").contains("Kent 5406/0\n") { panic("the export is wrong") }
 }
