@@ -95,6 +95,15 @@ pub fn Innings.play(edit self, ball: Delivery) {
         }
   }
 
+  // A wicket puts out the batter that it names, and nobody else.
+  claim @falls.size == (old @falls).size + if ball.wicket is none { 0 } else { 1 }
+  claim every at, batter in @batters {
+    (batter.dismissal is not none)
+      == ((old @batters)[at].dismissal is not none
+        or (ball.wicket is some(wicket)
+          and at == if wicket.takes_non_striker { old @non_striker } else { old @striker }))
+  }
+
   // Odd runs change the strike, and so does the end of an over. Together they cancel out. A batter
   // who isn't out moves in the same way whether or not their partner is.
   spec ends_over = ball.call is :fair and old @legal_balls % 6 == 5

@@ -110,3 +110,11 @@ test "it says so if there's no terminal, or nothing to print" with scenarios {
     expect run_command("match.json --print").exit_code == 1
   })
 }
+
+test "Ctrl-C isn't a success, and leaves no file if nothing was typed" with scenarios {
+  with_machine(() => {
+    editor = start("match.json")
+    editor.type_text("\x03")
+    expect editor.wait_for_exit(1s) == 130 and read_file("match.json") is none
+  })
+}
