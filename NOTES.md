@@ -20,3 +20,31 @@
 5. If my fix changes who faced a later ball, prose that names the other batter is flagged.
 6. The editor never rewrites my prose.
 7. What I've typed isn't lost, and a file that isn't commentary is never saved over.
+
+## Other rules that a user would notice
+- "3 wides" is three runs in all, so the batters ran two. "Wide four" is five wides.
+- An outcome's number is at most nine. "50 up", "2.30" and "Four-day" start notes.
+- After punctuation, a further part of an outcome has to end in punctuation too, or a wicket in a
+  name. "No ball, four!" is five runs, and "No ball, two men were out of place" is one.
+- Only a run out falls to a no-ball, and a wide also allows a stumping or hit wicket. Any other wicket
+  with those calls is not out.
+- A run out takes the striker, unless the other batter's name or "non-striker" comes right after it.
+  The new batter takes the place that the completed runs give, and `Strike:` overrides that.
+- A bare "Out!" or "Wicket!" takes the striker, and isn't credited to the bowler.
+- A no-ball counts as a ball faced, and a wide doesn't. Byes and leg byes, even from a no-ball, aren't
+  charged to the bowler. Any four or six off the bat counts as a boundary.
+- Ten wickets end an innings. Later deliveries are kept and marked, but don't count until `Innings:`.
+- `Innings:` with no name starts the other side's. Before any play, it chooses who bats first.
+- Team sheets apply to the whole match, wherever they're typed. Unnamed players are "Batter 4" or
+  "Bowler 1". Words in parentheses aren't part of a name.
+- A bowler stays on at their end until another is named. Two overs in a row count, with a warning.
+- An instruction that can't be followed is marked and has no effect.
+- A batter who retired comes back unasked when nobody else is left.
+- Any word of a name, in any case, names a batter, unless it's within another player's full name.
+- A flag lasts, through saves and other edits, until the name is gone, the original striker is back,
+  or Ctrl-K accepts it. An export includes it as "[Check: …]".
+- Respelling a batter on the team sheet counts as a change of who faced. Naming "Batter 4" doesn't.
+- An emptied paragraph is deleted. Undo goes a paragraph at a time, and lasts for the session.
+- A paste of several lines becomes paragraphs after the current one.
+- If another program changes the file, saving stops with a warning, and Ctrl-S then saves over it.
+  Commentary that still isn't saved at exit is printed.

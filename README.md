@@ -1,3 +1,59 @@
 # Commentary That Keeps Score
 
-A cricket commentary editor for the terminal.
+A cricket commentary editor for the terminal. Type a paragraph for each delivery, starting with its
+outcome, and it works out the score, the ball number and the batter on strike. Fix an earlier ball
+and it reworks the rest, and flags any prose that now names the wrong batter.
+
+    stet build
+    tmp/main match.json            # edits the file, and saves it every second
+    tmp/main match.json --print    # prints the commentary and the scorecard
+
+Type these, with Enter after each. Tab completes a name, so `cr` and Tab gives `Crawley`.
+
+    Team: England: Zak Crawley, Ben Duckett, Ollie Pope
+    Team: Australia: Mitchell Starc, Steve Smith
+    Bowler: Starc
+    Two, clipped off the pads.
+    Four! Crawley drives.
+    Wide, down leg.
+
+Now press Up three times, and change `Two` to `Three`:
+
+       0.1 3      Crawley       3/0 ┃ Three, clipped off the pads.
+    !  0.2 4      Duckett       7/0 │ Four! Crawley drives.
+                                    │ Written with Zak Crawley on strike, but Ben
+                                    │ Duckett faced it
+       0.3 wd     Duckett       8/0 │ Wide, down leg.
+
+Ctrl-N goes to the flag, where you can fix the name, or press Ctrl-K to keep it. Ctrl-T shows the
+scorecard, and Ctrl-Q quits. Ctrl-X exports to match-export.txt in the working folder, or to the file
+that `--out` names, and replaces what's there. Ctrl-G shows [every outcome, instruction and
+key](src/help.txt).
+
+## What's proved
+These hold for any deliveries, once each has been read from its paragraph.
+- An innings' total is its batters' runs plus its extras. Runs off the bat go to the striker alone.
+- A wide or a no-ball leaves the ball count alone, and any other ball adds one.
+- The strike changes after odd runs and after six legal balls, and the two cancel out. The bowling
+  changes ends after those six balls, and after no other.
+- A wicket puts out the batter that it names and nobody else. Until the side is all out, two
+  different batters are in, and neither is out.
+- Reworking a commentary changes no paragraph's text, and the match that it gives depends on that
+  text alone, and not on what it said before a correction.
+
+## What's only tested
+Reading outcomes and names, the labels, who comes in next, the bowlers' figures, the printed
+scorecard and export, the flags, completion, editing and undo, the screen, and saving. The labels,
+the flags and the scorecard's runs are compared with a separate, plain scorer on generated matches.
+Saving is tried with a failing disk, signals, a kill and two editors on one file. A kill can lose the
+last second's typing. test/run.stet types into the built program, and corrects a match of 450 overs.
+
+## The code
+| In src/ | What it has |
+|-|-|
+| delivery, innings, bowling | The rules of scoring |
+| outcome, names, teams | Reading the text |
+| game, instructions | The match and the labels that follow from the paragraphs |
+| commentary | Reworking after a correction, and the flags |
+| scorecard, export, file | What's printed and saved |
+| app, view, page, main | The editor's state, its keys, its drawing, and the command |
