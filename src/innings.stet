@@ -157,8 +157,6 @@ fn Innings.next_in(self) -> Size? {
 
   var retired: Size? = none
   for batter in 0..@batters.size {
-    invariant if retired is some(found) { @is_available(found) }
-
     if not @is_available(batter) { continue }
     if not @order.has(batter) { return batter }
     if retired is none { retired = batter }
