@@ -65,3 +65,45 @@ test "the printed card agrees with a plain scorer, and adds up" (balls: List<mod
   expect printed_runs(card, "Extras") == book.extras
   expect printed_runs(card, "Total") == book.runs.sum() + book.extras
 }
+
+fn ashes(paragraphs: Str) -> Game {
+  england = "Team: England: Zak Crawley, Ben Duckett, Ollie Pope, Ben Stokes"
+  australia = "Team: Australia: Mitchell Starc, Steve Smith"
+  game.score("{england}|{australia}|Bowler: Starc|{paragraphs}".split('|').map(part => copy part))
+}
+
+// The card has each of `rows`, written with single spaces, and `striker` faces the next ball.
+fn expect_card(paragraphs: Str, rows: [Str], striker: Str) {
+  scored = ashes(paragraphs)
+  card = text(scored).lines().map(line => line.words().list().join(" "))
+  for row in rows { expect card.has(row) }
+  expect scored.crease().striker == striker
+}
+
+test "runs off a no-ball or a wide count when more words follow" {
+  expect_card(
+    "No ball, single to cover|dot",
+    ["Zak Crawley not out 1 1 0 0", "Extras (nb 1) 1", "Total (0 wickets, 0.1 overs) 2"],
+    striker: "Ben Duckett",
+  )
+  expect_card(
+    "No ball, four runs to Crawley",
+    ["Zak Crawley not out 4 1 1 0", "Total (0 wickets, 0.0 overs) 5"],
+    striker: "Zak Crawley",
+  )
+  expect_card(
+    "Wide, 2 runs as it beats the keeper",
+    ["Extras (w 3) 3", "Total (0 wickets, 0.0 overs) 3"],
+    striker: "Zak Crawley",
+  )
+  expect_card(
+    "No ball, leg bye off the hip",
+    ["Extras (lb 1, nb 1) 2", "Total (0 wickets, 0.0 overs) 2"],
+    striker: "Ben Duckett",
+  )
+  expect_card(
+    "No ball, 1 run out by Smith",
+    ["Zak Crawley run out (Steve Smith) 1 1 0 0", "Total (1 wicket, 0.0 overs) 2"],
+    striker: "Ben Duckett",
+  )
+}

@@ -89,3 +89,10 @@ test "any keys can be pressed on a screen of any size" (
   keys = presses.first_items(20).map(press => press.keys).join("")
   _ = frame_after("Team: K: Abel, Bell\r{keys}", (columns % 100, rows % 30))
 }
+
+test "the labels follow from runs off a no-ball" {
+  expect_on_screen("{sheets}No ball, single to cover\rdot", [
+    "   0.1 nb+1   Abel          2/0 │ No ball, single to cover",
+    "   0.1 •      B Bell        2/0 ┃ dot",
+  ])
+}
