@@ -7,25 +7,27 @@ pub const side: List<Text> = [
   "Ann", "Bea", "Cat", "Dee", "Eve", "Fay", "Gil", "Hat", "Ida", "Jan", "Kim",
 ]
 
-pub table Ball   | words: Str            | bat: Int | extras: Int | crossings: Int | counts: Bool {
-  dot            | "dot"                 | 0        | 0           | 0              | true
-  single         | "single"              | 1        | 0           | 1              | true
-  two            | "Two"                 | 2        | 0           | 2              | true
-  three          | "3 runs"              | 3        | 0           | 3              | true
-  four           | "FOUR"                | 4        | 0           | 0              | true
-  six            | "six"                 | 6        | 0           | 0              | true
-  wide           | "wide"                | 0        | 1           | 0              | false
-  two_wides      | "2 wides"             | 0        | 2           | 1              | false
-  five_wides     | "five wides"          | 0        | 5           | 0              | false
-  no_ball        | "no-ball"             | 0        | 1           | 0              | false
-  no_ball_hit    | "no ball, single"     | 1        | 1           | 1              | false
-  no_ball_bowled | "no ball, bowled"     | 0        | 1           | 0              | false
-  bye            | "bye"                 | 0        | 1           | 1              | true
-  leg_byes       | "2 leg byes"          | 0        | 2           | 2              | true
-  bowled         | "bowled"              | 0        | 0           | 0              | true
-  wide_stumped   | "wide, stumped"       | 0        | 1           | 0              | false
-  run_out        | "1 run out"           | 1        | 0           | 1              | true
-  backing_up     | "run out non-striker" | 0        | 0           | 0              | true
+pub table Ball   | words: Str                  | bat: Int | extras: Int | crossings: Int | counts: Bool {
+  dot            | "dot"                       | 0        | 0           | 0              | true
+  single         | "single"                    | 1        | 0           | 1              | true
+  two            | "Two"                       | 2        | 0           | 2              | true
+  three          | "3 runs"                    | 3        | 0           | 3              | true
+  four           | "FOUR"                      | 4        | 0           | 0              | true
+  six            | "six"                       | 6        | 0           | 0              | true
+  wide           | "wide"                      | 0        | 1           | 0              | false
+  two_wides      | "2 wides"                   | 0        | 2           | 1              | false
+  five_wides     | "five wides"                | 0        | 5           | 0              | false
+  no_ball        | "no-ball"                   | 0        | 1           | 0              | false
+  no_ball_hit    | "no ball, single"           | 1        | 1           | 1              | false
+  no_ball_bowled | "no ball, bowled"           | 0        | 1           | 0              | false
+  no_ball_driven | "no ball, 3 runs to cover"  | 3        | 1           | 3              | false
+  wide_missed    | "wide, bye past the keeper" | 0        | 2           | 1              | false
+  bye            | "bye"                       | 0        | 1           | 1              | true
+  leg_byes       | "2 leg byes"                | 0        | 2           | 2              | true
+  bowled         | "bowled"                    | 0        | 0           | 0              | true
+  wide_stumped   | "wide, stumped"             | 0        | 1           | 0              | false
+  run_out        | "1 run out"                 | 1        | 0           | 1              | true
+  backing_up     | "run out non-striker"       | 0        | 0           | 0              | true
 }
 
 pub data Faced { number: Text, striker: Text, other: Text, score: Text }

@@ -93,3 +93,56 @@ test "a run out is the only wicket that falls to a no-ball" {
     }
   }
 }
+
+const written_calls: [(Str, Call)] = [
+  ("No ball", :no_ball),
+  ("NB", :no_ball),
+  ("Wide", :wide),
+  ("wide ball", :wide),
+]
+
+const punctuation = [", ", ",", "! ", ". ", ": ", " - ", "—", ", and "]
+
+// Ways to write runs that can't be taken for anything else.
+const written_runs: [(Str, Runs, Source)] = [
+  ("single", 1, :bat),
+  ("1 run", 1, :bat),
+  ("One run", 1, :bat),
+  ("2 runs", 2, :bat),
+  ("FOUR RUNS", 4, :bat),
+  ("bye", 1, :byes),
+  ("byes", 1, :byes),
+  ("four byes", 4, :byes),
+  ("leg bye", 1, :leg_byes),
+  ("3 leg-byes", 3, :leg_byes),
+  ("2 lb", 2, :leg_byes),
+]
+
+// Some of these have words that could be parts of an outcome.
+const prose = [
+  "",
+  ".",
+  " to cover",
+  " Crawley drives",
+  " écarté",
+  " two men give chase",
+  " 50 up",
+  " out to deep cover",
+  " out of the rough",
+  " bowled too short",
+  " wide of mid-on",
+  ", run out chance missed",
+  "! Bye for now",
+  " off the hip, or was it?",
+]
+
+test "runs after a call are those that it states, whatever prose follows" {
+  (called, call) = each(written_calls)
+  (scored, runs, source) = each(written_runs)
+  for link in punctuation {
+    for rest in prose {
+      text = "{called}{link}{scored}{rest}"
+      expect (text, read(text)?.ball) == (text, some(Delivery { call, runs, source }))
+    }
+  }
+}
