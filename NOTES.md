@@ -20,12 +20,16 @@
 5. If my fix changes who faced a later ball, prose that names the other batter is flagged.
 6. The editor never rewrites my prose.
 7. What I've typed isn't lost, and a file that isn't commentary is never saved over.
+8. A delivery's runs and wicket are those that its opening words state, whatever prose comes after.
 
 ## Other rules that a user would notice
 - "3 wides" is three runs in all, so the batters ran two. "Wide four" is five wides.
 - An outcome's number is at most nine. "50 up", "2.30" and "Four-day" start notes.
-- After punctuation, a further part of an outcome has to end in punctuation too, or a wicket in a
-  name. "No ball, four!" is five runs, and "No ball, two men were out of place" is one.
+- After a call and its punctuation, "single", a number with "run" or "runs", and byes or leg byes
+  count whatever follows. A bare number that more words follow is prose, even after "byes". "No ball,
+  four!" is five runs, and "No ball, two men were out of place" is one.
+- "No ball, 1 run out" is a run and a wicket, unless "to", "towards", "into" or "of" comes next.
+- After punctuation, any other part of an outcome has to end in punctuation too, or a wicket in a name.
 - Only a run out falls to a no-ball, and a wide also allows a stumping or hit wicket. Any other wicket
   with those calls is not out.
 - A run out takes the striker, unless the other batter's name or "non-striker" comes right after it.

@@ -8,6 +8,9 @@ pub data Outcome { ball: Delivery, end: Size }
 
 data Found<T> { value: T, end: Size }
 
+// A bare number or "dot" could be the start of the prose, unlike "single", "2 runs" or "leg bye".
+data Scored { runs: Runs, source: Source, end: Size, is_unmistakable: Bool = true }
+
 // In each list, a phrase comes before any shorter one that it starts with.
 const calls: [(Str, Call)] = [
   ("wides", :wide),
@@ -52,44 +55,71 @@ const number_words = [
   "zero", "one", "two", "three", "four", "five", "six", "seven", "eight", "nine",
 ]
 
+// After "1 run out", these say where the ball went.
+const directions = ["to", "towards", "into", "of"]
+
 // Returns none if the paragraph doesn't start with an outcome.
 pub fn read(text: Str) -> Outcome? {
-  var ball = Delivery {}, end: Size = 0
+  var found = Outcome { ball: Delivery {}, end: 0 }
   if counted_call(text) is some(counted) {
-    (ball, end) = (counted.ball, counted.end)
+    found = counted
   } else {
     if one_of(text, skip_spaces(text, 0), calls) is some(call) {
-      (ball.call, end) = (call.value, call.end)
+      (found.ball.call, found.end) = (call.value, call.end)
     }
 
     // "Wide one" only describes the ball.
-    if phrase(text, 0, "wide one") is none
-        and runs(text, skip_link(text, end)) is some(scored)
-        and (is_joined(text, end) or is_closed(text, scored.end)) {
-      (ball.runs, ball.source, end) = (scored.value.0, scored.value.1, scored.end)
-    }
+    if phrase(text, 0, "wide one") is none { found.read_runs(text) }
   }
 
-  if wicket(text, skip_link(text, end)) is some(method)
-      and can_fall(method.value, ball, is_first: end == 0)
-      and (is_joined(text, end)
+  found.read_wicket(text)
+  if found.end == 0 { return none }
+  found.read_late_call(text)
+  found
+}
+
+fn Outcome.read_runs(edit self, text: Str) {
+  start = skip_link(text, @end)
+  scored = runs(text, start) else return
+  if is_joined(text, @end) or is_closed(text, scored.end) {
+    @score(scored)
+  } else if scored.is_unmistakable {
+    @score(scored)
+
+    // "No ball, 1 run out to deep cover" has no wicket.
+    if phrase(text, @end, "run out") is some(out)
+        and directions.any(word => phrase(text, out, word) is not none) {
+      @end = phrase(text, @end, "run") else @end
+    }
+  } else if one_of(text, start, byes) is some(source) {
+    // The number is prose in "No ball, leg bye two men give chase".
+    @score(Scored { runs: 1, source: source.value, end: source.end })
+  }
+}
+
+fn Outcome.score(edit self, scored: Scored) {
+  (@ball.runs, @ball.source, @end) = (scored.runs, scored.source, scored.end)
+}
+
+fn Outcome.read_wicket(edit self, text: Str) {
+  method = wicket(text, skip_link(text, @end)) else return
+  if can_fall(method.value, @ball, is_first: @end == 0)
+      and (is_joined(text, @end)
         or is_closed(text, method.end)
         or is_before_name(text, method.end)) {
-    (ball.wicket, end) = (Wicket { method: method.value }, method.end)
+    (@ball.wicket, @end) = (Wicket { method: method.value }, method.end)
   }
+}
 
-  if end == 0 { return none }
-
-  // The call may come last, as in "Bowled! No ball!", which saves the batter.
-  if ball.call is :fair
-      and one_of(text, skip_link(text, end), calls) is some(call)
+// The call may come last, as in "Bowled! No ball!", which saves the batter.
+fn Outcome.read_late_call(edit self, text: Str) {
+  if @ball.call is :fair
+      and one_of(text, skip_link(text, @end), calls) is some(call)
       and call.value is :no_ball
-      and (is_joined(text, end) or is_closed(text, call.end)) {
-    (ball.call, end) = (:no_ball, call.end)
-    if ball.wicket?.method != some(:run_out) { ball.wicket = none }
+      and (is_joined(text, @end) or is_closed(text, call.end)) {
+    (@ball.call, @end) = (:no_ball, call.end)
+    if @ball.wicket?.method != some(:run_out) { @ball.wicket = none }
   }
-
-  Outcome { ball, end }
 }
 
 // Whether a batter can be out this way from a ball with the call and the runs read so far.
@@ -118,23 +148,36 @@ fn counted_call(text: Str) -> Outcome? {
 }
 
 // Reads "four", "2 runs", "single", "leg bye", "2 byes" or "byes 2".
-fn runs(text: Str, at: Size) -> Found<(Runs, Source)>? {
+fn runs(text: Str, at: Size) -> Scored? {
   if one_of(text, at, byes) is some(source) {
-    count = number(text, source.end) else Found { value: Runs(1), end: source.end }
-    return Found { value: (count.value, source.value), end: count.end }
+    count = number(text, source.end)
+      else return Scored { runs: 1, source: source.value, end: source.end }
+    unit = unit_end(text, count.end)
+    return Scored {
+      runs: count.value,
+      source: source.value,
+      end: unit else count.end,
+      is_unmistakable: unit is not none,
+    }
   }
 
-  var count = try (one_of(text, at, named_runs) else number(text, at))
-  if phrase(text, count.end, "run out") is none {
-    count.end = phrase(text, count.end, "runs") else phrase(text, count.end, "run") else count.end
+  count = try (one_of(text, at, named_runs) else number(text, at))
+  unit = unit_end(text, count.end)
+  end = unit else count.end
+  if one_of(text, skip_link(text, end), byes) is some(source)
+      and (is_joined(text, end) or is_closed(text, source.end)) {
+    return Scored { runs: count.value, source: source.value, end: source.end }
   }
 
-  if one_of(text, skip_link(text, count.end), byes) is some(source)
-      and (is_joined(text, count.end) or is_closed(text, source.end)) {
-    return Found { value: (count.value, source.value), end: source.end }
-  }
+  is_unmistakable =
+    phrase(text, at, "single") is not none or (unit is not none and number(text, at) is not none)
+  Scored { runs: count.value, source: :bat, end, is_unmistakable }
+}
 
-  Found { value: (count.value, :bat), end: count.end }
+// Returns where "run" or "runs" ends, if it comes next. In "1 run out", it's left for the wicket.
+fn unit_end(text: Str, at: Size) -> Size? {
+  if phrase(text, at, "run out") is not none { return at }
+  phrase(text, at, "runs") else phrase(text, at, "run")
 }
 
 // Reads "lbw", "Out! Caught" or "Wicket!", but not "Out comes the physio".
@@ -214,7 +257,7 @@ pub fn skip_link(text: Str, at: Size) -> Size {
 
 // A part that follows only spaces or a plus sign belongs to the outcome. After other punctuation it
 // may be the start of the prose, as in "No ball, two men were behind square", so it has to be
-// closed.
+// closed unless it's unmistakable.
 fn is_joined(text: Str, at: Size) -> Bool { text[at..skip_link(text, at)].trim() is "" | "+" }
 
 fn is_closed(text: Str, at: Size) -> Bool {

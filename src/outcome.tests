@@ -146,3 +146,18 @@ test "runs after a call are those that it states, whatever prose follows" {
     }
   }
 }
+
+test "after a call and punctuation, a number needs more than prose beside it" {
+  expect_marks("nb", ["No ball, four through the covers", "No ball, Dot run out of patience"])
+  expect_marks("nb+1b", ["No ball, byes 4 past the keeper"])
+  expect_marks("nb+4b", [
+    "No ball, byes 4!",
+    "No ball, byes 4 runs in all",
+    "No ball byes 4 in all",
+  ])
+  expect_marks("nb+1+W", [
+    "No ball, 1 run out",
+    "No ball, one run out at the far end",
+    "No ball, 1 run-out to a direct hit",
+  ])
+}
