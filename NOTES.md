@@ -28,6 +28,8 @@
 - After a call and its punctuation, "single", a number with "run" or "runs", and byes or leg byes
   count whatever follows. A bare number that more words follow is prose, even after "byes". "No ball,
   four!" is five runs, and "No ball, two men were out of place" is one.
+- A line on the screen says that such a number wasn't counted, and how to write it. It isn't something
+  to check, and isn't exported.
 - "No ball, 1 run out" is a run and a wicket, unless "to", "towards", "into" or "of" comes next.
 - After punctuation, any other part of an outcome has to end in punctuation too, or a wicket in a name.
 - Only a run out falls to a no-ball, and a wide also allows a stumping or hit wicket. Any other wicket

@@ -35,3 +35,8 @@ test "an export has the labeled commentary, any flags, and the scorecard" {
     {scorecard.text(corrected.game)}
     """
 }
+
+test "the line about a number that wasn't counted isn't exported" {
+  written = Commentary.new([Paragraph { text: "No ball, four through the covers" }])
+  expect text(written).contains("(1/0)\nNo ball, four through the covers\n\nSCORECARD")
+}

@@ -27,6 +27,8 @@ pub data Label {
   // How many bytes of the paragraph are its outcome or its keyword.
   head_size: Size = 0,
   problem: Text? = none,
+  // Advice that's only for the screen. Unlike a problem, it needn't be dealt with.
+  hint: Text? = none,
   // Lines to show after the paragraph, about a wicket or the end of an over.
   remarks: List<Text> = [],
 }
@@ -82,6 +84,10 @@ fn Game.bowl(edit self, text: Str, found: Outcome, edit label: Label) {
   @require_play()
   var ball = found.ball
   if edit ball.wicket is some(wicket) { label.problem = @name_wicket(edit wicket, text, found.end) }
+
+  if found.uncounted is some(count) {
+    label.hint = "\"{count}\" wasn't counted. To count it, write \"{count}!\""
+  }
 
   if @is_between_overs() { @over.clear() }
   edit innings = @current.innings

@@ -3,8 +3,13 @@
 import unicode
 import ./delivery { Call, Delivery, Method, Runs, Source, Wicket }
 
-// The prose begins at `end`.
-pub data Outcome { ball: Delivery, end: Size }
+pub data Outcome {
+  ball: Delivery,
+  // The prose begins here.
+  end: Size,
+  // A number after the call that was left as prose, as it's written.
+  uncounted: Text? = none,
+}
 
 data Found<T> { value: T, end: Size }
 
@@ -91,9 +96,14 @@ fn Outcome.read_runs(edit self, text: Str) {
         and directions.any(word => phrase(text, out, word) is not none) {
       @end = phrase(text, @end, "run") else @end
     }
-  } else if one_of(text, start, byes) is some(source) {
-    // The number is prose in "No ball, leg bye two men give chase".
-    @score(Scored { runs: 1, source: source.value, end: source.end })
+  } else {
+    // Only the number is prose in "No ball, leg bye two men give chase".
+    if one_of(text, start, byes) is some(source) {
+      @score(Scored { runs: 1, source: source.value, end: source.end })
+    }
+
+    at = skip_link(text, @end)
+    if number(text, at) is some(count) { @uncounted = text[at..count.end].trim() }
   }
 }
 

@@ -161,3 +161,29 @@ test "after a call and punctuation, a number needs more than prose beside it" {
     "No ball, 1 run-out to a direct hit",
   ])
 }
+
+test "a bare number is reported if it's left as prose, and counts once it's closed" {
+  (called, call) = each(written_calls)
+  for link in punctuation {
+    for (value, count) in [(Runs(1), "one"), (Runs(2), "2"), (Runs(4), "Four")] {
+      for before in ["", "byes "] {
+        opening = "{called}{link}{before}{count}"
+        expect read("{opening} past the keeper")?.uncounted == count
+        closed = read("{opening}! past the keeper") else panic("it starts with a call")
+        expect (closed.ball.call, closed.ball.runs) == (call, value) and closed.uncounted is none
+      }
+    }
+  }
+}
+
+test "nothing is reported where there's no number to count" {
+  text = each(
+    "Wide one down leg",
+    "No ball, dot to follow",
+    "No ball, 50 up",
+    "2 wides, two men chase",
+    "Four, two men chase",
+    "No ball, 2 runs to cover",
+  )
+  expect read(text) is some(found) and found.uncounted is none
+}

@@ -96,3 +96,15 @@ test "the labels follow from runs off a no-ball" {
     "   0.1 •      B Bell        2/0 ┃ dot",
   ])
 }
+
+test "a line says that a bare number wasn't counted, but it's nothing to check" {
+  expect_on_screen("{sheets}No ball, four through the covers\r\x0e", [
+    "   0.1 nb     Abel          1/0 │ No ball, four through the covers",
+    `│ "four" wasn't counted. To count it, write`,
+    `"four!"`,
+    "Nothing needs checking.",
+  ])
+
+  screen = frame_after("{sheets}No ball, four! Through the covers\r").text()
+  expect screen.contains("Kent 5/0") and not screen.contains("counted")
+}
