@@ -74,6 +74,14 @@ test "a ball after the last wicket is kept, and counts again if that's corrected
   expect before.edited(10, "dot").game.current.innings.total == 4
 }
 
+test "a correction flags the name in a dismissal, which takes the new striker" {
+  sheets = "Team: England: Zak Crawley, Ben Duckett|Team: Australia: Mitchell Starc|Bowler: Starc"
+  after = written("{sheets}|two|Out! Crawley is bowled").edited(3, "three")
+  expect after.game.current.innings.score() == "3/1"
+  expect after.game.labels[4].remarks == ["Ben Duckett b Mitchell Starc 0 (1)"]
+  expect after.flagged() == ["Out! Crawley is bowled"]
+}
+
 type Naming = nobody | striker | other | both
 type Correction = replace(model.Ball) | insert(model.Ball) | remove
 

@@ -107,3 +107,22 @@ test "runs off a no-ball or a wide count when more words follow" {
     striker: "Ben Duckett",
   )
 }
+
+test "a dismissal can follow the batter's name" {
+  expect_card(
+    "OUT! Duckett run out by Smith",
+    [
+      "Ben Duckett run out (Steve Smith) 0 0 0 0",
+      "Ollie Pope not out 0 0 0 0",
+      "Total (1 wicket, 0.1 overs) 0",
+      "Mitchell Starc 0.1 0 0 0",
+    ],
+    striker: "Zak Crawley",
+  )
+  expect_card(
+    "Wicket! Crawley is caught by Smith at slip",
+    ["Zak Crawley c Steve Smith b Mitchell Starc 0 1 0 0", "Mitchell Starc 0.1 0 0 1"],
+    striker: "Ollie Pope",
+  )
+  expect_card("Out! Crawley has to go", ["Zak Crawley out 0 1 0 0"], striker: "Ollie Pope")
+}
