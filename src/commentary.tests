@@ -82,6 +82,27 @@ test "a correction flags the name in a dismissal, which takes the new striker" {
   expect after.flagged() == ["Out! Crawley is bowled"]
 }
 
+test "the other batter's name is flagged wherever it stands, and left as written" {
+  name = each("Abel", "ann", "Ann Abel")
+  text = each(
+    "Out! @ is bowled",
+    "wicket @ caught",
+    "Out! @ run out",
+    "Run out @",
+    "Out! Bell run out, and @ is to blame",
+    "Single, out! @ is run out",
+    "Out! @ is bowled. No ball!",
+    "No ball, out! @ is bowled",
+    "Out! @ is lbw? Yes",
+    "No ball, single to @",
+    "No ball, four @ drives",
+  ).replace("@", name)
+  after = written("{sheet}|two|{text}").edited(1, "three")
+  expect after.flagged() == [text]
+  found = after.flags[2] else panic("it's flagged")
+  expect found.names.map(span => text[span.start..span.end]).join(" ") == name
+}
+
 type Naming = nobody | striker | other | both
 type Correction = replace(model.Ball) | insert(model.Ball) | remove
 

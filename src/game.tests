@@ -74,6 +74,73 @@ test "a wicket can name the fielder, or the batter who is run out" {
     == "Cat Cole isn't batting, so the striker is given out"
 }
 
+const awkward_sheets: List<Text> = [
+  "Team: Kent: Sam O'Keefe, José de Núñez-Hill",
+  "Team: Essex: Zoe Zane, Yas York",
+  "Bowler: Zane",
+]
+
+// Each comes with whether it's the non-striker's.
+const written_names = [
+  ("O'Keefe", false),
+  ("sam o’keefe", false),
+  ("SAM", false),
+  ("de Núñez-Hill", true),
+  ("José de Núñez-Hill", true),
+  ("josé", true),
+  ("HILL", true),
+]
+
+const written_wickets: [(Str, delivery.Method, Str?)] = [
+  ("bowled", :bowled, none),
+  ("CLEAN BOWLED", :bowled, none),
+  ("caught by York", :caught, "Yas York"),
+  ("caught behind", :caught, none),
+  ("caught and bowled", :caught, "Zoe Zane"),
+  ("lbw", :lbw, none),
+  ("leg before", :lbw, none),
+  ("stumped York", :stumped, "Yas York"),
+  ("hit wicket", :hit_wicket, none),
+  ("run out", :run_out, none),
+  ("Run-out by York", :run_out, "Yas York"),
+]
+
+test "a named dismissal is the one that it states, whatever prose follows" {
+  (name, is_non_striker) = each(written_names)
+  (words, method, fielder) = each(written_wickets)
+  wicket = Wicket {
+    method,
+    takes_non_striker: is_non_striker and method is :run_out,
+    fielder: fielder.map(player => copy player),
+  }
+
+  for opening in ["OUT! {name}", "Wicket, {name} is", "out {name} IS"] {
+    for rest in [
+      "",
+      " at last",
+      ". O'Keefe is furious",
+      ", Hill can't look",
+      "! Non-striker amazed",
+    ] {
+      text = "{opening} {words}{rest}"
+      game = score(awkward_sheets + [text])
+      expect (text, game.over) == (text, [Delivery { wicket }])
+      expect game.labels[awkward_sheets.size].problem is none
+    }
+  }
+}
+
+test "a named run out after runs or a call takes that batter" {
+  (name, takes_non_striker) = each(written_names)
+  (before, ball) = each([
+    ("Single", Delivery { runs: 1 }),
+    ("Wide", Delivery { call: :wide }),
+    ("No ball, 2 runs", Delivery { call: :no_ball, runs: 2 }),
+  ])
+  game = score(awkward_sheets + ["{before}, out! {name} is run out{each("", " at the far end")}"])
+  expect game.over == [Delivery { ..ball, wicket: Wicket { method: :run_out, takes_non_striker } }]
+}
+
 test "nothing counts between the last wicket and the next innings" {
   all_out = "bowled|".repeat(10)
   expect last_line("{all_out}four").starts_with("Not counted")
