@@ -17,7 +17,8 @@
 3. The right batter is on strike: they swap after odd runs, the bowling changes ends after each
    over, and nobody bats on after being out.
 4. After I fix an earlier ball, every label and the scorecard are as if I'd typed it right at first.
-5. If my fix changes who faced a later ball, prose that names the other batter is flagged.
+5. If my fix changes who faced a later ball, the other batter's name is flagged wherever it stands in
+   that paragraph.
 6. The editor never rewrites my prose.
 7. What I've typed isn't lost, and a file that isn't commentary is never saved over.
 8. A delivery's runs and wicket are those that its opening words state, whatever prose comes after.
@@ -34,8 +35,12 @@
 - After punctuation, any other part of an outcome has to end in punctuation too, or a wicket in a name.
 - Only a run out falls to a no-ball, and a wide also allows a stumping or hit wicket. Any other wicket
   with those calls is not out.
-- A run out takes the striker, unless the other batter's name or "non-striker" comes right after it.
-  The new batter takes the place that the completed runs give, and `Strike:` overrides that.
+- After "Out" or "Wicket", a batter's name, an optional "is" and a way of getting out are that
+  dismissal, whatever follows, as in "Out! Crawley is caught by Smith". Only spaces may come between
+  the three. Any way but a run out takes the striker, whoever is named.
+- A run out takes the striker, unless the other batter is named in that way, or else their name or
+  "non-striker" comes right after it.
+- After a run out, the new batter takes the place that the completed runs give, and `Strike:` overrides that.
 - A bare "Out!" or "Wicket!" takes the striker, and isn't credited to the bowler.
 - A no-ball counts as a ball faced, and a wide doesn't. Byes and leg byes, even from a no-ball, aren't
   charged to the bowler. Any four or six off the bat counts as a boundary.

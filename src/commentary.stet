@@ -64,7 +64,7 @@ fn flag(paragraph: Paragraph, label: Label, scored: Game) -> Flag? {
   involved: List<Text> = [former.striker, former.non_striker, label.crease.non_striker]
   others = involved.filter(name => name != striker)
   spans = names.mentions(paragraph.text, others, scored.players() + [striker])
-    .filter(span => span.start >= label.head_size)
+    .filter(span => label.is_prose(span.start))
   if spans.is_empty() { return none }
   Flag { message: "Written with {former.striker} on strike, but {striker} faced it", names: spans }
 }

@@ -66,6 +66,10 @@ test "a ball that turns out to be a wide moves the end of the over" {
 test "naming the players flags nothing, and an outcome isn't a name" {
   expect written("Hello|dot, Bell backs up").edited(0, sheet).flagged().is_empty()
   expect written("{sheet}|bowled|bowled|0|dot").edited(3, "1").flagged().is_empty()
+  expect written("Team: K: Jo Ball, Al Bell|2|Out! Bell run out, no ball")
+    .edited(1, "1")
+    .flagged()
+    .is_empty()
 }
 
 test "a ball after the last wicket is kept, and counts again if that's corrected" {

@@ -3,6 +3,7 @@
 import ./bowling { balls_per_over }
 import ./delivery { Delivery }
 import ./innings { Innings }
+import ./names { Span }
 import ./outcome { Outcome }
 import ./scorecard
 import ./teams { Problem, Team }
@@ -26,11 +27,17 @@ pub data Label {
   next_ball: Text?,
   // How many bytes of the paragraph are its outcome or its keyword.
   head_size: Size = 0,
+  // A batter's name within those bytes, which is still prose.
+  name_in_head: Span? = none,
   problem: Text? = none,
   // Advice that's only for the screen. Unlike a problem, it needn't be dealt with.
   hint: Text? = none,
   // Lines to show after the paragraph, about a wicket or the end of an over.
   remarks: List<Text> = [],
+}
+
+pub fn Label.is_prose(self, at: Size) -> Bool {
+  at >= @head_size or (@name_in_head is some(name) and name.start <= at < name.end)
 }
 
 pub type Side = Int where 0 <= it <= 1
@@ -74,8 +81,8 @@ fn Game.read(edit self, text: Str, sheet_problem: Problem?, edit label: Label) {
     label.head_size = end
     if sheet_problem is some(problem) { fail problem }
     label.reading = @obey(keyword, text[end..])
-  } else if outcome.read(text) is some(found) {
-    label.head_size = found.end
+  } else if outcome.read(text, @current.innings.batters) is some(found) {
+    (label.head_size, label.name_in_head) = (found.end, found.batter)
     @bowl(text, found, edit label)
   }
 }
@@ -83,7 +90,7 @@ fn Game.read(edit self, text: Str, sheet_problem: Problem?, edit label: Label) {
 fn Game.bowl(edit self, text: Str, found: Outcome, edit label: Label) {
   @require_play()
   var ball = found.ball
-  if edit ball.wicket is some(wicket) { label.problem = @name_wicket(edit wicket, text, found.end) }
+  if edit ball.wicket is some(wicket) { label.problem = @name_wicket(edit wicket, text, found) }
 
   if found.uncounted is some(count) {
     label.hint = "\"{count}\" wasn't counted. To count it, write \"{count}!\""

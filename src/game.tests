@@ -74,6 +74,15 @@ test "a wicket can name the fielder, or the batter who is run out" {
     == "Cat Cole isn't batting, so the striker is given out"
 }
 
+test "a name before a run out is looked up as one after it is" {
+  expect last_wicket("Out! Ann run out by Xu") == Wicket { method: :run_out, fielder: "Xan Xu" }
+  expect played("Out! Cole run out").labels.last()?.problem
+    == "Cat Cole isn't batting, so the striker is given out"
+  expect played("Batter: Abel|Batter: Eady|Out! Ann run out").labels.last()?.problem
+    == "That name fits more than one batter, so the striker is given out"
+  expect score(["Out! Batter 2 run out"]).over.last()?.wicket?.takes_non_striker == true
+}
+
 const awkward_sheets: List<Text> = [
   "Team: Kent: Sam O'Keefe, José de Núñez-Hill",
   "Team: Essex: Zoe Zane, Yas York",

@@ -2,7 +2,6 @@
 part of game
 
 import ./delivery { Wicket }
-import ./names
 
 type Keyword = team | innings | bowler | batter | strike | retired | penalty | note
 
@@ -109,26 +108,24 @@ fn Game.look_up_batter(self, text: Str) -> names.Lookup {
   :found(if place == 0 { innings.striker } else { innings.non_striker })
 }
 
-// Reads the name after a wicket's outcome, which ends at `at`: the batter in "run out Duckett", or
-// the fielder in "caught by Smith". Returns a problem if that batter can't be the one who is out.
-fn Game.name_wicket(self, edit wicket: Wicket, text: Str, at: Size) -> Text? {
-  after_by = outcome.phrase(text, at, "by")
-  if wicket.method is :run_out and after_by is none {
-    start = outcome.skip_link(text, at)
-    wicket.takes_non_striker = outcome.phrase(text, start, "non striker") is not none
-    match @look_up_batter(text[start..]) {
-      :missing => {}
-      :ambiguous => return "That name fits more than one batter, so the striker is given out"
-      :found(batter) => {
-        wicket.takes_non_striker = batter == @current.innings.non_striker
-        if @current.innings.is_at_crease(batter) { return none }
-        return "{@current.innings.batters[batter].name} isn't batting, so the striker is given out"
-      }
+// Reads the names in a wicket: the batter in "run out Duckett" or "Out! Duckett run out", and the
+// fielder in "caught by Smith". Returns a problem if that batter can't be the one who is out.
+fn Game.name_wicket(self, edit wicket: Wicket, text: Str, head: Outcome) -> Text? {
+  after_by = outcome.phrase(text, head.end, "by")
+  var problem: Text? = none
+  if wicket.method is :run_out {
+    if head.batter is some(name) {
+      problem = @run_out(edit wicket, @look_up_batter(text[name.start..name.end]))
+    } else if after_by is none {
+      start = outcome.skip_link(text, head.end)
+      wicket.takes_non_striker = outcome.phrase(text, start, "non striker") is not none
+      lookup = @look_up_batter(text[start..])
+      if lookup is not :missing { return @run_out(edit wicket, lookup) }
     }
   }
 
   // After punctuation, as in "Caught! Starc strikes", a name is probably not the fielder's.
-  start = outcome.skip_spaces(text, after_by else at)
+  start = outcome.skip_spaces(text, after_by else head.end)
   if outcome.phrase(text, start, "and bowled") is not none {
     wicket.fielder = @current.innings.bowling.bowler
   } else if outcome.skip_link(text, start) == start
@@ -136,7 +133,20 @@ fn Game.name_wicket(self, edit wicket: Wicket, text: Str, at: Size) -> Text? {
     wicket.fielder = @fielding().players[player]
   }
 
-  none
+  problem
+}
+
+// Has the wicket take the batter who was named, or returns why it can't.
+fn Game.run_out(self, edit wicket: Wicket, named: names.Lookup) -> Text? {
+  match named {
+    :missing => none
+    :ambiguous => "That name fits more than one batter, so the striker is given out"
+    :found(batter) => {
+      wicket.takes_non_striker = batter == @current.innings.non_striker
+      if @current.innings.is_at_crease(batter) { return none }
+      "{@current.innings.batters[batter].name} isn't batting, so the striker is given out"
+    }
+  }
 }
 
 fn find(text: Str, choices: [Text], kind: Str) -> Size { found(names.leading(text, choices), kind) }

@@ -84,6 +84,23 @@ fn leading_size(text: Str, typed: [Word], name: [Word]) -> Size {
   0
 }
 
+// Returns the size in bytes of the longest name, or part of one, that's at the very start of
+// `text`.
+pub fn size_at_start(text: Str, players: [Text]) -> Size? {
+  typed = words(text)
+  if typed.first()?.start != some(0) { return none }
+  var longest: Size = 0
+  for name in players {
+    parts = words(name)
+    for from in 0..parts.size {
+      size = shared_words(typed, parts[from..])
+      if typed[..size].any(word => word.identifies(parts)) { longest = max(longest, size) }
+    }
+  }
+
+  typed[..longest].last()?.end
+}
+
 // Returns each word of `text` that's part of a name in `wanted`. A word doesn't count where it's
 // part of the full name of someone else in `everyone`, so "Ben Stokes" doesn't name Ben Duckett.
 pub fn mentions(text: Str, wanted: [Text], everyone: [Text]) -> List<Span> {

@@ -2,11 +2,15 @@
 // any may be missing. Positions are byte offsets in the paragraph.
 import unicode
 import ./delivery { Call, Delivery, Method, Runs, Source, Wicket }
+import ./innings { Batter }
+import ./names { Span }
 
 pub data Outcome {
   ball: Delivery,
   // The prose begins here.
   end: Size,
+  // The name in "Out! Crawley is bowled", which is prose though it comes before `end`.
+  batter: Span? = none,
   // A number after the call that was left as prose, as it's written.
   uncounted: Text? = none,
 }
@@ -15,6 +19,8 @@ data Found<T> { value: T, end: Size }
 
 // A bare number or "dot" could be the start of the prose, unlike "single", "2 runs" or "leg bye".
 data Scored { runs: Runs, source: Source, end: Size, is_unmistakable: Bool = true }
+
+data HowOut { method: Method, end: Size, batter: Span? = none }
 
 // In each list, a phrase comes before any shorter one that it starts with.
 const calls: [(Str, Call)] = [
@@ -64,7 +70,7 @@ const number_words = [
 const directions = ["to", "towards", "into", "of"]
 
 // Returns none if the paragraph doesn't start with an outcome.
-pub fn read(text: Str) -> Outcome? {
+pub fn read(text: Str, batters: [Batter]) -> Outcome? {
   var found = Outcome { ball: Delivery {}, end: 0 }
   if counted_call(text) is some(counted) {
     found = counted
@@ -77,7 +83,7 @@ pub fn read(text: Str) -> Outcome? {
     if phrase(text, 0, "wide one") is none { found.read_runs(text) }
   }
 
-  found.read_wicket(text)
+  found.read_wicket(text, batters)
   if found.end == 0 { return none }
   found.read_late_call(text)
   found
@@ -111,13 +117,14 @@ fn Outcome.score(edit self, scored: Scored) {
   (@ball.runs, @ball.source, @end) = (scored.runs, scored.source, scored.end)
 }
 
-fn Outcome.read_wicket(edit self, text: Str) {
-  method = wicket(text, skip_link(text, @end)) else return
-  if can_fall(method.value, @ball, is_first: @end == 0)
+fn Outcome.read_wicket(edit self, text: Str, batters: [Batter]) {
+  how = wicket(text, skip_link(text, @end), batters) else return
+  if can_fall(how.method, @ball, is_first: @end == 0)
       and (is_joined(text, @end)
-        or is_closed(text, method.end)
-        or is_before_name(text, method.end)) {
-    (@ball.wicket, @end) = (Wicket { method: method.value }, method.end)
+        or is_closed(text, how.end)
+        or is_before_name(text, how.end)
+        or how.batter is not none) {
+    (@ball.wicket, @batter, @end) = (Wicket { method: how.method }, how.batter, how.end)
   }
 }
 
@@ -190,17 +197,29 @@ fn unit_end(text: Str, at: Size) -> Size? {
   phrase(text, at, "runs") else phrase(text, at, "run")
 }
 
-// Reads "lbw", "Out! Caught" or "Wicket!", but not "Out comes the physio".
-fn wicket(text: Str, at: Size) -> Found<Method>? {
-  end = phrase(text, at, "out")
-    else phrase(text, at, "wicket")
-    else return one_of(text, at, methods)
-  if one_of(text, skip_link(text, end), methods) is some(method) { return method }
+// Reads "lbw", "Out! Caught", "Out! Root is caught" or "Wicket!", but not "Out comes the physio".
+fn wicket(text: Str, at: Size, batters: [Batter]) -> HowOut? {
+  end = phrase(text, at, "out") else phrase(text, at, "wicket") else return way_out(text, at)
+  start = skip_link(text, end)
+  if (way_out(text, start) else named_way_out(text, start, batters)) is some(how) { return how }
   if is_closed(text, end) or is_before_name(text, end) {
-    Found { value: :other, end }
+    HowOut { method: :other, end }
   } else {
     none
   }
+}
+
+fn way_out(text: Str, at: Size) -> HowOut? {
+  method = try one_of(text, at, methods)
+  HowOut { method: method.value, end: method.end }
+}
+
+// Reads "Duckett run out" or "Zak Crawley is bowled".
+fn named_way_out(text: Str, at: Size, batters: [Batter]) -> HowOut? {
+  start = skip_spaces(text, at)
+  end = start + try names.size_at_start(text[start..], batters.map(batter => batter.name))
+  how = try way_out(text, phrase(text, end, "is") else end)
+  HowOut { ..how, batter: Span { start, end } }
 }
 
 pub fn number_at_start(text: Str) -> Runs? { number(text, 0)?.value }

@@ -1,8 +1,10 @@
+const batters = [Batter { name: "Zak Crawley" }, Batter { name: "Ben Duckett" }]
+
 fn mark(text: Str) -> Text {
-  if read(text) is some(found) { found.ball.mark() } else { "prose" }
+  if read(text, batters) is some(found) { found.ball.mark() } else { "prose" }
 }
 
-fn method(text: Str) -> Method? { read(text)?.ball.wicket?.method }
+fn method(text: Str) -> Method? { read(text, batters)?.ball.wicket?.method }
 
 fn expect_marks(expected: Str, paragraphs: [Str]) {
   for text in paragraphs { expect (text, mark(text)[..]) == (text, expected) }
@@ -60,7 +62,9 @@ test "words that only look like outcomes" {
   expect_marks("prose", ["Widely expected", "Oneé", "And four more overs", "…four"])
 }
 
-test "the prose starts after the outcome" { expect read("No ball, four! Crunched")?.end == 13 }
+test "the prose starts after the outcome" {
+  expect read("No ball, four! Crunched", batters)?.end == 13
+}
 
 table Piece | text: Str {
   space     | " "
@@ -77,18 +81,20 @@ table Piece | text: Str {
   out       | "out"
   bowled    | "bowled"
   accent    | "É"
+  name      | "Crawley"
+  verb      | "is"
 }
 
 test "any paragraph can be read" (pieces: List<Piece>, is_spaced: Bool, rest: Text) {
   text = pieces.map(piece => piece.text).join(if is_spaced { " " } else { "" }) + rest
-  found = read(text) else return
+  found = read(text, batters) else return
   expect text.slice(0, found.end) is not none
 }
 
 test "a run out is the only wicket that falls to a no-ball" {
   for (words, how) in methods {
     for text in ["no ball {words}", "No ball! Out, {words}!", "{words}, no ball"] {
-      expect read(text)?.ball.call == :no_ball
+      expect read(text, batters)?.ball.call == :no_ball
       expect method(text) == if how is :run_out { some(how) } else { none }
     }
   }
@@ -142,7 +148,7 @@ test "runs after a call are those that it states, whatever prose follows" {
   for link in punctuation {
     for rest in prose {
       text = "{called}{link}{scored}{rest}"
-      expect (text, read(text)?.ball) == (text, some(Delivery { call, runs, source }))
+      expect (text, read(text, batters)?.ball) == (text, some(Delivery { call, runs, source }))
     }
   }
 }
@@ -168,8 +174,8 @@ test "a bare number is reported if it's left as prose, and counts once it's clos
     for (value, count) in [(Runs(1), "one"), (Runs(2), "2"), (Runs(4), "Four")] {
       for before in ["", "byes "] {
         opening = "{called}{link}{before}{count}"
-        expect read("{opening} past the keeper")?.uncounted == count
-        closed = read("{opening}! past the keeper") else panic("it starts with a call")
+        expect read("{opening} past the keeper", batters)?.uncounted == count
+        closed = read("{opening}! past the keeper", batters) else panic("it starts with a call")
         expect (closed.ball.call, closed.ball.runs) == (call, value) and closed.uncounted is none
       }
     }
@@ -185,5 +191,26 @@ test "nothing is reported where there's no number to count" {
     "Four, two men chase",
     "No ball, 2 runs to cover",
   )
-  expect read(text) is some(found) and found.uncounted is none
+  expect read(text, batters) is some(found) and found.uncounted is none
+}
+
+test "anything but a batter's name and a way of getting out leaves a bare wicket" {
+  for text in [
+    "Out! Crawley has to go",
+    "Out! Starc bowled him",
+    "Out! Crawley's caught napping",
+    "Out! Crawley, caught in two minds",
+    "Out? Crawley is bowled",
+    "Out! Zak Smith caught it",
+  ] {
+    expect (text, method(text)) == (text, some(:other))
+  }
+
+  expect_marks("prose", ["Out comes Crawley", "out crawley walks", "Crawley is bowled"])
+}
+
+test "a call saves a named batter as it does any other" {
+  expect_marks("nb", ["No ball, out! Crawley is bowled", "Out! Crawley is bowled. No ball!"])
+  expect_marks("nb+W", ["Out! Duckett run out, no ball"])
+  expect_marks("wd+W", ["Wide, out! Crawley stumped by Smith"])
 }

@@ -155,6 +155,10 @@ fn prose_styles(written: Commentary, index: Size) -> List<StyledRange> {
   }
 
   var ranges: List<StyledRange> = [StyledRange { start: 0, end: label.head_size, style }]
+  if label.name_in_head is some(name) {
+    ranges.push(StyledRange { start: name.start, end: name.end, style: Style {} })
+  }
+
   if written.flags[index] is some(flag) {
     for name in flag.names {
       ranges.push(StyledRange { start: name.start, end: name.end, style: flagged_name })
