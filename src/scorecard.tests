@@ -126,3 +126,21 @@ test "a dismissal can follow the batter's name" {
   )
   expect_card("Out! Crawley has to go", ["Zak Crawley out 0 1 0 0"], striker: "Ollie Pope")
 }
+
+test "a question isn't scored as a decision" {
+  expect_card(
+    "Single, run out? No, he's home",
+    ["Total (0 wickets, 0.1 overs) 1"],
+    striker: "Ben Duckett",
+  )
+  expect_card(
+    "Four, no ball? No, he's fine",
+    ["Total (0 wickets, 0.1 overs) 4"],
+    striker: "Zak Crawley",
+  )
+  expect_card(
+    "No ball, single? No, they stay put",
+    ["Total (0 wickets, 0.0 overs) 1"],
+    striker: "Zak Crawley",
+  )
+}
