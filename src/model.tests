@@ -22,6 +22,8 @@ pub table Ball   | words: Str                  | bat: Int | extras: Int | crossi
   no_ball_bowled | "no ball, bowled"           | 0        | 1           | 0              | false
   no_ball_driven | "no ball, 3 runs to cover"  | 3        | 1           | 3              | false
   wide_missed    | "wide, bye past the keeper" | 0        | 2           | 1              | false
+  close_run      | "single, run out? No"       | 1        | 0           | 1              | true
+  close_call     | "four, no ball? No"         | 4        | 0           | 0              | true
   bye            | "bye"                       | 0        | 1           | 1              | true
   leg_byes       | "2 leg byes"                | 0        | 2           | 2              | true
   bowled         | "bowled"                    | 0        | 0           | 0              | true

@@ -214,3 +214,51 @@ test "a call saves a named batter as it does any other" {
   expect_marks("nb+W", ["Out! Duckett run out, no ball"])
   expect_marks("wd+W", ["Wide, out! Crawley stumped by Smith"])
 }
+
+// Outcomes, each with further parts that would change it if they weren't questions.
+const further_parts: [(Str, Str)] = [
+  (
+    "No ball",
+    "single|four|2 runs|leg bye|four byes|byes 2|byes 2 runs|run out|out, Duckett run out",
+  ),
+  ("Wide", "4|1 run|bye|stumped|hit wicket|run-out|out! Stumped|out! Crawley is stumped"),
+  ("2 wides", "run out"),
+  ("Single", "run out|no ball|nb|wicket! Duckett is run out"),
+  ("2 leg byes", "run out|no ball"),
+  ("No ball, 2 runs", "run out"),
+  ("Bowled", "no ball"),
+  ("Out! Crawley is caught", "no ball"),
+  ("OUT", "lbw|caught behind|caught and bowled|run out|Crawley is bowled|Duckett run out|no ball"),
+]
+
+test "a further part that's a question changes nothing" {
+  (opening, parts) = each(further_parts)
+  stated = read(opening, batters) else panic("it's an outcome")
+  for part in parts.split('|') {
+    for link in punctuation[..] + [" ", " + "] {
+      expect read("{opening}{link}{part}!", batters)?.ball != stated.ball
+      for rest in ["", "!", " No, he's home", " Four runs, no ball, run out!"] {
+        text = "{opening}{link}{part}?{rest}"
+        expect (text, read(text, batters)) == (text, some(stated))
+      }
+    }
+  }
+}
+
+test "a first part counts though it's a question" {
+  first = each(
+    "Four",
+    "2 runs",
+    "Four byes",
+    "byes 2",
+    "Wide",
+    "3 wides",
+    "No ball",
+    "Out",
+    "lbw",
+    "Caught and bowled",
+    "Run out",
+  )
+  expect read("{first}? Yes", batters) is not none
+  expect read("{first}? Yes", batters) == read(first, batters)
+}
