@@ -33,6 +33,9 @@
   to check, and isn't exported.
 - "No ball, 1 run out" is a run and a wicket, unless "to", "towards", "into" or "of" comes next.
 - After punctuation, any other part of an outcome has to end in punctuation too, or a wicket in a name.
+- Any part of an outcome but the first is prose if a question mark comes directly after it, and so is
+  all that follows. "Out! Caught?" is a bare wicket, and "No ball, 1 run out?" is two runs and no
+  wicket. "Four byes" and "2 wides" are each one part.
 - Only a run out falls to a no-ball, and a wide also allows a stumping or hit wicket. Any other wicket
   with those calls is not out.
 - After "Out" or "Wicket", a batter's name, an optional "is" and a way of getting out are that

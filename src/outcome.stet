@@ -92,6 +92,7 @@ pub fn read(text: Str, batters: [Batter]) -> Outcome? {
 fn Outcome.read_runs(edit self, text: Str) {
   start = skip_link(text, @end)
   scored = runs(text, start) else return
+  if @end > 0 and is_question(text, scored.end) { return }
   if is_joined(text, @end) or is_closed(text, scored.end) {
     @score(scored)
   } else if scored.is_unmistakable {
@@ -119,6 +120,7 @@ fn Outcome.score(edit self, scored: Scored) {
 
 fn Outcome.read_wicket(edit self, text: Str, batters: [Batter]) {
   how = wicket(text, skip_link(text, @end), batters) else return
+  if @end > 0 and is_question(text, how.end) { return }
   if can_fall(how.method, @ball, is_first: @end == 0)
       and (is_joined(text, @end)
         or is_closed(text, how.end)
@@ -133,6 +135,7 @@ fn Outcome.read_late_call(edit self, text: Str) {
   if @ball.call is :fair
       and one_of(text, skip_link(text, @end), calls) is some(call)
       and call.value is :no_ball
+      and not is_question(text, call.end)
       and (is_joined(text, @end) or is_closed(text, call.end)) {
     (@ball.call, @end) = (:no_ball, call.end)
     if @ball.wicket?.method != some(:run_out) { @ball.wicket = none }
@@ -182,7 +185,8 @@ fn runs(text: Str, at: Size) -> Scored? {
   unit = unit_end(text, count.end)
   end = unit else count.end
   if one_of(text, skip_link(text, end), byes) is some(source)
-      and (is_joined(text, end) or is_closed(text, source.end)) {
+      and (is_joined(text, end)
+        or (is_closed(text, source.end) and not is_question(text, source.end))) {
     return Scored { runs: count.value, source: source.value, end: source.end }
   }
 
@@ -201,8 +205,15 @@ fn unit_end(text: Str, at: Size) -> Size? {
 fn wicket(text: Str, at: Size, batters: [Batter]) -> HowOut? {
   end = phrase(text, at, "out") else phrase(text, at, "wicket") else return way_out(text, at)
   start = skip_link(text, end)
-  if (way_out(text, start) else named_way_out(text, start, batters)) is some(how) { return how }
-  if is_closed(text, end) or is_before_name(text, end) {
+  unnamed = way_out(text, start)
+
+  // In "Out! Caught and bowled?", only the way of getting out is in doubt.
+  if (unnamed else named_way_out(text, start, batters)) is some(how)
+      and not is_question(text, phrase(text, how.end, "and bowled") else how.end) {
+    return how
+  }
+
+  if unnamed is not none or is_closed(text, end) or is_before_name(text, end) {
     HowOut { method: :other, end }
   } else {
     none
@@ -293,6 +304,9 @@ fn is_closed(text: Str, at: Size) -> Bool {
   (next, _) = text.decode_char(skip_spaces(text, at)) else return true
   unicode.is_punctuation_or_symbol(next)
 }
+
+// Any part but the first is prose if it's a question, as in "Single, run out? No, he's home".
+fn is_question(text: Str, at: Size) -> Bool { text.get(at) == '?' }
 
 fn is_before_name(text: Str, at: Size) -> Bool {
   phrase(text, at, "by") is not none

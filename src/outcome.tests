@@ -228,7 +228,8 @@ const further_parts: [(Str, Str)] = [
   ("No ball, 2 runs", "run out"),
   ("Bowled", "no ball"),
   ("Out! Crawley is caught", "no ball"),
-  ("OUT", "lbw|caught behind|caught and bowled|run out|Crawley is bowled|Duckett run out|no ball"),
+  ("OUT", "lbw|caught behind|caught and bowled|run out|Crawley is bowled|Duckett run out"),
+  ("OUT!", "no ball"),
 ]
 
 test "a further part that's a question changes nothing" {
@@ -261,4 +262,11 @@ test "a first part counts though it's a question" {
   )
   expect read("{first}? Yes", batters) is not none
   expect read("{first}? Yes", batters) == read(first, batters)
+}
+
+test "only the part just before a question mark is in doubt" {
+  expect_marks("4", ["Four, byes? No, off the bat"])
+  expect_marks("nb+4", ["No ball, four, leg byes? No", "No ball, four! Was it?"])
+  expect_marks("nb+1", ["No ball, 1 run out? No", "No ball, single to cover?"])
+  expect_marks("1+W", ["Single, run out! Why did he go?", "Single, run out by Smith? It is"])
 }
