@@ -91,6 +91,14 @@ test "Tab goes through the names that fit, starting with those at the crease" {
   expect not app.complete()
 }
 
+test "Tab carries on the name that has been started" {
+  england = "Team: England: Zak Crawley, Ben Duckett, Ollie Pope, Ben Stokes"
+  var app = typed("{england}|Team: Australia: Mitchell Starc, Steve Smith|Bowler: Starc")
+  (keys, expected) = each(("dot, Ben St", "dot, Ben Stokes"), ("dot, St", "dot, Starc"))
+  app.type_text(keys)
+  expect app.complete() and app.draft.text() == expected
+}
+
 type Step =
   | single
   | wicket

@@ -32,6 +32,7 @@ test "each paragraph is labeled, and so is the ball to come" {
 
 test "the names that Tab would give are offered" {
   expect_on_screen("{sheets}six, be", ["Tab: Bell · Bea Bell"])
+  expect_on_screen("Team: Kent: Ann Ames, Bea Abel\rsix, bea a", ["Tab: Abel · Ames · Ann Ames"])
   expect_on_screen("{sheets}six, xy\t", ["No player's name starts like that."])
 }
 
