@@ -44,6 +44,32 @@ test "a word is completed to the end of a name" {
   expect complete("four ", players[3..5]).choices == ["Stokes", "de Kock"]
 }
 
+// These share words and first letters, so that a wrong choice is always near.
+const lookalikes: List<Text> = players + [
+  "Rassie van der Dussen",
+  "Logan van Beek",
+  "Mary Jane Smith",
+  "Sarah Jane Stone",
+  "Nat Sciver-Brunt",
+]
+
+test "wherever a name is broken off after its first word, Tab gives a real player" {
+  name = each(lookalikes)
+  first_space = name.find(' ') else panic("it has two words")
+  for cut in first_space + 1..=name.size {
+    begun = name.slice(0, cut) else continue
+    for typed in [begun, unicode.upper(begun), unicode.lower(begun)] {
+      for order in [lookalikes, lookalikes.reversed()] {
+        text = "dot, {typed}"
+        offer = complete(text, order)
+        given = text[5..offer.start] + (offer.choices.first() else panic("nothing for {text}"))
+        expect (given, order.any(player => unicode.lower(player) == unicode.lower(given)))
+          == (given, true)
+      }
+    }
+  }
+}
+
 test "any text can be searched for any name" (text: Text, name: Text) {
   _ = leading(text, [name])
   _ = size_at_start(text, [name])
