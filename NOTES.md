@@ -55,6 +55,9 @@
 - An instruction that can't be followed is marked and has no effect.
 - A batter who retired comes back unasked when nobody else is left.
 - Any word of a name, in any case, names a batter, unless it's within another player's full name.
+- If the words just before the one being completed are part of a name, in any case, the rest of that
+  name comes first at Tab, even before its next word is begun. A match of more words comes earlier.
+  Punctuation that isn't the name's own, as in "Ben, St", breaks it off.
 - A flag lasts, through saves and other edits, until the name is gone, the original striker is back,
   or Ctrl-K accepts it. An export includes it as "[Check: …]".
 - Respelling a batter on the team sheet counts as a change of who faced. Naming "Batter 4" doesn't.

@@ -133,11 +133,13 @@ pub fn mentions(text: Str, wanted: [Text], everyone: [Text]) -> List<Span> {
 }
 
 // Completes the word before the cursor to the end of a name, so "cra" gives "Crawley" and "za"
-// gives "Zak Crawley". Between words it offers surnames. The choices keep the order of `players`.
+// gives "Zak Crawley". Between words it offers surnames. Choices that carry on a name come first,
+// and otherwise they keep the order of `players`.
 pub fn complete(before_cursor: Str, players: [Text]) -> Completions {
   (head, typed) = unicode.split_suffix_where(before_cursor, is_word_char)
   key = unicode.name_key(typed)
   var choices = List<Text>()
+  for rest in continuations(head, key, players) { _ = choices.push_unique(rest) }
   for name in players {
     if typed.is_empty() {
       _ = choices.push_unique(surname(name))
@@ -150,6 +152,33 @@ pub fn complete(before_cursor: Str, players: [Text]) -> Completions {
   }
 
   Completions { start: head.size, choices }
+}
+
+// The rest of each name that `head` breaks off, if its next word starts with `key`. Those that
+// match more words come first, so that "Sarah Jane S" is Sarah Jane Stone before it's Mary Jane
+// Smith.
+fn continuations(head: Str, key: Str, players: [Text]) -> List<Text> {
+  backward = words(head).reversed()
+  last = backward.first() else return []
+  var found = List<(Size, Text)>()
+  for name in players {
+    parts = words(name)
+    for next in 1..parts.size {
+      matched = shared_words(backward, parts[..next].reversed())
+      if matched > 0
+          and parts[next].key.starts_with(key)
+          and stands_for(head[last.end..], name[parts[next - 1].end..parts[next].start]) {
+        found.push((matched, name[parts[next].start..]))
+      }
+    }
+  }
+
+  found.sorted_by(((matched, _)) => -matched).map(((_, rest)) => rest)
+}
+
+// Whether what was typed between two words will do for what a name has there. "Ben, St" is no name.
+fn stands_for(typed: Str, gap: Str) -> Bool {
+  typed.is_blank() or typed.replace("’", "'") == gap.replace("’", "'")
 }
 
 // The last word, with any particles before it, as in "van der Dussen".

@@ -44,6 +44,16 @@ test "a word is completed to the end of a name" {
   expect complete("four ", players[3..5]).choices == ["Stokes", "de Kock"]
 }
 
+test "choices that carry on a name come first, and the rest keep their order" {
+  expect complete("BEN st", players)
+    == Completions { start: 4, choices: ["Stokes", "Starc", "Steve O'Keefe"] }
+  expect complete("Ben ", players[..4]).choices == ["Duckett", "Stokes", "Starc", "Mitchell"]
+  expect complete("o’k", players).choices == ["Keefe", "Kock"]
+  for before in ["Ben, ", "Ben. ", "Ben's ", "Ben and ", "Duckett ", "Reuben "] {
+    expect complete("{before}st", players).choices == complete("st", players).choices
+  }
+}
+
 // These share words and first letters, so that a wrong choice is always near.
 const lookalikes: List<Text> = players + [
   "Rassie van der Dussen",
