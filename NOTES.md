@@ -60,6 +60,8 @@
   Punctuation that isn't the name's own, as in "Ben, St", breaks it off.
 - A flag lasts, through saves and other edits, until the name is gone, the original striker is back,
   or Ctrl-K accepts it. An export includes it as "[Check: …]".
+- A saved match is scored afresh when it's opened. If that changes who faced, it flags as a correction
+  does.
 - Respelling a batter on the team sheet counts as a change of who faced. Naming "Batter 4" doesn't.
 - An emptied paragraph is deleted. Undo goes a paragraph at a time, and lasts for the session.
 - A paste of several lines becomes paragraphs after the current one.

@@ -61,6 +61,19 @@ test "a killed editor has saved by itself, and the match carries on" with scenar
   })
 }
 
+test "a saved match is scored afresh, and flagged where that changes who faced" with scenarios {
+  with_machine(() => {
+    pair = `"written_for":{"striker":"Ann","non_striker":"Bea"}`
+    paragraphs = [
+      `{"text":"Team: Kent: Ann, Bea"}`,
+      `{"text":"No ball, single to cover",` + pair + "}",
+      `{"text":"dot, Ann defends",` + pair + "}",
+    ]
+    write_file("match.json", `{"paragraphs":[` + paragraphs.join(",") + "]}")
+    expect printed().contains("to Bea (2/0)\ndot, Ann defends\n[Check: Written with Ann on strike")
+  })
+}
+
 test "Ctrl-X exports what --print prints" with scenarios {
   with_machine(() => {
     editor = start("match.json")
