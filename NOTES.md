@@ -1,15 +1,10 @@
 # Notes
 
 ## Open questions about the spec
-- **Who is "the other batter"?** We flag a delivery whose striker a correction has changed, if its
-  prose names anyone who was or now is at the crease, apart from the new striker. Prose that names
-  only the new striker is taken to be right. Without a correction, nothing is flagged.
-- **What number does a wide or a no-ball carry?** It carries the number of the ball that's still to
-  be bowled, as in most published commentary: 0.2, 0.3 (wide), 0.3. The count of overs stays at 0.2.
-- **Is "Two slips are in" a delivery?** Yes, since it starts with an outcome. The label shows this as
-  it's typed, and `Note:` in front makes it prose.
-- **What kind of match is it?** The spec doesn't say, so there's no limit on overs or innings, and no
-  free hit, target or result.
+- **Is "Single, run out Duckett? No" a question?** We take it as a wicket, since the question mark
+  follows the name, and not the part itself. The same goes for "run out by Smith?".
+- **Is "Out! Duckett, run out" a named dismissal?** We take it as a bare "Out!", since a comma can also
+  start prose, as in "Out! Crawley, caught in two minds, is bowled".
 
 ## Rules that must always hold
 1. The total is the batters' runs plus the extras.
@@ -24,26 +19,25 @@
 8. A delivery's runs and wicket are those that its opening words state, whatever prose comes after.
 
 ## Other rules that a user would notice
+- "The other batter" is anyone who was or now is at the crease, apart from the new striker. Prose that
+  names only the new striker is taken to be right. Without a correction, nothing is flagged.
+- A wide or a no-ball carries the number of the ball that's still to be bowled: 0.2, 0.3 (wide), 0.3.
+  The count of overs stays at 0.2.
+- For now there's no limit on overs or innings, and no free hit, target or result.
 - "3 wides" is three runs in all, so the batters ran two. "Wide four" is five wides.
 - An outcome's number is at most nine. "50 up", "2.30" and "Four-day" start notes.
-- After a call and its punctuation, "single", a number with "run" or "runs", and byes or leg byes
-  count whatever follows. A bare number that more words follow is prose, even after "byes". "No ball,
-  four!" is five runs, and "No ball, two men were out of place" is one.
-- A line on the screen says that such a number wasn't counted, and how to write it. It isn't something
-  to check, and isn't exported.
+- A bare number after a call is prose even with "byes" before it, so "No ball, byes 4 past the keeper"
+  is one bye. The line that says so isn't something to check, and isn't exported.
 - "No ball, 1 run out" is a run and a wicket, unless "to", "towards", "into" or "of" comes next.
-- After punctuation, any other part of an outcome has to end in punctuation too, or a wicket in a name.
-- Any part of an outcome but the first is prose if a question mark comes directly after it, and so is
-  all that follows. "Out! Caught?" is a bare wicket, and "No ball, 1 run out?" is two runs and no
-  wicket. "Four byes" and "2 wides" are each one part.
+- Apart from the forms in README.md, a part of an outcome that follows punctuation has to end in
+  punctuation too, or a wicket in a name. "Two, run out chance missed" has no wicket.
+- Once a part is a question, all that follows is prose. "Out! Caught?" is a bare wicket, and "No ball,
+  1 run out?" is two runs and no wicket. "Four byes" and "2 wides" are each one part.
 - Only a run out falls to a no-ball, and a wide also allows a stumping or hit wicket. Any other wicket
   with those calls is not out.
-- After "Out" or "Wicket", a batter's name, an optional "is" and a way of getting out are that
-  dismissal, whatever follows, as in "Out! Crawley is caught by Smith". Only spaces may come between
-  the three. Any way but a run out takes the striker, whoever is named.
-- A run out takes the striker, unless the other batter is named in that way, or else their name or
-  "non-striker" comes right after it.
-- After a run out, the new batter takes the place that the completed runs give, and `Strike:` overrides that.
+- A run out takes the striker, unless the other batter is named, as in "Out! Duckett run out", "run out
+  Duckett" or "run out non-striker". A name before it outranks one after it. The new batter takes the
+  place that the completed runs give, and `Strike:` overrides that.
 - A bare "Out!" or "Wicket!" takes the striker, and isn't credited to the bowler.
 - A no-ball counts as a ball faced, and a wide doesn't. Byes and leg byes, even from a no-ball, aren't
   charged to the bowler. Any four or six off the bat counts as a boundary.

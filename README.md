@@ -30,6 +30,28 @@ scorecard, and Ctrl-Q quits. Ctrl-X exports to match-export.txt in the working f
 that `--out` names, and replaces what's there. Ctrl-G shows [every outcome, instruction and
 key](src/help.txt).
 
+## How a paragraph is read
+A delivery's runs and wicket are those that its opening words state, and the rest is prose.
+
+| Paragraph | Scored as |
+|-|-|
+| `No ball, single to cover` | a no-ball and a run. `2 runs`, `bye` and `2 leg byes` work in the same way |
+| `OUT! Duckett run out by Smith` | Duckett run out, at either end |
+| `Wicket! Crawley is caught by Smith` | the striker caught, since only a run out can take the other batter |
+| `Single, run out? No, he's home` | a single, since a further part that's a question is prose |
+
+No wording can be read rightly every time, so watch the label as you type. These are the limits.
+- After a call and its punctuation, a bare number that more words follow is prose. `No ball, four
+  through the covers` scores one, as `No ball, two men were out of place` does, and a line on the
+  screen says so. Write `No ball, four! Through the covers` or `No ball, four runs through the covers`.
+- A paragraph that starts with an outcome word is that outcome, even as a question. `Lbw? No` is a
+  wicket, so write a failed appeal as `Dot, lbw appeal`. `Two slips are in` scores two, unless it has
+  `Note:` in front.
+- The question mark has to come directly after the part. `Single, run out by Smith?` is a wicket.
+- `1 run out` is a run and a wicket, so put a comma in `1 run, out on the leg side`.
+- Only `is` may come between a batter's name and the way of getting out. `Out! Duckett, run out` and
+  `Out! Duckett was run out` are a bare `Out!`, which takes the striker.
+
 ## What's proved
 These hold for any deliveries, once each has been read from its paragraph.
 - An innings' total is its batters' runs plus its extras. Runs off the bat go to the striker alone.
@@ -45,6 +67,7 @@ These hold for any deliveries, once each has been read from its paragraph.
 Reading outcomes and names, the labels, who comes in next, the bowlers' figures, the printed
 scorecard and export, the flags, completion, editing and undo, the screen, and saving. The labels,
 the flags and the scorecard's runs are compared with a separate, plain scorer on generated matches.
+The forms above are tried in combination with many kinds of punctuation, names and prose.
 Saving is tried with a failing disk, signals, a kill and two editors on one file. A kill can lose the
 last second's typing. test/run.stet types into the built program, and corrects a match of 450 overs.
 

@@ -5,6 +5,9 @@ OUTCOMES
   wide, 2 wides, no ball, no ball four, bye, 2 leg byes
   bowled, lbw, hit wicket, caught Smith, caught and bowled, stumped Carey
   run out, run out Duckett, 1 run out by Smith, wide stumped, out!
+  no ball, single to cover     but a bare number needs a stop: no ball, four!
+  out! Crawley is bowled       or out! Duckett run out by Smith
+  single, run out? No          a further part that's a question doesn't count
 
 INSTRUCTIONS
   Team: England: Zak Crawley, Ben Duckett   the first team given bats first
