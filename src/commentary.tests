@@ -107,6 +107,12 @@ test "the other batter's name is flagged wherever it stands, and left as written
   expect found.names.map(span => text[span.start..span.end]).join(" ") == name
 }
 
+test "a batter's name is flagged though another player's comes next" {
+  sheets = "Team: New Zealand: Daryl Mitchell, Tom Latham|Team: Australia: Mitchell Starc"
+  text = "Four to Mitchell. Starc is furious"
+  expect written("{sheets}|two|{text}").edited(2, "three").flagged() == [text]
+}
+
 type Naming = nobody | striker | other | both
 type Correction = replace(model.Ball) | insert(model.Ball) | remove
 
