@@ -35,6 +35,25 @@ test "someone else's full name isn't a mention" {
   expect named("Mitchell Starc beats Mitchell", "Daryl Mitchell") == ["Mitchell"]
 }
 
+test "punctuation between two words keeps them from being someone else's name" {
+  wanted = each(players)
+  word = each(wanted.words().filter(part => part.size > 1))
+  for other in players.flat_map(player => player.words().list()) {
+    for mark in [", ", ". ", "! ", "? ", ": ", " - ", "—", " ("] {
+      for (text, at) in [
+        ("{word}{mark}{other}", 0),
+        ("{other}{mark}{word}", other.size + mark.size),
+      ] {
+        expect (
+          text,
+          mentions(text, [wanted], players)
+            .any(span => span.start >= at and span.end == at + word.size),
+        ) == (text, true)
+      }
+    }
+  }
+}
+
 test "a word is completed to the end of a name" {
   expect complete("four, duc", players) == Completions { start: 6, choices: ["Duckett"] }
   expect complete("be", players).choices == ["Ben Duckett", "Ben Stokes"]
