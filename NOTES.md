@@ -49,6 +49,7 @@
 - An instruction that can't be followed is marked and has no effect.
 - A batter who retired comes back unasked when nobody else is left.
 - Any word of a name, in any case, names a batter, unless it's within another player's full name.
+  "Mitchell. Starc" isn't a full name.
 - If the words just before the one being completed are part of a name, in any case, the rest of that
   name comes first at Tab, even before its next word is begun. A match of more words comes earlier.
   Punctuation that isn't the name's own, as in "Ben, St", breaks it off.

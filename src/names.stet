@@ -4,6 +4,8 @@ import unicode
 // `key` ignores case. `start` and `end` are byte offsets.
 data Word { key: Text, start: Size, end: Size }
 
+data Name { text: Str, parts: List<Word> }
+
 pub data Span { start: Size, end: Size }
 
 // `player` is a position in the list that was searched.
@@ -110,14 +112,16 @@ pub fn mentions(text: Str, wanted: [Text], everyone: [Text]) -> List<Span> {
     whole.filter(word => word.identifies(whole))
   })
 
-  others = everyone
-    .filter(name => not wanted.has(name))
-    .map(name => words(name))
-    .filter(name => name.size > 1)
+  var others = List<Name>()
+  for name in everyone {
+    whole = words(name)
+    if whole.size > 1 and not wanted.has(name) { others.push(Name { text: name, parts: whole }) }
+  }
+
   var spans = List<Span>(), at: Size = 0
   while at < typed.size {
-    if others.first_where(name => shared_words(typed[at..], name) == name.size) is some(other) {
-      at += other.size
+    if others.first_where(name => name.is_written_in_full(text, typed[at..])) is some(other) {
+      at += other.parts.size
       continue
     }
 
@@ -130,6 +134,22 @@ pub fn mentions(text: Str, wanted: [Text], everyone: [Text]) -> List<Span> {
   }
 
   spans
+}
+
+// Whether `typed`, which are words of `text`, start with the whole name.
+fn Name.is_written_in_full(self, text: Str, typed: [Word]) -> Bool {
+  if shared_words(typed, @parts) < @parts.size { return false }
+  for next in 1..@parts.size {
+    if not stands_for(gap_before(text, typed, next), gap_before(@text, @parts, next)) {
+      return false
+    }
+  }
+
+  true
+}
+
+fn gap_before(text: Str, parts: [Word], index: Size) -> Str {
+  text[parts[index - 1].end..parts[index].start]
 }
 
 // Completes the word before the cursor to the end of a name, so "cra" gives "Crawley" and "za"
@@ -167,7 +187,7 @@ fn continuations(head: Str, key: Str, players: [Text]) -> List<Text> {
       matched = shared_words(backward, parts[..next].reversed())
       if matched > 0
           and parts[next].key.starts_with(key)
-          and stands_for(head[last.end..], name[parts[next - 1].end..parts[next].start]) {
+          and stands_for(head[last.end..], gap_before(name, parts, next)) {
         found.push((matched, name[parts[next].start..]))
       }
     }
