@@ -83,6 +83,16 @@ test "a name before a run out is looked up as one after it is" {
   expect score(["Out! Batter 2 run out"]).over.last()?.wicket?.takes_non_striker == true
 }
 
+test "a player's full name doesn't name an opponent who shares a word of it" {
+  sides: List<Text> = ["Team: NZ: Tom Latham, Daryl Mitchell", "Team: Aus: Mitchell Starc"]
+  expect score(sides + ["Run out! Mitchell Starc hits the stumps"]).over.last()?.wicket
+    == Wicket { method: :run_out }
+  expect score(sides + ["Run out Mitchell. Starc hits"]).over.last()?.wicket?.takes_non_striker
+    == true
+  expect score(sides + ["Strike: Mitchell Starc"]).crease().striker == "Tom Latham"
+  expect score(sides + ["Innings:", "Bowler: Mitchell Starc"]).crease().bowler == "Bowler 1"
+}
+
 const awkward_sheets: List<Text> = [
   "Team: Kent: Sam O'Keefe, José de Núñez-Hill",
   "Team: Essex: Zoe Zane, Yas York",

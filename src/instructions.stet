@@ -55,7 +55,7 @@ fn Game.start_innings(edit self, text: Str) -> Text {
   side = if text.is_blank() {
     Side(1 - @current.side)
   } else {
-    Side(find(text, @teams.map(team => team.name), "team"))
+    Side(found(names.leading(text, @teams.map(team => team.name)), "team"))
   }
 
   ended = replace(edit @current, Turn { side, innings: Innings.new(@teams[side].players) })
@@ -71,7 +71,7 @@ fn Game.start_innings(edit self, text: Str) -> Text {
 
 fn Game.put_on(edit self, text: Str) -> Text {
   @require_play()
-  name = @fielding().players[find(text, @fielding().players, "player for {@fielding().name}")]
+  name = @fielding().players[found(@look_up_fielder(text), "player for {@fielding().name}")]
   @current.innings.put_on(name)
   "{name} to bowl"
 }
@@ -101,11 +101,15 @@ fn Game.move_batter(
 // Of two batters who share a name, the one at the crease is meant.
 fn Game.look_up_batter(self, text: Str) -> names.Lookup {
   innings = @current.innings
-  lookup = names.leading(text, innings.batters.map(batter => batter.name))
+  lookup = names.leading(text, innings.batters.map(batter => batter.name), @fielding().players)
   if lookup is not :ambiguous { return lookup }
   crease = @crease()
   :found(place) = names.leading(text, [crease.striker, crease.non_striker]) else return :ambiguous
   :found(if place == 0 { innings.striker } else { innings.non_striker })
+}
+
+fn Game.look_up_fielder(self, text: Str) -> names.Lookup {
+  names.leading(text, @fielding().players, @batting().players)
 }
 
 // Reads the names in a wicket: the batter in "run out Duckett" or "Out! Duckett run out", and the
@@ -129,7 +133,7 @@ fn Game.name_wicket(self, edit wicket: Wicket, text: Str, head: Outcome) -> Text
   if outcome.phrase(text, start, "and bowled") is not none {
     wicket.fielder = @current.innings.bowling.bowler
   } else if outcome.skip_link(text, start) == start
-      and names.leading(text[start..], @fielding().players) is :found(player) {
+      and @look_up_fielder(text[start..]) is :found(player) {
     wicket.fielder = @fielding().players[player]
   }
 
@@ -148,8 +152,6 @@ fn Game.run_out(self, edit wicket: Wicket, named: names.Lookup) -> Text? {
     }
   }
 }
-
-fn find(text: Str, choices: [Text], kind: Str) -> Size { found(names.leading(text, choices), kind) }
 
 fn found(lookup: names.Lookup, kind: Str) -> Size {
   match lookup {

@@ -51,8 +51,9 @@ fn shared_words(first: [Word], second: [Word]) -> Size {
 }
 
 // Finds the player whose name, or part of it, `text` starts with. The longest match wins, and
-// then a whole name beats a part of one.
-pub fn leading(text: Str, players: [Text]) -> Lookup {
+// then a whole name beats a part of one. A longer, whole name in `opponents` beats them all, so
+// "Mitchell Starc" doesn't name Daryl Mitchell.
+pub fn leading(text: Str, players: [Text], opponents: [Text] = []) -> Lookup {
   typed = words(text)
   var best = Lookup.missing, best_rank = (0, false)
   for player, name in players {
@@ -67,7 +68,12 @@ pub fn leading(text: Str, players: [Text]) -> Lookup {
     }
   }
 
-  best
+  is_opponent = best is not :missing and opponents.any(name => {
+    whole = Name { text: name, parts: words(name) }
+    whole.parts.size > best_rank.0 and whole.is_written_in_full(text, typed)
+  })
+
+  if is_opponent { :missing } else { best }
 }
 
 fn leading_size(text: Str, typed: [Word], name: [Word]) -> Size {
