@@ -30,7 +30,8 @@
   is one bye. The line that says so isn't something to check, and isn't exported.
 - "No ball, 1 run out" is a run and a wicket, unless "to", "towards", "into" or "of" comes next.
 - Apart from the forms in README.md, a part of an outcome that follows punctuation has to end in
-  punctuation too, or a wicket in a name. "Two, run out chance missed" has no wicket.
+  punctuation too, or a wicket in a name. "Two, run out chance missed" has no wicket. A name with
+  no capital in it has to be a player's, and to end in punctuation or "by".
 - Once a part is a question, all that follows is prose. "Out! Caught?" is a bare wicket, and "No ball,
   1 run out?" is two runs and no wicket. "Four byes" and "2 wides" are each one part.
 - Only a run out falls to a no-ball, and a wide also allows a stumping or hit wicket. Any other wicket
@@ -49,7 +50,7 @@
 - An instruction that can't be followed is marked and has no effect.
 - A batter who retired comes back unasked when nobody else is left.
 - Any word of a name, in any case, names a batter, unless it's within another player's full name.
-  "Mitchell. Starc" isn't a full name.
+  "Mitchell. Starc" isn't a full name. That goes for wickets and instructions as well as flags.
 - If the words just before the one being completed are part of a name, in any case, the rest of that
   name comes first at Tab, even before its next word is begun. A match of more words comes earlier.
   Punctuation that isn't the name's own, as in "Ben, St", breaks it off.

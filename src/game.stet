@@ -81,7 +81,7 @@ fn Game.read(edit self, text: Str, sheet_problem: Problem?, edit label: Label) {
     label.head_size = end
     if sheet_problem is some(problem) { fail problem }
     label.reading = @obey(keyword, text[end..])
-  } else if outcome.read(text, @current.innings.batters) is some(found) {
+  } else if outcome.read(text, @current.innings.batters, @fielding().players) is some(found) {
     (label.head_size, label.name_in_head) = (found.end, found.batter)
     @bowl(text, found, edit label)
   }

@@ -197,3 +197,16 @@ test "any two outcomes at the end of an over agree with a plain scorer" {
 test "a whole innings agrees with a plain scorer" {
   expect_as_model(List.filled_by(200, index => model.Ball.all[index * 7 % model.Ball.all.size]))
 }
+
+test "a wicket counts before a player's name that starts with a small letter" {
+  sides: List<Text> = ["Team: SA: Will Young, Quinton de Kock", "Team: NL: Logan van Beek"]
+  (text, wicket): (Text, Wicket?) = each([
+    ("Single, run out de Kock at last", some(Wicket { method: :run_out, takes_non_striker: true })),
+    ("single, run out young", some(Wicket { method: :run_out })),
+    ("single, run out young by van beek", some(Wicket { method: :run_out })),
+    ("Wide, stumped van Beek", some(Wicket { method: :stumped, fielder: "Logan van Beek" })),
+    ("Out de Kock goes", some(Wicket { method: :other })),
+    ("Single, run out will have to wait", none),
+  ])
+  expect score(sides + [text]).over.map(ball => ball.wicket) == [wicket]
+}

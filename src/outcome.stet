@@ -70,7 +70,7 @@ const number_words = [
 const directions = ["to", "towards", "into", "of"]
 
 // Returns none if the paragraph doesn't start with an outcome.
-pub fn read(text: Str, batters: [Batter]) -> Outcome? {
+pub fn read(text: Str, batters: [Batter], fielders: [Text] = []) -> Outcome? {
   var found = Outcome { ball: Delivery {}, end: 0 }
   if counted_call(text) is some(counted) {
     found = counted
@@ -83,7 +83,7 @@ pub fn read(text: Str, batters: [Batter]) -> Outcome? {
     if phrase(text, 0, "wide one") is none { found.read_runs(text) }
   }
 
-  found.read_wicket(text, batters)
+  found.read_wicket(text, batters, fielders)
   if found.end == 0 { return none }
   found.read_late_call(text)
   found
@@ -118,13 +118,13 @@ fn Outcome.score(edit self, scored: Scored) {
   (@ball.runs, @ball.source, @end) = (scored.runs, scored.source, scored.end)
 }
 
-fn Outcome.read_wicket(edit self, text: Str, batters: [Batter]) {
+fn Outcome.read_wicket(edit self, text: Str, batters: [Batter], fielders: [Text]) {
   how = wicket(text, skip_link(text, @end), batters) else return
   if @end > 0 and is_question(text, how.end) { return }
   if can_fall(how.method, @ball, is_first: @end == 0)
       and (is_joined(text, @end)
         or is_closed(text, how.end)
-        or is_before_name(text, how.end)
+        or is_before_name(text, how.end, batters, fielders)
         or how.batter is not none) {
     (@ball.wicket, @batter, @end) = (Wicket { method: how.method }, how.batter, how.end)
   }
@@ -213,7 +213,7 @@ fn wicket(text: Str, at: Size, batters: [Batter]) -> HowOut? {
     return how
   }
 
-  if unnamed is not none or is_closed(text, end) or is_before_name(text, end) {
+  if unnamed is not none or is_closed(text, end) or is_before_name(text, end, batters) {
     HowOut { method: :other, end }
   } else {
     none
@@ -308,7 +308,15 @@ fn is_closed(text: Str, at: Size) -> Bool {
 // Any part but the first is prose if it's a question, as in "Single, run out? No, he's home".
 fn is_question(text: Str, at: Size) -> Bool { text.get(at) == '?' }
 
-fn is_before_name(text: Str, at: Size) -> Bool {
-  phrase(text, at, "by") is not none
-    or (text.decode_char(skip_spaces(text, at)) is some((next, _)) and unicode.is_upper(next))
+fn is_before_name(text: Str, at: Size, batters: [Batter], fielders: [Text] = []) -> Bool {
+  start = skip_spaces(text, at)
+  (next, _) = text.decode_char(start) else return false
+  if unicode.is_upper(next) or phrase(text, at, "by") is not none { return true }
+
+  // "de Kock" is a name, but one with no capital could be prose, as in "run out will have to wait".
+  size = names.size_at_start(text[start..], batters.map(batter => batter.name) + fielders)
+    else return false
+  text[start..start + size].chars.any(char => unicode.is_upper(char))
+    or is_closed(text, start + size)
+    or phrase(text, start + size, "by") is not none
 }
