@@ -48,7 +48,7 @@
   "Bowler 1". Words in parentheses aren't part of a name.
 - A bowler stays on at their end until another is named. Two overs in a row count, with a warning.
 - An instruction that can't be followed is marked and has no effect.
-- A batter who retired comes back unasked when nobody else is left.
+- A batter who retired comes back unasked when nobody else is left, and `Batter:` can choose another.
 - Any word of a name, in any case, names a batter, unless it's within another player's full name.
   "Mitchell. Starc" isn't a full name. That goes for wickets and instructions as well as flags.
 - If the words just before the one being completed are part of a name, in any case, the rest of that

@@ -52,9 +52,10 @@ pub type Innings {
   pub readonly extras: Extras = Extras {},
   pub readonly legal_balls: Size = 0,
   pub readonly falls: List<Fall> = [],
-  // The batters in the order that they came in. A new batter joins it at the next ball, so until
-  // then another can be sent in instead.
+  // The batters in the order that they came in. A newcomer joins it at the next ball.
   order: List<Size> = [],
+  // Those who have just come in unasked. Until the next ball, another can be sent in instead.
+  newcomers: List<Size> = [0, 1],
   pub readonly bowling: Bowling = Bowling.new(),
 } where striker < batters.size and non_striker < batters.size
   claim @total == @batters.sum(batter => batter.runs) + @extras.sum()
@@ -121,6 +122,7 @@ pub fn Innings.play(edit self, ball: Delivery) {
   claim @bowling.other_end == if ends_over { old @bowling.bowler } else { old @bowling.other_end }
 
   @order = @appearances()
+  @newcomers.clear()
   @total += ball.team_runs()
   @batters[@striker].face(ball)
   @extras.add(ball)
@@ -148,6 +150,7 @@ fn Innings.dismiss(edit self, wicket: Wicket) {
 
   @batters[batter].dismissal = Dismissal { wicket, bowler: @bowling.bowler }
   @falls.push(Fall { batter, total: @total })
+  @newcomers.push(next)
   if wicket.takes_non_striker { @non_striker = next } else { @striker = next }
 }
 
@@ -192,13 +195,13 @@ pub fn Innings.award_penalty(edit self, runs: Runs) {
   @extras.penalties += runs
 }
 
-// Sends a batter in ahead of one who has only just come up on the team sheet.
+// Sends a batter in ahead of one who has only just come in unasked.
 pub fn Innings.send_in(edit self, batter: Size) {
   if not @is_at_crease(batter) {
     if not @is_available(batter) { fail Refusal.already_out }
-    if not @order.has(@striker) {
+    if @newcomers.has(@striker) {
       @striker = batter
-    } else if not @order.has(@non_striker) {
+    } else if @newcomers.has(@non_striker) {
       @non_striker = batter
     } else {
       fail Refusal.no_vacancy
@@ -206,13 +209,14 @@ pub fn Innings.send_in(edit self, batter: Size) {
   }
 
   _ = @order.push_unique(batter)
+  @newcomers.retain(newcomer => newcomer != batter)
 }
 
 // The batter leaves without being out, and may be sent in again.
 pub fn Innings.retire(edit self, batter: Size) {
   if not @is_at_crease(batter) { fail Refusal.not_batting }
   next = @next_in() else fail Refusal.nobody_left
-  @order = @appearances()
+  (@order, @newcomers) = (@appearances(), [next])
   if batter == @striker { @striker = next } else { @non_striker = next }
 }
 

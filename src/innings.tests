@@ -79,6 +79,16 @@ test "a batter who retires comes back when nobody else is left" {
   expect innings.retire(0) fails :nobody_left
 }
 
+test "of two batters who retired, either can be the one who comes back" {
+  var innings = after([dot])
+  innings.retire(0)
+  innings.retire(1)
+  for _ in 0..8 { innings.play(bowled) }
+  expect innings.is_at_crease(0)
+  innings.send_in(1)
+  expect innings.is_at_crease(1) and not innings.is_at_crease(0)
+}
+
 test "each bowler has every second over, and a maiden may have byes but no wide" {
   var innings = after([])
   innings.put_on("Zoe")
