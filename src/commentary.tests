@@ -116,16 +116,20 @@ test "a batter's name is flagged though another player's comes next" {
 type Naming = nobody | striker | other | both
 type Correction = replace(model.Ball) | insert(model.Ball) | remove
 
+fn faced_in(balls: [model.Ball]) -> List<model.Faced> {
+  model.keep_score(balls.map(ball => :ball(ball))).entries.filter_map(entry => entry.faced)
+}
+
 test "the flags agree with a plain scorer" (
   play: List<(model.Ball, Naming)>,
   position: u8,
   correction: Correction,
 ) {
   var balls = play.map(step => step.0)
-  faced = model.keep_score(balls).balls
+  faced = faced_in(balls)
   if faced.is_empty() { return }
 
-  var lines: List<Text> = [model.sheet], named = List<List<Text>>()
+  var lines: List<Text> = [model.sheets()[0]], named = List<List<Text>>()
   for index, ball in faced {
     named.push(match play[index].1 {
       :nobody => []
@@ -149,7 +153,7 @@ test "the flags agree with a plain scorer" (
   balls = balls[..at] + added + balls[at + removed..faced.size]
 
   var expected = List<Text>()
-  for index, ball in model.keep_score(balls).balls {
+  for index, ball in faced_in(balls) {
     if index < at + added.size { continue }
     was = index - added.size + removed
     if ball.striker != faced[was].striker and named[was].any(name => name != ball.striker) {

@@ -1,3 +1,4 @@
+import ./matches
 import ./model
 
 const sheets: List<Text> = [
@@ -172,30 +173,47 @@ test "the second side can bat first" {
   expect game.batting().name == "Essex" and game.finished.is_empty()
 }
 
-fn expect_as_model(balls: [model.Ball]) {
-  game = score([copy model.sheet] + balls.map(ball => "{ball.words}. What a day."))
-  faced = game.labels.filter_map(label => {
-    :delivery(number, _, total) = label.reading else return none
-    model.Faced {
-      number,
-      striker: label.crease.striker,
-      other: label.crease.non_striker,
-      score: total,
-    }
-  })
-
-  expect faced == model.keep_score(balls).balls
+fn entry(label: Label) -> model.Entry {
+  is_marked = label.problem is not none
+  :delivery(number, _, total) = label.reading else return model.Entry { is_marked }
+  Crease { striker, non_striker, bowler } = label.crease
+  model.Entry {
+    faced: model.Faced { number, striker, other: non_striker, bowler, score: total },
+    is_marked,
+  }
 }
 
-test "the labels agree with a plain scorer" (balls: List<model.Ball>) { expect_as_model(balls) }
+fn expect_as_model(played: [model.Line]) {
+  paragraphs = played.map(line => {
+    if line is :innings(_) { line.words() } else { "{line.words()}. What a day." }
+  })
+
+  labels = score(model.sheets() + paragraphs).labels
+  for index, expected in model.keep_score(played).entries {
+    so_far = paragraphs[..index + 1].last_items(5)
+    expect (so_far, entry(labels[index + 2])) == (so_far, expected)
+  }
+}
+
+fn expect_balls_as_model(balls: [model.Ball]) { expect_as_model(balls.map(ball => :ball(ball))) }
+
+test "the labels agree with a plain scorer" (balls: List<model.Ball>) {
+  expect_balls_as_model(balls)
+}
 
 test "any two outcomes at the end of an over agree with a plain scorer" {
   last_two: List<model.Ball> = [each(model.Ball.all), each(model.Ball.all), :dot]
-  expect_as_model(List.filled(5, model.Ball.dot) + last_two)
+  expect_balls_as_model(List.filled(5, model.Ball.dot) + last_two)
 }
 
 test "a whole innings agrees with a plain scorer" {
-  expect_as_model(List.filled_by(200, index => model.Ball.all[index * 7 % model.Ball.all.size]))
+  expect_balls_as_model(
+    List.filled_by(200, index => model.Ball.all[index * 7 % model.Ball.all.size])
+  )
+}
+
+test "whole matches, with instructions and names, agree with a plain scorer" (seed: u64) {
+  expect_as_model(matches.lines(seed, 150))
 }
 
 test "a wicket counts before a player's name that starts with a small letter" {

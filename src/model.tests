@@ -1,67 +1,282 @@
-// A slow, plain scorer, written from the spec's words, for other tests to compare with. It keeps a
-// batter at each end of the pitch and calls none of the program's code.
+// A slow, plain scorer, written from the words of SPEC.md, NOTES.md and the help, for other tests
+// to compare with. It keeps a batter and a bowler at each end of the pitch, adds everything up from
+// a list of the balls, and calls none of the program's code.
 
-pub const sheet = "Team: Kent: Ann, Bea, Cat, Dee, Eve, Fay, Gil, Hat, Ida, Jan, Kim"
+pub const teams: List<Text> = ["Kent", "Essex"]
 
-pub const side: List<Text> = [
-  "Ann", "Bea", "Cat", "Dee", "Eve", "Fay", "Gil", "Hat", "Ida", "Jan", "Kim",
+// Some names have several words, or share one with a teammate or an opponent. Essex has twelve.
+pub const sides: List<List<Text>> = [
+  [
+    "Ann Abel", "Daryl Mitchell", "Ann Eady", "Bea Bell", "Fay de Wit", "Gil O'Hare", "Hat",
+    "Ida Sciver-Brunt", "José Núñez", "Kim King", "Lou Lamb",
+  ],
+  [
+    "Mitchell Starc", "Zoe Zane", "Bea Webb", "Yas York", "Xan Xu", "Val Vine", "Una Udal",
+    "Tia Tate", "Sue Shaw", "Ria Ross", "Pam Penn", "Nia Nash",
+  ],
 ]
 
-pub table Ball   | words: Str                  | bat: Int | extras: Int | crossings: Int | counts: Bool {
-  dot            | "dot"                       | 0        | 0           | 0              | true
-  single         | "single"                    | 1        | 0           | 1              | true
-  two            | "Two"                       | 2        | 0           | 2              | true
-  three          | "3 runs"                    | 3        | 0           | 3              | true
-  four           | "FOUR"                      | 4        | 0           | 0              | true
-  six            | "six"                       | 6        | 0           | 0              | true
-  wide           | "wide"                      | 0        | 1           | 0              | false
-  two_wides      | "2 wides"                   | 0        | 2           | 1              | false
-  five_wides     | "five wides"                | 0        | 5           | 0              | false
-  no_ball        | "no-ball"                   | 0        | 1           | 0              | false
-  no_ball_hit    | "no ball, single"           | 1        | 1           | 1              | false
-  no_ball_bowled | "no ball, bowled"           | 0        | 1           | 0              | false
-  no_ball_driven | "no ball, 3 runs to cover"  | 3        | 1           | 3              | false
-  wide_missed    | "wide, bye past the keeper" | 0        | 2           | 1              | false
-  close_run      | "single, run out? No"       | 1        | 0           | 1              | true
-  close_call     | "four, no ball? No"         | 4        | 0           | 0              | true
-  bye            | "bye"                       | 0        | 1           | 1              | true
-  leg_byes       | "2 leg byes"                | 0        | 2           | 2              | true
-  bowled         | "bowled"                    | 0        | 0           | 0              | true
-  wide_stumped   | "wide, stumped"             | 0        | 1           | 0              | false
-  run_out        | "1 run out"                 | 1        | 0           | 1              | true
-  backing_up     | "run out non-striker"       | 0        | 0           | 0              | true
+pub fn sheets() -> List<Text> {
+  List.filled_by(2, side => "Team: {teams[side]}: {sides[side].join(", ")}")
 }
 
-pub data Faced { number: Text, striker: Text, other: Text, score: Text }
+// The ways to write a name: in full, the first name and the surname.
+pub fn spellings(player: Text) -> List<Text> {
+  (first, surname) = player.cut(' ')
+  [player, first, surname else first]
+}
 
-// `balls` stops at the last wicket. `runs` has one number for each of `side`.
-pub data Book { balls: List<Faced>, runs: List<Int>, extras: Int }
+// `extras` leaves out the one run for a wide or a no-ball.
+pub table Ball   | words: Str                  | call: Str | bat: Int | extras: Int | kind: Str {
+  dot            | "dot"                       | ""        | 0        | 0           | ""
+  single         | "single"                    | ""        | 1        | 0           | ""
+  two            | "Two"                       | ""        | 2        | 0           | ""
+  three          | "3 runs"                    | ""        | 3        | 0           | ""
+  four           | "FOUR"                      | ""        | 4        | 0           | ""
+  six            | "six"                       | ""        | 6        | 0           | ""
+  wide           | "wide"                      | "w"       | 0        | 0           | ""
+  two_wides      | "2 wides"                   | "w"       | 0        | 1           | "w"
+  five_wides     | "five wides"                | "w"       | 0        | 4           | "w"
+  no_ball        | "no-ball"                   | "nb"      | 0        | 0           | ""
+  no_ball_hit    | "no ball, single"           | "nb"      | 1        | 0           | ""
+  no_ball_bowled | "no ball, bowled"           | "nb"      | 0        | 0           | ""
+  no_ball_driven | "no ball, 3 runs to cover"  | "nb"      | 3        | 0           | ""
+  no_ball_missed | "no ball, leg bye"          | "nb"      | 0        | 1           | "lb"
+  wide_missed    | "wide, bye past the keeper" | "w"       | 0        | 1           | "w"
+  close_run      | "single, run out? No"       | ""        | 1        | 0           | ""
+  close_call     | "four, no ball? No"         | ""        | 4        | 0           | ""
+  bye            | "bye"                       | ""        | 0        | 1           | "b"
+  leg_byes       | "2 leg byes"                | ""        | 0        | 2           | "lb"
+  bowled         | "bowled"                    | ""        | 0        | 0           | ""
+  bare_wicket    | "Wicket!"                   | ""        | 0        | 0           | ""
+  wide_stumped   | "wide, stumped"             | "w"       | 0        | 0           | ""
+  run_out        | "1 run out"                 | ""        | 1        | 0           | ""
+  backing_up     | "run out non-striker"       | ""        | 0        | 0           | ""
+}
 
-pub fn keep_score(balls: [Ball]) -> Book {
-  var book = Book { balls: [], runs: List.filled(11, 0), extras: 0 }
-  var ends = [0, 1], facing = 0, over = 0, in_over = 0, wickets = 0
-  for ball in balls {
-    if wickets == 10 { break }
-    (striker, other) = (ends[facing], ends[1 - facing])
-    book.runs[striker] += ball.bat
-    book.extras += ball.extras
-    for _ in 0..ball.crossings { ends = [ends[1], ends[0]] }
-    if ball is :bowled | :wide_stumped | :run_out | :backing_up {
-      out = if ball is :backing_up { other } else { striker }
-      wickets += 1
-      ends[if ends[0] == out { 0 } else { 1 }] = wickets + 1
-    }
+// How the scorecard gives a ball's wicket, if it has one.
+table fall(ball: Ball) -> Str? {
+  :bowled                 => "b"
+  :bare_wicket            => "out"
+  :wide_stumped           => "st"
+  :run_out or :backing_up => "run out"
+  else                    => none
+}
 
-    book.balls.push(Faced {
-      number: "{over}.{in_over + 1}",
-      striker: side[striker],
-      other: side[other],
-      score: "{book.runs.sum() + book.extras}/{wickets}",
-    })
+// The ways to name a batter and a fielder in a wicket.
+pub table Way | words: Str                          | fall: Str {
+  bowled      | "Out! BATTER is bowled"             | "b"
+  caught      | "Wicket! BATTER caught by FIELDER"  | "c"
+  lbw         | "OUT! BATTER lbw"                   | "lbw"
+  stumped     | "Out, BATTER is stumped by FIELDER" | "st"
+  hit_wicket  | "Out! BATTER hit wicket"            | "hit wicket"
+  run_out     | "Out! BATTER run out by FIELDER"    | "run out"
+  second_run  | "Single, run out BATTER"            | "run out"
+}
 
-    if ball.counts { in_over += 1 }
-    if in_over == 6 { (over, in_over, facing) = (over + 1, 0, 1 - facing) }
+// A paragraph's opening words. Names are as they're written, so a correction can change who's
+// meant.
+pub type Line =
+  | ball(Ball)
+  | wicket(Way, batter: Text, fielder: Text)
+  | note
+  | bowler(Text)
+  | batter(Text)
+  | strike(Text)
+  | retired(Text)
+  | penalty(Int)
+  | innings(Text)
+
+pub fn Line.words(self) -> Text {
+  match self {
+    :ball(ball) => ball.words
+    :wicket(way, batter, fielder) => way.words.replace("BATTER", batter).replace("FIELDER", fielder)
+    :note => "Note: Two slips"
+    :bowler(name) => "Bowler: {name}"
+    :batter(name) => "Batter: {name}"
+    :strike(name) => "Strike: {name}"
+    :retired(name) => "Retired: {name}"
+    :penalty(runs) => "Penalty: {runs}"
+    :innings(team) => "Innings: {team}"
+  }
+}
+
+// `how` is as `fall` gives it.
+pub data Out { batter: Text, how: Text, fielder: Text? = none }
+
+pub data Bowled { ball: Ball, over: Int, striker: Text, bowler: Text, out: Out? }
+
+// One innings. `batters` and `bowlers` have whoever is at each end of the pitch.
+pub data Card {
+  side: Int,
+  batters: List<Text>,
+  bowlers: List<Text> = ["Bowler 1", "Bowler 2"],
+  balls: List<Bowled> = [],
+  penalties: Int = 0,
+  came_in: List<Text> = [],
+  // These have only just come in unasked, so another can still be sent in instead.
+  newcomers: List<Text>,
+}
+
+fn Card.new(side: Int) -> Card {
+  Card { side, batters: copy sides[side][..2], newcomers: copy sides[side][..2] }
+}
+
+pub fn Card.runs(self, batter: Str) -> Int {
+  @balls.filter(each => each.striker == batter).sum(each => each.ball.bat)
+}
+
+pub fn Card.extras(self) -> Int {
+  @penalties + @balls.sum(each => each.ball.extras) + @balls.count(each => each.ball.call != "")
+}
+
+pub fn Card.total(self) -> Int { @balls.sum(each => each.ball.bat) + @extras() }
+fn Card.legal(self) -> Int { @balls.count(each => each.ball.call == "") }
+fn Card.outs(self) -> List<Out> { @balls.filter_map(each => each.out) }
+pub fn Card.is_all_out(self) -> Bool { @outs().size == 10 }
+fn Card.is_out(self, batter: Str) -> Bool { @outs().any(out => out.batter == batter) }
+fn Card.score(self) -> Text { "{@total()}/{@outs().size}" }
+
+// The end that's in use alternates with the overs.
+fn Card.end(self) -> Int { @legal() / 6 % 2 }
+pub fn Card.striker(self) -> Text { @batters[@end()] }
+pub fn Card.other(self) -> Text { @batters[1 - @end()] }
+
+fn Card.waiting(self) -> List<Text> {
+  sides[@side].filter(name => not @is_out(name) and not @batters.has(name))
+}
+
+fn Card.batters_named(self, written: Text) -> List<Text> {
+  sides[@side].filter(name => spellings(name).has(written))
+}
+
+fn only(names: [Text]) -> Text? {
+  if names is [name] { name } else { none }
+}
+
+fn Card.batter_named(self, written: Text) -> Text? {
+  named = @batters_named(written)
+  only(named) else only(named.filter(name => @batters.has(name)))
+}
+
+fn Card.fielder_named(self, written: Text) -> Text? {
+  only(sides[1 - @side].filter(name => spellings(name).has(written)))
+}
+
+fn Card.confirm(edit self, batter: Text) {
+  _ = @came_in.push_unique(batter)
+  @newcomers.retain(name => name != batter)
+}
+
+fn Card.confirm_both(edit self) {
+  for batter in [@striker(), @other()] { @confirm(batter) }
+}
+
+fn Card.swap_in(edit self, leaving: Text, coming: Text) {
+  @batters[if @batters[0] == leaving { 0 } else { 1 }] = coming
+  @newcomers.retain(name => name != leaving)
+  @newcomers.push(coming)
+}
+
+fn Card.next_batter(self) -> Text? {
+  waiting = @waiting()
+  waiting.first_where(name => not @came_in.has(name)) else waiting.first()
+}
+
+pub data Faced { number: Text, striker: Text, other: Text, bowler: Text, score: Text }
+
+// What a paragraph's label says. It's marked if there's something wrong with the paragraph.
+pub data Entry { faced: Faced? = none, is_marked: Bool = false }
+
+fn Card.bowl(edit self, ball: Ball, out: Out?) -> Entry {
+  @confirm_both()
+  (legal, striker, other, bowler) = (@legal(), @striker(), @other(), copy @bowlers[@end()])
+  is_marked = @balls.all(each => each.over < legal / 6) and @bowlers[0] == @bowlers[1]
+  @balls.push(Bowled { ball, over: legal / 6, striker, bowler, out })
+  for _ in 0..ball.bat + ball.extras { @batters.reverse() }
+  if out is some(wicket) and not @is_all_out() {
+    @swap_in(wicket.batter, @next_batter() else panic("somebody is left"))
   }
 
+  number = "{legal / 6}.{legal % 6 + 1}"
+  Entry { faced: Faced { number, striker, other, bowler, score: @score() }, is_marked }
+}
+
+fn Card.named_wicket(edit self, way: Way, batter: Text, fielder: Text) -> Entry {
+  is_known = not @batters_named(batter).is_empty()
+  var out = Out { batter: @striker(), how: way.fall }
+  if way is :second_run {
+    if not is_known { out.fielder = @fielder_named(batter) }
+  } else if not is_known {
+    out.how = "out"
+  } else if way is :caught | :stumped | :run_out {
+    out.fielder = @fielder_named(fielder)
+  }
+
+  var is_misnamed = false
+  if is_known and way.fall == "run out" {
+    named = @batter_named(batter)
+    if named == @other() { out.batter = @other() }
+    is_misnamed = named != out.batter
+  }
+
+  entry = @bowl(if way is :second_run { :single } else { :dot }, out)
+  Entry { ..entry, is_marked: entry.is_marked or is_misnamed }
+}
+
+// Returns none if the line can't be followed.
+fn Card.follow(edit self, line: Line) -> Entry? {
+  if @is_all_out() and line is not :note | :penalty(_) { return none }
+  match line {
+    :ball(ball) => {
+      batter = if ball is :backing_up { @other() } else { @striker() }
+      return @bowl(ball, fall(ball).map(how => Out { batter, how }))
+    }
+    :wicket(way, batter, fielder) => return @named_wicket(way, batter, fielder)
+    :note | :innings(_) => {}
+    :penalty(runs) => @penalties += runs
+    :bowler(name) => @bowlers[@end()] = try @fielder_named(name)
+    :strike(name) => {
+      batter = try @batter_named(name)
+      if not @batters.has(batter) { return none }
+      if batter != @striker() { @batters.reverse() }
+    }
+    :retired(name) => {
+      (batter, next) = (try @batter_named(name), try @next_batter())
+      if not @batters.has(batter) { return none }
+      @confirm_both()
+      @swap_in(batter, next)
+    }
+    :batter(name) => {
+      batter = try @batter_named(name)
+      if @is_out(batter) { return none }
+      if not @batters.has(batter) {
+        pair = [@striker(), @other()]
+        @swap_in(try pair.first_where(each => @newcomers.has(each)), batter)
+      }
+
+      @confirm(batter)
+    }
+  }
+
+  Entry {}
+}
+
+// There's an entry for each line.
+pub data Book { entries: List<Entry> = [], finished: List<Card> = [], card: Card = Card.new(0) }
+
+pub fn Book.add(edit self, line: Line) {
+  if line is :innings(team) {
+    if not @card.balls.is_empty() or @card.penalties > 0 { @finished.push(@card) }
+    @card = Card.new(teams.find(team) else (1 - @card.side))
+    @entries.push(Entry {})
+  } else {
+    @entries.push(@card.follow(line) else Entry { is_marked: true })
+  }
+}
+
+pub fn keep_score(lines: [Line]) -> Book {
+  var book = Book {}
+  for line in lines { book.add(line) }
   book
 }

@@ -57,13 +57,14 @@ fn printed_runs(card: Str, title: Str) -> Int? {
 }
 
 test "the printed card agrees with a plain scorer, and adds up" (balls: List<model.Ball>) {
-  card = text(game.score([copy model.sheet] + balls.map(ball => copy ball.words)))
-  book = model.keep_score(balls)
+  card = text(game.score(model.sheets() + balls.map(ball => copy ball.words)))
+  book = model.keep_score(balls.map(ball => :ball(ball))).card
 
   // Someone who hasn't batted has no row.
-  expect model.side.map(name => printed_runs(card, name) else 0) == book.runs
-  expect printed_runs(card, "Extras") == book.extras
-  expect printed_runs(card, "Total") == book.runs.sum() + book.extras
+  expect model.sides[0].map(name => printed_runs(card, name) else 0)
+    == model.sides[0].map(name => book.runs(name))
+  expect printed_runs(card, "Extras") == book.extras()
+  expect printed_runs(card, "Total") == book.total()
 }
 
 fn ashes(paragraphs: Str) -> Game {

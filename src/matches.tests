@@ -1,0 +1,53 @@
+// Makes up whole matches for the plain scorer and the program to agree on. Generated lists are too
+// short to reach a last wicket or a second innings, and their names would seldom be at the crease.
+import random { Rng }
+import ./model { Ball, Book, Card, Line, Way }
+
+pub fn pick<T: Copy>(edit rng: Rng, items: [T]) -> T {
+  rng.choice(items) else panic("there's something to pick")
+}
+
+// One of `likely` three times in four, and otherwise anyone on either side.
+pub fn name(edit rng: Rng, likely: [Text]) -> Text {
+  player =
+    pick(edit rng, if rng.chance(0.75) { copy likely } else { model.sides[0] + model.sides[1] })
+  pick(edit rng, model.spellings(player))
+}
+
+// Most of these lines can be followed when the innings is as `card` has it.
+pub fn line(edit rng: Rng, card: Card) -> Line {
+  if card.is_all_out() and rng.chance(0.3) { return :innings("") }
+  fielders = model.sides[1 - card.side]
+  match rng.below(100) {
+    0..=49 => :ball(pick(edit rng, Ball.all))
+    50..=57 =>
+      :wicket(pick(edit rng, Way.all), name(edit rng, card.batters), name(edit rng, fielders))
+    58..=61 => :note
+    62..=73 => :bowler(name(edit rng, fielders[..3]))
+    74..=83 => :batter(name(edit rng, model.sides[card.side]))
+    84..=88 => :strike(name(edit rng, card.batters))
+    89..=95 => :retired(name(edit rng, card.batters))
+    96..=98 => :penalty(rng.below(6))
+    else => :innings(pick(edit rng, model.teams + [""]))
+  }
+}
+
+// Some matches are mostly dots, or there would be no maidens.
+pub fn lines(seed: u64, count: Size) -> List<Line> {
+  var rng = random.new(seed), book = Book {}, made = List<Line>()
+  dots = pick(edit rng, [0.0, 0.0, 0.7])
+  for _ in 0..count {
+    next = if rng.chance(dots) { Line.ball(:dot) } else { line(edit rng, book.card) }
+    book.add(next)
+    made.push(next)
+  }
+
+  made
+}
+
+test "the matches reach a last wicket, a third innings and a retired batter's return" {
+  books = List.filled_by(20, seed => model.keep_score(lines(u64(seed), 150)))
+  cards = books.flat_map(book => book.finished + [book.card])
+  expect cards.count(card => card.is_all_out()) >= 5 and books.any(book => book.finished.size >= 2)
+  expect cards.any(card => card.came_in.size == 12)
+}
