@@ -11,17 +11,15 @@ pub type Bowling {
   pub readonly figures: Map<Text, Figures> = Map(),
   pub readonly bowler: Text = "Bowler 1",
   pub readonly other_end: Text = "Bowler 2",
-  // The legal balls in a row that `bowler` has bowled in this over without giving a run.
+  // Who bowled the last ball, and how many in a row they've bowled in this over for no run.
+  last_bowler: Text = "",
   scoreless_balls: Size = 0,
   has_given_runs: Bool = false,
 }
 
 pub fn Bowling.new() -> Bowling { Bowling {} }
 
-pub fn Bowling.put_on(edit self, name: Str) {
-  if name != @bowler { @scoreless_balls = 0 }
-  @bowler = name
-}
+pub fn Bowling.put_on(edit self, name: Str) { @bowler = name }
 
 pub fn Bowling.record(edit self, ball: Delivery) {
   edit figures = @figures.get_or_insert(@bowler, Figures {})
@@ -29,6 +27,7 @@ pub fn Bowling.record(edit self, ball: Delivery) {
   if ball.is_legal() { figures.balls += 1 }
   if ball.wicket is some(wicket) and wicket.method.is_bowlers { figures.wickets += 1 }
 
+  if @bowler != @last_bowler { (@last_bowler, @scoreless_balls) = (@bowler, 0) }
   if ball.bowler_runs() > 0 { @has_given_runs = true } else { @scoreless_balls += 1 }
   if @scoreless_balls == balls_per_over and not @has_given_runs { figures.maidens += 1 }
 }

@@ -110,3 +110,11 @@ test "an over that two bowlers share is nobody's maiden" {
   for ball in [dot, dot, dot] { innings.play(ball) }
   expect innings.bowling.figures.all((_, figures) => figures.maidens == 0)
 }
+
+test "an over is still a maiden if another bowler is named in it but doesn't bowl" {
+  var innings = after([dot, dot, dot])
+  innings.put_on("Zoe")
+  innings.put_on("Bowler 1")
+  for ball in [dot, dot, dot] { innings.play(ball) }
+  expect innings.bowling.figures == Map.of_pairs([("Bowler 1", Figures { balls: 6, maidens: 1 })])
+}
