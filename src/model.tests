@@ -112,6 +112,8 @@ pub data Card {
   batters: List<Text>,
   bowlers: List<Text> = ["Bowler 1", "Bowler 2"],
   balls: List<Bowled> = [],
+  // The total after each of them.
+  totals: List<Int> = [],
   penalties: Int = 0,
   came_in: List<Text> = [],
   // These have only just come in unasked, so another can still be sent in instead.
@@ -193,6 +195,7 @@ fn Card.bowl(edit self, ball: Ball, out: Out?) -> Entry {
   (legal, striker, other, bowler) = (@legal(), @striker(), @other(), copy @bowlers[@end()])
   is_marked = @balls.all(each => each.over < legal / 6) and @bowlers[0] == @bowlers[1]
   @balls.push(Bowled { ball, over: legal / 6, striker, bowler, out })
+  @totals.push(@total())
   for _ in 0..ball.bat + ball.extras { @batters.reverse() }
   if out is some(wicket) and not @is_all_out() {
     @swap_in(wicket.batter, @next_batter() else panic("somebody is left"))
@@ -279,4 +282,88 @@ pub fn keep_score(lines: [Line]) -> Book {
   var book = Book {}
   for line in lines { book.add(line) }
   book
+}
+
+fn overs(balls: Int) -> Text { "{balls / 6}.{balls % 6}" }
+
+fn Card.status(self, batter: Text) -> Text {
+  for each in @balls {
+    out = each.out else continue
+    if out.batter != batter { continue }
+    return match (out.how, out.fielder) {
+      ("b", _) => "b {each.bowler}"
+      ("c", some(fielder)) if fielder == each.bowler => "c & b {fielder}"
+      ("c", none) => "caught b {each.bowler}"
+      ("st", none) => "stumped b {each.bowler}"
+      ("run out", some(fielder)) => "run out ({fielder})"
+      ("run out" | "out", _) => out.how
+      (_, some(fielder)) => "{out.how} {fielder} b {each.bowler}"
+      (_, none) => "{out.how} b {each.bowler}"
+    }
+  }
+
+  if @batters.has(batter) { "not out" } else { "retired not out" }
+}
+
+fn Card.batter_row(self, batter: Text) -> Text {
+  faced = @balls.filter(each => each.striker == batter and each.ball.call != "w")
+  (fours, sixes) =
+    (faced.count(each => each.ball.bat == 4), faced.count(each => each.ball.bat == 6))
+  "{batter} {@status(batter)} {@runs(batter)} {faced.size} {fours} {sixes}"
+}
+
+fn Card.extras_row(self) -> Text {
+  var parts = List<Text>()
+  for kind in ["b", "lb", "w", "nb"] {
+    runs = @balls.filter(each => each.ball.kind == kind).sum(each => each.ball.extras)
+      + @balls.count(each => each.ball.call == kind)
+    if runs > 0 { parts.push("{kind} {runs}") }
+  }
+
+  if @penalties > 0 { parts.push("pen {@penalties}") }
+  if parts.is_empty() { "Extras 0" } else { "Extras ({parts.join(", ")}) {@extras()}" }
+}
+
+fn charged(ball: Ball) -> Int {
+  if ball.call == "w" {
+    1 + ball.extras
+  } else if ball.call == "nb" {
+    1 + ball.bat
+  } else {
+    ball.bat
+  }
+}
+
+fn Card.bowler_row(self, bowler: Text) -> Text {
+  own = @balls.filter(each => each.bowler == bowler)
+  maidens = @balls
+    .chunks_by(each => each.over)
+    .count(
+      over => over.size == 6 and over.all(each => each.bowler == bowler and charged(each.ball) == 0)
+    )
+  wickets = own.count(each => each.out is some(out) and out.how is not "run out" | "out")
+  legal = own.count(each => each.ball.call == "")
+  "{bowler} {overs(legal)} {maidens} {own.sum(each => charged(each.ball))} {wickets}"
+}
+
+// The lines of the innings' scorecard, with single spaces and no blank lines.
+pub fn Card.rows(self) -> List<Text> {
+  var batted = copy @came_in, falls = List<Text>(), bowlers = List<Text>()
+  for batter in [@striker(), @other()] { _ = batted.push_unique(batter) }
+  for index, each in @balls {
+    _ = bowlers.push_unique(each.bowler)
+    if each.out is some(out) {
+      falls.push("{falls.size + 1}-{@totals[index]} ({out.batter})")
+    }
+  }
+
+  wickets = if @is_all_out() { "all out" } else { falls.size.with_noun("wicket", "wickets") }
+  waiting = sides[@side].filter(name => not batted.has(name))
+  var rows: List<Text> = ["{teams[@side]} {@score()}", "Batter R B 4s 6s"]
+  rows += batted.map(batter => @batter_row(batter))
+  rows += [@extras_row(), "Total ({wickets}, {overs(@legal())} overs) {@total()}"]
+  if not falls.is_empty() { rows.push("Fall of wickets: {falls.join(", ")}") }
+  if not waiting.is_empty() { rows.push("Not batted: {waiting.join(", ")}") }
+  if not bowlers.is_empty() { rows.push("Bowler O M R W") }
+  rows + bowlers.map(bowler => @bowler_row(bowler))
 }

@@ -1,3 +1,4 @@
+import ./matches
 import ./model
 
 fn played(paragraphs: Str) -> Game {
@@ -67,17 +68,28 @@ test "the printed card agrees with a plain scorer, and adds up" (balls: List<mod
   expect printed_runs(card, "Total") == book.total()
 }
 
+fn rows(scored: Game) -> List<Text> {
+  text(scored).lines().map(line => line.words().list().join(" ")).filter(row => not row.is_empty())
+}
+
+test "every row of a whole match's scorecard agrees with a plain scorer" (seed: u64, count: u8) {
+  played = matches.lines(seed, count)
+  book = model.keep_score(played)
+  expect rows(game.score(model.sheets() + played.map(line => line.words())))
+    == (book.finished + [book.card]).flat_map(card => card.rows())
+}
+
 fn ashes(paragraphs: Str) -> Game {
   england = "Team: England: Zak Crawley, Ben Duckett, Ollie Pope, Ben Stokes"
   australia = "Team: Australia: Mitchell Starc, Steve Smith"
   game.score("{england}|{australia}|Bowler: Starc|{paragraphs}".split('|').map(part => copy part))
 }
 
-// The card has each of `rows`, written with single spaces, and `striker` faces the next ball.
-fn expect_card(paragraphs: Str, rows: [Str], striker: Str) {
+// The card has each `expected` row, written with single spaces, and `striker` faces the next ball.
+fn expect_card(paragraphs: Str, expected: [Str], striker: Str) {
   scored = ashes(paragraphs)
-  card = text(scored).lines().map(line => line.words().list().join(" "))
-  for row in rows { expect card.has(row) }
+  card = rows(scored)
+  for row in expected { expect card.has(row) }
   expect scored.crease().striker == striker
 }
 
