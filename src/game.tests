@@ -173,16 +173,6 @@ test "the second side can bat first" {
   expect game.batting().name == "Essex" and game.finished.is_empty()
 }
 
-fn entry(label: Label) -> model.Entry {
-  is_marked = label.problem is not none
-  :delivery(number, _, total) = label.reading else return model.Entry { is_marked }
-  Crease { striker, non_striker, bowler } = label.crease
-  model.Entry {
-    faced: model.Faced { number, striker, other: non_striker, bowler, score: total },
-    is_marked,
-  }
-}
-
 fn expect_as_model(played: [model.Line]) {
   paragraphs = played.map(line => {
     if line is :innings(_) { line.words() } else { "{line.words()}. What a day." }
@@ -191,7 +181,7 @@ fn expect_as_model(played: [model.Line]) {
   labels = score(model.sheets() + paragraphs).labels
   for index, expected in model.keep_score(played).entries {
     so_far = paragraphs[..index + 1].last_items(5)
-    expect (so_far, entry(labels[index + 2])) == (so_far, expected)
+    expect (so_far, matches.entry(labels[index + 2])) == (so_far, expected)
   }
 }
 

@@ -1,6 +1,7 @@
 // Makes up whole matches for the plain scorer and the program to agree on. Generated lists are too
 // short to reach a last wicket or a second innings, and their names would seldom be at the crease.
 import random { Rng }
+import ./game { Crease, Label }
 import ./model { Ball, Book, Card, Line, Way }
 
 pub fn pick<T: Copy>(edit rng: Rng, items: [T]) -> T {
@@ -43,6 +44,22 @@ pub fn lines(seed: u64, count: Size) -> List<Line> {
   }
 
   made
+}
+
+// A label, as the plain scorer would give it.
+pub fn entry(label: Label) -> model.Entry {
+  is_marked = label.problem is not none
+  :delivery(number, _, total) = label.reading else return model.Entry { is_marked }
+  Crease { striker, non_striker, bowler } = label.crease
+  model.Entry {
+    faced: model.Faced { number, striker, other: non_striker, bowler, score: total },
+    is_marked,
+  }
+}
+
+// A printed scorecard, as the plain scorer would give it.
+pub fn rows(card: Str) -> List<Text> {
+  card.lines().map(line => line.words().list().join(" ")).filter(row => not row.is_empty())
 }
 
 test "the matches reach a last wicket, a third innings and a retired batter's return" {

@@ -347,7 +347,7 @@ fn Card.bowler_row(self, bowler: Text) -> Text {
 }
 
 // The lines of the innings' scorecard, with single spaces and no blank lines.
-pub fn Card.rows(self) -> List<Text> {
+fn Card.rows(self) -> List<Text> {
   var batted = copy @came_in, falls = List<Text>(), bowlers = List<Text>()
   for batter in [@striker(), @other()] { _ = batted.push_unique(batter) }
   for index, each in @balls {
@@ -367,3 +367,5 @@ pub fn Card.rows(self) -> List<Text> {
   if not bowlers.is_empty() { rows.push("Bowler O M R W") }
   rows + bowlers.map(bowler => @bowler_row(bowler))
 }
+
+pub fn Book.rows(self) -> List<Text> { (@finished + [@card]).flat_map(card => card.rows()) }

@@ -68,15 +68,10 @@ test "the printed card agrees with a plain scorer, and adds up" (balls: List<mod
   expect printed_runs(card, "Total") == book.total()
 }
 
-fn rows(scored: Game) -> List<Text> {
-  text(scored).lines().map(line => line.words().list().join(" ")).filter(row => not row.is_empty())
-}
-
 test "every row of a whole match's scorecard agrees with a plain scorer" (seed: u64, count: u8) {
   played = matches.lines(seed, count)
-  book = model.keep_score(played)
-  expect rows(game.score(model.sheets() + played.map(line => line.words())))
-    == (book.finished + [book.card]).flat_map(card => card.rows())
+  card = text(game.score(model.sheets() + played.map(line => line.words())))
+  expect matches.rows(card) == model.keep_score(played).rows()
 }
 
 fn ashes(paragraphs: Str) -> Game {
@@ -88,7 +83,7 @@ fn ashes(paragraphs: Str) -> Game {
 // The card has each `expected` row, written with single spaces, and `striker` faces the next ball.
 fn expect_card(paragraphs: Str, expected: [Str], striker: Str) {
   scored = ashes(paragraphs)
-  card = rows(scored)
+  card = matches.rows(text(scored))
   for row in expected { expect card.has(row) }
   expect scored.crease().striker == striker
 }

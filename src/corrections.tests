@@ -1,0 +1,271 @@
+// Presses the editor's keys to correct a match many times over, and compares what it then holds
+// with a plain editor, which is a list of paragraphs that the plain scorer scores.
+import random { Rng }
+import system { FakeDisk }
+import extra/term_ui as ui
+import extra/tui { Event }
+import ./app { App }
+import ./commentary { Commentary, Paragraph }
+import ./file
+import ./matches
+import ./model { Faced, Line }
+import ./scorecard
+import ./view
+
+with Fs, Disk, FileInfo, FileControl = FakeDisk.new()
+
+// `seen` is who was batting when the prose was last taken to be right.
+data Written { line: Line, names: List<Text>, seen: Faced? = none }
+
+fn Written.text(self) -> Text {
+  if @line is :innings(_) {
+    @line.words()
+  } else {
+    "{@line.words()}. So {@names.join(" and ")} it is."
+  }
+}
+
+// The names that a flag should point to, if the ball was faced as `now` says.
+fn Written.doubtful_names(self, now: Faced?) -> List<Text> {
+  (some(was), some(faced)) = (@seen, now) else return []
+  if was.striker == faced.striker { return [] }
+
+  var named = List<Text>()
+  if @line is :wicket(way, batter, fielder) {
+    named = if way.words.contains("FIELDER") { [batter, fielder] } else { [batter] }
+  }
+
+  others = [was.striker, was.other, faced.other].filter(name => name != faced.striker)
+  (named + @names).filter(name => others.any(other => model.spellings(other).has(name)))
+}
+
+fn book(paragraphs: [Written]) -> model.Book { model.keep_score(paragraphs.map(each => each.line)) }
+
+data Plain {
+  paragraphs: List<Written> = [],
+  earlier: List<List<Written>> = [],
+  undone: List<List<Written>> = [],
+}
+
+fn Plain.change(edit self, take paragraphs: List<Written>) {
+  for index, entry in book(paragraphs).entries {
+    if entry.faced is not none and paragraphs[index].doubtful_names(entry.faced).is_empty() {
+      paragraphs[index].seen = entry.faced
+    }
+  }
+
+  @earlier.push(replace(edit @paragraphs, paragraphs))
+  @undone.clear()
+}
+
+fn Plain.splice(edit self, at: Size, count: Size, added: [Written]) {
+  @change(@paragraphs[..at] + added + @paragraphs[at + count..])
+}
+
+fn Plain.undo(edit self) {
+  if @earlier.pop() is some(version) { @undone.push(replace(edit @paragraphs, version)) }
+}
+
+fn Plain.redo(edit self) {
+  if @undone.pop() is some(version) { @earlier.push(replace(edit @paragraphs, version)) }
+}
+
+fn Plain.flagged(self) -> List<Int> {
+  var found = List<Int>()
+  for index, entry in book(@paragraphs).entries {
+    if not @paragraphs[index].doubtful_names(entry.faced).is_empty() { found.push(index) }
+  }
+
+  found
+}
+
+// Makes up a paragraph for position `at`, whose prose mostly names the batters who are in there.
+fn Plain.make_up(self, edit rng: Rng, at: Size) -> Written {
+  card = book(@paragraphs[..at]).card
+  var names = List<Text>()
+  for _ in 0..rng.below(3) { names.push(matches.name(edit rng, card.batters)) }
+  Written { line: matches.line(edit rng, card), names }
+}
+
+type Desk { state: view.State, session: ui.Session = ui.Session.new((40, 8), view.theme) }
+
+fn Desk.new(take opened: Commentary) -> Desk {
+  var desk = Desk { state: view.State { app: App.new(opened) } }
+  desk.draw()
+  desk
+}
+
+fn Desk.draw(edit self) {
+  edit state = @state
+  _ = @session.render((edit provider) => with ui.View = edit provider { view.show(edit state) })
+}
+
+fn Desk.press(edit self, keys: Str) {
+  @session.send_keys(keys)
+  @draw()
+}
+
+fn Desk.send(edit self, event: Event) {
+  @session.send_event(event)
+  @draw()
+}
+
+// Replaces the draft. Its start is typed a key at a time, since the match is reworked at each.
+fn Desk.write(edit self, paragraph: Written) {
+  text = paragraph.text()
+  start = text.first_bytes(10)
+  @press("\x15{start}")
+  @send(:paste(text[start.size..]))
+}
+
+// The team sheets come before the plain editor's first paragraph.
+const sheet_count = 2
+
+// Starts from the end.
+fn Desk.go_to(edit self, at: Size) {
+  @press("\x1b[A".repeat(@state.app.position - sheet_count - at))
+}
+
+fn expect_same(written: Commentary, plain: Plain) {
+  expect written.paragraphs.map(each => each.text)
+    == model.sheets() + plain.paragraphs.map(each => each.text())
+
+  expected = book(plain.paragraphs)
+  expect written.game.labels[sheet_count..].map(label => matches.entry(label)) == expected.entries
+  expect matches.rows(scorecard.text(written.game)) == expected.rows()
+
+  for index, paragraph in plain.paragraphs {
+    (text, faced) = (paragraph.text(), expected.entries[index].faced)
+    flag = written.flags[sheet_count + index]
+    marked = flag.map(found => found.names.map(span => text[span.start..span.end]).join(" "))
+
+    // An initial isn't marked, and nor is a hyphen.
+    doubtful = paragraph.doubtful_names(faced).join(" ").replace("O'", "").replace("-", " ")
+    expect (text, marked) == (text, if doubtful.is_empty() { none } else { some(doubtful) })
+    if (flag, paragraph.seen, faced) is (some(found), some(was), some(now)) {
+      expect found.message == "Written with {was.striker} on strike, but {now.striker} faced it"
+    }
+  }
+}
+
+type Action =
+  | add
+  | correct
+  | reword
+  | abandon
+  | insert
+  | paste
+  | delete
+  | erase
+  | accept
+  | undo
+  | redo
+  | reopen
+
+// Does the same thing in both editors, and leaves the real one's draft open.
+fn act(action: Action, edit desk: Desk, edit plain: Plain, edit rng: Rng) {
+  size = plain.paragraphs.size
+  flagged = plain.flagged()
+  at = if action is :add or size == 0 {
+    size
+  } else if action is :reword | :accept and not flagged.is_empty() {
+    matches.pick(edit rng, flagged)
+  } else {
+    rng.below(size)
+  }
+
+  made = plain.make_up(edit rng, at)
+  desk.go_to(at)
+  match action {
+    :undo => {
+      desk.press("\x1a")
+      plain.undo()
+    }
+    :redo => {
+      desk.press("\x12")
+      plain.redo()
+    }
+    :reopen => {
+      var (saved, _) = file.open("match")
+      saved.save(desk.state.app.written())
+      desk = Desk.new(file.open("match").1)
+      plain = Plain { paragraphs: plain.paragraphs }
+    }
+    _ if at == size => {
+      desk.write(made)
+      plain.splice(at, 0, [made])
+    }
+    :add | :insert => {
+      desk.press("\x0f")
+      desk.write(made)
+      plain.splice(at, 0, [made])
+    }
+    :paste => {
+      desk.send(:paste("{made.text()}\r".repeat(2)))
+      plain.splice(at + 1, 0, [made, made])
+    }
+    :delete | :erase => {
+      desk.press(if action is :delete { "\x04" } else { "\x15" })
+      plain.splice(at, 1, [])
+    }
+    :accept => {
+      desk.press("\x0b")
+      if flagged.has(at) {
+        plain.splice(at, 1, [Written { ..plain.paragraphs[at], seen: none }])
+      }
+    }
+    :correct | :reword | :abandon => {
+      was = copy plain.paragraphs[at]
+      now = if action is :reword {
+        Written { ..was, names: made.names }
+      } else {
+        Written { ..was, line: made.line }
+      }
+
+      desk.write(now)
+      if now.text() != was.text() { plain.splice(at, 1, [now]) }
+      if action is :abandon {
+        desk.send(:key(:escape, :plain))
+        if now.text() != was.text() { plain.undo() }
+      }
+    }
+  }
+}
+
+// The match starts with a correction that flags at least its second ball.
+fn correct_a_match(seed: u64, actions: [Action]) {
+  var rng = random.new(seed), plain = Plain {}
+  opening = Written { line: :ball(:two), names: [] }
+  plain.change([opening, Written { line: :ball(:four), names: ["Abel"] }])
+  for at in 2..12 { plain.splice(at, 0, [plain.make_up(edit rng, at)]) }
+  plain.earlier.clear()
+
+  texts = model.sheets() + plain.paragraphs.map(each => each.text())
+  var desk = Desk.new(Commentary.new(texts.map(text => Paragraph { text })))
+  corrected = Written { ..plain.paragraphs[0], line: :ball(:three) }
+  desk.go_to(0)
+  desk.write(corrected)
+  desk.press("\r")
+  plain.splice(0, 1, [corrected])
+  expect plain.flagged().has(1)
+
+  for action in actions {
+    act(action, edit desk, edit plain, edit rng)
+    expect_same(desk.state.app.written(), plain)
+    desk.press("\r")
+    expect_same(desk.state.app.written(), plain)
+  }
+}
+
+test "after any corrections, the editor agrees with a plain one" (
+  seed: u64,
+  actions: List<Action>,
+) {
+  correct_a_match(seed, actions.first_items(20))
+}
+
+test "any two actions while a flag stands agree with a plain editor, and can be taken back" {
+  run_as_written()  // The test above is run on damaged input.
+  (first, second) = (each(Action.all), each(Action.all))
+  correct_a_match(u64(Int(first) * 100 + Int(second)), [first, second, :undo, :undo, :undo, :redo])
+}
