@@ -8,7 +8,7 @@ import ./outcome { Outcome }
 import ./scorecard
 import ./teams { Problem, Team }
 
-part instructions
+part instructions, labels
 
 // Who is in the middle as a paragraph begins.
 pub data Crease { striker: Text, non_striker: Text, bowler: Text }
@@ -52,10 +52,21 @@ pub type Game {
   pub readonly over: List<Delivery> = [],
   // One for each paragraph.
   pub readonly labels: List<Label> = [],
+  // The match as each paragraph begins, and last as it now stands.
+  pub readonly standings: ProofOnly<List<Standing>> = proof_only([]),
 }
 
 pub fn score(paragraphs: [Text]) -> Game {
-  claim result.labels.size == paragraphs.size
+  claim result.labels.size == paragraphs.size and result.standings.size == paragraphs.size + 1
+
+  // The match starts from nothing, and each paragraph takes it on as its label says.
+  claim result.standings[0].current.innings.is_unplayed()
+    and result.standings[0].finished.is_empty()
+  claim every at, label in result.labels {
+    is_right(label, paragraphs[at], result.teams, result.standings[at], result.standings[at + 1])
+  }
+
+  claim identical(result.standings[paragraphs.size], result.standing())
 
   (sides, rejected) = team_sheets(paragraphs)
   var game = Game {
@@ -63,19 +74,35 @@ pub fn score(paragraphs: [Text]) -> Game {
     current: Turn { side: 0, innings: Innings.new(sides[0].players) },
   }
 
+  game.standings = proof_only([game.standing()])
   for index, text in paragraphs {
-    var label = Label { reading: :prose, crease: game.crease(), next_ball: game.next_ball() }
-    game.read(text, rejected.get(index), edit label) catch problem {
-      (label.reading, label.problem) = (:ignored, problem.message)
+    invariant game.labels.size == index and game.standings.size == index + 1
+    invariant game.standings[0].current.innings.is_unplayed()
+      and game.standings[0].finished.is_empty()
+    invariant identical(game.standings[index], game.standing())
+    invariant every at, label in game.labels {
+      is_right(label, paragraphs[at], game.teams, game.standings[at], game.standings[at + 1])
     }
 
+    label = game.follow(text, rejected.get(index))
     game.labels.push(label)
+    game.standings = proof_only(game.standings + [game.standing()])
   }
 
   game
 }
 
-// If this fails, the score is as it was.
+fn Game.follow(edit self, text: Str, sheet_problem: Problem?) -> Label {
+  claim is_right(result, text, @teams, (old self).standing(), @standing())
+
+  var label = Label { reading: :prose, crease: @crease(), next_ball: @next_ball() }
+  @read(text, sheet_problem, edit label) catch problem {
+    (label.reading, label.problem) = (:ignored, problem.message)
+  }
+
+  label
+}
+
 fn Game.read(edit self, text: Str, sheet_problem: Problem?, edit label: Label) {
   if instruction(text) is some((keyword, end)) {
     label.head_size = end
@@ -88,6 +115,16 @@ fn Game.read(edit self, text: Str, sheet_problem: Problem?, edit label: Label) {
 }
 
 fn Game.bowl(edit self, text: Str, found: Outcome, edit label: Label) {
+  claim fails == (old @current.innings).is_all_out()
+  claim if fails { identical(self, old self) }
+  claim label.crease == old label.crease and label.next_ball == old label.next_ball
+  claim if succeeds {
+    label.reading is :delivery(number, ball, total)
+      and is_as_stated(ball, found.ball)
+      and is_same_turn((old self).standing(), @standing())
+      and is_delivery(number, ball, total, old @current.innings, @current.innings)
+  }
+
   @require_play()
   var ball = found.ball
   if edit ball.wicket is some(wicket) { label.problem = @name_wicket(edit wicket, text, found) }

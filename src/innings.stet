@@ -64,11 +64,25 @@ pub type Innings {
   claim @falls.size >= max_wickets
     or (@batters[@striker].dismissal is none and @batters[@non_striker].dismissal is none)
 
+pub spec fn Innings.is_unplayed(self) -> Bool {
+  @total == 0 and @legal_balls == 0 and @falls.is_empty()
+}
+
+// Whether the ball count, the wickets and everyone's figures are as they were, but for a penalty.
+pub spec fn Innings.adds_only_penalty(self, was: Innings, runs: Int) -> Bool {
+  @total == was.total + runs
+    and @legal_balls == was.legal_balls
+    and @batters == was.batters
+    and @falls == was.falls
+    and Extras { ..@extras, penalties: 0 } == Extras { ..was.extras, penalties: 0 }
+    and identical(@bowling.figures, was.bowling.figures)
+}
+
 // The name for a place that the team sheet doesn't fill.
 pub fn stand_in(place: Size) -> Text { "Batter {place + 1}" }
 
 pub fn Innings.new(names: [Text]) -> Innings {
-  claim result.total == 0 and result.legal_balls == 0
+  claim result.is_unplayed()
 
   Innings {
     batters: List.filled_by(max(names.size, players_per_side), place => Batter {
@@ -137,6 +151,15 @@ pub fn Innings.play(edit self, ball: Delivery) {
   }
 }
 
+// This lets a claim say that a ball was played.
+pub fn Innings.after(self, ball: Delivery) -> Innings {
+  require not @is_all_out()
+
+  var played = copy self
+  played.play(ball)
+  played
+}
+
 // The next batter takes the place of the one who is out, unless that ends the innings.
 fn Innings.dismiss(edit self, wicket: Wicket) {
   require not @is_all_out()
@@ -197,6 +220,8 @@ pub fn Innings.award_penalty(edit self, runs: Runs) {
 
 // Sends a batter in ahead of one who has only just come in unasked.
 pub fn Innings.send_in(edit self, batter: Size) {
+  claim if succeeds { @is_at_crease(batter) }
+
   if not @is_at_crease(batter) {
     if not @is_available(batter) { fail Refusal.already_out }
     if @newcomers.has(@striker) {
@@ -214,6 +239,10 @@ pub fn Innings.send_in(edit self, batter: Size) {
 
 // The batter leaves without being out, and may be sent in again.
 pub fn Innings.retire(edit self, batter: Size) {
+  claim if succeeds {
+    not @is_at_crease(batter) and (@striker == old @striker or @non_striker == old @non_striker)
+  }
+
   if not @is_at_crease(batter) { fail Refusal.not_batting }
   next = @next_in() else fail Refusal.nobody_left
   (@order, @newcomers) = (@appearances(), [next])
@@ -221,6 +250,10 @@ pub fn Innings.retire(edit self, batter: Size) {
 }
 
 pub fn Innings.give_strike(edit self, batter: Size) {
+  claim succeeds == (old self).is_at_crease(batter)
+  claim if succeeds { @striker == batter }
+  claim @is_at_crease(old @striker) and @is_at_crease(old @non_striker)
+
   if not @is_at_crease(batter) { fail Refusal.not_batting }
   if batter != @striker { @change_strike() }
 }

@@ -37,6 +37,13 @@ fn team_sheets(paragraphs: [Text]) -> ([Team; 2], Map<Int, Problem>) {
 }
 
 fn Game.obey(edit self, keyword: Keyword, text: Str) -> Reading {
+  claim if fails {
+    identical(self, old self)
+  } else {
+    is_obeyed(keyword, text, (old self).standing(), @standing())
+      and if keyword is :note { result is :prose } else { result is :instruction(_) }
+  }
+
   match keyword {
     :note => :prose
     :team => :instruction("Team sheet")
