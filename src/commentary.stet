@@ -3,6 +3,8 @@ import ./game { Game, Label }
 import ./innings
 import ./names { Span }
 
+part flags
+
 pub data Pair { striker: Text, non_striker: Text }
 
 // `written_for` is the pair that the prose is taken to describe. It follows each correction unless
@@ -18,6 +20,12 @@ pub type Commentary {
   // One for each paragraph.
   pub readonly flags: List<Flag?>,
 }
+  claim @flags.size == @paragraphs.size and @game.labels.size == @paragraphs.size
+  // The match depends on the text alone, and not on what it said before a correction.
+  claim identical(@game, game.score(texts(@paragraphs)))
+  claim every at in 0..@paragraphs.size {
+    is_settled(@paragraphs[at], @flags[at], @game.labels[at], @game)
+  }
 
 // This is the only way to make or change a Commentary.
 pub fn Commentary.new(written: [Paragraph]) -> Commentary {
@@ -25,8 +33,8 @@ pub fn Commentary.new(written: [Paragraph]) -> Commentary {
   claim result.paragraphs.size == written.size
   claim every index, paragraph in result.paragraphs { paragraph.text == written[index].text }
 
-  // The match depends on the text alone, and not on what it said before a correction.
   claim identical(result.game, game.score(texts(written)))
+  claim every at, paragraph in written { result.is_checked(at, paragraph.written_for) }
 
   scored = game.score(texts(written))
   flags = List.filled_by(written.size, index => flag(written[index], scored.labels[index], scored))
@@ -42,6 +50,11 @@ fn texts(paragraphs: [Paragraph]) -> List<Text> { paragraphs.map(paragraph => pa
 // Puts `inserted` in place of the `count` paragraphs from `at`, and reworks the rest.
 pub fn Commentary.spliced(self, at: Size, count: Size, inserted: [Paragraph]) -> Commentary {
   require at + count <= @paragraphs.size
+  claim result.is_correction_of(self, at, count, inserted.size)
+  claim every index, paragraph in inserted {
+    result.paragraphs[at + index].text == paragraph.text
+      and result.is_checked(at + index, paragraph.written_for)
+  }
 
   Commentary.new(@paragraphs[..at] + inserted + @paragraphs[at + count..])
 }
@@ -55,6 +68,8 @@ fn settled(paragraph: Paragraph, label: Label, is_flagged: Bool) -> Paragraph {
 }
 
 fn flag(paragraph: Paragraph, label: Label, scored: Game) -> Flag? {
+  claim is_flag_for(result, paragraph.text, paragraph.written_for, label, scored)
+
   former = try paragraph.written_for
   striker = label.crease.striker
   if label.reading is not :delivery(..) or is_same_batter(former.striker, striker, scored) {
