@@ -6,21 +6,17 @@
 import unicode
 import extra/tui { Editor, Event }
 import ./commentary { Commentary, Paragraph }
+import ./history { History }
 import ./names { Completions }
 
-// Putting `paragraphs` in place of the `count` from `at` takes back an edit that was at `position`.
-data Reversal { at: Size, count: Size, paragraphs: List<Paragraph>, position: Size }
-
 pub type App {
-  kept: Frozen<Commentary>,
-  // This is `kept` with the draft at `position`, even if the draft is blank.
+  pub readonly history: History,
+  // This is what `history` keeps, with the draft at `position`, even if the draft is blank.
   pub readonly shown: Frozen<Commentary>,
   pub readonly position: Size = 0,
-  // Whether the draft is a new paragraph, and not an edit of the one that `kept` has there.
+  // Whether the draft is a new paragraph, and not an edit of the one that's kept there.
   is_new: Bool = true,
   pub readonly draft: Editor = Editor.new([]),
-  undo_steps: List<Frozen<Reversal>> = [],
-  redo_steps: List<Frozen<Reversal>> = [],
   // While Tab is being pressed, the choices, with the next one first.
   cycle: Completions? = none,
   // This goes up whenever `written` may have changed.
@@ -29,29 +25,37 @@ pub type App {
 
 pub fn App.new(take opened: Commentary) -> App {
   kept = Frozen.of(opened)
-  var app = App { kept, shown: kept }
-  app.open(kept.paragraphs.size)
-  app
+  App {
+    history: History.new(kept),
+    shown: with_blank(kept, kept.paragraphs.size),
+    position: kept.paragraphs.size,
+  }
+}
+
+fn with_blank(kept: Commentary, position: Size) -> Frozen<Commentary> {
+  Frozen.of(kept.spliced(position, 0, [Paragraph { text: "" }]))
 }
 
 // Everything that has been typed, including the draft.
 pub fn App.written(self) -> Frozen<Commentary> {
-  if not unicode.trim(@draft.text()).is_empty() { return @shown }
-  if @is_new { @kept } else { Frozen.of(@kept.spliced(@position, 1, [])) }
+  if not @is_blank() { return @shown }
+  if @is_new { @history.kept } else { Frozen.of(@history.kept.spliced(@position, 1, [])) }
 }
 
-// Starts a draft of this paragraph, or of a new last one if `position` is past the end.
-fn App.open(edit self, position: Size) {
-  paragraph = @kept.paragraphs.get(position) else return @open_new(@kept.paragraphs.size)
-  (@position, @is_new, @cycle) = (position, false, none)
-  @draft = Editor.with_text(paragraph.text, [])
-  @shown = @kept
-}
+// Takes on `history`, and starts a draft of its paragraph at `position`. The draft is a new
+// paragraph if it `inserts` one, or if `position` is past the end.
+fn App.open(edit self, take history: History, position: Size, inserts: Bool = false) {
+  kept = history.kept
+  if history.revision != @history.revision { @revision += 1 }
+  (@position, @cycle) = (min(position, kept.paragraphs.size), none)
+  @is_new = inserts or position >= kept.paragraphs.size
+  if @is_new {
+    (@draft, @shown) = (Editor.new([]), with_blank(kept, @position))
+  } else {
+    (@draft, @shown) = (Editor.with_text(kept.paragraphs[position].text, []), kept)
+  }
 
-fn App.open_new(edit self, position: Size) {
-  (@position, @is_new, @cycle) = (position, true, none)
-  @draft = Editor.new([])
-  @shown = Frozen.of(@kept.spliced(position, 0, [Paragraph { text: "" }]))
+  @history = history
 }
 
 fn App.show_draft(edit self) {
@@ -59,52 +63,38 @@ fn App.show_draft(edit self) {
   if text == @shown.paragraphs[@position].text { return }
   @shown = Frozen.of(
     if @is_new {
-      @kept.spliced(@position, 0, [Paragraph { text }])
+      @history.kept.spliced(@position, 0, [Paragraph { text }])
     } else {
-      @kept.spliced(@position, 1, [Paragraph { ..@kept.paragraphs[@position], text }])
+      @history.kept.spliced(@position, 1, [
+        Paragraph { ..@history.kept.paragraphs[@position], text },
+      ])
     }
   )
   @revision += 1
 }
 
-// Keeps the draft, or drops it if it's blank. Returns the position of the paragraph after it. The
-// caller has to open another.
-fn App.close(edit self) -> Size {
-  following = @shown.paragraphs.size - @position - 1
-  @keep(@written())
-  @kept.paragraphs.size - following
+// The history with the draft kept, or dropped if it's blank.
+fn App.closed(self) -> History {
+  var history = copy @history
+  history.keep(@written(), @position)
+  history
 }
 
-// Makes one step for undo, if anything has changed.
-fn App.keep(edit self, changed: Frozen<Commentary>) {
-  if changed.paragraphs == @kept.paragraphs { return }
-  @undo_steps.push(@replace_kept(changed, @position))
-  @redo_steps.clear()
+// Where the paragraph after the draft is once that's closed.
+fn App.next_position(self) -> Size {
+  if @is_blank() { @position } else { @position + 1 }
 }
 
-fn App.replace_kept(edit self, changed: Frozen<Commentary>, position: Size) -> Frozen<Reversal> {
-  before = replace(edit @kept, changed)
-  @revision += 1
-  Frozen.of(reversal(before.paragraphs, changed.paragraphs, position))
-}
+fn App.is_blank(self) -> Bool { unicode.trim(@draft.text()).is_empty() }
 
-// Stores only the stretch that differs, so a step is small however long the match is.
-fn reversal(before: [Paragraph], after: [Paragraph], position: Size) -> Reversal {
-  var start: Size = 0, before_end = before.size, after_end = after.size
-  while start < before_end and start < after_end and before[start] == after[start] { start += 1 }
-  while start < before_end
-      and start < after_end
-      and before[before_end - 1] == after[after_end - 1] {
-    before_end -= 1
-    after_end -= 1
-  }
+fn App.is_changed(self) -> Bool { @written().paragraphs != @history.kept.paragraphs }
 
-  Reversal {
-    at: start,
-    count: after_end - start,
-    paragraphs: copy before[start..before_end],
-    position,
-  }
+// Closes the draft, puts `inserted` in place of the `count` paragraphs from `at` as a further step
+// for undo, and goes to `target`.
+fn App.splice(edit self, at: Size, count: Size, inserted: [Paragraph], target: Size) {
+  var history = @closed()
+  history.keep(Frozen.of(history.kept.spliced(at, count, inserted)), @position)
+  @open(history, target)
 }
 
 // Passes a key that types, deletes or moves within the paragraph. Returns false for any other.
@@ -118,8 +108,10 @@ pub fn App.edit_draft(edit self, event: Event) -> Bool {
 // Moves to a paragraph of `shown`, or to a new last one if `target` is past the end.
 pub fn App.go_to(edit self, target: Size) {
   if target == @position { return }
-  next = @close()
-  @open(if target < @position { target } else { next + (target - @position - 1) })
+  @open(
+    @closed(),
+    if target < @position { target } else { @next_position() + (target - @position - 1) },
+  )
 }
 
 pub fn App.go_to_end(edit self) { @go_to(@shown.paragraphs.size) }
@@ -138,52 +130,40 @@ pub fn App.go_to_next_check(edit self) -> Bool {
   false
 }
 
-pub fn App.insert_above(edit self) {
-  _ = @close()
-  @open_new(@position)
-}
+pub fn App.insert_above(edit self) { @open(@closed(), @position, inserts: true) }
 
 pub fn App.delete_paragraph(edit self) {
-  if @close() > @position { @keep(Frozen.of(@kept.spliced(@position, 1, []))) }
-  @open(@position)
+  if @is_blank() { @open(@closed(), @position) } else { @splice(@position, 1, [], @position) }
 }
 
 // Clears the paragraph's flag. Returns false if it has none.
 pub fn App.accept_flag(edit self) -> Bool {
   if @shown.flags[@position] is none { return false }
-  _ = @close()
-  @keep(Frozen.of(@kept.spliced(@position, 1, [Paragraph { text: @draft.text() }])))
-  @open(@position)
+  @splice(@position, 1, [Paragraph { text: @draft.text() }], @position)
   true
 }
 
 // Drops the changes to the draft, in a way that `redo` can bring back, and goes to the end.
 pub fn App.cancel(edit self) {
-  if @written().paragraphs != @kept.paragraphs { _ = @undo() }
+  if @is_changed() { _ = @undo() }
   @go_to_end()
 }
 
 // Returns false if there's nothing to undo.
 pub fn App.undo(edit self) -> Bool {
-  _ = @close()
-  step = @undo_steps.pop() else return false
-  @redo_steps.push(@apply(step))
+  var history = @closed()
+  position = history.undo() else return false
+  @open(history, position)
   true
 }
 
 // Returns false if there's nothing to redo, as there isn't once the draft has been changed.
 pub fn App.redo(edit self) -> Bool {
-  if @written().paragraphs != @kept.paragraphs { return false }
-  step = @redo_steps.pop() else return false
-  @undo_steps.push(@apply(step))
+  if @is_changed() { return false }
+  var history = copy @history
+  position = history.redo() else return false
+  @open(history, position)
   true
-}
-
-fn App.apply(edit self, step: Reversal) -> Frozen<Reversal> {
-  changed = Frozen.of(@kept.spliced(step.at, step.count, step.paragraphs))
-  opposite = @replace_kept(changed, step.position)
-  @open(step.position)
-  opposite
 }
 
 // One line goes into the draft. Several become paragraphs of their own, after it.
@@ -194,9 +174,8 @@ pub fn App.paste(edit self, text: Str) {
   if lines.size == 1 { _ = @edit_draft(:paste(lines[0])) }
   if lines.size <= 1 { return }
 
-  next = @close()
-  @keep(Frozen.of(@kept.spliced(next, 0, lines.map(line => Paragraph { text: line }))))
-  @open(next + lines.size)
+  next = @next_position()
+  @splice(next, 0, lines.map(line => Paragraph { text: line }), next + lines.size)
 }
 
 const line_breaks = ascii_set("\r\n")

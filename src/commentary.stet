@@ -24,6 +24,9 @@ pub type Commentary {
   // The match depends on the text alone, and not on what it said before a correction.
   claim identical(@game, game.score(texts(@paragraphs)))
   claim every at in 0..@paragraphs.size {
+    @flags[at] == flag(@paragraphs[at], @game.labels[at], @game)
+  }
+  claim every at in 0..@paragraphs.size {
     is_settled(@paragraphs[at], @flags[at], @game.labels[at], @game)
   }
 
@@ -57,6 +60,16 @@ pub fn Commentary.spliced(self, at: Size, count: Size, inserted: [Paragraph]) ->
   }
 
   Commentary.new(@paragraphs[..at] + inserted + @paragraphs[at + count..])
+}
+
+// Two commentaries with the same paragraphs have the same match and flags.
+pub proof fn paragraphs_decide(first: Commentary, second: Commentary) {
+  claim if first.paragraphs == second.paragraphs { identical(first, second) }
+}
+
+// A commentary that's opened again, or put back by undo, is the same in every way.
+pub proof fn reworking_changes_nothing(saved: Commentary) {
+  claim if Commentary.new(saved.paragraphs) returns opened { identical(opened, saved) }
 }
 
 fn settled(paragraph: Paragraph, label: Label, is_flagged: Bool) -> Paragraph {
