@@ -9,6 +9,8 @@ import ./commentary { Commentary, Paragraph }
 import ./history { History }
 import ./names { Completions }
 
+part edits
+
 pub type App {
   pub readonly history: History,
   // This is what `history` keeps, with the draft at `position`, even if the draft is blank.
@@ -22,8 +24,11 @@ pub type App {
   // This goes up whenever `written` may have changed.
   pub readonly revision: Size = 0,
 }
+  claim @shows_draft()
 
 pub fn App.new(take opened: Commentary) -> App {
+  claim result.holds(opened)
+
   kept = Frozen.of(opened)
   App {
     history: History.new(kept),
@@ -38,6 +43,14 @@ fn with_blank(kept: Commentary, position: Size) -> Frozen<Commentary> {
 
 // Everything that has been typed, including the draft.
 pub fn App.written(self) -> Frozen<Commentary> {
+  claim result.is_correction_of(
+    @history.kept.value,
+    @position,
+    if @is_new { 0 } else { 1 },
+    if @is_blank() { 0 } else { 1 },
+  )
+  claim @is_blank() or result.paragraphs[@position].text == @draft.text()
+
   if not @is_blank() { return @shown }
   if @is_new { @history.kept } else { Frozen.of(@history.kept.spliced(@position, 1, [])) }
 }
@@ -45,6 +58,8 @@ pub fn App.written(self) -> Frozen<Commentary> {
 // Takes on `history`, and starts a draft of its paragraph at `position`. The draft is a new
 // paragraph if it `inserts` one, or if `position` is past the end.
 fn App.open(edit self, take history: History, position: Size, inserts: Bool = false) {
+  claim identical(@history, history) and @holds(history.kept.value)
+
   kept = history.kept
   if history.revision != @history.revision { @revision += 1 }
   (@position, @cycle) = (min(position, kept.paragraphs.size), none)
@@ -58,7 +73,9 @@ fn App.open(edit self, take history: History, position: Size, inserts: Bool = fa
   @history = history
 }
 
-fn App.show_draft(edit self) {
+// Reworks the match if `change` alters the draft's text.
+fn App.change_draft(edit self, change: fn(edit Editor)) {
+  change(edit @draft)
   text = @draft.text()
   if text == @shown.paragraphs[@position].text { return }
   @shown = Frozen.of(
@@ -75,6 +92,13 @@ fn App.show_draft(edit self) {
 
 // The history with the draft kept, or dropped if it's blank.
 fn App.closed(self) -> History {
+  claim identical(result.kept, @written())
+  claim if @is_changed() {
+    identical(result.earlier, @history.earlier + [@history.kept.value])
+  } else {
+    identical(result, @history)
+  }
+
   var history = copy @history
   history.keep(@written(), @position)
   history
@@ -92,6 +116,12 @@ fn App.is_changed(self) -> Bool { @written().paragraphs != @history.kept.paragra
 // Closes the draft, puts `inserted` in place of the `count` paragraphs from `at` as a further step
 // for undo, and goes to `target`.
 fn App.splice(edit self, at: Size, count: Size, inserted: [Paragraph], target: Size) {
+  claim @has_spliced(old self, at, count, inserted.size)
+  claim every index, paragraph in inserted {
+    @history.kept.paragraphs[at + index].text == paragraph.text
+      and @history.kept.is_checked(at + index, paragraph.written_for)
+  }
+
   var history = @closed()
   history.keep(Frozen.of(history.kept.spliced(at, count, inserted)), @position)
   @open(history, target)
@@ -99,14 +129,18 @@ fn App.splice(edit self, at: Size, count: Size, inserted: [Paragraph], target: S
 
 // Passes a key that types, deletes or moves within the paragraph. Returns false for any other.
 pub fn App.edit_draft(edit self, event: Event) -> Bool {
-  if not @draft.handle_event(event) { return false }
-  @cycle = none
-  @show_draft()
-  true
+  claim @has_only_typed(old self)
+
+  var is_handled = false
+  @change_draft((edit draft) => is_handled = draft.handle_event(event))
+  if is_handled { @cycle = none }
+  is_handled
 }
 
 // Moves to a paragraph of `shown`, or to a new last one if `target` is past the end.
 pub fn App.go_to(edit self, target: Size) {
+  claim @has_only_moved(old self)
+
   if target == @position { return }
   @open(
     @closed(),
@@ -118,6 +152,8 @@ pub fn App.go_to_end(edit self) { @go_to(@shown.paragraphs.size) }
 
 // Goes round to the start if need be. Returns false if no paragraph needs checking.
 pub fn App.go_to_next_check(edit self) -> Bool {
+  claim @has_only_moved(old self)
+
   count = @shown.paragraphs.size
   for step in 1..=count {
     index = (@position + step) % count
@@ -130,14 +166,23 @@ pub fn App.go_to_next_check(edit self) -> Bool {
   false
 }
 
-pub fn App.insert_above(edit self) { @open(@closed(), @position, inserts: true) }
+pub fn App.insert_above(edit self) {
+  claim @has_only_moved(old self)
+
+  @open(@closed(), @position, inserts: true)
+}
 
 pub fn App.delete_paragraph(edit self) {
+  claim @has_deleted(old self)
+
   if @is_blank() { @open(@closed(), @position) } else { @splice(@position, 1, [], @position) }
 }
 
 // Clears the paragraph's flag. Returns false if it has none.
 pub fn App.accept_flag(edit self) -> Bool {
+  claim result == ((old @shown).flags[old @position] is not none)
+  claim if result { @has_accepted(old self) } else { identical(self, old self) }
+
   if @shown.flags[@position] is none { return false }
   @splice(@position, 1, [Paragraph { text: @draft.text() }], @position)
   true
@@ -145,12 +190,18 @@ pub fn App.accept_flag(edit self) -> Bool {
 
 // Drops the changes to the draft, in a way that `redo` can bring back, and goes to the end.
 pub fn App.cancel(edit self) {
-  if @is_changed() { _ = @undo() }
-  @go_to_end()
+  claim @holds(old @history.kept.value)
+
+  var history = @closed()
+  if @is_changed() { _ = history.undo() }
+  @open(history, history.kept.paragraphs.size)
 }
 
 // Returns false if there's nothing to undo.
 pub fn App.undo(edit self) -> Bool {
+  claim result == ((old self).is_changed() or not (old @history).earlier.is_empty())
+  claim if result { @has_undone(old self) } else { identical(self, old self) }
+
   var history = @closed()
   position = history.undo() else return false
   @open(history, position)
@@ -159,6 +210,9 @@ pub fn App.undo(edit self) -> Bool {
 
 // Returns false if there's nothing to redo, as there isn't once the draft has been changed.
 pub fn App.redo(edit self) -> Bool {
+  claim result == not ((old self).is_changed() or (old @history).later.is_empty())
+  claim if result { @has_redone(old self) } else { identical(self, old self) }
+
   if @is_changed() { return false }
   var history = copy @history
   position = history.redo() else return false
@@ -168,6 +222,8 @@ pub fn App.redo(edit self) -> Bool {
 
 // One line goes into the draft. Several become paragraphs of their own, after it.
 pub fn App.paste(edit self, text: Str) {
+  claim @has_pasted(old self)
+
   lines = text.split_in(line_breaks)
     .map(line => line.replace("\t", " "))
     .filter(line => not unicode.trim(line).is_empty())
@@ -191,10 +247,13 @@ pub fn App.completions(self) -> Completions {
 
 // Puts in the first completion, or at each further call the next. Returns false if there's none.
 pub fn App.complete(edit self) -> Bool {
+  claim @has_only_typed(old self)
+
   Completions { start, choices } = @completions()
   choice = choices.first() else return false
-  @draft.set_text(@draft.before_cursor[..start] + choice, @draft.after_cursor)
+  @change_draft(
+    (edit draft) => draft.set_text(draft.before_cursor[..start] + choice, draft.after_cursor)
+  )
   @cycle = Completions { start, choices: choices[1..] + [choice] }
-  @show_draft()
   true
 }

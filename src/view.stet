@@ -37,6 +37,8 @@ pub fn show(edit state: State) {
 }
 
 fn paragraphs(edit app: App) {
+  claim app.has_only_moved(old app)
+
   ui.with_size((columns, rows) => {
     // The list's last column is for its scrollbar.
     clicked = ui.list("paragraphs", app.shown.paragraphs.size, app.position, index => {
@@ -92,6 +94,8 @@ table key_hints(screen: Screen) -> Str {
 
 // Returns false for a key that's meant for a scrolling page, or for main.
 fn handle(edit state: State, event: Event) -> Bool {
+  claim identical(state.app, old state.app) or is_allowed(event, old state.app, state.app)
+
   state.notice.clear()
   match event {
     :key(:char('q'), :ctrl) => ui.quit()
@@ -116,6 +120,8 @@ fn toggle(edit screen: Screen, wanted: Screen) {
 }
 
 fn handle_editing(edit state: State, event: Event) -> Bool {
+  claim identical(state.app, old state.app) or is_allowed(event, old state.app, state.app)
+
   edit app = state.app
   match event {
     :key(:enter, _) | :key(:char('j'), :ctrl) => app.go_to_end()
@@ -140,4 +146,19 @@ fn handle_editing(edit state: State, event: Event) -> Bool {
   }
 
   true
+}
+
+// What each key may do to the commentary. Any that isn't listed can only change the draft.
+spec fn is_allowed(event: Event, before: App, after: App) -> Bool {
+  match event {
+    :key(:enter | :up | :down | :page_up | :page_down, _) | :key(:char('j' | 'n' | 'o'), :ctrl) =>
+      after.has_only_moved(before)
+    :key(:escape, _) => after.holds(before.history.kept.value)
+    :key(:char('d'), :ctrl) => after.has_deleted(before)
+    :key(:char('k'), :ctrl) => after.has_accepted(before)
+    :key(:char('z'), :ctrl) => after.has_undone(before)
+    :key(:char('r'), :ctrl) => after.has_redone(before)
+    :paste(_) => after.has_pasted(before)
+    else => after.has_only_typed(before)
+  }
 }
