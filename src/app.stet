@@ -25,6 +25,11 @@ pub type App {
   pub readonly revision: Size = 0,
 }
   claim @shows_draft()
+  // Otherwise a change wouldn't be saved.
+  claim every method except [open] {
+    @revision > old @revision
+      or (@revision == old @revision and (@is_as_typed(old self) or @has_only_moved(old self)))
+  }
 
 pub fn App.new(take opened: Commentary) -> App {
   claim result.holds(opened)
@@ -49,7 +54,8 @@ pub fn App.written(self) -> Frozen<Commentary> {
     if @is_new { 0 } else { 1 },
     if @is_blank() { 0 } else { 1 },
   )
-  claim @is_blank() or result.paragraphs[@position].text == @draft.text()
+  claim @is_blank() or identical(result, @shown)
+  claim if @is_blank() and @is_new { identical(result, @history.kept) }
 
   if not @is_blank() { return @shown }
   if @is_new { @history.kept } else { Frozen.of(@history.kept.spliced(@position, 1, [])) }
@@ -109,7 +115,14 @@ fn App.next_position(self) -> Size {
   if @is_blank() { @position } else { @position + 1 }
 }
 
-fn App.is_blank(self) -> Bool { unicode.trim(@draft.text()).is_empty() }
+fn App.is_blank(self) -> Bool {
+  // A draft with anything to read in it is never dropped.
+  claim if result {
+    every byte in @draft.text().bytes { byte is not '!'..='~' }
+  }
+
+  unicode.trim(@draft.text()).is_empty()
+}
 
 fn App.is_changed(self) -> Bool { @written().paragraphs != @history.kept.paragraphs }
 

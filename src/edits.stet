@@ -31,6 +31,13 @@ pub spec fn App.has_only_typed(self, before: App) -> Bool {
   identical(@history, before.history) and @position == before.position and @is_new == before.is_new
 }
 
+// Whether it also says what it did, wherever the cursor now is.
+spec fn App.is_as_typed(self, before: App) -> Bool {
+  @has_only_typed(before)
+    and @draft.text() == before.draft.text()
+    and identical(@shown, before.shown)
+}
+
 // Whether `added` paragraphs have taken the place of the `count` from `at`, and nothing else has
 // changed.
 pub spec fn App.has_spliced(self, before: App, at: Int, count: Int, added: Int) -> Bool {
