@@ -71,6 +71,13 @@ test "canceling drops only the draft's changes, which can be redone" {
   expect app.redo() and app.texts() == "x|b"
 }
 
+test "canceling leaves a blank paragraph that came from the file" {
+  var app = App.new(Commentary.new([Paragraph { text: " " }, Paragraph { text: "a" }]))
+  app.go_to(0)
+  app.cancel()
+  expect app.texts() == " |a"
+}
+
 test "a paste of several lines makes a paragraph of each" {
   var app = typed("a")
   app.paste("b\n")
