@@ -6,6 +6,7 @@ import extra/term_ui as ui
 import extra/tui { Event }
 import ./app { App }
 import ./commentary { Commentary, Paragraph }
+import ./export
 import ./file
 import ./matches
 import ./model { Faced, Line }
@@ -148,6 +149,26 @@ fn expect_same(written: Commentary, plain: Plain) {
   }
 }
 
+// Each paragraph is exported in order, a delivery with its label above it and any flag below it.
+fn expect_exported(written: Commentary, plain: Plain) {
+  exported = export.text(written)
+  var rest = exported[..]
+  for index, entry in book(plain.paragraphs).entries {
+    paragraph = plain.paragraphs[index]
+    var block = copy paragraph.text().trim_prefix("Note: ")
+    if entry.faced is some(ball) {
+      block = "{ball.number}  {ball.bowler} to {ball.striker} ({ball.score})\n{block}"
+    }
+
+    (_, some(after)) = rest.cut_text("\n\n{block}") else panic("the export lacks {block}")
+    is_flagged = not paragraph.doubtful_names(entry.faced).is_empty()
+    expect (block, after.cut_text("\n\n").0.contains("[Check: Written with")) == (block, is_flagged)
+    rest = after
+  }
+
+  expect rest.ends_with("SCORECARD\n\n{scorecard.text(written.game)}")
+}
+
 type Action =
   | add
   | correct
@@ -254,6 +275,7 @@ fn correct_a_match(seed: u64, actions: [Action]) {
     expect_same(desk.state.app.written(), plain)
     desk.press("\r")
     expect_same(desk.state.app.written(), plain)
+    expect_exported(desk.state.app.written(), plain)
   }
 }
 
