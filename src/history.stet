@@ -45,6 +45,7 @@ pub fn History.keep(edit self, changed: Frozen<Commentary>, position: Size) {
     identical(@earlier, old @earlier + [old @kept.value]) and @later.is_empty()
   }
 
+  // If the paragraphs are the same, so are the match and the flags.
   proof commentary.paragraphs_decide(changed.value, @kept.value)
   if changed.paragraphs == @kept.paragraphs { return }
   @undo_steps.push(Frozen.of(reversal(@kept.paragraphs, changed.paragraphs, position)))
@@ -60,10 +61,10 @@ pub fn History.undo(edit self) -> Size? {
   claim if result is none { identical(self, old self) } else { is_step_back(old self, self) }
 
   step = @undo_steps.pop() else return none
-  proof commentary.reworking_changes_nothing(@earlier[@earlier.size - 1])
+  spec version = @earlier[@earlier.size - 1]
   @earlier = proof_only(@earlier[..@earlier.size - 1])
   @later = proof_only(@later + [@kept.value])
-  @redo_steps.push(apply(edit @kept, step))
+  @redo_steps.push(apply(edit @kept, step, proof_only(version)))
   @revision += 1
   step.position
 }
@@ -74,10 +75,10 @@ pub fn History.redo(edit self) -> Size? {
   claim if result is none { identical(self, old self) } else { is_step_back(self, old self) }
 
   step = @redo_steps.pop() else return none
-  proof commentary.reworking_changes_nothing(@later[@later.size - 1])
+  spec version = @later[@later.size - 1]
   @later = proof_only(@later[..@later.size - 1])
   @earlier = proof_only(@earlier + [@kept.value])
-  @undo_steps.push(apply(edit @kept, step))
+  @undo_steps.push(apply(edit @kept, step, proof_only(version)))
   @revision += 1
   step.position
 }
@@ -88,8 +89,17 @@ pub spec fn is_step_back(from: History, to: History) -> Bool {
     and identical(to.later, from.later + [from.kept.value])
 }
 
-// Returns the opposite step.
-fn apply(edit kept: Frozen<Commentary>, step: Reversal) -> Frozen<Reversal> {
+// Takes the step, which leads to `version`, and returns the opposite one.
+fn apply(
+  edit kept: Frozen<Commentary>,
+  step: Reversal,
+  version: ProofOnly<Commentary>,
+) -> Frozen<Reversal> {
+  proved require step.turns(kept.paragraphs, version.paragraphs)
+  claim identical(kept.value, version)
+    and result.value.turns(kept.paragraphs, (old kept).paragraphs)
+
+  proof commentary.reworking_changes_nothing(version)
   before = replace(edit kept, Frozen.of(kept.spliced(step.at, step.count, step.paragraphs)))
   Frozen.of(reversal(before.paragraphs, kept.paragraphs, step.position))
 }
@@ -99,17 +109,11 @@ fn reversal(before: [Paragraph], after: [Paragraph], position: Size) -> Reversal
   claim result.turns(after, before) and result.position == position
 
   var start: Size = 0, before_end = before.size, after_end = after.size
-  while start < before_end and start < after_end and before[start] == after[start] {
-    invariant before[..start] == after[..start]
-
-    start += 1
-  }
+  while start < before_end and start < after_end and before[start] == after[start] { start += 1 }
 
   while start < before_end
       and start < after_end
       and before[before_end - 1] == after[after_end - 1] {
-    invariant before[before_end..] == after[after_end..]
-
     before_end -= 1
     after_end -= 1
   }
