@@ -68,7 +68,7 @@ pub fn leading(text: Str, players: [Text], opponents: [Text] = []) -> Lookup {
     }
   }
 
-  is_opponent = best is not :missing and opponents.any(name => {
+  is_opponent = 0 < best_rank.0 < typed.size and opponents.any(name => {
     whole = Name { text: name, parts: words(name) }
     whole.parts.size > best_rank.0 and whole.is_written_in_full(text, typed)
   })
