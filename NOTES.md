@@ -47,6 +47,7 @@
 - Team sheets apply to the whole match, wherever they're typed. Unnamed players are "Batter 4" or
   "Bowler 1". Words in parentheses aren't part of a name.
 - A bowler stays on at their end until another is named. Two overs in a row count, with a warning.
+- A maiden is an over that one bowler bowled all of, with no run charged to them.
 - An instruction that can't be followed is marked and has no effect.
 - A batter who retired comes back unasked when nobody else is left, and `Batter:` can choose another.
 - Any word of a name, in any case, names a batter, unless it's within another player's full name.
@@ -59,7 +60,8 @@
 - A saved match is scored afresh when it's opened. If that changes who faced, it flags as a correction
   does.
 - Respelling a batter on the team sheet counts as a change of who faced. Naming "Batter 4" doesn't.
-- An emptied paragraph is deleted. Undo goes a paragraph at a time, and lasts for the session.
+- An emptied paragraph is deleted, and so is a blank one from a file once the cursor leaves it. Undo
+  goes a paragraph at a time, and lasts for the session.
 - A paste of several lines becomes paragraphs after the current one.
 - If another program changes the file, saving stops with a warning, and Ctrl-S then saves over it.
   Commentary that still isn't saved at exit is printed.

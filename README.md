@@ -53,23 +53,55 @@ No wording can be read rightly every time, so watch the label as you type. These
   `Out! Duckett was run out` are a bare `Out!`, which takes the striker.
 
 ## What's proved
-These hold for any deliveries, once each has been read from its paragraph.
+The proofs start from what has been read: which outcome or instruction a paragraph opens with, which
+player it means, and where its words begin and end. That reading is only tested. They cover the calls
+that return, so they don't rule out a panic, and they stop short of the screen and the disk.
+
+**The score,** for any deliveries.
 - An innings' total is its batters' runs plus its extras. Runs off the bat go to the striker alone.
 - A wide or a no-ball leaves the ball count alone, and any other ball adds one.
 - The strike changes after odd runs and after six legal balls, and the two cancel out. The bowling
   changes ends after those six balls, and after no other.
 - A wicket puts out the batter that it names and nobody else. Until the side is all out, two
   different batters are in, and neither is out.
-- Reworking a commentary changes no paragraph's text, and the match that it gives depends on that
-  text alone, and not on what it said before a correction.
+
+**The labels,** for any paragraphs.
+- A paragraph with an outcome is played as that ball, unless the side is all out. Its label has the
+  innings' own ball number, batters and bowler from before the ball, and its score from after.
+- A note, and anything that's marked as not usable, leaves the match alone. No instruction changes
+  the ball count, the runs or the wickets, except that a penalty adds its runs and a new innings
+  starts from nothing. An innings with a ball, a run or a wicket in it stays on the card.
+- The match depends on the text alone, and not on what it said before a correction.
+
+**The flags,** through any number of corrections.
+- If a correction changes who faced a ball, each word of the other batter's name in its prose is
+  marked, unless it's within another player's full name. Only words of that name are marked.
+  Nothing is flagged afresh while the same batter faces, or when "Batter 4" is given a name.
+- A flagged paragraph goes on being judged by the batters from before the flag, until it's clear or
+  Ctrl-K accepts it. The same paragraphs, when they're opened again, have the same flags.
+
+**The editor,** for any key that edits or moves.
+- Typing and Tab change the text of no paragraph but the one with the cursor. Moving changes no text,
+  though it drops a paragraph that's blank. Ctrl-D removes just its own paragraph, Ctrl-K clears its
+  flag and changes no text, and a paste either changes that one paragraph or only adds new ones.
+- Undo and redo give back exactly the version before or after, with its match and its flags. Esc
+  gives back the commentary as it was before the draft.
+- Every edit is counted as something to save.
 
 ## What's only tested
-Reading outcomes and names, the labels, who comes in next, the bowlers' figures, the printed
-scorecard and export, the flags, completion, editing and undo, the screen, and saving. The labels,
-the flags and the scorecard's runs are compared with a separate, plain scorer on generated matches.
-The forms above are tried in combination with many kinds of punctuation, names and prose.
-Saving is tried with a failing disk, signals, a kill and two editors on one file. A kill can lose the
-last second's typing. test/run.stet types into the built program, and corrects a match of 450 overs.
+- Reading outcomes, instructions and names, and that a word within another player's full name isn't
+  flagged. The forms above are tried with many kinds of punctuation, names and prose.
+- Who comes in next, which bowler is put on, the bowlers' figures, the kinds of extras, a flag's
+  message, and the printed scorecard and export. These, the labels and the flags are compared with a
+  separate, plain scorer and editor. Their generated matches have every instruction, several innings,
+  names that share words and wickets that name the batter. They're corrected through the editor's keys
+  again and again, with Ctrl-K, undo, redo and reopening while flags stand.
+- What a key or a paste puts into a paragraph, where the cursor goes, that a key isn't ignored, the
+  names that Tab offers, and the screen.
+- Saving, which is tried with a failing disk, signals, a kill and two editors on one file. A kill can
+  lose the last second's typing. That no other program has changed the file is checked at each save.
+
+test/run.stet types into the built program, and corrects a match of 450 overs.
 
 ## The code
 | In src/ | What it has |
@@ -79,4 +111,6 @@ last second's typing. test/run.stet types into the built program, and corrects a
 | game, instructions | The match and the labels that follow from the paragraphs |
 | commentary | Reworking after a correction, and the flags |
 | scorecard, export, file | What's printed and saved |
-| app, view, page, main | The editor's state, its keys, its drawing, and the command |
+| app, history, view, page, main | The editor's state, undo, its keys, its drawing, and the command |
+| labels, flags, edits | What the proofs say of game, commentary and app. None of it is run |
+| model, matches, corrections | Tests alone: the plain scorer, its matches, and the plain editor |
