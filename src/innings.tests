@@ -7,7 +7,11 @@ const bowled = Delivery { wicket: Wicket { method: :bowled } }
 
 fn after(balls: [Delivery]) -> Innings {
   var innings = Innings.new(["Ann", "Bea", "Cat"])
-  for ball in balls { innings.play(ball) }
+  for ball in balls {
+    if innings.is_all_out() { panic("no test plays on after the last wicket") }
+    innings.play(ball)
+  }
+
   innings
 }
 
