@@ -87,6 +87,14 @@ test "Ctrl-X exports what --print prints" with scenarios {
   })
 }
 
+test "an export says if it has a flag in it, or if it wasn't written" with scenarios {
+  with_machine(() => {
+    corrected = "Team: Kent: Ann, Bea\rtwo\rfour, Ann drives\r\x1b[A\x1b[A\x15three"
+    press(start("match.json"), "{corrected}{export_key}", "with 1 still to check")
+    press(start("other.json --out missing/report"), export_key, "Not exported")
+  })
+}
+
 test "two editors don't save over each other unless they're told to" with scenarios {
   with_machine(() => {
     (first, second) = (start("match.json"), start("match.json"))

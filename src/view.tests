@@ -54,6 +54,15 @@ test "typing over the scorecard or the help loses no key" {
   expect_on_screen("{each("\x14", "\x07")}six", ["6/0 ┃ six"])
 }
 
+test "leaving the scorecard or the help keeps the draft" {
+  back = each("\x14\x14", "\x14\r", "\x07\x07", "\x07{up}\r")
+  expect_on_screen("four\rsix{back}", ["10/0 ┃ six"])
+}
+
+test "the screen says when the side is all out" {
+  expect_on_screen("lbw\r".repeat(10), ["All out. Type Innings:"])
+}
+
 test "the cursor stays on the screen in a long match, and in a long paragraph" {
   keys = each("dot\r".repeat(40), "dot\r".repeat(40) + up.repeat(30), "word ".repeat(150))
   frame = frame_after("{keys}§", (40, 12))
