@@ -163,3 +163,8 @@ test "the flags agree with a plain scorer" (
 
   expect after.flagged() == expected
 }
+
+test "a batter's name is flagged though an emoji or a tab touches it" {
+  text = each("Four! ⚡\u{fe0f}Abel drives", "Four!\tAbel\tdrives", "Four! Abel\u{200b} drives")
+  expect written("{sheet}|two|{text}").edited(1, "three").flagged() == [text]
+}
