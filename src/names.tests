@@ -105,3 +105,16 @@ test "any text can be searched for any name" (text: Text, name: Text) {
   _ = complete(text, [name])
   for span in mentions("{text} Joe {name}", ["Joe {name}"], [text]) { expect span.start < span.end }
 }
+
+test "only a letter, a number or an accent on it keeps a name from being found" {
+  run_as_written()
+  block = each(0x0, 0x2000, 0x3000, 0xf000, 0x1f000, 0xe0000)
+  for code in block..block + 0x1000 {
+    char = Char.of(u32(code)) else panic("these blocks have no surrogates")
+    kind = unicode.category(char).label
+    if kind[0] is 'L' | 'N' { continue }
+    is_accent = kind[0] == 'M' and not unicode.is_default_ignorable(char)
+    text = "⚡{char}Duckett{if is_accent { "" } else { "{char}" }}"
+    expect (code, named(text, "Ben Duckett")) == (code, ["Duckett"])
+  }
+}
