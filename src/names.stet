@@ -14,15 +14,19 @@ pub type Lookup = found(player: Size) | ambiguous | missing
 // Each of `choices` would replace the text from `start` to the cursor.
 pub data Completions { start: Size, choices: List<Text> }
 
+fn starts_word(char: Char) -> Bool { unicode.is_letter(char) or char.is_digit() }
+
+// An accent may be a character of its own. The invisible mark that ends many an emoji isn't one.
 fn is_word_char(char: Char) -> Bool {
-  unicode.is_letter(char) or char.is_digit() or unicode.char_width(char) == 0
+  starts_word(char)
+    or (unicode.category(char) is :nonspacing_mark and not unicode.is_default_ignorable(char))
 }
 
 // Hyphens and apostrophes divide words, so that "Root's" names Root.
 fn words(text: Str) -> List<Word> {
   var found = List<Word>(), rest = text
   loop {
-    (_, from_word) = unicode.split_prefix_where(rest, char => not is_word_char(char))
+    (_, from_word) = unicode.split_prefix_where(rest, char => not starts_word(char))
     (word, after) = unicode.split_prefix_where(from_word, is_word_char)
     if word.is_empty() { return found }
     found.push(Word {
