@@ -49,6 +49,14 @@ test "a flag can be found and accepted, and undo brings it back" {
   expect app.undo() and app.shown.needs_check(3)
 }
 
+test "prose that's reworded for the new striker is flagged if the correction is taken back" {
+  var app = typed("{sheet}|two|four, Abel drives and Bell claps")
+  app.retype(1, "three")
+  app.retype(2, "four, Bell drives and Abel claps")
+  app.retype(1, "two")
+  expect app.shown.flags[2]?.message == "Written with Bea Bell on strike, but Ann Abel faced it"
+}
+
 test "paragraphs are inserted, deleted and emptied" {
   var app = typed("a|c|d|e")
   app.go_to(1)
