@@ -170,3 +170,43 @@ test "after any edits, undo goes back to the start and redo to the end" (steps: 
   for _ in 0..count { expect app.redo() }
   expect app.written().paragraphs == end.paragraphs
 }
+
+// The first ball decides who faces the second, and with whom.
+table Opening | words: Str {
+  two         | "two"
+  three       | "three"
+  bowled      | "bowled"
+  run_out     | "1 run out"
+  backing_up  | "run out non-striker"
+}
+
+type Move = correct(Opening) | add_striker | name_striker | name_both | reopen
+
+test "prose never goes unflagged with a name that was typed for another striker" (
+  moves: List<Move>,
+) {
+  var app = typed("{sheet}|two|four, Abel drives"), named: List<Text> = ["Ann Abel"]
+  for move in moves.first_items(20) {
+    crease = copy app.shown.game.labels[2].crease
+    match move {
+      :correct(opening) => app.retype(1, opening.words)
+      :reopen => app = App.new(Commentary.new(app.written().paragraphs))
+      :add_striker => {
+        app.go_to(2)
+        app.type_text(" {crease.striker}")
+        named.push(crease.striker)
+      }
+      :name_striker | :name_both => {
+        partner = if move is :name_both { copy crease.non_striker } else { "nobody" }
+        text = "four, {crease.striker} drives and {partner} claps"
+        if text != app.shown.paragraphs[2].text { named = [crease.striker] }
+        app.retype(2, text)
+      }
+    }
+
+    app.go_to_end()
+    striker = app.shown.game.labels[2].crease.striker
+    expect (app.texts(), app.shown.needs_check(2) or named.all(name => name == striker))
+      == (app.texts(), true)
+  }
+}
