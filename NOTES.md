@@ -57,6 +57,8 @@
   Punctuation that isn't the name's own, as in "Ben, St", breaks it off.
 - A flag lasts, through saves and other edits, until the name is gone, the original striker is back,
   or Ctrl-K accepts it. An export includes it as "[Check: …]".
+- Prose that's reworded while its flag stands is taken to describe both pairs of batters, so it's
+  still flagged if the original striker comes back and it names the other.
 - A saved match is scored afresh when it's opened. If that changes who faced, it flags as a correction
   does.
 - Respelling a batter on the team sheet counts as a change of who faced. Naming "Batter 4" doesn't.

@@ -77,8 +77,10 @@ that return, so they don't rule out a panic, and they stop short of the screen a
 - If a correction changes who faced a ball, each word of the other batter's name in its prose is
   marked, unless it's within another player's full name. Only words of that name are marked.
   Nothing is flagged afresh while the same batter faces, or when "Batter 4" is given a name.
-- A flagged paragraph goes on being judged by the batters from before the flag, until it's clear or
-  Ctrl-K accepts it. The same paragraphs, when they're opened again, have the same flags.
+- A flagged paragraph goes on being judged by the batters from before the flag, and by those who
+  were in whenever it has been reworded since, until it's clear or Ctrl-K accepts it. If several of
+  those pairs call for a flag, it marks the names for one at a time.
+- The same paragraphs, when they're opened again, have the same flags.
 
 **The editor,** for any key that edits or moves.
 - Typing and Tab change the text of no paragraph but the one with the cursor. Moving changes no text,

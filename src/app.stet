@@ -88,9 +88,7 @@ fn App.change_draft(edit self, change: fn(edit Editor)) {
     if @is_new {
       @history.kept.spliced(@position, 0, [Paragraph { text }])
     } else {
-      @history.kept.spliced(@position, 1, [
-        Paragraph { ..@history.kept.paragraphs[@position], text },
-      ])
+      @history.kept.spliced(@position, 1, [@history.kept.reworded(@position, text)])
     }
   )
   @revision += 1
@@ -130,10 +128,7 @@ fn App.is_changed(self) -> Bool { @written().paragraphs != @history.kept.paragra
 // for undo, and goes to `target`.
 fn App.splice(edit self, at: Size, count: Size, inserted: [Paragraph], target: Size) {
   claim @has_spliced(old self, at, count, inserted.size)
-  claim every index, paragraph in inserted {
-    @history.kept.paragraphs[at + index].text == paragraph.text
-      and @history.kept.is_checked(at + index, paragraph.written_for)
-  }
+  claim every index, paragraph in inserted { @history.kept.is_checked(at + index, paragraph) }
 
   var history = @closed()
   history.keep(Frozen.of(history.kept.spliced(at, count, inserted)), @position)

@@ -9,7 +9,9 @@ pub data Pair { striker: Text, non_striker: Text }
 
 // `written_for` is the pair that the prose is taken to describe. It follows each correction unless
 // that flags the paragraph, so a flag lasts until it's dealt with or the correction is taken back.
-pub data Paragraph { text: Text, written_for: Pair? = none }
+// Words that are typed in the meantime may describe a later pair, so `reworded_for` has those. It's
+// optional so that it's left out of the file when there are none.
+pub data Paragraph { text: Text, written_for: Pair? = none, reworded_for: List<Pair>? = none }
 
 // `names` are the words in the paragraph that may now be wrong.
 pub data Flag { message: Text, names: List<Span> }
@@ -37,7 +39,7 @@ pub fn Commentary.new(written: [Paragraph]) -> Commentary {
   claim every index, paragraph in result.paragraphs { paragraph.text == written[index].text }
 
   claim identical(result.game, game.score(texts(written)))
-  claim every at, paragraph in written { result.is_checked(at, paragraph.written_for) }
+  claim every at, paragraph in written { result.is_checked(at, paragraph) }
 
   scored = game.score(texts(written))
   flags = List.filled_by(written.size, index => flag(written[index], scored.labels[index], scored))
@@ -54,12 +56,33 @@ fn texts(paragraphs: [Paragraph]) -> List<Text> { paragraphs.map(paragraph => pa
 pub fn Commentary.spliced(self, at: Size, count: Size, inserted: [Paragraph]) -> Commentary {
   require at + count <= @paragraphs.size
   claim result.is_correction_of(self, at, count, inserted.size)
-  claim every index, paragraph in inserted {
-    result.paragraphs[at + index].text == paragraph.text
-      and result.is_checked(at + index, paragraph.written_for)
-  }
+  claim every index, paragraph in inserted { result.is_checked(at + index, paragraph) }
 
   Commentary.new(@paragraphs[..at] + inserted + @paragraphs[at + count..])
+}
+
+// The paragraph at `at`, once `text` has been typed in place of its own.
+pub fn Commentary.reworded(self, at: Size, text: Str) -> Paragraph {
+  require at < @paragraphs.size
+  claim result.text == text
+  claim if text == @paragraphs[at].text { result == @paragraphs[at] }
+  claim every pair: Pair {
+    result.describes(pair)
+      == (@paragraphs[at].describes(pair)
+        or (text != @paragraphs[at].text
+          and @paragraphs[at].written_for is not none
+          and pair == pair_in(@game.labels[at])))
+  }
+
+  was = @paragraphs[at]
+  now = pair_at(@game.labels[at])
+  if text == was.text or was.written_for is none or was.written_for == now {
+    return Paragraph { ..was, text }
+  }
+
+  var pairs = copy (was.reworded_for else [])
+  _ = pairs.push_unique(now)
+  Paragraph { ..was, text, reworded_for: pairs }
 }
 
 // Two commentaries with the same paragraphs have the same match and flags.
@@ -74,16 +97,36 @@ pub proof fn reworking_changes_nothing(saved: Commentary) {
 
 fn settled(paragraph: Paragraph, label: Label, is_flagged: Bool) -> Paragraph {
   if is_flagged or label.reading is not :delivery(..) { return paragraph }
-  Paragraph {
-    text: paragraph.text,
-    written_for: Pair { striker: label.crease.striker, non_striker: label.crease.non_striker },
-  }
+  Paragraph { text: paragraph.text, written_for: pair_at(label), reworded_for: none }
+}
+
+fn pair_at(label: Label) -> Pair {
+  Pair { striker: label.crease.striker, non_striker: label.crease.non_striker }
 }
 
 fn flag(paragraph: Paragraph, label: Label, scored: Game) -> Flag? {
-  claim is_flag_for(result, paragraph.text, paragraph.written_for, label, scored)
+  claim is_flag_of(result, paragraph, label, scored)
 
-  former = try paragraph.written_for
+  if paragraph.written_for is some(former)
+      and flag_for(paragraph.text, former, label, scored) is some(found) {
+    return found
+  }
+
+  pairs = try paragraph.reworded_for
+  for index, pair in pairs {
+    invariant every earlier in pairs[..index] {
+      is_flag_for(none, paragraph.text, earlier, label, scored)
+    }
+
+    if flag_for(paragraph.text, pair, label, scored) is some(found) { return found }
+  }
+
+  none
+}
+
+fn flag_for(text: Str, former: Pair, label: Label, scored: Game) -> Flag? {
+  claim is_flag_for(result, text, former, label, scored)
+
   striker = label.crease.striker
   if label.reading is not :delivery(..) or is_same_batter(former.striker, striker, scored) {
     return none
@@ -91,7 +134,7 @@ fn flag(paragraph: Paragraph, label: Label, scored: Game) -> Flag? {
 
   involved: List<Text> = [former.striker, former.non_striker, label.crease.non_striker]
   others = involved.filter(name => name != striker)
-  spans = names.mentions(paragraph.text, others, scored.players() + [striker])
+  spans = names.mentions(text, others, scored.players() + [striker])
     .filter(span => label.is_prose(span.start))
   if spans.is_empty() { return none }
   Flag { message: "Written with {former.striker} on strike, but {striker} faced it", names: spans }

@@ -15,8 +15,10 @@ import ./view
 
 with Fs, Disk, FileInfo, FileControl = FakeDisk.new()
 
-// `seen` is who was batting when the prose was last taken to be right.
-data Written { line: Line, names: List<Text>, seen: Faced? = none }
+data Batting { striker: Text, other: Text }
+
+// `seen` is who was batting when the prose was last taken to be right, and at each change since.
+data Written { line: Line, names: List<Text>, seen: List<Batting> = [] }
 
 fn Written.text(self) -> Text {
   if @line is :innings(_) {
@@ -26,9 +28,19 @@ fn Written.text(self) -> Text {
   }
 }
 
-// The names that a flag should point to, if the ball was faced as `now` says.
+// Who a flag should say the prose was written for, if the ball was faced as `now` says.
+fn Written.doubted(self, now: Faced?) -> Batting? {
+  faced = try now
+  @seen.first_where(was => not @names_in_doubt(was, faced).is_empty())
+}
+
+// The names that the flag should point to.
 fn Written.doubtful_names(self, now: Faced?) -> List<Text> {
-  (some(was), some(faced)) = (@seen, now) else return []
+  (some(was), some(faced)) = (@doubted(now), now) else return []
+  @names_in_doubt(was, faced)
+}
+
+fn Written.names_in_doubt(self, was: Batting, faced: Faced) -> List<Text> {
   if was.striker == faced.striker { return [] }
 
   var named = List<Text>()
@@ -50,8 +62,8 @@ data Plain {
 
 fn Plain.change(edit self, take paragraphs: List<Written>) {
   for index, entry in book(paragraphs).entries {
-    if entry.faced is not none and paragraphs[index].doubtful_names(entry.faced).is_empty() {
-      paragraphs[index].seen = entry.faced
+    if entry.faced is some(faced) and paragraphs[index].doubted(faced) is none {
+      paragraphs[index].seen = [Batting { striker: faced.striker, other: faced.other }]
     }
   }
 
@@ -143,7 +155,7 @@ fn expect_same(written: Commentary, plain: Plain) {
     // An initial isn't marked, and nor is a hyphen.
     doubtful = paragraph.doubtful_names(faced).join(" ").replace("O'", "").replace("-", " ")
     expect (text, marked) == (text, if doubtful.is_empty() { none } else { some(doubtful) })
-    if (flag, paragraph.seen, faced) is (some(found), some(was), some(now)) {
+    if (flag, paragraph.doubted(faced), faced) is (some(found), some(was), some(now)) {
       expect found.message == "Written with {was.striker} on strike, but {now.striker} faced it"
     }
   }
@@ -232,15 +244,20 @@ fn act(action: Action, edit desk: Desk, edit plain: Plain, edit rng: Rng) {
     :accept => {
       desk.press("\x0b")
       if flagged.has(at) {
-        plain.splice(at, 1, [Written { ..plain.paragraphs[at], seen: none }])
+        plain.splice(at, 1, [Written { ..plain.paragraphs[at], seen: [] }])
       }
     }
     :correct | :reword | :abandon => {
       was = copy plain.paragraphs[at]
-      now = if action is :reword {
+      var now = if action is :reword {
         Written { ..was, names: made.names }
       } else {
         Written { ..was, line: made.line }
+      }
+
+      card = book(plain.paragraphs[..at]).card
+      if not now.seen.is_empty() {
+        now.seen.push(Batting { striker: card.striker(), other: card.other() })
       }
 
       desk.write(now)

@@ -9,10 +9,11 @@ spec fn App.shows_draft(self) -> Bool {
   kept = @history.kept.value
   @shown.is_correction_of(kept, @position, if @is_new { 0 } else { 1 }, 1)
     and @shown.paragraphs[@position].text == @draft.text()
-    and @shown.is_checked(
-      @position,
-      if @is_new { none } else { kept.paragraphs[@position].written_for },
-    )
+    and if @is_new {
+      @shown.is_checked(@position, Paragraph { text: @draft.text() })
+    } else {
+      @shown.is_checked(@position, kept.reworded(@position, @draft.text()))
+    }
 }
 
 // Whether the editor has just `written`, and nothing has been typed into its draft.

@@ -2,11 +2,30 @@
 // this, and none of it is ever run.
 part of commentary
 
-// Whether `found` is the right flag, or lack of one, for prose that was written about `former`.
-spec fn is_flag_for(found: Flag?, text: Str, former: Pair?, label: Label, scored: Game) -> Bool {
+// Whether some of the paragraph's words may have been written about `pair`.
+pub spec fn Paragraph.describes(self, pair: Pair) -> Bool {
+  @written_for == pair or (@reworded_for is some(pairs) and pairs.has(pair))
+}
+
+// A paragraph has a flag if any pair that it describes calls for one.
+spec fn is_flag_of(found: Flag?, paragraph: Paragraph, label: Label, scored: Game) -> Bool {
   opaque
 
-  pair = former else return found is none
+  if found is none {
+    every pair: Pair {
+      if paragraph.describes(pair) { is_flag_for(none, paragraph.text, pair, label, scored) }
+    }
+  } else {
+    any pair: Pair {
+      paragraph.describes(pair) and is_flag_for(found, paragraph.text, pair, label, scored)
+    }
+  }
+}
+
+// Whether `found` is the right flag, or lack of one, for prose that was written about `pair`.
+spec fn is_flag_for(found: Flag?, text: Str, pair: Pair, label: Label, scored: Game) -> Bool {
+  opaque
+
   if label.reading is not :delivery(..)
       or not is_changed(pair.striker, label.crease.striker, scored) {
     return found is none
@@ -53,39 +72,26 @@ spec fn pair_in(label: Label) -> Pair {
 
 // A delivery without a flag is taken to describe the batters who are in.
 spec fn is_settled(paragraph: Paragraph, found: Flag?, label: Label, scored: Game) -> Bool {
-  is_flag_for(found, paragraph.text, paragraph.written_for, label, scored)
+  is_flag_of(found, paragraph, label, scored)
     and if found is none and label.reading is :delivery(..) {
-      paragraph.written_for == pair_in(label)
+      paragraph.written_for == pair_in(label) and paragraph.reworded_for is none
     }
 }
 
-// Whether the paragraph is flagged as one written about `former` should be. It goes on remembering
-// them until it's a delivery with no flag.
-pub spec fn Commentary.is_checked(self, at: Int, former: Pair?) -> Bool {
+// Whether the paragraph has the text of `written`, and is flagged as that should be. It goes on
+// remembering the same batters until it's a delivery with no flag.
+pub spec fn Commentary.is_checked(self, at: Int, written: Paragraph) -> Bool {
   0 <= at < @paragraphs.size
-    and is_flag_for(@flags[at], @paragraphs[at].text, former, @game.labels[at], @game)
+    and @paragraphs[at].text == written.text
+    and is_flag_of(@flags[at], written, @game.labels[at], @game)
     and if @flags[at] is not none or @game.labels[at].reading is not :delivery(..) {
-      @paragraphs[at].written_for == former
+      @paragraphs[at] == written
     }
 }
 
-// The batters that the paragraph's label gave, or if it was flagged, those from before the flag.
-spec fn Commentary.described(self, at: Int) -> Pair? {
-  if not (0 <= at < @paragraphs.size) { return none }
-  label = @game.labels[at]
-  if @flags[at] is none and label.reading is :delivery(..) {
-    pair_in(label)
-  } else {
-    @paragraphs[at].written_for
-  }
-}
-
-// Whether the paragraph at `now` is the one that `before` has at `was`: its text is as written, and
-// it's checked against the batters that it described there.
+// Whether the paragraph at `now` is the one that `before` has at `was`.
 spec fn Commentary.carries_over(self, now: Int, before: Commentary, was: Int) -> Bool {
-  0 <= was < before.paragraphs.size
-    and @is_checked(now, before.described(was))
-    and @paragraphs[now].text == before.paragraphs[was].text
+  0 <= was < before.paragraphs.size and @is_checked(now, before.paragraphs[was])
 }
 
 // Whether this is `before` with `added` paragraphs in place of the `count` from `at`.
