@@ -218,3 +218,16 @@ test "a wicket counts before a player's name that starts with a small letter" {
   ])
   expect score(sides + [text]).over.map(ball => ball.wicket) == [wicket]
 }
+
+test "a name ends at punctuation, whatever name comes next" {
+  expect last_wicket("single|Run out Ann. Eady comes in")?.takes_non_striker == true
+  expect last_wicket("single|Run out Ann,Cole comes in")?.takes_non_striker == true
+  expect last_line("single|Strike: Ann, Eady is padded up") == "Ann Abel is on strike"
+  expect last_wicket("Out! Bea. Bell run out") == Wicket { method: :other }
+}
+
+test "an opponent's surname doesn't name a player who shares its first word" {
+  sides: List<Text> = ["Team: NL: Max O'Dowd, Logan van Beek", "Team: SA: Rassie van der Dussen"]
+  expect score(sides + ["Run out! van der Dussen hits the stumps"]).over.last()?.wicket
+    == Wicket { method: :run_out }
+}
