@@ -118,3 +118,42 @@ test "only a letter, a number or an accent on it keeps a name from being found" 
     expect (code, named(text, "Ben Duckett")) == (code, ["Duckett"])
   }
 }
+
+test "what follows punctuation has no bearing on whom the words before it name" {
+  for word in each(lookalikes).words() {
+    for next in lookalikes.flat_map(player => player.words().list()) {
+      for mark in [", ", ",", ". ", ".", "! ", "? ", ": ", " - ", "—", " ("] {
+        // An initial may have a full stop.
+        if word.size == 1 and mark[0] == '.' { continue }
+        text = "{word}{mark}{next}"
+        expect (text, leading(text, lookalikes), size_at_start(text, lookalikes))
+          == (text, leading(word, lookalikes), size_at_start(word, lookalikes))
+      }
+    }
+  }
+}
+
+test "no surname or full name of several words is taken for an opponent's" {
+  name = each(lookalikes)
+  opponents = lookalikes.filter(other => other != name)
+  for written in [name, surname(name)] {
+    if not written.contains(" ") { continue }
+    text = "{written} hits the stumps"
+    expect (text, leading(text, opponents, [name])) == (text, Lookup.missing)
+    expect (text, leading(text, [name], opponents)) == (text, Lookup.found(0))
+  }
+}
+
+test "a name is whole however its initials and hyphens are written" {
+  sheet: List<Text> = ["M S Dhoni", "A. B. de Villiers", "Inzamam ul Haq", "Sam St. John"]
+  (text, player) = each([
+    ("M.S. Dhoni", 0),
+    ("A.B. de Villiers", 1),
+    ("A B de Villiers", 1),
+    ("Inzamam-ul-Haq", 2),
+    ("Inzamam\u{a0}ul Haq", 2),
+    ("St. John", 3),
+    ("Sam  St John", 3),
+  ])
+  expect leading(text, sheet) == :found(player) and size_at_start(text, sheet) == text.size
+}
