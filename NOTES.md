@@ -52,6 +52,9 @@
 - A batter who retired comes back unasked when nobody else is left, and `Batter:` can choose another.
 - Any word of a name, in any case, names a batter, unless it's within another player's full name.
   "Mitchell. Starc" isn't a full name. That goes for wickets and instructions as well as flags.
+- In a wicket or an instruction, a name ends at any punctuation but its own, a hyphen or an initial's
+  full stop. It's someone else's if more of its words fit an opponent, as in "van der Dussen", or if a
+  first name has another capital after it, as in "Ben Foakes" or "BEN AT LAST".
 - If the words just before the one being completed are part of a name, in any case, the rest of that
   name comes first at Tab, even before its next word is begun. A match of more words comes earlier.
   Punctuation that isn't the name's own, as in "Ben, St", breaks it off.

@@ -6,6 +6,8 @@ data Word { key: Text, start: Size, end: Size }
 
 data Name { text: Str, parts: List<Word> }
 
+fn Name.new(text: Str) -> Name { Name { text, parts: words(text) } }
+
 pub data Span { start: Size, end: Size }
 
 // `player` is a position in the list that was searched.
@@ -55,16 +57,16 @@ fn shared_words(first: [Word], second: [Word]) -> Size {
 }
 
 // Finds the player whose name, or part of it, `text` starts with. The longest match wins, and
-// then a whole name beats a part of one. A longer, whole name in `opponents` beats them all, so
+// then a whole name beats a part of one. A longer match in `opponents` beats them all, so
 // "Mitchell Starc" doesn't name Daryl Mitchell.
 pub fn leading(text: Str, players: [Text], opponents: [Text] = []) -> Lookup {
   typed = words(text)
   var best = Lookup.missing, best_rank = (0, false)
   for player, name in players {
-    parts = words(name)
-    size = leading_size(text, typed, parts)
+    whole = Name(name)
+    size = whole.leading_size(text, typed)
     if size == 0 { continue }
-    rank = (Int(size), size == parts.size)
+    rank = (Int(size), size == whole.parts.size)
     if rank > best_rank {
       (best, best_rank) = (:found(player), rank)
     } else if rank == best_rank {
@@ -72,28 +74,50 @@ pub fn leading(text: Str, players: [Text], opponents: [Text] = []) -> Lookup {
     }
   }
 
-  is_opponent = 0 < best_rank.0 < typed.size and opponents.any(name => {
-    whole = Name { text: name, parts: words(name) }
-    whole.parts.size > best_rank.0 and whole.is_written_in_full(text, typed)
-  })
+  is_opponent = 0 < best_rank.0 < typed.size
+    and opponents.any(name => Name(name).leading_size(text, typed) > best_rank.0)
 
   if is_opponent { :missing } else { best }
 }
 
-fn leading_size(text: Str, typed: [Word], name: [Word]) -> Size {
-  for from in 0..name.size {
-    size = shared_words(typed, name[from..])
-    if not typed[..size].any(word => word.identifies(name)) { continue }
+fn Name.leading_size(self, text: Str, typed: [Word]) -> Size {
+  for from in 0..@parts.size {
+    size = @size_from(from, text, typed)
+    if size == 0 { continue }
 
     // "Mitchell Marsh" doesn't name Mitchell Starc.
-    is_another = from + size < name.size
+    is_another = from + size < @parts.size
       and size < typed.size
-      and text[typed[size - 1].end..].decode_char(1) is some((next, _))
+      and runs_on(text, typed, size)
+      and text.decode_char(typed[size].start) is some((next, _))
       and unicode.is_upper(next)
     if not is_another { return size }
   }
 
   0
+}
+
+// How many words at the start of `typed` spell out the name from its part `from`. That's 0 if they
+// aren't enough to identify it.
+fn Name.size_from(self, from: Size, text: Str, typed: [Word]) -> Size {
+  shared = shared_words(typed, @parts[from..])
+  var size = min(shared, 1)
+  while size < shared
+      and (runs_on(text, typed, size)
+        or stands_for(gap_before(text, typed, size), gap_before(@text, @parts, from + size))) {
+    size += 1
+  }
+
+  if typed[..size].any(word => word.identifies(@parts)) { size } else { 0 }
+}
+
+// Whether any name could go on to the word at `next`, as in "ul-Haq" or "M.S. Dhoni", but not in
+// "Ann. Eady".
+fn runs_on(text: Str, typed: [Word], next: Size) -> Bool {
+  gap = gap_before(text, typed, next)
+  gap is "-" | "'" | "’"
+    or unicode.trim(gap).is_empty()
+    or (unicode.trim(gap) == "." and typed[next - 1].key.char_count() == 1)
 }
 
 // Returns the size in bytes of the longest name, or part of one, that's at the very start of
@@ -103,11 +127,8 @@ pub fn size_at_start(text: Str, players: [Text]) -> Size? {
   if typed.first()?.start != some(0) { return none }
   var longest: Size = 0
   for name in players {
-    parts = words(name)
-    for from in 0..parts.size {
-      size = shared_words(typed, parts[from..])
-      if typed[..size].any(word => word.identifies(parts)) { longest = max(longest, size) }
-    }
+    whole = Name(name)
+    for from in 0..whole.parts.size { longest = max(longest, whole.size_from(from, text, typed)) }
   }
 
   typed[..longest].last()?.end
@@ -282,7 +303,7 @@ fn continuations(head: Str, key: Str, players: [Text]) -> List<Text> {
 
 // Whether what was typed between two words will do for what a name has there. "Ben, St" is no name.
 fn stands_for(typed: Str, gap: Str) -> Bool {
-  typed.is_blank() or typed.replace("’", "'") == gap.replace("’", "'")
+  unicode.trim(typed).is_empty() or typed.replace("’", "'") == gap.replace("’", "'")
 }
 
 // The last word, with any particles before it, as in "van der Dussen".
