@@ -152,3 +152,14 @@ test "a question isn't scored as a decision" {
     striker: "Zak Crawley",
   )
 }
+
+test "a no-ball can be called after the fielder or the batter is named" {
+  saved = ["Zak Crawley not out 0 1 0 0", "Total (0 wickets, 0.0 overs) 1"]
+  expect_card("Caught Smith. No ball!", saved, striker: "Zak Crawley")
+  expect_card("Caught and bowled! No ball!", saved, striker: "Zak Crawley")
+  expect_card(
+    "Run out Duckett, no ball!",
+    ["Ben Duckett run out 0 0 0 0", "Total (1 wicket, 0.0 overs) 1"],
+    striker: "Zak Crawley",
+  )
+}
