@@ -96,6 +96,8 @@ test "the other batter's name is flagged wherever it stands, and left as written
     "Out! Bell run out, and @ is to blame",
     "Single, out! @ is run out",
     "Out! @ is bowled. No ball!",
+    "Run out @, no ball!",
+    "Out! @ is caught and bowled. No ball!",
     "No ball, out! @ is bowled",
     "Out! @ is lbw? Yes",
     "No ball, single to @",

@@ -231,3 +231,27 @@ test "an opponent's surname doesn't name a player who shares its first word" {
   expect score(sides + ["Run out! van der Dussen hits the stumps"]).over.last()?.wicket
     == Wicket { method: :run_out }
 }
+
+const wickets_with_more_words: List<Text> = [
+  "Leg before wicket",
+  "Caught behind by Yas York",
+  "Run out de Núñez-Hill",
+  "Run out! José",
+  "Run out non-striker by York",
+  "1 run out Hill by York",
+]
+
+fn balls_of(text: Text) -> List<Delivery> { score(awkward_sheets + [text]).over }
+
+test "a no-ball after any form of wicket is scored as one before it is" {
+  forms = written_wickets.map(((words, _, _)) => copy words)
+  wicket = each(forms + forms.map(words => "Out! O'Keefe is {words}") + wickets_with_more_words)
+  (called, uncalled) = (balls_of("No ball {wicket}"), balls_of(wicket))
+  expect called.map(ball => ball.call) == [:no_ball]
+  for link in [", ", "! ", ". ", " - "] {
+    for (rest, is_call) in [("", true), ("! Oh", true), ("? No", false), (" is better", false)] {
+      text = "{wicket}{link}no ball{rest}"
+      expect (text, balls_of(text)) == (text, if is_call { called } else { uncalled })
+    }
+  }
+}
