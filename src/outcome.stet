@@ -39,6 +39,7 @@ const methods: [(Str, Method)] = [
   ("caught behind", :caught),
   ("caught", :caught),
   ("lbw", :lbw),
+  ("leg before wicket", :lbw),
   ("leg before", :lbw),
   ("stumped", :stumped),
   ("hit wicket", :hit_wicket),
@@ -85,7 +86,7 @@ pub fn read(text: Str, batters: [Batter], fielders: [Text] = []) -> Outcome? {
 
   found.read_wicket(text, batters, fielders)
   if found.end == 0 { return none }
-  found.read_late_call(text)
+  found.read_late_call(text, batters.map(batter => batter.name) + fielders)
   found
 }
 
@@ -130,16 +131,33 @@ fn Outcome.read_wicket(edit self, text: Str, batters: [Batter], fielders: [Text]
   }
 }
 
-// The call may come last, as in "Bowled! No ball!", which saves the batter.
-fn Outcome.read_late_call(edit self, text: Str) {
-  if @ball.call is :fair
-      and one_of(text, skip_link(text, @end), calls) is some(call)
-      and call.value is :no_ball
-      and not is_question(text, call.end)
-      and (is_joined(text, @end) or is_closed(text, call.end)) {
-    (@ball.call, @end) = (:no_ball, call.end)
-    if @ball.wicket?.method != some(:run_out) { @ball.wicket = none }
-  }
+// The call may come last, as in "Bowled! No ball!" or "Caught Smith, no ball!", which saves the
+// batter.
+fn Outcome.read_late_call(edit self, text: Str, players: [Text]) {
+  if @ball.call is not :fair { return }
+  at = if @ball.wicket is none { @end } else { wicket_end(text, @end, players) }
+  has_names = at > @end
+  some(Found { value: :no_ball, end }) = one_of(text, skip_link(text, at), calls) else return
+  if is_question(text, end) { return }
+  if not (is_closed(text, end) or (is_joined(text, at) and not has_names)) { return }
+
+  @ball.call = :no_ball
+  if @ball.wicket?.method != some(:run_out) { @ball.wicket = none }
+
+  // The names are prose, which a correction can flag.
+  if not has_names { @end = end }
+}
+
+// Skips what may follow a way of getting out: "and bowled", or a batter and a fielder.
+fn wicket_end(text: Str, at: Size, players: [Text]) -> Size {
+  phrase(text, at, "and bowled") else skip_player(text, skip_player(text, at, players), players)
+}
+
+// Skips ", Duckett", "non-striker" or "by Smith", if that comes next.
+fn skip_player(text: Str, at: Size, players: [Text]) -> Size {
+  start = skip_spaces(text, phrase(text, at, "by") else skip_link(text, at))
+  if phrase(text, start, "non striker") is some(end) { return end }
+  if names.size_at_start(text[start..], players) is some(size) { start + size } else { at }
 }
 
 // Whether a batter can be out this way from a ball with the call and the runs read so far.
