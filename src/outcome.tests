@@ -56,6 +56,12 @@ test "a call saves the batter from some kinds of wicket" {
   expect_marks("nb+1+W", ["no ball 1 run out", "1, run out, no ball"])
 }
 
+test "runs or a run out can follow a call that's counted, or that comes late" {
+  expect_marks("nb+1", ["1 no ball, single to cover", "No ball… single to cover"])
+  expect_marks("nb+2", ["Caught! No ball! Two runs"])
+  expect_marks("nb+1+W", ["Single, no ball, run out!"])
+}
+
 test "words that only look like outcomes" {
   expect_marks("prose", ["", " ", "Fourth slip goes in", "Four-day cricket", "One's mind wanders"])
   expect_marks("prose", ["50 up", "1,000 runs", "2.30 restart", "Out comes the physio", "Dotted"])
