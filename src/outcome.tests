@@ -111,9 +111,13 @@ const written_calls: [(Str, Call)] = [
   ("NB", :no_ball),
   ("Wide", :wide),
   ("wide ball", :wide),
+  ("1 no ball", :no_ball),
+  ("One wide", :wide),
+  ("Bowled! No ball", :no_ball),
+  ("Out! Crawley is caught and bowled, no ball", :no_ball),
 ]
 
-const punctuation = [", ", ",", "! ", ". ", ": ", " - ", "—", ", and "]
+const punctuation = [", ", ",", "! ", ". ", ": ", " - ", "—", "… ", ", and "]
 
 // Ways to write runs that can't be taken for anything else.
 const written_runs: [(Str, Runs, Source)] = [
@@ -155,6 +159,22 @@ test "runs after a call are those that it states, whatever prose follows" {
     for rest in prose {
       text = "{called}{link}{scored}{rest}"
       expect (text, read(text, batters)?.ball) == (text, some(Delivery { call, runs, source }))
+    }
+  }
+}
+
+test "a run out counts wherever the no-ball stands" {
+  (scored, runs, source) = each(written_runs)
+  ball = Delivery { call: :no_ball, runs, source, wicket: Wicket { method: :run_out } }
+  for link in punctuation {
+    for parts in [
+      ["No ball", scored, "run out"],
+      [scored, "no ball", "run out"],
+      [scored, "run out", "no ball"],
+      ["Run out", "no ball", scored],
+    ] {
+      text = parts.join(link)
+      expect (text, read(text, batters)?.ball) == (text, some(ball))
     }
   }
 }
