@@ -1,5 +1,6 @@
 // Reads the outcome at the start of a paragraph: a call, runs and a wicket, in that order, of which
-// any may be missing. Positions are byte offsets in the paragraph.
+// any may be missing. A no-ball may also be called late. Positions are byte offsets in the
+// paragraph.
 import unicode
 import ./delivery { Call, Delivery, Method, Runs, Source, Wicket }
 import ./innings { Batter }
@@ -75,22 +76,20 @@ pub fn read(text: Str, batters: [Batter], fielders: [Text] = []) -> Outcome? {
   var found = Outcome { ball: Delivery {}, end: 0 }
   if counted_call(text) is some(counted) {
     found = counted
-  } else {
-    if one_of(text, skip_spaces(text, 0), calls) is some(call) {
-      (found.ball.call, found.end) = (call.value, call.end)
-    }
-
-    // "Wide one" only describes the ball.
-    if phrase(text, 0, "wide one") is none { found.read_runs(text) }
+  } else if one_of(text, skip_spaces(text, 0), calls) is some(call) {
+    (found.ball.call, found.end) = (call.value, call.end)
   }
 
+  // "Wide one" only describes the ball.
+  if phrase(text, 0, "wide one") is none { found.read_runs(text) }
   found.read_wicket(text, batters, fielders)
   if found.end == 0 { return none }
-  found.read_late_call(text, batters.map(batter => batter.name) + fielders)
+  found.read_late_call(text, batters, fielders)
   found
 }
 
 fn Outcome.read_runs(edit self, text: Str) {
+  if @ball.runs > 0 { return }
   start = skip_link(text, @end)
   scored = runs(text, start) else return
   if @end > 0 and is_question(text, scored.end) { return }
@@ -131,33 +130,40 @@ fn Outcome.read_wicket(edit self, text: Str, batters: [Batter], fielders: [Text]
   }
 }
 
-// The call may come last, as in "Bowled! No ball!" or "Caught Smith, no ball!", which saves the
-// batter.
-fn Outcome.read_late_call(edit self, text: Str, players: [Text]) {
+// The call may come late, as in "Bowled! No ball!" or "Caught Smith, no ball!", which saves the
+// batter. Runs or a wicket can follow it, if there were none before it.
+fn Outcome.read_late_call(edit self, text: Str, batters: [Batter], fielders: [Text]) {
   if @ball.call is not :fair { return }
-  at = if @ball.wicket is none { @end } else { wicket_end(text, @end, players) }
-  has_names = at > @end
+  names_start = @end
+  at = if @ball.wicket is none { @end } else { wicket_end(text, @end, players(batters, fielders)) }
+  has_names = at > names_start
   some(Found { value: :no_ball, end }) = one_of(text, skip_link(text, at), calls) else return
   if is_question(text, end) { return }
   if not (is_closed(text, end) or (is_joined(text, at) and not has_names)) { return }
 
-  @ball.call = :no_ball
+  (@ball.call, @end) = (:no_ball, end)
+  @read_runs(text)
+  if @ball.wicket is none { @read_wicket(text, batters, fielders) }
   if @ball.wicket?.method != some(:run_out) { @ball.wicket = none }
 
   // The names are prose, which a correction can flag.
-  if not has_names { @end = end }
+  if has_names { @end = names_start }
+}
+
+fn players(batters: [Batter], fielders: [Text]) -> List<Text> {
+  batters.map(batter => batter.name) + fielders
 }
 
 // Skips what may follow a way of getting out: "and bowled", or a batter and a fielder.
-fn wicket_end(text: Str, at: Size, players: [Text]) -> Size {
-  phrase(text, at, "and bowled") else skip_player(text, skip_player(text, at, players), players)
+fn wicket_end(text: Str, at: Size, known: [Text]) -> Size {
+  phrase(text, at, "and bowled") else skip_player(text, skip_player(text, at, known), known)
 }
 
 // Skips ", Duckett", "non-striker" or "by Smith", if that comes next.
-fn skip_player(text: Str, at: Size, players: [Text]) -> Size {
+fn skip_player(text: Str, at: Size, known: [Text]) -> Size {
   start = skip_spaces(text, phrase(text, at, "by") else skip_link(text, at))
   if phrase(text, start, "non striker") is some(end) { return end }
-  if names.size_at_start(text[start..], players) is some(size) { start + size } else { at }
+  if names.size_at_start(text[start..], known) is some(size) { start + size } else { at }
 }
 
 // Whether a batter can be out this way from a ball with the call and the runs read so far.
@@ -306,7 +312,7 @@ pub fn skip_spaces(text: Str, at: Size) -> Size { text.skip(at, " ") }
 pub fn skip_link(text: Str, at: Size) -> Size {
   if at == 0 { return skip_spaces(text, 0) }
   (marks, _) = unicode.split_prefix_where(text[at..], char => {
-    char is ' ' | ',' | '!' | '.' | ':' | ';' | '+' | '-' | '–' | '—'
+    char is ' ' | ',' | '!' | '.' | ':' | ';' | '+' | '-' | '–' | '—' | '…'
   })
 
   end = at + marks.size
@@ -332,8 +338,7 @@ fn is_before_name(text: Str, at: Size, batters: [Batter], fielders: [Text] = [])
   if unicode.is_upper(next) or phrase(text, at, "by") is not none { return true }
 
   // "de Kock" is a name, but one with no capital could be prose, as in "run out will have to wait".
-  size = names.size_at_start(text[start..], batters.map(batter => batter.name) + fielders)
-    else return false
+  size = names.size_at_start(text[start..], players(batters, fielders)) else return false
   text[start..start + size].chars.any(char => unicode.is_upper(char))
     or is_closed(text, start + size)
     or phrase(text, start + size, "by") is not none
