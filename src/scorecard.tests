@@ -135,6 +135,14 @@ test "a dismissal can follow the batter's name" {
   expect_card("Out! Crawley has to go", ["Zak Crawley out 0 1 0 0"], striker: "Ollie Pope")
 }
 
+test "a run out has its fielder though the batter is named first" {
+  expect_card(
+    "Run out Duckett by Smith",
+    ["Ben Duckett run out (Steve Smith) 0 0 0 0"],
+    striker: "Zak Crawley",
+  )
+}
+
 test "a question isn't scored as a decision" {
   expect_card(
     "Single, run out? No, he's home",
