@@ -161,6 +161,18 @@ test "a named run out after runs or a call takes that batter" {
   expect game.over == [Delivery { ..ball, wicket: Wicket { method: :run_out, takes_non_striker } }]
 }
 
+test "a run out is the same whether the batter is named before it or after" {
+  (name, _) = each(written_names)
+  for by in ["", " by York", " by yas york at the far end", " by Hill", " by a yard"] {
+    expected = balls_of("Out! {name} run out{by}")
+    for text in ["Run out {name}{by}", "Run out! {name}{by}", "Out! Run out, {name}{by}"] {
+      expect (text, balls_of(text)) == (text, expected)
+    }
+
+    expect balls_of("Run out non-striker{by}") == balls_of("Out! Hill run out{by}")
+  }
+}
+
 test "nothing counts between the last wicket and the next innings" {
   all_out = "bowled|".repeat(10)
   expect last_line("{all_out}four").starts_with("Not counted")
@@ -211,7 +223,10 @@ test "a wicket counts before a player's name that starts with a small letter" {
   (text, wicket): (Text, Wicket?) = each([
     ("Single, run out de Kock at last", some(Wicket { method: :run_out, takes_non_striker: true })),
     ("single, run out young", some(Wicket { method: :run_out })),
-    ("single, run out young by van beek", some(Wicket { method: :run_out })),
+    (
+      "single, run out young by van beek",
+      some(Wicket { method: :run_out, fielder: "Logan van Beek" }),
+    ),
     ("Wide, stumped van Beek", some(Wicket { method: :stumped, fielder: "Logan van Beek" })),
     ("Out de Kock goes", some(Wicket { method: :other })),
     ("Single, run out will have to wait", none),
