@@ -122,7 +122,7 @@ fn Game.look_up_fielder(self, text: Str) -> names.Lookup {
 // Reads the names in a wicket: the batter in "run out Duckett" or "Out! Duckett run out", and the
 // fielder in "caught by Smith". Returns a problem if that batter can't be the one who is out.
 fn Game.name_wicket(self, edit wicket: Wicket, text: Str, head: Outcome) -> Text? {
-  after_by = outcome.phrase(text, head.end, "by")
+  var after_by = outcome.phrase(text, head.end, "by")
   var problem: Text? = none
   if wicket.method is :run_out {
     if head.batter is some(name) {
@@ -131,7 +131,13 @@ fn Game.name_wicket(self, edit wicket: Wicket, text: Str, head: Outcome) -> Text
       start = outcome.skip_link(text, head.end)
       wicket.takes_non_striker = outcome.phrase(text, start, "non striker") is not none
       lookup = @look_up_batter(text[start..])
-      if lookup is not :missing { return @run_out(edit wicket, lookup) }
+      if lookup is not :missing or wicket.takes_non_striker {
+        problem = @run_out(edit wicket, lookup)
+        name_end =
+          outcome.skip_player(text, head.end, @current.innings.batters.map(batter => batter.name))
+        after_by = outcome.phrase(text, name_end, "by")
+        if after_by is none { return problem }
+      }
     }
   }
 

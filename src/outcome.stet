@@ -160,7 +160,7 @@ fn wicket_end(text: Str, at: Size, known: [Text]) -> Size {
 }
 
 // Skips ", Duckett", "non-striker" or "by Smith", if that comes next.
-fn skip_player(text: Str, at: Size, known: [Text]) -> Size {
+pub fn skip_player(text: Str, at: Size, known: [Text]) -> Size {
   start = skip_spaces(text, phrase(text, at, "by") else skip_link(text, at))
   if phrase(text, start, "non striker") is some(end) { return end }
   if names.size_at_start(text[start..], known) is some(size) { start + size } else { at }
