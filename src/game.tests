@@ -58,6 +58,10 @@ test "instructions move the batters" {
   expect last_line("bowled|Batter: Ann") == "More than one player for Kent has that name"
 }
 
+test "a name that two batters share doesn't send in the one who is already batting" {
+  expect last_line("single|bowled|Batter: Ann") == "More than one player for Kent has that name"
+}
+
 test "penalty runs are extras, and take no ball" {
   expect lines(played("Penalty: five|dot")) == ["5 penalty runs to Kent", "0.1 Ann Abel • 5/0"]
   expect last_line("Penalty: 50") == "Write it as Penalty: 5"
