@@ -222,6 +222,22 @@ test "whole matches, with instructions and names, agree with a plain scorer" (se
   expect_as_model(matches.lines(seed, 150))
 }
 
+test "Batter: is marked if it leaves out a batter who has that name and could bat" (seed: u64) {
+  played = matches.lines(seed, 60)
+  var paragraphs = model.sheets()
+  for line in played {
+    paragraphs.push(line.words())
+    :batter(name) = line else continue
+    game = score(paragraphs)
+    if game.labels[paragraphs.size - 1].problem is not none { continue }
+    for place, batter in game.current.innings.batters {
+      if model.spellings(batter.name).has(name) and batter.dismissal is none {
+        expect (paragraphs, game.current.innings.is_at_crease(place)) == (paragraphs, true)
+      }
+    }
+  }
+}
+
 test "a wicket counts before a player's name that starts with a small letter" {
   sides: List<Text> = ["Team: SA: Will Young, Quinton de Kock", "Team: NL: Logan van Beek"]
   (text, wicket): (Text, Wicket?) = each([
