@@ -49,6 +49,7 @@
 - A bowler stays on at their end until another is named. Two overs in a row count, with a warning.
 - A maiden is an over that one bowler bowled all of, with no run charged to them.
 - An instruction that can't be followed is marked and has no effect.
+- A name that two batters share means the one at the crease, except after `Batter:`, where it's marked.
 - A batter who retired comes back unasked when nobody else is left, and `Batter:` can choose another.
 - Any word of a name, in any case, names a batter, unless it's within another player's full name.
   "Mitchell. Starc" isn't a full name. That goes for wickets and instructions as well as flags.

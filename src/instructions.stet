@@ -50,10 +50,15 @@ fn Game.obey(edit self, keyword: Keyword, text: Str) -> Reading {
     :innings => :instruction(@start_innings(text))
     :bowler => :instruction(@put_on(text))
     :penalty => :instruction(@award_penalty(text))
-    :batter => @move_batter(text, "comes in", (edit innings, batter) => innings.send_in(batter))
-    :strike =>
-      @move_batter(text, "is on strike", (edit innings, batter) => innings.give_strike(batter))
-    :retired => @move_batter(text, "retires", (edit innings, batter) => innings.retire(batter))
+    :batter => @move_batter(@look_up_on_sheet(text), "comes in", (edit innings, batter) => {
+      innings.send_in(batter)
+    })
+    :strike => @move_batter(@look_up_batter(text), "is on strike", (edit innings, batter) => {
+      innings.give_strike(batter)
+    })
+    :retired => @move_batter(@look_up_batter(text), "retires", (edit innings, batter) => {
+      innings.retire(batter)
+    })
   }
 }
 
@@ -91,12 +96,12 @@ fn Game.award_penalty(edit self, text: Str) -> Text {
 
 fn Game.move_batter(
   edit self,
-  text: Str,
+  named: names.Lookup,
   effect: Str,
   change: fn(edit Innings, Size) fails innings.Refusal,
 ) -> Reading {
   @require_play()
-  batter = found(@look_up_batter(text), "player for {@batting().name}")
+  batter = found(named, "player for {@batting().name}")
   name = @current.innings.batters[batter].name
   change(edit @current.innings, batter) catch refusal {
     fail Problem { message: "{name} {refusal.reason}" }
@@ -105,10 +110,14 @@ fn Game.move_batter(
   :instruction("{name} {effect}")
 }
 
-// Of two batters who share a name, the one at the crease is meant.
+fn Game.look_up_on_sheet(self, text: Str) -> names.Lookup {
+  names.leading(text, @current.innings.batters.map(batter => batter.name), @fielding().players)
+}
+
+// Looks for a batter who should be in. Of two who share a name, the one at the crease is meant.
 fn Game.look_up_batter(self, text: Str) -> names.Lookup {
   innings = @current.innings
-  lookup = names.leading(text, innings.batters.map(batter => batter.name), @fielding().players)
+  lookup = @look_up_on_sheet(text)
   if lookup is not :ambiguous { return lookup }
   crease = @crease()
   :found(place) = names.leading(text, [crease.striker, crease.non_striker]) else return :ambiguous

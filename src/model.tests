@@ -251,7 +251,7 @@ fn Card.follow(edit self, line: Line) -> Entry? {
       @swap_in(batter, next)
     }
     :batter(name) => {
-      batter = try @batter_named(name)
+      batter = try only(@batters_named(name))
       if @is_out(batter) { return none }
       if not @batters.has(batter) {
         pair = [@striker(), @other()]
