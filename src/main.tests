@@ -95,6 +95,14 @@ test "an export says if it has a flag in it, or if it wasn't written" with scena
   })
 }
 
+test "Ctrl-Z undoes while the scorecard is up" with scenarios {
+  with_machine(() => {
+    editor = start("match.json")
+    press(editor, "four\rsix\r\x14", "Not batted")
+    press(editor, "\x1a", "Team 1 4/0")
+  })
+}
+
 test "two editors don't save over each other unless they're told to" with scenarios {
   with_machine(() => {
     (first, second) = (start("match.json"), start("match.json"))
