@@ -8,6 +8,7 @@ import server/scenarios {
 const quit = "\x11"
 const export_key = "\x18"
 const save_key = "\x13"
+const leave_screen = "\x1b[?1049l"
 
 fn with_machine(scene: fn()) { scenarios.run(main, autostart: false, scene) }
 
@@ -100,6 +101,23 @@ test "Ctrl-Z undoes while the scorecard is up" with scenarios {
     editor = start("match.json")
     press(editor, "four\rsix\r\x14", "Not batted")
     press(editor, "\x1a", "Team 1 4/0")
+  })
+}
+
+test "no key but Ctrl-C and Ctrl-Q leaves the editor, on any screen" with scenarios {
+  run_as_written()
+  with_machine(() => {
+    editor = start("match.json")
+    opener = each("", "\x14", "\x07")
+    for code in 0..128 {
+      key = "{Char(u8(code))}"
+      if key == "\x03" or key == quit { continue }
+
+      // Typing goes back to the commentary, wherever the last key led.
+      editor.type_text(" {opener}{key}")
+      _ = tasks.sleep(1s)
+      expect (code, editor.terminal_output().contains(leave_screen)) == (code, false)
+    }
   })
 }
 
