@@ -68,6 +68,8 @@
 - Respelling a batter on the team sheet counts as a change of who faced. Naming "Batter 4" doesn't.
 - An emptied paragraph is deleted, and so is a blank one from a file once the cursor leaves it. Undo
   goes a paragraph at a time, and lasts for the session.
+- Typing, a paste, undo and redo go back to the commentary from the scorecard or the help. Ctrl-Z
+  never suspends the program.
 - A paste of several lines becomes paragraphs after the current one.
 - If another program changes the file, saving stops with a warning, and Ctrl-S then saves over it.
   Commentary that still isn't saved at exit is printed.

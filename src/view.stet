@@ -104,8 +104,9 @@ fn handle(edit state: State, event: Event) -> Bool {
     _ if state.screen is :commentary => return handle_editing(edit state, event)
     :key(:escape | :enter, _) => state.screen = :commentary
 
-    // A ball can come while the scorecard is up, so typing goes back to the commentary.
-    :key(:char(_), :plain) | :paste(_) => {
+    // A ball can come while the scorecard is up, so typing goes back to the commentary. So do undo
+    // and redo, and a Ctrl-Z that wasn't taken would suspend the program.
+    :key(:char(_), :plain) | :key(:char('z' | 'r'), :ctrl) | :paste(_) => {
       state.screen = :commentary
       return handle_editing(edit state, event)
     }
