@@ -88,6 +88,15 @@ test "Ctrl-X exports what --print prints" with scenarios {
   })
 }
 
+test "an export doesn't take the place of a commentary that's still to be saved" with scenarios {
+  with_machine(() => {
+    editor = start("match.json --out {each("match.json", "./match.json")}")
+    press(editor, "four{export_key}", "Not exported, since that's the commentary's own file")
+    press(editor, save_key, "Saved.")
+    expect printed().contains("Team 1 4/0")
+  })
+}
+
 test "an export says if it has a flag in it, or if it wasn't written" with scenarios {
   with_machine(() => {
     corrected = "Team: Kent: Ann, Bea\rtwo\rfour, Ann drives\r\x1b[A\x1b[A\x15three"
