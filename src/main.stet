@@ -66,7 +66,8 @@ fn Session.save_at_exit(edit self) {
 // Returns what to tell the user.
 fn export_to(out: Path, source: Path, written: Commentary) -> Text {
   {
-    if io.is_same_file(out, source) {
+    // Only `is_within` can tell before the file's first save.
+    if io.is_same_file(out, source) or io.is_within(out, source) {
       return "Not exported, since that's the commentary's own file."
     }
 
