@@ -30,6 +30,13 @@ test "each paragraph is labeled, and so is the ball to come" {
   ])
 }
 
+test "a label tells apart two batters with the same initial and surname" {
+  expect_on_screen("Team: India: Rohit Sharma, Rahul Sharma\rsingle\rdot", [
+    "   0.1 1      Rohit Shar…   1/0 │ single",
+    "   0.2 •      Rahul Shar…   1/0 ┃ dot",
+  ])
+}
+
 test "the names that Tab would give are offered" {
   expect_on_screen("{sheets}six, be", ["Tab: Bell · Bea Bell"])
   expect_on_screen("Team: Kent: Ann Ames, Bea Abel\rsix, bea a", ["Tab: Abel · Ames · Ann Ames"])
