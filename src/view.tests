@@ -37,6 +37,15 @@ test "a label tells apart two batters with the same initial and surname" {
   ])
 }
 
+test "teammates have different labels, whatever part of a name they share" {
+  players = ["Ann Bell", "Amy Bell", "Bea Bell", "A Bell", "Bell", "Ann Abel", "Ann de Bell"]
+  (first, second) = (each(players), each(players))
+  if first == second { return }
+  screen = frame_after("Team: Kent: {first}, {second}\r1\r1").text()
+  labels = screen.lines().filter(line => line.ends_with("│ 1") or line.ends_with("┃ 1"))
+  expect labels.size == 2 and labels[0][14..25] != labels[1][14..25]
+}
+
 test "the names that Tab would give are offered" {
   expect_on_screen("{sheets}six, be", ["Tab: Bell · Bea Bell"])
   expect_on_screen("Team: Kent: Ann Ames, Bea Abel\rsix, bea a", ["Tab: Abel · Ames · Ann Ames"])
