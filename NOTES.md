@@ -46,6 +46,8 @@
 - `Innings:` with no name starts the other side's. Before any play, it chooses who bats first.
 - Team sheets apply to the whole match, wherever they're typed. Unnamed players are "Batter 4" or
   "Bowler 1". Words in parentheses aren't part of a name.
+- A label has the striker's surname, with an initial or the whole name if a teammate's is the same.
+  It's cut to eleven columns.
 - A bowler stays on at their end until another is named. Two overs in a row count, with a warning.
 - A maiden is an over that one bowler bowled all of, with no run charged to them.
 - An instruction that can't be followed is marked and has no effect.

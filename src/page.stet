@@ -134,16 +134,20 @@ fn label_runs(app: App, index: Size, is_wide: Bool) -> List<Run> {
   runs + [Run { text: "  " }]
 }
 
-// The surname, with an initial if a teammate shares it. A name such as "Batter 3" stays whole.
+// The surname, with an initial if a teammate shares it. It's the whole name if they share the
+// initial too, and for a name such as "Batter 3".
 fn short_name(name: Str, scored: Game) -> Text {
   surname = names.surname(name)
   if not surname.chars.any(char => unicode.is_letter(char)) { return name }
-  is_shared = scored.teams.any(team => {
-    team.players.any(player => player == name)
-      and team.players.any(player => player != name and names.surname(player) == surname)
-  })
+  namesakes = scored.teams
+    .filter(team => team.players.any(player => player == name))
+    .flat_map(
+      team => team.players.filter(player => player != name and names.surname(player) == surname)
+    )
+  if namesakes.is_empty() { return surname }
 
-  if is_shared { "{unicode.first_graphemes(name, 1)} {surname}" } else { surname }
+  initial = unicode.first_graphemes(name, 1)
+  if namesakes.any(player => player.starts_with(initial)) { name } else { "{initial} {surname}" }
 }
 
 fn prose_styles(written: Commentary, index: Size) -> List<StyledRange> {
