@@ -68,7 +68,8 @@ that return, so they don't rule out a panic, and they stop short of the screen a
 
 **The labels,** for any paragraphs.
 - A paragraph with an outcome is played as that ball, unless the side is all out. Its label has the
-  innings' own ball number, batters and bowler from before the ball, and its score from after.
+  innings' own ball number, batters and bowler from before the ball, and its score from after. Only a
+  run out takes the non-striker, and the flags search all of the paragraph that was read as prose.
 - A note, and anything that's marked as not usable, leaves the match alone. No instruction changes
   the ball count, the runs or the wickets, except that a penalty adds its runs and a new innings
   starts from nothing. An innings with a ball, a run or a wicket in it stays on the card.
@@ -94,11 +95,12 @@ that return, so they don't rule out a panic, and they stop short of the screen a
 ## What's only tested
 - Reading outcomes, instructions and names, and that a word within another player's full name isn't
   flagged. The forms above are tried with many kinds of punctuation, names and prose.
-- Who comes in next, which bowler is put on, the bowlers' figures, the kinds of extras, a flag's
-  message, and the printed scorecard and export. These, the labels and the flags are compared with a
-  separate, plain scorer and editor. Their generated matches have every instruction, several innings,
-  names that share words and wickets that name the batter. They're corrected through the editor's keys
-  again and again, with Ctrl-K, undo, redo and reopening while flags stand.
+- That a sound instruction is followed and not marked, who comes in next, which bowler is put on, the
+  bowlers' figures, the kinds of extras, a flag's message, and the printed scorecard and export.
+  These, the labels and the flags are compared with a separate, plain scorer and editor. Their
+  generated matches have every instruction, several innings, names that share words and wickets that
+  name the batter. They're corrected through the editor's keys again and again, with Ctrl-K, undo,
+  redo and reopening while flags stand.
 - What a key or a paste puts into a paragraph, where the cursor goes, that a key isn't ignored, the
   names that Tab offers, and the screen.
 - Saving, which is tried with a failing disk, signals, a kill and two editors on one file. A kill can

@@ -115,9 +115,11 @@ fn Game.read(edit self, text: Str, sheet_problem: Problem?, edit label: Label) {
 }
 
 fn Game.bowl(edit self, text: Str, found: Outcome, edit label: Label) {
+  proved require found.ball.wicket?.takes_non_striker != some(true)
   claim fails == (old @current.innings).is_all_out()
   claim if fails { identical(self, old self) }
   claim label.crease == old label.crease and label.next_ball == old label.next_ball
+  claim label.head_size == old label.head_size and label.name_in_head == old label.name_in_head
   claim if succeeds {
     label.reading is :delivery(number, ball, total)
       and is_as_stated(ball, found.ball)

@@ -98,6 +98,9 @@ pub fn Innings.play(edit self, ball: Delivery) {
   claim @legal_balls == old @legal_balls + if ball.call is :wide | :no_ball { 0 } else { 1 }
   claim @total == old @total + ball.runs + if ball.call is :wide | :no_ball { 1 } else { 0 }
 
+  // Each batter keeps their own line of the scorecard.
+  claim every at, batter in @batters { batter.name == (old @batters)[at].name }
+
   // Runs off the bat go to the batter who faced, and nobody else gets any.
   claim @batters.size == (old @batters).size
   claim every at, batter in @batters {

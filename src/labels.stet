@@ -54,15 +54,20 @@ spec fn is_read_as_written(label: Label, text: Str, turn: Turn, sides: [Team; 2]
   stated = outcome.read(text, turn.innings.batters, sides[1 - turn.side].players)
     else return label.reading is :prose
   if turn.innings.falls.size >= 10 { return label.reading is :ignored }
-  label.reading is :delivery(_, ball, _) and is_as_stated(ball, stated.ball)
+  label.reading is :delivery(_, ball, _)
+    and is_as_stated(ball, stated.ball)
+    // The rest is prose, which is where the flags look for names.
+    and label.head_size == stated.end
+    and label.name_in_head == stated.batter
 }
 
-// Only the names in a wicket are added to what was read.
+// Only the names in a wicket are added to what was read, and only a run out takes the non-striker.
 spec fn is_as_stated(ball: Delivery, stated: Delivery) -> Bool {
   ball.call == stated.call
     and ball.runs == stated.runs
     and ball.source == stated.source
     and ball.wicket?.method == stated.wicket?.method
+    and if ball.wicket is some(wicket) and wicket.takes_non_striker { wicket.method is :run_out }
 }
 
 spec fn is_same_turn(before: Standing, after: Standing) -> Bool {

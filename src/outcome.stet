@@ -73,6 +73,9 @@ const directions = ["to", "towards", "into", "of"]
 
 // Returns none if the paragraph doesn't start with an outcome.
 pub fn read(text: Str, batters: [Batter], fielders: [Text] = []) -> Outcome? {
+  // Which batter is out is settled later, from the names.
+  claim if result is some(stated) { stated.ball.wicket?.takes_non_striker != some(true) }
+
   var found = Outcome { ball: Delivery {}, end: 0 }
   if counted_call(text) is some(counted) {
     found = counted
