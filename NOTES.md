@@ -5,6 +5,19 @@
   follows the name, and not the part itself. The same goes for "run out by Smith?".
 - **Is "Out! Duckett, run out" a named dismissal?** We take it as a bare "Out!", since a comma can also
   start prose, as in "Out! Crawley, caught in two minds, is bowled".
+- **Is "Stumped, wide!" a wide?** We count the ball, since only a no-ball can be called late, and "wide"
+  often describes the ball, as in "Four, wide, and slapped away". "Four, wides!" is four off the bat.
+- **Should a part count when it's out of order, or after prose?** We leave it as prose, with no warning.
+  "Leg byes, two runs" is one leg bye, "Run out, 1 run" has no run, and "Bowled him! No ball!" is a
+  wicket. They could count, or get a line on the screen as a bare number does.
+- **Is "Single, out!" a wicket?** We take it as a single. After runs or a call, the way of getting out
+  has to be stated. It could be taken as a run out.
+- **Who is run out in "Run out B Bell" or "Out! Non-striker run out"?** We take the striker, with no
+  warning, unless the sheet has the name with that initial. And "Run out! Bell's call, and Abel is
+  short" takes Bell, as the first name. A run out that names nobody we know could be marked.
+- **Should `Bowler:` move with the over?** We leave it where it's typed. If a correction makes a ball a
+  wide, the next over's bowler takes the last ball of this one, and stays on at that end, with no
+  warning, until the missing ball is put in. A change of bowler within an over could be marked.
 
 ## Rules that must always hold
 1. The total is the batters' runs plus the extras.
@@ -24,14 +37,15 @@
 - A wide or a no-ball carries the number of the ball that's still to be bowled: 0.2, 0.3 (wide), 0.3.
   The count of overs stays at 0.2.
 - For now there's no limit on overs or innings, and no free hit, target or result.
-- "3 wides" is three runs in all, so the batters ran two. "Wide four" is five wides.
+- "3 wides" is three runs in all, so the batters ran two. "Wide four" is five wides. "Wide one" only
+  describes the ball, and nothing after it is read.
 - An outcome's number is at most nine. "50 up", "2.30" and "Four-day" start notes.
 - A bare number after a call is prose even with "byes" before it, so "No ball, byes 4 past the keeper"
   is one bye. The line that says so isn't something to check, and isn't exported.
 - "No ball, 1 run out" is a run and a wicket, unless "to", "towards", "into" or "of" comes next.
-- Apart from the forms in README.md, a part of an outcome that follows punctuation has to end in
-  punctuation too, or a wicket in a name. "Two, run out chance missed" has no wicket. A name with
-  no capital in it has to be a player's, and to end in punctuation or "by".
+- Apart from the forms in README.md, a part of an outcome that follows punctuation, "and" or "plus"
+  has to end in punctuation, or a wicket in a name. "Two, run out chance missed" has no wicket. A name
+  with no capital in it has to be a player's, and to end in punctuation or "by".
 - Once a part is a question, all that follows is prose. "Out! Caught?" is a bare wicket, and "No ball,
   1 run out?" is two runs and no wicket. "Four byes" and "2 wides" are each one part.
 - Only a run out falls to a no-ball, and a wide also allows a stumping or hit wicket. Any other wicket
@@ -45,7 +59,8 @@
 - Ten wickets end an innings. Later deliveries are kept and marked, but don't count until `Innings:`.
 - `Innings:` with no name starts the other side's. Before any play, it chooses who bats first.
 - Team sheets apply to the whole match, wherever they're typed. Unnamed players are "Batter 4" or
-  "Bowler 1". Words in parentheses aren't part of a name.
+  "Bowler 1". Words in parentheses aren't part of a name, and nor is anything after a "(" that isn't
+  closed.
 - A label has the striker's surname, with an initial or the whole name if a teammate's is the same.
   It's cut to eleven columns.
 - A bowler stays on at their end until another is named. Two overs in a row count, with a warning.
@@ -58,6 +73,7 @@
 - In a wicket or an instruction, a name ends at any punctuation but its own, a hyphen or an initial's
   full stop. It's someone else's if more of its words fit an opponent, as in "van der Dussen", or if a
   first name has another capital after it, as in "Ben Foakes" or "BEN AT LAST".
+- A name has to be spelled as on the sheet, with its accents, to be read or flagged.
 - If the words just before the one being completed are part of a name, in any case, the rest of that
   name comes first at Tab, even before its next word is begun. A match of more words comes earlier.
   Punctuation that isn't the name's own, as in "Ben, St", breaks it off.

@@ -48,6 +48,9 @@ No wording can be read rightly every time, so watch the label as you type. These
 - A paragraph that starts with an outcome word is that outcome, even as a question. `Lbw? No` is a
   wicket, so write a failed appeal as `Dot, lbw appeal`. `Two slips are in` scores two, unless it has
   `Note:` in front.
+- The parts go in the order call, runs, wicket, so write `Wide, stumped`, `2 leg byes` and `1 run
+  out`. Only a no-ball can be called later, with nothing but players' names before it. `Bowled him!
+  No ball!` is a wicket.
 - The question mark has to come directly after the part. `Single, run out by Smith?` is a wicket.
 - `1 run out` is a run and a wicket, so put a comma in `1 run, out on the leg side`.
 - Only `is` may come between a batter's name and the way of getting out. `Out! Duckett, run out` and
