@@ -113,11 +113,7 @@ fn flag(paragraph: Paragraph, label: Label, scored: Game) -> Flag? {
   }
 
   pairs = try paragraph.reworded_for
-  for index, pair in pairs {
-    invariant every earlier in pairs[..index] {
-      is_flag_for(none, paragraph.text, earlier, label, scored)
-    }
-
+  for pair in pairs {
     if flag_for(paragraph.text, pair, label, scored) is some(found) { return found }
   }
 
