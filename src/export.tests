@@ -40,3 +40,9 @@ test "the line about a number that wasn't counted isn't exported" {
   written = Commentary.new([Paragraph { text: "No ball, four through the covers" }])
   expect text(written).contains("(1/0)\nNo ball, four through the covers\n\nSCORECARD")
 }
+
+test "an export has the mark on a change of bowler within an over" {
+  paragraphs = ["Team: Kent: Ann", "Team: Essex: Zoe, Yas", "Bowler: Zoe", "dot", "Bowler: Yas"]
+  written = Commentary.new(paragraphs.map(text => Paragraph { text }))
+  expect text(written).contains("\n\nBowler: Yas\n[Check: The over has had 1 ball, so ")
+}

@@ -134,3 +134,65 @@ test "a line says that a bare number wasn't counted, but it's nothing to check" 
   screen = frame_after("{sheets}No ball, four! Through the covers\r").text()
   expect screen.contains("Kent 5/0") and not screen.contains("counted")
 }
+
+const ashes = "Team: England: Zak Crawley, Ben Duckett, Ollie Pope, Ben Stokes\r"
+  + "Team: Australia: Mitchell Starc, Josh Hazlewood, Steve Smith, Alex Carey\rBowler: Starc\r"
+
+// Starc is bowling to Crawley, on a screen that's large enough for no message to wrap.
+fn screen_in_ashes(keys: Str) -> Text { frame_after(ashes + keys, (200, 50)).text() }
+
+fn expect_in_ashes(keys: Str, expected: [Str]) {
+  screen = screen_in_ashes(keys)
+  for text in expected { expect screen.contains(text) }
+}
+
+const next_check = "\x0e"
+const all_clear = "Nothing needs checking."
+
+test "Bowler: is marked while a correction leaves the over before it a ball short" {
+  typed = "dot\r".repeat(6) + "Bowler: Hazlewood\rdot\r"
+  expect_in_ashes(typed + next_check, [all_clear])
+
+  corrected = "{typed}{up.repeat(8)}{clear_line}wide\r{next_check}"
+  expect_in_ashes(corrected, [
+    "!      set                      ┃ Bowler: Hazlewood",
+    "The over has had 5 balls, so a ball may be missing or extra.",
+    `If this change is meant, write "finishes the over" after the name`,
+    "   0.6 •      Crawley       1/0 │ dot",
+    "Josh Hazlewood 0.1-0-0-0",
+  ])
+  expect_in_ashes("{corrected}\x0fdot\r{next_check}", [
+    all_clear,
+    "Mitchell Starc 1.0-0-1-0",
+    "Josh Hazlewood 0.1-0-0-0",
+  ])
+}
+
+test "Bowler: is marked while a correction leaves the over before it a ball long" {
+  typed = "wide\r" + "dot\r".repeat(6) + "Bowler: Hazlewood\rdot\r"
+  expect_in_ashes(typed + next_check, [all_clear])
+
+  corrected = "{typed}{up.repeat(9)}{clear_line}dot\r"
+  expect_in_ashes(corrected, [
+    "!      set                      │ Bowler: Hazlewood",
+    "The over has had 1 ball,",
+    "   1.2 •      Duckett       0/0 │ dot",
+    "Josh Hazlewood 0.1-0-0-0",
+  ])
+  expect_in_ashes("{corrected}\x1a{next_check}", [all_clear])
+}
+
+test "Bowler: is marked after only a wide, but not if it's meant or changes nothing" {
+  expect_in_ashes("wide\rBowler: Hazlewood\r", [
+    "The over has had 0 balls,",
+    "1 paragraph to check",
+  ])
+  expect_in_ashes("wide\rBowler: Starc\r{next_check}", [all_clear])
+
+  replaced = "dot\rBowler: Hazlewood finishes the over\rdot\r"
+  expect_in_ashes(replaced + next_check, [all_clear])
+  expect_in_ashes("{replaced}\x14", [
+    "Mitchell Starc  0.1  0  0  0",
+    "Josh Hazlewood  0.1  0  0  0",
+  ])
+}
