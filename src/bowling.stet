@@ -19,6 +19,9 @@ pub type Bowling {
 
 pub fn Bowling.new() -> Bowling { Bowling {} }
 
+// An over has begun once it has had any delivery, even a wide.
+pub fn Bowling.is_mid_over(self) -> Bool { @has_given_runs or @scoreless_balls > 0 }
+
 pub fn Bowling.put_on(edit self, name: Str) { @bowler = name }
 
 pub fn Bowling.record(edit self, ball: Delivery) {

@@ -161,7 +161,7 @@ fn expect_same(written: Commentary, plain: Plain) {
   }
 }
 
-// Each paragraph is exported in order, a delivery with its label above it and any flag below it.
+// Each paragraph is exported in order, a delivery with its label above it and any mark below it.
 fn expect_exported(written: Commentary, plain: Plain) {
   exported = export.text(written)
   var rest = exported[..]
@@ -174,7 +174,9 @@ fn expect_exported(written: Commentary, plain: Plain) {
 
     (_, some(after)) = rest.cut_text("\n\n{block}") else panic("the export lacks {block}")
     is_flagged = not paragraph.doubtful_names(entry.faced).is_empty()
-    expect (block, after.cut_text("\n\n").0.contains("[Check: Written with")) == (block, is_flagged)
+    (below, _) = after.cut_text("\n\n")
+    expect (block, below.contains("[Check: Written with")) == (block, is_flagged)
+    expect (block, below.contains("[Check: ")) == (block, is_flagged or entry.is_marked)
     rest = after
   }
 

@@ -60,8 +60,7 @@ pub fn score(paragraphs: [Text]) -> Game {
   claim result.labels.size == paragraphs.size and result.standings.size == paragraphs.size + 1
 
   // The match starts from nothing, and each paragraph takes it on as its label says.
-  claim result.standings[0].current.innings.is_unplayed()
-    and result.standings[0].finished.is_empty()
+  claim is_fresh(result.standings[0].current.innings) and result.standings[0].finished.is_empty()
   claim every at, label in result.labels {
     is_right(label, paragraphs[at], result.teams, result.standings[at], result.standings[at + 1])
   }
@@ -77,8 +76,7 @@ pub fn score(paragraphs: [Text]) -> Game {
   game.standings = proof_only([game.standing()])
   for index, text in paragraphs {
     invariant game.labels.size == index and game.standings.size == index + 1
-    invariant game.standings[0].current.innings.is_unplayed()
-      and game.standings[0].finished.is_empty()
+    invariant is_fresh(game.standings[0].current.innings) and game.standings[0].finished.is_empty()
     invariant identical(game.standings[index], game.standing())
     invariant every at, label in game.labels {
       is_right(label, paragraphs[at], game.teams, game.standings[at], game.standings[at + 1])

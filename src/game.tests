@@ -49,6 +49,33 @@ test "a bowler stays on at their end" {
   expect last_line("Bowler: Abel").starts_with("No player for Essex")
 }
 
+test "a change of bowler is marked with the legal balls of its over, wherever that has got to" {
+  balls = "dot|".repeat(each(0..=13))
+  extra = each("", "wide|", "no ball, bowled|")
+  problem = played("Bowler: Zane|{balls}{extra}Penalty: 5|Bowler: York").labels.last()?.problem
+  count = balls.count("|") % 6
+  if count == 0 and extra.is_empty() {
+    expect problem is none
+  } else {
+    expect problem is some(message) and message.starts_with("The over has had {count} ball")
+  }
+}
+
+test "only the words for it say that a change within an over is meant" {
+  name = each("York", "Yas", "yas york")
+  (rest, is_meant) = each([
+    (" finishes the over", true),
+    (" FINISHES THE OVER", true),
+    (" (Finishes the over)", true),
+    (", who finishes the over for Zane.", true),
+    (" finishes", false),
+    (" finishes the overs", false),
+    (" refinishes the over", false),
+  ])
+  game = played("Bowler: Zane|dot|Bowler: {name}{rest}")
+  expect game.crease().bowler == "Yas York" and (game.labels.last()?.problem is none) == is_meant
+}
+
 test "instructions move the batters" {
   expect last_line("bowled|Batter: Dean, promoted|dot") == "0.2 Dot Dean • 0/1"
   expect last_line("Strike: Bell|dot") == "0.1 Bea Bell • 0/0"

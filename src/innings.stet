@@ -76,13 +76,14 @@ pub spec fn Innings.adds_only_penalty(self, was: Innings, runs: Int) -> Bool {
     and @falls == was.falls
     and Extras { ..@extras, penalties: 0 } == Extras { ..was.extras, penalties: 0 }
     and identical(@bowling.figures, was.bowling.figures)
+    and @bowling.is_mid_over() == was.bowling.is_mid_over()
 }
 
 // The name for a place that the team sheet doesn't fill.
 pub fn stand_in(place: Size) -> Text { "Batter {place + 1}" }
 
 pub fn Innings.new(names: [Text]) -> Innings {
-  claim result.is_unplayed()
+  claim result.is_unplayed() and not result.bowling.is_mid_over()
 
   Innings {
     batters: List.filled_by(max(names.size, players_per_side), place => Batter {
@@ -137,6 +138,9 @@ pub fn Innings.play(edit self, ball: Delivery) {
   // The bowling changes ends after each over, and at no other time.
   claim @bowling.bowler == if ends_over { old @bowling.other_end } else { old @bowling.bowler }
   claim @bowling.other_end == if ends_over { old @bowling.bowler } else { old @bowling.other_end }
+
+  // Any delivery but an over's last leaves that over in progress.
+  claim @bowling.is_mid_over() == not ends_over
 
   @order = @appearances()
   @newcomers.clear()

@@ -88,6 +88,13 @@ fn Game.put_on(edit self, text: Str) -> Text {
   "{name} to bowl"
 }
 
+// After a bowler's name, these words say that a change within an over is meant.
+const meant = "finishes the over"
+
+fn find_meant(text: Str) -> Size? {
+  names.starts(text).first_where(at => outcome.phrase(text, at, meant) is not none)
+}
+
 fn Game.award_penalty(edit self, text: Str) -> Text {
   runs = outcome.number_at_start(text) else fail Problem { message: "Write it as Penalty: 5" }
   @current.innings.award_penalty(runs)

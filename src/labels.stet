@@ -21,8 +21,9 @@ pub spec fn is_right(
     and match label.reading {
       :delivery(number, ball, total) => is_same_turn(before, after)
         and is_delivery(number, ball, total, before.current.innings, after.current.innings)
-      :instruction(_) =>
-        instruction(text) is some((keyword, end)) and is_obeyed(keyword, text[end..], before, after)
+      :instruction(_) => instruction(text) is some((keyword, end))
+        and is_obeyed(keyword, text[end..], before, after)
+        and (label.problem is not none) == is_doubtful(keyword, text[end..], before, after)
       :prose | :ignored => identical(after, before)
     }
 }
@@ -87,6 +88,17 @@ spec fn is_delivery(
     and identical(after, before.after(ball))
 }
 
+spec fn is_fresh(innings: Innings) -> Bool {
+  innings.is_unplayed() and not innings.bowling.is_mid_over()
+}
+
+// An instruction that's followed is marked if it changes the bowler within an over, and doesn't say
+// that this is meant. No other is.
+spec fn is_doubtful(keyword: Keyword, text: Str, before: Standing, after: Standing) -> Bool {
+  (was, now) = (before.current.innings.bowling, after.current.innings.bowling)
+  keyword is :bowler and now.bowler != was.bowler and was.is_mid_over() and find_meant(text) is none
+}
+
 spec fn is_obeyed(keyword: Keyword, text: Str, before: Standing, after: Standing) -> Bool {
   (was, now) = (before.current.innings, after.current.innings)
   has_same_pair = now.striker == was.striker and now.non_striker == was.non_striker
@@ -103,7 +115,7 @@ spec fn is_obeyed(keyword: Keyword, text: Str, before: Standing, after: Standing
       and identical(now.bowling, was.bowling)
 
     // An innings in which anything has happened stays on the scorecard.
-    :innings => now.is_unplayed()
+    :innings => is_fresh(now)
       and identical(
         after.finished,
         if was.is_unplayed() { before.finished } else { before.finished + [before.current] },

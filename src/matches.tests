@@ -24,7 +24,8 @@ pub fn line(edit rng: Rng, card: Card) -> Line {
     50..=57 =>
       :wicket(pick(edit rng, Way.all), name(edit rng, card.batters), name(edit rng, fielders))
     58..=61 => :note
-    62..=73 => :bowler(name(edit rng, fielders[..3]))
+    62..=70 => :bowler(name(edit rng, fielders[..3]))
+    71..=73 => :replacement(name(edit rng, fielders[..3]))
     74..=83 => :batter(name(edit rng, model.sides[card.side]))
     84..=88 => :strike(name(edit rng, card.batters))
     89..=95 => :retired(name(edit rng, card.batters))

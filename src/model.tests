@@ -81,6 +81,7 @@ pub type Line =
   | wicket(Way, batter: Text, fielder: Text)
   | note
   | bowler(Text)
+  | replacement(Text)
   | batter(Text)
   | strike(Text)
   | retired(Text)
@@ -93,6 +94,7 @@ pub fn Line.words(self) -> Text {
     :wicket(way, batter, fielder) => way.words.replace("BATTER", batter).replace("FIELDER", fielder)
     :note => "Note: Two slips"
     :bowler(name) => "Bowler: {name}"
+    :replacement(name) => "Bowler: {name} Finishes the over"
     :batter(name) => "Batter: {name}"
     :strike(name) => "Strike: {name}"
     :retired(name) => "Retired: {name}"
@@ -238,7 +240,12 @@ fn Card.follow(edit self, line: Line) -> Entry? {
     :wicket(way, batter, fielder) => return @named_wicket(way, batter, fielder)
     :note | :innings(_) => {}
     :penalty(runs) => @penalties += runs
-    :bowler(name) => @bowlers[@end()] = try @fielder_named(name)
+    :bowler(name) => {
+      was = replace(edit @bowlers[@end()], try @fielder_named(name))
+      has_begun = @balls.any(each => each.over == @legal() / 6)
+      return Entry { is_marked: has_begun and @bowlers[@end()] != was }
+    }
+    :replacement(name) => @bowlers[@end()] = try @fielder_named(name)
     :strike(name) => {
       batter = try @batter_named(name)
       if not @batters.has(batter) { return none }

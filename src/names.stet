@@ -41,6 +41,9 @@ fn words(text: Str) -> List<Word> {
   }
 }
 
+// Where each word of `text` starts.
+pub fn starts(text: Str) -> List<Size> { words(text).map(word => word.start) }
+
 // An initial isn't enough if the name has more to it, or every "a" would name A Smith.
 fn Word.identifies(self, name: [Word]) -> Bool {
   @key.char_count() > 1 or name.all(part => part.key.char_count() == 1)
