@@ -15,9 +15,9 @@
 - **Who is run out in "Run out B Bell" or "Out! Non-striker run out"?** We take the striker, with no
   warning, unless the sheet has the name with that initial. And "Run out! Bell's call, and Abel is
   short" takes Bell, as the first name. A run out that names nobody we know could be marked.
-- **Should `Bowler:` move with the over?** We leave it where it's typed. If a correction makes a ball a
-  wide, the next over's bowler takes the last ball of this one, and stays on at that end, with no
-  warning, until the missing ball is put in. A change of bowler within an over could be marked.
+- **Does "finishes the over" have to come directly after the name?** We take it anywhere later in the
+  paragraph, so "Bowler: Lyon, who finishes the over" isn't marked. But nor is "Bowler: Lyon. Starc
+  finishes the over with a maiden".
 
 ## Rules that must always hold
 1. The total is the batters' runs plus the extras.
@@ -30,6 +30,8 @@
 6. The editor never rewrites my prose.
 7. What I've typed isn't lost, and a file that isn't commentary is never saved over.
 8. A delivery's runs and wicket are those that its opening words state, whatever prose comes after.
+9. A change of bowler within an over is marked unless I've said that it's meant, and a change between
+   overs never is, however often I correct earlier balls.
 
 ## Other rules that a user would notice
 - "The other batter" is anyone who was or now is at the crease, apart from the new striker. Prose that
@@ -64,6 +66,8 @@
 - A label has the striker's surname, with an initial or the whole name if a teammate's is the same.
   It's cut to eleven columns.
 - A bowler stays on at their end until another is named. Two overs in a row count, with a warning.
+- An over has begun once it has had any delivery, even a wide. Naming the bowler who's already on is
+  no change, but naming one in place of "Bowler 1" is. Ctrl-K doesn't clear that mark.
 - A maiden is an over that one bowler bowled all of, with no run charged to them.
 - An instruction that can't be followed is marked and has no effect.
 - A name that two batters share means the one at the crease, except after `Batter:`, where it's marked.

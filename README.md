@@ -56,6 +56,12 @@ No wording can be read rightly every time, so watch the label as you type. These
 - Only `is` may come between a batter's name and the way of getting out. `Out! Duckett, run out` and
   `Out! Duckett was run out` are a bare `Out!`, which takes the striker.
 
+## A miscounted over
+`Bowler:` is followed where it stands. If it changes the bowler within an over, it's marked with that
+over's legal balls so far, since a ball may be missing or extra. Ctrl-N goes to it, and the export has
+it. If the change is meant, write `Bowler: Hazlewood finishes the over`. A miscounted over isn't
+noticed until the bowler changes.
+
 ## What's proved
 The proofs start from what has been read: which outcome or instruction a paragraph opens with, which
 player it means, and where its words begin and end. That reading is only tested. They cover the calls
@@ -76,6 +82,9 @@ that return, so they don't rule out a panic, and they stop short of the screen a
 - A note, and anything that's marked as not usable, leaves the match alone. No instruction changes
   the ball count, the runs or the wickets, except that a penalty adds its runs and a new innings
   starts from nothing. An innings with a ball, a run or a wicket in it stays on the card.
+- A `Bowler:` that's followed is marked if it changes the bowler within an over, unless it was read as
+  saying "finishes the over". No other instruction that's followed is marked, so a change between
+  overs never is.
 - The match depends on the text alone, and not on what it said before a correction.
 
 **The flags,** through any number of corrections.
@@ -98,7 +107,7 @@ that return, so they don't rule out a panic, and they stop short of the screen a
 ## What's only tested
 - Reading outcomes, instructions and names, and that a word within another player's full name isn't
   flagged. The forms above are tried with many kinds of punctuation, names and prose.
-- That a sound instruction is followed and not marked, who comes in next, which bowler is put on, the
+- That a sound instruction is followed, who comes in next, which bowler is put on, the
   bowlers' figures, the kinds of extras, a flag's message, and the printed scorecard and export.
   These, the labels and the flags are compared with a separate, plain scorer and editor. Their
   generated matches have every instruction, several innings, names that share words and wickets that

@@ -102,10 +102,12 @@ fn Game.follow(edit self, text: Str, sheet_problem: Problem?) -> Label {
 }
 
 fn Game.read(edit self, text: Str, sheet_problem: Problem?, edit label: Label) {
+  proved require label.problem is none
+
   if instruction(text) is some((keyword, end)) {
     label.head_size = end
     if sheet_problem is some(problem) { fail problem }
-    label.reading = @obey(keyword, text[end..])
+    label.reading = @obey(keyword, text[end..], edit label.problem)
   } else if outcome.read(text, @current.innings.batters, @fielding().players) is some(found) {
     (label.head_size, label.name_in_head) = (found.end, found.batter)
     @bowl(text, found, edit label)

@@ -13,6 +13,7 @@ OUTCOMES
 INSTRUCTIONS
   Team: England: Zak Crawley, Ben Duckett   the first team given bats first
   Bowler: Starc        stays on at this end until you name another
+  Bowler: Lyon finishes the over            a change within an over is meant
   Batter: Stokes       comes in ahead of the next on the sheet
   Strike: Root         is on strike, as when the batters crossed in a run out
   Retired: Root        leaves, and may come back

@@ -36,11 +36,13 @@ fn team_sheets(paragraphs: [Text]) -> ([Team; 2], Map<Int, Problem>) {
   (sides, rejected)
 }
 
-fn Game.obey(edit self, keyword: Keyword, text: Str) -> Reading {
+fn Game.obey(edit self, keyword: Keyword, text: Str, edit problem: Text?) -> Reading {
+  proved require problem is none
   claim if fails {
     identical(self, old self)
   } else {
     is_obeyed(keyword, text, (old self).standing(), @standing())
+      and (problem is not none) == is_doubtful(keyword, text, (old self).standing(), @standing())
       and if keyword is :note { result is :prose } else { result is :instruction(_) }
   }
 
@@ -48,7 +50,7 @@ fn Game.obey(edit self, keyword: Keyword, text: Str) -> Reading {
     :note => :prose
     :team => :instruction("Team sheet")
     :innings => :instruction(@start_innings(text))
-    :bowler => :instruction(@put_on(text))
+    :bowler => :instruction(@put_on(text, edit problem))
     :penalty => :instruction(@award_penalty(text))
     :batter => @move_batter(@look_up_on_sheet(text), "comes in", (edit innings, batter) => {
       innings.send_in(batter)
@@ -81,9 +83,19 @@ fn Game.start_innings(edit self, text: Str) -> Text {
   "{@batting().name} to bat"
 }
 
-fn Game.put_on(edit self, text: Str) -> Text {
+// A change within an over is followed, but it's more often a sign that the over was miscounted.
+fn Game.put_on(edit self, text: Str, edit problem: Text?) -> Text {
   @require_play()
-  name = @fielding().players[found(@look_up_fielder(text), "player for {@fielding().name}")]
+  meant_at = find_meant(text)
+  named = @look_up_fielder(text[..meant_at else text.size])
+  name = @fielding().players[found(named, "player for {@fielding().name}")]
+  bowling = @current.innings.bowling
+  if name != bowling.bowler and bowling.is_mid_over() and meant_at is none {
+    balls = (@current.innings.legal_balls % balls_per_over).with_noun("ball", "balls")
+    problem = "The over has had {balls}, so a ball may be missing or extra. "
+      + "If this change is meant, write \"{meant}\" after the name"
+  }
+
   @current.innings.put_on(name)
   "{name} to bowl"
 }
