@@ -76,7 +76,7 @@ test "every row of a whole match's scorecard agrees with a plain scorer" (seed: 
 
 fn ashes(paragraphs: Str) -> Game {
   england = "Team: England: Zak Crawley, Ben Duckett, Ollie Pope, Ben Stokes"
-  australia = "Team: Australia: Mitchell Starc, Steve Smith"
+  australia = "Team: Australia: Mitchell Starc, Josh Hazlewood, Steve Smith, Alex Carey"
   game.score("{england}|{australia}|Bowler: Starc|{paragraphs}".split('|').map(part => copy part))
 }
 
@@ -169,5 +169,27 @@ test "a no-ball can be called after the fielder or the batter is named" {
     "Run out Duckett, no ball!",
     ["Ben Duckett run out 0 0 0 0", "Total (1 wicket, 0.0 overs) 1"],
     striker: "Zak Crawley",
+  )
+}
+
+fn expect_duckett_run_out(paragraph: Str) {
+  expect_card(
+    paragraph,
+    ["Ben Duckett run out 0 0 0 0", "Ollie Pope not out 0 0 0 0", "Total (1 wicket, 0.1 overs) 0"],
+    striker: "Zak Crawley",
+  )
+}
+
+test "the non-striker is run out when those words stand for the name" {
+  expect_duckett_run_out(each("Out! Non-striker run out", "Run out the non-striker"))
+  expect_card(
+    "Wicket! The non-striker is run out by Smith",
+    ["Ben Duckett run out (Steve Smith) 0 0 0 0"],
+    striker: "Zak Crawley",
+  )
+  expect_card(
+    "Run out at the non-striker's end",
+    ["Zak Crawley run out 0 1 0 0"],
+    striker: "Ollie Pope",
   )
 }
