@@ -317,3 +317,32 @@ test "a no-ball after any form of wicket is scored as one before it is" {
     }
   }
 }
+
+test "a run out is the same whether the non-striker is called that or named" {
+  words = each("non-striker", "Non striker", "the non-striker", "THE  NON-STRIKER")
+  form = each("Out! @ run out", "wicket @ is run out", "Run out @", "Out! Runout  @")
+  for before in ["", "Single, ", "No ball, 2 runs and ", "Wide! ", "2 "] {
+    for rest in ["", "?", " by York", " at last", ", no ball!", " by York. No ball! Single"] {
+      text = "{before}{form}{rest}"
+      expect (text, balls_of(text.replace("@", words)))
+        == (text, balls_of(text.replace("@", "Hill")))
+    }
+  }
+}
+
+test "other words about the non-striker are prose" {
+  form = each(
+    "Run out! The @ is amazed",
+    "Run out, the @, no ball!",
+    "Run out at the @'s end",
+    "Run out the @'s way",
+    "Out! The @ is bowled",
+    "Out! @ caught by York",
+    "Out! The @, run out",
+    "Out! O'Keefe run out the @",
+    "Out the @ goes",
+    "Bowled the @, no ball!",
+    "Wide, stumped the @",
+  )
+  expect balls_of(form.replace("@", "non-striker")) == balls_of(form.replace("@", "umpire"))
+}

@@ -27,40 +27,42 @@ pub fn spellings(player: Text) -> List<Text> {
 }
 
 // `extras` leaves out the one run for a wide or a no-ball.
-pub table Ball   | words: Str                  | call: Str | bat: Int | extras: Int | kind: Str {
-  dot            | "dot"                       | ""        | 0        | 0           | ""
-  single         | "single"                    | ""        | 1        | 0           | ""
-  two            | "Two"                       | ""        | 2        | 0           | ""
-  three          | "3 runs"                    | ""        | 3        | 0           | ""
-  four           | "FOUR"                      | ""        | 4        | 0           | ""
-  six            | "six"                       | ""        | 6        | 0           | ""
-  wide           | "wide"                      | "w"       | 0        | 0           | ""
-  two_wides      | "2 wides"                   | "w"       | 0        | 1           | "w"
-  five_wides     | "five wides"                | "w"       | 0        | 4           | "w"
-  no_ball        | "no-ball"                   | "nb"      | 0        | 0           | ""
-  no_ball_hit    | "no ball, single"           | "nb"      | 1        | 0           | ""
-  no_ball_bowled | "no ball, bowled"           | "nb"      | 0        | 0           | ""
-  no_ball_driven | "no ball, 3 runs to cover"  | "nb"      | 3        | 0           | ""
-  no_ball_missed | "no ball, leg bye"          | "nb"      | 0        | 1           | "lb"
-  wide_missed    | "wide, bye past the keeper" | "w"       | 0        | 1           | "w"
-  close_run      | "single, run out? No"       | ""        | 1        | 0           | ""
-  close_call     | "four, no ball? No"         | ""        | 4        | 0           | ""
-  bye            | "bye"                       | ""        | 0        | 1           | "b"
-  leg_byes       | "2 leg byes"                | ""        | 0        | 2           | "lb"
-  bowled         | "bowled"                    | ""        | 0        | 0           | ""
-  bare_wicket    | "Wicket!"                   | ""        | 0        | 0           | ""
-  wide_stumped   | "wide, stumped"             | "w"       | 0        | 0           | ""
-  run_out        | "1 run out"                 | ""        | 1        | 0           | ""
-  backing_up     | "run out non-striker"       | ""        | 0        | 0           | ""
+pub table Ball   | words: Str                   | call: Str | bat: Int | extras: Int | kind: Str {
+  dot            | "dot"                        | ""        | 0        | 0           | ""
+  single         | "single"                     | ""        | 1        | 0           | ""
+  two            | "Two"                        | ""        | 2        | 0           | ""
+  three          | "3 runs"                     | ""        | 3        | 0           | ""
+  four           | "FOUR"                       | ""        | 4        | 0           | ""
+  six            | "six"                        | ""        | 6        | 0           | ""
+  wide           | "wide"                       | "w"       | 0        | 0           | ""
+  two_wides      | "2 wides"                    | "w"       | 0        | 1           | "w"
+  five_wides     | "five wides"                 | "w"       | 0        | 4           | "w"
+  no_ball        | "no-ball"                    | "nb"      | 0        | 0           | ""
+  no_ball_hit    | "no ball, single"            | "nb"      | 1        | 0           | ""
+  no_ball_bowled | "no ball, bowled"            | "nb"      | 0        | 0           | ""
+  no_ball_driven | "no ball, 3 runs to cover"   | "nb"      | 3        | 0           | ""
+  no_ball_missed | "no ball, leg bye"           | "nb"      | 0        | 1           | "lb"
+  wide_missed    | "wide, bye past the keeper"  | "w"       | 0        | 1           | "w"
+  close_run      | "single, run out? No"        | ""        | 1        | 0           | ""
+  close_call     | "four, no ball? No"          | ""        | 4        | 0           | ""
+  bye            | "bye"                        | ""        | 0        | 1           | "b"
+  leg_byes       | "2 leg byes"                 | ""        | 0        | 2           | "lb"
+  bowled         | "bowled"                     | ""        | 0        | 0           | ""
+  bare_wicket    | "Wicket!"                    | ""        | 0        | 0           | ""
+  wide_stumped   | "wide, stumped"              | "w"       | 0        | 0           | ""
+  run_out        | "1 run out"                  | ""        | 1        | 0           | ""
+  backing_up     | "run out non-striker"        | ""        | 0        | 0           | ""
+  sent_back      | "Out! Non-striker run out"   | ""        | 0        | 0           | ""
+  stranded       | "1, run out the non-striker" | ""        | 1        | 0           | ""
 }
 
 // How the scorecard gives a ball's wicket, if it has one.
 table fall(ball: Ball) -> Str? {
-  :bowled                 => "b"
-  :bare_wicket            => "out"
-  :wide_stumped           => "st"
-  :run_out or :backing_up => "run out"
-  else                    => none
+  :bowled       => "b"
+  :bare_wicket  => "out"
+  :wide_stumped => "st"
+  :run_out or :backing_up or :sent_back or :stranded => "run out"
+  else          => none
 }
 
 // The ways to name a batter and a fielder in a wicket.
@@ -234,7 +236,7 @@ fn Card.follow(edit self, line: Line) -> Entry? {
   if @is_all_out() and line is not :note | :penalty(_) { return none }
   match line {
     :ball(ball) => {
-      batter = if ball is :backing_up { @other() } else { @striker() }
+      batter = if ball is :backing_up | :sent_back | :stranded { @other() } else { @striker() }
       return @bowl(ball, fall(ball).map(how => Out { batter, how }))
     }
     :wicket(way, batter, fielder) => return @named_wicket(way, batter, fielder)
