@@ -12,7 +12,7 @@
   wicket. They could count, or get a line on the screen as a bare number does.
 - **Is "Single, out!" a wicket?** We take it as a single. After runs or a call, the way of getting out
   has to be stated. It could be taken as a run out.
-- **Who is run out in "Run out B Bell" or "Out! Non-striker run out"?** We take the striker, with no
+- **Who is run out in "Run out B Bell"?** We take the striker, with no
   warning, unless the sheet has the name with that initial. And "Run out! Bell's call, and Abel is
   short" takes Bell, as the first name. A run out that names nobody we know could be marked.
 - **Does "finishes the over" have to come directly after the name?** We take it anywhere later in the
@@ -55,6 +55,9 @@
 - A run out takes the striker, unless the other batter is named, as in "Out! Duckett run out", "run out
   Duckett" or "run out non-striker". A name before it outranks one after it. The new batter takes the
   place that the completed runs give, and `Strike:` overrides that.
+- "Non-striker" and "the non-striker" stand for a name only in a run out, even after runs or a call.
+  "The non-striker" can follow "run out" with only spaces between, so "Run out! The non-striker is
+  amazed" takes the striker.
 - A bare "Out!" or "Wicket!" takes the striker, and isn't credited to the bowler.
 - A no-ball counts as a ball faced, and a wide doesn't. Byes and leg byes, even from a no-ball, aren't
   charged to the bowler. Any four or six off the bat counts as a boundary.

@@ -37,6 +37,7 @@ A delivery's runs and wicket are those that its opening words state, and the res
 |-|-|
 | `No ball, single to cover` | a no-ball and a run. `2 runs`, `bye` and `2 leg byes` work in the same way |
 | `OUT! Duckett run out by Smith` | Duckett run out, at either end |
+| `Out! Non-striker run out`, `Run out the non-striker` | the batter at the other end run out |
 | `Wicket! Crawley is caught by Smith` | the striker caught, since only a run out can take the other batter |
 | `Caught Smith. No ball!` | a no-ball, which saves the batter |
 | `Single, run out? No, he's home` | a single, since a further part that's a question is prose |

@@ -154,15 +154,22 @@ fn Game.name_wicket(self, edit wicket: Wicket, text: Str, head: Outcome) -> Text
   var problem: Text? = none
   if wicket.method is :run_out {
     if head.batter is some(name) {
-      problem = @run_out(edit wicket, @look_up_batter(text[name.start..name.end]))
+      if outcome.non_striker(text, name.start) is not none {
+        wicket.takes_non_striker = true
+      } else {
+        problem = @run_out(edit wicket, @look_up_batter(text[name.start..name.end]))
+      }
     } else if after_by is none {
       start = outcome.skip_link(text, head.end)
-      wicket.takes_non_striker = outcome.phrase(text, start, "non striker") is not none
+
+      // After punctuation, "the non-striker" is probably the start of the prose.
+      role_end = outcome.non_striker(text, head.end) else outcome.phrase(text, start, "non striker")
+      wicket.takes_non_striker = role_end is not none
       lookup = @look_up_batter(text[start..])
       if lookup is not :missing or wicket.takes_non_striker {
         problem = @run_out(edit wicket, lookup)
-        name_end =
-          outcome.skip_player(text, head.end, @current.innings.batters.map(batter => batter.name))
+        batters = @current.innings.batters.map(batter => batter.name)
+        name_end = role_end else outcome.skip_player(text, head.end, batters)
         after_by = outcome.phrase(text, name_end, "by")
         if after_by is none { return problem }
       }

@@ -10,7 +10,8 @@ pub data Outcome {
   ball: Delivery,
   // The prose begins here.
   end: Size,
-  // The name in "Out! Crawley is bowled", which is prose though it comes before `end`.
+  // The name in "Out! Crawley is bowled", or "non-striker" in its place. It's prose, though it
+  // comes before `end`.
   batter: Span? = none,
   // A number after the call that was left as prose, as it's written.
   uncounted: Text? = none,
@@ -128,6 +129,7 @@ fn Outcome.read_wicket(edit self, text: Str, batters: [Batter], fielders: [Text]
       and (is_joined(text, @end)
         or is_closed(text, how.end)
         or is_before_name(text, how.end, batters, fielders)
+        or (how.method is :run_out and non_striker(text, how.end) is not none)
         or how.batter is not none) {
     (@ball.wicket, @batter, @end) = (Wicket { method: how.method }, how.batter, how.end)
   }
@@ -138,7 +140,8 @@ fn Outcome.read_wicket(edit self, text: Str, batters: [Batter], fielders: [Text]
 fn Outcome.read_late_call(edit self, text: Str, batters: [Batter], fielders: [Text]) {
   if @ball.call is not :fair { return }
   names_start = @end
-  at = if @ball.wicket is none { @end } else { wicket_end(text, @end, players(batters, fielders)) }
+  at = @ball.wicket.map(fallen => wicket_end(text, @end, fallen.method, players(batters, fielders)))
+    else @end
   has_names = at > names_start
   some(Found { value: :no_ball, end }) = one_of(text, skip_link(text, at), calls) else return
   if is_question(text, end) { return }
@@ -158,7 +161,11 @@ fn players(batters: [Batter], fielders: [Text]) -> List<Text> {
 }
 
 // Skips what may follow a way of getting out: "and bowled", or a batter and a fielder.
-fn wicket_end(text: Str, at: Size, known: [Text]) -> Size {
+fn wicket_end(text: Str, at: Size, method: Method, known: [Text]) -> Size {
+  if method is :run_out and non_striker(text, at) is some(end) {
+    return skip_player(text, end, known)
+  }
+
   phrase(text, at, "and bowled") else skip_player(text, skip_player(text, at, known), known)
 }
 
@@ -167,6 +174,11 @@ pub fn skip_player(text: Str, at: Size, known: [Text]) -> Size {
   start = skip_spaces(text, phrase(text, at, "by") else skip_link(text, at))
   if phrase(text, start, "non striker") is some(end) { return end }
   if names.size_at_start(text[start..], known) is some(size) { start + size } else { at }
+}
+
+// Returns where "non-striker" or "the non-striker" ends, if it comes next.
+pub fn non_striker(text: Str, at: Size) -> Size? {
+  phrase(text, at, "non striker") else phrase(text, at, "the non striker")
 }
 
 // Whether a batter can be out this way from a ball with the call and the runs read so far.
@@ -233,14 +245,18 @@ fn wicket(text: Str, at: Size, batters: [Batter]) -> HowOut? {
   end = phrase(text, at, "out") else phrase(text, at, "wicket") else return way_out(text, at)
   start = skip_link(text, end)
   unnamed = way_out(text, start)
+  named = named_way_out(text, start, batters)
 
   // In "Out! Caught and bowled?", only the way of getting out is in doubt.
-  if (unnamed else named_way_out(text, start, batters)) is some(how)
+  if (unnamed else named) is some(how)
       and not is_question(text, phrase(text, how.end, "and bowled") else how.end) {
     return how
   }
 
-  if unnamed is not none or is_closed(text, end) or is_before_name(text, end, batters) {
+  if unnamed is not none
+      or is_closed(text, end)
+      or is_before_name(text, end, batters)
+      or (named is not none and non_striker(text, start) is not none) {
     HowOut { method: :other, end }
   } else {
     none
@@ -252,11 +268,14 @@ fn way_out(text: Str, at: Size) -> HowOut? {
   HowOut { method: method.value, end: method.end }
 }
 
-// Reads "Duckett run out" or "Zak Crawley is bowled".
+// Reads "Duckett run out", "Zak Crawley is bowled" or "the non-striker is run out".
 fn named_way_out(text: Str, at: Size, batters: [Batter]) -> HowOut? {
   start = skip_spaces(text, at)
-  end = start + try names.size_at_start(text[start..], batters.map(batter => batter.name))
+  role_end = non_striker(text, start)
+  end = role_end
+    else (start + try names.size_at_start(text[start..], batters.map(batter => batter.name)))
   how = try way_out(text, phrase(text, end, "is") else end)
+  if role_end is not none and how.method is not :run_out { return none }
   HowOut { ..how, batter: Span { start, end } }
 }
 
