@@ -86,6 +86,18 @@ test "a correction flags the name in a dismissal, which takes the new striker" {
   expect after.flagged() == ["Out! Crawley is bowled"]
 }
 
+test "a correction flags the surname after an initial in a dismissal" {
+  sheets = "Team: England: Zak Crawley, Ben Duckett|Team: Australia: Mitchell Starc|Bowler: Starc"
+  before = written("{sheets}|two|Out! Z Crawley is bowled")
+  expect before.game.labels[4].remarks == ["Zak Crawley b Mitchell Starc 2 (2)"]
+
+  after = before.edited(3, "three")
+  expect after.game.current.innings.score() == "3/1"
+  expect after.game.labels[4].remarks == ["Ben Duckett b Mitchell Starc 0 (1)"]
+  expect after.flagged() == ["Out! Z Crawley is bowled"]
+  expect after.flags[4]?.names == [Span { start: 7, end: 14 }]
+}
+
 test "the other batter's name is flagged wherever it stands, and left as written" {
   name = each("Abel", "ann", "Ann Abel")
   text = each(

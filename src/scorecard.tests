@@ -193,3 +193,20 @@ test "the non-striker is run out when those words stand for the name" {
     striker: "Ollie Pope",
   )
 }
+
+test "an initial and a surname name a player in a wicket or an instruction" {
+  expect_duckett_run_out(each("Run out B Duckett", "Out! B. Duckett run out"))
+  expect_card(
+    "Wicket! The non-striker is run out by S Smith",
+    ["Ben Duckett run out (Steve Smith) 0 0 0 0"],
+    striker: "Zak Crawley",
+  )
+
+  paragraphs = "Strike: B Duckett|Bowler: J Hazlewood|Caught A Carey"
+  expect_card(
+    paragraphs,
+    ["Ben Duckett c Alex Carey b Josh Hazlewood 0 1 0 0"],
+    striker: "Ollie Pope",
+  )
+  expect ashes(paragraphs).labels.all(label => label.problem is none)
+}
