@@ -49,7 +49,11 @@ fn Written.names_in_doubt(self, was: Batting, faced: Faced) -> List<Text> {
   }
 
   others = [was.striker, was.other, faced.other].filter(name => name != faced.striker)
-  (named + @names).filter(name => others.any(other => model.spellings(other).has(name)))
+
+  // A flag takes no notice of an initial, even one that makes the name someone else's.
+  (named + @names)
+    .map(name => model.without_initial(name))
+    .filter(name => others.any(other => model.spellings(other).has(name)))
 }
 
 fn book(paragraphs: [Written]) -> model.Book { model.keep_score(paragraphs.map(each => each.line)) }

@@ -89,6 +89,27 @@ test "a name that two batters share doesn't send in the one who is already batti
   expect last_line("single|bowled|Batter: Ann") == "More than one player for Kent has that name"
 }
 
+test "an initial and a surname that fit two players are a shared name" {
+  sides: List<Text> = [
+    "Team: India: Ajit Sharma, Rohit Sharma, Virat Kohli, Rahul Sharma",
+    "Team: Aus: Steve Waugh, Sam Waugh",
+  ]
+  expect score(sides + ["Strike: R Sharma"]).crease().striker == "Rohit Sharma"
+  expect score(sides + ["Run out R Sharma"]).over.last()?.wicket?.takes_non_striker == true
+  expect score(sides + ["Caught S Waugh"]).over.last()?.wicket == Wicket { method: :caught }
+  (paragraphs, problem): (List<Text>, Str) = each([
+    (["Batter: R Sharma"], "More than one player for India"),
+    (["Bowler: S Waugh"], "More than one player for Aus"),
+    (["Batter: Rahul", "Out! R Sharma run out"], "That name fits more than one batter"),
+  ])
+  expect score(sides + paragraphs).labels.last()?.problem is some(found)
+    and found.starts_with(problem)
+}
+
+test "a team isn't named by an initial" {
+  expect score(["Team: South Africa", "Innings: S Africa"]).labels[1].reading is :ignored
+}
+
 test "penalty runs are extras, and take no ball" {
   expect lines(played("Penalty: five|dot")) == ["5 penalty runs to Kent", "0.1 Ann Abel • 5/0"]
   expect last_line("Penalty: 50") == "Write it as Penalty: 5"
@@ -140,6 +161,8 @@ const written_names = [
   ("José de Núñez-Hill", true),
   ("josé", true),
   ("HILL", true),
+  ("S O'Keefe", false),
+  ("J. de Núñez-Hill", true),
 ]
 
 const written_wickets: [(Str, delivery.Method, Str?)] = [

@@ -20,10 +20,15 @@ pub fn sheets() -> List<Text> {
   List.filled_by(2, side => "Team: {teams[side]}: {sides[side].join(", ")}")
 }
 
-// The ways to write a name: in full, the first name and the surname.
+// The ways to write a name: in full, the first name, and the surname with or without an initial.
 pub fn spellings(player: Text) -> List<Text> {
-  (first, surname) = player.cut(' ')
-  [player, first, surname else first]
+  (first, some(surname)) = player.cut(' ') else return [player]
+  [player, first, surname, "{first[..1]} {surname}", "{first[..1]}. {surname}"]
+}
+
+pub fn without_initial(written: Text) -> Text {
+  (first, rest) = written.cut(' ')
+  if first.trim_suffix(".").size == 1 and rest is some(surname) { surname } else { written }
 }
 
 // `extras` leaves out the one run for a wide or a no-ball.

@@ -157,3 +157,57 @@ test "a name is whole however its initials and hyphens are written" {
   ])
   expect leading(text, sheet) == :found(player) and size_at_start(text, sheet) == text.size
 }
+
+// Each is a first name and a surname. They share initials, surnames and parts of surnames.
+const namesakes = [
+  ("Sam", "Brunt"),
+  ("Sue", "Sciver-Brunt"),
+  ("Nat", "Sciver-Brunt"),
+  ("Sal Jane", "Brunt"),
+  ("Sid", "O'Keefe"),
+  ("Oliver", "Keefe"),
+  ("SJ", "de Kock"),
+  ("Émile", "de Kock"),
+  ("Ed", "de Kock"),
+]
+
+test "a capital and a surname name just the players who have that initial and that surname" {
+  sheet = [each(namesakes), each(namesakes)]
+  if sheet[0] == sheet[1] { return }
+  listed = sheet.map(((first, last)) => "{first} {last}")
+  for (_, last) in sheet {
+    for initial in ["S", "N", "J", "O", "E", "É", "E\u{301}"] {
+      fits = sheet.map(((first, name)) => name == last and first.starts_with(unicode.nfc(initial)))
+      expected: Lookup = match fits {
+        [true, true] => :ambiguous
+        [true, false] => :found(0)
+        [false, true] => :found(1)
+        else => :missing
+      }
+
+      // "O Keefe" also spells O'Keefe.
+      if initial == "O" and last.ends_with("Keefe") { continue }
+      for gap in [" ", ". ", ".", "  "] {
+        for name in ["{initial}{gap}{last}", "{initial}{gap}{unicode.upper(last)}"] {
+          text = "{name} At last"
+          expect (text, listed, leading(text, listed)) == (text, listed, expected)
+          expect size_at_start(text, listed) == if fits.has(true) { some(name.size) } else { none }
+        }
+      }
+    }
+  }
+}
+
+test "an initial has to be a capital, and only a full stop may follow it" {
+  for text in ["b Duckett", "B, Duckett", "B-Duckett", "B'Duckett", "B", "B Ben", "Be Duckett"] {
+    expect (text, leading(text, players)) == (text, Lookup.missing)
+  }
+
+  expect leading("O'Keefe", ["Oliver Keefe"]) == :missing
+}
+
+test "a name as the sheet has it comes before another's initial" {
+  expect leading("A Smith", ["Alex Smith", "A Smith"]) == :found(1)
+  expect leading("F Du Plessis", ["Faf Du Plessis"]) == :found(0)
+  expect leading("M Dhoni", ["M S Dhoni"]) == :found(0)
+}
