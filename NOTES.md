@@ -1,10 +1,6 @@
 # Notes
 
 ## Open questions about the spec
-- **Is "Single, run out Duckett? No" a question?** We take it as a wicket, since the question mark
-  follows the name, and not the part itself. The same goes for "run out by Smith?".
-- **Is "Out! Duckett, run out" a named dismissal?** We take it as a bare "Out!", since a comma can also
-  start prose, as in "Out! Crawley, caught in two minds, is bowled".
 - **Is "Stumped, wide!" a wide?** We count the ball, since only a no-ball can be called late, and "wide"
   often describes the ball, as in "Four, wide, and slapped away". "Four, wides!" is four off the bat.
 - **Should a part count when it's out of order, or after prose?** We leave it as prose, with no warning.
@@ -12,9 +8,6 @@
   wicket. They could count, or get a line on the screen as a bare number does.
 - **Is "Single, out!" a wicket?** We take it as a single. After runs or a call, the way of getting out
   has to be stated. It could be taken as a run out.
-- **Who is run out in "Run out B Bell"?** We take the striker, with no
-  warning, unless the sheet has the name with that initial. And "Run out! Bell's call, and Abel is
-  short" takes Bell, as the first name. A run out that names nobody we know could be marked.
 - **Does "finishes the over" have to come directly after the name?** We take it anywhere later in the
   paragraph, so "Bowler: Lyon, who finishes the over" isn't marked. But nor is "Bowler: Lyon. Starc
   finishes the over with a maiden".
@@ -80,6 +73,9 @@
 - In a wicket or an instruction, a name ends at any punctuation but its own, a hyphen or an initial's
   full stop. It's someone else's if more of its words fit an opponent, as in "van der Dussen", or if a
   first name has another capital after it, as in "Ben Foakes" or "BEN AT LAST".
+- An initial goes with the whole surname, as in "Q de Kock" or "N. Sciver-Brunt". If that fits two
+  players it's a shared name, unless the sheet has one of them just so. A flag takes no notice of an
+  initial, so "D Mitchell" is flagged as a word of Mitchell Starc's name.
 - A name has to be spelled as on the sheet, with its accents, to be read or flagged.
 - If the words just before the one being completed are part of a name, in any case, the rest of that
   name comes first at Tab, even before its next word is begun. A match of more words comes earlier.

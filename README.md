@@ -42,6 +42,9 @@ A delivery's runs and wicket are those that its opening words state, and the res
 | `Caught Smith. No ball!` | a no-ball, which saves the batter |
 | `Single, run out? No, he's home` | a single, since a further part that's a question is prose |
 
+In a wicket or an instruction, a player is named by any word of their name, or by a capital initial
+and the surname, as in `Run out B Duckett` or `Bowler: J. Hazlewood`.
+
 No wording can be read rightly every time, so watch the label as you type. These are the limits.
 - After a call and its punctuation, a bare number that more words follow is prose. `No ball, four
   through the covers` scores one, as `No ball, two men were out of place` does, and a line on the
@@ -52,10 +55,13 @@ No wording can be read rightly every time, so watch the label as you type. These
 - The parts go in the order call, runs, wicket, so write `Wide, stumped`, `2 leg byes` and `1 run
   out`. Only a no-ball can be called later, with nothing but players' names before it. `Bowled him!
   No ball!` is a wicket.
-- The question mark has to come directly after the part. `Single, run out by Smith?` is a wicket.
+- The question mark has to come directly after the part. `Single, run out by Smith?` and `Single,
+  run out Duckett? No` are wickets.
 - `1 run out` is a run and a wicket, so put a comma in `1 run, out on the leg side`.
 - Only `is` may come between a batter's name and the way of getting out. `Out! Duckett, run out` and
   `Out! Duckett was run out` are a bare `Out!`, which takes the striker.
+- A run out takes the batter whose name comes straight after it, so `Run out! Duckett's call` takes
+  Duckett. With a name that isn't on the sheet, it takes the striker, and there's no warning.
 
 ## A miscounted over
 `Bowler:` is followed where it stands. If it changes the bowler within an over, it's marked with that

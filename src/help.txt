@@ -7,7 +7,7 @@ OUTCOMES
   run out, run out Duckett, 1 run out by Smith, wide stumped, out!
   no ball, single to cover     but a bare number needs a stop: no ball, four!
   out! Crawley is bowled       or out! Duckett run out by Smith
-  run out the non-striker      or out! Non-striker run out
+  run out the non-striker      or out! Non-striker run out, or run out B Duckett
   caught Smith, no ball!       a no-ball can be called late, but a wide can't
   single, run out? No          a further part that's a question doesn't count
 

@@ -69,7 +69,7 @@ fn Game.start_innings(edit self, text: Str) -> Text {
   side = if text.is_blank() {
     Side(1 - @current.side)
   } else {
-    Side(found(names.leading(text, @teams.map(team => team.name)), "team"))
+    Side(found(names.leading(text, @teams.map(team => team.name), allows_initial: false), "team"))
   }
 
   ended = replace(edit @current, Turn { side, innings: Innings.new(@teams[side].players) })

@@ -61,15 +61,18 @@ fn shared_words(first: [Word], second: [Word]) -> Size {
 
 // Finds the player whose name, or part of it, `text` starts with. The longest match wins, and
 // then a whole name beats a part of one. A longer match in `opponents` beats them all, so
-// "Mitchell Starc" doesn't name Daryl Mitchell.
-pub fn leading(text: Str, players: [Text], opponents: [Text] = []) -> Lookup {
+// "Mitchell Starc" doesn't name Daryl Mitchell. "B Duckett" counts as a part of a name.
+pub fn leading(
+  text: Str,
+  players: [Text],
+  opponents: [Text] = [],
+  allows_initial: Bool = true,
+) -> Lookup {
   typed = words(text)
   var best = Lookup.missing, best_rank = (0, false)
   for player, name in players {
-    whole = Name(name)
-    size = whole.leading_size(text, typed)
-    if size == 0 { continue }
-    rank = (Int(size), size == whole.parts.size)
+    rank = Name(name).rank(text, typed, allows_initial)
+    if rank.0 == 0 { continue }
     if rank > best_rank {
       (best, best_rank) = (:found(player), rank)
     } else if rank == best_rank {
@@ -78,9 +81,38 @@ pub fn leading(text: Str, players: [Text], opponents: [Text] = []) -> Lookup {
   }
 
   is_opponent = 0 < best_rank.0 < typed.size
-    and opponents.any(name => Name(name).leading_size(text, typed) > best_rank.0)
+    and opponents.any(name => Name(name).rank(text, typed, allows_initial).0 > best_rank.0)
 
   if is_opponent { :missing } else { best }
+}
+
+// How many words at the start of `typed` fit the name, and whether they spell out all of it.
+fn Name.rank(self, text: Str, typed: [Word], allows_initial: Bool) -> (Int, Bool) {
+  size = @leading_size(text, typed)
+  shortened = if allows_initial { @size_with_initial(text, typed) } else { 0 }
+  (max(size, shortened), size == @parts.size)
+}
+
+// How many words at the start of `typed` are the name's first initial and its surname, or else 0.
+fn Name.size_with_initial(self, text: Str, typed: [Word]) -> Size {
+  if typed.size < 2 or @parts.is_empty() { return 0 }
+  is_initial = typed[0].key == unicode.first_graphemes(@parts[0].key, 1)
+    and typed[0].is_capitalized(text)
+    and unicode.trim(gap_before(text, typed, 1)) is "" | "."
+  if not is_initial { return 0 }
+
+  // A surname can start earlier than `surname` can tell, as in "Faf Du Plessis".
+  least = words(surname(@text)).size
+  for from in 1..@parts.size {
+    size = @parts.size - from
+    if size >= least and @size_from(from, text, typed[1..]) == size { return size + 1 }
+  }
+
+  0
+}
+
+fn Word.is_capitalized(self, text: Str) -> Bool {
+  text.decode_char(@start) is some((first, _)) and unicode.is_upper(first)
 }
 
 fn Name.leading_size(self, text: Str, typed: [Word]) -> Size {
@@ -92,8 +124,7 @@ fn Name.leading_size(self, text: Str, typed: [Word]) -> Size {
     is_another = from + size < @parts.size
       and size < typed.size
       and runs_on(text, typed, size)
-      and text.decode_char(typed[size].start) is some((next, _))
-      and unicode.is_upper(next)
+      and typed[size].is_capitalized(text)
     if not is_another { return size }
   }
 
@@ -131,6 +162,7 @@ pub fn size_at_start(text: Str, players: [Text]) -> Size? {
   var longest: Size = 0
   for name in players {
     whole = Name(name)
+    longest = max(longest, whole.size_with_initial(text, typed))
     for from in 0..whole.parts.size { longest = max(longest, whole.size_from(from, text, typed)) }
   }
 
