@@ -1,5 +1,6 @@
 // A Session runs the view with no terminal.
-import ./commentary { Commentary }
+import ./commentary { Commentary, Paragraph }
+import ./export
 
 const up = "\x1b[A"
 const clear_line = "\x15"
@@ -195,4 +196,39 @@ test "Bowler: is marked after only a wide, but not if it's meant or changes noth
     "Mitchell Starc  0.1  0  0  0",
     "Josh Hazlewood  0.1  0  0  0",
   ])
+}
+
+test "a line quotes words that may have been meant as the outcome, and is nothing to check" {
+  (paragraph, score, words) = each([
+    ("Bowled him! No ball!", "0/1", "No ball"),
+    ("Stumped, wide!", "0/1", "wide"),
+    ("Four, wides!", "4/0", "wides"),
+    ("Leg byes, two runs, off the pad", "1/0", "two runs"),
+    ("Byes, four", "1/0", "four"),
+    ("Run out, 1 run", "0/1", "1 run"),
+    ("Single, out!", "1/0", "out"),
+  ])
+  expect_in_ashes("{paragraph}\r{next_check}", [
+    "England {score}   0.1 overs",
+    "│ {paragraph}\n{" ".repeat(32)}│ \"{words}\" wasn't counted. ",
+    all_clear,
+  ])
+
+  exported = export.text(Commentary.new([Paragraph { text: paragraph }]))
+  expect not exported.contains("counted") and not exported.contains("[Check")
+}
+
+test "there's no line for words that agree with the ball, or that don't stand alone" {
+  paragraph = each(
+    "Four! Short, wide, and cut away. Four!",
+    "Dot, wide of off stump",
+    "Single, out? No",
+    "Dot, lbw appeal. Not out.",
+    "Wide, down leg. Wide!",
+    "Caught Smith, no ball!",
+    "No ball, four! Five runs.",
+    "Bowled him! Out!",
+  )
+  screen = screen_in_ashes("{paragraph}\r")
+  expect screen.contains(paragraph) and not screen.contains("counted")
 }
