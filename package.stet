@@ -3,3 +3,5 @@ stet 55 sha384:26ddffcae810c9e652173bd82c143449b901fbec22662ef3d37be99e9c436ea6b
 // All that this program may access. If its code needs more, stet check says what to add.
 limits src/main.stet
   may edit $1, $--out, *-export.txt
+  // A line of advice never changes the score, what there is to check, or the export.
+  only src/page may use src/outcome.advice

@@ -30,8 +30,8 @@ pub data Label {
   // A batter's name within those bytes, which is still prose.
   name_in_head: Span? = none,
   problem: Text? = none,
-  // Advice that's only for the screen. Unlike a problem, it needn't be dealt with.
-  hint: Text? = none,
+  // What was read of a delivery, from which the screen works out any line of advice.
+  stated: Outcome? = none,
   // Lines to show after the paragraph, about a wicket or the end of an over.
   remarks: List<Text> = [],
 }
@@ -130,10 +130,7 @@ fn Game.bowl(edit self, text: Str, found: Outcome, edit label: Label) {
   @require_play()
   var ball = found.ball
   if edit ball.wicket is some(wicket) { label.problem = @name_wicket(edit wicket, text, found) }
-
-  if found.uncounted is some(count) {
-    label.hint = "\"{count}\" wasn't counted. To count it, write \"{count}!\""
-  }
+  label.stated = found
 
   if @is_between_overs() { @over.clear() }
   edit innings = @current.innings

@@ -6,6 +6,8 @@ import ./delivery { Call, Delivery, Method, Runs, Source, Wicket }
 import ./innings { Batter }
 import ./names { Span }
 
+part advice
+
 pub data Outcome {
   ball: Delivery,
   // The prose begins here.

@@ -8,6 +8,7 @@ import ./delivery { Delivery }
 import ./game { Game }
 import ./innings { Batter, overs }
 import ./names
+import ./outcome
 import ./scorecard
 
 pub const muted = Style { dim: true }
@@ -175,7 +176,11 @@ fn prose_styles(written: Commentary, index: Size) -> List<StyledRange> {
 fn note_runs(written: Commentary, index: Size) -> List<Run> {
   label = written.game.labels[index]
   var runs = written.warnings(index).map(text => Run { text: "{text}\n", style: warning })
-  if label.hint is some(hint) { runs.push(Run { text: "{hint}\n", style: muted }) }
+  if label.stated is some(stated)
+      and outcome.advice(written.paragraphs[index].text, stated) is some(line) {
+    runs.push(Run { text: "{line}\n", style: muted })
+  }
+
   if label.reading is :instruction(effect) { runs.push(Run { text: "{effect}\n", style: muted }) }
   runs + label.remarks.map(text => Run { text: "{text}\n", style: keyword })
 }

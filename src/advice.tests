@@ -1,0 +1,115 @@
+fn outcome_of(text: Str) -> Outcome {
+  read(text, batters, ["Steve Smith"]) else panic("{text} starts with an outcome")
+}
+
+// What the paragraph's line has in quotes: the words that weren't counted, and then its examples.
+fn quotes(text: Str) -> List<Text> {
+  line = advice(text, outcome_of(text)) else return []
+  pieces = line.split('"').list()
+  expect pieces[2].starts_with(" wasn't counted. ")
+  List.filled_by(pieces.size / 2, index => copy pieces[index * 2 + 1])
+}
+
+fn expect_quoted(text: Str, words: Str?) {
+  expect (text, quotes(text).first()) == (text, words.map(each => copy each))
+}
+
+// What a commentator can say of a ball.
+type Said = call(Call) | total(Int) | wicket
+
+const phrases: [(Str, Said)] = [
+  ("wide", :call(:wide)),
+  ("Wides", :call(:wide)),
+  ("wide ball", :call(:wide)),
+  ("wd", :call(:wide)),
+  ("2 wides", :call(:wide)),
+  ("No ball", :call(:no_ball)),
+  ("no-ball", :call(:no_ball)),
+  ("NB", :call(:no_ball)),
+  ("single", :total(1)),
+  ("1 run", :total(1)),
+  ("zero", :total(0)),
+  ("Two", :total(2)),
+  ("two  runs", :total(2)),
+  ("4", :total(4)),
+  ("FIVE RUNS", :total(5)),
+  ("nine", :total(9)),
+  ("Out", :wicket),
+  ("run out", :wicket),
+  ("Run-out", :wicket),
+]
+
+// Each comes with all that's true of it. Its last word keeps what follows from being counted.
+const openings: [(Str, [Said])] = [
+  ("Dot again", [:total(0)]),
+  ("Single again", [:total(1)]),
+  ("2 leg byes again", [:total(2)]),
+  ("Four again", [:total(4)]),
+  ("Wide again", [:call(:wide), :total(1)]),
+  ("No ball four again", [:call(:no_ball), :total(5)]),
+  ("Bowled again", [:total(0), :wicket]),
+  ("Wide stumped again", [:call(:wide), :total(1), :wicket]),
+  ("Bowled! No ball! Again", [:call(:no_ball), :total(1)]),
+  ("Run out Duckett, no ball, single! Again", [:call(:no_ball), :total(2), :wicket]),
+]
+
+test "a phrase that stands alone is quoted unless it's true of the ball, and changes nothing" {
+  (opening, facts) = each(openings)
+  for (words, said) in phrases {
+    for before in [", ", ",", "! ", ". ", "? ", " - ", "—", " (", "… "] {
+      for after in ["", " ", ".", "! Oh", ", he says", " , he says", ")", " - no", "…"] {
+        text = "{opening}{before}{words}{after}"
+        is_description = words == "wide" and after.contains(",")
+        expect_quoted(text, if facts.has(said) or is_description { none } else { some(words) })
+        expect (text, outcome_of(text)) == (text, outcome_of(opening))
+      }
+    }
+  }
+}
+
+test "a phrase isn't quoted if it's a question, or if a word is next to it" {
+  (opening, _) = each(openings)
+  for (words, _) in phrases {
+    for form in [
+      ", @?", ", @ ? No", " @!", ", not @.", ", not-@.", ", @ again", ", @'s", ", @-ish",
+    ] {
+      expect_quoted(opening + form.replace("@", words), none)
+    }
+  }
+}
+
+test "a score, a time or a larger number isn't a phrase" {
+  for rest in ["England 4/1.", "Lunch: 1.05.", "1-0-4-1", "1,000!", "10 runs!", "Twenty-two."] {
+    expect_quoted("Dot. {rest}", none)
+  }
+}
+
+test "a part that was counted isn't quoted, though names come before it" {
+  expect_quoted("Caught Smith, no ball! Two runs.", none)
+  expect_quoted("Run out Duckett, no ball, single.", none)
+  expect_quoted("Caught Smith, no ball! Two runs. Out!", "Out")
+}
+
+test "the line quotes the first phrase, unless a bare number after the call has one" {
+  expect_quoted("Single, hit hard. One! Wide, two? No ball! Out!", "No ball")
+  expect advice("No ball, four to cover. Out!", outcome_of("No ball, four to cover. Out!"))
+    == `"four" wasn't counted. To count it, write "four!"`
+}
+
+test "a line's examples are forms that count" {
+  (words, said) = each(phrases)
+  examples = quotes("Six again, {words}!")[1..]
+  expect not examples.is_empty()
+  for example in examples {
+    found = outcome_of(example)
+    expect found.end == example.size and match said {
+      :call(call) => found.ball.call == call
+      :total(_) => found.ball.runs > 0
+      :wicket => found.ball.wicket is not none
+    }
+  }
+}
+
+test "any prose can be searched" (rest: Text) {
+  _ = advice("Dot, {rest}", outcome_of("Dot, {rest}"))
+}
