@@ -1,13 +1,6 @@
 # Notes
 
 ## Open questions about the spec
-- **Is "Stumped, wide!" a wide?** We count the ball, since only a no-ball can be called late, and "wide"
-  often describes the ball, as in "Four, wide, and slapped away". "Four, wides!" is four off the bat.
-- **Should a part count when it's out of order, or after prose?** We leave it as prose, with no warning.
-  "Leg byes, two runs" is one leg bye, "Run out, 1 run" has no run, and "Bowled him! No ball!" is a
-  wicket. They could count, or get a line on the screen as a bare number does.
-- **Is "Single, out!" a wicket?** We take it as a single. After runs or a call, the way of getting out
-  has to be stated. It could be taken as a run out.
 - **Does "finishes the over" have to come directly after the name?** We take it anywhere later in the
   paragraph, so "Bowler: Lyon, who finishes the over" isn't marked. But nor is "Bowler: Lyon. Starc
   finishes the over with a maiden".
@@ -25,6 +18,7 @@
 8. A delivery's runs and wicket are those that its opening words state, whatever prose comes after.
 9. A change of bowler within an over is marked unless I've said that it's meant, and a change between
    overs never is, however often I correct earlier balls.
+10. A line of advice never changes the score, what there is to check, or the export.
 
 ## Other rules that a user would notice
 - "The other batter" is anyone who was or now is at the crease, apart from the new striker. Prose that
@@ -36,7 +30,9 @@
   describes the ball, and nothing after it is read.
 - An outcome's number is at most nine. "50 up", "2.30" and "Four-day" start notes.
 - A bare number after a call is prose even with "byes" before it, so "No ball, byes 4 past the keeper"
-  is one bye. The line that says so isn't something to check, and isn't exported.
+  is one bye.
+- For a line of advice, "2 wides" is a call too, and a symbol or an emoji is punctuation. A mark
+  within a word or a number isn't, so "not-out", "2.30" and "4/1" get no line.
 - "No ball, 1 run out" is a run and a wicket, unless "to", "towards", "into" or "of" comes next.
 - Apart from the forms in README.md, a part of an outcome that follows punctuation, "and" or "plus"
   has to end in punctuation, or a wicket in a name. "Two, run out chance missed" has no wicket. A name

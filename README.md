@@ -54,7 +54,7 @@ No wording can be read rightly every time, so watch the label as you type. These
   `Note:` in front.
 - The parts go in the order call, runs, wicket, so write `Wide, stumped`, `2 leg byes` and `1 run
   out`. Only a no-ball can be called later, with nothing but players' names before it. `Bowled him!
-  No ball!` is a wicket.
+  No ball!` is a wicket, `Stumped, wide!` is a legal ball, and `Single, out!` has no wicket.
 - The question mark has to come directly after the part. `Single, run out by Smith?` and `Single,
   run out Duckett? No` are wickets.
 - `1 run out` is a run and a wicket, so put a comma in `1 run, out on the leg side`.
@@ -62,6 +62,16 @@ No wording can be read rightly every time, so watch the label as you type. These
   `Out! Duckett was run out` are a bare `Out!`, which takes the striker.
 - A run out takes the batter whose name comes straight after it, so `Run out! Duckett's call` takes
   Duckett. With a name that isn't on the sheet, it takes the striker, and there's no warning.
+
+A line of advice under a delivery quotes words in its prose that may have been meant as the outcome,
+and gives a form that counts. They have to stand alone, with punctuation before them, and the
+paragraph's end or any punctuation but a question mark after. They can be:
+- a call that the ball doesn't have, except `wide` before a comma, which describes the ball;
+- `single`, or a number up to nine with or without `run` or `runs`, that isn't the ball's total;
+- `out` or `run out`, on a ball with no wicket.
+
+A paragraph has one such line at most, for a bare number after its call or else for the first of
+these. It's only on the screen, and isn't something to check.
 
 ## A miscounted over
 `Bowler:` is followed where it stands. If it changes the bowler within an over, it's marked with that
@@ -120,6 +130,8 @@ that return, so they don't rule out a panic, and they stop short of the screen a
   generated matches have every instruction, several innings, names that share words and wickets that
   name the batter. They're corrected through the editor's keys again and again, with Ctrl-K, undo,
   redo and reopening while flags stand.
+- Which words get a line of advice. That the line changes neither the score, the checks nor the
+  export is left to the compiler, which lets only the drawing code ask for it.
 - What a key or a paste puts into a paragraph, where the cursor goes, that a key isn't ignored, the
   names that Tab offers, and the screen.
 - Saving, which is tried with a failing disk, signals, a kill and two editors on one file. A kill can
@@ -131,7 +143,7 @@ test/run.stet types into the built program, and corrects a match of 450 overs.
 | In src/ | What it has |
 |-|-|
 | delivery, innings, bowling | The rules of scoring |
-| outcome, names, teams | Reading the text |
+| outcome, names, teams, advice | Reading the text, and the line about words that weren't counted |
 | game, instructions | The match and the labels that follow from the paragraphs |
 | commentary | Reworking after a correction, and the flags |
 | scorecard, export, file | What's printed and saved |

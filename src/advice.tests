@@ -22,6 +22,7 @@ const phrases: [(Str, Said)] = [
   ("Wides", :call(:wide)),
   ("wide ball", :call(:wide)),
   ("wd", :call(:wide)),
+  ("one wide", :call(:wide)),
   ("2 wides", :call(:wide)),
   ("No ball", :call(:no_ball)),
   ("no-ball", :call(:no_ball)),
@@ -59,7 +60,7 @@ test "a phrase that stands alone is quoted unless it's true of the ball, and cha
     for before in [", ", ",", "! ", ". ", "? ", " - ", "—", " (", "… "] {
       for after in ["", " ", ".", "! Oh", ", he says", " , he says", ")", " - no", "…"] {
         text = "{opening}{before}{words}{after}"
-        is_description = words == "wide" and after.contains(",")
+        is_description = words is "wide" | "one wide" and after.contains(",")
         expect_quoted(text, if facts.has(said) or is_description { none } else { some(words) })
         expect (text, outcome_of(text)) == (text, outcome_of(opening))
       }

@@ -104,7 +104,8 @@ fn Game.put_on(edit self, text: Str, edit problem: Text?) -> Text {
 const meant = "finishes the over"
 
 fn find_meant(text: Str) -> Size? {
-  names.starts(text).first_where(at => outcome.phrase(text, at, meant) is not none)
+  names.word_spans(text)
+    .first_where(word => outcome.phrase(text, word.start, meant) is not none)?.start
 }
 
 fn Game.award_penalty(edit self, text: Str) -> Text {

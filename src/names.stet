@@ -41,8 +41,9 @@ fn words(text: Str) -> List<Word> {
   }
 }
 
-// Where each word of `text` starts.
-pub fn starts(text: Str) -> List<Size> { words(text).map(word => word.start) }
+pub fn word_spans(text: Str) -> List<Span> {
+  words(text).map(word => Span { start: word.start, end: word.end })
+}
 
 // An initial isn't enough if the name has more to it, or every "a" would name A Smith.
 fn Word.identifies(self, name: [Word]) -> Bool {

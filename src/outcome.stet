@@ -15,6 +15,8 @@ pub data Outcome {
   // The name in "Out! Crawley is bowled", or "non-striker" in its place. It's prose, though it
   // comes before `end`.
   batter: Span? = none,
+  // Where the last part ends, if names come before it, as in "Caught Smith, no ball! Two runs".
+  late_end: Size? = none,
   // A number after the call that was left as prose, as it's written.
   uncounted: Text? = none,
 }
@@ -155,7 +157,7 @@ fn Outcome.read_late_call(edit self, text: Str, batters: [Batter], fielders: [Te
   if @ball.wicket?.method != some(:run_out) { @ball.wicket = none }
 
   // The names are prose, which a correction can flag.
-  if has_names { @end = names_start }
+  if has_names { (@late_end, @end) = (@end, names_start) }
 }
 
 fn players(batters: [Batter], fielders: [Text]) -> List<Text> {
