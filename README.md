@@ -124,14 +124,14 @@ that return, so they don't rule out a panic, and they stop short of the screen a
 ## What's only tested
 - Reading outcomes, instructions and names, and that a word within another player's full name isn't
   flagged. The forms above are tried with many kinds of punctuation, names and prose.
-- That a sound instruction is followed, who comes in next, which bowler is put on, the
-  bowlers' figures, the kinds of extras, a flag's message, and the printed scorecard and export.
-  These, the labels and the flags are compared with a separate, plain scorer and editor. Their
-  generated matches have every instruction, several innings, names that share words and wickets that
-  name the batter. They're corrected through the editor's keys again and again, with Ctrl-K, undo,
-  redo and reopening while flags stand.
-- Which words get a line of advice. That the line changes neither the score, the checks nor the
-  export is left to the compiler, which lets only the drawing code ask for it.
+- That a sound instruction is followed, who comes in next, which bowler is put on, the bowlers'
+  figures, the kinds of extras, a flag's or a mark's message, and the printed scorecard and export.
+  All but a mark's message are compared with a separate, plain scorer and editor, as are the labels
+  and the flags. Their generated matches have every instruction, several innings, names that share
+  words and wickets that name the batter. They're corrected through the editor's keys again and
+  again, with Ctrl-K, undo, redo and reopening while flags stand.
+- Which words get a line of advice. The line can't change the score, the checks or the export, since
+  a limit in package.stet lets only the drawing code ask for it.
 - What a key or a paste puts into a paragraph, where the cursor goes, that a key isn't ignored, the
   names that Tab offers, and the screen.
 - Saving, which is tried with a failing disk, signals, a kill and two editors on one file. A kill can
