@@ -55,15 +55,21 @@ fn main() {
   ])
 
   // The flag is still there in a new session. Then 450 overs are pasted in, and the first ball's
-  // correction is taken back, which changes who faced every one of them.
+  // correction is taken back, which changes who faced every one of them. Each Bowler: comes two
+  // balls into an over, so the first at each end is marked, and the rest change nothing.
   over = "two, and Abel works it away past the diving man at square leg\r".repeat(6)
   day = "Bowler: Zane\r{over}Bowler: York\r{over}".repeat(225)
   edit_match([
     ("", "1 paragraph to check"),
     ("\x1b[200~{day}\x1b[201~", "Kent 5407/0   450.2 overs"),
     (page_up.repeat(270), "┃ Team: Kent"),
-    ("\x1b[B\x1b[B{clear_line}two", "1,350 paragraphs to check"),
+    ("\x1b[B\x1b[B{clear_line}two", "1,352 paragraphs to check"),
     (export_key, "Exported"),
   ])
-  if not io.read_text("match-export.txt").contains("Kent 5406/0\n") { panic("the export is wrong") }
+  exported = io.read_text("match-export.txt")
+  if not exported.contains("Kent 5406/0\n")
+      or exported.count("[Check: Written with") != 1350
+      or exported.count("[Check: The over has had 2 balls") != 2 {
+    panic("the export is wrong")
+  }
 }
