@@ -1,9 +1,13 @@
 # Notes
 
 ## Open questions about the spec
-- **Does "finishes the over" have to come directly after the name?** We take it anywhere later in the
-  paragraph, so "Bowler: Lyon, who finishes the over" isn't marked. But nor is "Bowler: Lyon. Starc
-  finishes the over with a maiden".
+- **Should `Overs:` reach back if it's typed late?** We follow it where it stands, as we do `Target:`.
+  So it makes no earlier ball a free hit, and if the chase already has enough runs, it's won there with
+  all the balls so far counted. If that side is also all out, the `Overs:` is marked instead, since
+  nobody wins by 0 wickets.
+- **Did any saved match have a note that starts with "Overs:" or "Target:"?** It's now an instruction,
+  so "Overs: 12 left today" sets a limit, and "Target: 250" in a Test is marked. `Note:` in front makes
+  it prose again.
 
 ## Rules that must always hold
 1. The total is the batters' runs plus the extras.
@@ -15,17 +19,21 @@
    that paragraph.
 6. The editor never rewrites my prose.
 7. What I've typed isn't lost, and a file that isn't commentary is never saved over.
-8. A delivery's runs and wicket are those that its opening words state, whatever prose comes after.
+8. A delivery's runs and wicket are those that its opening words state, whatever prose comes after. Only
+   a free hit or the winning runs can take its wicket away.
 9. A change of bowler within an over is marked unless I've said that it's meant, and a change between
    overs never is, however often I correct earlier balls.
 10. A line of advice never changes the score, what there is to check, or the export.
+11. No delivery counts once the overs are up or the target is reached, and the result always agrees
+    with the scorecard and the target, however often I correct either innings.
+12. Unless I've set it, the target is always one more than the first innings' total.
+13. Nobody is out on a free hit except by a run out.
 
 ## Other rules that a user would notice
 - "The other batter" is anyone who was or now is at the crease, apart from the new striker. Prose that
   names only the new striker is taken to be right. Without a correction, nothing is flagged.
 - A wide or a no-ball carries the number of the ball that's still to be bowled: 0.2, 0.3 (wide), 0.3.
   The count of overs stays at 0.2.
-- For now there's no limit on overs or innings, and no free hit, target or result.
 - "3 wides" is three runs in all, so the batters ran two. "Wide four" is five wides. "Wide one" only
   describes the ball, and nothing after it is read.
 - An outcome's number is at most nine. "50 up", "2.30" and "Four-day" start notes.
@@ -50,8 +58,30 @@
 - A bare "Out!" or "Wicket!" takes the striker, and isn't credited to the bowler.
 - A no-ball counts as a ball faced, and a wide doesn't. Byes and leg byes, even from a no-ball, aren't
   charged to the bowler. Any four or six off the bat counts as a boundary.
-- Ten wickets end an innings. Later deliveries are kept and marked, but don't count until `Innings:`.
+- Ten wickets end an innings, and so does its limit. Later deliveries are kept and marked, but don't
+  count until `Innings:`. A penalty in between counts, and so raises the target.
 - `Innings:` with no name starts the other side's. Before any play, it chooses who bats first.
+- `Overs:` takes 1 to 99 and `Target:` 1 to 999, in digits, which words may follow. "20-over" is no
+  number, as "Four-day" is none.
+- `Overs:` can't be less than the overs that the innings has begun, so `Overs: 1` is marked after six
+  balls and a wide.
+- With a limit, each side bats once, so an `Innings:` or `Overs:` that would break that is marked.
+  `Innings:` can still end the first innings early, or name the chasing side again before it has played.
+- After a wicket on the last ball of the overs, nobody new comes in, even if it's a later `Overs:` that
+  makes it the last.
+- The chase starts at its `Innings:`, so a `Target:` before that is marked. A target that I've set
+  stays through a later `Overs:`.
+- The chase ends as soon as its total reaches the target, even by a penalty or a lower `Target:`. The
+  winning ball's runs all count, but a wicket on it doesn't.
+- One short of the target is a tie, and a win by runs is counted from that score. After the result,
+  only notes and team sheets can be followed.
+- The required rate is to two places, with halves rounded up.
+- The delivery after a no-ball is a free hit, and so is the one after a free hit that's a wide, whatever
+  notes or instructions come between. It doesn't carry into the next innings. A bare "Out!" on a free
+  hit is not out.
+- A bowler's share is a fifth of the limit as it stands at that ball, rounded up. A part of an over
+  counts as one, even a single wide. Their first delivery in each over beyond it counts, but is marked.
+  "Bowler 1" and "Bowler 2" are exempt.
 - Team sheets apply to the whole match, wherever they're typed. Unnamed players are "Batter 4" or
   "Bowler 1". Words in parentheses aren't part of a name, and nor is anything after a "(" that isn't
   closed.
@@ -60,6 +90,7 @@
 - A bowler stays on at their end until another is named. Two overs in a row count, with a warning.
 - An over has begun once it has had any delivery, even a wide. Naming the bowler who's already on is
   no change, but naming one in place of "Bowler 1" is. Ctrl-K doesn't clear that mark.
+- "Finishes the over" counts anywhere after the bowler's name.
 - A maiden is an over that one bowler bowled all of, with no run charged to them.
 - An instruction that can't be followed is marked and has no effect.
 - A name that two batters share means the one at the crease, except after `Batter:`, where it's marked.
