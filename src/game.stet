@@ -2,7 +2,7 @@
 // between calls, which is how a correction reworks the rest.
 import ./bowling { balls_per_over }
 import ./delivery { Delivery }
-import ./innings { Innings }
+import ./innings { Innings, Limit }
 import ./names { Span }
 import ./outcome { Outcome }
 import ./scorecard
@@ -23,7 +23,7 @@ pub type Reading =
 pub data Label {
   reading: Reading,
   crease: Crease,
-  // The number that a delivery here has, or would have. It's none once the side is all out.
+  // The number that a delivery here has, or would have. It's none once the innings has ended.
   next_ball: Text?,
   // How many bytes of the paragraph are its outcome or its keyword.
   head_size: Size = 0,
@@ -32,7 +32,7 @@ pub data Label {
   problem: Text? = none,
   // What was read of a delivery, from which the screen works out any line of advice.
   stated: Outcome? = none,
-  // Lines to show after the paragraph, about a wicket or the end of an over.
+  // Lines to show after the paragraph, about a wicket, or the end of an over or an innings.
   remarks: List<Text> = [],
 }
 
@@ -48,6 +48,8 @@ pub type Game {
   pub readonly teams: [Team; 2],
   pub readonly finished: List<Turn> = [],
   pub readonly current: Turn,
+  // The latest `Overs:`. A first innings that had already ended keeps its own limit.
+  pub readonly limit: Limit? = none,
   // The deliveries of the over in progress, or of the one that has just ended.
   pub readonly over: List<Delivery> = [],
   // One for each paragraph.
@@ -94,10 +96,12 @@ fn Game.follow(edit self, text: Str, sheet_problem: Problem?) -> Label {
   claim is_right(result, text, @teams, (old self).standing(), @standing())
 
   var label = Label { reading: :prose, crease: @crease(), next_ball: @next_ball() }
+  had_ended = @current.innings.has_ended()
   @read(text, sheet_problem, edit label) catch problem {
     (label.reading, label.problem) = (:ignored, problem.message)
   }
 
+  if not had_ended and scorecard.ending(self) is some(line) { label.remarks.push(line) }
   label
 }
 
@@ -116,7 +120,7 @@ fn Game.read(edit self, text: Str, sheet_problem: Problem?, edit label: Label) {
 
 fn Game.bowl(edit self, text: Str, found: Outcome, edit label: Label) {
   proved require found.ball.wicket?.takes_non_striker != some(true)
-  claim fails == (old @current.innings).is_all_out()
+  claim fails == (old @current.innings).has_ended()
   claim if fails { identical(self, old self) }
   claim label.crease == old label.crease and label.next_ball == old label.next_ball
   claim label.head_size == old label.head_size and label.name_in_head == old label.name_in_head
@@ -149,6 +153,10 @@ fn Game.require_play(self) {
   if @current.innings.is_all_out() {
     fail Problem { message: "Not counted, since the side is all out. Start the next with Innings:" }
   }
+
+  if @current.innings.is_out_of_overs() {
+    fail Problem { message: "Not counted, since the overs are up. Start the next with Innings:" }
+  }
 }
 
 pub fn Game.is_between_overs(self) -> Bool {
@@ -156,7 +164,7 @@ pub fn Game.is_between_overs(self) -> Bool {
 }
 
 fn Game.next_ball(self) -> Text? {
-  if @current.innings.is_all_out() { none } else { @current.innings.next_ball() }
+  if @current.innings.has_ended() { none } else { @current.innings.next_ball() }
 }
 
 pub fn Game.crease(self) -> Crease {

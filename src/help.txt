@@ -22,6 +22,12 @@ INSTRUCTIONS
   Innings: Australia   starts the next innings
   Note: Two slips      is prose, though it starts with an outcome
 
+LIMITED OVERS
+  Overs: 20            limits this innings and the next, from 1 to 99
+  Give it again after rain. It can't be less than the innings has had, and once
+  the first innings has ended, it's for the second alone. Each side bats once.
+  An innings ends at its limit, and later deliveries are marked and don't count.
+
 KEYS
   Enter                finish this paragraph, and go to the next ball
   Tab                  complete a name, and again for another

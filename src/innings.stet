@@ -6,6 +6,8 @@ import ./delivery { Delivery, Runs, Wicket }
 const players_per_side = 11
 const max_wickets = players_per_side - 1
 
+pub type Limit = Int where 1 <= it <= 99  // in overs
+
 // Each reason follows the batter's name.
 pub table Refusal | reason: Str {
   already_out     | "is already out"
@@ -57,9 +59,11 @@ pub type Innings {
   // Those who have just come in unasked. Until the next ball, another can be sent in instead.
   newcomers: List<Size> = [0, 1],
   pub readonly bowling: Bowling = Bowling.new(),
+  pub readonly limit: Limit? = none,
 } where striker < batters.size and non_striker < batters.size
   claim @total == @batters.sum(batter => batter.runs) + @extras.sum()
   claim @striker != @non_striker
+  claim if @limit is some(most) { @legal_balls <= most * 6 }
   // Nobody bats on after being out.
   claim @falls.size >= max_wickets
     or (@batters[@striker].dismissal is none and @batters[@non_striker].dismissal is none)
@@ -82,18 +86,19 @@ pub spec fn Innings.adds_only_penalty(self, was: Innings, runs: Int) -> Bool {
 // The name for a place that the team sheet doesn't fill.
 pub fn stand_in(place: Size) -> Text { "Batter {place + 1}" }
 
-pub fn Innings.new(names: [Text]) -> Innings {
+pub fn Innings.new(names: [Text], limit: Limit? = none) -> Innings {
   claim result.is_unplayed() and not result.bowling.is_mid_over()
 
   Innings {
     batters: List.filled_by(max(names.size, players_per_side), place => Batter {
       name: if place < names.size { names[place] } else { stand_in(place) },
     }),
+    limit,
   }
 }
 
 pub fn Innings.play(edit self, ball: Delivery) {
-  proved require not @is_all_out()
+  proved require not @has_ended()
 
   // Wides and no-balls never advance the ball count, and every other ball advances it by one.
   claim @legal_balls == old @legal_balls + if ball.call is :wide | :no_ball { 0 } else { 1 }
@@ -160,7 +165,7 @@ pub fn Innings.play(edit self, ball: Delivery) {
 
 // This lets a claim say that a ball was played.
 pub fn Innings.after(self, ball: Delivery) -> Innings {
-  require not @is_all_out()
+  require not @has_ended()
 
   var played = copy self
   played.play(ball)
@@ -206,15 +211,37 @@ pub fn Innings.is_at_crease(self, batter: Size) -> Bool {
   batter == @striker or batter == @non_striker
 }
 
+// A newcomer doesn't come in after all if the overs are up, even by a limit that's given later.
+pub fn Innings.is_batting(self, batter: Size) -> Bool {
+  @is_at_crease(batter) and not (@is_out_of_overs() and @newcomers.has(batter))
+}
+
 // Everyone who has come in, in order, including any newcomer.
 pub fn Innings.appearances(self) -> List<Size> {
   var appeared = copy @order
-  _ = appeared.push_unique(@striker)
-  _ = appeared.push_unique(@non_striker)
+  if @is_batting(@striker) { _ = appeared.push_unique(@striker) }
+  if @is_batting(@non_striker) { _ = appeared.push_unique(@non_striker) }
   appeared
 }
 
 pub fn Innings.is_all_out(self) -> Bool { @falls.size >= max_wickets }
+
+pub fn Innings.balls_left(self) -> Size? { (try @limit) * balls_per_over - @legal_balls }
+
+pub fn Innings.is_out_of_overs(self) -> Bool { @balls_left() == some(0) }
+
+pub fn Innings.has_ended(self) -> Bool { @is_all_out() or @is_out_of_overs() }
+
+// Whether anything has happened that the scorecard has to keep.
+pub fn Innings.has_begun(self) -> Bool { @legal_balls > 0 or @total > 0 or not @falls.is_empty() }
+
+// Returns false if the innings has begun more overs than that, even with just a wide.
+pub fn Innings.limit_to(edit self, limit: Limit) -> Bool {
+  balls = limit * balls_per_over
+  if @legal_balls > balls or (@legal_balls == balls and @bowling.is_mid_over()) { return false }
+  @limit = limit
+  true
+}
 
 fn Innings.change_strike(edit self) { swap(edit @striker, edit @non_striker) }
 

@@ -8,7 +8,7 @@ const bowled = Delivery { wicket: Wicket { method: :bowled } }
 fn after(balls: [Delivery]) -> Innings {
   var innings = Innings.new(["Ann", "Bea", "Cat"])
   for ball in balls {
-    if innings.is_all_out() { panic("no test plays on after the last wicket") }
+    if innings.has_ended() { panic("no test plays on after the end") }
     innings.play(ball)
   }
 

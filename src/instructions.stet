@@ -3,7 +3,7 @@ part of game
 
 import ./delivery { Wicket }
 
-type Keyword = team | innings | bowler | batter | strike | retired | penalty | note
+type Keyword = team | overs | innings | bowler | batter | strike | retired | penalty | note
 
 // Returns the paragraph's keyword, and where the colon after it ends.
 fn instruction(text: Str) -> (Keyword, Size)? {
@@ -49,6 +49,7 @@ fn Game.obey(edit self, keyword: Keyword, text: Str, edit problem: Text?) -> Rea
   match keyword {
     :note => :prose
     :team => :instruction("Team sheet")
+    :overs => :instruction(@set_limit(text))
     :innings => :instruction(@start_innings(text))
     :bowler => :instruction(@put_on(text, edit problem))
     :penalty => :instruction(@award_penalty(text))
@@ -64,6 +65,36 @@ fn Game.obey(edit self, keyword: Keyword, text: Str, edit problem: Text?) -> Rea
   }
 }
 
+const bats_once = "With a limit on overs, each side bats once"
+
+fn Game.set_limit(edit self, text: Str) -> Text {
+  limit = read_limit(text)
+    else fail Problem { message: "Write it as Overs: 20, with a whole number from 1 to 99" }
+  if @finished.size > 1 or @has_batted(@current.side) { fail Problem { message: bats_once } }
+
+  is_for_next = @finished.is_empty() and @current.innings.has_ended()
+  if not is_for_next and not @current.innings.limit_to(limit) {
+    fail Problem {
+      message: "This innings has already had more than {limit.with_noun("over", "overs")}",
+    }
+  }
+
+  @limit = limit
+  whose = if is_for_next {
+    "for {@fielding().name}"
+  } else if @finished.is_empty() {
+    "a side"
+  } else {
+    "for {@batting().name}"
+  }
+
+  "{limit.with_noun("over", "overs")} {whose}"
+}
+
+fn read_limit(text: Str) -> Limit? { Limit.of(try outcome.digits_at_start(text)) }
+
+fn Game.has_batted(self, side: Side) -> Bool { @finished.any(turn => turn.side == side) }
+
 // An innings in which nothing has happened is replaced, so this also says who bats first.
 fn Game.start_innings(edit self, text: Str) -> Text {
   side = if text.is_blank() {
@@ -72,13 +103,11 @@ fn Game.start_innings(edit self, text: Str) -> Text {
     Side(found(names.leading(text, @teams.map(team => team.name), allows_initial: false), "team"))
   }
 
-  ended = replace(edit @current, Turn { side, innings: Innings.new(@teams[side].players) })
-  if ended.innings.legal_balls > 0
-      or ended.innings.total > 0
-      or not ended.innings.falls.is_empty() {
-    @finished.push(ended)
-  }
+  bats_again = @has_batted(side) or (side == @current.side and @current.innings.has_begun())
+  if @limit is not none and bats_again { fail Problem { message: bats_once } }
 
+  ended = replace(edit @current, Turn { side, innings: Innings.new(@teams[side].players, @limit) })
+  if ended.innings.has_begun() { @finished.push(ended) }
   @over.clear()
   "{@batting().name} to bat"
 }

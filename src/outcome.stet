@@ -285,6 +285,12 @@ fn named_way_out(text: Str, at: Size, batters: [Batter]) -> HowOut? {
 
 pub fn number_at_start(text: Str) -> Runs? { number(text, 0)?.value }
 
+// Reads the 20 of "20 a side", but nothing of "2.3" or "2nd".
+pub fn digits_at_start(text: Str) -> Int? {
+  (digits, rest) = unicode.split_prefix_where(text.trim_start(), char => char.is_digit())
+  if continues_word(rest, is_number: true) { none } else { digits.to_int() }
+}
+
 fn number(text: Str, at: Size) -> Found<Runs>? {
   for value, word in number_words {
     if (phrase(text, at, word) else phrase(text, at, "{value}")) is some(end) {

@@ -37,8 +37,9 @@ pub fn scoreboard(scored: Game) {
   })
 
   ui.row(gap: 3, padding: (1, 0), () => {
-    if current.is_all_out() {
-      return ui.label("All out. Type Innings: to start the next.", style: keyword)
+    if current.has_ended() {
+      reason = if current.is_all_out() { "All out" } else { "The overs are up" }
+      return ui.label("{reason}. Type Innings: to start the next.", style: keyword)
     }
 
     ui.label("On strike: {batter_line(current.batters[current.striker])}", style: strong)

@@ -17,7 +17,7 @@ fn innings_card(team: Str, innings: Innings) -> Text {
     batter = innings.batters[place]
     rows.push([
       batter.name,
-      status(batter, innings.is_at_crease(place)),
+      status(batter, innings.is_batting(place)),
       "{batter.runs}",
       "{batter.balls}",
       "{batter.fours}",
@@ -120,13 +120,19 @@ pub fn remarks(game: Game, bowler: Str) -> List<Text> {
     lines.push("{batter.name} {status(batter, false)} {batter.runs} ({batter.balls})")
   }
 
-  if innings.is_all_out() {
-    lines.push("{game.batting().name} all out for {innings.total}")
-  } else if ball.is_legal() and innings.legal_balls % balls_per_over == 0 {
+  if not innings.is_all_out() and ball.is_legal() and innings.legal_balls % balls_per_over == 0 {
     runs = game.over.sum(each => each.team_runs()).with_noun("run", "runs")
     standing = "{game.batting().name} {innings.score()}, {bowler_line(innings, bowler)}"
     lines.push("End of over {innings.legal_balls / balls_per_over} ({runs}): {standing}")
   }
 
   lines
+}
+
+// The line that says how the innings has ended, if it has.
+pub fn ending(game: Game) -> Text? {
+  innings = game.current.innings
+  if innings.is_all_out() { return "{game.batting().name} all out for {innings.total}" }
+  if not innings.is_out_of_overs() { return none }
+  "End of innings: the overs are up, with {game.batting().name} {innings.score()}"
 }

@@ -1,0 +1,154 @@
+// Limited-overs matches, typed into the editor and read back from its screen and its export.
+import extra/term_ui as ui
+import ./app { App }
+import ./commentary { Commentary, Paragraph }
+import ./export
+import ./innings { Limit }
+import ./matches
+import ./scorecard
+import ./view
+
+const sheets = "Team: England: Zak Crawley, Ben Duckett, Ollie Pope|"
+  + "Team: Australia: Travis Head, Steve Smith, Mitchell Starc"
+
+fn dots(count: Size) -> Text { List.filled(count, "dot").join("|") }
+
+// England make 11/0 in two overs.
+const first = "four|wide|six|{dots(10)}"
+
+type Desk { state: view.State }
+
+// The paragraphs are divided by bars.
+fn unlimited(paragraphs: Str) -> Desk {
+  written = "{sheets}|{paragraphs}".split('|').map(text => Paragraph { text })
+  Desk { state: view.State { app: App.new(Commentary.new(written)) } }
+}
+
+fn two_overs(paragraphs: Str) -> Desk { unlimited("Overs: 2|{paragraphs}") }
+
+// Returns the screen, which is 80 columns wide.
+fn Desk.press(edit self, keys: Str) -> Text {
+  var session = ui.Session.new((80, 70), view.theme)
+  edit state = @state
+  _ = session.render((edit provider) => with ui.View = edit provider { view.show(edit state) })
+  session.send_keys(keys)
+  session.render((edit provider) => with ui.View = edit provider { view.show(edit state) }).text()
+}
+
+fn Desk.write(edit self, paragraphs: Str) { _ = @press(paragraphs.replace("|", "\r") + "\r") }
+
+// Retypes the first paragraph that says `was`.
+fn Desk.change(edit self, was: Str, now: Str) {
+  at = @written().paragraphs.find_where(each => each.text == was) else panic("there's no {was}")
+  _ = @press("\x1b[A".repeat(@state.app.position - at) + "\x15{now}\r")
+}
+
+fn Desk.written(self) -> Frozen<Commentary> { @state.app.written() }
+
+fn Desk.screen(self) -> Text {
+  var shown = copy self
+  shown.press("")
+}
+
+// What's above the line.
+fn Desk.top(self) -> Text { @screen().cut_text("───").0 }
+
+fn Desk.expect_top(self, expected: [Str]) {
+  top = @top()
+  for text in expected { expect top.contains(text) }
+}
+
+fn Desk.card(self) -> List<Text> { matches.rows(scorecard.text(@written().game)) }
+
+// The paragraphs that need checking, with the number of any that's a delivery.
+fn Desk.marked(self) -> List<Text> {
+  written = @written()
+  var found = List<Text>()
+  for at, paragraph in written.paragraphs {
+    if not written.needs_check(at) { continue }
+    found.push(match written.game.labels[at].reading {
+      :delivery(number, _, _) => "{number} {paragraph.text}"
+      else => paragraph.text
+    })
+  }
+
+  found
+}
+
+fn Desk.last_remarks(self) -> List<Text> {
+  @written().game.labels.last()?.remarks else panic("there's a paragraph")
+}
+
+// After `before`, the instruction is marked for that reason, and changes nothing.
+fn expect_refused(before: Desk, instruction: Str, reason: Str) {
+  var after = copy before
+  after.write(instruction)
+  expect after.marked() == before.marked() + [copy instruction]
+  expect after.written().game.labels.last()?.problem is some(problem) and problem.contains(reason)
+  expect after.top() == before.top() and after.card() == before.card()
+  expect after.written().game.limit == before.written().game.limit
+}
+
+test "an innings ends at its limit, with a line that says so" {
+  var desk = two_overs(first)
+  ending = "End of innings: the overs are up, with England 11/0"
+  expect desk.last_remarks() == ["End of over 2 (0 runs): England 11/0, Bowler 2 1.0-1-0-0", ending]
+  expect export.text(desk.written()).contains("-- {ending} --")
+
+  desk.write("single|Bowler: Starc")
+  expect desk.marked() == ["single", "Bowler: Starc"] and desk.last_remarks().is_empty()
+  desk.expect_top(["England 11/0   2.0 overs", "The overs are up. Type Innings:"])
+
+  desk.change("Overs: 2", "Overs: 3")
+  desk.expect_top(["England 12/0   2.1 overs"])
+}
+
+test "Overs: takes a whole number from 1 to 99, which words may follow" {
+  for (text, limit) in [("1", 1), ("99", 99), ("5 a side", 5), ("20.", 20), (" 8, after rain", 8)] {
+    expect unlimited("overs:{text}").written().game.limit == Limit.of(limit)
+  }
+
+  text = each("0", "2.3", "100", "", "five", "-5", "2nd", "1,000", "99999999999999999999")
+  expect_refused(two_overs("dot"), "Overs: {text}", "from 1 to 99")
+}
+
+test "a limit can't be less than the innings has had, and ends it if it's just that" {
+  expect_refused(two_overs("{dots(6)}|{each("dot", "wide")}"), "Overs: 1", "more than 1 over")
+
+  desk = two_overs("{dots(6)}|Overs: 1")
+  expect desk.marked().is_empty()
+  expect desk.last_remarks() == ["End of innings: the overs are up, with England 0/0"]
+  desk.expect_top(["The overs are up"])
+}
+
+test "once the first innings has ended, a limit is for the second alone" {
+  limit = each(1, 3)
+  desk = two_overs("{first}|Overs: {limit}|single|Innings:|{dots(limit * 6)}|two")
+  expect desk.marked() == ["single", "two"]
+  expect desk.card().filter(row => row.starts_with("Total"))
+    == ["Total (0 wickets, 2.0 overs) 11", "Total (0 wickets, {limit}.0 overs) 0"]
+}
+
+test "with a limit, each side bats once" {
+  expect_refused(two_overs(first), "Innings: England", "bats once")
+  expect_refused(two_overs("{first}|Innings:"), "Innings:", "bats once")
+  expect_refused(
+    two_overs("{first}|Innings:|dot"),
+    each("Innings:", "Innings: Australia"),
+    "bats once",
+  )
+  expect_refused(unlimited("dot|Innings: England"), "Overs: 2", "bats once")
+  expect_refused(unlimited("dot|Innings:|dot|Innings:"), "Overs: 2", "bats once")
+  expect two_overs("Innings: Australia|dot|Innings:|Innings: England|dot").marked().is_empty()
+}
+
+test "nobody new comes in after a wicket on the last ball" {
+  card = each([two_overs("{dots(11)}|bowled"), unlimited("{dots(11)}|bowled|Overs: 2")]).card()
+  expect card.has("Zak Crawley not out 0 6 0 0")
+  expect card.any(row => row.starts_with("Not batted: Ollie Pope, "))
+}
+
+test "nor does a batter who has retired come back then" {
+  desk = two_overs("{dots(3)}|Retired: Crawley|{"bowled|".repeat(8)}bowled")
+  expect desk.card().has("Zak Crawley retired not out 0 3 0 0")
+}
