@@ -1,6 +1,7 @@
 // Works out the match from its paragraphs. It always starts from the first one and keeps nothing
 // between calls, which is how a correction reworks the rest.
 import ./bowling { balls_per_over }
+import ./chase { Chase }
 import ./delivery { Delivery }
 import ./innings { Innings, Limit }
 import ./names { Span }
@@ -32,7 +33,8 @@ pub data Label {
   problem: Text? = none,
   // What was read of a delivery, from which the screen works out any line of advice.
   stated: Outcome? = none,
-  // Lines to show after the paragraph, about a wicket, or the end of an over or an innings.
+  // Lines to show after the paragraph, about a wicket, or the end of an over, an innings or the
+  // match.
   remarks: List<Text> = [],
 }
 
@@ -96,12 +98,13 @@ fn Game.follow(edit self, text: Str, sheet_problem: Problem?) -> Label {
   claim is_right(result, text, @teams, (old self).standing(), @standing())
 
   var label = Label { reading: :prose, crease: @crease(), next_ball: @next_ball() }
-  had_ended = @current.innings.has_ended()
+  (had_ended, was_decided) = (@current.innings.has_ended(), @is_decided())
   @read(text, sheet_problem, edit label) catch problem {
     (label.reading, label.problem) = (:ignored, problem.message)
   }
 
   if not had_ended and scorecard.ending(self) is some(line) { label.remarks.push(line) }
+  if not was_decided and scorecard.result_line(self) is some(line) { label.remarks.push(line) }
   label
 }
 
@@ -120,7 +123,7 @@ fn Game.read(edit self, text: Str, sheet_problem: Problem?, edit label: Label) {
 
 fn Game.bowl(edit self, text: Str, found: Outcome, edit label: Label) {
   proved require found.ball.wicket?.takes_non_striker != some(true)
-  claim fails == (old @current.innings).has_ended()
+  claim fails == ((old @current.innings).has_ended() or (old self).is_decided())
   claim if fails { identical(self, old self) }
   claim label.crease == old label.crease and label.next_ball == old label.next_ball
   claim label.head_size == old label.head_size and label.name_in_head == old label.name_in_head
@@ -133,8 +136,9 @@ fn Game.bowl(edit self, text: Str, found: Outcome, edit label: Label) {
 
   @require_play()
   var ball = found.ball
+  if @is_winning(ball) { ball.wicket = none }
   if edit ball.wicket is some(wicket) { label.problem = @name_wicket(edit wicket, text, found) }
-  label.stated = found
+  label.stated = Outcome { ..found, ball }
 
   if @is_between_overs() { @over.clear() }
   edit innings = @current.innings
@@ -149,7 +153,32 @@ fn Game.bowl(edit self, text: Str, found: Outcome, edit label: Label) {
   label.remarks = scorecard.remarks(self, label.crease.bowler)
 }
 
+fn Game.is_winning(self, ball: Delivery) -> Bool {
+  @chase() is some(state) and state.total + ball.team_runs() >= state.target
+}
+
+// With a limit, the second innings is a chase.
+pub fn Game.chase(self) -> Chase? {
+  first = try @finished.first()
+  innings = @current.innings
+  Chase {
+    target: first.innings.total + 1,
+    total: innings.total,
+    wickets: innings.falls.size,
+    balls_left: try innings.balls_left(),
+  }
+}
+
+pub fn Game.is_decided(self) -> Bool { @chase() is some(state) and state.result() is not none }
+
+fn Game.require_undecided(self) {
+  if @is_decided() {
+    fail Problem { message: "Not counted, since the match is over" }
+  }
+}
+
 fn Game.require_play(self) {
+  @require_undecided()
   if @current.innings.is_all_out() {
     fail Problem { message: "Not counted, since the side is all out. Start the next with Innings:" }
   }
@@ -164,7 +193,7 @@ pub fn Game.is_between_overs(self) -> Bool {
 }
 
 fn Game.next_ball(self) -> Text? {
-  if @current.innings.has_ended() { none } else { @current.innings.next_ball() }
+  if @current.innings.has_ended() or @is_decided() { none } else { @current.innings.next_ball() }
 }
 
 pub fn Game.crease(self) -> Crease {

@@ -27,6 +27,9 @@ LIMITED OVERS
   Give it again after rain. It can't be less than the innings has had, and once
   the first innings has ended, it's for the second alone. Each side bats once.
   An innings ends at its limit, and later deliveries are marked and don't count.
+  The chase's target is the first innings' total plus one. It ends on reaching
+  that: the winning ball's runs all count, but a wicket on it doesn't. One short
+  is a tie. After the result, only notes and team sheets can be followed.
 
 KEYS
   Enter                finish this paragraph, and go to the next ball

@@ -4,7 +4,7 @@ import ./bowling { Bowling, balls_per_over }
 import ./delivery { Delivery, Runs, Wicket }
 
 const players_per_side = 11
-const max_wickets = players_per_side - 1
+pub const max_wickets = players_per_side - 1
 
 pub type Limit = Int where 1 <= it <= 99  // in overs
 

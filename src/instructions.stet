@@ -46,6 +46,7 @@ fn Game.obey(edit self, keyword: Keyword, text: Str, edit problem: Text?) -> Rea
       and if keyword is :note { result is :prose } else { result is :instruction(_) }
   }
 
+  if keyword is not :note | :team { @require_undecided() }
   match keyword {
     :note => :prose
     :team => :instruction("Team sheet")
@@ -71,6 +72,15 @@ fn Game.set_limit(edit self, text: Str) -> Text {
   limit = read_limit(text)
     else fail Problem { message: "Write it as Overs: 20, with a whole number from 1 to 99" }
   if @finished.size > 1 or @has_batted(@current.side) { fail Problem { message: bats_once } }
+
+  // Otherwise the side would win by no wickets.
+  if @finished is [first]
+      and @current.innings.is_all_out()
+      and @current.innings.total > first.innings.total {
+    fail Problem {
+      message: "{@batting().name} reached the target before they were all out. Put Overs: earlier",
+    }
+  }
 
   is_for_next = @finished.is_empty() and @current.innings.has_ended()
   if not is_for_next and not @current.innings.limit_to(limit) {

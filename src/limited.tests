@@ -152,3 +152,101 @@ test "nor does a batter who has retired come back then" {
   desk = two_overs("{dots(3)}|Retired: Crawley|{"bowled|".repeat(8)}bowled")
   expect desk.card().has("Zak Crawley retired not out 0 3 0 0")
 }
+
+// The last paragraph decided the match, and the result is in each of its places.
+fn Desk.expect_result(self, line: Str) {
+  @expect_top([" {line}\n"])
+  expect @last_remarks().last() is some(remark) and remark == line
+  expect @screen().contains("│ {line.first_bytes(40)}")
+  exported = export.text(@written())
+  expect exported.contains("-- {line} --\n\nSCORECARD\n\n{line}\n\nEngland ")
+  expect exported.count(line) == 2
+}
+
+test "the result follows each correction of the first innings" {
+  won = "Australia won by 9 wickets with 9 balls left"
+  var desk = two_overs("{first}|Innings:|six|bowled|six")
+  desk.expect_result(won)
+
+  desk.write("dot")
+  desk.expect_top(["Australia 12/1   0.3 overs"])
+  expect desk.marked() == ["dot"]
+
+  desk.change("four", "six")
+  expect desk.marked().is_empty()
+    and desk.screen().contains("   0.4 •      Starc        12/1 │ dot")
+  expect not desk.screen().contains("won") and not export.text(desk.written()).contains("won")
+
+  _ = desk.press("\x1a")
+  desk.expect_top([won])
+}
+
+// Australia are 10/0, and need two from the last ball.
+const last_ball = "{first}|Innings:|six|four|{dots(9)}"
+
+test "the last ball can win, tie or lose" {
+  (ball, score, line) = each([
+    ("dot", "10/0", "England won by 1 run"),
+    ("single", "11/0", "Match tied"),
+    ("four", "14/0", "Australia won by 10 wickets"),
+    ("two, run out", "12/0", "Australia won by 10 wickets"),
+    ("two, run out Starc", "12/0", "Australia won by 10 wickets"),
+    ("1 run out", "11/1", "Match tied"),
+    ("bowled", "10/1", "England won by 1 run"),
+    ("wide|wide, stumped", "12/0", "Australia won by 10 wickets with 1 ball left"),
+  ])
+  desk = two_overs("{last_ball}|{ball}")
+  desk.expect_result(line)
+  desk.expect_top(["Australia {score} "])
+  expect desk.marked().is_empty()
+  expect desk.card().any(row => row.starts_with("Not batted: Mitchell Starc, "))
+}
+
+test "the last wicket ends the chase, unless it's on the winning ball" {
+  (balls, line) = each([
+    ("bowled", "England won by 11 runs"),
+    ("six|five, run out", "Match tied"),
+    ("six|six, run out", "Australia won by 1 wicket with 1 ball left"),
+  ])
+  two_overs("{first}|Innings:|{"bowled|".repeat(9)}{balls}").expect_result(line)
+}
+
+test "a penalty can raise the target, or win the match" {
+  desk = two_overs("{first}|Penalty: 5|Innings:|six|six|Penalty: 5")
+  desk.expect_result("Australia won by 10 wickets with 10 balls left")
+  desk.expect_top(["Australia 17/0"])
+  expect_refused(desk, "Penalty: 5", "the match is over")
+}
+
+test "after the result, only notes and team sheets can be followed" {
+  var desk = two_overs("{last_ball}|{each("dot", "four")}")
+  for text in [
+    "wide", "Overs: 3", "Innings:", "Bowler: Pope", "Batter: Head", "Strike: Head", "Retired: Head",
+  ] {
+    expect_refused(desk, text, "the match is over")
+  }
+
+  desk.change("Team: England: Zak Crawley, Ben Duckett, Ollie Pope", "Team: England")
+  desk.write("Note: Two points|What a game")
+  expect desk.marked().is_empty()
+
+  late =
+    Commentary.new("Overs: 1|four|Innings:|six|{sheets}".split('|').map(text => Paragraph { text }))
+  expect late.check_count() == 0 and scorecard.text(late.game).starts_with("Australia won")
+}
+
+test "a late Overs: can decide the match, but not by no wickets" {
+  two_overs("{first}|Innings:|{dots(6)}|Overs: 1").expect_result("England won by 11 runs")
+  unlimited("four|Innings:|six|Overs: 2")
+    .expect_result("Australia won by 10 wickets with 11 balls left")
+
+  all_out = "bowled|".repeat(9) + "bowled"
+  unlimited("four|Innings:|four|{all_out}|Overs: 2").expect_result("Match tied")
+  expect_refused(unlimited("four|Innings:|six|{all_out}"), "Overs: 2", "Put Overs: earlier")
+}
+
+test "a match with no limit has no result" {
+  desk = unlimited("four|Innings:|six|six")
+  expect desk.marked().is_empty() and desk.card()[0] == "England 4/0"
+  desk.expect_top(["Australia 12/0", "On strike"])
+}

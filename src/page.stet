@@ -37,6 +37,7 @@ pub fn scoreboard(scored: Game) {
   })
 
   ui.row(gap: 3, padding: (1, 0), () => {
+    if scorecard.result_line(scored) is some(line) { return ui.text(line, style: strong) }
     if current.has_ended() {
       reason = if current.is_all_out() { "All out" } else { "The overs are up" }
       return ui.label("{reason}. Type Innings: to start the next.", style: keyword)

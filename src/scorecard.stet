@@ -5,9 +5,15 @@ import ./game { Game }
 import ./innings { Batter, Dismissal, Extras, Innings, overs }
 
 pub fn text(game: Game) -> Text {
-  (game.finished + [game.current])
+  cards = (game.finished + [game.current])
     .map(turn => innings_card(game.teams[turn.side].name, turn.innings))
     .join("\n")
+  if result_line(game) is some(line) { "{line}\n\n{cards}" } else { cards }
+}
+
+pub fn result_line(game: Game) -> Text? {
+  decided = try (try game.chase()).result()
+  decided.text(game.batting().name, game.fielding().name)
 }
 
 fn innings_card(team: Str, innings: Innings) -> Text {
