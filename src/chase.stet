@@ -1,4 +1,5 @@
 // The second innings of a limited-overs match: what's still needed, and the result.
+import ./bowling { balls_per_over }
 import ./innings { max_wickets }
 
 pub data Chase { target: Size, total: Size, wickets: Size, balls_left: Size }
@@ -11,6 +12,20 @@ pub fn Chase.result(self) -> Result? {
   if @balls_left > 0 and @wickets < max_wickets { return none }
   short_of_tie = @target - 1 - @total
   if short_of_tie == 0 { :tied } else { :lost(short_of_tie) }
+}
+
+pub fn Chase.need(self) -> Text {
+  require @result() is none
+
+  "Need {@target - @total} from {@balls_left.with_noun("ball", "balls")}"
+}
+
+// The runs that are needed per over, to two places with halves rounded up.
+pub fn Chase.required_rate(self) -> Text {
+  require @result() is none
+
+  hundredths = ((@target - @total) * balls_per_over * 200 + @balls_left) / (@balls_left * 2)
+  "{hundredths / 100}.{(hundredths % 100).zero_pad(2)}"
 }
 
 pub fn Result.text(self, chasing: Str, defending: Str) -> Text {
@@ -28,3 +43,7 @@ pub fn Result.text(self, chasing: Str, defending: Str) -> Text {
     :lost(runs) => "{defending} won by {runs.with_noun("run", "runs")}"
   }
 }
+
+expect Chase { target: 3, total: 0, wickets: 0, balls_left: 16 }.required_rate() == "1.13"
+expect Chase { target: 9, total: 8, wickets: 0, balls_left: 594 }.required_rate() == "0.01"
+expect Chase { target: 1, total: 0, wickets: 0, balls_left: 9 }.required_rate() == "0.67"

@@ -30,6 +30,7 @@ LIMITED OVERS
   The chase's target is the first innings' total plus one. It ends on reaching
   that: the winning ball's runs all count, but a wicket on it doesn't. One short
   is a tie. After the result, only notes and team sheets can be followed.
+  The top of the screen has the target, what's needed and the rate per over.
 
 KEYS
   Enter                finish this paragraph, and go to the next ball

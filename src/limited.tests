@@ -176,6 +176,7 @@ test "the result follows each correction of the first innings" {
   expect desk.marked().is_empty()
     and desk.screen().contains("   0.4 •      Starc        12/1 │ dot")
   expect not desk.screen().contains("won") and not export.text(desk.written()).contains("won")
+  desk.expect_top(["Target 14   Need 2 from 8 balls   Required rate 1.50"])
 
   _ = desk.press("\x1a")
   desk.expect_top([won])
@@ -214,7 +215,7 @@ test "the last wicket ends the chase, unless it's on the winning ball" {
 test "a penalty can raise the target, or win the match" {
   desk = two_overs("{first}|Penalty: 5|Innings:|six|six|Penalty: 5")
   desk.expect_result("Australia won by 10 wickets with 10 balls left")
-  desk.expect_top(["Australia 17/0"])
+  desk.expect_top(["Australia 17/0", "Target 17\n"])
   expect_refused(desk, "Penalty: 5", "the match is over")
 }
 
@@ -249,4 +250,26 @@ test "a match with no limit has no result" {
   desk = unlimited("four|Innings:|six|six")
   expect desk.marked().is_empty() and desk.card()[0] == "England 4/0"
   desk.expect_top(["Australia 12/0", "On strike"])
+  expect not desk.top().contains("Target")
+}
+
+test "the top of the screen and each over's line say what's needed" {
+  var desk = two_overs("{first}|single")
+  desk.expect_top(["Limit 2 overs"])
+  desk.write("Innings:")
+  desk.expect_top(["Target 12   Need 12 from 12 balls   Required rate 6.00"])
+  desk.write("four")
+  desk.expect_top(["Target 12   Need 8 from 11 balls   Required rate 4.36"])
+  desk.write(dots(5))
+  expect desk.last_remarks()
+    == ["End of over 1 (4 runs): Australia 4/0, Bowler 1 1.0-0-4-0. Need 8 from 6 balls"]
+
+  two_overs("{last_ball}|wide").expect_top(["Need 1 from 1 ball "])
+  two_overs("{first}|Overs: 1|Innings:").expect_top(["Need 12 from 6 balls"])
+}
+
+test "nothing is needed once the match is decided" {
+  desk = two_overs("{first}|Innings:|{each("{dots(12)}", "{dots(4)}|six|six")}")
+  expect desk.last_remarks()[0].starts_with("End of over") and not desk.top().contains("Need")
+  expect not desk.last_remarks().any(line => line.contains("Need"))
 }

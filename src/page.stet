@@ -63,6 +63,20 @@ pub fn scoreboard(scored: Game) {
 
     ui.styled_text(marks, wraps: false, width: :fill)
   })
+
+  if scored.limit is not none { ui.row(gap: 3, padding: (1, 0), () => limited_overs(scored)) }
+}
+
+fn limited_overs(scored: Game) {
+  if scored.chase() is some(chase) {
+    ui.label("Target {chase.target}")
+    if chase.result() is none {
+      ui.label(chase.need(), style: strong)
+      ui.label("Required rate {chase.required_rate()}")
+    }
+  } else if scored.current.innings.limit is some(limit) {
+    ui.label("Limit {limit.with_noun("over", "overs")}")
+  }
 }
 
 fn batter_line(batter: Batter) -> Text { "{batter.name} {batter.runs} ({batter.balls})" }

@@ -129,7 +129,13 @@ pub fn remarks(game: Game, bowler: Str) -> List<Text> {
   if not innings.is_all_out() and ball.is_legal() and innings.legal_balls % balls_per_over == 0 {
     runs = game.over.sum(each => each.team_runs()).with_noun("run", "runs")
     standing = "{game.batting().name} {innings.score()}, {bowler_line(innings, bowler)}"
-    lines.push("End of over {innings.legal_balls / balls_per_over} ({runs}): {standing}")
+    need = if game.chase() is some(chase) and chase.result() is none {
+      ". {chase.need()}"
+    } else {
+      ""
+    }
+
+    lines.push("End of over {innings.legal_balls / balls_per_over} ({runs}): {standing}{need}")
   }
 
   lines
