@@ -2,6 +2,9 @@
 import ./bowling { balls_per_over }
 import ./innings { max_wickets }
 
+// A target that the commentator gives.
+pub type Target = Int where 1 <= it <= 999
+
 pub data Chase { target: Size, total: Size, wickets: Size, balls_left: Size }
 
 // These are for the side that bats second.

@@ -1,7 +1,7 @@
 // Works out the match from its paragraphs. It always starts from the first one and keeps nothing
 // between calls, which is how a correction reworks the rest.
 import ./bowling { balls_per_over }
-import ./chase { Chase }
+import ./chase { Chase, Target }
 import ./delivery { Delivery }
 import ./innings { Innings, Limit }
 import ./names { Span }
@@ -52,6 +52,8 @@ pub type Game {
   pub readonly current: Turn,
   // The latest `Overs:`. A first innings that had already ended keeps its own limit.
   pub readonly limit: Limit? = none,
+  // The latest `Target:`.
+  given_target: Target? = none,
   // The deliveries of the over in progress, or of the one that has just ended.
   pub readonly over: List<Delivery> = [],
   // One for each paragraph.
@@ -162,7 +164,7 @@ pub fn Game.chase(self) -> Chase? {
   first = try @finished.first()
   innings = @current.innings
   Chase {
-    target: first.innings.total + 1,
+    target: if @given_target is some(given) { given } else { first.innings.total + 1 },
     total: innings.total,
     wickets: innings.falls.size,
     balls_left: try innings.balls_left(),

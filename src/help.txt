@@ -24,7 +24,8 @@ INSTRUCTIONS
 
 LIMITED OVERS
   Overs: 20            limits this innings and the next, from 1 to 99
-  Give it again after rain. It can't be less than the innings has had, and once
+  Target: 110          replaces the target, from 1 to 999, once the chase is on
+  Give Overs: again after rain. It can't be less than the innings has had. Once
   the first innings has ended, it's for the second alone. Each side bats once.
   An innings ends at its limit, and later deliveries are marked and don't count.
   The chase's target is the first innings' total plus one. It ends on reaching

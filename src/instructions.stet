@@ -3,7 +3,7 @@ part of game
 
 import ./delivery { Wicket }
 
-type Keyword = team | overs | innings | bowler | batter | strike | retired | penalty | note
+type Keyword = team | overs | target | innings | bowler | batter | strike | retired | penalty | note
 
 // Returns the paragraph's keyword, and where the colon after it ends.
 fn instruction(text: Str) -> (Keyword, Size)? {
@@ -51,6 +51,7 @@ fn Game.obey(edit self, keyword: Keyword, text: Str, edit problem: Text?) -> Rea
     :note => :prose
     :team => :instruction("Team sheet")
     :overs => :instruction(@set_limit(text))
+    :target => :instruction(@set_target(text))
     :innings => :instruction(@start_innings(text))
     :bowler => :instruction(@put_on(text, edit problem))
     :penalty => :instruction(@award_penalty(text))
@@ -102,6 +103,19 @@ fn Game.set_limit(edit self, text: Str) -> Text {
 }
 
 fn read_limit(text: Str) -> Limit? { Limit.of(try outcome.digits_at_start(text)) }
+
+fn Game.set_target(edit self, text: Str) -> Text {
+  target = read_target(text)
+    else fail Problem { message: "Write it as Target: 110, with a whole number from 1 to 999" }
+  if @chase() is none {
+    fail Problem { message: "A target can only be given in the chase, after Overs: and Innings:" }
+  }
+
+  @given_target = target
+  "The target for {@batting().name} is {target}"
+}
+
+fn read_target(text: Str) -> Target? { Target.of(try outcome.digits_at_start(text)) }
 
 fn Game.has_batted(self, side: Side) -> Bool { @finished.any(turn => turn.side == side) }
 

@@ -104,7 +104,8 @@ spec fn is_obeyed(keyword: Keyword, text: Str, before: Standing, after: Standing
   has_same_pair = now.striker == was.striker and now.non_striker == was.non_striker
   match keyword {
     :note | :team => identical(after, before)
-    :overs => is_same_turn(before, after) and now.adds_only_penalty(was, 0) and has_same_pair
+    :overs | :target =>
+      is_same_turn(before, after) and now.adds_only_penalty(was, 0) and has_same_pair
     :bowler => is_same_turn(before, after) and now.adds_only_penalty(was, 0) and has_same_pair
     :batter | :strike | :retired => is_same_turn(before, after)
       and now.adds_only_penalty(was, 0)

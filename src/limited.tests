@@ -222,7 +222,8 @@ test "a penalty can raise the target, or win the match" {
 test "after the result, only notes and team sheets can be followed" {
   var desk = two_overs("{last_ball}|{each("dot", "four")}")
   for text in [
-    "wide", "Overs: 3", "Innings:", "Bowler: Pope", "Batter: Head", "Strike: Head", "Retired: Head",
+    "wide", "Overs: 3", "Target: 20", "Innings:", "Bowler: Pope", "Batter: Head", "Strike: Head",
+    "Retired: Head",
   ] {
     expect_refused(desk, text, "the match is over")
   }
@@ -272,4 +273,32 @@ test "nothing is needed once the match is decided" {
   desk = two_overs("{first}|Innings:|{each("{dots(12)}", "{dots(4)}|six|six")}")
   expect desk.last_remarks()[0].starts_with("End of over") and not desk.top().contains("Need")
   expect not desk.last_remarks().any(line => line.contains("Need"))
+}
+
+test "a target that I set stays through a correction of the first innings" {
+  var desk = two_overs("{first}|Innings:|Overs: 1|Target: 8")
+  desk.expect_top(["Target 8   Need 8 from 6 balls   Required rate 8.00"])
+  desk.change("four", "six")
+  desk.expect_top(["England 13/0", "Target 8 "])
+  expect desk.card().has("Total (0 wickets, 2.0 overs) 13")
+  desk.write("four|{dots(5)}")
+  desk.expect_result("England won by 3 runs")
+
+  two_overs("{first}|Innings:|Target: 8 on DLS|Innings: Australia|Overs: 1")
+    .expect_top(["Target 8 "])
+}
+
+test "a target that has already been reached ends the chase" {
+  two_overs("{first}|Innings:|four|bowled|Target: {each(1, 4)}")
+    .expect_result("Australia won by 9 wickets with 10 balls left")
+}
+
+test "Target: takes a whole number from 1 to 999, and only in the chase" {
+  for before in [two_overs("dot"), two_overs(first), unlimited("dot|Innings:")] {
+    expect_refused(before, "Target: 50", "only be given in the chase")
+  }
+
+  for text in ["0", "1000", "1,000", "8.5", "ten", ""] {
+    expect_refused(two_overs("{first}|Innings:"), "Target: {text}", "from 1 to 999")
+  }
 }
