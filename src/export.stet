@@ -10,7 +10,8 @@ pub fn text(written: Commentary) -> Text {
     var lines: List<Text> = [
       match label.reading {
         :delivery(number, _, score) => {
-          "{number}  {label.crease.bowler} to {label.crease.striker} ({score})\n{paragraph.text}"
+          heading = "{number}  {label.crease.bowler} to {label.crease.striker} ({score})"
+          "{heading}{if label.is_free_hit { "  Free hit" } else { "" }}\n{paragraph.text}"
         }
         :prose => paragraph.text[label.head_size..].trim_start()
         :instruction(_) | :ignored => paragraph.text

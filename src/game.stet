@@ -26,6 +26,8 @@ pub data Label {
   crease: Crease,
   // The number that a delivery here has, or would have. It's none once the innings has ended.
   next_ball: Text?,
+  // Whether a delivery here is a free hit, or would be.
+  is_free_hit: Bool,
   // How many bytes of the paragraph are its outcome or its keyword.
   head_size: Size = 0,
   // A batter's name within those bytes, which is still prose.
@@ -99,7 +101,13 @@ pub fn score(paragraphs: [Text]) -> Game {
 fn Game.follow(edit self, text: Str, sheet_problem: Problem?) -> Label {
   claim is_right(result, text, @teams, (old self).standing(), @standing())
 
-  var label = Label { reading: :prose, crease: @crease(), next_ball: @next_ball() }
+  var label = Label {
+    reading: :prose,
+    crease: @crease(),
+    next_ball: @next_ball(),
+    is_free_hit: @is_free_hit(),
+  }
+
   (had_ended, was_decided) = (@current.innings.has_ended(), @is_decided())
   @read(text, sheet_problem, edit label) catch problem {
     (label.reading, label.problem) = (:ignored, problem.message)
@@ -125,7 +133,7 @@ fn Game.read(edit self, text: Str, sheet_problem: Problem?, edit label: Label) {
 
 fn Game.bowl(edit self, text: Str, found: Outcome, edit label: Label) {
   proved require found.ball.wicket?.takes_non_striker != some(true)
-  claim fails == ((old @current.innings).has_ended() or (old self).is_decided())
+  claim succeeds == (old self).is_in_play()
   claim if fails { identical(self, old self) }
   claim label.crease == old label.crease and label.next_ball == old label.next_ball
   claim label.head_size == old label.head_size and label.name_in_head == old label.name_in_head
@@ -138,7 +146,8 @@ fn Game.bowl(edit self, text: Str, found: Outcome, edit label: Label) {
 
   @require_play()
   var ball = found.ball
-  if @is_winning(ball) { ball.wicket = none }
+  is_saved = @is_free_hit() and ball.wicket?.method != some(:run_out)
+  if is_saved or @is_winning(ball) { ball.wicket = none }
   if edit ball.wicket is some(wicket) { label.problem = @name_wicket(edit wicket, text, found) }
   label.stated = Outcome { ..found, ball }
 
@@ -194,9 +203,13 @@ pub fn Game.is_between_overs(self) -> Bool {
   @over.count(ball => ball.is_legal()) == balls_per_over
 }
 
+fn Game.is_in_play(self) -> Bool { not @current.innings.has_ended() and not @is_decided() }
+
 fn Game.next_ball(self) -> Text? {
-  if @current.innings.has_ended() or @is_decided() { none } else { @current.innings.next_ball() }
+  if @is_in_play() { @current.innings.next_ball() } else { none }
 }
+
+pub fn Game.is_free_hit(self) -> Bool { @current.innings.is_free_hit() and @is_in_play() }
 
 pub fn Game.crease(self) -> Crease {
   innings = @current.innings

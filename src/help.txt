@@ -32,6 +32,8 @@ LIMITED OVERS
   that: the winning ball's runs all count, but a wicket on it doesn't. One short
   is a tie. After the result, only notes and team sheets can be followed.
   The top of the screen has the target, what's needed and the rate per over.
+  A free hit follows a no-ball, or a free hit that's a wide. Only a run out
+  falls to it, and the ball otherwise counts as usual.
 
 KEYS
   Enter                finish this paragraph, and go to the next ball

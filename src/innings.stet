@@ -60,6 +60,8 @@ pub type Innings {
   newcomers: List<Size> = [0, 1],
   pub readonly bowling: Bowling = Bowling.new(),
   pub readonly limit: Limit? = none,
+  // This is kept without a limit too, since one may be given before the next ball.
+  pub readonly owes_free_hit: Bool = false,
 } where striker < batters.size and non_striker < batters.size
   claim @total == @batters.sum(batter => batter.runs) + @extras.sum()
   claim @striker != @non_striker
@@ -149,6 +151,7 @@ pub fn Innings.play(edit self, ball: Delivery) {
 
   @order = @appearances()
   @newcomers.clear()
+  @owes_free_hit = ball.call is :no_ball or (ball.call is :wide and @is_free_hit())
   @total += ball.team_runs()
   @batters[@striker].face(ball)
   @extras.add(ball)
@@ -231,6 +234,9 @@ pub fn Innings.balls_left(self) -> Size? { (try @limit) * balls_per_over - @lega
 pub fn Innings.is_out_of_overs(self) -> Bool { @balls_left() == some(0) }
 
 pub fn Innings.has_ended(self) -> Bool { @is_all_out() or @is_out_of_overs() }
+
+// Whether the next delivery is a free hit, if there is one.
+pub fn Innings.is_free_hit(self) -> Bool { @limit is not none and @owes_free_hit }
 
 // Whether anything has happened that the scorecard has to keep.
 pub fn Innings.has_begun(self) -> Bool { @legal_balls > 0 or @total > 0 or not @falls.is_empty() }

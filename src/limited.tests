@@ -302,3 +302,81 @@ test "Target: takes a whole number from 1 to 999, and only in the chase" {
     expect_refused(two_overs("{first}|Innings:"), "Target: {text}", "from 1 to 999")
   }
 }
+
+// The paragraphs that the screen shows as free hits, which the export has to agree with. The last
+// is empty if it's the ball to come.
+fn Desk.free_hits(self) -> List<Text> {
+  lines = @screen().cut_text("───").1?.lines() else panic("there's a line under the scoreboard")
+  var shown = List<Text>()
+  for at, line in lines {
+    if line.ends_with(" Free hit") {
+      shown.push(lines[at - 1].replace("┃", "│").cut_text("│").1?.trim() else "?")
+    }
+  }
+
+  exported = export.text(@written()).split_text(")  Free hit\n").map(rest => copy rest.cut('\n').0)
+  expect exported[1..] == shown.filter(text => not text.is_empty())
+  expect @top().contains("Free hit") == shown.has("")
+  shown
+}
+
+test "a free hit follows a no-ball, and outlasts a wide" {
+  var desk = two_overs("no ball")
+  expect desk.free_hits() == [""]
+  desk.write("wide|bowled")
+  desk.expect_top(["England 2/0   0.1 overs"])
+  desk.write("bowled")
+  desk.expect_top(["England 2/1   0.2 overs"])
+  expect desk.free_hits() == ["wide", "bowled"] and desk.marked().is_empty()
+  expect desk.last_remarks() == ["Zak Crawley b Bowler 1 0 (3)"]
+
+  desk.change("Overs: 2", "")
+  desk.expect_top(["England 2/2"])
+  expect desk.free_hits().is_empty()
+}
+
+test "only a run out falls to a free hit" {
+  (ball, score) = each([
+    ("1 run out", "2/1"),
+    ("Out! Duckett run out", "1/1"),
+    ("no ball, run out", "2/1"),
+    ("wide, stumped", "2/0"),
+    ("caught Smith", "1/0"),
+    ("Out! Crawley is lbw", "1/0"),
+    ("hit wicket", "1/0"),
+    ("Out!", "1/0"),
+  ])
+  desk = two_overs("no ball|A hush|Bowler: Starc finishes the over|Penalty: 0|{ball}")
+  desk.expect_top(["England {score} "])
+  expect desk.free_hits()[0] == ball and desk.marked().is_empty()
+}
+
+test "a correction that takes away a free hit gives the wicket, and flags the prose" {
+  var desk = two_overs("no ball|bowled|Four! Crawley drives.")
+  desk.expect_top(["England 5/0"])
+  expect desk.marked().is_empty()
+
+  desk.change("no ball", "dot")
+  desk.expect_top(["England 4/1"])
+  expect desk.marked() == ["0.3 Four! Crawley drives."]
+  expect desk.screen().contains("!  0.3 4      Pope          4/1 │ Four! Crawley drives.")
+}
+
+test "a free hit needs a limit by then, and doesn't outlast its innings" {
+  expect unlimited("no ball|Overs: 2|lbw").free_hits() == ["lbw"]
+  expect unlimited("no ball|wide|Overs: 2|lbw").free_hits().is_empty()
+  expect two_overs("no ball|Innings:|lbw").free_hits().is_empty()
+  expect two_overs("dot|Innings:|no ball").free_hits().is_empty()
+  expect two_overs("{"bowled|".repeat(9)}no ball, run out|lbw").free_hits().is_empty()
+}
+
+test "a run out that wasn't read on a free hit gets a line of advice" {
+  expect two_overs("no ball|Caught! Run out!").screen().contains(`"Run out" wasn't counted`)
+}
+
+test "the longest chase fits in 80 columns" {
+  desk = two_overs("dot|Innings:|Overs: 99|Target: 999|no ball")
+  desk.expect_top(["Target 999   Need 998 from 594 balls   Required rate 10.08   Free hit"])
+  two_overs("dot|Innings:|Target: 999|{dots(11)}|no ball")
+    .expect_top(["Target 999   Need 998 from 1 ball   Required rate 5988.00   Free hit"])
+}

@@ -15,6 +15,7 @@ pub const muted = Style { dim: true }
 pub const warning = Style { color: :yellow, bold: true }
 const flagged_name = Style { color: :yellow, reverse: true }
 const keyword = Style { color: :cyan }
+const free_hit = Style { color: :magenta, bold: true }
 const strong = Style { bold: true }
 
 const number_width = 5
@@ -77,6 +78,8 @@ fn limited_overs(scored: Game) {
   } else if scored.current.innings.limit is some(limit) {
     ui.label("Limit {limit.with_noun("over", "overs")}")
   }
+
+  if scored.is_free_hit() { ui.label("Free hit", style: free_hit) }
 }
 
 fn batter_line(batter: Batter) -> Text { "{batter.name} {batter.runs} ({batter.balls})" }
@@ -192,6 +195,8 @@ fn prose_styles(written: Commentary, index: Size) -> List<StyledRange> {
 fn note_runs(written: Commentary, index: Size) -> List<Run> {
   label = written.game.labels[index]
   var runs = written.warnings(index).map(text => Run { text: "{text}\n", style: warning })
+  is_ball = label.reading is :delivery(..) or written.paragraphs[index].text.is_empty()
+  if label.is_free_hit and is_ball { runs.insert(0, Run { text: "Free hit\n", style: free_hit }) }
   if label.stated is some(stated)
       and outcome.advice(written.paragraphs[index].text, stated) is some(line) {
     runs.push(Run { text: "{line}\n", style: muted })
