@@ -157,6 +157,12 @@ fn Game.bowl(edit self, text: Str, found: Outcome, edit label: Label) {
     label.problem = label.problem else "{innings.bowling.bowler} bowled the last over too"
   }
 
+  if innings.limit is some(limit) and innings.bowling.starts_over_beyond_share(limit) {
+    share = bowling.share(limit).with_noun("over", "overs")
+    warning = "{innings.bowling.bowler} has already had a bowler's share of {share}"
+    label.problem = label.problem.map(problem => "{problem}. {warning}") else warning
+  }
+
   number = innings.next_ball()
   innings.play(ball)
   label.reading = :delivery(number, ball, innings.score())

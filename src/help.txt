@@ -34,6 +34,11 @@ LIMITED OVERS
   The top of the screen has the target, what's needed and the rate per over.
   A free hit follows a no-ball, or a free hit that's a wide. Only a run out
   falls to it, and the ball otherwise counts as usual.
+  A bowler's share is a fifth of the limit, rounded up, and a part of an over
+  counts as one. Their first ball in each over beyond it counts, but is marked.
+  Bowler 1 and Bowler 2 are exempt.
+  An Overs: or Target: that can't be followed is marked, and has no effect.
+  With no Overs:, there's no target, result or free hit.
 
 KEYS
   Enter                finish this paragraph, and go to the next ball

@@ -380,3 +380,43 @@ test "the longest chase fits in 80 columns" {
   two_overs("dot|Innings:|Target: 999|{dots(11)}|no ball")
     .expect_top(["Target 999   Need 998 from 1 ball   Required rate 5988.00   Free hit"])
 }
+
+test "a bowler's first delivery in each over beyond their share counts, but is marked" {
+  var desk = two_overs("Overs: 5 a side|Bowler: Starc|{dots(14)}")
+  expect desk.marked() == ["2.1 dot"]
+  desk.expect_top(["Mitchell Starc 1.2-1-0-0"])
+  expect export.text(desk.written())
+    .contains("[Check: Mitchell Starc has already had a bowler's share of 1 over]")
+
+  desk.change("Overs: 5 a side", "Overs: 6 a side")
+  expect desk.marked().is_empty()
+
+  expect unlimited("Overs: 5|Bowler: Starc|{dots(12)}|wide|{dots(18)}").marked()
+    == ["2.1 wide", "4.1 dot"]
+  expect unlimited("Overs: 5|{dots(30)}").marked().is_empty()
+  expect unlimited("Bowler: Starc|{dots(30)}").marked().is_empty()
+}
+
+test "a part of an over counts as one, however often the bowler comes back to it" {
+  (starc, head) = ("Bowler: Starc finishes the over", "Bowler: Head finishes the over")
+  shared = "{starc}|wide|{head}|dot|{starc}|{dots(5)}"
+  expect unlimited("Overs: 5|{shared}|{dots(6)}|two|{head}|four|{starc}|six").marked()
+    == ["2.1 two", "2.2 four"]
+  expect unlimited("Overs: 6|{shared}|{dots(6)}|two|{head}|four").marked().is_empty()
+}
+
+test "a share goes by the limit at that ball, and is given beside any other warning" {
+  expect unlimited("Overs: 20|Bowler: Starc|{dots(24)}|Overs: 5|two").marked() == ["4.1 two"]
+  expect two_overs("Bowler: Starc|{dots(6)}|Bowler: Starc|dot")
+      .written().game.labels
+      .last()?.problem
+    == "Mitchell Starc bowled the last over too. Mitchell Starc has already had a bowler's share of 1 over"
+}
+
+test "the help has the rules of a limited-overs match" {
+  var desk = unlimited("dot")
+  help = desk.press("\x07")
+  for words in ["Overs: 20", "Target: 110", "free hit", "is a tie", "bowler's share"] {
+    expect help.contains(words)
+  }
+}
