@@ -62,6 +62,7 @@ data Plain {
   paragraphs: List<Written> = [],
   earlier: List<List<Written>> = [],
   undone: List<List<Written>> = [],
+  is_limited: Bool = false,
 }
 
 fn Plain.change(edit self, take paragraphs: List<Written>) {
@@ -101,7 +102,13 @@ fn Plain.make_up(self, edit rng: Rng, at: Size) -> Written {
   card = book(@paragraphs[..at]).card
   var names = List<Text>()
   for _ in 0..rng.below(3) { names.push(matches.name(edit rng, card.batters)) }
-  Written { line: matches.line(edit rng, card), names }
+  line = if @is_limited {
+    matches.limited_line(edit rng, card)
+  } else {
+    matches.line(edit rng, card)
+  }
+
+  Written { line, names }
 }
 
 type Desk { state: view.State, session: ui.Session = ui.Session.new((40, 8), view.theme) }
@@ -150,6 +157,7 @@ fn expect_same(written: Commentary, plain: Plain) {
   expected = book(plain.paragraphs)
   expect written.game.labels[sheet_count..].map(label => matches.entry(label)) == expected.entries
   expect matches.rows(scorecard.text(written.game)) == expected.rows()
+  expect written.game.chase().map(chase => Int(chase.target)) == expected.card.target
 
   for index, paragraph in plain.paragraphs {
     (text, faced) = (paragraph.text(), expected.entries[index].faced)
@@ -173,7 +181,8 @@ fn expect_exported(written: Commentary, plain: Plain) {
     paragraph = plain.paragraphs[index]
     var block = copy paragraph.text().trim_prefix("Note: ")
     if entry.faced is some(ball) {
-      block = "{ball.number}  {ball.bowler} to {ball.striker} ({ball.score})\n{block}"
+      free_hit = if ball.is_free_hit { "  Free hit" } else { "" }
+      block = "{ball.number}  {ball.bowler} to {ball.striker} ({ball.score}){free_hit}\n{block}"
     }
 
     (_, some(after)) = rest.cut_text("\n\n{block}") else panic("the export lacks {block}")
@@ -228,7 +237,7 @@ fn act(action: Action, edit desk: Desk, edit plain: Plain, edit rng: Rng) {
       var (saved, _) = file.open("match")
       saved.save(desk.state.app.written())
       desk = Desk.new(file.open("match").1)
-      plain = Plain { paragraphs: plain.paragraphs }
+      plain = Plain { ..plain, earlier: [], undone: [] }
     }
     _ if at == size => {
       desk.write(made)
@@ -277,11 +286,21 @@ fn act(action: Action, edit desk: Desk, edit plain: Plain, edit rng: Rng) {
 }
 
 // The match starts with a correction that flags at least its second ball.
-fn correct_a_match(seed: u64, actions: [Action]) {
-  var rng = random.new(seed), plain = Plain {}
+// If it `is_limited`, it has one over a side, and a chase.
+fn correct_a_match(seed: u64, actions: [Action], is_limited: Bool = false) {
+  var rng = random.new(seed), plain = Plain { is_limited }
   opening = Written { line: :ball(:two), names: [] }
   plain.change([opening, Written { line: :ball(:four), names: ["Abel"] }])
-  for at in 2..12 { plain.splice(at, 0, [plain.make_up(edit rng, at)]) }
+  for at in 2..(if is_limited { 20 } else { 12 }) {
+    made = match at {
+      2 if is_limited => Written { line: :overs(1), names: [] }
+      8 if is_limited => Written { line: :innings("Essex"), names: [] }
+      else => plain.make_up(edit rng, at)
+    }
+
+    plain.splice(at, 0, [made])
+  }
+
   plain.earlier.clear()
 
   texts = model.sheets() + plain.paragraphs.map(each => each.text())
@@ -307,6 +326,13 @@ test "after any corrections, the editor agrees with a plain one" (
   actions: List<Action>,
 ) {
   correct_a_match(seed, actions.first_items(20))
+}
+
+test "after any corrections to either innings, the result agrees with a plain editor's" (
+  seed: u64,
+  actions: List<Action>,
+) {
+  correct_a_match(seed, actions.first_items(12), is_limited: true)
 }
 
 test "any two actions while a flag stands agree with a plain editor, and can be taken back" {

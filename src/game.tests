@@ -272,6 +272,16 @@ test "whole matches, with instructions and names, agree with a plain scorer" (se
   expect_as_model(matches.lines(seed, 150))
 }
 
+test "limited-overs matches agree with a plain scorer, and so do their cards" (seed: u64) {
+  played = matches.limited_lines(seed)
+  expect_as_model(played)
+
+  game = score(model.sheets() + played.map(line => line.words()))
+  book = model.keep_score(played)
+  expect matches.rows(scorecard.text(game)) == book.rows()
+  expect game.chase().map(chase => Int(chase.target)) == book.card.target
+}
+
 test "Batter: is marked if it leaves out a batter who has that name and could bat" (seed: u64) {
   played = matches.lines(seed, 60)
   var paragraphs = model.sheets()

@@ -47,13 +47,52 @@ pub fn lines(seed: u64, count: Size) -> List<Line> {
   made
 }
 
+// Like `line`, with more limits, targets and no-balls than any real match has.
+pub fn limited_line(edit rng: Rng, card: Card) -> Line {
+  if card.has_ended() and rng.chance(0.3) { return :innings("") }
+  match rng.below(100) {
+    0..=3 => :overs(rng.below(7))
+    4..=5 => :target(max(card.total() + rng.below(12) - 2, 0))
+    6..=13 => :ball(:no_ball)
+    14..=39 => :ball(pick(edit rng, Ball.all))
+    else => line(edit rng, card)
+  }
+}
+
+// Most of these matches have a limit from the start, and the rest get one late.
+pub fn limited_lines(seed: u64) -> List<Line> {
+  var rng = random.new(seed), book = Book {}, made = List<Line>()
+  is_late = rng.chance(0.25)
+  for at in 0..120 {
+    next = if is_late and at < 60 {
+      line(edit rng, book.card)
+    } else if at == 0 {
+      Line.overs(1 + rng.below(6))
+    } else {
+      limited_line(edit rng, book.card)
+    }
+
+    book.add(next)
+    made.push(next)
+  }
+
+  made
+}
+
 // A label, as the plain scorer would give it.
 pub fn entry(label: Label) -> model.Entry {
   is_marked = label.problem is not none
   :delivery(number, _, total) = label.reading else return model.Entry { is_marked }
   Crease { striker, non_striker, bowler } = label.crease
   model.Entry {
-    faced: model.Faced { number, striker, other: non_striker, bowler, score: total },
+    faced: model.Faced {
+      number,
+      striker,
+      other: non_striker,
+      bowler,
+      score: total,
+      is_free_hit: label.is_free_hit,
+    },
     is_marked,
   }
 }
@@ -68,4 +107,12 @@ test "the matches reach a last wicket, a third innings and a retired batter's re
   cards = books.flat_map(book => book.finished + [book.card])
   expect cards.count(card => card.is_all_out()) >= 5 and books.any(book => book.finished.size >= 2)
   expect cards.any(card => card.came_in.size == 12)
+}
+
+test "the limited matches reach each kind of result, a free hit and a target that's given" {
+  books = List.filled_by(100, seed => model.keep_score(limited_lines(u64(seed))))
+  results = books.filter_map(book => book.result())
+  for words in ["tied", " runs", " balls left"] { expect results.any(line => line.contains(words)) }
+  expect books.any(book => book.card.balls.any(each => each.is_free_hit and each.out is not none))
+  expect books.any(book => book.given_target is not none)
 }

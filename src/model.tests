@@ -94,6 +94,8 @@ pub type Line =
   | retired(Text)
   | penalty(Int)
   | innings(Text)
+  | overs(Int)
+  | target(Int)
 
 pub fn Line.words(self) -> Text {
   match self {
@@ -107,13 +109,15 @@ pub fn Line.words(self) -> Text {
     :retired(name) => "Retired: {name}"
     :penalty(runs) => "Penalty: {runs}"
     :innings(team) => "Innings: {team}"
+    :overs(count) => "Overs: {count}"
+    :target(runs) => "Target: {runs}"
   }
 }
 
 // `how` is as `fall` gives it.
 pub data Out { batter: Text, how: Text, fielder: Text? = none }
 
-pub data Bowled { ball: Ball, over: Int, striker: Text, bowler: Text, out: Out? }
+pub data Bowled { ball: Ball, over: Int, striker: Text, bowler: Text, out: Out?, is_free_hit: Bool }
 
 // One innings. `batters` and `bowlers` have whoever is at each end of the pitch.
 pub data Card {
@@ -127,10 +131,13 @@ pub data Card {
   came_in: List<Text> = [],
   // These have only just come in unasked, so another can still be sent in instead.
   newcomers: List<Text>,
+  limit: Int?,
+  // Only a chase has one.
+  target: Int? = none,
 }
 
-fn Card.new(side: Int) -> Card {
-  Card { side, batters: copy sides[side][..2], newcomers: copy sides[side][..2] }
+fn Card.new(side: Int, limit: Int? = none) -> Card {
+  Card { side, batters: copy sides[side][..2], newcomers: copy sides[side][..2], limit }
 }
 
 pub fn Card.runs(self, batter: Str) -> Int {
@@ -145,6 +152,10 @@ pub fn Card.total(self) -> Int { @balls.sum(each => each.ball.bat) + @extras() }
 fn Card.legal(self) -> Int { @balls.count(each => each.ball.call == "") }
 fn Card.outs(self) -> List<Out> { @balls.filter_map(each => each.out) }
 pub fn Card.is_all_out(self) -> Bool { @outs().size == 10 }
+fn Card.has_had_overs(self) -> Bool { @limit is some(most) and @legal() == most * 6 }
+fn Card.has_won(self) -> Bool { @target is some(runs) and @total() >= runs }
+pub fn Card.has_ended(self) -> Bool { @is_all_out() or @has_had_overs() or @has_won() }
+fn Card.has_begun(self) -> Bool { not @balls.is_empty() or @penalties > 0 }
 fn Card.is_out(self, batter: Str) -> Bool { @outs().any(out => out.batter == batter) }
 fn Card.score(self) -> Text { "{@total()}/{@outs().size}" }
 
@@ -194,16 +205,38 @@ fn Card.next_batter(self) -> Text? {
   waiting.first_where(name => not @came_in.has(name)) else waiting.first()
 }
 
-pub data Faced { number: Text, striker: Text, other: Text, bowler: Text, score: Text }
+pub data Faced {
+  number: Text,
+  striker: Text,
+  other: Text,
+  bowler: Text,
+  score: Text,
+  is_free_hit: Bool = false,
+}
 
 // What a paragraph's label says. It's marked if there's something wrong with the paragraph.
 pub data Entry { faced: Faced? = none, is_marked: Bool = false }
 
-fn Card.bowl(edit self, ball: Ball, out: Out?) -> Entry {
+fn Card.is_free_hit(self) -> Bool {
+  last = @balls.last() else return false
+  @limit is not none and (last.ball.call == "nb" or (last.is_free_hit and last.ball.call == "w"))
+}
+
+fn Card.starts_extra_over(self, bowler: Text) -> Bool {
+  limit = @limit else return false
+  had = Set.of(@balls.filter(each => each.bowler == bowler).map(each => each.over))
+  not bowler.starts_with("Bowler ") and not had.has(@legal() / 6) and had.size * 5 >= limit
+}
+
+fn Card.bowl(edit self, ball: Ball, stated: Out?) -> Entry {
   @confirm_both()
   (legal, striker, other, bowler) = (@legal(), @striker(), @other(), copy @bowlers[@end()])
-  is_marked = @balls.all(each => each.over < legal / 6) and @bowlers[0] == @bowlers[1]
-  @balls.push(Bowled { ball, over: legal / 6, striker, bowler, out })
+  is_marked = (@balls.all(each => each.over < legal / 6) and @bowlers[0] == @bowlers[1])
+    or @starts_extra_over(bowler)
+  is_free_hit = @is_free_hit()
+  @balls.push(Bowled { ball, over: legal / 6, striker, bowler, out: none, is_free_hit })
+  out = if @has_won() or (is_free_hit and stated?.how != "run out") { none } else { stated }
+  @balls[@balls.size - 1].out = out
   @totals.push(@total())
   for _ in 0..ball.bat + ball.extras { @batters.reverse() }
   if out is some(wicket) and not @is_all_out() {
@@ -211,7 +244,7 @@ fn Card.bowl(edit self, ball: Ball, out: Out?) -> Entry {
   }
 
   number = "{legal / 6}.{legal % 6 + 1}"
-  Entry { faced: Faced { number, striker, other, bowler, score: @score() }, is_marked }
+  Entry { faced: Faced { number, striker, other, bowler, score: @score(), is_free_hit }, is_marked }
 }
 
 fn Card.named_wicket(edit self, way: Way, batter: Text, fielder: Text) -> Entry {
@@ -233,19 +266,19 @@ fn Card.named_wicket(edit self, way: Way, batter: Text, fielder: Text) -> Entry 
   }
 
   entry = @bowl(if way is :second_run { :single } else { :dot }, out)
-  Entry { ..entry, is_marked: entry.is_marked or is_misnamed }
+  Entry { ..entry, is_marked: entry.is_marked or (is_misnamed and not @has_won()) }
 }
 
 // Returns none if the line can't be followed.
 fn Card.follow(edit self, line: Line) -> Entry? {
-  if @is_all_out() and line is not :note | :penalty(_) { return none }
+  if @has_ended() and line is not :note | :penalty(_) { return none }
   match line {
     :ball(ball) => {
       batter = if ball is :backing_up | :sent_back | :stranded { @other() } else { @striker() }
       return @bowl(ball, fall(ball).map(how => Out { batter, how }))
     }
     :wicket(way, batter, fielder) => return @named_wicket(way, batter, fielder)
-    :note | :innings(_) => {}
+    :note | :innings(_) | :overs(_) | :target(_) => {}
     :penalty(runs) => @penalties += runs
     :bowler(name) => {
       was = replace(edit @bowlers[@end()], try @fielder_named(name))
@@ -280,16 +313,68 @@ fn Card.follow(edit self, line: Line) -> Entry? {
 }
 
 // There's an entry for each line.
-pub data Book { entries: List<Entry> = [], finished: List<Card> = [], card: Card = Card.new(0) }
+pub data Book {
+  entries: List<Entry> = [],
+  finished: List<Card> = [],
+  card: Card = Card.new(0),
+  limit: Int? = none,
+  given_target: Int? = none,
+}
 
 pub fn Book.add(edit self, line: Line) {
-  if line is :innings(team) {
-    if not @card.balls.is_empty() or @card.penalties > 0 { @finished.push(@card) }
-    @card = Card.new(teams.find(team) else (1 - @card.side))
-    @entries.push(Entry {})
+  // The line is tried on a copy, which is thrown away if that breaks a rule.
+  var next = Book { ..self, entries: [] }
+  if (line is :note or @result() is none)
+      and next.follow(line) is some(entry)
+      and next.is_lawful() {
+    self = Book { ..next, entries: @entries + [entry] }
   } else {
-    @entries.push(@card.follow(line) else Entry { is_marked: true })
+    @entries.push(Entry { is_marked: true })
   }
+}
+
+fn Book.follow(edit self, line: Line) -> Entry? {
+  match line {
+    :innings(team) => {
+      if @card.has_begun() { @finished.push(@card) }
+      @card = Card.new(teams.find(team) else (1 - @card.side), @limit)
+    }
+    :overs(count) => {
+      if not 1 <= count <= 99 { return none }
+      @limit = count
+      if not (@finished.is_empty() and @card.has_ended()) { @card.limit = count }
+    }
+    :target(runs) => {
+      if not 1 <= runs <= 999 or @card.target is none { return none }
+      @given_target = runs
+    }
+    else => return @card.follow(line)
+  }
+
+  if @limit is not none and @finished is [first] {
+    @card.target = @given_target else (first.total() + 1)
+  }
+
+  Entry {}
+}
+
+fn Book.is_lawful(self) -> Bool {
+  if @limit is none { return true }
+  batted = @finished.map(card => card.side) + [@card.side]
+  batted.size == Set.of(batted).size
+    and @card.balls.all(each => @card.limit.map(most => each.over < most) else true)
+    and not (@card.has_won() and @card.is_all_out())
+}
+
+pub fn Book.result(self) -> Text? {
+  (target, limit) = (try @card.target, try @card.limit)
+  if not @card.has_ended() { return none }
+  (short, spare) = (target - @card.total(), limit * 6 - @card.legal())
+  if short == 1 { return "Match tied" }
+  if short == 2 { return "{teams[1 - @card.side]} won by 1 run" }
+  if short > 2 { return "{teams[1 - @card.side]} won by {short - 1} runs" }
+  won = "{teams[@card.side]} won by {(10 - @card.outs().size).with_noun("wicket", "wickets")}"
+  if spare == 0 { won } else { "{won} with {spare.with_noun("ball", "balls")} left" }
 }
 
 pub fn keep_score(lines: [Line]) -> Book {
@@ -299,6 +384,11 @@ pub fn keep_score(lines: [Line]) -> Book {
 }
 
 fn overs(balls: Int) -> Text { "{balls / 6}.{balls % 6}" }
+
+// Nobody new comes in once the overs are up.
+fn Card.at_crease(self) -> List<Text> {
+  [@striker(), @other()].filter(name => not (@has_had_overs() and @newcomers.has(name)))
+}
 
 fn Card.status(self, batter: Text) -> Text {
   for each in @balls {
@@ -316,7 +406,7 @@ fn Card.status(self, batter: Text) -> Text {
     }
   }
 
-  if @batters.has(batter) { "not out" } else { "retired not out" }
+  if @at_crease().has(batter) { "not out" } else { "retired not out" }
 }
 
 fn Card.batter_row(self, batter: Text) -> Text {
@@ -363,7 +453,7 @@ fn Card.bowler_row(self, bowler: Text) -> Text {
 // The lines of the innings' scorecard, with single spaces and no blank lines.
 fn Card.rows(self) -> List<Text> {
   var batted = copy @came_in, falls = List<Text>(), bowlers = List<Text>()
-  for batter in [@striker(), @other()] { _ = batted.push_unique(batter) }
+  for batter in @at_crease() { _ = batted.push_unique(batter) }
   for index, each in @balls {
     _ = bowlers.push_unique(each.bowler)
     if each.out is some(out) {
@@ -382,4 +472,7 @@ fn Card.rows(self) -> List<Text> {
   rows + bowlers.map(bowler => @bowler_row(bowler))
 }
 
-pub fn Book.rows(self) -> List<Text> { (@finished + [@card]).flat_map(card => card.rows()) }
+pub fn Book.rows(self) -> List<Text> {
+  cards = (@finished + [@card]).flat_map(card => card.rows())
+  if @result() is some(line) { [line] + cards } else { cards }
+}
