@@ -24,21 +24,26 @@ INSTRUCTIONS
 
 LIMITED OVERS
   Overs: 20            limits this innings and the next, from 1 to 99
-  Target: 110          replaces the target, from 1 to 999, once the chase is on
-  Give Overs: again after rain. It can't be less than the innings has had. Once
-  the first innings has ended, it's for the second alone. Each side bats once.
-  An innings ends at its limit, and later deliveries are marked and don't count.
-  The chase's target is the first innings' total plus one. It ends on reaching
-  that: the winning ball's runs all count, but a wicket on it doesn't. One short
-  is a tie. After the result, only notes and team sheets can be followed.
-  The top of the screen has the target, what's needed and the rate per over.
-  A free hit follows a no-ball, or a free hit that's a wide. Only a run out
-  falls to it, and the ball otherwise counts as usual.
-  A bowler's share is a fifth of the limit, rounded up, and a part of an over
-  counts as one. Their first ball in each over beyond it counts, but is marked.
-  Bowler 1 and Bowler 2 are exempt.
-  An Overs: or Target: that can't be followed is marked, and has no effect.
-  With no Overs:, there's no target, result or free hit.
+  Target: 110          replaces the target, from 1 to 999, in the chase only
+  Either is marked, and has no effect, if it can't be followed. With no
+  Overs:, there's no target, result or free hit.
+
+  The limit            can be given again after rain, but can't be less than
+                       the innings has had. Once the first has ended, it's
+                       for the second alone. Each side bats once, and
+                       deliveries past the limit are marked and don't count
+  The chase            is for the first innings' total plus one. The top of
+                       the screen has what's needed, and the rate per over
+  The result           comes as soon as the target is reached. The winning
+                       ball's runs all count, but a wicket on it doesn't.
+                       One short is a tie. After it, only notes and team
+                       sheets can be followed
+  A free hit           follows a no-ball, or a free hit that's a wide. Only
+                       a run out falls to it, and it otherwise counts
+  A bowler's share     is a fifth of the limit, rounded up, and a part of an
+                       over counts as one. Their first ball in each over
+                       beyond it counts, but is marked. Bowler 1 and
+                       Bowler 2 are exempt
 
 KEYS
   Enter                finish this paragraph, and go to the next ball
