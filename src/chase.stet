@@ -11,6 +11,17 @@ pub data Chase { target: Size, total: Size, wickets: Size, balls_left: Size }
 pub type Result = won(wickets: Int, balls_left: Int) | tied | lost(runs: Int)
 
 pub fn Chase.result(self) -> Result? {
+  claim match result {
+    none => @total < @target and @balls_left > 0 and @wickets < 10
+    some(:won(wickets, balls_left)) =>
+      @total >= @target and wickets + @wickets == 10 and balls_left == @balls_left
+    some(:tied) => @total + 1 == @target
+    some(:lost(runs)) => runs > 0 and @total + runs + 1 == @target
+  }
+
+  // A side that can still win has neither lost nor tied.
+  claim if @balls_left > 0 and @wickets < 10 { result is none | some(:won(..)) }
+
   if @total >= @target { return :won(max_wickets - @wickets, @balls_left) }
   if @balls_left > 0 and @wickets < max_wickets { return none }
   short_of_tie = @target - 1 - @total

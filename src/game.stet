@@ -63,12 +63,14 @@ pub type Game {
   // The match as each paragraph begins, and last as it now stands.
   pub readonly standings: ProofOnly<List<Standing>> = proof_only([]),
 }
+  claim @standing().is_lawful()
 
 pub fn score(paragraphs: [Text]) -> Game {
   claim result.labels.size == paragraphs.size and result.standings.size == paragraphs.size + 1
 
   // The match starts from nothing, and each paragraph takes it on as its label says.
   claim is_fresh(result.standings[0].current.innings) and result.standings[0].finished.is_empty()
+  claim result.standings[0].limit is none and result.standings[0].given_target is none
   claim every at, label in result.labels {
     is_right(label, paragraphs[at], result.teams, result.standings[at], result.standings[at + 1])
   }
@@ -85,6 +87,7 @@ pub fn score(paragraphs: [Text]) -> Game {
   for index, text in paragraphs {
     invariant game.labels.size == index and game.standings.size == index + 1
     invariant is_fresh(game.standings[0].current.innings) and game.standings[0].finished.is_empty()
+    invariant game.standings[0].limit is none and game.standings[0].given_target is none
     invariant identical(game.standings[index], game.standing())
     invariant every at, label in game.labels {
       is_right(label, paragraphs[at], game.teams, game.standings[at], game.standings[at + 1])
@@ -133,13 +136,14 @@ fn Game.read(edit self, text: Str, sheet_problem: Problem?, edit label: Label) {
 
 fn Game.bowl(edit self, text: Str, found: Outcome, edit label: Label) {
   proved require found.ball.wicket?.takes_non_striker != some(true)
-  claim succeeds == (old self).is_in_play()
+  claim fails == (old self).standing().is_closed()
   claim if fails { identical(self, old self) }
   claim label.crease == old label.crease and label.next_ball == old label.next_ball
+  claim label.is_free_hit == old label.is_free_hit
   claim label.head_size == old label.head_size and label.name_in_head == old label.name_in_head
   claim if succeeds {
     label.reading is :delivery(number, ball, total)
-      and is_as_stated(ball, found.ball)
+      and is_as_stated(ball, found.ball, (old self).standing())
       and is_same_turn((old self).standing(), @standing())
       and is_delivery(number, ball, total, old @current.innings, @current.innings)
   }
@@ -176,6 +180,15 @@ fn Game.is_winning(self, ball: Delivery) -> Bool {
 
 // With a limit, the second innings is a chase.
 pub fn Game.chase(self) -> Chase? {
+  claim (result is not none) == @standing().is_chase()
+  claim if result is some(state) {
+    state.target == @standing().target()
+      and state.total == @current.innings.total
+      and state.wickets == @current.innings.falls.size
+      and @limit is some(most)
+      and state.balls_left + @current.innings.legal_balls == most * 6
+  }
+
   first = try @finished.first()
   innings = @current.innings
   Chase {
@@ -186,7 +199,11 @@ pub fn Game.chase(self) -> Chase? {
   }
 }
 
-pub fn Game.is_decided(self) -> Bool { @chase() is some(state) and state.result() is not none }
+pub fn Game.is_decided(self) -> Bool {
+  claim result == (@standing().is_chase() and @standing().is_closed())
+
+  @chase() is some(state) and state.result() is not none
+}
 
 fn Game.require_undecided(self) {
   if @is_decided() {

@@ -80,6 +80,7 @@ pub spec fn Innings.adds_only_penalty(self, was: Innings, runs: Int) -> Bool {
     and @legal_balls == was.legal_balls
     and @batters == was.batters
     and @falls == was.falls
+    and @owes_free_hit == was.owes_free_hit
     and Extras { ..@extras, penalties: 0 } == Extras { ..was.extras, penalties: 0 }
     and identical(@bowling.figures, was.bowling.figures)
     and @bowling.is_mid_over() == was.bowling.is_mid_over()
@@ -90,6 +91,7 @@ pub fn stand_in(place: Size) -> Text { "Batter {place + 1}" }
 
 pub fn Innings.new(names: [Text], limit: Limit? = none) -> Innings {
   claim result.is_unplayed() and not result.bowling.is_mid_over()
+  claim result.limit == limit and not result.owes_free_hit
 
   Innings {
     batters: List.filled_by(max(names.size, players_per_side), place => Batter {
@@ -148,6 +150,12 @@ pub fn Innings.play(edit self, ball: Delivery) {
 
   // Any delivery but an over's last leaves that over in progress.
   claim @bowling.is_mid_over() == not ends_over
+
+  // With a limit, a free hit comes after a no-ball, and after a free hit that's a wide.
+  claim @limit == old @limit
+  claim @is_free_hit()
+    == (@limit is not none
+      and (ball.call is :no_ball or (ball.call is :wide and (old self).is_free_hit())))
 
   @order = @appearances()
   @newcomers.clear()

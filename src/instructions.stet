@@ -105,6 +105,8 @@ fn Game.set_limit(edit self, text: Str) -> Text {
 fn read_limit(text: Str) -> Limit? { Limit.of(try outcome.digits_at_start(text)) }
 
 fn Game.set_target(edit self, text: Str) -> Text {
+  proved require not @is_decided()
+
   target = read_target(text)
     else fail Problem { message: "Write it as Target: 110, with a whole number from 1 to 999" }
   if @chase() is none {
@@ -162,6 +164,8 @@ fn find_meant(text: Str) -> Size? {
 }
 
 fn Game.award_penalty(edit self, text: Str) -> Text {
+  proved require not @is_decided()
+
   runs = outcome.number_at_start(text) else fail Problem { message: "Write it as Penalty: 5" }
   @current.innings.award_penalty(runs)
   "{runs.with_noun("penalty run", "penalty runs")} to {@batting().name}"

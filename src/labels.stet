@@ -3,9 +3,50 @@
 part of game
 
 // The match between two paragraphs.
-pub spec data Standing { finished: List<Turn>, current: Turn }
+pub spec data Standing { finished: List<Turn>, current: Turn, limit: Limit?, given_target: Target? }
 
-spec fn Game.standing(self) -> Standing { Standing { finished: @finished, current: @current } }
+spec fn Game.standing(self) -> Standing {
+  Standing { finished: @finished, current: @current, limit: @limit, given_target: @given_target }
+}
+
+spec fn Standing.is_chase(self) -> Bool { @limit is not none and @finished.size > 0 }
+
+// Unless it has been given, the target is one more than the first innings' total.
+spec fn Standing.target(self) -> Int {
+  if @given_target is some(given) { return given }
+  if @finished.size > 0 { @finished[0].innings.total + 1 } else { 0 }
+}
+
+spec fn Standing.reaches_target(self, runs: Int) -> Bool {
+  @is_chase() and @current.innings.total + runs >= @target()
+}
+
+// Whether no further delivery may count in this innings.
+spec fn Standing.is_closed(self) -> Bool {
+  innings = @current.innings
+  innings.falls.size >= 10
+    or (innings.limit is some(most) and innings.legal_balls >= most * 6)
+    or @reaches_target(0)
+}
+
+spec fn Standing.is_free_hit(self) -> Bool {
+  @limit is not none and @current.innings.owes_free_hit and not @is_closed()
+}
+
+// With a limit, each side bats once, and the limit is that of any innings that's still to end.
+spec fn Standing.is_lawful(self) -> Bool {
+  innings = @current.innings
+  if @limit is none { return innings.limit is none and @given_target is none }
+  if @finished.size == 0 {
+    return @given_target is none and (innings.limit == @limit or @is_closed())
+  }
+
+  @finished.size == 1
+    and @finished[0].side != @current.side
+    and innings.limit == @limit
+    // A side that has won has a wicket in hand.
+    and not (@reaches_target(0) and innings.falls.size >= 10)
+}
 
 pub spec fn is_right(
   label: Label,
@@ -16,8 +57,15 @@ pub spec fn is_right(
 ) -> Bool {
   opaque
 
-  shows_crease(label, before.current.innings)
-    and is_read_as_written(label, text, before.current, sides)
+  shows_crease(label, before)
+    and is_read_as_written(label, text, before, sides)
+    // Nothing changes a match once it's decided.
+    and (if before.is_chase() and before.is_closed() { identical(after, before) })
+    // Nobody is out on a free hit except by a run out.
+    and (if label.is_free_hit
+        and after.current.innings.falls.size > before.current.innings.falls.size {
+          label.reading is :delivery(_, ball, _) and ball.wicket?.method == some(:run_out)
+        })
     and match label.reading {
       :delivery(number, ball, total) => is_same_turn(before, after)
         and is_delivery(number, ball, total, before.current.innings, after.current.innings)
@@ -28,11 +76,13 @@ pub spec fn is_right(
     }
 }
 
-spec fn shows_crease(label: Label, innings: Innings) -> Bool {
+spec fn shows_crease(label: Label, before: Standing) -> Bool {
+  innings = before.current.innings
   label.crease.striker == innings.batters[innings.striker].name
     and label.crease.non_striker == innings.batters[innings.non_striker].name
     and label.crease.bowler == innings.bowling.bowler
-    and if innings.falls.size >= 10 {
+    and label.is_free_hit == before.is_free_hit()
+    and if before.is_closed() {
       label.next_ball is none
     } else {
       label.next_ball is some(number) and is_next_ball(number, innings)
@@ -43,9 +93,10 @@ spec fn is_next_ball(number: Str, innings: Innings) -> Bool {
   number == "{innings.legal_balls / 6}.{innings.legal_balls % 6 + 1}"
 }
 
-// A paragraph with an outcome is that delivery, unless the side is all out, and no other is one.
+// A paragraph with an outcome is that delivery, unless the innings is closed, and no other is one.
 // Nothing is ignored without a reason on the screen.
-spec fn is_read_as_written(label: Label, text: Str, turn: Turn, sides: [Team; 2]) -> Bool {
+spec fn is_read_as_written(label: Label, text: Str, before: Standing, sides: [Team; 2]) -> Bool {
+  turn = before.current
   if label.reading is :ignored and label.problem is none { return false }
   if instruction(text) is some((keyword, _)) {
     return label.reading is :ignored
@@ -54,25 +105,37 @@ spec fn is_read_as_written(label: Label, text: Str, turn: Turn, sides: [Team; 2]
 
   stated = outcome.read(text, turn.innings.batters, sides[1 - turn.side].players)
     else return label.reading is :prose
-  if turn.innings.falls.size >= 10 { return label.reading is :ignored }
+  if before.is_closed() { return label.reading is :ignored }
   label.reading is :delivery(_, ball, _)
-    and is_as_stated(ball, stated.ball)
+    and is_as_stated(ball, stated.ball, before)
     // The rest is prose, which is where the flags look for names.
     and label.head_size == stated.end
     and label.name_in_head == stated.batter
 }
 
 // Only the names in a wicket are added to what was read, and only a run out takes the non-striker.
-spec fn is_as_stated(ball: Delivery, stated: Delivery) -> Bool {
+// The wicket is left out just on the winning ball, or on a free hit if it isn't a run out.
+spec fn is_as_stated(ball: Delivery, stated: Delivery, before: Standing) -> Bool {
+  is_not_out = before.reaches_target(stated.runs + if stated.call is :fair { 0 } else { 1 })
+    or (before.is_free_hit() and stated.wicket?.method != some(:run_out))
   ball.call == stated.call
     and ball.runs == stated.runs
     and ball.source == stated.source
-    and ball.wicket?.method == stated.wicket?.method
+    and (if is_not_out {
+      ball.wicket is none
+    } else {
+      ball.wicket?.method == stated.wicket?.method
+    })
     and if ball.wicket is some(wicket) and wicket.takes_non_striker { wicket.method is :run_out }
 }
 
+// The same side is batting, with the same limit and target.
 spec fn is_same_turn(before: Standing, after: Standing) -> Bool {
-  identical(after.finished, before.finished) and after.current.side == before.current.side
+  identical(after.finished, before.finished)
+    and after.current.side == before.current.side
+    and after.limit == before.limit
+    and after.current.innings.limit == before.current.innings.limit
+    and after.given_target == before.given_target
 }
 
 spec fn is_delivery(
@@ -84,12 +147,12 @@ spec fn is_delivery(
 ) -> Bool {
   is_next_ball(number, before)
     and total == "{after.total}/{after.falls.size}"
-    and before.falls.size < 10
+    and not before.has_ended()
     and identical(after, before.after(ball))
 }
 
 spec fn is_fresh(innings: Innings) -> Bool {
-  innings.is_unplayed() and not innings.bowling.is_mid_over()
+  innings.is_unplayed() and not innings.bowling.is_mid_over() and not innings.owes_free_hit
 }
 
 // An instruction that's followed is marked if it changes the bowler within an over, and doesn't say
@@ -104,8 +167,25 @@ spec fn is_obeyed(keyword: Keyword, text: Str, before: Standing, after: Standing
   has_same_pair = now.striker == was.striker and now.non_striker == was.non_striker
   match keyword {
     :note | :team => identical(after, before)
-    :overs | :target =>
-      is_same_turn(before, after) and now.adds_only_penalty(was, 0) and has_same_pair
+    :target => before.is_chase()
+      and read_target(text) is some(given)
+      and identical(after, Standing { ..before, given_target: given })
+
+    // Once the first innings has ended, the limit is for the second alone.
+    :overs => read_limit(text) is some(most)
+      and after.limit == most
+      and (if before.finished.size == 0 and before.is_closed() {
+        identical(now, was)
+      } else {
+        now.limit == most
+          and was.legal_balls + (if was.bowling.is_mid_over() { 1 } else { 0 }) <= most * 6
+      })
+      and identical(after.finished, before.finished)
+      and after.current.side == before.current.side
+      and after.given_target == before.given_target
+      and now.adds_only_penalty(was, 0)
+      and has_same_pair
+      and identical(now.bowling, was.bowling)
     :bowler => is_same_turn(before, after) and now.adds_only_penalty(was, 0) and has_same_pair
     :batter | :strike | :retired => is_same_turn(before, after)
       and now.adds_only_penalty(was, 0)
@@ -118,6 +198,8 @@ spec fn is_obeyed(keyword: Keyword, text: Str, before: Standing, after: Standing
 
     // An innings in which anything has happened stays on the scorecard.
     :innings => is_fresh(now)
+      and after.limit == before.limit
+      and after.given_target == before.given_target
       and identical(
         after.finished,
         if was.is_unplayed() { before.finished } else { before.finished + [before.current] },
