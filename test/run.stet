@@ -1,5 +1,5 @@
-// Types into the built program, PROGRAM, on a terminal of its own: a short session, and then a
-// match as long as five full days of a Test.
+// Types into the built program, PROGRAM, on a terminal of its own: a short session, a match as
+// long as five full days of a Test, and the longest limited-overs match.
 import exec
 import io
 import net
@@ -71,5 +71,22 @@ fn main() {
       or exported.count("[Check: Written with") != 1350
       or exported.count("[Check: The over has had 2 balls") != 2 {
     panic("the export is wrong")
+  }
+
+  // Essex win from the last ball of 99 overs, until Kent's first is corrected from two to four.
+  innings = over.repeat(99)
+  io.remove("match.json")
+  edit_match([
+    ("{sheets}Overs: 99\r\x1b[200~{innings}\x1b[201~", "The overs are up"),
+    ("Innings:\r", "Target 1189   Need 1189 from 594 balls   Required rate 12.01"),
+    ("\x1b[200~{innings}\x1b[201~", "Match tied"),
+    ("{up}{clear_line}three\r", "Essex won by 10 wickets"),
+    (page_up.repeat(100), "┃ Team: Kent"),
+    ("\x1b[B\x1b[B\x1b[B{clear_line}four", "Kent won by 1 run"),
+    (export_key, "Exported"),
+  ])
+  if not io.read_text("match-export.txt")
+      .contains("-- Kent won by 1 run --\n\nSCORECARD\n\nKent won by 1 run\n") {
+    panic("the limited match's export is wrong")
   }
 }
