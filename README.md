@@ -79,6 +79,22 @@ over's legal balls so far, since a ball may be missing or extra. Ctrl-N goes to 
 it. If the change is meant, write `Bowler: Hazlewood finishes the over`. A miscounted over isn't
 noticed until the bowler changes.
 
+## Limited overs
+`Overs: 20` limits this innings and the next, and can be given again after rain. Each side then bats
+once, and the second chases the first's total plus one, unless `Target: 110` replaces that. The top of
+the screen follows the chase:
+
+    Target 12   Need 8 from 11 balls   Required rate 4.36
+
+The result is shown there, under the paragraph that decided it, and at the head of the scorecard. It
+follows any correction of either innings. Deliveries after the limit or the result are kept and
+marked, but don't count. The delivery after a no-ball is a free hit, and a bowler's first delivery in
+an over beyond their share is marked. [The help](src/help.txt) has the rules. A match with no `Overs:`
+has none of this.
+
+Rain targets and super overs aren't worked out. Give a revised target with `Target:`, and write a super
+over as notes or in a file of its own.
+
 ## What's proved
 The proofs start from what has been read: which outcome or instruction a paragraph opens with, which
 player it means, and where its words begin and end. That reading is only tested. They cover the calls
@@ -89,13 +105,14 @@ that return, so they don't rule out a panic, and they stop short of the screen a
 - A wide or a no-ball leaves the ball count alone, and any other ball adds one.
 - The strike changes after odd runs and after six legal balls, and the two cancel out. The bowling
   changes ends after those six balls, and after no other.
-- A wicket puts out the batter that it names and nobody else. Until the side is all out, two
+- A wicket puts out the batter that it names and nobody else. Until the innings ends, two
   different batters are in, and neither is out.
 
 **The labels,** for any paragraphs.
-- A paragraph with an outcome is played as that ball, unless the side is all out. Its label has the
+- A paragraph with an outcome is played as that ball, unless the innings has ended. Its label has the
   innings' own ball number, batters and bowler from before the ball, and its score from after. Only a
-  run out takes the non-striker, and the flags search all of the paragraph that was read as prose.
+  run out takes the non-striker, and the flags search all of the paragraph that was read as prose. Its
+  wicket is left out just on the winning ball, or on a free hit if it isn't a run out.
 - A note, and anything that's marked as not usable, leaves the match alone. No instruction changes
   the ball count, the runs or the wickets, except that a penalty adds its runs and a new innings
   starts from nothing. An innings with a ball, a run or a wicket in it stays on the card.
@@ -103,6 +120,18 @@ that return, so they don't rule out a panic, and they stop short of the screen a
   saying "finishes the over". No other instruction that's followed is marked, so a change between
   overs never is.
 - The match depends on the text alone, and not on what it said before a correction.
+
+**Limited overs,** for any paragraphs, and so after any correction.
+- No delivery counts once the overs are up or the target is reached, and nothing changes a match that
+  has been decided. With a limit, each side bats once.
+- Only `Overs:` changes the limit, never to less than the innings has begun, and never for a first
+  innings that has ended.
+- The target is the first innings' total plus one, until a `Target:` in the chase replaces it.
+- There's a result just when the chase has ended. Whether it's won, tied or lost, and the margin, follow
+  from the target and that innings' total, wickets and balls. Putting it into words, with the winner's
+  name, is only tested.
+- With a limit, the delivery after a no-ball is a free hit, as is the one after a free hit that's a
+  wide. Nobody is out on one except by a run out. Without a limit, there's no free hit, target or result.
 
 **The flags,** through any number of corrections.
 - If a correction changes who faced a ball, each word of the other batter's name in its prose is
@@ -130,6 +159,10 @@ that return, so they don't rule out a panic, and they stop short of the screen a
   and the flags. Their generated matches have every instruction, several innings, names that share
   words and wickets that name the batter. They're corrected through the editor's keys again and
   again, with Ctrl-K, undo, redo and reopening while flags stand.
+- The number in `Overs:` and `Target:`, the runs needed and the required rate, the lines that end an
+  over or an innings, that nobody new is on the card after a wicket on the last ball, and a bowler's
+  share. The last two are compared with the plain scorer, as are the target, the result and the free
+  hits, in generated matches and through corrections.
 - Which words get a line of advice. The line can't change the score, the checks or the export, since
   a limit in package.stet lets only the drawing code ask for it.
 - What a key or a paste puts into a paragraph, where the cursor goes, that a key isn't ignored, the
@@ -137,12 +170,12 @@ that return, so they don't rule out a panic, and they stop short of the screen a
 - Saving, which is tried with a failing disk, signals, a kill and two editors on one file. A kill can
   lose the last second's typing. That no other program has changed the file is checked at each save.
 
-test/run.stet types into the built program, and corrects a match of 450 overs.
+test/run.stet types into the built program, and corrects a match of 450 overs and one of 99 a side.
 
 ## The code
 | In src/ | What it has |
 |-|-|
-| delivery, innings, bowling | The rules of scoring |
+| delivery, innings, bowling, chase | The rules of scoring |
 | outcome, names, teams, advice | Reading the text, and the line about words that weren't counted |
 | game, instructions | The match and the labels that follow from the paragraphs |
 | commentary | Reworking after a correction, and the flags |
@@ -150,3 +183,4 @@ test/run.stet types into the built program, and corrects a match of 450 overs.
 | app, history, view, page, main | The editor's state, undo, its keys, its drawing, and the command |
 | labels, flags, edits | What the proofs say of game, commentary and app. None of it is run |
 | model, matches, corrections | Tests alone: the plain scorer, its matches, and the plain editor |
+| limited | Tests alone: limited-overs matches, on the screen and in the export |
