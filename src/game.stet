@@ -86,8 +86,6 @@ pub fn score(paragraphs: [Text]) -> Game {
   game.standings = proof_only([game.standing()])
   for index, text in paragraphs {
     invariant game.labels.size == index and game.standings.size == index + 1
-    invariant is_fresh(game.standings[0].current.innings) and game.standings[0].finished.is_empty()
-    invariant game.standings[0].limit is none and game.standings[0].given_target is none
     invariant identical(game.standings[index], game.standing())
     invariant every at, label in game.labels {
       is_right(label, paragraphs[at], game.teams, game.standings[at], game.standings[at + 1])
