@@ -88,9 +88,9 @@ the screen follows the chase:
 
 The result is shown there, under the paragraph that decided it, and at the head of the scorecard. It
 follows any correction of either innings. Deliveries after the limit or the result are kept and
-marked, but don't count. The delivery after a no-ball is a free hit, and a bowler's first delivery in
-an over beyond their share is marked. [The help](src/help.txt) has the rules. A match with no `Overs:`
-has none of this.
+marked, but don't count. Nor does a wicket on the winning ball, or any but a run out on the free hit
+after a no-ball. A bowler's first delivery in an over beyond their share is marked.
+[The help](src/help.txt) has the rules. A match with no `Overs:` has none of this.
 
 Rain targets and super overs aren't worked out. Give a revised target with `Target:`, and write a super
 over as notes or in a file of its own.
