@@ -1,13 +1,12 @@
 # Notes
 
 ## Open questions about the spec
-- **Should `Overs:` reach back if it's typed late?** We follow it where it stands, as we do `Target:`.
-  So it makes no earlier ball a free hit, and if the chase already has enough runs, it's won there with
-  all the balls so far counted. If that side is also all out, the `Overs:` is marked instead, since
-  nobody wins by 0 wickets.
-- **Did any saved match have a note that starts with "Overs:" or "Target:"?** It's now an instruction,
-  so "Overs: 12 left today" sets a limit, and "Target: 250" in a Test is marked. `Note:` in front makes
-  it prose again.
+- **Should a penalty to the fielding side raise a target that you've set?** We leave a `Target:` as you
+  gave it, so the runs go on the first innings and the chase needs no more. Give `Target:` again to
+  raise it.
+- **Should `Penalty: 1 run to Australia` or `Penalty: 5 penalty runs to Australia` name a side?** We
+  take only "runs", straight after the number. So these go to the batting side with no mark, as any
+  other wording does, and only the line under the paragraph shows it.
 
 ## Rules that must always hold
 1. The total is the batters' runs plus the extras.
@@ -28,6 +27,9 @@
     with the scorecard and the target, however often I correct either innings.
 12. Unless I've set it, the target is always one more than the first innings' total.
 13. Nobody is out on a free hit except by a run out.
+14. A penalty's runs go once to the side that I name, and never to the other, however often I correct
+    earlier paragraphs.
+15. A penalty never changes the ball count, the wickets or who is on strike.
 
 ## Other rules that a user would notice
 - "The other batter" is anyone who was or now is at the crease, apart from the new striker. Prose that
@@ -59,12 +61,27 @@
 - A no-ball counts as a ball faced, and a wide doesn't. Byes and leg byes, even from a no-ball, aren't
   charged to the bowler. Any four or six off the bat counts as a boundary.
 - Ten wickets end an innings, and so does its limit. Later deliveries are kept and marked, but don't
-  count until `Innings:`. A penalty in between counts, and so raises the target.
+  count until `Innings:`. A penalty in between counts, and "the batting side" is still the one whose
+  innings has ended.
+- A penalty that names its side with "to" goes to that side. The fielding side's runs go on its latest
+  innings, as extras, or else it starts its first with them. Earlier labels, the lines under them and
+  the fall of wickets keep the score as it then stood.
+- In a penalty, "the" alone doesn't name a team, so "to the bowling side" is marked even if The Blaze
+  are playing.
+- The penalty runs that a side starts with aren't play. If `Innings:` replaces that innings before
+  anything else has happened in it, the side still starts its first innings with them.
+- A penalty on the first innings raises the target, even during the chase. A side that starts the chase
+  with enough penalty runs wins at its `Innings:`.
 - `Innings:` with no name starts the other side's. Before any play, it chooses who bats first.
 - `Overs:` takes 1 to 99 and `Target:` 1 to 999, in digits, which words may follow. "20-over" is no
   number, as "Four-day" is none.
 - `Overs:` can't be less than the overs that the innings has begun, so `Overs: 1` is marked after six
   balls and a wide.
+- A late `Overs:` is followed where it stands, so it makes no earlier ball a free hit. If the chase
+  already has enough runs, it's won there, with all the balls so far counted. If that side is also all
+  out, the `Overs:` is marked instead, since nobody wins by 0 wickets.
+- A note that starts with "Overs:" or "Target:" needs `Note:` in front, even in a match that was saved
+  before those were instructions.
 - With a limit, each side bats once, so an `Innings:` or `Overs:` that would break that is marked.
   `Innings:` can still end the first innings early, or name the chasing side again before it has played.
 - After a wicket on the last ball of the overs, nobody new comes in, even if it's a later `Overs:` that
