@@ -119,6 +119,10 @@ fn Game.set_target(edit self, text: Str) -> Text {
 
 fn read_target(text: Str) -> Target? { Target.of(try outcome.digits_at_start(text)) }
 
+fn look_up_team(text: Str, sides: [Team; 2]) -> names.Lookup {
+  names.leading(text, sides.map(team => team.name), allows_initial: false)
+}
+
 fn Game.has_batted(self, side: Side) -> Bool { @finished.any(turn => turn.side == side) }
 
 // An innings in which nothing has happened is replaced, so this also says who bats first.
@@ -126,7 +130,7 @@ fn Game.start_innings(edit self, text: Str) -> Text {
   side = if text.is_blank() {
     Side(1 - @current.side)
   } else {
-    Side(found(names.leading(text, @teams.map(team => team.name), allows_initial: false), "team"))
+    Side(found(look_up_team(text, @teams), "team"))
   }
 
   bats_again = @has_batted(side) or (side == @current.side and @current.innings.has_begun())
@@ -167,8 +171,36 @@ fn Game.award_penalty(edit self, text: Str) -> Text {
   proved require not @is_decided()
 
   runs = outcome.number_at_start(text) else fail Problem { message: "Write it as Penalty: 5" }
-  @current.innings.award_penalty(runs)
-  "{runs.with_noun("penalty run", "penalty runs")} to {@batting().name}"
+  side = penalty_side(text, @teams, @current.side) else fail Problem {
+    message: "After \"to\", name one side: {@batting().name}, {@fielding().name}, "
+      + "the batting side or the fielding side",
+  }
+
+  if side == @current.side {
+    @current.innings.award_penalty(runs)
+  } else if @finished.find_last_where(turn => turn.side == side) is some(latest) {
+    @finished[latest].innings.award_penalty(runs)
+  } else {
+    fail Problem { message: "{@fielding().name} haven't batted yet" }
+  }
+
+  "{runs.with_noun("penalty run", "penalty runs")} to {@teams[side].name}"
+}
+
+// The side that gets a penalty's runs. It's none if the penalty's "to" names no one side.
+fn penalty_side(text: Str, sides: [Team; 2], batting: Side) -> Side? {
+  named = outcome.recipient(text) else return batting
+  if outcome.phrase(named, 0, "the batting side") is not none { return batting }
+  if outcome.phrase(named, 0, "the fielding side") is not none { return Side(1 - batting) }
+  :found(side) = look_up_team(named, sides) else return none
+
+  // Any word of a team's name will do but "the", or "the bowling side" would be The Blaze.
+  if outcome.phrase(named, 0, "the") is some(end)
+      and look_up_team(named[end..], sides) != :found(side) {
+    return none
+  }
+
+  Side(side)
 }
 
 fn Game.move_batter(

@@ -285,6 +285,13 @@ fn named_way_out(text: Str, at: Size, batters: [Batter]) -> HowOut? {
 
 pub fn number_at_start(text: Str) -> Runs? { number(text, 0)?.value }
 
+// Returns what follows "5 to" or "5 runs to", if the text starts that way.
+pub fn recipient(text: Str) -> Str? {
+  count = try number(text, 0)
+  end = try phrase(text, phrase(text, count.end, "runs") else count.end, "to")
+  text[end..]
+}
+
 // Reads the 20 of "20 a side", but nothing of "2.3" or "2nd".
 pub fn digits_at_start(text: Str) -> Int? {
   (digits, rest) = unicode.split_prefix_where(text.trim_start(), char => char.is_digit())
