@@ -52,6 +52,8 @@ pub type Game {
   pub readonly teams: [Team; 2],
   pub readonly finished: List<Turn> = [],
   pub readonly current: Turn,
+  // The penalty runs that each side will start its first innings with. They move into it then.
+  pub readonly head_starts: [Size; 2] = [0, 0],
   // The latest `Overs:`. A first innings that had already ended keeps its own limit.
   pub readonly limit: Limit? = none,
   // The latest `Target:`.

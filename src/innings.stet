@@ -52,6 +52,8 @@ pub type Innings {
   pub readonly non_striker: Size = 1,
   pub readonly total: Size = 0,
   pub readonly extras: Extras = Extras {},
+  // The penalty runs that the side was given before it batted. They're in the total and the extras.
+  pub readonly head_start: Size = 0,
   pub readonly legal_balls: Size = 0,
   pub readonly falls: List<Fall> = [],
   // The batters in the order that they came in. A newcomer joins it at the next ball.
@@ -89,7 +91,7 @@ pub spec fn Innings.adds_only_penalty(self, was: Innings, runs: Int) -> Bool {
 // The name for a place that the team sheet doesn't fill.
 pub fn stand_in(place: Size) -> Text { "Batter {place + 1}" }
 
-pub fn Innings.new(names: [Text], limit: Limit? = none) -> Innings {
+pub fn Innings.new(names: [Text], limit: Limit? = none, head_start: Size = 0) -> Innings {
   claim result.is_unplayed() and not result.bowling.is_mid_over()
   claim result.limit == limit and not result.owes_free_hit
 
@@ -97,6 +99,9 @@ pub fn Innings.new(names: [Text], limit: Limit? = none) -> Innings {
     batters: List.filled_by(max(names.size, players_per_side), place => Batter {
       name: if place < names.size { names[place] } else { stand_in(place) },
     }),
+    total: head_start,
+    extras: Extras { penalties: head_start },
+    head_start,
     limit,
   }
 }
@@ -247,7 +252,9 @@ pub fn Innings.has_ended(self) -> Bool { @is_all_out() or @is_out_of_overs() }
 pub fn Innings.is_free_hit(self) -> Bool { @limit is not none and @owes_free_hit }
 
 // Whether anything has happened that the scorecard has to keep.
-pub fn Innings.has_begun(self) -> Bool { @legal_balls > 0 or @total > 0 or not @falls.is_empty() }
+pub fn Innings.has_begun(self) -> Bool {
+  @legal_balls > 0 or @total > @head_start or not @falls.is_empty()
+}
 
 // Returns false if the innings has begun more overs than that, even with just a wide.
 pub fn Innings.limit_to(edit self, limit: Limit) -> Bool {

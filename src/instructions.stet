@@ -125,7 +125,8 @@ fn look_up_team(text: Str, sides: [Team; 2]) -> names.Lookup {
 
 fn Game.has_batted(self, side: Side) -> Bool { @finished.any(turn => turn.side == side) }
 
-// An innings in which nothing has happened is replaced, so this also says who bats first.
+// An innings in which nothing has happened is replaced, so this also says who bats first. Its side
+// keeps any head start for when it does bat.
 fn Game.start_innings(edit self, text: Str) -> Text {
   side = if text.is_blank() {
     Side(1 - @current.side)
@@ -136,7 +137,9 @@ fn Game.start_innings(edit self, text: Str) -> Text {
   bats_again = @has_batted(side) or (side == @current.side and @current.innings.has_begun())
   if @limit is not none and bats_again { fail Problem { message: bats_once } }
 
-  ended = replace(edit @current, Turn { side, innings: Innings.new(@teams[side].players, @limit) })
+  if not @current.innings.has_begun() { @head_starts[@current.side] += @current.innings.head_start }
+  innings = Innings.new(@teams[side].players, @limit, replace(edit @head_starts[side], 0))
+  ended = replace(edit @current, Turn { side, innings })
   if ended.innings.has_begun() { @finished.push(ended) }
   @over.clear()
   "{@batting().name} to bat"
@@ -181,7 +184,7 @@ fn Game.award_penalty(edit self, text: Str) -> Text {
   } else if @finished.find_last_where(turn => turn.side == side) is some(latest) {
     @finished[latest].innings.award_penalty(runs)
   } else {
-    fail Problem { message: "{@fielding().name} haven't batted yet" }
+    @head_starts[side] += runs
   }
 
   "{runs.with_noun("penalty run", "penalty runs")} to {@teams[side].name}"

@@ -2,6 +2,7 @@
 import ./editor { Desk, expect_refused, unlimited }
 import ./export
 import ./game
+import ./matches
 
 // The heading of each innings on the scorecard.
 fn Desk.scores(self) -> List<Text> { @card().filter(row => row.contains("/")) }
@@ -121,4 +122,80 @@ test "a penalty in the chase raises the target, unless I've set it" {
   unlimited("{chase}|Penalty: 5 to England").expect_top(["England 9/0", "Target 10   Need 8 from"])
   unlimited("{chase}|Target: 7|Penalty: 5 to England").expect_top(["England 9/0", "Target 7 "])
   expect_refused(unlimited("{chase}|four"), "Penalty: 5 to England", "the match is over")
+}
+
+// What the scorecard says that a side will start with, which the export has to agree with.
+fn Desk.head_start(self) -> Text? {
+  var shown = copy self
+  lines = matches.rows(shown.press("\x14")).filter(row => row.contains("will start"))
+  expect matches.rows(export.text(@written())).filter(row => row.contains("will start")) == lines
+  expect lines.size <= 1
+  lines.first()
+}
+
+test "a side that hasn't batted starts its first innings with its penalty runs" {
+  var desk = unlimited("four|Penalty: 5 to Australia|single")
+  desk.expect_top(["England 5/0   0.2 overs", "On strike: Ben Duckett"])
+  expect desk.head_start() == "Australia will start with 5 penalty runs"
+  expect desk.screen().contains("│ 5 penalty runs to Australia") and desk.marked().is_empty()
+
+  desk.write("Innings:")
+  desk.expect_top(["Australia 5/0   0.0 overs   Extras 5"])
+  expect desk.head_start() is none and desk.card().has("Extras (pen 5) 5")
+
+  desk.write("two")
+  desk.expect_top(["Australia 7/0", "On strike: Travis Head 2 (1)"])
+  expect desk.screen().contains("   0.1 2      Head          7/0 │ two")
+}
+
+test "several penalties add up, and only the first innings starts with them" {
+  var desk = unlimited("dot|Penalty: 5 to Australia|Penalty: 5 to Australia")
+  expect desk.head_start() == "Australia will start with 10 penalty runs"
+  desk.write("Innings:|dot|Innings:|dot|Innings:")
+  expect desk.scores() == ["England 0/0", "Australia 10/0", "England 0/0", "Australia 0/0"]
+
+  expect unlimited("Penalty: 1 to Australia").head_start()
+    == "Australia will start with 1 penalty run"
+  expect unlimited("Penalty: 0 to Australia").head_start() is none
+}
+
+test "an innings with nothing but its head start can be replaced, and the runs are kept once" {
+  started = "six|Penalty: 5 to Australia|Innings:"
+  again = unlimited("{each("", "Overs: 2|")}{started}|Innings: Australia")
+  expect again.scores() == ["England 6/0", "Australia 5/0"] and again.marked().is_empty()
+
+  var desk = unlimited("Penalty: 5 to Australia|Innings: Australia|Penalty: 2 to England|Innings:")
+  expect desk.scores() == ["England 2/0"]
+  expect desk.head_start() == "Australia will start with 5 penalty runs"
+  desk.write("dot|Innings:")
+  expect desk.scores() == ["England 2/0", "Australia 5/0"]
+
+  expect unlimited("{started}|{each("wide", "Penalty: 1")}|Innings:").scores()
+    == ["England 6/0", "Australia 6/0", "England 0/0"]
+}
+
+test "a penalty stays with the team that it names when a correction changes who is batting" {
+  var desk = unlimited("four|Lunch|two|Penalty: 5 to Australia|Penalty: 1 to the fielding side")
+  expect desk.head_start() == "Australia will start with 6 penalty runs"
+  desk.change("Lunch", "Innings:")
+  expect desk.scores() == ["England 5/0", "Australia 7/0"] and desk.head_start() is none
+}
+
+test "a head start counts in the chase, and can win it" {
+  penalty = "Penalty: 5 to the fielding side"
+  unlimited("Overs: 1|{"two|".repeat(6)}{penalty}|Innings:")
+    .expect_top(["Australia 5/0", "Target 13   Need 8 from 6 balls"])
+
+  desk = unlimited("Overs: 1|four|{penalty}|Innings:")
+  won = "Australia won by 10 wickets with 6 balls left"
+  expect desk.last_remarks() == [won] and desk.card()[0] == won
+}
+
+test "a penalty leaves the ball count, the wickets, the strike and a free hit alone" {
+  before = unlimited("Overs: 2|{each("", "six|six|Innings:|")}bowled|no ball, single")
+  var after = copy before
+  after.write("Penalty: {each(1, 5)} to {each("England", "Australia")}")
+  (was, now) = (before.written().game, after.written().game)
+  expect after.marked().is_empty() and now.crease() == was.crease() and now.is_free_hit()
+  expect now.current.innings.legal_balls == 1 and now.current.innings.falls.size == 1
 }

@@ -5,9 +5,15 @@ import ./game { Game }
 import ./innings { Batter, Dismissal, Extras, Innings, overs }
 
 pub fn text(game: Game) -> Text {
-  cards = (game.finished + [game.current])
+  var cards = (game.finished + [game.current])
     .map(turn => innings_card(game.teams[turn.side].name, turn.innings))
     .join("\n")
+  for side, runs in game.head_starts {
+    if runs == 0 { continue }
+    penalties = runs.with_noun("penalty run", "penalty runs")
+    cards.add("\n{game.teams[side].name} will start with {penalties}\n")
+  }
+
   if result_line(game) is some(line) { "{line}\n\n{cards}" } else { cards }
 }
 
