@@ -282,6 +282,20 @@ test "limited-overs matches agree with a plain scorer, and so do their cards" (s
   expect game.chase().map(chase => Int(chase.target)) == book.card.target
 }
 
+test "penalties among many changes of innings agree with a plain scorer at each line" (seed: u64) {
+  played = matches.penalty_lines(seed)
+  expect_as_model(played)
+
+  var paragraphs = model.sheets(), book = model.Book {}
+  for line in played {
+    paragraphs.push(line.words())
+    book.add(line)
+    game = score(paragraphs)
+    expect (paragraphs, matches.rows(scorecard.text(game))) == (paragraphs, book.rows())
+    expect game.chase().map(chase => Int(chase.target)) == book.card.target
+  }
+}
+
 test "Batter: is marked if it leaves out a batter who has that name and could bat" (seed: u64) {
   played = matches.lines(seed, 60)
   var paragraphs = model.sheets()

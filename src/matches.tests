@@ -15,9 +15,15 @@ pub fn name(edit rng: Rng, likely: [Text]) -> Text {
   pick(edit rng, model.spellings(player))
 }
 
+fn named_penalty(edit rng: Rng) -> Line {
+  side = pick(edit rng, model.teams + ["the batting side", "the fielding side", "Surrey"])
+  :penalty_to(rng.below(6), side)
+}
+
 // Most of these lines can be followed when the innings is as `card` has it.
 pub fn line(edit rng: Rng, card: Card) -> Line {
   if card.is_all_out() and rng.chance(0.3) { return :innings("") }
+  if rng.chance(0.05) { return named_penalty(edit rng) }
   fielders = model.sides[1 - card.side]
   match rng.below(100) {
     0..=49 => :ball(pick(edit rng, Ball.all))
@@ -79,6 +85,21 @@ pub fn limited_lines(seed: u64) -> List<Line> {
   made
 }
 
+// Short matches that are mostly penalties and changes of innings, so many innings have no ball.
+pub fn penalty_lines(seed: u64) -> List<Line> {
+  var rng = random.new(seed), made = List<Line>()
+  for _ in 0..16 {
+    made.push(match rng.below(20) {
+      0..=8 => named_penalty(edit rng)
+      9..=14 => :innings(pick(edit rng, model.teams + [""]))
+      15 => :overs(1)
+      else => :ball(pick(edit rng, Ball.all))
+    })
+  }
+
+  made
+}
+
 // A label, as the plain scorer would give it.
 pub fn entry(label: Label) -> model.Entry {
   is_marked = label.problem is not none
@@ -115,4 +136,11 @@ test "the limited matches reach each kind of result, a free hit and a target tha
   for words in ["tied", " runs", " balls left"] { expect results.any(line => line.contains(words)) }
   expect books.any(book => book.card.balls.any(each => each.is_free_hit and each.out is not none))
   expect books.any(book => book.given_target is not none)
+}
+
+test "the matches reach a head start that's waiting, one that's batted on and one that wins" {
+  books = List.filled_by(200, seed => model.keep_score(penalty_lines(u64(seed))))
+  expect books.any(book => book.rows().any(row => row.contains("will start")))
+  expect books.any(book => book.finished.any(card => card.head_start > 0))
+  expect books.any(book => book.result() is not none and book.card.total() == book.card.head_start)
 }

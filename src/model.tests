@@ -93,6 +93,7 @@ pub type Line =
   | strike(Text)
   | retired(Text)
   | penalty(Int)
+  | penalty_to(Int, side: Text)
   | innings(Text)
   | overs(Int)
   | target(Int)
@@ -108,6 +109,7 @@ pub fn Line.words(self) -> Text {
     :strike(name) => "Strike: {name}"
     :retired(name) => "Retired: {name}"
     :penalty(runs) => "Penalty: {runs}"
+    :penalty_to(runs, side) => "Penalty: {runs} to {side}"
     :innings(team) => "Innings: {team}"
     :overs(count) => "Overs: {count}"
     :target(runs) => "Target: {runs}"
@@ -128,6 +130,8 @@ pub data Card {
   // The total after each of them.
   totals: List<Int> = [],
   penalties: Int = 0,
+  // Penalty runs from before the side first batted, which aren't among `penalties`.
+  head_start: Int = 0,
   came_in: List<Text> = [],
   // These have only just come in unasked, so another can still be sent in instead.
   newcomers: List<Text>,
@@ -145,7 +149,10 @@ pub fn Card.runs(self, batter: Str) -> Int {
 }
 
 pub fn Card.extras(self) -> Int {
-  @penalties + @balls.sum(each => each.ball.extras) + @balls.count(each => each.ball.call != "")
+  @head_start
+    + @penalties
+    + @balls.sum(each => each.ball.extras)
+    + @balls.count(each => each.ball.call != "")
 }
 
 pub fn Card.total(self) -> Int { @balls.sum(each => each.ball.bat) + @extras() }
@@ -278,7 +285,7 @@ fn Card.follow(edit self, line: Line) -> Entry? {
       return @bowl(ball, fall(ball).map(how => Out { batter, how }))
     }
     :wicket(way, batter, fielder) => return @named_wicket(way, batter, fielder)
-    :note | :innings(_) | :overs(_) | :target(_) => {}
+    :note | :innings(_) | :overs(_) | :target(_) | :penalty_to(..) => {}
     :penalty(runs) => @penalties += runs
     :bowler(name) => {
       was = replace(edit @bowlers[@end()], try @fielder_named(name))
@@ -319,6 +326,13 @@ pub data Book {
   card: Card = Card.new(0),
   limit: Int? = none,
   given_target: Int? = none,
+  // The side and the runs of each penalty that went to a fielding side before it had batted.
+  early_penalties: List<(Int, Int)> = [],
+}
+
+fn Book.head_start(self, side: Int) -> Int {
+  if @finished.any(card => card.side == side) { return 0 }
+  @early_penalties.filter(each => each.0 == side).sum(each => each.1)
 }
 
 pub fn Book.add(edit self, line: Line) {
@@ -338,6 +352,21 @@ fn Book.follow(edit self, line: Line) -> Entry? {
     :innings(team) => {
       if @card.has_begun() { @finished.push(@card) }
       @card = Card.new(teams.find(team) else (1 - @card.side), @limit)
+      @card.head_start = @head_start(@card.side)
+    }
+    :penalty_to(runs, name) => {
+      side = match name {
+        "the batting side" => @card.side
+        "the fielding side" => 1 - @card.side
+        else => try teams.find(name)
+      }
+
+      if side == @card.side { return @card.follow(:penalty(runs)) }
+      if edit @finished.last_where(card => card.side == side) is some(latest) {
+        latest.penalties += runs
+      } else {
+        @early_penalties.push((side, runs))
+      }
     }
     :overs(count) => {
       if not 1 <= count <= 99 { return none }
@@ -424,7 +453,7 @@ fn Card.extras_row(self) -> Text {
     if runs > 0 { parts.push("{kind} {runs}") }
   }
 
-  if @penalties > 0 { parts.push("pen {@penalties}") }
+  if @head_start + @penalties > 0 { parts.push("pen {@head_start + @penalties}") }
   if parts.is_empty() { "Extras 0" } else { "Extras ({parts.join(", ")}) {@extras()}" }
 }
 
@@ -473,6 +502,11 @@ fn Card.rows(self) -> List<Text> {
 }
 
 pub fn Book.rows(self) -> List<Text> {
-  cards = (@finished + [@card]).flat_map(card => card.rows())
+  var cards = (@finished + [@card]).flat_map(card => card.rows())
+  (team, runs) = (teams[1 - @card.side], @head_start(1 - @card.side))
+  if runs > 0 {
+    cards.push("{team} will start with {runs} penalty run{if runs > 1 { "s" } else { "" }}")
+  }
+
   if @result() is some(line) { [line] + cards } else { cards }
 }
