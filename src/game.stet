@@ -66,6 +66,7 @@ pub type Game {
   pub readonly standings: ProofOnly<List<Standing>> = proof_only([]),
 }
   claim @standing().is_lawful()
+  claim @standing().has_head_starts_in_place()
 
 pub fn score(paragraphs: [Text]) -> Game {
   claim result.labels.size == paragraphs.size and result.standings.size == paragraphs.size + 1
@@ -73,6 +74,7 @@ pub fn score(paragraphs: [Text]) -> Game {
   // The match starts from nothing, and each paragraph takes it on as its label says.
   claim is_fresh(result.standings[0].current.innings) and result.standings[0].finished.is_empty()
   claim result.standings[0].limit is none and result.standings[0].given_target is none
+  claim result.standings[0].runs(0) == 0 and result.standings[0].runs(1) == 0
   claim every at, label in result.labels {
     is_right(label, paragraphs[at], result.teams, result.standings[at], result.standings[at + 1])
   }

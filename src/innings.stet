@@ -66,6 +66,7 @@ pub type Innings {
   pub readonly owes_free_hit: Bool = false,
 } where striker < batters.size and non_striker < batters.size
   claim @total == @batters.sum(batter => batter.runs) + @extras.sum()
+  claim @head_start <= @extras.penalties and @head_start <= @total
   claim @striker != @non_striker
   claim if @limit is some(most) { @legal_balls <= most * 6 }
   // Nobody bats on after being out.
@@ -73,12 +74,13 @@ pub type Innings {
     or (@batters[@striker].dismissal is none and @batters[@non_striker].dismissal is none)
 
 pub spec fn Innings.is_unplayed(self) -> Bool {
-  @total == 0 and @legal_balls == 0 and @falls.is_empty()
+  @total == @head_start and @legal_balls == 0 and @falls.is_empty()
 }
 
 // Whether the ball count, the wickets and everyone's figures are as they were, but for a penalty.
 pub spec fn Innings.adds_only_penalty(self, was: Innings, runs: Int) -> Bool {
   @total == was.total + runs
+    and @head_start == was.head_start
     and @legal_balls == was.legal_balls
     and @batters == was.batters
     and @falls == was.falls
@@ -93,7 +95,7 @@ pub fn stand_in(place: Size) -> Text { "Batter {place + 1}" }
 
 pub fn Innings.new(names: [Text], limit: Limit? = none, head_start: Size = 0) -> Innings {
   claim result.is_unplayed() and not result.bowling.is_mid_over()
-  claim result.limit == limit and not result.owes_free_hit
+  claim result.limit == limit and result.head_start == head_start and not result.owes_free_hit
 
   Innings {
     batters: List.filled_by(max(names.size, players_per_side), place => Batter {
@@ -112,6 +114,7 @@ pub fn Innings.play(edit self, ball: Delivery) {
   // Wides and no-balls never advance the ball count, and every other ball advances it by one.
   claim @legal_balls == old @legal_balls + if ball.call is :wide | :no_ball { 0 } else { 1 }
   claim @total == old @total + ball.runs + if ball.call is :wide | :no_ball { 1 } else { 0 }
+  claim @head_start == old @head_start
 
   // Each batter keeps their own line of the scorecard.
   claim every at, batter in @batters { batter.name == (old @batters)[at].name }

@@ -41,7 +41,7 @@ fn Game.obey(edit self, keyword: Keyword, text: Str, edit problem: Text?) -> Rea
   claim if fails {
     identical(self, old self)
   } else {
-    is_obeyed(keyword, text, (old self).standing(), @standing())
+    is_obeyed(keyword, text, @teams, (old self).standing(), @standing())
       and (problem is not none) == is_doubtful(keyword, text, (old self).standing(), @standing())
       and if keyword is :note { result is :prose } else { result is :instruction(_) }
   }

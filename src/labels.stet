@@ -3,10 +3,22 @@
 part of game
 
 // The match between two paragraphs.
-pub spec data Standing { finished: List<Turn>, current: Turn, limit: Limit?, given_target: Target? }
+pub spec data Standing {
+  finished: List<Turn>,
+  current: Turn,
+  head_starts: [Size; 2],
+  limit: Limit?,
+  given_target: Target?,
+}
 
 spec fn Game.standing(self) -> Standing {
-  Standing { finished: @finished, current: @current, limit: @limit, given_target: @given_target }
+  Standing {
+    finished: @finished,
+    current: @current,
+    head_starts: @head_starts,
+    limit: @limit,
+    given_target: @given_target,
+  }
 }
 
 spec fn Standing.is_chase(self) -> Bool { @limit is not none and @finished.size > 0 }
@@ -48,6 +60,92 @@ spec fn Standing.is_lawful(self) -> Bool {
     and not (@reaches_target(0) and innings.falls.size >= 10)
 }
 
+// A head start waits only for a side that's yet to bat, and only its first innings has one.
+spec fn Standing.has_head_starts_in_place(self) -> Bool {
+  @head_starts[@current.side] == 0 and every turn in @finished {
+    @head_starts[turn.side] == 0
+      and if turn.side == @current.side { @current.innings.head_start == 0 }
+  }
+}
+
+// All that a side has in the match, including what it will start with.
+spec fn Standing.runs(self, side: Side) -> Int {
+  @finished.sum(turn => turn.runs(side)) + @current.runs(side) + @head_starts[side]
+}
+
+spec fn Turn.runs(self, side: Side) -> Int {
+  if @side == side { @innings.total } else { 0 }
+}
+
+// The runs that a paragraph gives to a side.
+spec fn runs_given(side: Side, label: Label, text: Str, sides: [Team; 2], batting: Side) -> Int {
+  if label.reading is :delivery(_, ball, _) and side == batting { return ball.team_runs() }
+  if label.reading is :instruction(_)
+      and instruction(text) is some((:penalty, end))
+      and penalty_side(text[end..], sides, batting) == some(side)
+      and outcome.number_at_start(text[end..]) is some(runs) {
+    return runs
+  }
+
+  0
+}
+
+// A side gets each of its runs once, and never the other's. No paragraph loses or repeats any.
+pub proof fn runs_go_once(
+  side: Side,
+  label: Label,
+  text: Str,
+  sides: [Team; 2],
+  before: Standing,
+  after: Standing,
+) {
+  require is_right(label, text, sides, before, after)
+  claim after.runs(side)
+    == before.runs(side) + runs_given(side, label, text, sides, before.current.side)
+
+  match label.reading {
+    :instruction(_) => if instruction(text) is some((keyword, end)) {
+      prove is_obeyed(keyword, text[end..], sides, before, after)
+      if keyword is :penalty {
+        if outcome.number_at_start(text[end..]) is some(runs)
+            and penalty_side(text[end..], sides, before.current.side) is some(named) {
+          penalty_goes_once(side, runs, named, before, after)
+        }
+      } else {
+        other_instructions_give_nothing(side, keyword, text[end..], sides, before, after)
+      }
+    }
+    :delivery(_, ball, _) => {
+      prove is_same_turn(before, after)
+      prove after.current.innings.total == before.current.innings.total + ball.team_runs()
+    }
+    else => { prove identical(after, before) }
+  }
+}
+
+proof fn penalty_goes_once(side: Side, runs: Int, named: Side, before: Standing, after: Standing) {
+  require is_penalty(runs, named, before, after)
+  claim after.runs(side) == before.runs(side) + if side == named { runs } else { 0 }
+
+  if named != before.current.side
+      and before.finished.find_last_where(turn => turn.side == named) is some(latest) {
+    prove identical(after.finished, before.finished.with_item_at(latest, after.finished[latest]))
+    sum_with(before.finished, latest, after.finished[latest], turn => turn.runs(side))
+  }
+}
+
+proof fn other_instructions_give_nothing(
+  side: Side,
+  keyword: Keyword,
+  text: Str,
+  sides: [Team; 2],
+  before: Standing,
+  after: Standing,
+) {
+  require keyword is not :penalty and is_obeyed(keyword, text, sides, before, after)
+  claim after.runs(side) == before.runs(side)
+}
+
 pub spec fn is_right(
   label: Label,
   text: Str,
@@ -70,7 +168,7 @@ pub spec fn is_right(
       :delivery(number, ball, total) => is_same_turn(before, after)
         and is_delivery(number, ball, total, before.current.innings, after.current.innings)
       :instruction(_) => instruction(text) is some((keyword, end))
-        and is_obeyed(keyword, text[end..], before, after)
+        and is_obeyed(keyword, text[end..], sides, before, after)
         and (label.problem is not none) == is_doubtful(keyword, text[end..], before, after)
       :prose | :ignored => identical(after, before)
     }
@@ -132,6 +230,7 @@ spec fn is_as_stated(ball: Delivery, stated: Delivery, before: Standing) -> Bool
 // The same side is batting, with the same limit and target.
 spec fn is_same_turn(before: Standing, after: Standing) -> Bool {
   identical(after.finished, before.finished)
+    and after.head_starts == before.head_starts
     and after.current.side == before.current.side
     and after.limit == before.limit
     and after.current.innings.limit == before.current.innings.limit
@@ -149,6 +248,7 @@ spec fn is_delivery(
     and total == "{after.total}/{after.falls.size}"
     and not before.has_ended()
     and identical(after, before.after(ball))
+    and after.total == before.total + ball.team_runs()
 }
 
 spec fn is_fresh(innings: Innings) -> Bool {
@@ -162,7 +262,13 @@ spec fn is_doubtful(keyword: Keyword, text: Str, before: Standing, after: Standi
   keyword is :bowler and now.bowler != was.bowler and was.is_mid_over() and find_meant(text) is none
 }
 
-spec fn is_obeyed(keyword: Keyword, text: Str, before: Standing, after: Standing) -> Bool {
+spec fn is_obeyed(
+  keyword: Keyword,
+  text: Str,
+  sides: [Team; 2],
+  before: Standing,
+  after: Standing,
+) -> Bool {
   (was, now) = (before.current.innings, after.current.innings)
   has_same_pair = now.striker == was.striker and now.non_striker == was.non_striker
   match keyword {
@@ -181,6 +287,7 @@ spec fn is_obeyed(keyword: Keyword, text: Str, before: Standing, after: Standing
           and was.legal_balls + (if was.bowling.is_mid_over() { 1 } else { 0 }) <= most * 6
       })
       and identical(after.finished, before.finished)
+      and after.head_starts == before.head_starts
       and after.current.side == before.current.side
       and after.given_target == before.given_target
       and now.adds_only_penalty(was, 0)
@@ -190,14 +297,17 @@ spec fn is_obeyed(keyword: Keyword, text: Str, before: Standing, after: Standing
     :batter | :strike | :retired => is_same_turn(before, after)
       and now.adds_only_penalty(was, 0)
       and identical(now.bowling, was.bowling)
-    :penalty => is_same_turn(before, after)
-      and outcome.number_at_start(text) is some(runs)
-      and now.adds_only_penalty(was, runs)
-      and has_same_pair
-      and identical(now.bowling, was.bowling)
+    :penalty => outcome.number_at_start(text) is some(runs)
+      and penalty_side(text, sides, before.current.side) is some(side)
+      and is_penalty(runs, side, before, after)
 
-    // An innings in which anything has happened stays on the scorecard.
+    // An innings in which anything has happened stays on the scorecard. The side of any other keeps
+    // its head start, and the side that comes in starts with its own.
     :innings => is_fresh(now)
+      and now.head_start == before.head_start_after_innings(after.current.side)
+      and after.head_starts[after.current.side] == 0
+      and after.head_starts[1 - after.current.side]
+        == before.head_start_after_innings(Side(1 - after.current.side))
       and after.limit == before.limit
       and after.given_target == before.given_target
       and identical(
@@ -205,4 +315,35 @@ spec fn is_obeyed(keyword: Keyword, text: Str, before: Standing, after: Standing
         if was.is_unplayed() { before.finished } else { before.finished + [before.current] },
       )
   }
+}
+
+spec fn Standing.head_start_after_innings(self, side: Side) -> Int {
+  @head_starts[side] + if @current.innings.is_unplayed() { @current.runs(side) } else { 0 }
+}
+
+// The runs go on the side's latest innings, or wait for its first, and nothing else changes.
+spec fn is_penalty(runs: Int, side: Side, before: Standing, after: Standing) -> Bool {
+  if side == before.current.side {
+    return is_same_turn(before, after) and after.current.adds_only_penalty(before.current, runs)
+  }
+
+  if before.finished.find_last_where(turn => turn.side == side) is some(latest) {
+    return identical(after, Standing { ..before, finished: after.finished })
+      and after.finished.size == before.finished.size
+      and after.finished[latest].adds_only_penalty(before.finished[latest], runs)
+      and every at, turn in before.finished { at == latest or identical(after.finished[at], turn) }
+  }
+
+  identical(after, Standing { ..before, head_starts: after.head_starts })
+    and after.head_starts[side] == before.head_starts[side] + runs
+    and after.head_starts[1 - side] == before.head_starts[1 - side]
+}
+
+spec fn Turn.adds_only_penalty(self, was: Turn, runs: Int) -> Bool {
+  @side == was.side
+    and @innings.adds_only_penalty(was.innings, runs)
+    and @innings.striker == was.innings.striker
+    and @innings.non_striker == was.innings.non_striker
+    and @innings.limit == was.innings.limit
+    and identical(@innings.bowling, was.innings.bowling)
 }
