@@ -103,35 +103,22 @@ pub proof fn runs_go_once(
   claim after.runs(side)
     == before.runs(side) + runs_given(side, label, text, sides, before.current.side)
 
-  match label.reading {
-    :instruction(_) => if instruction(text) is some((keyword, end)) {
-      prove is_obeyed(keyword, text[end..], sides, before, after)
-      if keyword is :penalty {
-        if outcome.number_at_start(text[end..]) is some(runs)
-            and penalty_side(text[end..], sides, before.current.side) is some(named) {
-          penalty_goes_once(side, runs, named, before, after)
-        }
-      } else {
-        other_instructions_give_nothing(side, keyword, text[end..], sides, before, after)
+  if label.reading is :instruction(_) and instruction(text) is some((keyword, end)) {
+    prove is_obeyed(keyword, text[end..], sides, before, after)
+    if keyword is :penalty {
+      if outcome.number_at_start(text[end..]) is some(runs)
+          and penalty_side(text[end..], sides, before.current.side) is some(named) {
+        penalty_goes_once(side, runs, named, before, after)
       }
+    } else {
+      other_instructions_give_nothing(side, keyword, text[end..], sides, before, after)
     }
-    :delivery(_, ball, _) => {
-      prove is_same_turn(before, after)
-      prove after.current.innings.total == before.current.innings.total + ball.team_runs()
-    }
-    else => { prove identical(after, before) }
   }
 }
 
 proof fn penalty_goes_once(side: Side, runs: Int, named: Side, before: Standing, after: Standing) {
   require is_penalty(runs, named, before, after)
   claim after.runs(side) == before.runs(side) + if side == named { runs } else { 0 }
-
-  if named != before.current.side
-      and before.finished.find_last_where(turn => turn.side == named) is some(latest) {
-    prove identical(after.finished, before.finished.with_item_at(latest, after.finished[latest]))
-    sum_with(before.finished, latest, after.finished[latest], turn => turn.runs(side))
-  }
 }
 
 proof fn other_instructions_give_nothing(
