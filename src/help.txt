@@ -19,6 +19,10 @@ INSTRUCTIONS
   Strike: Root         is on strike, as when the batters crossed in a run out
   Retired: Root        leaves, and may come back
   Penalty: 5           extras for the batting side
+  Penalty: 5 to Australia                   or 5 runs to the fielding side, or
+                       the batting side. No other wording names a side. The
+                       fielding side's runs go on its latest innings, or else
+                       it starts its first with them
   Innings: Australia   starts the next innings
   Note: Two slips      is prose, though it starts with an outcome
 

@@ -199,3 +199,9 @@ test "a penalty leaves the ball count, the wickets, the strike and a free hit al
   expect after.marked().is_empty() and now.crease() == was.crease() and now.is_free_hit()
   expect now.current.innings.legal_balls == 1 and now.current.innings.falls.size == 1
 }
+
+test "the help has the form that names a side" {
+  var desk = unlimited("dot")
+  help = desk.press("\x07")
+  expect help.contains("Penalty: 5 to Australia") and help.contains("5 runs to the fielding side")
+}
