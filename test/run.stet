@@ -1,5 +1,5 @@
 // Types into the built program, PROGRAM, on a terminal of its own: a short session, a match as
-// long as five full days of a Test, and the longest limited-overs match.
+// long as five full days of a Test, another with penalties, and the longest limited-overs match.
 import exec
 import io
 import net
@@ -72,6 +72,16 @@ fn main() {
       or exported.count("[Check: The over has had 2 balls") != 2 {
     panic("the export is wrong")
   }
+
+  // Essex are given a penalty in each of 450 overs in the field, and then one goes to Kent instead.
+  penalized = "{over}Penalty: 5 to the fielding side\r".repeat(450)
+  io.remove("match.json")
+  edit_match([
+    ("{sheets}\x1b[200~{penalized}\x1b[201~", "Kent 5400/0   450.0 overs"),
+    ("Innings:\r", "Essex 2250/0   0.0 overs"),
+    ("{up}{up}{clear_line}Penalty: 5 to Kent\r", "Essex 2245/0   0.0 overs"),
+    ("", "Kent 5405/0"),
+  ])
 
   // Essex win from the last ball of 99 overs, until Kent's first is corrected from two to four.
   innings = over.repeat(99)
