@@ -79,6 +79,22 @@ over's legal balls so far, since a ball may be missing or extra. Ctrl-N goes to 
 it. If the change is meant, write `Bowler: Hazlewood finishes the over`. A miscounted over isn't
 noticed until the bowler changes.
 
+## Penalties
+`Penalty: 5` gives five extras to the batting side. To name a side, put `to` straight after the number
+or after `runs`, with only spaces between. Then comes a team, named as after `Innings:`, or `the batting
+side` or `the fielding side`. Case doesn't matter, and words may follow.
+
+    Penalty: 5 to Australia
+    Penalty: 5 runs to the fielding side, for damaging the pitch
+
+No other wording names a side. `Penalty: 5 for Australia`, `Penalty: 5, to Australia` and `Penalty: 5
+penalty runs to Australia` all go to the batting side, so watch the line under the paragraph, which says
+who got the runs. If the `to` names no one side, the paragraph is marked and has no effect.
+
+The fielding side's runs go on its latest innings, and earlier labels keep the score as it then stood.
+If it hasn't batted yet, it starts its first innings with them, and until then the scorecard says
+"Australia will start with 5 penalty runs".
+
 ## Limited overs
 `Overs: 20` limits this innings and the next, and can be given again after rain. Each side then bats
 once, and the second chases the first's total plus one, unless `Target: 110` replaces that. The top of
@@ -97,8 +113,8 @@ over as notes or in a file of its own.
 
 ## What's proved
 The proofs start from what has been read: which outcome or instruction a paragraph opens with, which
-player it means, and where its words begin and end. That reading is only tested. They cover the calls
-that return, so they don't rule out a panic, and they stop short of the screen and the disk.
+player or side it means, and where its words begin and end. That reading is only tested. They cover the
+calls that return, so they don't rule out a panic, and they stop short of the screen and the disk.
 
 **The score,** for any deliveries.
 - An innings' total is its batters' runs plus its extras. Runs off the bat go to the striker alone.
@@ -115,11 +131,20 @@ that return, so they don't rule out a panic, and they stop short of the screen a
   wicket is left out just on the winning ball, or on a free hit if it isn't a run out.
 - A note, and anything that's marked as not usable, leaves the match alone. No instruction changes
   the ball count, the runs or the wickets, except that a penalty adds its runs and a new innings
-  starts from nothing. An innings with a ball, a run or a wicket in it stays on the card.
+  starts from nothing but the penalty runs that its side had waiting. An innings with a ball, a wicket
+  or any other run in it stays on the card.
 - A `Bowler:` that's followed is marked if it changes the bowler within an over, unless it was read as
   saying "finishes the over". No other instruction that's followed is marked, so a change between
   overs never is.
 - The match depends on the text alone, and not on what it said before a correction.
+
+**Penalties,** for any paragraphs, and so after any correction.
+- A penalty that's followed adds its runs once to the side that it was read as naming, and nothing to
+  the other. They go on that side's latest innings, or wait for its first. Reading which side is named
+  is only tested.
+- Counting any runs that it has waiting, a side has just what its deliveries and penalties gave it. No
+  other paragraph, not even an `Innings:`, loses, repeats or moves a run.
+- A penalty changes no innings' ball count, wickets, batters' or bowlers' figures, or who is on strike.
 
 **Limited overs,** for any paragraphs, and so after any correction.
 - No delivery counts once the overs are up or the target is reached, and nothing changes a match that
@@ -163,6 +188,8 @@ that return, so they don't rule out a panic, and they stop short of the screen a
   over or an innings, that nobody new is on the card after a wicket on the last ball, and a bowler's
   share. The last two are compared with the plain scorer, as are the target, the result and the free
   hits, in generated matches and through corrections.
+- The side that a penalty names, the line under it, and the scorecard's "will start with". The first
+  and the last are compared with the plain scorer too.
 - Which words get a line of advice. The line can't change the score, the checks or the export, since
   a limit in package.stet lets only the drawing code ask for it.
 - What a key or a paste puts into a paragraph, where the cursor goes, that a key isn't ignored, the
@@ -170,7 +197,8 @@ that return, so they don't rule out a panic, and they stop short of the screen a
 - Saving, which is tried with a failing disk, signals, a kill and two editors on one file. A kill can
   lose the last second's typing. That no other program has changed the file is checked at each save.
 
-test/run.stet types into the built program, and corrects a match of 450 overs and one of 99 a side.
+test/run.stet types into the built program, and corrects a match of 450 overs, one with a penalty in
+each of those overs, and one of 99 a side.
 
 ## The code
 | In src/ | What it has |
@@ -183,4 +211,4 @@ test/run.stet types into the built program, and corrects a match of 450 overs an
 | app, history, view, page, main | The editor's state, undo, its keys, its drawing, and the command |
 | labels, flags, edits | What the proofs say of game, commentary and app. None of it is run |
 | model, matches, corrections | Tests alone: the plain scorer, its matches, and the plain editor |
-| limited | Tests alone: limited-overs matches, on the screen and in the export |
+| editor, limited, penalty | Tests alone: limited-overs matches and penalties, on the screen and in the export |
