@@ -113,8 +113,9 @@ over as notes or in a file of its own.
 
 ## What's proved
 The proofs start from what has been read: which outcome or instruction a paragraph opens with, which
-player or side it means, and where its words begin and end. That reading is only tested. They cover the
-calls that return, so they don't rule out a panic, and they stop short of the screen and the disk.
+number, player or side it means, and where its words begin and end. That reading is only tested. They
+say what an instruction does if it's followed. That a sound one is followed, and not refused, is only
+tested too. They don't rule out a crash, and they stop short of the screen, the export and the disk.
 
 **The score,** for any deliveries.
 - An innings' total is its batters' runs plus its extras. Runs off the bat go to the striker alone.
@@ -126,30 +127,31 @@ calls that return, so they don't rule out a panic, and they stop short of the sc
 
 **The labels,** for any paragraphs.
 - A paragraph with an outcome is played as that ball, unless the innings has ended. Its label has the
-  innings' own ball number, batters and bowler from before the ball, and its score from after. Only a
-  run out takes the non-striker, and the flags search all of the paragraph that was read as prose. Its
-  wicket is left out just on the winning ball, or on a free hit if it isn't a run out.
-- A note, and anything that's marked as not usable, leaves the match alone. No instruction changes
-  the ball count, the runs or the wickets, except that a penalty adds its runs and a new innings
-  starts from nothing but the penalty runs that its side had waiting. An innings with a ball, a wicket
-  or any other run in it stays on the card.
+  ball's number, the batters and the bowler from before the ball, and the score from after it.
+- A ball's wicket always counts, except on the winning ball, or on a free hit if it isn't a run out.
+  Only a run out takes the non-striker.
+- A note, or a paragraph that's refused, leaves the match alone. Of the instructions, only `Penalty:`
+  and `Innings:` change the score, and only `Innings:` the ball count.
+- A new innings starts from nothing but the penalty runs that its side had waiting. The innings before
+  it stays on the card, unless it had no ball, no wicket and no runs but those it started with. Which
+  side comes in is only tested.
 - A `Bowler:` that's followed is marked if it changes the bowler within an over, unless it was read as
   saying "finishes the over". No other instruction that's followed is marked, so a change between
   overs never is.
 - The match depends on the text alone, and not on what it said before a correction.
 
 **Penalties,** for any paragraphs, and so after any correction.
-- A penalty that's followed adds its runs once to the side that it was read as naming, and nothing to
-  the other. They go on that side's latest innings, or wait for its first. Reading which side is named
-  is only tested.
+- A penalty adds its runs once to the side that it was read as naming, and nothing to the other. They
+  go on that side's latest innings, or wait for its first.
 - Counting any runs that it has waiting, a side has just what its deliveries and penalties gave it. No
   other paragraph, not even an `Innings:`, loses, repeats or moves a run.
-- A penalty changes no innings' ball count, wickets, batters' or bowlers' figures, or who is on strike.
+- A penalty itself changes no ball count, wickets, batters' or bowlers' figures, or who is on strike.
+  Like any runs, though, it can change when a chase is won, and so which later balls and wickets count.
 
 **Limited overs,** for any paragraphs, and so after any correction.
 - No delivery counts once the overs are up or the target is reached, and nothing changes a match that
   has been decided. With a limit, each side bats once.
-- Only `Overs:` changes the limit, never to less than the innings has begun, and never for a first
+- Only `Overs:` changes the limit, never to fewer overs than have been begun, and never for a first
   innings that has ended.
 - The target is the first innings' total plus one, until a `Target:` in the chase replaces it.
 - There's a result just when the chase has ended. Whether it's won, tied or lost, and the margin, follow
@@ -162,9 +164,9 @@ calls that return, so they don't rule out a panic, and they stop short of the sc
 - If a correction changes who faced a ball, each word of the other batter's name in its prose is
   marked, unless it's within another player's full name. Only words of that name are marked.
   Nothing is flagged afresh while the same batter faces, or when "Batter 4" is given a name.
-- A flagged paragraph goes on being judged by the batters from before the flag, and by those who
-  were in whenever it has been reworded since, until it's clear or Ctrl-K accepts it. If several of
-  those pairs call for a flag, it marks the names for one at a time.
+- A flagged paragraph remembers who was batting before the flag, and each time it's reworded. It
+  stays flagged while the rule above applies to any of those pairs, or until Ctrl-K accepts it. The
+  names are marked for one pair at a time.
 - The same paragraphs, when they're opened again, have the same flags.
 
 **The editor,** for any key that edits or moves.
@@ -172,7 +174,7 @@ calls that return, so they don't rule out a panic, and they stop short of the sc
   though it drops a paragraph that's blank. Ctrl-D removes just its own paragraph, Ctrl-K clears its
   flag and changes no text, and a paste either changes that one paragraph or only adds new ones.
 - Undo and redo give back exactly the version before or after, with its match and its flags. Esc
-  gives back the commentary as it was before the draft.
+  gives back the commentary as it was before the changes to the paragraph with the cursor.
 - Every edit is counted as something to save.
 
 ## What's only tested
