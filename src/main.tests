@@ -2,7 +2,7 @@
 import tasks
 import extra/tui
 import server/scenarios {
-  HostProcess, becomes_true, read_file, run_command, start_command, write_file,
+  HostProcess, becomes_true, read_file, remove_file, run_command, start_command, write_file,
 }
 
 const quit = "\x11"
@@ -172,5 +172,50 @@ test "Ctrl-C isn't a success, and leaves no file if nothing was typed" with scen
     editor = start("match.json")
     editor.type_text("\x03")
     expect editor.wait_for_exit(1s) == 130 and read_file("match.json") is none
+  })
+}
+
+const printed_warning = "can't save the commentary, so it's printed above"
+
+// What's left on the terminal once the editor has gone.
+fn last_words(editor: HostProcess) -> Text {
+  (_, some(after)) = editor.terminal_output().cut_text(leave_screen) else panic("it's still up")
+  after
+}
+
+// Types a four, waits for it to be saved, and quits once `meanwhile` has happened.
+fn quit_after(meanwhile: fn()) -> (Int?, Text) {
+  editor = start("match.json")
+  press(editor, "four", "4/0")
+  expect becomes_true(3s, () => read_file("match.json") is not none)
+  meanwhile()
+  editor.type_text(quit)
+  (editor.wait_for_exit(1s), last_words(editor))
+}
+
+test "commentary is printed at the end if its file was changed after the last save" with scenarios {
+  with_machine(() => {
+    (code, said) = quit_after(() => write_file("match.json", "junk"))
+    expect code == 1 and read_file("match.json") == "junk"
+    expect said.contains("four") and said.contains(printed_warning)
+  })
+}
+
+test "commentary is saved at the end if its file was removed after the last save" with scenarios {
+  with_machine(() => {
+    (code, _) = quit_after(() => remove_file("match.json"))
+    expect code == 0 and printed().contains("(4/0)\nfour\n")
+  })
+}
+
+test "a file that's replaced by an exact copy hasn't changed" with scenarios {
+  with_machine(() => {
+    (code, said) = quit_after(() => {
+      contents = read_file("match.json") else panic("it was saved")
+      remove_file("match.json")
+      write_file("match.json", contents)
+    })
+
+    expect code == 0 and not said.contains("four") and not said.contains(printed_warning)
   })
 }
