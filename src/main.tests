@@ -2,7 +2,8 @@
 import tasks
 import extra/tui
 import server/scenarios {
-  HostProcess, becomes_true, read_file, remove_file, run_command, start_command, write_file,
+  HostProcess, becomes_true, read_file, remove_file, run_command, set_disk_fault, start_command,
+  write_file,
 }
 
 const quit = "\x11"
@@ -217,5 +218,79 @@ test "a file that's replaced by an exact copy hasn't changed" with scenarios {
     })
 
     expect code == 0 and not said.contains("four") and not said.contains(printed_warning)
+  })
+}
+
+// How the commentary came to be in the editor, and what then happens to its file.
+type Origin = opened | saved | typed_since
+type Mishap = nothing | removed | emptied | overwritten | rolled_back | failed_overwrite
+
+fn leave(editor: HostProcess) -> Int? {
+  match each(0..3) {
+    0 => editor.type_text(quit)
+    1 => editor.type_text("\x03")
+    else => editor.signal(:term)
+  }
+
+  editor.wait_for_exit(5s)
+}
+
+test "however I leave, my commentary is in its file or printed with a warning" with scenarios {
+  run_as_written()
+  with_machine(() => {
+    (origin, mishap) = (each(Origin.all), each(Mishap.all))
+    older = `{"paragraphs":[{"text":"dot"}]}`
+    write_file("match.json", if origin is :opened { older.replace("dot", "six") } else { older })
+    editor = start("match.json")
+    if origin is :saved { press(editor, "six{save_key}", "Saved.") }
+    match mishap {
+      :nothing => {}
+      :removed => remove_file("match.json")
+      :emptied => write_file("match.json", "")
+      :overwritten => write_file("match.json", "junk")
+      :rolled_back => write_file("match.json", older)
+      :failed_overwrite => {
+        write_file("match.json", "junk")
+        press(editor, save_key, "Ctrl-S saves over it")
+        set_disk_fault(:full)
+        press(editor, save_key, "Not saved: \"match.json\"")
+        set_disk_fault(:ok)
+      }
+    }
+
+    if origin is :typed_since { press(editor, "six", "6/0") }
+    theirs = read_file("match.json")
+    code = leave(editor)
+    said = last_words(editor)
+    if mishap is :emptied | :overwritten
+        or (mishap is :rolled_back and origin is not :typed_since) {
+      expect code != 0 and read_file("match.json") == theirs
+      expect said.contains("six") and said.contains(printed_warning)
+    } else {
+      expect printed().contains("(6/0)\nsix\n") and not said.contains(printed_warning)
+    }
+  })
+}
+
+test "a match that's only looked at isn't written again, even on a full disk" with scenarios {
+  with_machine(() => {
+    contents = `{ "paragraphs": [{ "text": "four" }] }`
+    write_file("match.json", contents)
+    editor = start("match.json")
+    set_disk_fault(each(:ok, :full), optional: true)
+    editor.type_text(quit)
+    expect editor.wait_for_exit(1s) == 0 and read_file("match.json") == contents
+  })
+}
+
+test "a new match with nothing typed ends quietly, whatever has become of its file" with scenarios {
+  with_machine(() => {
+    if each(false, true) { write_file("match.json", "") }
+    editor = start("match.json")
+    write_file("match.json", "junk")
+    if each(false, true) { remove_file("match.json") }
+    theirs = read_file("match.json")
+    editor.type_text(quit)
+    expect editor.wait_for_exit(1s) == 0 and read_file("match.json") == theirs
   })
 }
