@@ -17,7 +17,8 @@
 5. If my fix changes who faced a later ball, the other batter's name is flagged wherever it stands in
    that paragraph.
 6. The editor never rewrites my prose.
-7. What I've typed isn't lost, and a file that isn't commentary is never saved over.
+7. What I've typed isn't lost: when I quit, it's in its file, or else it's printed with a warning. A
+   file that isn't commentary is never saved over.
 8. A delivery's runs and wicket are those that its opening words state, whatever prose comes after. Only
    a free hit or the winning runs can take its wicket away.
 9. A change of bowler within an over is marked unless I've said that it's meant, and a change between
@@ -137,4 +138,5 @@
   never suspends the program.
 - A paste of several lines becomes paragraphs after the current one.
 - If another program changes the file, saving stops with a warning, and Ctrl-S then saves over it.
-  Commentary that still isn't saved at exit is printed.
+- At exit, a removed file is saved again and a changed one is left alone, whether or not I've typed
+  since the last save. An empty match with nothing typed is neither saved nor printed.

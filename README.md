@@ -196,8 +196,9 @@ tested too. They don't rule out a crash, and they stop short of the screen, the 
   a limit in package.stet lets only the drawing code ask for it.
 - What a key or a paste puts into a paragraph, where the cursor goes, that a key isn't ignored, the
   names that Tab offers, and the screen.
-- Saving, which is tried with a failing disk, signals, a kill and two editors on one file. A kill can
-  lose the last second's typing. That no other program has changed the file is checked at each save.
+- Saving, which is tried with a failing disk, signals, a kill, two editors on one file, and a file
+  that's changed or removed before you quit. A kill can lose the last second's typing. That no other
+  program has changed the file is checked at each save, and at exit.
 
 test/run.stet types into the built program, and corrects a match of 450 overs, one with a penalty in
 each of those overs, and one of 99 a side.

@@ -30,6 +30,13 @@ pub fn open(path: Path) -> (File, Commentary) {
 
 pub fn File.exists(self) -> Bool { not @ours.is_empty() }
 
+// Whether the file is sure to hold what was last read or saved. One that can't be read isn't.
+pub fn File.is_intact(self) -> Bool {
+  [known] = @ours else return false
+  contents = io.read(@path, max_bytes: known.size) catch _ { return false }
+  contents == known.value
+}
+
 // Unless it `overwrites`, this fails and leaves the file alone if someone else has changed it.
 pub fn File.save(edit self, written: Commentary, overwrites: Bool = false) {
   encoded = concat([json.encode(Saved { paragraphs: written.paragraphs }), "\n"])

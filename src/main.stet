@@ -56,9 +56,11 @@ fn Session.save_or_warn(edit self, overwrites: Bool = false) -> Bool {
 }
 
 fn Session.save_at_exit(edit self) {
-  if @is_saved() { return }
-  @file.save(@screen.app.written()) catch e {
-    print_export(@screen.app.written())
+  written = @screen.app.written()
+  is_unstarted = @screen.app.revision == 0 and written.paragraphs.is_empty()
+  if is_unstarted or (@is_saved() and @file.is_intact()) { return }
+  @file.save(written) catch e {
+    print_export(written)
     fail Failure { message: "can't save the commentary, so it's printed above: {e}" }
   }
 }
