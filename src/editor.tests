@@ -14,7 +14,18 @@ pub type Desk { state: view.State }
 // The paragraphs are divided by bars.
 pub fn unlimited(paragraphs: Str) -> Desk {
   written = "{sheets}|{paragraphs}".split('|').map(text => Paragraph { text })
-  Desk { state: view.State { app: App.new(Commentary.new(written)) } }
+  with_match(Commentary.new(written))
+}
+
+pub fn with_match(take opened: Commentary) -> Desk {
+  Desk { state: view.State { app: App.new(opened) } }
+}
+
+// A new match, with no team sheets but those in `paragraphs`.
+pub fn typed(paragraphs: Str) -> Desk {
+  var desk = with_match(Commentary.new([]))
+  desk.write(paragraphs)
+  desk
 }
 
 // Returns the screen, which is 80 columns wide.
