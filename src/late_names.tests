@@ -1,10 +1,12 @@
 // Corrections that are made before the batters are on a team sheet.
+import random { Rng }
 import system { FakeDisk }
 import ./app { App }
 import ./commentary { Commentary }
 import ./editor { Desk, sheets }
 import ./export
 import ./file
+import ./matches { pick }
 
 with Fs, Disk, FileInfo, FileControl = FakeDisk.new()
 
@@ -47,4 +49,110 @@ test "a correction is flagged once a short sheet gains the name, until it's acce
 
   _ = desk.press("\x0e\x0b")
   expect desk.marked().is_empty() and reopened(desk.written().value).check_count() == 0
+}
+
+// Dot Dean and Jo Ball have outcomes for names.
+const sides: List<List<Text>> = [
+  ["Ann Abel", "Dot Dean", "Cat Cole", "Jo Ball"],
+  ["Zoe Zane", "Yas York", "Xan Xu"],
+]
+
+// None of these has a name in it, so who faces each ball is the same with a sheet or without.
+const openings: List<Text> = [
+  "dot ball",
+  "two",
+  "single",
+  "three",
+  "wide",
+  "bowled",
+  "run out non-striker",
+  "Note:",
+  "Innings:",
+]
+
+// A team has no sheet until it has a player, or the second team has one.
+fn sheet(side: Size, listed: [Size; 2]) -> Text {
+  if listed[side..].sum() == 0 { return "No team news" }
+  "Team: Side {side}: {sides[side][..listed[side]].join(", ")}"
+}
+
+fn prose(edit rng: Rng) -> Text {
+  words: List<Text> = sides[0] + sides[0][..2] + sides[1] + ["the batter", "nobody", "nobody"]
+  "{pick(edit rng, words)} and {pick(edit rng, words)}"
+}
+
+fn paragraph(opening: Str, words: Str) -> Text {
+  if opening == "Innings:" { opening } else { "{opening}. So {words}" }
+}
+
+fn retype(edit app: App, at: Size, text: Str) {
+  app.go_to(at)
+  _ = app.edit_draft(:key(:char('u'), :ctrl))
+  app.paste(text)
+  app.go_to_end()
+}
+
+// The same match in two editors. One began with full sheets, and the other has `listed` players.
+type Twins { early: App, late: App, listed: [Size; 2] = [0, 0] }
+
+fn with_sheets(listed: [Size; 2]) -> App {
+  var app = App.new(Commentary.new([]))
+  app.paste("{sheet(0, listed)}\r{sheet(1, listed)}")
+  app
+}
+
+fn Twins.in_both(edit self, action: fn(edit App)) {
+  action(edit @early)
+  action(edit @late)
+}
+
+fn Twins.list(edit self, side: Size, count: Size) {
+  @listed[side] = min(@listed[side] + count, sides[side].size)
+  for at in 0..2 { retype(edit @late, at, sheet(at, @listed)) }
+}
+
+type Action = correct | reword | insert | delete | accept | list | reopen
+
+fn Twins.act(edit self, action: Action, edit rng: Rng) {
+  at = 2 + rng.below(@early.shown.paragraphs.size - 2)
+  text = copy @early.shown.paragraphs[at].text
+  (opening, words) = text.cut_text(". So ")
+  (new_opening, new_words) = (pick(edit rng, openings), prose(edit rng))
+  match action {
+    :correct => @in_both((edit app) => retype(edit app, at, paragraph(new_opening, words else "")))
+    :reword => @in_both((edit app) => retype(edit app, at, paragraph(opening, new_words)))
+    :insert => @in_both((edit app) => {
+      app.go_to(at)
+      app.insert_above()
+      app.paste(paragraph(new_opening, new_words))
+    })
+    :delete => @in_both((edit app) => retype(edit app, at, ""))
+    :accept => if @early.shown.flags[at] is not none and @late.shown.flags[at] is not none {
+      @in_both((edit app) => {
+        app.go_to(at)
+        _ = app.accept_flag()
+      })
+    }
+    :list => @list(rng.below(2), 1)
+    :reopen => @late = App.new(reopened(@late.written().value))
+  }
+
+  @in_both((edit app) => app.go_to_end())
+}
+
+test "whenever the names are given, the flags end up as if the sheets had come first" (seed: u64) {
+  var rng = random.new(seed)
+  var twins = Twins { early: with_sheets([4, 3]), late: with_sheets([0, 0]) }
+  for _ in 0..6 { twins.act(:insert, edit rng) }
+  for _ in 0..rng.below(24) {
+    twins.act(if rng.chance(0.3) { :correct } else { pick(edit rng, Action.all) }, edit rng)
+  }
+
+  for side in 0..2 { twins.list(side, sides[side].size) }
+
+  // They go on agreeing, so they also remember the same batters.
+  for _ in 0..3 {
+    expect twins.late.shown.flags == twins.early.shown.flags
+    twins.act(:correct, edit rng)
+  }
 }
