@@ -15,7 +15,7 @@
    over, and nobody bats on after being out.
 4. After I fix an earlier ball, every label and the scorecard are as if I'd typed it right at first.
 5. If my fix changes who faced a later ball, the other batter's name is flagged wherever it stands in
-   that paragraph.
+   that paragraph, whether the team sheet came before the fix or after.
 6. The editor never rewrites my prose.
 7. What I've typed isn't lost: when I quit, it's in its file, or else it's printed with a warning. A
    file that isn't commentary is never saved over.
@@ -131,7 +131,9 @@
   still flagged if the original striker comes back and it names the other.
 - A saved match is scored afresh when it's opened. If that changes who faced, it flags as a correction
   does.
-- Respelling a batter on the team sheet counts as a change of who faced. Naming "Batter 4" doesn't.
+- Respelling a batter on the team sheet counts as a change of who faced. Naming "Batter 4" doesn't, but
+  any corrections since a paragraph was typed are then checked again with that name, even in a later
+  session. Ctrl-K accepts those as well.
 - An emptied paragraph is deleted, and so is a blank one from a file once the cursor leaves it. Undo
   goes a paragraph at a time, and lasts for the session.
 - Typing, a paste, undo and redo go back to the commentary from the scorecard or the help. Ctrl-Z

@@ -30,6 +30,9 @@ scorecard, and Ctrl-Q quits. Ctrl-X exports to match-export.txt in the working f
 that `--out` names, and replaces what's there. Ctrl-G shows [every outcome, instruction and
 key](src/help.txt).
 
+Play needn't wait for the team sheets. A correction that you make while a batter is still "Batter 3" is
+flagged once a sheet gives the name, even if you've quit in between.
+
 ## How a paragraph is read
 A delivery's runs and wicket are those that its opening words state, and the rest is prose.
 
@@ -209,9 +212,9 @@ each of those overs, and one of 99 a side.
 | delivery, innings, bowling, chase | The rules of scoring |
 | outcome, names, teams, advice | Reading the text, and the line about words that weren't counted |
 | game, instructions | The match and the labels that follow from the paragraphs |
-| commentary | Reworking after a correction, and the flags |
+| commentary, unnamed | Reworking after a correction, the flags, and corrections that wait for a name |
 | scorecard, export, file | What's printed and saved |
 | app, history, view, page, main | The editor's state, undo, its keys, its drawing, and the command |
 | labels, flags, edits | What the proofs say of game, commentary and app. None of it is run |
 | model, matches, corrections | Tests alone: the plain scorer, its matches, and the plain editor |
-| editor, limited, penalty | Tests alone: limited-overs matches and penalties, on the screen and in the export |
+| editor, limited, penalty, late_names | Tests alone: limited overs, penalties and late team sheets, on the screen and in the export |

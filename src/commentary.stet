@@ -1,17 +1,23 @@
 // The paragraphs, the match that follows from them, and the flags that corrections leave.
-import ./game { Game, Label }
+import ./game { Game, Label, Unnamed }
 import ./innings
 import ./names { Span }
 
-part flags
+part flags, unnamed
 
-pub data Pair { striker: Text, non_striker: Text }
+pub data Pair { striker: Text, non_striker: Text, unnamed: Unnamed? = none }
 
 // `written_for` is the pair that the prose is taken to describe. It follows each correction unless
 // that flags the paragraph, so a flag lasts until it's dealt with or the correction is taken back.
 // Words that are typed in the meantime may describe a later pair, so `reworded_for` has those. It's
-// optional so that it's left out of the file when there are none.
-pub data Paragraph { text: Text, written_for: Pair? = none, reworded_for: List<Pair>? = none }
+// optional so that it's left out of the file when there are none. It has a `past` only while a
+// correction is waiting for a batter's name.
+pub data Paragraph {
+  text: Text,
+  written_for: Pair? = none,
+  reworded_for: List<Pair>? = none,
+  past: Frozen<Past>? = none,
+}
 
 // `names` are the words in the paragraph that may now be wrong.
 pub data Flag { message: Text, names: List<Span> }
@@ -33,7 +39,7 @@ pub type Commentary {
   }
 
 // This is the only way to make or change a Commentary.
-pub fn Commentary.new(written: [Paragraph]) -> Commentary {
+pub fn Commentary.new(take written: List<Paragraph>) -> Commentary {
   // The prose is left as written.
   claim result.paragraphs.size == written.size
   claim every index, paragraph in result.paragraphs { paragraph.text == written[index].text }
@@ -42,10 +48,14 @@ pub fn Commentary.new(written: [Paragraph]) -> Commentary {
   claim every at, paragraph in written { result.is_checked(at, paragraph) }
 
   scored = game.score(texts(written))
-  flags = List.filled_by(written.size, index => flag(written[index], scored.labels[index], scored))
-  paragraphs = List.filled_by(written.size, index => {
-    settled(written[index], scored.labels[index], is_flagged: flags[index] is not none)
-  })
+  var paragraphs = List<Paragraph>(), flags = List<Flag?>()
+  for index, paragraph in take written {
+    label = scored.labels[index]
+    known = caught_up(paragraph, label, scored)
+    found = flag(known, label, scored)
+    paragraphs.push(settled(known, label, is_flagged: found is not none))
+    flags.push(found)
+  }
 
   Commentary { paragraphs, game: scored, flags }
 }
@@ -95,13 +105,17 @@ pub proof fn reworking_changes_nothing(saved: Commentary) {
   claim if Commentary.new(saved.paragraphs) returns opened { identical(opened, saved) }
 }
 
-fn settled(paragraph: Paragraph, label: Label, is_flagged: Bool) -> Paragraph {
+fn settled(take paragraph: Paragraph, label: Label, is_flagged: Bool) -> Paragraph {
   if is_flagged or label.reading is not :delivery(..) { return paragraph }
-  Paragraph { text: paragraph.text, written_for: pair_at(label), reworded_for: none }
+  Paragraph { ..paragraph, written_for: pair_at(label), reworded_for: none }
 }
 
 fn pair_at(label: Label) -> Pair {
-  Pair { striker: label.crease.striker, non_striker: label.crease.non_striker }
+  Pair {
+    striker: label.crease.striker,
+    non_striker: label.crease.non_striker,
+    unnamed: label.crease.unnamed,
+  }
 }
 
 fn flag(paragraph: Paragraph, label: Label, scored: Game) -> Flag? {
@@ -123,17 +137,25 @@ fn flag(paragraph: Paragraph, label: Label, scored: Game) -> Flag? {
 fn flag_for(text: Str, former: Pair, label: Label, scored: Game) -> Flag? {
   claim is_flag_for(result, text, former, label, scored)
 
+  if label.reading is not :delivery(..) { return none }
   striker = label.crease.striker
-  if label.reading is not :delivery(..) or is_same_batter(former.striker, striker, scored) {
-    return none
-  }
-
-  involved: List<Text> = [former.striker, former.non_striker, label.crease.non_striker]
-  others = involved.filter(name => name != striker)
-  spans = names.mentions(text, others, scored.players() + [striker])
+  spans = doubtful_names(text, former, striker, label.crease.non_striker, scored)
     .filter(span => label.is_prose(span.start))
   if spans.is_empty() { return none }
   Flag { message: "Written with {former.striker} on strike, but {striker} faced it", names: spans }
+}
+
+// The words of `text` that name the other batter, if `striker` has taken the ball from `former`.
+fn doubtful_names(
+  text: Str,
+  former: Pair,
+  striker: Text,
+  non_striker: Text,
+  scored: Game,
+) -> List<Span> {
+  if is_same_batter(former.striker, striker, scored) { return [] }
+  involved: List<Text> = [former.striker, former.non_striker, non_striker]
+  names.mentions(text, involved.filter(name => name != striker), scored.players() + [striker])
 }
 
 // Giving "Batter 3" a name doesn't change who faced.

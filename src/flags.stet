@@ -67,7 +67,11 @@ spec fn is_in_prose(span: Span, label: Label) -> Bool {
 }
 
 spec fn pair_in(label: Label) -> Pair {
-  Pair { striker: label.crease.striker, non_striker: label.crease.non_striker }
+  Pair {
+    striker: label.crease.striker,
+    non_striker: label.crease.non_striker,
+    unnamed: label.crease.unnamed,
+  }
 }
 
 // A delivery without a flag is taken to describe the batters who are in.

@@ -11,8 +11,12 @@ import ./teams { Problem, Team }
 
 part instructions, labels
 
-// Who is in the middle as a paragraph begins.
-pub data Crease { striker: Text, non_striker: Text, bowler: Text }
+// Whose sheet is still to name a batter, and how many paragraphs so far have been ignored. One such
+// as "Batter: Root" may be followed once the sheet has that name.
+pub data Unnamed { side: Side, ignored: Size }
+
+// Who is in the middle as a paragraph begins. `unnamed` is none if both batters are on the sheet.
+pub data Crease { striker: Text, non_striker: Text, bowler: Text, unnamed: Unnamed? }
 
 pub type Reading =
   | prose
@@ -60,6 +64,8 @@ pub type Game {
   given_target: Target? = none,
   // The deliveries of the over in progress, or of the one that has just ended.
   pub readonly over: List<Delivery> = [],
+  // How many paragraphs couldn't be used.
+  ignored: Size = 0,
   // One for each paragraph.
   pub readonly labels: List<Label> = [],
   // The match as each paragraph begins, and last as it now stands.
@@ -116,6 +122,7 @@ fn Game.follow(edit self, text: Str, sheet_problem: Problem?) -> Label {
   (had_ended, was_decided) = (@current.innings.has_ended(), @is_decided())
   @read(text, sheet_problem, edit label) catch problem {
     (label.reading, label.problem) = (:ignored, problem.message)
+    @ignored += 1
   }
 
   if not had_ended and scorecard.ending(self) is some(line) { label.remarks.push(line) }
@@ -238,10 +245,12 @@ pub fn Game.is_free_hit(self) -> Bool { @current.innings.is_free_hit() and @is_i
 
 pub fn Game.crease(self) -> Crease {
   innings = @current.innings
+  has_unnamed = max(innings.striker, innings.non_striker) >= @batting().players.size
   Crease {
     striker: innings.batters[innings.striker].name,
     non_striker: innings.batters[innings.non_striker].name,
     bowler: innings.bowling.bowler,
+    unnamed: if has_unnamed { Unnamed { side: @current.side, ignored: @ignored } } else { none },
   }
 }
 

@@ -1,4 +1,5 @@
 // Corrections that are made before the batters are on a team sheet.
+import io
 import random { Rng }
 import system { FakeDisk }
 import ./app { App }
@@ -49,6 +50,37 @@ test "a correction is flagged once a short sheet gains the name, until it's acce
 
   _ = desk.press("\x0e\x0b")
   expect desk.marked().is_empty() and reopened(desk.written().value).check_count() == 0
+}
+
+test "a correction is flagged though nobody seems to move until there are sheets" {
+  (correction, striker) = each([
+    ("Batter: Pope", "Ollie Pope"),
+    ("Retired: Crawley", "Ollie Pope"),
+    ("Strike: Duckett", "Ben Duckett"),
+    ("Innings: Australia", "Travis Head"),
+    ("Innings:", "Travis Head"),
+  ])
+  var desk = editor.typed("Hello|Four! Crawley drives")
+  desk.change("Hello", correction)
+  desk.write(sheets)
+  expect desk.written().warnings(1)
+    == ["Written with Zak Crawley on strike, but {striker} faced it"]
+}
+
+test "an instruction that only waits for a sheet isn't a correction" {
+  expect editor.typed("Batter: Pope|Four! Crawley can only watch|{sheets}").marked().is_empty()
+}
+
+test "a match that was saved with no sheets, and no side for its batters, can be corrected" {
+  pair = `"written_for":{"striker":"Batter 1","non_striker":"Batter 2"}`
+  io.save(
+    "match",
+    `{"paragraphs":[{"text":"two",@},{"text":"Four! Crawley drives",@}]}`.replace("@", pair),
+  )
+  var desk = editor.with_match(file.open("match").1)
+  desk.change("two", "three")
+  desk.write(sheets)
+  expect desk.written().warnings(1) == [crawley_flag]
 }
 
 // Dot Dean and Jo Ball have outcomes for names.
@@ -155,4 +187,25 @@ test "whenever the names are given, the flags end up as if the sheets had come f
     expect twins.late.shown.flags == twins.early.shown.flags
     twins.act(:correct, edit rng)
   }
+}
+
+test "a ball that's changed back and forth is flagged as with the sheets, and takes no more room" {
+  run_as_written()
+  words = each("Abel", "Dean", "Cole", "Abel and Dean", "Dean and Cole")
+  balls = ["two", "three", "bowled", "run out non-striker"]
+  (first, second) = (each(balls), each(balls))
+  var twins = Twins { early: with_sheets([4, 3]), late: with_sheets([0, 0]) }, sizes = List<Int>()
+  twins.in_both((edit app) => app.paste("two\rFour! {words}"))
+  for turn in 0..10 {
+    twins.in_both((edit app) => retype(edit app, 2, if turn % 2 == 0 { first } else { second }))
+    sizes.push(
+      twins.late.shown.paragraphs[3].past.map(past => past.wordings[0].faced_by.size) else 0
+    )
+
+    var named = copy twins
+    named.list(0, 4)
+    expect named.late.shown.flags == named.early.shown.flags
+  }
+
+  expect sizes[9] == sizes[3]
 }

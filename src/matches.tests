@@ -104,7 +104,7 @@ pub fn penalty_lines(seed: u64) -> List<Line> {
 pub fn entry(label: Label) -> model.Entry {
   is_marked = label.problem is not none
   :delivery(number, _, total) = label.reading else return model.Entry { is_marked }
-  Crease { striker, non_striker, bowler } = label.crease
+  Crease { striker, non_striker, bowler, .. } = label.crease
   model.Entry {
     faced: model.Faced {
       number,

@@ -1,0 +1,134 @@
+// Prose can't be checked for the name of a batter who is still "Batter 3". So a paragraph keeps its
+// past from the first correction that involves one, and goes through it again as names are given.
+part of commentary
+
+// One text that the paragraph has had. It may describe any of `typed_for`, and `faced_by` is who
+// was batting after each correction, in order.
+pub data Wording { text: Text, prose_start: Size, typed_for: List<Pair>, faced_by: List<Pair> = [] }
+
+// The sheets had `sheet_sizes` players when the wordings were last checked.
+pub data Past { sheet_sizes: [Size; 2], wordings: List<Wording> }
+
+fn caught_up(take paragraph: Paragraph, label: Label, scored: Game) -> Paragraph {
+  var known = rechecked(paragraph, scored)
+  known.past = past_with(known, label, scored)
+  known
+}
+
+fn sheet_sizes(scored: Game) -> [Size; 2] {
+  [scored.teams[0].players.size, scored.teams[1].players.size]
+}
+
+// The paragraph as it would be if the sheets had been as they are now through all of its past.
+fn rechecked(take paragraph: Paragraph, scored: Game) -> Paragraph {
+  past = paragraph.past else return paragraph
+  if past.sheet_sizes == sheet_sizes(scored) { return paragraph }
+
+  pairs = described_after(past.wordings, scored)
+  is_waiting = past.wordings.any(wording => {
+    (wording.typed_for + wording.faced_by).any(pair => named(pair, scored).unnamed is not none)
+  })
+
+  Paragraph {
+    text: paragraph.text,
+    written_for: pairs.first(),
+    reworded_for: if pairs.size > 1 { copy pairs[1..] } else { none },
+    past: if is_waiting {
+      Frozen.of(Past { sheet_sizes: sheet_sizes(scored), wordings: past.wordings })
+    } else {
+      none
+    },
+  }
+}
+
+// The pairs that the prose is left describing. As in `settled`, it follows each correction unless
+// that flags it.
+fn described_after(wordings: [Wording], scored: Game) -> List<Pair> {
+  var pairs = List<Pair>()
+  for wording in wordings {
+    for pair in wording.typed_for { _ = pairs.push_unique(named(pair, scored)) }
+    for pair in wording.faced_by {
+      now = named(pair, scored)
+      is_flagged = pairs.any(former => {
+        doubtful_names(wording.text, former, now.striker, now.non_striker, scored)
+          .any(span => span.start >= wording.prose_start)
+      })
+
+      if not is_flagged { pairs = [now] }
+    }
+  }
+
+  pairs
+}
+
+// The pair with any names that its sheet has given since.
+fn named(pair: Pair, scored: Game) -> Pair {
+  side = pair.unnamed?.side else return pair
+  players = scored.teams[side].players
+  var found = copy pair
+  for place, name in players {
+    stand_in = innings.stand_in(place)
+    if pair.striker == stand_in { found.striker = name }
+    if pair.non_striker == stand_in { found.non_striker = name }
+  }
+
+  if players.has(found.striker) and players.has(found.non_striker) { found.unnamed = none }
+  found
+}
+
+// The paragraph's past, if it needs one, with how it now stands at the end.
+fn past_with(paragraph: Paragraph, label: Label, scored: Game) -> Frozen<Past>? {
+  if paragraph.past is none and not needs_past(paragraph, label, scored) { return none }
+  if paragraph.past is some(past) and past.ends_with(paragraph.text, label) { return past }
+
+  var wordings = copy (paragraph.past?.wordings else [])
+  if wordings.last()?.text != paragraph.text {
+    wordings.push(Wording {
+      text: paragraph.text,
+      prose_start: label.name_in_head?.start else label.head_size,
+      typed_for: if wordings.is_empty() { paragraph.pairs() } else { [pair_at(label)] },
+    })
+  }
+
+  if label.reading is :delivery(..) { wordings[wordings.size - 1].add(pair_at(label)) }
+  Frozen.of(Past { sheet_sizes: sheet_sizes(scored), wordings })
+}
+
+// Making a correction and taking it back for a second time changes nothing, so that isn't kept.
+fn Wording.add(edit self, take now: Pair) {
+  if @faced_by.last_items(4) is [first, second, third, fourth]
+      and first == now
+      and third == now
+      and second == fourth {
+    _ = @faced_by.pop()
+  } else {
+    @faced_by.push(now)
+  }
+}
+
+fn Past.ends_with(self, text: Str, label: Label) -> Bool {
+  @wordings.last() is some(last)
+    and last.text == text
+    and (label.reading is not :delivery(..) or last.faced_by.last() == pair_at(label))
+}
+
+// Whether a correction may have taken the ball from a pair that the prose describes, while someone
+// in either pair has no name. If a sheet has just named one, it's the sheet that made the change.
+fn needs_past(paragraph: Paragraph, label: Label, scored: Game) -> Bool {
+  now = label.crease
+  paragraph.pairs().any(former => {
+    may_be_another = match (former.unnamed, now.unnamed) {
+      (none, none) => return false
+      (some(before), some(after)) => before.side != after.side or before.ignored < after.ignored
+      else => false
+    }
+
+    (label.reading is not :delivery(..) or former.striker != now.striker or may_be_another)
+      and named(former, scored) == former
+  })
+}
+
+fn Paragraph.pairs(self) -> List<Pair> {
+  first = @written_for else return []
+  [first] + (@reworded_for else [])
+}
