@@ -393,3 +393,40 @@ test "other words about the non-striker are prose" {
   )
   expect balls_of(form.replace("@", "non-striker")) == balls_of(form.replace("@", "umpire"))
 }
+
+test "a player is named without their middle name" {
+  sides: List<Text> = [
+    "Team: Pakistan: Babar Azam, Shaheen Shah Afridi, Haris Rauf",
+    "Team: India: Nitish Kumar Reddy, Jasprit Bumrah",
+  ]
+  (text, line): (Text, Str) = each([
+    ("Run out Shaheen Afridi", "Shaheen Shah Afridi run out 0 (0)"),
+    ("Out! Shaheen Afridi run out", "Shaheen Shah Afridi run out 0 (0)"),
+    ("Run out Shaheen Khan", "Babar Azam run out 0 (1)"),
+    ("Caught Nitish Reddy", "Babar Azam c Nitish Kumar Reddy b Bowler 1 0 (1)"),
+    ("Bowler: Nitish Reddy", "Nitish Kumar Reddy to bowl"),
+    ("Strike: Shaheen Afridi", "Shaheen Shah Afridi is on strike"),
+  ])
+  expect line_under(sides + [text]) == line
+}
+
+// What the last paragraph did, or else its mark.
+fn line_under(paragraphs: [Text]) -> Text {
+  label = copy score(paragraphs).labels[paragraphs.size - 1]
+  if label.problem is some(problem) { return problem }
+  if label.reading is :instruction(effect) { effect } else { label.remarks.join("|") }
+}
+
+test "a player's whole name isn't another's without a middle name" {
+  expect line_under(["Team: Kent: Mohammad Ali Khan, Mohammad Khan", "Run out Mohammad Khan"])
+    == "Mohammad Khan run out 0 (0)"
+
+  sides: List<Text> = ["Team: Kent: Ann Abel, Mohammad Ali Khan", "Team: Essex: Mohammad Khan"]
+  expect line_under(sides + ["Run out Mohammad Khan"]) == "Ann Abel run out (Mohammad Khan) 0 (1)"
+  expect line_under(sides + ["Out! Mohammad Khan caught it"]) == "Ann Abel out 0 (1)"
+  expect line_under(sides + ["Strike: mohammad khan"]).starts_with("No player for Kent")
+}
+
+test "a team's name has no middle words to leave out" {
+  expect score(["Team: Papua New Guinea", "Innings: Papua Guinea"]).labels[1].reading is :ignored
+}
