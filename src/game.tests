@@ -1,3 +1,4 @@
+import unicode
 import ./matches
 import ./model
 
@@ -429,4 +430,56 @@ test "a player's whole name isn't another's without a middle name" {
 
 test "a team's name has no middle words to leave out" {
   expect score(["Team: Papua New Guinea", "Innings: Papua Guinea"]).labels[1].reading is :ignored
+}
+
+// Each is a first name, middle words and a surname.
+const long_names: [(Str, [Str], Str)] = [
+  ("Shaheen", ["Shah"], "Afridi"),
+  ("Rassie", ["van", "der"], "Dussen"),
+  ("Mary", ["Jo", "Émilie"], "Sciver-Brunt"),
+  ("Jean-Paul", ["A."], "O'Keefe"),
+  ("Sam", ["Peter"], "St. John"),
+  ("K", ["Lokesh", "Kumar"], "Rahul"),
+  ("Ali", ["Khan", "Ali"], "Khan"),
+]
+
+const forms_with_names = [
+  "Run out @",
+  "Run out! @ is short",
+  "Single, run out @ by York",
+  "Out! @ run out",
+  "Wicket! @ is lbw",
+  "Run out @, no ball!",
+  "Strike: @",
+  "Retired: @",
+  "Batter: @",
+  "Innings:|Bowler: @",
+  "Innings:|Caught @ at slip",
+  "Innings:|Wide, stumped @",
+  "Innings:|Run out! @ hits the stumps",
+  "Innings:|Caught by @. No ball!",
+]
+
+test "a wicket or an instruction is the same whichever middle words a name leaves out" {
+  (first, middle, last) = each(long_names)
+  whole = "{first} {middle.join(" ")} {last}"
+  var short = copy first
+  for word in middle {
+    if each(false, true) { short += " {word}" }
+  }
+
+  // An opponent has the first name for a surname.
+  sides: List<Text> = ["Team: Kent: Ann Abel, {whole}", "Team: Essex: Yas York, Zoe {first}"]
+  for form in forms_with_names {
+    paragraphs = sides + form.split('|').map(text => copy text)
+    expected = score(paragraphs.map(text => text.replace("@", whole)))
+    for name in ["{short} {last}", unicode.upper("{short}  {last}")] {
+      game = score(paragraphs.map(text => text.replace("@", name)))
+      expect (form, name, scorecard.text(game), game.crease())
+        == (form, name, scorecard.text(expected), expected.crease())
+      expect game.labels.all(label => label.problem is none)
+    }
+  }
+
+  expect line_under(sides + ["Strike: {first} Foakes"]).starts_with("No player")
 }

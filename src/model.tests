@@ -7,11 +7,11 @@ pub const teams: List<Text> = ["Kent", "Essex"]
 // Some names have several words, or share one with a teammate or an opponent. Essex has twelve.
 pub const sides: List<List<Text>> = [
   [
-    "Ann Abel", "Daryl Mitchell", "Ann Eady", "Bea Bell", "Fay de Wit", "Gil O'Hare", "Hat",
+    "Ann Abel", "Daryl Mitchell", "Ann Eady", "Bea Jo Bell", "Fay de Wit", "Gil O'Hare", "Hat",
     "Ida Sciver-Brunt", "José Núñez", "Kim King", "Lou Lamb",
   ],
   [
-    "Mitchell Starc", "Zoe Zane", "Bea Webb", "Yas York", "Xan Xu", "Val Vine", "Una Udal",
+    "Mitchell Starc", "Zoe May Zane", "Bea Webb", "Yas York", "Xan Xu", "Val Vine", "Una Udal",
     "Tia Tate", "Sue Shaw", "Ria Ross", "Pam Penn", "Nia Nash",
   ],
 ]
@@ -20,8 +20,15 @@ pub fn sheets() -> List<Text> {
   List.filled_by(2, side => "Team: {teams[side]}: {sides[side].join(", ")}")
 }
 
-// The ways to write a name: in full, the first name, and the surname with or without an initial.
+const middle_names = ["Jo", "May"]
+
+// The ways to write a name: in full with or without a middle name, the first name, and the surname
+// with or without an initial.
 pub fn spellings(player: Text) -> List<Text> {
+  if middle_names.first_where(name => player.contains(" {name} ")) is some(middle) {
+    return [player] + spellings(player.replace(" {middle} ", " "))
+  }
+
   (first, some(surname)) = player.cut(' ') else return [player]
   [player, first, surname, "{first[..1]} {surname}", "{first[..1]}. {surname}"]
 }
