@@ -31,6 +31,7 @@
 14. A penalty's runs go once to the side that I name, and never to the other, however often I correct
     earlier paragraphs.
 15. A penalty never changes the ball count, the wickets or who is on strike.
+16. A run out takes the batter that I name, with or without their middle names.
 
 ## Other rules that a user would notice
 - "The other batter" is anyone who was or now is at the crease, apart from the new striker. Prose that
@@ -118,6 +119,9 @@
 - In a wicket or an instruction, a name ends at any punctuation but its own, a hyphen or an initial's
   full stop. It's someone else's if more of its words fit an opponent, as in "van der Dussen", or if a
   first name has another capital after it, as in "Ben Foakes" or "BEN AT LAST".
+- A name without its middle words keeps its first and last, and any others in order. If that fits two
+  teammates it's a shared name. A team's name can't be shortened that way, and a flag doesn't take it
+  for another player's full name.
 - An initial goes with the whole surname, as in "Q de Kock" or "N. Sciver-Brunt". If that fits two
   players it's a shared name, unless the sheet has one of them just so. A flag takes no notice of an
   initial, so "D Mitchell" is flagged as a word of Mitchell Starc's name.

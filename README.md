@@ -46,7 +46,8 @@ A delivery's runs and wicket are those that its opening words state, and the res
 | `Single, run out? No, he's home` | a single, since a further part that's a question is prose |
 
 In a wicket or an instruction, a player is named by any word of their name, or by a capital initial
-and the surname, as in `Run out B Duckett` or `Bowler: J. Hazlewood`.
+and the surname, as in `Run out B Duckett` or `Bowler: J. Hazlewood`. Middle words can be left out, so
+`Shaheen Afridi` names Shaheen Shah Afridi, unless it's the whole name of a player on either side.
 
 No wording can be read rightly every time, so watch the label as you type. These are the limits.
 - After a call and its punctuation, a bare number that more words follow is prose. `No ball, four

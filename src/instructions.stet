@@ -120,7 +120,7 @@ fn Game.set_target(edit self, text: Str) -> Text {
 fn read_target(text: Str) -> Target? { Target.of(try outcome.digits_at_start(text)) }
 
 fn look_up_team(text: Str, sides: [Team; 2]) -> names.Lookup {
-  names.leading(text, sides.map(team => team.name), allows_initial: false)
+  names.leading(text, sides.map(team => team.name), is_person: false)
 }
 
 fn Game.has_batted(self, side: Side) -> Bool { @finished.any(turn => turn.side == side) }

@@ -62,17 +62,18 @@ fn shared_words(first: [Word], second: [Word]) -> Size {
 
 // Finds the player whose name, or part of it, `text` starts with. The longest match wins, and
 // then a whole name beats a part of one. A longer match in `opponents` beats them all, so
-// "Mitchell Starc" doesn't name Daryl Mitchell. "B Duckett" counts as a part of a name.
+// "Mitchell Starc" doesn't name Daryl Mitchell. "B Duckett" counts as a part of a person's name,
+// and so does "Shaheen Afridi" of Shaheen Shah Afridi.
 pub fn leading(
   text: Str,
   players: [Text],
   opponents: [Text] = [],
-  allows_initial: Bool = true,
+  is_person: Bool = true,
 ) -> Lookup {
   typed = words(text)
   var best = Lookup.missing, best_rank = (0, false)
   for player, name in players {
-    rank = Name(name).rank(text, typed, allows_initial)
+    rank = Name(name).rank(text, typed, is_person, opponents)
     if rank.0 == 0 { continue }
     if rank > best_rank {
       (best, best_rank) = (:found(player), rank)
@@ -82,16 +83,46 @@ pub fn leading(
   }
 
   is_opponent = 0 < best_rank.0 < typed.size
-    and opponents.any(name => Name(name).rank(text, typed, allows_initial).0 > best_rank.0)
+    and opponents.any(name => Name(name).rank(text, typed, is_person, players).0 > best_rank.0)
 
   if is_opponent { :missing } else { best }
 }
 
 // How many words at the start of `typed` fit the name, and whether they spell out all of it.
-fn Name.rank(self, text: Str, typed: [Word], allows_initial: Bool) -> (Int, Bool) {
+fn Name.rank(self, text: Str, typed: [Word], is_person: Bool, opponents: [Text]) -> (Int, Bool) {
   size = @leading_size(text, typed)
-  shortened = if allows_initial { @size_with_initial(text, typed) } else { 0 }
+  shortened = if is_person { @shortened_size(text, typed, opponents) } else { 0 }
   (max(size, shortened), size == @parts.size)
+}
+
+// How many words at the start of `typed` are a short form of a person's name, or else 0.
+fn Name.shortened_size(self, text: Str, typed: [Word], opponents: [Text]) -> Size {
+  size = @size_without_middle(text, typed)
+  is_taken = size > 0 and opponents.any(name => {
+    other = Name(name)
+    other.parts.size == size and other.size_from(0, text, typed) == size
+  })
+
+  max(@size_with_initial(text, typed), if is_taken { 0 } else { size })
+}
+
+// How many words at the start of `typed` are the name's first word, any of its middle words in
+// order, and its last word, or else 0.
+fn Name.size_without_middle(self, text: Str, typed: [Word]) -> Size {
+  if @parts.size < 3 or shared_words(typed, @parts) == 0 { return 0 }
+  if not (typed[0].identifies(@parts) or typed[0].is_capitalized(text)) { return 0 }
+
+  var size: Size = 0, next: Size = 1
+  for at in 1..min(typed.size, @parts.size) {
+    skipped = @parts[next..].find_where(part => part.key == typed[at].key) else break
+    has_own_gap =
+      skipped == 0 and stands_for(gap_before(text, typed, at), gap_before(@text, @parts, next))
+    if not (runs_on(text, typed, at) or has_own_gap) { break }
+    if typed[at].key == @parts[@parts.size - 1].key { size = at + 1 }
+    next += skipped + 1
+  }
+
+  size
 }
 
 // How many words at the start of `typed` are the name's first initial and its surname, or else 0.
@@ -157,13 +188,13 @@ fn runs_on(text: Str, typed: [Word], next: Size) -> Bool {
 
 // Returns the size in bytes of the longest name, or part of one, that's at the very start of
 // `text`.
-pub fn size_at_start(text: Str, players: [Text]) -> Size? {
+pub fn size_at_start(text: Str, players: [Text], opponents: [Text] = []) -> Size? {
   typed = words(text)
   if typed.first()?.start != some(0) { return none }
   var longest: Size = 0
   for name in players {
     whole = Name(name)
-    longest = max(longest, whole.size_with_initial(text, typed))
+    longest = max(longest, whole.shortened_size(text, typed, opponents))
     for from in 0..whole.parts.size { longest = max(longest, whole.size_from(from, text, typed)) }
   }
 

@@ -211,3 +211,13 @@ test "a name as the sheet has it comes before another's initial" {
   expect leading("F Du Plessis", ["Faf Du Plessis"]) == :found(0)
   expect leading("M Dhoni", ["M S Dhoni"]) == :found(0)
 }
+
+test "only middle words can be left out, and two players can share what's left" {
+  sheet: List<Text> = ["Ann Bea Cat Dean", "A B Short", "Mohammad Ali Khan", "Mohammad Asif Khan"]
+  for text in ["Ann Cat", "Ann Cat Bea Dean", "Ann Eve Dean", "a short single"] {
+    expect (text, leading(text, sheet)) == (text, Lookup.missing)
+  }
+
+  expect leading("Mohammad Khan", sheet) == :ambiguous
+  expect size_at_start("Mitchell. Starc", ["Mitchell A. Starc"]) == "Mitchell".size
+}

@@ -127,7 +127,7 @@ fn Outcome.score(edit self, scored: Scored) {
 }
 
 fn Outcome.read_wicket(edit self, text: Str, batters: [Batter], fielders: [Text]) {
-  how = wicket(text, skip_link(text, @end), batters) else return
+  how = wicket(text, skip_link(text, @end), batters, fielders) else return
   if @end > 0 and is_question(text, how.end) { return }
   if can_fall(how.method, @ball, is_first: @end == 0)
       and (is_joined(text, @end)
@@ -245,11 +245,11 @@ fn unit_end(text: Str, at: Size) -> Size? {
 }
 
 // Reads "lbw", "Out! Caught", "Out! Root is caught" or "Wicket!", but not "Out comes the physio".
-fn wicket(text: Str, at: Size, batters: [Batter]) -> HowOut? {
+fn wicket(text: Str, at: Size, batters: [Batter], fielders: [Text]) -> HowOut? {
   end = phrase(text, at, "out") else phrase(text, at, "wicket") else return way_out(text, at)
   start = skip_link(text, end)
   unnamed = way_out(text, start)
-  named = named_way_out(text, start, batters)
+  named = named_way_out(text, start, batters, fielders)
 
   // In "Out! Caught and bowled?", only the way of getting out is in doubt.
   if (unnamed else named) is some(how)
@@ -273,11 +273,13 @@ fn way_out(text: Str, at: Size) -> HowOut? {
 }
 
 // Reads "Duckett run out", "Zak Crawley is bowled" or "the non-striker is run out".
-fn named_way_out(text: Str, at: Size, batters: [Batter]) -> HowOut? {
+fn named_way_out(text: Str, at: Size, batters: [Batter], fielders: [Text]) -> HowOut? {
   start = skip_spaces(text, at)
   role_end = non_striker(text, start)
   end = role_end
-    else (start + try names.size_at_start(text[start..], batters.map(batter => batter.name)))
+    else (
+      start + try names.size_at_start(text[start..], batters.map(batter => batter.name), fielders)
+    )
   how = try way_out(text, phrase(text, end, "is") else end)
   if role_end is not none and how.method is not :run_out { return none }
   HowOut { ..how, batter: Span { start, end } }
