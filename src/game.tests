@@ -483,3 +483,22 @@ test "a wicket or an instruction is the same whichever middle words a name leave
 
   expect line_under(sides + ["Strike: {first} Foakes"]).starts_with("No player")
 }
+
+const ashes: List<Text> = [
+  "Team: England: Zak Crawley, Ben Duckett, Ollie Pope",
+  "Team: Australia: Travis Head, Steve Smith, Mitchell Starc",
+]
+
+test "a word in capitals makes a wicket only if it's a player's name, or an initial" {
+  (text, total, out): (Text, Str, Str) = each([
+    ("Two, RUN OUT CHANCE MISSED", "2/0", ""),
+    ("Two. Run out I thought, but he's home", "2/0", ""),
+    ("Wide, stumped I thought, but he's back", "1/0", ""),
+    ("TWO, RUN OUT DUCKETT", "2/1", "Ben Duckett"),
+    ("Two, run out B Duckett", "2/1", "Ben Duckett"),
+    ("Wide, stumped Carey", "1/1", "Zak Crawley"),
+  ])
+  innings = score(ashes + [text]).current.innings
+  expect innings.score() == total
+  expect innings.falls.map(fall => innings.batters[fall.batter].name).join("") == out
+}
