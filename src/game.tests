@@ -502,3 +502,62 @@ test "a word in capitals makes a wicket only if it's a player's name, or an init
   expect innings.score() == total
   expect innings.falls.map(fall => innings.batters[fall.batter].name).join("") == out
 }
+
+// Each of these is a wicket only if a name comes next.
+const wickets_that_need_names = [
+  "Two, run out",
+  "TWO. RUN OUT",
+  "Wide, stumped",
+  "Wide and hit wicket",
+  "No ball! Out! Run out",
+  "Single, no ball, runout",
+  "Out",
+  "WICKET",
+]
+
+test "prose is scored the same in capitals as in small letters" {
+  opening = each(wickets_that_need_names)
+  for words in [
+    "CHANCE MISSED",
+    "COMES the physio",
+    "DRS Review",
+    "T20 style",
+    "ÉCLAT",
+    "A close thing",
+    "I",
+    "I thought",
+    "I, Claudius",
+    "I'd say",
+    "I’ve no doubt",
+    "I'M SURE",
+    "U-TURN",
+    "TV's verdict",
+    "BATTER WAS HOME",
+    "BEN FOAKES",
+    "CAREY",
+  ] {
+    text = "{opening} {words}"
+    expect (text, score(ashes + [text]).over) == (text, score(ashes + [unicode.lower(text)]).over)
+  }
+}
+
+test "a name makes a wicket, in capitals if it's on a sheet or has an initial" {
+  opening = each(wickets_that_need_names)
+  for name in [
+    "DUCKETT AT LAST",
+    "DUCKETT's fault",
+    "ZAK BY A YARD",
+    "STARC STRIKES",
+    "Carey",
+    "McCullum",
+    "O'Rourke",
+    "D'souza",
+    "A Carey",
+    "A. CAREY",
+    "M.S. Dhoni",
+    "Batter 2",
+  ] {
+    text = "{opening} {name}"
+    expect (text, score(ashes + [text]).current.innings.falls.size) == (text, 1)
+  }
+}

@@ -56,6 +56,7 @@ pub table Ball   | words: Str                   | call: Str | bat: Int | extras:
   no_ball_missed | "no ball, leg bye"           | "nb"      | 0        | 1           | "lb"
   wide_missed    | "wide, bye past the keeper"  | "w"       | 0        | 1           | "w"
   close_run      | "single, run out? No"        | ""        | 1        | 0           | ""
+  near_thing     | "Two, RUN OUT CHANCE MISSED" | ""        | 2        | 0           | ""
   close_call     | "four, no ball? No"          | ""        | 4        | 0           | ""
   bye            | "bye"                        | ""        | 0        | 1           | "b"
   leg_byes       | "2 leg byes"                 | ""        | 0        | 2           | "lb"
