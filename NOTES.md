@@ -49,6 +49,8 @@
 - Apart from the forms in README.md, a part of an outcome that follows punctuation, "and" or "plus"
   has to end in punctuation, or a wicket in a name. "Two, run out chance missed" has no wicket. A name
   with no capital in it has to be a player's, and to end in punctuation or "by".
+- The rule for a word in capitals goes for "Out" too, so "OUT COMES THE PHYSIO" is a note. "I'd" is
+  all capitals, and "O'Rourke" isn't. An initial is one letter, and "BATTER 2" is on no sheet.
 - Once a part is a question, all that follows is prose. "Out! Caught?" is a bare wicket, and "No ball,
   1 run out?" is two runs and no wicket. "Four byes" and "2 wides" are each one part.
 - Only a run out falls to a no-ball, and a wide also allows a stumping or hit wicket. Any other wicket

@@ -64,6 +64,10 @@ No wording can be read rightly every time, so watch the label as you type. These
 - `1 run out` is a run and a wicket, so put a comma in `1 run, out on the leg side`.
 - Only `is` may come between a batter's name and the way of getting out. `Out! Duckett, run out` and
   `Out! Duckett was run out` are a bare `Out!`, which takes the striker.
+- Where a wicket counts only because a name follows it, a word that's all capitals, even `I`, has to
+  name a player on a sheet, or be an initial before a capitalised word. So `Two, RUN OUT CHANCE MISSED`
+  has no wicket, but nor has `WIDE, STUMPED CAREY` if Carey is on no sheet. `Wide, stumped Carey` has
+  one, and so do `Two, run out Chance missed` and `TWO, RUN OUT I THOUGHT`.
 - A run out takes the batter whose name comes straight after it, so `Run out! Duckett's call` takes
   Duckett. With a name that isn't on the sheet, it takes the striker, and there's no warning.
 

@@ -127,11 +127,8 @@ fn Name.size_without_middle(self, text: Str, typed: [Word]) -> Size {
 
 // How many words at the start of `typed` are the name's first initial and its surname, or else 0.
 fn Name.size_with_initial(self, text: Str, typed: [Word]) -> Size {
-  if typed.size < 2 or @parts.is_empty() { return 0 }
-  is_initial = typed[0].key == unicode.first_graphemes(@parts[0].key, 1)
-    and typed[0].is_capitalized(text)
-    and unicode.trim(gap_before(text, typed, 1)) is "" | "."
-  if not is_initial { return 0 }
+  if @parts.is_empty() or not starts_with_initial(text, typed) { return 0 }
+  if typed[0].key != unicode.first_graphemes(@parts[0].key, 1) { return 0 }
 
   // A surname can start earlier than `surname` can tell, as in "Faf Du Plessis".
   least = words(surname(@text)).size
@@ -142,6 +139,35 @@ fn Name.size_with_initial(self, text: Str, typed: [Word]) -> Size {
 
   0
 }
+
+// Whether the first word is one capital, with at most a full stop between it and another word.
+fn starts_with_initial(text: Str, typed: [Word]) -> Bool {
+  typed.size > 1
+    and typed[0].is_capitalized(text)
+    and unicode.grapheme_count(typed[0].key) == 1
+    and unicode.trim(gap_before(text, typed, 1)) is "" | "."
+}
+
+// Whether its capital shows that `text` starts with a name, even one that's on no sheet. That's so
+// of "Carey", "O'Rourke" and "A Carey", but not of "CHANCE", "I thought" or "I'd".
+pub fn looks_like_name(text: Str) -> Bool {
+  typed = words(text)
+  if typed.first()?.start != some(0) or not typed[0].is_capitalized(text) { return false }
+  if starts_with_initial(text, typed) { return typed[1].is_capitalized(text) }
+  for at, word in typed {
+    if at > 0
+        and (not joins_words(gap_before(text, typed, at))
+          or word.key is "d" | "ll" | "m" | "s" | "ve") {
+      break
+    }
+
+    if text[word.start..word.end].chars.any(char => unicode.is_lower(char)) { return true }
+  }
+
+  false
+}
+
+fn joins_words(gap: Str) -> Bool { gap is "-" | "'" | "’" }
 
 fn Word.is_capitalized(self, text: Str) -> Bool {
   text.decode_char(@start) is some((first, _)) and unicode.is_upper(first)
@@ -181,7 +207,7 @@ fn Name.size_from(self, from: Size, text: Str, typed: [Word]) -> Size {
 // "Ann. Eady".
 fn runs_on(text: Str, typed: [Word], next: Size) -> Bool {
   gap = gap_before(text, typed, next)
-  gap is "-" | "'" | "’"
+  joins_words(gap)
     or unicode.trim(gap).is_empty()
     or (unicode.trim(gap) == "." and typed[next - 1].key.char_count() == 1)
 }

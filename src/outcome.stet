@@ -133,6 +133,7 @@ fn Outcome.read_wicket(edit self, text: Str, batters: [Batter], fielders: [Text]
       and (is_joined(text, @end)
         or is_closed(text, how.end)
         or is_before_name(text, how.end, batters, fielders)
+        or is_before_small_name(text, how.end, players(batters, fielders))
         or (how.method is :run_out and non_striker(text, how.end) is not none)
         or how.batter is not none) {
     (@ball.wicket, @batter, @end) = (Wicket { method: how.method }, how.batter, how.end)
@@ -259,7 +260,8 @@ fn wicket(text: Str, at: Size, batters: [Batter], fielders: [Text]) -> HowOut? {
 
   if unnamed is not none
       or is_closed(text, end)
-      or is_before_name(text, end, batters)
+      or is_before_name(text, end, batters, fielders)
+      or is_before_small_name(text, end, players(batters, []))
       or (named is not none and non_striker(text, start) is not none) {
     HowOut { method: :other, end }
   } else {
@@ -373,14 +375,34 @@ fn is_closed(text: Str, at: Size) -> Bool {
 // Any part but the first is prose if it's a question, as in "Single, run out? No, he's home".
 fn is_question(text: Str, at: Size) -> Bool { text.get(at) == '?' }
 
-fn is_before_name(text: Str, at: Size, batters: [Batter], fielders: [Text] = []) -> Bool {
+// Whether "by" comes next, or a name that starts with a capital.
+fn is_before_name(text: Str, at: Size, batters: [Batter], fielders: [Text]) -> Bool {
   start = skip_spaces(text, at)
-  (next, _) = text.decode_char(start) else return false
-  if unicode.is_upper(next) or phrase(text, at, "by") is not none { return true }
+  if phrase(text, start, "by") is not none { return true }
+  if not is_capital(text, start) { return false }
+  if names.looks_like_name(text[start..]) { return true }
 
-  // "de Kock" is a name, but one with no capital could be prose, as in "run out will have to wait".
-  size = names.size_at_start(text[start..], players(batters, fielders)) else return false
+  // A word that's all capitals could be prose, so it has to name a player on a sheet.
+  var listed = copy fielders
+  for place, batter in batters {
+    if batter.name != innings.stand_in(place) { listed.push(batter.name) }
+  }
+
+  size = names.size_at_start(text[start..], listed) else return false
+  names.leading(text[start..], listed) is not :missing
+    or phrase(text, start + size, "by") is not none
+}
+
+// "de Kock" is a name, but one with no capital could be prose, as in "run out will have to wait".
+fn is_before_small_name(text: Str, at: Size, known: [Text]) -> Bool {
+  start = skip_spaces(text, at)
+  if is_capital(text, start) { return false }
+  size = names.size_at_start(text[start..], known) else return false
   text[start..start + size].chars.any(char => unicode.is_upper(char))
     or is_closed(text, start + size)
     or phrase(text, start + size, "by") is not none
+}
+
+fn is_capital(text: Str, at: Size) -> Bool {
+  text.decode_char(at) is some((char, _)) and unicode.is_upper(char)
 }
