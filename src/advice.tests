@@ -114,3 +114,8 @@ test "a line's examples are forms that count" {
 test "any prose can be searched" (rest: Text) {
   _ = advice("Dot, {rest}", outcome_of("Dot, {rest}"))
 }
+
+test "the advice for wides that are left as prose scores that many" {
+  form = quotes("Wide, five wides in this spell")[1]
+  expect outcome_of("Wide, {form}").ball.mark() == "5wd" and outcome_of(form).ball.mark() == "5wd"
+}

@@ -561,3 +561,23 @@ test "a name makes a wicket, in capitals if it's on a sheet or has an initial" {
     expect (text, score(ashes + [text]).current.innings.falls.size) == (text, 1)
   }
 }
+
+test "a number of wides is the ball's total" {
+  (text, extras, runs, striker): (Text, Int, Int, Str) = each([
+    ("Wide! Five wides", 5, 0, "Zak Crawley"),
+    ("Wide five wides", 5, 0, "Zak Crawley"),
+    ("Wide, 5 wides, over the keeper", 5, 0, "Zak Crawley"),
+    ("Wide, five wides in this spell", 1, 0, "Zak Crawley"),
+    ("Wide, four", 5, 0, "Zak Crawley"),
+    ("2 wd", 2, 0, "Ben Duckett"),
+    ("2 wide, down leg", 2, 0, "Ben Duckett"),
+    ("Wide, 2 wides", 2, 0, "Ben Duckett"),
+    ("2 wide of cover", 0, 2, "Zak Crawley"),
+    ("Two, wide of cover", 0, 2, "Zak Crawley"),
+  ])
+  game = score(ashes + [text])
+  innings = game.current.innings
+  expect (innings.extras.total(), innings.batters[0].runs) == (extras, runs)
+  expect innings.legal_balls == if extras == 0 { 1 } else { 0 }
+  expect game.crease().striker == striker
+}
