@@ -24,6 +24,8 @@ const phrases: [(Str, Said)] = [
   ("wd", :call(:wide)),
   ("one wide", :call(:wide)),
   ("2 wides", :call(:wide)),
+  ("2 wd", :call(:wide)),
+  ("2 wide", :call(:wide)),
   ("No ball", :call(:no_ball)),
   ("no-ball", :call(:no_ball)),
   ("NB", :call(:no_ball)),
@@ -118,4 +120,49 @@ test "any prose can be searched" (rest: Text) {
 test "the advice for wides that are left as prose scores that many" {
   form = quotes("Wide, five wides in this spell")[1]
   expect outcome_of("Wide, {form}").ball.mark() == "5wd" and outcome_of(form).ball.mark() == "5wd"
+}
+
+fn ways_to_write_wides(count: Int) -> List<Text> {
+  word = number_words[count]
+  ["{count} wides", "{word} WIDES", "{count} wd", "{word} wd", "{count} Wide"]
+}
+
+const wide_calls = ["Wide", "wides", "WD", "Wide ball", "1 wide"]
+const links = [", ", "! ", ". ", " - ", " and "]
+
+test "however a number of wides is written, the ball scores that many" {
+  count = each(1..=9)
+  ball = Delivery { call: :wide, runs: Runs(count - 1) }
+  starts: List<Text> =
+    [""] + wide_calls.flat_map(call => (links[..] + [" ", " + "]).map(link => "{call}{link}"))
+  for opening in starts {
+    for wides in ways_to_write_wides(count) {
+      for rest in ["", " ", "!", ", over the keeper", " - two men chase"] {
+        text = "{opening}{wides}{rest}"
+        expect (text, outcome_of(text).ball) == (text, ball)
+
+        // "1 wide" alone is just a call, which a bare number could still follow.
+        is_bare_call = count == 1 and opening.is_empty()
+        expect_quoted(text, if is_bare_call and rest.contains("two") { some("two") } else { none })
+      }
+    }
+  }
+}
+
+test "wides that are left as prose get advice that scores that many, alone or in their place" {
+  count = each(2..=9)
+  ball = Delivery { call: :wide, runs: Runs(count - 1) }
+  for opening in wide_calls.flat_map(call => links.map(link => "{call}{link}")) {
+    for wides in ways_to_write_wides(count) {
+      for rest in ["?", "? No", " in this spell"] {
+        // "2 wide in this spell" is a bare number.
+        if wides.ends_with("Wide") and rest[0] == ' ' { continue }
+        text = "{opening}{wides}{rest}"
+        expect (text, outcome_of(text).ball) == (text, Delivery { call: :wide })
+        expect_quoted(text, wides)
+        form = quotes(text)[1]
+        expect outcome_of(form).ball == ball and outcome_of("{opening}{form}{rest}").ball == ball
+      }
+    }
+  }
 }

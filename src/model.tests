@@ -49,6 +49,8 @@ pub table Ball   | words: Str                   | call: Str | bat: Int | extras:
   wide           | "wide"                       | "w"       | 0        | 0           | ""
   two_wides      | "2 wides"                    | "w"       | 0        | 1           | "w"
   five_wides     | "five wides"                 | "w"       | 0        | 4           | "w"
+  short_wides    | "3 wd"                       | "w"       | 0        | 2           | "w"
+  wide_total     | "Wide! Four wides"           | "w"       | 0        | 3           | "w"
   no_ball        | "no-ball"                    | "nb"      | 0        | 0           | ""
   no_ball_hit    | "no ball, single"            | "nb"      | 1        | 0           | ""
   no_ball_bowled | "no ball, bowled"            | "nb"      | 0        | 0           | ""

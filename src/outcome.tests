@@ -33,6 +33,15 @@ test "wides and no-balls" {
   expect_marks("nb+2b", ["no ball 2 byes", "3 no balls"])
 }
 
+test "a number of wides is a part like any other" {
+  expect_marks("5wd", ["Wide five wides over the keeper", "5 wd down leg", "5 wide? Yes"])
+  expect_marks("2wd+W", ["Wide, 2 wides, run out", "2 wd run out", "2 wide, run out Duckett"])
+  expect_marks("wd", ["Wide five wides?", "Wide, 0 wides"])
+  expect_marks("2wd", ["2 wides, five wides"])
+  expect_marks("nb", ["No ball, five wides"])
+  expect_marks("2", ["Two wide, and cut away", "2 wide ball", "2, wide"])
+}
+
 test "byes and leg byes" {
   expect_marks("1b", ["bye", "1 bye"])
   expect_marks("4b", ["four byes", "byes 4", "Four, byes."])
