@@ -40,6 +40,9 @@
   The count of overs stays at 0.2.
 - "3 wides" is three runs in all, so the batters ran two. "Wide four" is five wides. "Wide one" only
   describes the ball, and nothing after it is read.
+- "Two wd" is "2 wides" too, and any such form can follow a wide's call, so "Wide, 2 wd" is two. It
+  doesn't replace runs that were already given, so "2 wides, five wides" is two. As a question it's
+  prose, but unlike other questions it gets a line of advice.
 - An outcome's number is at most nine. "50 up", "2.30" and "Four-day" start notes.
 - A bare number after a call is prose even with "byes" before it, so "No ball, byes 4 past the keeper"
   is one bye.

@@ -39,6 +39,8 @@ A delivery's runs and wicket are those that its opening words state, and the res
 | Paragraph | Scored as |
 |-|-|
 | `No ball, single to cover` | a no-ball and a run. `2 runs`, `bye` and `2 leg byes` work in the same way |
+| `5 wides`, `5 wd`, `5 wide, down leg` | five wides in all. `5 wide` has to be in digits, before punctuation or the paragraph's end |
+| `Wide! Five wides`, `Wide, four` | five wides in all |
 | `OUT! Duckett run out by Smith` | Duckett run out, at either end |
 | `Out! Non-striker run out`, `Run out the non-striker` | the batter at the other end run out |
 | `Wicket! Crawley is caught by Smith` | the striker caught, since only a run out can take the other batter |
@@ -53,6 +55,7 @@ No wording can be read rightly every time, so watch the label as you type. These
 - After a call and its punctuation, a bare number that more words follow is prose. `No ball, four
   through the covers` scores one, as `No ball, two men were out of place` does, and a line on the
   screen says so. Write `No ball, four! Through the covers` or `No ball, four runs through the covers`.
+  In the same way, `Wide, five wides in this spell` scores one.
 - A paragraph that starts with an outcome word is that outcome, even as a question. `Lbw? No` is a
   wicket, so write a failed appeal as `Dot, lbw appeal`. `Two slips are in` scores two, unless it has
   `Note:` in front.
@@ -78,8 +81,8 @@ paragraph's end or any punctuation but a question mark after. They can be:
 - `single`, or a number up to nine with or without `run` or `runs`, that isn't the ball's total;
 - `out` or `run out`, on a ball with no wicket.
 
-A paragraph has one such line at most, for a bare number after its call or else for the first of
-these. It's only on the screen, and isn't something to check.
+A paragraph has one such line at most, for a bare number or a number of wides after its call, or else
+for the first of these. It's only on the screen, and isn't something to check.
 
 ## A miscounted over
 `Bowler:` is followed where it stands. If it changes the bowler within an over, it's marked with that

@@ -47,8 +47,8 @@ fn starts_after_punctuation(text: Str, from: Size) -> List<Size> {
 }
 
 fn remark_at(text: Str, at: Size) -> Found<Remark>? {
-  if counted_call(text[at..]) is some(counted) {
-    return Found { value: :call(counted.ball.call), end: at + counted.end }
+  if counted_call(text, at) is some(counted) {
+    return Found { value: :call(counted.ball.call), end: counted.end }
   }
 
   if one_of(text, at, calls) is some(call) {
@@ -63,12 +63,14 @@ fn remark_at(text: Str, at: Size) -> Found<Remark>? {
   Found { value: :out, end: try (phrase(text, at, "out") else phrase(text, at, "run out")) }
 }
 
-// In "Short, wide, and cut away", "wide" only describes the ball.
+// In "Short, wide, and cut away", "wide" only describes the ball. But "2 wide" is "2 wides".
 fn ends_alone(text: Str, start: Size, end: Size) -> Bool {
   next = skip_spaces(text, end)
   is_closed(text, end)
     and not is_question(text, next)
-    and not (text.get(next) == ',' and text[start..end].lower_ascii().ends_with("wide"))
+    and not (text.get(next) == ','
+      and text[start..end].lower_ascii().ends_with("wide")
+      and text[start] is not '2'..='9')
 }
 
 fn is_true_of(remark: Remark, ball: Delivery) -> Bool {

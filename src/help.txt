@@ -6,6 +6,7 @@ OUTCOMES
   bowled, lbw, hit wicket, caught Smith, caught and bowled, stumped Carey
   run out, run out Duckett, 1 run out by Smith, wide stumped, out!
   no ball, single to cover     but a bare number needs a stop: no ball, four!
+  wide! Five wides             is five in all, as are 5 wd and wide, four
   out! Crawley is bowled       or out! Duckett run out by Smith
   run out the non-striker      or out! Non-striker run out, or run out B Duckett
   caught Smith, no ball!       a no-ball can be called late, but a wide can't

@@ -17,7 +17,7 @@ pub data Outcome {
   batter: Span? = none,
   // Where the last part ends, if names come before it, as in "Caught Smith, no ball! Two runs".
   late_end: Size? = none,
-  // A number after the call that was left as prose, as it's written.
+  // A number after the call that was left as prose, as it's written, with any "wides".
   uncounted: Text? = none,
 }
 
@@ -82,7 +82,7 @@ pub fn read(text: Str, batters: [Batter], fielders: [Text] = []) -> Outcome? {
   claim if result is some(stated) { stated.ball.wicket?.takes_non_striker != some(true) }
 
   var found = Outcome { ball: Delivery {}, end: 0 }
-  if counted_call(text) is some(counted) {
+  if counted_call(text, 0) is some(counted) {
     found = counted
   } else if one_of(text, skip_spaces(text, 0), calls) is some(call) {
     (found.ball.call, found.end) = (call.value, call.end)
@@ -99,6 +99,10 @@ pub fn read(text: Str, batters: [Batter], fielders: [Text] = []) -> Outcome? {
 fn Outcome.read_runs(edit self, text: Str) {
   if @ball.runs > 0 { return }
   start = skip_link(text, @end)
+  if @ball.call is :wide and counted_call(text, start) is some(total) and total.ball.call is :wide {
+    return @read_wides(text, start, total)
+  }
+
   scored = runs(text, start) else return
   if @end > 0 and is_question(text, scored.end) { return }
   if is_joined(text, @end) or is_closed(text, scored.end) {
@@ -119,6 +123,15 @@ fn Outcome.read_runs(edit self, text: Str) {
 
     at = skip_link(text, @end)
     if number(text, at) is some(count) { @uncounted = text[at..count.end].trim() }
+  }
+}
+
+// In "Wide! Five wides", the five include the run for the call.
+fn Outcome.read_wides(edit self, text: Str, start: Size, total: Outcome) {
+  if (is_joined(text, @end) or is_closed(text, total.end)) and not is_question(text, total.end) {
+    (@ball.runs, @end) = (total.ball.runs, total.end)
+  } else {
+    @uncounted = text[start..total.end].trim()
   }
 }
 
@@ -194,10 +207,10 @@ fn can_fall(method: Method, ball: Delivery, is_first: Bool) -> Bool {
 }
 
 // Reads "3 wides" or "1 no ball". As in a scorebook, the number includes the run for the call.
-fn counted_call(text: Str) -> Outcome? {
-  count = try number(text, skip_spaces(text, 0))
+fn counted_call(text: Str, at: Size) -> Outcome? {
+  count = try number(text, at)
   further = try Runs.of(count.value - 1)
-  if phrase(text, count.end, "wides") is some(end) {
+  if wides_end(text, count.end) is some(end) {
     return Outcome { ball: Delivery { call: :wide, runs: further }, end }
   }
 
@@ -209,6 +222,16 @@ fn counted_call(text: Str) -> Outcome? {
   if count.value != 1 or phrase(text, count.end, "wide of") is not none { return none }
   call = try one_of(text, count.end, calls)
   Outcome { ball: Delivery { call: call.value }, end: call.end }
+}
+
+// Returns where the word for wides ends, if it follows the number that ends at `at`. "2 wide" has
+// to be in digits and closed, since "Two wide" and "2 wide of cover" say where the ball went.
+fn wides_end(text: Str, at: Size) -> Size? {
+  if phrase(text, at, "wide") is some(end) and text[at - 1].is_digit() and is_closed(text, end) {
+    return end
+  }
+
+  phrase(text, at, "wides") else phrase(text, at, "wd")
 }
 
 // Reads "four", "2 runs", "single", "leg bye", "2 byes" or "byes 2".
