@@ -114,6 +114,14 @@ test "Tab carries on the name that has been started" {
   expect app.complete() and app.draft.text() == expected
 }
 
+test "Tab spells all of a name with an apostrophe as the sheet does" {
+  var app = typed("Team: New Zealand: Will O'Rourke, Tom Latham, Rachin Ravindra")
+  app.type_text("Dot, o'r")
+  for expected in ["O'Rourke", "o'Ravindra", "o'Rachin Ravindra", "O'Rourke"] {
+    expect app.complete() and app.draft.text() == "Dot, {expected}"
+  }
+}
+
 type Step =
   | single
   | wicket
