@@ -99,6 +99,27 @@ test "wherever a name is broken off after its first word, Tab gives a real playe
   }
 }
 
+test "wherever a word of a name is broken off, Tab gives all of it as the sheet has it" {
+  name = each(lookalikes + ["Inzamam-ul-Haq", "D’Arcy Short", "M.S. Dhoni"])
+  word = each(name.words().list())
+  for cut in 1..=word.trim_suffix(".").size {
+    begun = word.slice(0, cut) else continue
+    for typed in [
+      unicode.upper(begun),
+      unicode.lower(begun).replace("’", "'"),
+      begun.replace("'", "’"),
+    ] {
+      for before in ["", "dot, ", "dot-", "'"] {
+        text = "{before}{typed}"
+        offer = complete(text, [name])
+        given = offer.choices.map(choice => text[..offer.start] + choice)
+        expect (text, given.any(result => result.starts_with("{before}{word}"))) == (text, true)
+        expect Set.of(given.map(result => unicode.lower(result))).size == given.size
+      }
+    }
+  }
+}
+
 test "any text can be searched for any name" (text: Text, name: Text) {
   _ = leading(text, [name])
   _ = size_at_start(text, [name])
