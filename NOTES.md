@@ -133,7 +133,8 @@
 - A name has to be spelled as on the sheet, with its accents, to be read or flagged.
 - If the words just before the one being completed are part of a name, in any case, the rest of that
   name comes first at Tab, even before its next word is begun. A match of more words comes earlier.
-  Punctuation that isn't the name's own, as in "Ben, St", breaks it off.
+  Punctuation that isn't the name's own, as in "Ben, St", breaks it off. Tab also respells what's
+  joined to the word with no space, so "o'r" gives "O'Rourke" and "sciver-b" gives "Sciver-Brunt".
 - A flag lasts, through saves and other edits, until the name is gone, the original striker is back,
   or Ctrl-K accepts it. An export includes it as "[Check: …]".
 - Prose that's reworded while its flag stands is taken to describe both pairs of batters, so it's

@@ -356,29 +356,42 @@ fn gap_before(text: Str, parts: [Word], index: Size) -> Str {
 pub fn complete(before_cursor: Str, players: [Text]) -> Completions {
   (head, typed) = unicode.split_suffix_where(before_cursor, is_word_char)
   key = unicode.name_key(typed)
-  var choices = List<Text>()
-  for rest in continuations(head, key, players) { _ = choices.push_unique(rest) }
+  var endings = continuations(head, key, players)
   for name in players {
     if typed.is_empty() {
-      _ = choices.push_unique(surname(name))
+      endings.push(Ending { start: head.size, rest: surname(name) })
       continue
     }
 
     for word in reverse words(name) {
-      if word.key.starts_with(key) { _ = choices.push_unique(name[word.start..]) }
+      if word.key.starts_with(key) {
+        endings.push(Ending { start: head.size, rest: name[word.start..] })
+      }
     }
   }
 
-  Completions { start: head.size, choices }
+  start = endings.map(ending => ending.start).min() else head.size
+  var choices = List<Text>(), seen = Set<Text>()
+  for ending in endings {
+    if seen.add(ending.rest) {
+      choices.push("{head[start..ending.start]}{ending.joined}{ending.rest}")
+    }
+  }
+
+  Completions { start, choices }
 }
+
+// `rest` is a name from the word that's being typed. `joined` is any of it that comes before that
+// with no space, such as the "O'" of "O'Rourke". Together they replace the text from `start`.
+data Ending { start: Size, joined: Text = "", rest: Text }
 
 // The rest of each name that `head` breaks off, if its next word starts with `key`. Those that
 // match more words come first, so that "Sarah Jane S" is Sarah Jane Stone before it's Mary Jane
 // Smith.
-fn continuations(head: Str, key: Str, players: [Text]) -> List<Text> {
+fn continuations(head: Str, key: Str, players: [Text]) -> List<Ending> {
   backward = words(head).reversed()
   last = backward.first() else return []
-  var found = List<(Size, Text)>()
+  var found = List<(Size, Ending)>()
   for name in players {
     parts = words(name)
     for next in 1..parts.size {
@@ -386,12 +399,23 @@ fn continuations(head: Str, key: Str, players: [Text]) -> List<Text> {
       if matched > 0
           and parts[next].key.starts_with(key)
           and stands_for(head[last.end..], gap_before(name, parts, next)) {
-        found.push((matched, name[parts[next].start..]))
+        cut = parts[next].start
+        var ending = Ending { start: head.size, rest: name[cut..] }
+        for back, word in backward[..matched] {
+          gap = head[word.end..ending.start]
+          if unicode.trim(gap) != gap or not stands_for(gap, gap_before(name, parts, next - back)) {
+            break
+          }
+
+          (ending.start, ending.joined) = (word.start, name[parts[next - back - 1].start..cut])
+        }
+
+        found.push((matched, ending))
       }
     }
   }
 
-  found.sorted_by(((matched, _)) => -matched).map(((_, rest)) => rest)
+  found.sorted_by(((matched, _)) => -matched).map(((_, ending)) => ending)
 }
 
 // Whether what was typed between two words will do for what a name has there. "Ben, St" is no name.

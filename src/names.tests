@@ -67,7 +67,8 @@ test "choices that carry on a name come first, and the rest keep their order" {
   expect complete("BEN st", players)
     == Completions { start: 4, choices: ["Stokes", "Starc", "Steve O'Keefe"] }
   expect complete("Ben ", players[..4]).choices == ["Duckett", "Stokes", "Starc", "Mitchell"]
-  expect complete("o’k", players).choices == ["Keefe", "Kock"]
+  expect complete("o’k", players) == Completions { start: 0, choices: ["O'Keefe", "o’Kock"] }
+  expect complete("steve,o'kee", players) == Completions { start: 6, choices: ["O'Keefe"] }
   for before in ["Ben, ", "Ben. ", "Ben's ", "Ben and ", "Duckett ", "Reuben "] {
     expect complete("{before}st", players).choices == complete("st", players).choices
   }
