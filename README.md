@@ -171,7 +171,9 @@ tested too. They don't rule out a crash, and they stop short of the screen, the 
 - With a limit, the delivery after a no-ball is a free hit, as is the one after a free hit that's a
   wide. Nobody is out on one except by a run out. Without a limit, there's no free hit, target or result.
 
-**The flags,** through any number of corrections.
+**The flags,** through any number of corrections. The first two points leave out one step, which is only
+tested: when a sheet gains or loses players, a correction that was waiting for a name is checked again,
+and that can change who a paragraph remembers.
 - If a correction changes who faced a ball, each word of the other batter's name in its prose is
   marked, unless it's within another player's full name. Only words of that name are marked.
   Nothing is flagged afresh while the same batter faces, or when "Batter 4" is given a name.
@@ -197,6 +199,8 @@ tested too. They don't rule out a crash, and they stop short of the screen, the 
   and the flags. Their generated matches have every instruction, several innings, names that share
   words and wickets that name the batter. They're corrected through the editor's keys again and
   again, with Ctrl-K, undo, redo and reopening while flags stand.
+- That late names give the flags that early ones would. Two editors get the same generated corrections,
+  one with full sheets and one that gets its names a few at a time, and their flags are compared.
 - The number in `Overs:` and `Target:`, the runs needed and the required rate, the lines that end an
   over or an innings, that nobody new is on the card after a wicket on the last ball, and a bowler's
   share. The last two are compared with the plain scorer, as are the target, the result and the free

@@ -77,19 +77,36 @@ spec fn pair_in(label: Label) -> Pair {
 // A delivery without a flag is taken to describe the batters who are in.
 spec fn is_settled(paragraph: Paragraph, found: Flag?, label: Label, scored: Game) -> Bool {
   is_flag_of(found, paragraph, label, scored)
+    and is_caught_up(paragraph, label, scored)
     and if found is none and label.reading is :delivery(..) {
       paragraph.written_for == pair_in(label) and paragraph.reworded_for is none
     }
 }
 
+// Whether there's nothing in the paragraph's past to check again, and nothing to add to it.
+spec fn is_caught_up(paragraph: Paragraph, label: Label, scored: Game) -> Bool {
+  past = paragraph.past else return not needs_past(paragraph, label, scored)
+  past.sheet_sizes == sheet_sizes(scored) and past.ends_with(paragraph.text, label)
+}
+
+// Whether a correction was waiting for a name, and a sheet has gained or lost players since.
+spec fn is_due_a_recheck(paragraph: Paragraph, scored: Game) -> Bool {
+  paragraph.past is some(past) and past.sheet_sizes != sheet_sizes(scored)
+}
+
 // Whether the paragraph has the text of `written`, and is flagged as that should be. It goes on
-// remembering the same batters until it's a delivery with no flag.
+// remembering the same batters until it's a delivery with no flag. A recheck may change whom it
+// remembers, and then `is_settled` says how it's flagged.
 pub spec fn Commentary.is_checked(self, at: Int, written: Paragraph) -> Bool {
   0 <= at < @paragraphs.size
     and @paragraphs[at].text == written.text
-    and is_flag_of(@flags[at], written, @game.labels[at], @game)
-    and if @flags[at] is not none or @game.labels[at].reading is not :delivery(..) {
-      @paragraphs[at] == written
+    and if not is_due_a_recheck(written, @game) {
+      is_flag_of(@flags[at], written, @game.labels[at], @game)
+        and (written.past is none or @paragraphs[at].past is not none)
+        and if @flags[at] is not none or @game.labels[at].reading is not :delivery(..) {
+          @paragraphs[at].written_for == written.written_for
+            and @paragraphs[at].reworded_for == written.reworded_for
+        }
     }
 }
 
@@ -126,6 +143,9 @@ pub proof fn flags_follow_the_striker(
 ) {
   require after.is_correction_of(before, at, 1, 1) and at < later < before.paragraphs.size
   require before.game.labels[later].reading is :delivery(..) and before.flags[later] is none
+
+  // A new name on a sheet can flag an earlier correction that was waiting for it.
+  require not is_due_a_recheck(before.paragraphs[later], after.game)
 
   spec had_faced = before.game.labels[later].crease.striker
   spec label = after.game.labels[later]

@@ -10,6 +10,12 @@ pub data Wording { text: Text, prose_start: Size, typed_for: List<Pair>, faced_b
 pub data Past { sheet_sizes: [Size; 2], wordings: List<Wording> }
 
 fn caught_up(take paragraph: Paragraph, label: Label, scored: Game) -> Paragraph {
+  claim result.text == paragraph.text and is_caught_up(result, label, scored)
+  claim if is_caught_up(paragraph, label, scored) { result == paragraph }
+  claim if not is_due_a_recheck(paragraph, scored) {
+    result.written_for == paragraph.written_for and result.reworded_for == paragraph.reworded_for
+  }
+
   var known = rechecked(paragraph, scored)
   known.past = past_with(known, label, scored)
   known
