@@ -111,14 +111,6 @@ pub proof fn paragraphs_decide(first: Commentary, second: Commentary) {
 // A commentary that's opened again, or put back by undo, is the same in every way.
 pub proof fn reworking_changes_nothing(saved: Commentary) {
   claim if Commentary.new(saved.paragraphs) returns opened { identical(opened, saved) }
-
-  if Commentary.new(saved.paragraphs) returns opened {
-    prove identical(opened.game, saved.game)
-    prove every at, paragraph in saved.paragraphs { opened.paragraphs[at].past == paragraph.past }
-    prove every at, paragraph in saved.paragraphs { not is_due_a_recheck(paragraph, opened.game) }
-    prove every at, found in saved.flags { (opened.flags[at] is none) == (found is none) }
-    prove every at, paragraph in saved.paragraphs { opened.paragraphs[at] == paragraph }
-  }
 }
 
 fn settled(take paragraph: Paragraph, label: Label, is_flagged: Bool) -> Paragraph {

@@ -99,6 +99,7 @@ fn apply(
   claim identical(kept.value, version)
     and result.value.turns(kept.paragraphs, (old kept).paragraphs)
 
+  // The step gives back the version's paragraphs, and reworking those gives back all of it.
   proof commentary.reworking_changes_nothing(version)
   before = replace(edit kept, Frozen.of(kept.spliced(step.at, step.count, step.paragraphs)))
   Frozen.of(reversal(before.paragraphs, kept.paragraphs, step.position))
