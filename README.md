@@ -215,8 +215,8 @@ and that can change who a paragraph remembers.
   that's changed or removed before you quit. A kill can lose the last second's typing. That no other
   program has changed the file is checked at each save, and at exit.
 
-test/run.stet types into the built program, and corrects a match of 450 overs, one with a penalty in
-each of those overs, and one of 99 a side.
+test/run.stet types into the built program, and corrects a match of 450 overs, one that gets its
+sheets afterwards, one with a penalty in each of those overs, and one of 99 a side.
 
 ## The code
 | In src/ | What it has |

@@ -1,5 +1,6 @@
 // Types into the built program, PROGRAM, on a terminal of its own: a short session, a match as
-// long as five full days of a Test, another with penalties, and the longest limited-overs match.
+// long as five full days of a Test, another with late sheets, another with penalties, and the
+// longest limited-overs match.
 import exec
 import io
 import net
@@ -72,6 +73,15 @@ fn main() {
       or exported.count("[Check: The over has had 2 balls") != 2 {
     panic("the export is wrong")
   }
+
+  // The first ball of 450 overs is corrected, and the sheets only come in the next session.
+  io.remove("match.json")
+  edit_match([
+    ("dot\r\x1b[200~{over.repeat(450)}\x1b[201~", "Team 1 5400/0"),
+    (page_up.repeat(230), "┃ dot"),
+    ("{clear_line}single\r", "Team 1 5401/0"),
+  ])
+  edit_match([(sheets, "1,350 paragraphs to check")])
 
   // Essex are given a penalty in each of 450 overs in the field, and then one goes to Kent instead.
   penalized = "{over}Penalty: 5 to the fielding side\r".repeat(450)
