@@ -1,12 +1,11 @@
 # Notes
 
 ## Open questions about the spec
-- **Should a penalty to the fielding side raise a target that you've set?** We leave a `Target:` as you
-  gave it, so the runs go on the first innings and the chase needs no more. Give `Target:` again to
-  raise it.
-- **Should `Penalty: 1 run to Australia` or `Penalty: 5 penalty runs to Australia` name a side?** We
-  take only "runs", straight after the number. So these go to the batting side with no mark, as any
-  other wording does, and only the line under the paragraph shows it.
+- **Is a word in capitals "a capitalised word" after an initial?** We say that it is, so `WIDE, STUMPED
+  A CAREY` is a wicket with Carey on no sheet. But then so is `TWO, RUN OUT I THOUGHT`.
+- **Should a late sheet rescore the match as it stood before each correction?** We only put names to
+  who faced at the time. So a flag can be missed if, before the sheet, you change or remove a paragraph
+  that needed it, such as `Batter: Root`, or if you correct a ball while the sheet misspells the name.
 
 ## Rules that must always hold
 1. The total is the batters' runs plus the extras.
@@ -77,8 +76,10 @@
   are playing.
 - The penalty runs that a side starts with aren't play. If `Innings:` replaces that innings before
   anything else has happened in it, the side still starts its first innings with them.
-- A penalty on the first innings raises the target, even during the chase. A side that starts the chase
-  with enough penalty runs wins at its `Innings:`.
+- Only "to" straight after a penalty's number or "runs" names a side, so `Penalty: 1 run to Australia`
+  goes to the batting side.
+- A penalty on the first innings raises the target, even during the chase, but not one that I've set.
+  A side that starts the chase with enough penalty runs wins at its `Innings:`.
 - `Innings:` with no name starts the other side's. Before any play, it chooses who bats first.
 - `Overs:` takes 1 to 99 and `Target:` 1 to 999, in digits, which words may follow. "20-over" is no
   number, as "Four-day" is none.
