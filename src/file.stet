@@ -33,8 +33,11 @@ pub fn File.exists(self) -> Bool { not @ours.is_empty() }
 // Whether the file is sure to hold what was last read or saved. One that can't be read isn't.
 pub fn File.is_intact(self) -> Bool {
   [known] = @ours else return false
-  contents = io.read(@path, max_bytes: known.size) catch _ { return false }
-  contents == known.value
+
+  // Reading a pipe that has taken the file's place would wait forever.
+  (io.stat(@path)?.kind == :file and io.read(@path, max_bytes: known.size) == known.value) catch _ {
+    false
+  }
 }
 
 // Unless it `overwrites`, this fails and leaves the file alone if someone else has changed it.
