@@ -1,12 +1,5 @@
 # Notes
 
-## Open questions about the spec
-- **Is a word in capitals "a capitalised word" after an initial?** We say that it is, so `WIDE, STUMPED
-  A CAREY` is a wicket with Carey on no sheet. But then so is `TWO, RUN OUT I THOUGHT`.
-- **Should a late sheet rescore the match as it stood before each correction?** We only put names to
-  who faced at the time. So a flag can be missed if, before the sheet, you change or remove a paragraph
-  that needed it, such as `Batter: Root`, or if you correct a ball while the sheet misspells the name.
-
 ## Rules that must always hold
 1. The total is the batters' runs plus the extras.
 2. A wide or a no-ball never advances the ball count, and six other balls make an over.
@@ -14,7 +7,8 @@
    over, and nobody bats on after being out.
 4. After I fix an earlier ball, every label and the scorecard are as if I'd typed it right at first.
 5. If my fix changes who faced a later ball, the other batter's name is flagged wherever it stands in
-   that paragraph, whether the team sheet came before the fix or after.
+   that paragraph, whether the team sheet came before the fix or after. README.md gives the fixes
+   that a late sheet can miss.
 6. The editor never rewrites my prose.
 7. What I've typed isn't lost: when I quit, it's in its file, or else it's printed with a warning. A
    file that isn't commentary is never saved over.

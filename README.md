@@ -31,7 +31,10 @@ that `--out` names, and replaces what's there. Ctrl-G shows [every outcome, inst
 key](src/help.txt).
 
 Play needn't wait for the team sheets. A correction that you make while a batter is still "Batter 3" is
-flagged once a sheet gives the name, even if you've quit in between.
+flagged once a sheet gives the name, even if you've quit in between. A late sheet only puts names to who
+faced at the time, though, so it can miss two kinds of correction. One is changing or removing a
+paragraph that needed the sheet, such as `Batter: Root`, before the sheet is typed. The other is
+correcting a ball while the sheet misspells the batter's name.
 
 ## How a paragraph is read
 A delivery's runs and wicket are those that its opening words state, and the rest is prose.
