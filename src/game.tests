@@ -1,4 +1,5 @@
 import unicode
+import ./editor
 import ./matches
 import ./model
 
@@ -48,6 +49,23 @@ test "a bowler stays on at their end" {
   expect played("Bowler: Zane|{over}|Bowler: Zane|0").labels.last()?.problem
     == "Zoe Zane bowled the last over too"
   expect last_line("Bowler: Abel").starts_with("No player for Essex")
+}
+
+test "a wicket's mark takes the place of the one for two overs in a row, but not for a share" {
+  balls = "Bowler: Starc|{"dot|".repeat(6)}Bowler: Starc|Run out Pope"
+  misnamed = "Ollie Pope isn't batting, so the striker is given out"
+  (limit, share) =
+    each([("", ""), ("Overs: 5|", ". Mitchell Starc has already had a bowler's share of 1 over")])
+  desk = editor.unlimited(limit + balls)
+  written = desk.written()
+  expect desk.last_remarks() == ["Ben Duckett run out 0 (1)"]
+  expect written.warnings(written.paragraphs.size - 1) == [misnamed + share]
+}
+
+test "six dots aren't a maiden after another bowler's wide" {
+  desk = editor.unlimited("Bowler: Starc|wide|Bowler: Smith finishes the over{"|dot".repeat(6)}")
+  expect desk.card().last_items(2) == ["Mitchell Starc 0.0 0 1 0", "Steve Smith 1.0 0 0 0"]
+  expect desk.marked().is_empty()
 }
 
 test "a change of bowler is marked with the legal balls of its over, wherever that has got to" {
@@ -364,6 +382,16 @@ test "a no-ball after any form of wicket is scored as one before it is" {
       expect (text, balls_of(text)) == (text, if is_call { called } else { uncalled })
     }
   }
+}
+
+test "a run out keeps its batter and its fielder when a no-ball is called after them" {
+  (text, total) = each([
+    ("Run out B Duckett by Smith, no ball! Two runs", "3/1"),
+    ("Run out the non-striker by S. Smith. No ball!", "1/1"),
+  ])
+  desk = editor.unlimited(text)
+  desk.expect_top(["England {total}   0.0 overs", "On strike: Zak Crawley"])
+  expect desk.last_remarks() == ["Ben Duckett run out (Steve Smith) 0 (0)"]
 }
 
 test "a run out is the same whether the non-striker is called that or named" {

@@ -83,6 +83,49 @@ test "a match that was saved with no sheets, and no side for its batters, can be
   expect desk.written().warnings(1) == [crawley_flag]
 }
 
+// What the program saves once `two` has been changed to `three` above `Four! Crawley drives`.
+const waiting_file = `{"paragraphs":[{"text":"three","written_for":FIRST},`
+  + `{"text":"Four! Crawley drives","written_for":SECOND,"past":{"sheet_sizes":[0,0],"wordings":`
+  + `[{"text":"Four! Crawley drives","prose_start":4,"typed_for":[FIRST],"faced_by":[SECOND]}]}}]}`
+
+test "a correction that's waiting for a name keeps its saved form" {
+  pair = `{"striker":"Batter X","non_striker":"Batter Y","unnamed":{"side":0,"ignored":0}}`
+  line = waiting_file
+    .replace("FIRST", pair.replace("X", "1").replace("Y", "2"))
+    .replace("SECOND", pair.replace("X", "2").replace("Y", "1"))
+
+  var desk = editor.typed("two|Four! Crawley drives")
+  desk.change("two", "three")
+  _ = reopened(desk.written().value)
+  expect io.read_text("match") == "{line}\n"
+
+  io.save("match", line)
+  desk = editor.with_match(file.open("match").1)
+  desk.write(sheets)
+  expect desk.written().warnings(1) == [crawley_flag]
+}
+
+test "prose that's reworded before the sheets is flagged only if the correction is taken back" {
+  var desk = editor.typed("two|Four! Crawley drives")
+  desk.change("two", "three")
+  desk.change("Four! Crawley drives", "Four! Duckett drives")
+  desk = editor.with_match(reopened(desk.written().value))
+  desk.write(sheets)
+  expect desk.marked().is_empty()
+
+  desk.change("three", "two")
+  expect desk.written().warnings(1)
+    == ["Written with Ben Duckett on strike, but Zak Crawley faced it"]
+}
+
+test "late sheets flag the name in a dismissal, which takes the new striker" {
+  var desk = editor.typed("two|Out! Crawley is bowled")
+  desk.change("two", "three")
+  desk.write(sheets)
+  expect desk.written().game.labels[1].remarks == ["Ben Duckett b Bowler 1 0 (1)"]
+  expect desk.written().warnings(1) == [crawley_flag]
+}
+
 // Dot Dean and Jo Ball have outcomes for names.
 const sides: List<List<Text>> = [
   ["Ann Abel", "Dot Dean", "Cat Cole", "Jo Ball"],

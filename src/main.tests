@@ -209,6 +209,18 @@ test "commentary is saved at the end if its file was removed after the last save
   })
 }
 
+test "commentary is printed at the end if a folder has taken its file's place" with scenarios {
+  with_machine(() => {
+    (code, said) = quit_after(() => {
+      remove_file("match.json")
+      write_file("match.json/theirs", "junk")
+    })
+
+    expect code == 1 and read_file("match.json/theirs") == "junk"
+    expect said.contains("four") and said.contains(printed_warning)
+  })
+}
+
 test "a file that's replaced by an exact copy hasn't changed" with scenarios {
   with_machine(() => {
     (code, said) = quit_after(() => {
