@@ -7,15 +7,14 @@ part flags, unnamed
 
 pub data Pair { striker: Text, non_striker: Text, unnamed: Unnamed? = none }
 
-// `written_for` is the pair that the prose is taken to describe. It follows each correction unless
-// that flags the paragraph, so a flag lasts until it's dealt with or the correction is taken back.
-// Words that are typed in the meantime may describe a later pair, so `reworded_for` has those. It's
-// optional so that it's left out of the file when there are none. It has a `past` only while a
-// correction is waiting for a batter's name.
 pub data Paragraph {
   text: Text,
-  written_for: Pair? = none,
-  reworded_for: List<Pair>? = none,
+  // The pairs that the prose is taken to describe, oldest first. It follows each correction unless
+  // that flags it, so a flag lasts until it's dealt with or the correction is taken back. There's
+  // more than one only if it was reworded in the meantime, since the new words may describe a later
+  // pair.
+  written_for: List<Pair> = [],
+  // It has one only while a correction is waiting for a batter's name.
   past: Frozen<Past>? = none,
 }
 
@@ -88,19 +87,16 @@ pub fn Commentary.reworded(self, at: Size, text: Str) -> Paragraph {
     result.describes(pair)
       == (@paragraphs[at].describes(pair)
         or (text != @paragraphs[at].text
-          and @paragraphs[at].written_for is not none
+          and not @paragraphs[at].written_for.is_empty()
           and pair == pair_in(@game.labels[at])))
   }
 
-  was = @paragraphs[at]
-  now = pair_at(@game.labels[at])
-  if text == was.text or was.written_for is none or was.written_for == now {
-    return Paragraph { ..was, text }
+  var paragraph = Paragraph { ..@paragraphs[at], text }
+  if text != @paragraphs[at].text and not paragraph.written_for.is_empty() {
+    _ = paragraph.written_for.push_unique(pair_at(@game.labels[at]))
   }
 
-  var pairs = copy (was.reworded_for else [])
-  _ = pairs.push_unique(now)
-  Paragraph { ..was, text, reworded_for: pairs }
+  paragraph
 }
 
 // Two commentaries with the same paragraphs have the same match and flags.
@@ -115,7 +111,7 @@ pub proof fn reworking_changes_nothing(saved: Commentary) {
 
 fn settled(take paragraph: Paragraph, label: Label, is_flagged: Bool) -> Paragraph {
   if is_flagged or label.reading is not :delivery(..) { return paragraph }
-  Paragraph { ..paragraph, written_for: pair_at(label), reworded_for: none }
+  Paragraph { ..paragraph, written_for: [pair_at(label)] }
 }
 
 fn pair_at(label: Label) -> Pair {
@@ -129,13 +125,7 @@ fn pair_at(label: Label) -> Pair {
 fn flag(paragraph: Paragraph, label: Label, scored: Game) -> Flag? {
   claim is_flag_of(result, paragraph, label, scored)
 
-  if paragraph.written_for is some(former)
-      and flag_for(paragraph.text, former, label, scored) is some(found) {
-    return found
-  }
-
-  pairs = try paragraph.reworded_for
-  for pair in pairs {
+  for pair in paragraph.written_for {
     if flag_for(paragraph.text, pair, label, scored) is some(found) { return found }
   }
 

@@ -1,11 +1,49 @@
 // The file that holds a commentary. It has the paragraphs alone, since the score follows from them.
 import io
 import json { Json }
-import ./commentary { Commentary, Paragraph }
+import ./commentary { Commentary, Pair, Paragraph, Past }
 
-data Saved { paragraphs: List<Paragraph> }
+data Saved { paragraphs: List<SavedParagraph> }
 
 Saved is Json { is_saved = true }
+
+// The file has a paragraph's first pair apart from the rest, and leaves out whichever it lacks.
+data SavedParagraph {
+  text: Text,
+  written_for: Pair? = none,
+  reworded_for: List<Pair>? = none,
+  past: Frozen<Past>? = none,
+}
+
+fn SavedParagraph.new(paragraph: Paragraph) -> SavedParagraph {
+  pairs = paragraph.written_for
+  SavedParagraph {
+    text: paragraph.text,
+    written_for: pairs.first(),
+    reworded_for: if pairs.size > 1 { copy pairs[1..] } else { none },
+    past: paragraph.past,
+  }
+}
+
+fn SavedParagraph.restored(take self) -> Paragraph {
+  SavedParagraph { text, written_for, reworded_for, past } = take self
+  var pairs: List<Pair> = reworded_for else []
+  if written_for is some(first) { pairs.insert(0, first) }
+  Paragraph { text, written_for: pairs, past }
+}
+
+fn decode(contents: [u8]) -> List<Paragraph> {
+  var paragraphs = List<Paragraph>()
+  if contents.is_empty() { return paragraphs }
+  saved = json.decode_saved<Saved>(contents)
+  for paragraph in take saved.paragraphs { paragraphs.push(paragraph.restored()) }
+  paragraphs
+}
+
+fn encode(paragraphs: [Paragraph]) -> List<u8> {
+  saved = Saved { paragraphs: paragraphs.map(paragraph => SavedParagraph(paragraph)) }
+  concat([json.encode(saved), "\n"])
+}
 
 // Another program has written the file since this one read it.
 pub data Changed {}
@@ -24,7 +62,7 @@ pub fn open(path: Path) -> (File, Commentary) {
     return (File { path, ours: [] }, Commentary.new([]))
   }
 
-  paragraphs = if contents.is_empty() { [] } else { json.decode_saved<Saved>(contents).paragraphs }
+  paragraphs = decode(contents)
   (File { path, ours: [Frozen.of(contents)] }, Commentary.new(paragraphs))
 }
 
@@ -42,7 +80,7 @@ pub fn File.is_intact(self) -> Bool {
 
 // Unless it `overwrites`, this fails and leaves the file alone if someone else has changed it.
 pub fn File.save(edit self, written: Commentary, overwrites: Bool = false) {
-  encoded = concat([json.encode(Saved { paragraphs: written.paragraphs }), "\n"])
+  encoded = encode(written.paragraphs)
   io.update(@path, wait: 1s, found => {
     if found is some(bytes) {
       if not overwrites and not @ours.any(known => known.value == bytes) { fail Changed {} }

@@ -1,6 +1,5 @@
 import sim
 import system { FakeDisk }
-import ./commentary { Pair }
 
 with Fs, Disk, FileInfo, FileControl = FakeDisk.new()
 
@@ -9,13 +8,25 @@ fn one_line(text: Str) -> Commentary { Commentary.new([Paragraph { text }]) }
 test "a flag is still there when the file is opened again" {
   flagged = Paragraph {
     text: "four, Bea drives",
-    written_for: Pair { striker: "Bea", non_striker: "Ann" },
+    written_for: [Pair { striker: "Bea", non_striker: "Ann" }],
   }
 
   var (file, _) = open("match")
   file.save(Commentary.new([Paragraph { text: "Team: Kent: Ann, Bea" }, flagged]))
   (_, again) = open("match")
   expect again.paragraphs[1] == flagged and again.flags[1] is not none
+}
+
+test "the pairs after a paragraph's first are saved apart from it" {
+  line = `{"paragraphs":[{"text":"Note: Tea","written_for":{"striker":"Ann","non_striker":"Bea"},`
+    + `"reworded_for":[{"striker":"Cat","non_striker":"Bea"}]},{"text":"Team: Kent: Ann, Bea"}]}`
+  io.save("match", line)
+  var (file, written) = open("match")
+  expect written.paragraphs[0].written_for.map(each => each.striker) == ["Ann", "Cat"]
+
+  io.remove("match")
+  file.save(written)
+  expect io.read_text("match") == "{line}\n"
 }
 
 test "any paragraphs read back the same" (paragraphs: List<Paragraph>) {

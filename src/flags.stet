@@ -3,9 +3,7 @@
 part of commentary
 
 // Whether some of the paragraph's words may have been written about `pair`.
-pub spec fn Paragraph.describes(self, pair: Pair) -> Bool {
-  @written_for == pair or (@reworded_for is some(pairs) and pairs.has(pair))
-}
+pub spec fn Paragraph.describes(self, pair: Pair) -> Bool { @written_for.has(pair) }
 
 // A paragraph has a flag if any pair that it describes calls for one.
 spec fn is_flag_of(found: Flag?, paragraph: Paragraph, label: Label, scored: Game) -> Bool {
@@ -79,7 +77,7 @@ spec fn is_settled(paragraph: Paragraph, found: Flag?, label: Label, scored: Gam
   is_flag_of(found, paragraph, label, scored)
     and is_caught_up(paragraph, label, scored)
     and if found is none and label.reading is :delivery(..) {
-      paragraph.written_for == pair_in(label) and paragraph.reworded_for is none
+      paragraph.written_for == [pair_in(label)]
     }
 }
 
@@ -105,7 +103,6 @@ pub spec fn Commentary.is_checked(self, at: Int, written: Paragraph) -> Bool {
         and (written.past is none or @paragraphs[at].past is not none)
         and if @flags[at] is not none or @game.labels[at].reading is not :delivery(..) {
           @paragraphs[at].written_for == written.written_for
-            and @paragraphs[at].reworded_for == written.reworded_for
         }
     }
 }

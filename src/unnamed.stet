@@ -12,9 +12,7 @@ pub data Past { sheet_sizes: [Size; 2], wordings: List<Wording> }
 fn caught_up(take paragraph: Paragraph, label: Label, scored: Game) -> Paragraph {
   claim result.text == paragraph.text and is_caught_up(result, label, scored)
   claim if is_caught_up(paragraph, label, scored) { result == paragraph }
-  claim if not is_due_a_recheck(paragraph, scored) {
-    result.written_for == paragraph.written_for and result.reworded_for == paragraph.reworded_for
-  }
+  claim if not is_due_a_recheck(paragraph, scored) { result.written_for == paragraph.written_for }
 
   var known = rechecked(paragraph, scored)
   known.past = past_with(known, label, scored)
@@ -30,15 +28,13 @@ fn rechecked(take paragraph: Paragraph, scored: Game) -> Paragraph {
   past = paragraph.past else return paragraph
   if past.sheet_sizes == sheet_sizes(scored) { return paragraph }
 
-  pairs = described_after(past.wordings, scored)
   is_waiting = past.wordings.any(wording => {
     (wording.typed_for + wording.faced_by).any(pair => named(pair, scored).unnamed is not none)
   })
 
   Paragraph {
     text: paragraph.text,
-    written_for: pairs.first(),
-    reworded_for: if pairs.size > 1 { copy pairs[1..] } else { none },
+    written_for: described_after(past.wordings, scored),
     past: if is_waiting {
       Frozen.of(Past { sheet_sizes: sheet_sizes(scored), wordings: past.wordings })
     } else {
@@ -92,7 +88,7 @@ fn past_with(paragraph: Paragraph, label: Label, scored: Game) -> Frozen<Past>? 
     wordings.push(Wording {
       text: paragraph.text,
       prose_start: label.name_in_head?.start else label.head_size,
-      typed_for: if wordings.is_empty() { paragraph.pairs() } else { [pair_at(label)] },
+      typed_for: if wordings.is_empty() { paragraph.written_for } else { [pair_at(label)] },
     })
   }
 
@@ -122,7 +118,7 @@ fn Past.ends_with(self, text: Str, label: Label) -> Bool {
 // in either pair has no name. If a sheet has just named one, it's the sheet that made the change.
 fn needs_past(paragraph: Paragraph, label: Label, scored: Game) -> Bool {
   now = label.crease
-  paragraph.pairs().any(former => {
+  paragraph.written_for.any(former => {
     may_be_another = match (former.unnamed, now.unnamed) {
       (none, none) => return false
       (some(before), some(after)) => before.side != after.side or before.ignored < after.ignored
@@ -132,9 +128,4 @@ fn needs_past(paragraph: Paragraph, label: Label, scored: Game) -> Bool {
     (label.reading is not :delivery(..) or former.striker != now.striker or may_be_another)
       and named(former, scored) == former
   })
-}
-
-fn Paragraph.pairs(self) -> List<Pair> {
-  first = @written_for else return []
-  [first] + (@reworded_for else [])
 }
