@@ -58,10 +58,9 @@ pub fn Commentary.new(take written: List<Paragraph>) -> Commentary {
   var paragraphs = List<Paragraph>(), flags = List<Flag?>()
   for index, paragraph in take written {
     label = scored.labels[index]
-    known = caught_up(paragraph, label, scored)
-    found = flag(known, label, scored)
-    paragraphs.push(settled(known, label, is_flagged: found is not none))
-    flags.push(found)
+    var known = caught_up(paragraph, label, scored)
+    flags.push(known.check(label, scored))
+    paragraphs.push(known)
   }
 
   Commentary { paragraphs, game: scored, flags }
@@ -109,11 +108,6 @@ pub proof fn reworking_changes_nothing(saved: Commentary) {
   claim if Commentary.new(saved.paragraphs) returns opened { identical(opened, saved) }
 }
 
-fn settled(take paragraph: Paragraph, label: Label, is_flagged: Bool) -> Paragraph {
-  if is_flagged or label.reading is not :delivery(..) { return paragraph }
-  Paragraph { ..paragraph, written_for: [pair_at(label)] }
-}
-
 fn pair_at(label: Label) -> Pair {
   Pair {
     striker: label.crease.striker,
@@ -122,38 +116,75 @@ fn pair_at(label: Label) -> Pair {
   }
 }
 
+// Returns the paragraph's flag, if it's a delivery whose prose can't follow who now faces it.
+fn Paragraph.check(edit self, label: Label, scored: Game) -> Flag? {
+  claim result == flag(old self, label, scored) and result == flag(self, label, scored)
+  claim if result is none and label.reading is :delivery(..) {
+    self == Paragraph { ..old self, written_for: [pair_in(label)] }
+  } else {
+    self == old self
+  }
+
+  if label.reading is not :delivery(..) { return none }
+  Prose(@text, label).follow(edit @written_for, pair_at(label), scored)
+}
+
+// This lets a claim say which flag a paragraph has.
 fn flag(paragraph: Paragraph, label: Label, scored: Game) -> Flag? {
   claim is_flag_of(result, paragraph, label, scored)
 
-  for pair in paragraph.written_for {
-    if flag_for(paragraph.text, pair, label, scored) is some(found) { return found }
+  if label.reading is not :delivery(..) { return none }
+  Prose(paragraph.text, label).flag(paragraph.written_for, pair_at(label), scored)
+}
+
+// The words that a flag can mark: all from `start` on, and any `name` that's before that, as in
+// "Out! Crawley is bowled".
+data Prose { text: Str, start: Size, name: Span? = none }
+
+fn Prose.new(text: Str, label: Label) -> Prose {
+  Prose { text, start: label.head_size, name: label.name_in_head }
+}
+
+fn Prose.has(self, at: Size) -> Bool {
+  at >= @start or (@name is some(name) and name.start <= at < name.end)
+}
+
+// Prose follows a correction, and is taken to describe the pair who are `now` in, unless that flags
+// it. Then it goes on describing the pairs that it did.
+fn Prose.follow(self, edit written_for: List<Pair>, take now: Pair, scored: Game) -> Flag? {
+  found = @flag(written_for, now, scored)
+  if found is none {
+    written_for.clear()
+    written_for.push(now)
+  }
+
+  found
+}
+
+fn Prose.flag(self, written_for: [Pair], now: Pair, scored: Game) -> Flag? {
+  claim is_flag_for_any(result, self, written_for, now, scored)
+
+  for former in written_for {
+    if @flag_for(former, now, scored) is some(found) { return found }
   }
 
   none
 }
 
-fn flag_for(text: Str, former: Pair, label: Label, scored: Game) -> Flag? {
-  claim is_flag_for(result, text, former, label, scored)
+// Marks the words that name the other batter, if the ball has been taken from `former`'s striker.
+fn Prose.flag_for(self, former: Pair, now: Pair, scored: Game) -> Flag? {
+  claim is_flag_for(result, self, former, now, scored)
 
-  if label.reading is not :delivery(..) { return none }
-  striker = label.crease.striker
-  spans = doubtful_names(text, former, striker, label.crease.non_striker, scored)
-    .filter(span => label.is_prose(span.start))
+  if is_same_batter(former.striker, now.striker, scored) { return none }
+  involved: List<Text> = [former.striker, former.non_striker, now.non_striker]
+  others = involved.filter(name => name != now.striker)
+  mentions = names.mentions(@text, others, scored.players() + [now.striker])
+  spans = mentions.filter(span => @has(span.start))
   if spans.is_empty() { return none }
-  Flag { message: "Written with {former.striker} on strike, but {striker} faced it", names: spans }
-}
-
-// The words of `text` that name the other batter, if `striker` has taken the ball from `former`.
-fn doubtful_names(
-  text: Str,
-  former: Pair,
-  striker: Text,
-  non_striker: Text,
-  scored: Game,
-) -> List<Span> {
-  if is_same_batter(former.striker, striker, scored) { return [] }
-  involved: List<Text> = [former.striker, former.non_striker, non_striker]
-  names.mentions(text, involved.filter(name => name != striker), scored.players() + [striker])
+  Flag {
+    message: "Written with {former.striker} on strike, but {now.striker} faced it",
+    names: spans,
+  }
 }
 
 // Giving "Batter 3" a name doesn't change who faced.

@@ -5,44 +5,49 @@ part of commentary
 // Whether some of the paragraph's words may have been written about `pair`.
 pub spec fn Paragraph.describes(self, pair: Pair) -> Bool { @written_for.has(pair) }
 
-// A paragraph has a flag if any pair that it describes calls for one.
+// Only a delivery is flagged.
 spec fn is_flag_of(found: Flag?, paragraph: Paragraph, label: Label, scored: Game) -> Bool {
   opaque
 
+  if label.reading is not :delivery(..) { return found is none }
+  is_flag_for_any(found, prose_in(paragraph, label), paragraph.written_for, pair_in(label), scored)
+}
+
+// Prose has a flag if any pair that it describes calls for one.
+spec fn is_flag_for_any(
+  found: Flag?,
+  prose: Prose,
+  pairs: [Pair],
+  now: Pair,
+  scored: Game,
+) -> Bool {
   if found is none {
-    every pair: Pair {
-      if paragraph.describes(pair) { is_flag_for(none, paragraph.text, pair, label, scored) }
-    }
+    every pair in pairs { is_flag_for(none, prose, pair, now, scored) }
   } else {
-    any pair: Pair {
-      paragraph.describes(pair) and is_flag_for(found, paragraph.text, pair, label, scored)
-    }
+    any pair in pairs { is_flag_for(found, prose, pair, now, scored) }
   }
 }
 
-// Whether `found` is the right flag, or lack of one, for prose that was written about `pair`.
-spec fn is_flag_for(found: Flag?, text: Str, pair: Pair, label: Label, scored: Game) -> Bool {
+// Whether `found` is the right flag, or lack of one, for prose that was written about `former`.
+spec fn is_flag_for(found: Flag?, prose: Prose, former: Pair, now: Pair, scored: Game) -> Bool {
   opaque
 
-  if label.reading is not :delivery(..)
-      or not is_changed(pair.striker, label.crease.striker, scored) {
-    return found is none
-  }
+  if not is_changed(former.striker, now.striker, scored) { return found is none }
 
   // The other batter's name is marked wherever it stands in the prose, and nothing else is.
   marked = found?.names else []
-  everyone = scored.players() + [label.crease.striker]
+  everyone = scored.players() + [now.striker]
   (found is none) == marked.is_empty()
     and (every name: Text, span: Span {
-      if is_other_batter(name, pair, label)
-          and is_in_prose(span, label)
-          and names.is_mention(name, text, span, everyone) {
+      if is_other_batter(name, former, now)
+          and is_in_prose(span, prose)
+          and names.is_mention(name, prose.text, span, everyone) {
         marked.has(span)
       }
     })
     and every span in marked {
-      is_in_prose(span, label) and any name: Text {
-        is_other_batter(name, pair, label) and names.is_word_of(name, text, span)
+      is_in_prose(span, prose) and any name: Text {
+        is_other_batter(name, former, now) and names.is_word_of(name, prose.text, span)
       }
     }
 }
@@ -54,14 +59,17 @@ spec fn is_changed(former: Text, current: Text, scored: Game) -> Bool {
 }
 
 // Anyone who was or now is at the crease, apart from the new striker.
-spec fn is_other_batter(name: Text, former: Pair, label: Label) -> Bool {
-  name != label.crease.striker
-    and (name == former.striker or name == former.non_striker or name == label.crease.non_striker)
+spec fn is_other_batter(name: Text, former: Pair, now: Pair) -> Bool {
+  name != now.striker
+    and (name == former.striker or name == former.non_striker or name == now.non_striker)
 }
 
-spec fn is_in_prose(span: Span, label: Label) -> Bool {
-  span.start >= label.head_size
-    or (label.name_in_head is some(name) and name.start <= span.start < name.end)
+spec fn is_in_prose(span: Span, prose: Prose) -> Bool {
+  span.start >= prose.start or (prose.name is some(name) and name.start <= span.start < name.end)
+}
+
+spec fn prose_in(paragraph: Paragraph, label: Label) -> Prose {
+  Prose { text: paragraph.text, start: label.head_size, name: label.name_in_head }
 }
 
 spec fn pair_in(label: Label) -> Pair {
@@ -150,7 +158,7 @@ pub proof fn flags_follow_the_striker(
   claim if label.crease.striker == had_faced { after.flags[later] is none }
   claim if label.reading is :delivery(..)
       and is_changed(had_faced, label.crease.striker, after.game)
-      and is_in_prose(span, label)
+      and is_in_prose(span, prose_in(before.paragraphs[later], label))
       and names.is_mention(had_faced, before.paragraphs[later].text, span, everyone) {
     after.flags[later] is some(found) and found.names.has(span)
   }

@@ -44,10 +44,6 @@ pub data Label {
   remarks: List<Text> = [],
 }
 
-pub fn Label.is_prose(self, at: Size) -> Bool {
-  at >= @head_size or (@name_in_head is some(name) and name.start <= at < name.end)
-}
-
 pub type Side = Int where 0 <= it <= 1
 
 pub data Turn { side: Side, innings: Innings }

@@ -2,9 +2,17 @@
 // past from the first correction that involves one, and goes through it again as names are given.
 part of commentary
 
-// One text that the paragraph has had. It may describe any of `typed_for`, and `faced_by` is who
-// was batting after each correction, in order.
-pub data Wording { text: Text, prose_start: Size, typed_for: List<Pair>, faced_by: List<Pair> = [] }
+// One text that the paragraph has had.
+pub data Wording {
+  text: Text,
+  // This is saved as one offset, so all that follows the name in "Out! Crawley is bowled" counts as
+  // prose here, though a label leaves out "is bowled".
+  prose_start: Size,
+  // The pairs that it may have described when it was typed.
+  typed_for: List<Pair>,
+  // Who was batting after each correction, in order.
+  faced_by: List<Pair> = [],
+}
 
 // The sheets had `sheet_sizes` players when the wordings were last checked.
 pub data Past { sheet_sizes: [Size; 2], wordings: List<Wording> }
@@ -43,21 +51,13 @@ fn rechecked(take paragraph: Paragraph, scored: Game) -> Paragraph {
   }
 }
 
-// The pairs that the prose is left describing. As in `settled`, it follows each correction unless
-// that flags it.
+// The pairs that the prose is left describing, once it has been through its corrections again.
 fn described_after(wordings: [Wording], scored: Game) -> List<Pair> {
   var pairs = List<Pair>()
   for wording in wordings {
+    prose = Prose { text: wording.text, start: wording.prose_start }
     for pair in wording.typed_for { _ = pairs.push_unique(named(pair, scored)) }
-    for pair in wording.faced_by {
-      now = named(pair, scored)
-      is_flagged = pairs.any(former => {
-        doubtful_names(wording.text, former, now.striker, now.non_striker, scored)
-          .any(span => span.start >= wording.prose_start)
-      })
-
-      if not is_flagged { pairs = [now] }
-    }
+    for pair in wording.faced_by { _ = prose.follow(edit pairs, named(pair, scored), scored) }
   }
 
   pairs
