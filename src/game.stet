@@ -11,8 +11,8 @@ import ./teams { Problem, Team }
 
 part instructions, labels
 
-// Whose sheet is still to name a batter, and how many paragraphs so far have been ignored. One such
-// as "Batter: Root" may be followed once the sheet has that name.
+// Whose sheet is still to name a batter, and how many paragraphs so far have been ignored. From
+// these, `may_be_another` in unnamed.stet tells whether a stand-in is still the same batter.
 pub data Unnamed { side: Side, ignored: Size }
 
 // Who is in the middle as a paragraph begins. `unnamed` is none if both batters are on the sheet.

@@ -96,16 +96,15 @@ fn past_with(paragraph: Paragraph, label: Label, scored: Game) -> Frozen<Past>? 
   Frozen.of(Past { sheet_sizes: sheet_sizes(scored), wordings })
 }
 
-// Making a correction and taking it back for a second time changes nothing, so that isn't kept.
+// Keeps the list from growing while a ball is changed back and forth, by cutting A, B, A, B, A to
+// A, B, A. Those leave the prose describing the same pairs, whatever names are given. For if it has
+// followed neither A nor B, it never will, and once it has followed one, each trip to B and back
+// has the same end.
 fn Wording.add(edit self, take now: Pair) {
-  if @faced_by.last_items(4) is [first, second, third, fourth]
-      and first == now
-      and third == now
-      and second == fourth {
-    _ = @faced_by.pop()
-  } else {
-    @faced_by.push(now)
-  }
+  @faced_by.push(now)
+  latest = @faced_by.last_items(5)
+  is_repeat = latest.size == 5 and latest[..3] == latest[2..]
+  if is_repeat { @faced_by.truncate(@faced_by.size - 2) }
 }
 
 fn Past.ends_with(self, text: Str, label: Label) -> Bool {
@@ -115,17 +114,28 @@ fn Past.ends_with(self, text: Str, label: Label) -> Bool {
 }
 
 // Whether a correction may have taken the ball from a pair that the prose describes, while someone
-// in either pair has no name. If a sheet has just named one, it's the sheet that made the change.
+// in either pair has no name.
 fn needs_past(paragraph: Paragraph, label: Label, scored: Game) -> Bool {
-  now = label.crease
   paragraph.written_for.any(former => {
-    may_be_another = match (former.unnamed, now.unnamed) {
-      (none, none) => return false
-      (some(before), some(after)) => before.side != after.side or before.ignored < after.ignored
-      else => false
-    }
-
-    (label.reading is not :delivery(..) or former.striker != now.striker or may_be_another)
+    (former.unnamed is not none or label.crease.unnamed is not none)
+      and may_have_lost_ball(former, label)
+      // If a sheet has just named one of them, it's the sheet that made the change.
       and named(former, scored) == former
   })
+}
+
+fn may_have_lost_ball(former: Pair, label: Label) -> Bool {
+  label.reading is not :delivery(..)
+    or former.striker != label.crease.striker
+    or (former.unnamed is some(before)
+      and label.crease.unnamed is some(after)
+      and may_be_another(before, after))
+}
+
+// Whether the sheets may show that "Batter 1" isn't who it was. It may now be the other side's. Or
+// a correction may have added an instruction above, such as "Batter: Root", that's ignored until a
+// sheet has that name, and will then move the batters. A count that falls is no sign of a
+// correction, since it also falls when a sheet lets an instruction be followed.
+fn may_be_another(before: Unnamed, after: Unnamed) -> Bool {
+  before.side != after.side or before.ignored < after.ignored
 }
