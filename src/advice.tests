@@ -123,7 +123,7 @@ test "the advice for wides that are left as prose scores that many" {
 }
 
 fn ways_to_write_wides(count: Int) -> List<Text> {
-  word = number_words[count]
+  word = scanner.number_words[count]
   ["{count} wides", "{word} WIDES", "{count} wd", "{word} wd", "{count} Wide"]
 }
 

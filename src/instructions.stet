@@ -1,7 +1,9 @@
 // What the outcomes alone can't say: paragraphs such as "Bowler: Starc", and the names in a wicket.
 part of game
 
-import ./delivery { Wicket }
+import unicode
+import ./delivery { Runs, Wicket }
+import ./scanner
 
 type Keyword = team | overs | target | innings | bowler | batter | strike | retired | penalty | note
 
@@ -102,7 +104,13 @@ fn Game.set_limit(edit self, text: Str) -> Text {
   "{limit.with_noun("over", "overs")} {whose}"
 }
 
-fn read_limit(text: Str) -> Limit? { Limit.of(try outcome.digits_at_start(text)) }
+fn read_limit(text: Str) -> Limit? { Limit.of(try digits_at_start(text)) }
+
+// Reads the 20 of "20 a side", but nothing of "2.3" or "2nd".
+fn digits_at_start(text: Str) -> Int? {
+  (digits, rest) = unicode.split_prefix_where(text.trim_start(), char => char.is_digit())
+  if scanner.continues_word(rest, is_number: true) { none } else { digits.to_int() }
+}
 
 fn Game.set_target(edit self, text: Str) -> Text {
   proved require not @is_decided()
@@ -117,7 +125,7 @@ fn Game.set_target(edit self, text: Str) -> Text {
   "The target for {@batting().name} is {target}"
 }
 
-fn read_target(text: Str) -> Target? { Target.of(try outcome.digits_at_start(text)) }
+fn read_target(text: Str) -> Target? { Target.of(try digits_at_start(text)) }
 
 fn look_up_team(text: Str, sides: [Team; 2]) -> names.Lookup {
   names.leading(text, sides.map(team => team.name), is_person: false)
@@ -167,13 +175,13 @@ const meant = "finishes the over"
 
 fn find_meant(text: Str) -> Size? {
   names.word_spans(text)
-    .first_where(word => outcome.phrase(text, word.start, meant) is not none)?.start
+    .first_where(word => scanner.phrase(text, word.start, meant) is not none)?.start
 }
 
 fn Game.award_penalty(edit self, text: Str) -> Text {
   proved require not @is_decided()
 
-  runs = outcome.number_at_start(text) else fail Problem { message: "Write it as Penalty: 5" }
+  runs = penalty_runs(text) else fail Problem { message: "Write it as Penalty: 5" }
   side = penalty_side(text, @teams, @current.side) else fail Problem {
     message: "After \"to\", name one side: {@batting().name}, {@fielding().name}, "
       + "the batting side or the fielding side",
@@ -190,20 +198,30 @@ fn Game.award_penalty(edit self, text: Str) -> Text {
   "{runs.with_noun("penalty run", "penalty runs")} to {@teams[side].name}"
 }
 
+fn penalty_runs(text: Str) -> Runs? { scanner.number(text, 0)?.value }
+
 // The side that gets a penalty's runs. It's none if the penalty's "to" names no one side.
 fn penalty_side(text: Str, sides: [Team; 2], batting: Side) -> Side? {
-  named = outcome.recipient(text) else return batting
-  if outcome.phrase(named, 0, "the batting side") is not none { return batting }
-  if outcome.phrase(named, 0, "the fielding side") is not none { return Side(1 - batting) }
+  named = recipient(text) else return batting
+  if scanner.phrase(named, 0, "the batting side") is not none { return batting }
+  if scanner.phrase(named, 0, "the fielding side") is not none { return Side(1 - batting) }
   :found(side) = look_up_team(named, sides) else return none
 
   // Any word of a team's name will do but "the", or "the bowling side" would be The Blaze.
-  if outcome.phrase(named, 0, "the") is some(end)
+  if scanner.phrase(named, 0, "the") is some(end)
       and look_up_team(named[end..], sides) != :found(side) {
     return none
   }
 
   Side(side)
+}
+
+// Returns what follows "5 to" or "5 runs to", if the text starts that way.
+fn recipient(text: Str) -> Str? {
+  count = try scanner.number(text, 0)
+  runs_end = scanner.phrase(text, count.end, "runs") else count.end
+  end = try scanner.phrase(text, runs_end, "to")
+  text[end..]
 }
 
 fn Game.move_batter(
@@ -243,7 +261,7 @@ fn Game.look_up_fielder(self, text: Str) -> names.Lookup {
 // Reads the names in a wicket: the batter in "run out Duckett" or "Out! Duckett run out", and the
 // fielder in "caught by Smith". Returns a problem if that batter can't be the one who is out.
 fn Game.name_wicket(self, edit wicket: Wicket, text: Str, head: Outcome) -> Text? {
-  var after_by = outcome.phrase(text, head.end, "by")
+  var after_by = scanner.phrase(text, head.end, "by")
   var problem: Text? = none
   if wicket.method is :run_out {
     if head.batter is some(name) {
@@ -253,27 +271,27 @@ fn Game.name_wicket(self, edit wicket: Wicket, text: Str, head: Outcome) -> Text
         problem = @run_out(edit wicket, @look_up_batter(text[name.start..name.end]))
       }
     } else if after_by is none {
-      start = outcome.skip_link(text, head.end)
+      start = scanner.skip_link(text, head.end)
 
       // After punctuation, "the non-striker" is probably the start of the prose.
-      role_end = outcome.non_striker(text, head.end) else outcome.phrase(text, start, "non striker")
+      role_end = outcome.non_striker(text, head.end) else scanner.phrase(text, start, "non striker")
       wicket.takes_non_striker = role_end is not none
       lookup = @look_up_batter(text[start..])
       if lookup is not :missing or wicket.takes_non_striker {
         problem = @run_out(edit wicket, lookup)
         batters = @current.innings.batters.map(batter => batter.name)
         name_end = role_end else outcome.skip_player(text, head.end, batters)
-        after_by = outcome.phrase(text, name_end, "by")
+        after_by = scanner.phrase(text, name_end, "by")
         if after_by is none { return problem }
       }
     }
   }
 
   // After punctuation, as in "Caught! Starc strikes", a name is probably not the fielder's.
-  start = outcome.skip_spaces(text, after_by else head.end)
-  if outcome.phrase(text, start, "and bowled") is not none {
+  start = scanner.skip_spaces(text, after_by else head.end)
+  if scanner.phrase(text, start, "and bowled") is not none {
     wicket.fielder = @current.innings.bowling.bowler
-  } else if outcome.skip_link(text, start) == start
+  } else if scanner.skip_link(text, start) == start
       and @look_up_fielder(text[start..]) is :found(player) {
     wicket.fielder = @fielding().players[player]
   }

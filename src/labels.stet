@@ -83,7 +83,7 @@ spec fn runs_given(side: Side, label: Label, text: Str, sides: [Team; 2], battin
   if label.reading is :instruction(_)
       and instruction(text) is some((:penalty, end))
       and penalty_side(text[end..], sides, batting) == some(side)
-      and outcome.number_at_start(text[end..]) is some(runs) {
+      and penalty_runs(text[end..]) is some(runs) {
     return runs
   }
 
@@ -106,7 +106,7 @@ pub proof fn runs_go_once(
   if label.reading is :instruction(_) and instruction(text) is some((keyword, end)) {
     prove is_obeyed(keyword, text[end..], sides, before, after)
     if keyword is :penalty {
-      if outcome.number_at_start(text[end..]) is some(runs)
+      if penalty_runs(text[end..]) is some(runs)
           and penalty_side(text[end..], sides, before.current.side) is some(named) {
         penalty_goes_once(side, runs, named, before, after)
       }
@@ -284,7 +284,7 @@ spec fn is_obeyed(
     :batter | :strike | :retired => is_same_turn(before, after)
       and now.adds_only_penalty(was, 0)
       and identical(now.bowling, was.bowling)
-    :penalty => outcome.number_at_start(text) is some(runs)
+    :penalty => penalty_runs(text) is some(runs)
       and penalty_side(text, sides, before.current.side) is some(side)
       and is_penalty(runs, side, before, after)
 

@@ -5,6 +5,10 @@ import unicode
 import ./delivery { Call, Delivery, Method, Runs, Source, Wicket }
 import ./innings { Batter }
 import ./names { Span }
+import ./scanner {
+  Found, continues_word, is_capital, is_closed, is_joined, is_question, number, one_of, phrase,
+  skip_link, skip_spaces,
+}
 
 part advice
 
@@ -20,8 +24,6 @@ pub data Outcome {
   // A number after the call that was left as prose, as it's written, with any "wides".
   uncounted: Text? = none,
 }
-
-data Found<T> { value: T, end: Size }
 
 // A bare number or "dot" could be the start of the prose, unlike "single", "2 runs" or "leg bye".
 data Scored { runs: Runs, source: Source, end: Size, is_unmistakable: Bool = true }
@@ -67,10 +69,6 @@ const named_runs: [(Str, Runs)] = [
   ("no runs", 0),
   ("no run", 0),
   ("single", 1),
-]
-
-const number_words = [
-  "zero", "one", "two", "three", "four", "five", "six", "seven", "eight", "nine",
 ]
 
 // After "1 run out", these say where the ball went.
@@ -310,94 +308,6 @@ fn named_way_out(text: Str, at: Size, batters: [Batter], fielders: [Text]) -> Ho
   HowOut { ..how, batter: Span { start, end } }
 }
 
-pub fn number_at_start(text: Str) -> Runs? { number(text, 0)?.value }
-
-// Returns what follows "5 to" or "5 runs to", if the text starts that way.
-pub fn recipient(text: Str) -> Str? {
-  count = try number(text, 0)
-  end = try phrase(text, phrase(text, count.end, "runs") else count.end, "to")
-  text[end..]
-}
-
-// Reads the 20 of "20 a side", but nothing of "2.3" or "2nd".
-pub fn digits_at_start(text: Str) -> Int? {
-  (digits, rest) = unicode.split_prefix_where(text.trim_start(), char => char.is_digit())
-  if continues_word(rest, is_number: true) { none } else { digits.to_int() }
-}
-
-fn number(text: Str, at: Size) -> Found<Runs>? {
-  for value, word in number_words {
-    if (phrase(text, at, word) else phrase(text, at, "{value}")) is some(end) {
-      return Found { value: Runs(value), end }
-    }
-  }
-
-  none
-}
-
-fn one_of<T: Plain>(text: Str, at: Size, choices: [(Str, T)]) -> Found<T>? {
-  for (words, value) in choices {
-    if phrase(text, at, words) is some(end) { return Found { value, end } }
-  }
-
-  none
-}
-
-// Returns where `words` end, if they come next in any case, with spaces or a hyphen between them.
-pub fn phrase(text: Str, at: Size, words: Str) -> Size? {
-  var end = skip_spaces(text, at)
-  for letter in words.bytes {
-    next = try text.get(end)
-    if letter == ' ' and next is ' ' | '-' {
-      end = skip_spaces(text, end + 1)
-    } else if next.lower_ascii() == letter {
-      end += 1
-    } else {
-      return none
-    }
-  }
-
-  if continues_word(text[end..], is_number: words[0].is_digit()) { none } else { end }
-}
-
-// "Fourth", "four-day", "one's", "1,000" and "2.30" don't start with outcomes.
-fn continues_word(rest: Str, is_number: Bool) -> Bool {
-  (next, size) = rest.decode_char(0) else return false
-  if unicode.is_letter(next) or next.is_digit() { return true }
-  (second, _) = rest.decode_char(size) else return false
-  match next {
-    '-' | '\'' | '’' => unicode.is_letter(second) or second.is_digit()
-    '.' | ',' | ':' | '/' => is_number and second.is_digit()
-    else => false
-  }
-}
-
-pub fn skip_spaces(text: Str, at: Size) -> Size { text.skip(at, " ") }
-
-// Skips what may come between two parts of an outcome, as in "no ball, four" or "wide and stumped".
-pub fn skip_link(text: Str, at: Size) -> Size {
-  if at == 0 { return skip_spaces(text, 0) }
-  (marks, _) = unicode.split_prefix_where(text[at..], char => {
-    char is ' ' | ',' | '!' | '.' | ':' | ';' | '+' | '-' | '–' | '—' | '…'
-  })
-
-  end = at + marks.size
-  phrase(text, end, "and") else phrase(text, end, "plus") else end
-}
-
-// A part that follows only spaces or a plus sign belongs to the outcome. After other punctuation it
-// may be the start of the prose, as in "No ball, two men were behind square", so it has to be
-// closed unless it's unmistakable.
-fn is_joined(text: Str, at: Size) -> Bool { text[at..skip_link(text, at)].trim() is "" | "+" }
-
-fn is_closed(text: Str, at: Size) -> Bool {
-  (next, _) = text.decode_char(skip_spaces(text, at)) else return true
-  unicode.is_punctuation_or_symbol(next)
-}
-
-// Any part but the first is prose if it's a question, as in "Single, run out? No, he's home".
-fn is_question(text: Str, at: Size) -> Bool { text.get(at) == '?' }
-
 // Whether "by" comes next, or a name that starts with a capital.
 fn is_before_name(text: Str, at: Size, batters: [Batter], fielders: [Text]) -> Bool {
   start = skip_spaces(text, at)
@@ -424,8 +334,4 @@ fn is_before_small_name(text: Str, at: Size, known: [Text]) -> Bool {
   text[start..start + size].chars.any(char => unicode.is_upper(char))
     or is_closed(text, start + size)
     or phrase(text, start + size, "by") is not none
-}
-
-fn is_capital(text: Str, at: Size) -> Bool {
-  text.decode_char(at) is some((char, _)) and unicode.is_upper(char)
 }

@@ -20,7 +20,9 @@ test "runs" {
     "four, bowled too short",
   ])
   expect_marks("4", ["Four, no ball could be worse"])
-  for value, word in number_words[1..] { expect_marks("{value + 1}", [word, "{value + 1}"]) }
+  for value, word in scanner.number_words[1..] {
+    expect_marks("{value + 1}", [word, "{value + 1}"])
+  }
 }
 
 test "wides and no-balls" {
