@@ -10,7 +10,7 @@ import ./scanner {
   skip_link, skip_spaces,
 }
 
-part advice
+part wickets, advice
 
 pub data Outcome {
   ball: Delivery,
@@ -28,8 +28,6 @@ pub data Outcome {
 // A bare number or "dot" could be the start of the prose, unlike "single", "2 runs" or "leg bye".
 data Scored { runs: Runs, source: Source, end: Size, is_unmistakable: Bool = true }
 
-data HowOut { method: Method, end: Size, batter: Span? = none }
-
 // In each list, a phrase comes before any shorter one that it starts with.
 const calls: [(Str, Call)] = [
   ("wides", :wide),
@@ -39,20 +37,6 @@ const calls: [(Str, Call)] = [
   ("no ball", :no_ball),
   ("noball", :no_ball),
   ("nb", :no_ball),
-]
-
-const methods: [(Str, Method)] = [
-  ("bowled", :bowled),
-  ("clean bowled", :bowled),
-  ("caught behind", :caught),
-  ("caught", :caught),
-  ("lbw", :lbw),
-  ("leg before wicket", :lbw),
-  ("leg before", :lbw),
-  ("stumped", :stumped),
-  ("hit wicket", :hit_wicket),
-  ("run out", :run_out),
-  ("runout", :run_out),
 ]
 
 const byes: [(Str, Source)] = [
@@ -79,6 +63,7 @@ pub fn read(text: Str, batters: [Batter], fielders: [Text] = []) -> Outcome? {
   // Which batter is out is settled later, from the names.
   claim if result is some(stated) { stated.ball.wicket?.takes_non_striker != some(true) }
 
+  players = Players { batters, fielders }
   var found = Outcome { ball: Delivery {}, end: 0 }
   if counted_call(text, 0) is some(counted) {
     found = counted
@@ -88,9 +73,9 @@ pub fn read(text: Str, batters: [Batter], fielders: [Text] = []) -> Outcome? {
 
   // "Wide one" only describes the ball.
   if phrase(text, 0, "wide one") is none { found.read_runs(text) }
-  found.read_wicket(text, batters, fielders)
+  found.read_wicket(text, players)
   if found.end == 0 { return none }
-  found.read_late_call(text, batters, fielders)
+  found.read_late_call(text, players)
   found
 }
 
@@ -137,26 +122,12 @@ fn Outcome.score(edit self, scored: Scored) {
   (@ball.runs, @ball.source, @end) = (scored.runs, scored.source, scored.end)
 }
 
-fn Outcome.read_wicket(edit self, text: Str, batters: [Batter], fielders: [Text]) {
-  how = wicket(text, skip_link(text, @end), batters, fielders) else return
-  if @end > 0 and is_question(text, how.end) { return }
-  if can_fall(how.method, @ball, is_first: @end == 0)
-      and (is_joined(text, @end)
-        or is_closed(text, how.end)
-        or is_before_name(text, how.end, batters, fielders)
-        or is_before_small_name(text, how.end, players(batters, fielders))
-        or (how.method is :run_out and non_striker(text, how.end) is not none)
-        or how.batter is not none) {
-    (@ball.wicket, @batter, @end) = (Wicket { method: how.method }, how.batter, how.end)
-  }
-}
-
 // The call may come late, as in "Bowled! No ball!" or "Caught Smith, no ball!", which saves the
 // batter. Runs or a wicket can follow it, if there were none before it.
-fn Outcome.read_late_call(edit self, text: Str, batters: [Batter], fielders: [Text]) {
+fn Outcome.read_late_call(edit self, text: Str, players: Players) {
   if @ball.call is not :fair { return }
   names_start = @end
-  at = @ball.wicket.map(fallen => wicket_end(text, @end, fallen.method, players(batters, fielders)))
+  at = @ball.wicket.map(fallen => wicket_end(text, @end, fallen.method, players.everyone()))
     else @end
   has_names = at > names_start
   some(Found { value: :no_ball, end }) = one_of(text, skip_link(text, at), calls) else return
@@ -165,43 +136,11 @@ fn Outcome.read_late_call(edit self, text: Str, batters: [Batter], fielders: [Te
 
   (@ball.call, @end) = (:no_ball, end)
   @read_runs(text)
-  if @ball.wicket is none { @read_wicket(text, batters, fielders) }
+  if @ball.wicket is none { @read_wicket(text, players) }
   if @ball.wicket?.method != some(:run_out) { @ball.wicket = none }
 
   // The names are prose, which a correction can flag.
   if has_names { (@late_end, @end) = (@end, names_start) }
-}
-
-fn players(batters: [Batter], fielders: [Text]) -> List<Text> {
-  batters.map(batter => batter.name) + fielders
-}
-
-// Skips what may follow a way of getting out: "and bowled", or a batter and a fielder.
-fn wicket_end(text: Str, at: Size, method: Method, known: [Text]) -> Size {
-  if method is :run_out and non_striker(text, at) is some(end) {
-    return skip_player(text, end, known)
-  }
-
-  phrase(text, at, "and bowled") else skip_player(text, skip_player(text, at, known), known)
-}
-
-// Skips ", Duckett", "non-striker" or "by Smith", if that comes next.
-pub fn skip_player(text: Str, at: Size, known: [Text]) -> Size {
-  start = skip_spaces(text, phrase(text, at, "by") else skip_link(text, at))
-  if phrase(text, start, "non striker") is some(end) { return end }
-  if names.size_at_start(text[start..], known) is some(size) { start + size } else { at }
-}
-
-// Returns where "non-striker" or "the non-striker" ends, if it comes next.
-pub fn non_striker(text: Str, at: Size) -> Size? {
-  phrase(text, at, "non striker") else phrase(text, at, "the non striker")
-}
-
-// Whether a batter can be out this way from a ball with the call and the runs read so far.
-fn can_fall(method: Method, ball: Delivery, is_first: Bool) -> Bool {
-  is_first
-    or method is :run_out
-    or (ball.call is :wide and ball.runs == 0 and method is :stumped | :hit_wicket)
 }
 
 // Reads "3 wides" or "1 no ball". As in a scorebook, the number includes the run for the call.
@@ -264,74 +203,4 @@ fn runs(text: Str, at: Size) -> Scored? {
 fn unit_end(text: Str, at: Size) -> Size? {
   if phrase(text, at, "run out") is not none { return at }
   phrase(text, at, "runs") else phrase(text, at, "run")
-}
-
-// Reads "lbw", "Out! Caught", "Out! Root is caught" or "Wicket!", but not "Out comes the physio".
-fn wicket(text: Str, at: Size, batters: [Batter], fielders: [Text]) -> HowOut? {
-  end = phrase(text, at, "out") else phrase(text, at, "wicket") else return way_out(text, at)
-  start = skip_link(text, end)
-  unnamed = way_out(text, start)
-  named = named_way_out(text, start, batters, fielders)
-
-  // In "Out! Caught and bowled?", only the way of getting out is in doubt.
-  if (unnamed else named) is some(how)
-      and not is_question(text, phrase(text, how.end, "and bowled") else how.end) {
-    return how
-  }
-
-  if unnamed is not none
-      or is_closed(text, end)
-      or is_before_name(text, end, batters, fielders)
-      or is_before_small_name(text, end, players(batters, []))
-      or (named is not none and non_striker(text, start) is not none) {
-    HowOut { method: :other, end }
-  } else {
-    none
-  }
-}
-
-fn way_out(text: Str, at: Size) -> HowOut? {
-  method = try one_of(text, at, methods)
-  HowOut { method: method.value, end: method.end }
-}
-
-// Reads "Duckett run out", "Zak Crawley is bowled" or "the non-striker is run out".
-fn named_way_out(text: Str, at: Size, batters: [Batter], fielders: [Text]) -> HowOut? {
-  start = skip_spaces(text, at)
-  role_end = non_striker(text, start)
-  end = role_end
-    else (
-      start + try names.size_at_start(text[start..], batters.map(batter => batter.name), fielders)
-    )
-  how = try way_out(text, phrase(text, end, "is") else end)
-  if role_end is not none and how.method is not :run_out { return none }
-  HowOut { ..how, batter: Span { start, end } }
-}
-
-// Whether "by" comes next, or a name that starts with a capital.
-fn is_before_name(text: Str, at: Size, batters: [Batter], fielders: [Text]) -> Bool {
-  start = skip_spaces(text, at)
-  if phrase(text, start, "by") is not none { return true }
-  if not is_capital(text, start) { return false }
-  if names.looks_like_name(text[start..]) { return true }
-
-  // A word that's all capitals could be prose, so it has to name a player on a sheet.
-  var listed = copy fielders
-  for place, batter in batters {
-    if batter.name != innings.stand_in(place) { listed.push(batter.name) }
-  }
-
-  size = names.size_at_start(text[start..], listed) else return false
-  names.leading(text[start..], listed) is not :missing
-    or phrase(text, start + size, "by") is not none
-}
-
-// "de Kock" is a name, but one with no capital could be prose, as in "run out will have to wait".
-fn is_before_small_name(text: Str, at: Size, known: [Text]) -> Bool {
-  start = skip_spaces(text, at)
-  if is_capital(text, start) { return false }
-  size = names.size_at_start(text[start..], known) else return false
-  text[start..start + size].chars.any(char => unicode.is_upper(char))
-    or is_closed(text, start + size)
-    or phrase(text, start + size, "by") is not none
 }
