@@ -11,7 +11,7 @@ pub fn advice(text: Str, stated: Outcome) -> Text? {
     return "\"{count}\" wasn't counted. To count it, write \"{count}!\""
   }
 
-  for start in starts_after_punctuation(text, stated.late_end else stated.end) {
+  for start in starts_after_punctuation(text, stated.end) {
     remark = remark_at(text, start) else continue
     if ends_alone(text, start, remark.end) and not is_true_of(remark.value, stated.ball) {
       words = text[start..remark.end]

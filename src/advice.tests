@@ -105,7 +105,7 @@ test "a line's examples are forms that count" {
   expect not examples.is_empty()
   for example in examples {
     found = outcome_of(example)
-    expect found.end == example.size and match said {
+    expect found.prose_start() == example.size and match said {
       :call(call) => found.ball.call == call
       :total(_) => found.ball.runs > 0
       :wicket => found.ball.wicket is not none

@@ -134,7 +134,7 @@ fn Game.read(edit self, text: Str, sheet_problem: Problem?, edit label: Label) {
     if sheet_problem is some(problem) { fail problem }
     label.reading = @obey(keyword, text[end..], edit label.problem)
   } else if outcome.read(text, @current.innings.batters, @fielding().players) is some(found) {
-    (label.head_size, label.name_in_head) = (found.end, found.batter)
+    (label.head_size, label.name_in_head) = (found.prose_start(), found.batter)
     @bowl(text, found, edit label)
   }
 }

@@ -261,7 +261,8 @@ fn Game.look_up_fielder(self, text: Str) -> names.Lookup {
 // Reads the names in a wicket: the batter in "run out Duckett" or "Out! Duckett run out", and the
 // fielder in "caught by Smith". Returns a problem if that batter can't be the one who is out.
 fn Game.name_wicket(self, edit wicket: Wicket, text: Str, head: Outcome) -> Text? {
-  var after_by = scanner.phrase(text, head.end, "by")
+  at = head.prose_start()
+  var after_by = scanner.phrase(text, at, "by")
   var problem: Text? = none
   if wicket.method is :run_out {
     if head.batter is some(name) {
@@ -271,16 +272,16 @@ fn Game.name_wicket(self, edit wicket: Wicket, text: Str, head: Outcome) -> Text
         problem = @run_out(edit wicket, @look_up_batter(text[name.start..name.end]))
       }
     } else if after_by is none {
-      start = scanner.skip_link(text, head.end)
+      start = scanner.skip_link(text, at)
 
       // After punctuation, "the non-striker" is probably the start of the prose.
-      role_end = outcome.non_striker(text, head.end) else scanner.phrase(text, start, "non striker")
+      role_end = outcome.non_striker(text, at) else scanner.phrase(text, start, "non striker")
       wicket.takes_non_striker = role_end is not none
       lookup = @look_up_batter(text[start..])
       if lookup is not :missing or wicket.takes_non_striker {
         problem = @run_out(edit wicket, lookup)
         batters = @current.innings.batters.map(batter => batter.name)
-        name_end = role_end else outcome.skip_player(text, head.end, batters)
+        name_end = role_end else outcome.skip_player(text, at, batters)
         after_by = scanner.phrase(text, name_end, "by")
         if after_by is none { return problem }
       }
@@ -288,7 +289,7 @@ fn Game.name_wicket(self, edit wicket: Wicket, text: Str, head: Outcome) -> Text
   }
 
   // After punctuation, as in "Caught! Starc strikes", a name is probably not the fielder's.
-  start = scanner.skip_spaces(text, after_by else head.end)
+  start = scanner.skip_spaces(text, after_by else at)
   if scanner.phrase(text, start, "and bowled") is not none {
     wicket.fielder = @current.innings.bowling.bowler
   } else if scanner.skip_link(text, start) == start

@@ -194,7 +194,7 @@ spec fn is_read_as_written(label: Label, text: Str, before: Standing, sides: [Te
   label.reading is :delivery(_, ball, _)
     and is_as_stated(ball, stated.ball, before)
     // The rest is prose, which is where the flags look for names.
-    and label.head_size == stated.end
+    and label.head_size == stated.prose_start()
     and label.name_in_head == stated.batter
 }
 

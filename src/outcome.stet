@@ -14,16 +14,19 @@ part wickets, advice
 
 pub data Outcome {
   ball: Delivery,
-  // The prose begins here.
+  // Where the last part ends.
   end: Size,
   // The name in "Out! Crawley is bowled", or "non-striker" in its place. It's prose, though it
   // comes before `end`.
   batter: Span? = none,
-  // Where the last part ends, if names come before it, as in "Caught Smith, no ball! Two runs".
-  late_end: Size? = none,
+  // Where the names start, if they come before a late call, as in "Caught Smith, no ball!"
+  names_start: Size? = none,
   // A number after the call that was left as prose, as it's written, with any "wides".
   uncounted: Text? = none,
 }
+
+// Names before a late call are prose, so that a correction can flag them.
+pub fn Outcome.prose_start(self) -> Size { @names_start else @end }
 
 // A bare number or "dot" could be the start of the prose, unlike "single", "2 runs" or "leg bye".
 data Scored { runs: Runs, source: Source, end: Size, is_unmistakable: Bool = true }
@@ -126,21 +129,18 @@ fn Outcome.score(edit self, scored: Scored) {
 // batter. Runs or a wicket can follow it, if there were none before it.
 fn Outcome.read_late_call(edit self, text: Str, players: Players) {
   if @ball.call is not :fair { return }
-  names_start = @end
   at = @ball.wicket.map(fallen => wicket_end(text, @end, fallen.method, players.everyone()))
     else @end
-  has_names = at > names_start
+  has_names = at > @end
   some(Found { value: :no_ball, end }) = one_of(text, skip_link(text, at), calls) else return
   if is_question(text, end) { return }
   if not (is_closed(text, end) or (is_joined(text, at) and not has_names)) { return }
 
+  if has_names { @names_start = @end }
   (@ball.call, @end) = (:no_ball, end)
   @read_runs(text)
   if @ball.wicket is none { @read_wicket(text, players) }
   if @ball.wicket?.method != some(:run_out) { @ball.wicket = none }
-
-  // The names are prose, which a correction can flag.
-  if has_names { (@late_end, @end) = (@end, names_start) }
 }
 
 // Reads "3 wides" or "1 no ball". As in a scorebook, the number includes the run for the call.

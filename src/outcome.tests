@@ -80,7 +80,12 @@ test "words that only look like outcomes" {
 }
 
 test "the prose starts after the outcome" {
-  expect read("No ball, four! Crunched", batters)?.end == 13
+  expect read("No ball, four! Crunched", batters)?.prose_start() == 13
+}
+
+test "names before a late call are prose, though the outcome goes on after them" {
+  found = read("Run out Duckett, no ball! Safe?", batters) else panic("it's an outcome")
+  expect found.prose_start() == "Run out".size and found.end == "Run out Duckett, no ball".size
 }
 
 table Piece | text: Str {
@@ -105,7 +110,7 @@ table Piece | text: Str {
 test "any paragraph can be read" (pieces: List<Piece>, is_spaced: Bool, rest: Text) {
   text = pieces.map(piece => piece.text).join(if is_spaced { " " } else { "" }) + rest
   found = read(text, batters) else return
-  expect text.slice(0, found.end) is not none
+  expect text.slice(found.prose_start(), found.end) is not none
 }
 
 test "a run out is the only wicket that falls to a no-ball" {
