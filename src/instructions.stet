@@ -1,8 +1,8 @@
-// What the outcomes alone can't say: paragraphs such as "Bowler: Starc", and the names in a wicket.
+// What the outcomes alone can't say: paragraphs such as "Bowler: Starc".
 part of game
 
 import unicode
-import ./delivery { Runs, Wicket }
+import ./delivery { Runs }
 import ./scanner
 
 type Keyword = team | overs | target | innings | bowler | batter | strike | retired | penalty | note
@@ -256,61 +256,6 @@ fn Game.look_up_batter(self, text: Str) -> names.Lookup {
 
 fn Game.look_up_fielder(self, text: Str) -> names.Lookup {
   names.leading(text, @fielding().players, @batting().players)
-}
-
-// Reads the names in a wicket: the batter in "run out Duckett" or "Out! Duckett run out", and the
-// fielder in "caught by Smith". Returns a problem if that batter can't be the one who is out.
-fn Game.name_wicket(self, edit wicket: Wicket, text: Str, head: Outcome) -> Text? {
-  at = head.prose_start()
-  var after_by = scanner.phrase(text, at, "by")
-  var problem: Text? = none
-  if wicket.method is :run_out {
-    if head.batter is some(name) {
-      if outcome.non_striker(text, name.start) is not none {
-        wicket.takes_non_striker = true
-      } else {
-        problem = @run_out(edit wicket, @look_up_batter(text[name.start..name.end]))
-      }
-    } else if after_by is none {
-      start = scanner.skip_link(text, at)
-
-      // After punctuation, "the non-striker" is probably the start of the prose.
-      role_end = outcome.non_striker(text, at) else scanner.phrase(text, start, "non striker")
-      wicket.takes_non_striker = role_end is not none
-      lookup = @look_up_batter(text[start..])
-      if lookup is not :missing or wicket.takes_non_striker {
-        problem = @run_out(edit wicket, lookup)
-        batters = @current.innings.batters.map(batter => batter.name)
-        name_end = role_end else outcome.skip_player(text, at, batters)
-        after_by = scanner.phrase(text, name_end, "by")
-        if after_by is none { return problem }
-      }
-    }
-  }
-
-  // After punctuation, as in "Caught! Starc strikes", a name is probably not the fielder's.
-  start = scanner.skip_spaces(text, after_by else at)
-  if scanner.phrase(text, start, "and bowled") is not none {
-    wicket.fielder = @current.innings.bowling.bowler
-  } else if scanner.skip_link(text, start) == start
-      and @look_up_fielder(text[start..]) is :found(player) {
-    wicket.fielder = @fielding().players[player]
-  }
-
-  problem
-}
-
-// Has the wicket take the batter who was named, or returns why it can't.
-fn Game.run_out(self, edit wicket: Wicket, named: names.Lookup) -> Text? {
-  match named {
-    :missing => none
-    :ambiguous => "That name fits more than one batter, so the striker is given out"
-    :found(batter) => {
-      wicket.takes_non_striker = batter == @current.innings.non_striker
-      if @current.innings.is_at_crease(batter) { return none }
-      "{@current.innings.batters[batter].name} isn't batting, so the striker is given out"
-    }
-  }
 }
 
 fn found(lookup: names.Lookup, kind: Str) -> Size {

@@ -4,7 +4,7 @@
 import unicode
 import ./delivery { Call, Delivery, Method, Runs, Source, Wicket }
 import ./innings { Batter }
-import ./names { Span }
+import ./names { Lookup, Span }
 import ./scanner {
   Found, continues_word, is_capital, is_closed, is_joined, is_question, number, one_of, phrase,
   skip_link, skip_spaces,
@@ -129,8 +129,7 @@ fn Outcome.score(edit self, scored: Scored) {
 // batter. Runs or a wicket can follow it, if there were none before it.
 fn Outcome.read_late_call(edit self, text: Str, players: Players) {
   if @ball.call is not :fair { return }
-  at = @ball.wicket.map(fallen => wicket_end(text, @end, fallen.method, players.everyone()))
-    else @end
+  at = @ball.wicket.map(fallen => names_end(text, @end, fallen.method, players)) else @end
   has_names = at > @end
   some(Found { value: :no_ball, end }) = one_of(text, skip_link(text, at), calls) else return
   if is_question(text, end) { return }

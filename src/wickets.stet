@@ -118,23 +118,74 @@ fn is_before_name(text: Str, at: Size, players: Players, in_small_letters: Playe
   rest[..size].chars.any(char => unicode.is_upper(char)) or is_closed(text, start + size)
 }
 
-// Skips what may follow a way of getting out: "and bowled", or a batter and a fielder.
-fn wicket_end(text: Str, at: Size, method: Method, known: [Text]) -> Size {
-  if method is :run_out and non_striker(text, at) is some(end) {
-    return skip_player(text, end, known)
+// Returns where "non-striker" or "the non-striker" ends, if it comes next.
+fn non_striker(text: Str, at: Size) -> Size? {
+  phrase(text, at, "non striker") else phrase(text, at, "the non striker")
+}
+
+// A place for a name after a way of getting out. There are two in "run out, Duckett by Smith".
+data Slot {
+  start: Size,
+  // If it has no name, this is the end of what came before it.
+  end: Size,
+  is_after_by: Bool,
+  is_non_striker: Bool,
+}
+
+// Reads ", Duckett", "non-striker" or "by Smith". It `follows_run_out` if those are the last words
+// before it, and only then does "the non-striker" count. After punctuation, that's probably the
+// start of the prose.
+fn next_slot(text: Str, at: Size, known: [Text], follows_run_out: Bool = false) -> Slot {
+  by_end = phrase(text, at, "by")
+  start = skip_spaces(text, by_end else skip_link(text, at))
+  role_end = phrase(text, start, "non striker")
+    else if follows_run_out { non_striker(text, at) } else { none }
+  end = role_end else names.size_at_start(text[start..], known).map(size => start + size) else at
+  Slot { start, end, is_after_by: by_end is not none, is_non_striker: role_end is not none }
+}
+
+// Where "and bowled", or else up to two names, end after a way of getting out. A late call can
+// follow anyone's name, whichever side they're on.
+fn names_end(text: Str, at: Size, method: Method, players: Players) -> Size {
+  if phrase(text, at, "and bowled") is some(end) { return end }
+  known = players.everyone()
+  first = next_slot(text, at, known, follows_run_out: method is :run_out)
+  if first.end == at { at } else { next_slot(text, first.end, known).end }
+}
+
+pub type Fielder = bowler | named_at(Size)
+
+// Whom a wicket names. Only a run out has a batter, since any other wicket takes the striker.
+pub data Named { batter: Lookup = :missing, is_non_striker: Bool = false, fielder: Fielder? }
+
+// Reads the batter in "run out Duckett" or "Out! Duckett run out", and the fielder in "caught by
+// Smith". `look_up` finds the one of `batters` whose name a text starts with.
+pub fn Outcome.named(self, text: Str, batters: [Batter], look_up: fn(Str) -> Lookup) -> Named {
+  at = @prose_start()
+  fielder = fielder_after(text, at)
+  if @ball.wicket?.method != some(:run_out) { return Named { fielder } }
+  if @batter is some(name) {
+    if non_striker(text, name.start) is not none { return Named { is_non_striker: true, fielder } }
+    return Named { batter: look_up(text[name.start..name.end]), fielder }
   }
 
-  phrase(text, at, "and bowled") else skip_player(text, skip_player(text, at, known), known)
+  first = next_slot(text, at, batters.map(each => each.name), follows_run_out: true)
+  if first.is_after_by { return Named { fielder } }
+  batter = look_up(text[first.start..])
+  if batter is :missing and not first.is_non_striker { return Named { fielder } }
+
+  // Once the batter has been named, the fielder needs a "by".
+  has_by = phrase(text, first.end, "by") is not none
+  Named {
+    batter,
+    is_non_striker: first.is_non_striker,
+    fielder: if has_by { fielder_after(text, first.end) } else { none },
+  }
 }
 
-// Skips ", Duckett", "non-striker" or "by Smith", if that comes next.
-pub fn skip_player(text: Str, at: Size, known: [Text]) -> Size {
-  start = skip_spaces(text, phrase(text, at, "by") else skip_link(text, at))
-  if phrase(text, start, "non striker") is some(end) { return end }
-  if names.size_at_start(text[start..], known) is some(size) { start + size } else { at }
-}
-
-// Returns where "non-striker" or "the non-striker" ends, if it comes next.
-pub fn non_striker(text: Str, at: Size) -> Size? {
-  phrase(text, at, "non striker") else phrase(text, at, "the non striker")
+// After punctuation, as in "Caught! Starc strikes", a name is probably not the fielder's.
+fn fielder_after(text: Str, at: Size) -> Fielder? {
+  start = skip_spaces(text, phrase(text, at, "by") else at)
+  if phrase(text, start, "and bowled") is not none { return :bowler }
+  if skip_link(text, start) == start { :named_at(start) } else { none }
 }
