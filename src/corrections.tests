@@ -8,6 +8,7 @@ import ./app { App }
 import ./commentary { Commentary, Paragraph }
 import ./export
 import ./file
+import ./keys
 import ./matches
 import ./model { Faced, Line }
 import ./scorecard
@@ -124,8 +125,8 @@ fn Desk.draw(edit self) {
   _ = @session.render((edit provider) => with ui.View = edit provider { view.show(edit state) })
 }
 
-fn Desk.press(edit self, keys: Str) {
-  @session.send_keys(keys)
+fn Desk.press(edit self, pressed: Str) {
+  @session.send_keys(pressed)
   @draw()
 }
 
@@ -138,7 +139,7 @@ fn Desk.send(edit self, event: Event) {
 fn Desk.write(edit self, paragraph: Written) {
   text = paragraph.text()
   start = text.first_bytes(10)
-  @press("\x15{start}")
+  @press("{keys.clear_line}{start}")
   @send(:paste(text[start.size..]))
 }
 
@@ -147,7 +148,7 @@ const sheet_count = 2
 
 // Starts from the end.
 fn Desk.go_to(edit self, at: Size) {
-  @press("\x1b[A".repeat(@state.app.position - sheet_count - at))
+  @press(keys.up.repeat(@state.app.position - sheet_count - at))
 }
 
 fn expect_same(written: Commentary, plain: Plain) {
@@ -226,11 +227,11 @@ fn act(action: Action, edit desk: Desk, edit plain: Plain, edit rng: Rng) {
   desk.go_to(at)
   match action {
     :undo => {
-      desk.press("\x1a")
+      desk.press(keys.undo)
       plain.undo()
     }
     :redo => {
-      desk.press("\x12")
+      desk.press(keys.redo)
       plain.redo()
     }
     :reopen => {
@@ -244,7 +245,7 @@ fn act(action: Action, edit desk: Desk, edit plain: Plain, edit rng: Rng) {
       plain.splice(at, 0, [made])
     }
     :add | :insert => {
-      desk.press("\x0f")
+      desk.press(keys.insert)
       desk.write(made)
       plain.splice(at, 0, [made])
     }
@@ -253,11 +254,11 @@ fn act(action: Action, edit desk: Desk, edit plain: Plain, edit rng: Rng) {
       plain.splice(at + 1, 0, [made, made])
     }
     :delete | :erase => {
-      desk.press(if action is :delete { "\x04" } else { "\x15" })
+      desk.press(if action is :delete { keys.delete } else { keys.clear_line })
       plain.splice(at, 1, [])
     }
     :accept => {
-      desk.press("\x0b")
+      desk.press(keys.accept)
       if flagged.has(at) {
         plain.splice(at, 1, [Written { ..plain.paragraphs[at], seen: [] }])
       }

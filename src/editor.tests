@@ -2,6 +2,7 @@
 import extra/term_ui as ui
 import ./app { App }
 import ./commentary { Commentary, Paragraph }
+import ./keys
 import ./matches
 import ./scorecard
 import ./view
@@ -29,11 +30,11 @@ pub fn typed(paragraphs: Str) -> Desk {
 }
 
 // Returns the screen, which is 80 columns wide.
-pub fn Desk.press(edit self, keys: Str) -> Text {
+pub fn Desk.press(edit self, pressed: Str) -> Text {
   var session = ui.Session.new((80, 70), view.theme)
   edit state = @state
   _ = session.render((edit provider) => with ui.View = edit provider { view.show(edit state) })
-  session.send_keys(keys)
+  session.send_keys(pressed)
   session.render((edit provider) => with ui.View = edit provider { view.show(edit state) }).text()
 }
 
@@ -42,7 +43,7 @@ pub fn Desk.write(edit self, paragraphs: Str) { _ = @press(paragraphs.replace("|
 // Retypes the first paragraph that says `was`.
 pub fn Desk.change(edit self, was: Str, now: Str) {
   at = @written().paragraphs.find_where(each => each.text == was) else panic("there's no {was}")
-  _ = @press("\x1b[A".repeat(@state.app.position - at) + "\x15{now}\r")
+  _ = @press(keys.up.repeat(@state.app.position - at) + "{keys.clear_line}{now}\r")
 }
 
 pub fn Desk.written(self) -> Frozen<Commentary> { @state.app.written() }

@@ -7,6 +7,7 @@ import ./commentary { Commentary }
 import ./editor { Desk, sheets }
 import ./export
 import ./file
+import ./keys
 import ./matches { pick }
 
 with Fs, Disk, FileInfo, FileControl = FakeDisk.new()
@@ -48,7 +49,7 @@ test "a correction is flagged once a short sheet gains the name, until it's acce
   expect desk.written().warnings(3)
     == ["Written with Ollie Pope on strike, but Ben Duckett faced it"]
 
-  _ = desk.press("\x0e\x0b")
+  _ = desk.press("{keys.next_check}{keys.accept}")
   expect desk.marked().is_empty() and reopened(desk.written().value).check_count() == 0
 }
 

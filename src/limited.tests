@@ -3,6 +3,7 @@ import ./commentary { Commentary, Paragraph }
 import ./editor { Desk, expect_refused, sheets, unlimited }
 import ./export
 import ./innings { Limit }
+import ./keys
 import ./scorecard
 
 fn dots(count: Size) -> Text { List.filled(count, "dot").join("|") }
@@ -101,7 +102,7 @@ test "the result follows each correction of the first innings" {
   expect not desk.screen().contains("won") and not export.text(desk.written()).contains("won")
   desk.expect_top(["Target 14   Need 2 from 8 balls   Required rate 1.50"])
 
-  _ = desk.press("\x1a")
+  _ = desk.press(keys.undo)
   desk.expect_top([won])
 }
 
@@ -338,7 +339,7 @@ test "a share goes by the limit at that ball, and is given beside any other warn
 
 test "the help has the rules of a limited-overs match" {
   var desk = unlimited("dot")
-  help = desk.press("\x07")
+  help = desk.press(keys.help)
   for words in ["Overs: 20", "Target: 110", "free hit", "is a tie", "bowler's share"] {
     expect help.contains(words)
   }

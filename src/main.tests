@@ -5,10 +5,8 @@ import server/scenarios {
   HostProcess, becomes_true, read_file, remove_file, run_command, set_disk_fault, start_command,
   write_file,
 }
+import ./keys
 
-const quit = "\x11"
-const export_key = "\x18"
-const save_key = "\x13"
 const leave_screen = "\x1b[?1049l"
 
 fn with_machine(scene: fn()) { scenarios.run(main, autostart: false, scene) }
@@ -20,8 +18,8 @@ fn screen(editor: HostProcess) -> Text {
 }
 
 // Types the keys, and waits for the screen to show the text.
-fn press(editor: HostProcess, keys: Str, expected: Str) {
-  editor.type_text(keys)
+fn press(editor: HostProcess, pressed: Str, expected: Str) {
+  editor.type_text(pressed)
   expect becomes_true(3s, () => screen(editor).contains(expected))
 }
 
@@ -38,8 +36,8 @@ test "an unfinished paragraph is saved however the editor is stopped" with scena
     editor = start("match.json")
     press(editor, "four\rsix, over the", "10/0")
     match each(0..4) {
-      0 => editor.type_text(quit)
-      1 => editor.type_text("\x03")
+      0 => editor.type_text(keys.quit)
+      1 => editor.type_text(keys.interrupt)
       2 => editor.signal(:term)
       else => editor.signal(:hup)
     }
@@ -58,7 +56,7 @@ test "a killed editor has saved by itself, and the match carries on" with scenar
 
     second = start("match.json")
     press(second, "four", "0.2 4      Batter 2      5/0")
-    second.type_text(quit)
+    second.type_text(keys.quit)
     expect second.wait_for_exit(1s) == 0
   })
 }
@@ -79,38 +77,39 @@ test "a saved match is scored afresh, and flagged where that changes who faced" 
 test "Ctrl-X exports what --print prints" with scenarios {
   with_machine(() => {
     editor = start("match.json")
-    press(editor, "wide{export_key}", "Exported to ./match-export.txt")
-    press(editor, save_key, "Saved.")
+    press(editor, "wide{keys.export}", "Exported to ./match-export.txt")
+    press(editor, keys.save, "Saved.")
     expect read_file("match-export.txt") == printed() and printed().contains("SCORECARD")
 
-    press(start("match.json --out report"), export_key, "Exported to report")
+    press(start("match.json --out report"), keys.export, "Exported to report")
     expect read_file("report") == printed()
-    press(start("match.json --out match.json"), export_key, "Not exported")
+    press(start("match.json --out match.json"), keys.export, "Not exported")
   })
 }
 
 test "an export doesn't take the place of a commentary that's still to be saved" with scenarios {
   with_machine(() => {
     editor = start("match.json --out {each("match.json", "./match.json")}")
-    press(editor, "four{export_key}", "Not exported, since that's the commentary's own file")
-    press(editor, save_key, "Saved.")
+    press(editor, "four{keys.export}", "Not exported, since that's the commentary's own file")
+    press(editor, keys.save, "Saved.")
     expect printed().contains("Team 1 4/0")
   })
 }
 
 test "an export says if it has a flag in it, or if it wasn't written" with scenarios {
   with_machine(() => {
-    corrected = "Team: Kent: Ann, Bea\rtwo\rfour, Ann drives\r\x1b[A\x1b[A\x15three"
-    press(start("match.json"), "{corrected}{export_key}", "with 1 still to check")
-    press(start("other.json --out missing/report"), export_key, "Not exported")
+    corrected =
+      "Team: Kent: Ann, Bea\rtwo\rfour, Ann drives\r{keys.up}{keys.up}{keys.clear_line}three"
+    press(start("match.json"), "{corrected}{keys.export}", "with 1 still to check")
+    press(start("other.json --out missing/report"), keys.export, "Not exported")
   })
 }
 
 test "Ctrl-Z undoes while the scorecard is up" with scenarios {
   with_machine(() => {
     editor = start("match.json")
-    press(editor, "four\rsix\r\x14", "Not batted")
-    press(editor, "\x1a", "Team 1 4/0")
+    press(editor, "four\rsix\r{keys.scorecard}", "Not batted")
+    press(editor, keys.undo, "Team 1 4/0")
   })
 }
 
@@ -118,10 +117,10 @@ test "no key but Ctrl-C and Ctrl-Q leaves the editor, on any screen" with scenar
   run_as_written()
   with_machine(() => {
     editor = start("match.json")
-    opener = each("", "\x14", "\x07")
+    opener = each("", keys.scorecard, keys.help)
     for code in 0..128 {
       key = "{Char(u8(code))}"
-      if key == "\x03" or key == quit { continue }
+      if key == keys.interrupt or key == keys.quit { continue }
 
       // Typing goes back to the commentary, wherever the last key led.
       editor.type_text(" {opener}{key}")
@@ -134,11 +133,11 @@ test "no key but Ctrl-C and Ctrl-Q leaves the editor, on any screen" with scenar
 test "two editors don't save over each other unless they're told to" with scenarios {
   with_machine(() => {
     (first, second) = (start("match.json"), start("match.json"))
-    press(first, "four{save_key}", "Saved.")
-    press(second, "six{save_key}", "another program has changed the file")
+    press(first, "four{keys.save}", "Saved.")
+    press(second, "six{keys.save}", "another program has changed the file")
     expect printed().contains("Team 1 4/0")
 
-    press(second, save_key, "Saved.")
+    press(second, keys.save, "Saved.")
     expect printed().contains("Team 1 6/0") and not screen(second).contains("Not saved")
   })
 }
@@ -147,7 +146,7 @@ test "commentary that can't be saved is printed at the end" with scenarios {
   with_machine(() => {
     editor = start("missing/match.json")
     press(editor, "four, what a shot", "Not saved")
-    editor.type_text(quit)
+    editor.type_text(keys.quit)
     expect editor.wait_for_exit(1s) == 1
     expect editor.terminal_output().contains("SCORECARD")
   })
@@ -171,7 +170,7 @@ test "it says so if there's no terminal, or nothing to print" with scenarios {
 test "Ctrl-C isn't a success, and leaves no file if nothing was typed" with scenarios {
   with_machine(() => {
     editor = start("match.json")
-    editor.type_text("\x03")
+    editor.type_text(keys.interrupt)
     expect editor.wait_for_exit(1s) == 130 and read_file("match.json") is none
   })
 }
@@ -190,7 +189,7 @@ fn quit_after(meanwhile: fn()) -> (Int?, Text) {
   press(editor, "four", "4/0")
   expect becomes_true(3s, () => read_file("match.json") is not none)
   meanwhile()
-  editor.type_text(quit)
+  editor.type_text(keys.quit)
   (editor.wait_for_exit(1s), last_words(editor))
 }
 
@@ -239,8 +238,8 @@ type Mishap = nothing | removed | emptied | overwritten | rolled_back | failed_o
 
 fn leave(editor: HostProcess) -> Int? {
   match each(0..3) {
-    0 => editor.type_text(quit)
-    1 => editor.type_text("\x03")
+    0 => editor.type_text(keys.quit)
+    1 => editor.type_text(keys.interrupt)
     else => editor.signal(:term)
   }
 
@@ -254,7 +253,7 @@ test "however I leave, my commentary is in its file or printed with a warning" w
     older = `{"paragraphs":[{"text":"dot"}]}`
     write_file("match.json", if origin is :opened { older.replace("dot", "six") } else { older })
     editor = start("match.json")
-    if origin is :saved { press(editor, "six{save_key}", "Saved.") }
+    if origin is :saved { press(editor, "six{keys.save}", "Saved.") }
     match mishap {
       :nothing => {}
       :removed => remove_file("match.json")
@@ -263,9 +262,9 @@ test "however I leave, my commentary is in its file or printed with a warning" w
       :rolled_back => write_file("match.json", older)
       :failed_overwrite => {
         write_file("match.json", "junk")
-        press(editor, save_key, "Ctrl-S saves over it")
+        press(editor, keys.save, "Ctrl-S saves over it")
         set_disk_fault(:full)
-        press(editor, save_key, "Not saved: \"match.json\"")
+        press(editor, keys.save, "Not saved: \"match.json\"")
         set_disk_fault(:ok)
       }
     }
@@ -290,7 +289,7 @@ test "a match that's only looked at isn't written again, even on a full disk" wi
     write_file("match.json", contents)
     editor = start("match.json")
     set_disk_fault(each(:ok, :full), optional: true)
-    editor.type_text(quit)
+    editor.type_text(keys.quit)
     expect editor.wait_for_exit(1s) == 0 and read_file("match.json") == contents
   })
 }
@@ -302,7 +301,7 @@ test "a new match with nothing typed ends quietly, whatever has become of its fi
     write_file("match.json", "junk")
     if each(false, true) { remove_file("match.json") }
     theirs = read_file("match.json")
-    editor.type_text(quit)
+    editor.type_text(keys.quit)
     expect editor.wait_for_exit(1s) == 0 and read_file("match.json") == theirs
   })
 }

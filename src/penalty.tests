@@ -2,6 +2,7 @@
 import ./editor { Desk, expect_refused, unlimited }
 import ./export
 import ./game
+import ./keys
 import ./matches
 
 // The heading of each innings on the scorecard.
@@ -26,7 +27,7 @@ test "the fielding side's runs go on its innings, and follow a correction" {
   desk.expect_top(["Australia 7/0", "England 4/0"])
   expect desk.screen().contains("│ 5 penalty runs to Australia")
 
-  _ = desk.press("\x1a")
+  _ = desk.press(keys.undo)
   desk.expect_top(["Australia 2/0", "England 9/0"])
 }
 
@@ -127,7 +128,7 @@ test "a penalty in the chase raises the target, unless I've set it" {
 // What the scorecard says that a side will start with, which the export has to agree with.
 fn Desk.head_start(self) -> Text? {
   var shown = copy self
-  lines = matches.rows(shown.press("\x14")).filter(row => row.contains("will start"))
+  lines = matches.rows(shown.press(keys.scorecard)).filter(row => row.contains("will start"))
   expect matches.rows(export.text(@written())).filter(row => row.contains("will start")) == lines
   expect lines.size <= 1
   lines.first()
@@ -202,6 +203,6 @@ test "a penalty leaves the ball count, the wickets, the strike and a free hit al
 
 test "the help has the form that names a side" {
   var desk = unlimited("dot")
-  help = desk.press("\x07")
+  help = desk.press(keys.help)
   expect help.contains("Penalty: 5 to Australia") and help.contains("5 runs to the fielding side")
 }

@@ -1,20 +1,19 @@
 // A Session runs the view with no terminal.
 import ./commentary { Commentary, Paragraph }
 import ./export
+import ./keys
 
-const up = "\x1b[A"
-const clear_line = "\x15"
 const sheets = "Team: Kent: Ann Abel, Bea Bell, Cat Bell\rTeam: Essex: Zoe Zane\rBowler: zane\r"
 
-fn frame_after(keys: Str, size: (Int, Int) = (80, 24)) -> tui.Frame {
+fn frame_after(pressed: Str, size: (Int, Int) = (80, 24)) -> tui.Frame {
   var state = State { app: App.new(Commentary.new([])) }, session = ui.Session.new(size, theme)
   _ = session.render((edit provider) => with ui.View = edit provider { show(edit state) })
-  session.send_keys(keys)
+  session.send_keys(pressed)
   session.render((edit provider) => with ui.View = edit provider { show(edit state) })
 }
 
-fn expect_on_screen(keys: Str, expected: [Str]) {
-  screen = frame_after(keys).text()
+fn expect_on_screen(pressed: Str, expected: [Str]) {
+  screen = frame_after(pressed).text()
   for text in expected { expect screen.contains(text) }
 }
 
@@ -54,25 +53,34 @@ test "the names that Tab would give are offered" {
 }
 
 test "a correction reworks the labels, and its flag can be accepted" {
-  corrected = "{sheets}two\rfour, Abel drives\r{up}{up}{clear_line}three\r"
+  corrected = "{sheets}two\rfour, Abel drives\r{keys.up}{keys.up}{keys.clear_line}three\r"
   expect_on_screen(corrected, [
     "!  0.2 4      B Bell        7/0 │ four, Abel drives",
     "Written with Ann Abel on strike",
     "1 paragraph to check",
   ])
-  expect_on_screen("{corrected}\x0e", ["press Ctrl-K"])
-  expect_on_screen("{corrected}\x0e\x0b", ["   0.2 4      B Bell        7/0 ┃ four, Abel drives"])
-  expect_on_screen("{corrected}\x1a", ["   0.2 4      Abel          6/0 │ four, Abel drives"])
+  expect_on_screen("{corrected}{keys.next_check}", ["press Ctrl-K"])
+  expect_on_screen("{corrected}{keys.next_check}{keys.accept}", [
+    "   0.2 4      B Bell        7/0 ┃ four, Abel drives",
+  ])
+  expect_on_screen("{corrected}{keys.undo}", [
+    "   0.2 4      Abel          6/0 │ four, Abel drives",
+  ])
 }
 
 test "typing over the scorecard or the help loses no key" {
-  expect_on_screen("{sheets}four\r\x14", ["Ann Abel  not out"])
-  expect_on_screen("\x07", ["OUTCOMES"])
-  expect_on_screen("{each("\x14", "\x07")}six", ["6/0 ┃ six"])
+  expect_on_screen("{sheets}four\r{keys.scorecard}", ["Ann Abel  not out"])
+  expect_on_screen(keys.help, ["OUTCOMES"])
+  expect_on_screen("{each(keys.scorecard, keys.help)}six", ["6/0 ┃ six"])
 }
 
 test "leaving the scorecard or the help keeps the draft" {
-  back = each("\x14\x14", "\x14\r", "\x07\x07", "\x07{up}\r")
+  back = each(
+    "{keys.scorecard}{keys.scorecard}",
+    "{keys.scorecard}\r",
+    "{keys.help}{keys.help}",
+    "{keys.help}{keys.up}\r",
+  )
   expect_on_screen("four\rsix{back}", ["10/0 ┃ six"])
 }
 
@@ -81,31 +89,31 @@ test "the screen says when the side is all out" {
 }
 
 test "the cursor stays on the screen in a long match, and in a long paragraph" {
-  keys = each("dot\r".repeat(40), "dot\r".repeat(40) + up.repeat(30), "word ".repeat(150))
-  frame = frame_after("{keys}§", (40, 12))
+  pressed = each("dot\r".repeat(40), "dot\r".repeat(40) + keys.up.repeat(30), "word ".repeat(150))
+  frame = frame_after("{pressed}§", (40, 12))
   (_, row) = frame.cursor else panic("there's no cursor")
   expect frame.text().lines()[row].contains("§")
 }
 
-table Press    | keys: Str {
+table Press    | code: Text {
   single       | "1 Abel "
   wicket       | "lbw\r"
   wide_letters | "界é"
   enter        | "\r"
   tab          | "\t"
-  up           | "\x1b[A"
-  down         | "\x1b[B"
-  page_up      | "\x1b[5~"
-  page_down    | "\x1b[6~"
-  left         | "\x1b[D"
-  backspace    | "\x7f"
-  insert       | "\x0f"
-  delete       | "\x04"
-  undo         | "\x1a"
-  next_check   | "\x0e"
-  scorecard    | "\x14"
-  click        | "\x1b[<0;9;6M\x1b[<0;9;6m"
-  paste        | "\x1b[200~4\r\x07Bell\x1b[201~"
+  up           | keys.up
+  down         | keys.down
+  page_up      | keys.page_up
+  page_down    | keys.page_down
+  left         | keys.left
+  backspace    | keys.backspace
+  insert       | keys.insert
+  delete       | keys.delete
+  undo         | keys.undo
+  next_check   | keys.next_check
+  scorecard    | keys.scorecard
+  click        | keys.click(9, 6)
+  paste        | keys.paste("4\r{keys.help}Bell")
 }
 
 test "any keys can be pressed on a screen of any size" (
@@ -113,8 +121,8 @@ test "any keys can be pressed on a screen of any size" (
   columns: u8,
   rows: u8,
 ) {
-  keys = presses.first_items(20).map(press => press.keys).join("")
-  _ = frame_after("Team: K: Abel, Bell\r{keys}", (columns % 100, rows % 30))
+  pressed = presses.first_items(20).map(press => press.code).join("")
+  _ = frame_after("Team: K: Abel, Bell\r{pressed}", (columns % 100, rows % 30))
 }
 
 test "the labels follow from runs off a no-ball" {
@@ -125,7 +133,7 @@ test "the labels follow from runs off a no-ball" {
 }
 
 test "a line says that a bare number wasn't counted, but it's nothing to check" {
-  expect_on_screen("{sheets}No ball, four through the covers\r\x0e", [
+  expect_on_screen("{sheets}No ball, four through the covers\r{keys.next_check}", [
     "   0.1 nb     Abel          1/0 │ No ball, four through the covers",
     `│ "four" wasn't counted. To count it, write`,
     `"four!"`,
@@ -140,21 +148,20 @@ const ashes = "Team: England: Zak Crawley, Ben Duckett, Ollie Pope, Ben Stokes\r
   + "Team: Australia: Mitchell Starc, Josh Hazlewood, Steve Smith, Alex Carey\rBowler: Starc\r"
 
 // Starc is bowling to Crawley, on a screen that's large enough for no message to wrap.
-fn screen_in_ashes(keys: Str) -> Text { frame_after(ashes + keys, (200, 50)).text() }
+fn screen_in_ashes(pressed: Str) -> Text { frame_after(ashes + pressed, (200, 50)).text() }
 
-fn expect_in_ashes(keys: Str, expected: [Str]) {
-  screen = screen_in_ashes(keys)
+fn expect_in_ashes(pressed: Str, expected: [Str]) {
+  screen = screen_in_ashes(pressed)
   for text in expected { expect screen.contains(text) }
 }
 
-const next_check = "\x0e"
 const all_clear = "Nothing needs checking."
 
 test "Bowler: is marked while a correction leaves the over before it a ball short" {
   typed = "dot\r".repeat(6) + "Bowler: Hazlewood\rdot\r"
-  expect_in_ashes(typed + next_check, [all_clear])
+  expect_in_ashes(typed + keys.next_check, [all_clear])
 
-  corrected = "{typed}{up.repeat(8)}{clear_line}wide\r{next_check}"
+  corrected = "{typed}{keys.up.repeat(8)}{keys.clear_line}wide\r{keys.next_check}"
   expect_in_ashes(corrected, [
     "!      set                      ┃ Bowler: Hazlewood",
     "The over has had 5 balls, so a ball may be missing or extra.",
@@ -162,7 +169,7 @@ test "Bowler: is marked while a correction leaves the over before it a ball shor
     "   0.6 •      Crawley       1/0 │ dot",
     "Josh Hazlewood 0.1-0-0-0",
   ])
-  expect_in_ashes("{corrected}\x0fdot\r{next_check}", [
+  expect_in_ashes("{corrected}{keys.insert}dot\r{keys.next_check}", [
     all_clear,
     "Mitchell Starc 1.0-0-1-0",
     "Josh Hazlewood 0.1-0-0-0",
@@ -171,16 +178,16 @@ test "Bowler: is marked while a correction leaves the over before it a ball shor
 
 test "Bowler: is marked while a correction leaves the over before it a ball long" {
   typed = "wide\r" + "dot\r".repeat(6) + "Bowler: Hazlewood\rdot\r"
-  expect_in_ashes(typed + next_check, [all_clear])
+  expect_in_ashes(typed + keys.next_check, [all_clear])
 
-  corrected = "{typed}{up.repeat(9)}{clear_line}dot\r"
+  corrected = "{typed}{keys.up.repeat(9)}{keys.clear_line}dot\r"
   expect_in_ashes(corrected, [
     "!      set                      │ Bowler: Hazlewood",
     "The over has had 1 ball,",
     "   1.2 •      Duckett       0/0 │ dot",
     "Josh Hazlewood 0.1-0-0-0",
   ])
-  expect_in_ashes("{corrected}\x1a{next_check}", [all_clear])
+  expect_in_ashes("{corrected}{keys.undo}{keys.next_check}", [all_clear])
 }
 
 test "Bowler: is marked after only a wide, but not if it's meant or changes nothing" {
@@ -188,11 +195,11 @@ test "Bowler: is marked after only a wide, but not if it's meant or changes noth
     "The over has had 0 balls,",
     "1 paragraph to check",
   ])
-  expect_in_ashes("wide\rBowler: Starc\r{next_check}", [all_clear])
+  expect_in_ashes("wide\rBowler: Starc\r{keys.next_check}", [all_clear])
 
   replaced = "dot\rBowler: Hazlewood finishes the over\rdot\r"
-  expect_in_ashes(replaced + next_check, [all_clear])
-  expect_in_ashes("{replaced}\x14", [
+  expect_in_ashes(replaced + keys.next_check, [all_clear])
+  expect_in_ashes("{replaced}{keys.scorecard}", [
     "Mitchell Starc  0.1  0  0  0",
     "Josh Hazlewood  0.1  0  0  0",
   ])
@@ -208,7 +215,7 @@ test "a line quotes words that may have been meant as the outcome, and is nothin
     ("Run out, 1 run", "0/1", "1 run"),
     ("Single, out!", "1/0", "out"),
   ])
-  expect_in_ashes("{paragraph}\r{next_check}", [
+  expect_in_ashes("{paragraph}\r{keys.next_check}", [
     "England {score}   0.1 overs",
     "│ {paragraph}\n{" ".repeat(32)}│ \"{words}\" wasn't counted. ",
     all_clear,

@@ -10,10 +10,13 @@ import extra/tui
 
 const sheets = "Team: Kent: Ann Abel, Bea Bell\rTeam: Essex: Zoe Zane, Yas York\r"
 const up = "\x1b[A"
+const down = "\x1b[B"
 const page_up = "\x1b[5~"
 const clear_line = "\x15"
 const export_key = "\x18"
 const quit = "\x11"
+
+fn paste(text: Str) -> Text { "\x1b[200~{text}\x1b[201~" }
 
 // Starts the editor, types each step's keys and waits for its text to show, and then quits.
 fn edit_match(steps: [(Str, Str)]) {
@@ -62,9 +65,9 @@ fn main() {
   day = "Bowler: Zane\r{over}Bowler: York\r{over}".repeat(225)
   edit_match([
     ("", "1 paragraph to check"),
-    ("\x1b[200~{day}\x1b[201~", "Kent 5407/0   450.2 overs"),
+    (paste(day), "Kent 5407/0   450.2 overs"),
     (page_up.repeat(270), "┃ Team: Kent"),
-    ("\x1b[B\x1b[B{clear_line}two", "1,352 paragraphs to check"),
+    ("{down}{down}{clear_line}two", "1,352 paragraphs to check"),
     (export_key, "Exported"),
   ])
   exported = io.read_text("match-export.txt")
@@ -77,7 +80,7 @@ fn main() {
   // The first ball of 450 overs is corrected, and the sheets only come in the next session.
   io.remove("match.json")
   edit_match([
-    ("dot\r\x1b[200~{over.repeat(450)}\x1b[201~", "Team 1 5400/0"),
+    ("dot\r{paste(over.repeat(450))}", "Team 1 5400/0"),
     (page_up.repeat(230), "┃ dot"),
     ("{clear_line}single\r", "Team 1 5401/0"),
   ])
@@ -87,7 +90,7 @@ fn main() {
   penalized = "{over}Penalty: 5 to the fielding side\r".repeat(450)
   io.remove("match.json")
   edit_match([
-    ("{sheets}\x1b[200~{penalized}\x1b[201~", "Kent 5400/0   450.0 overs"),
+    ("{sheets}{paste(penalized)}", "Kent 5400/0   450.0 overs"),
     ("Innings:\r", "Essex 2250/0   0.0 overs"),
     ("{up}{up}{clear_line}Penalty: 5 to Kent\r", "Essex 2245/0   0.0 overs"),
     ("", "Kent 5405/0"),
@@ -97,12 +100,12 @@ fn main() {
   innings = over.repeat(99)
   io.remove("match.json")
   edit_match([
-    ("{sheets}Overs: 99\r\x1b[200~{innings}\x1b[201~", "The overs are up"),
+    ("{sheets}Overs: 99\r{paste(innings)}", "The overs are up"),
     ("Innings:\r", "Target 1189   Need 1189 from 594 balls   Required rate 12.01"),
-    ("\x1b[200~{innings}\x1b[201~", "Match tied"),
+    (paste(innings), "Match tied"),
     ("{up}{clear_line}three\r", "Essex won by 10 wickets"),
     (page_up.repeat(100), "┃ Team: Kent"),
-    ("\x1b[B\x1b[B\x1b[B{clear_line}four", "Kent won by 1 run"),
+    ("{down}{down}{down}{clear_line}four", "Kent won by 1 run"),
     (export_key, "Exported"),
   ])
   if not io.read_text("match-export.txt")
