@@ -1,3 +1,5 @@
+import ./samples
+
 const sheet = "Team: Kent: Ann Abel, Bea Bell, Cat Cole, Bo Best"
 
 fn App.type_text(edit self, text: Str) {
@@ -17,7 +19,7 @@ fn App.texts(self) -> Text {
 // The paragraphs are divided by bars.
 fn typed(paragraphs: Str) -> App {
   var app = App.new(Commentary.new([]))
-  for text in paragraphs.split('|') {
+  for text in samples.split_at_bars(paragraphs) {
     app.type_text(text)
     app.go_to_end()
   }

@@ -1,11 +1,7 @@
 import ./model
+import ./samples { written }
 
 const sheet = "Team: Kent: Ann Abel, Bea Bell, Cat Cole, Dot Dean"
-
-// The paragraphs are divided by bars.
-fn written(text: Str) -> Commentary {
-  Commentary.new(text.split('|').map(part => Paragraph { text: part }))
-}
 
 fn Commentary.edited(self, index: Size, text: Str) -> Commentary {
   @spliced(index, 1, [Paragraph { ..@paragraphs[index], text }])

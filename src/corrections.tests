@@ -5,12 +5,12 @@ import system { FakeDisk }
 import extra/term_ui as ui
 import extra/tui { Event }
 import ./app { App }
-import ./commentary { Commentary, Paragraph }
+import ./commentary { Commentary }
 import ./export
-import ./file
 import ./keys
 import ./matches
 import ./model { Faced, Line }
+import ./samples
 import ./scorecard
 import ./view
 
@@ -235,9 +235,7 @@ fn act(action: Action, edit desk: Desk, edit plain: Plain, edit rng: Rng) {
       plain.redo()
     }
     :reopen => {
-      var (saved, _) = file.open("match")
-      saved.save(desk.state.app.written())
-      desk = Desk.new(file.open("match").1)
+      desk = Desk.new(samples.reopened(desk.state.app.written().value))
       plain = Plain { ..plain, earlier: [], undone: [] }
     }
     _ if at == size => {
@@ -305,7 +303,7 @@ fn correct_a_match(seed: u64, actions: [Action], is_limited: Bool = false) {
   plain.earlier.clear()
 
   texts = model.sheets() + plain.paragraphs.map(each => each.text())
-  var desk = Desk.new(Commentary.new(texts.map(text => Paragraph { text })))
+  var desk = Desk.new(samples.written(texts.join("|")))
   corrected = Written { ..plain.paragraphs[0], line: :ball(:three) }
   desk.go_to(0)
   desk.write(corrected)

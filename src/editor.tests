@@ -1,21 +1,18 @@
 // The editor with England and Australia in it, for other tests to type into and read back.
 import extra/term_ui as ui
 import ./app { App }
-import ./commentary { Commentary, Paragraph }
+import ./commentary { Commentary }
 import ./keys
 import ./matches
+import ./samples { england_australia }
 import ./scorecard
 import ./view
-
-pub const sheets = "Team: England: Zak Crawley, Ben Duckett, Ollie Pope|"
-  + "Team: Australia: Travis Head, Steve Smith, Mitchell Starc"
 
 pub type Desk { state: view.State }
 
 // The paragraphs are divided by bars.
 pub fn unlimited(paragraphs: Str) -> Desk {
-  written = "{sheets}|{paragraphs}".split('|').map(text => Paragraph { text })
-  with_match(Commentary.new(written))
+  with_match(samples.written("{england_australia}|{paragraphs}"))
 }
 
 pub fn with_match(take opened: Commentary) -> Desk {

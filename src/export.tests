@@ -1,15 +1,10 @@
 import ./commentary { Paragraph }
+import ./samples
 
 test "an export has the labeled commentary, any flags, and the scorecard" {
-  paragraphs = [
-    "Team: Kent: Ann, Bea",
-    "Team: Essex: Zoe",
-    "Note: Two slips.",
-    "Bowler: Zoe",
-    "Two, to cover.",
-    "Bowled! Ann misses.",
-  ].map(text => Paragraph { text })
-  corrected = Commentary.new(paragraphs).spliced(4, 1, [Paragraph { text: "Three, to cover." }])
+  opening = "Team: Kent: Ann, Bea|Team: Essex: Zoe|Note: Two slips.|Bowler: Zoe"
+  corrected = samples.written("{opening}|Two, to cover.|Bowled! Ann misses.")
+    .spliced(4, 1, [Paragraph { text: "Three, to cover." }])
   expect text(corrected) == """
     Kent v Essex
 
@@ -37,12 +32,11 @@ test "an export has the labeled commentary, any flags, and the scorecard" {
 }
 
 test "the line about a number that wasn't counted isn't exported" {
-  written = Commentary.new([Paragraph { text: "No ball, four through the covers" }])
+  written = samples.written("No ball, four through the covers")
   expect text(written).contains("(1/0)\nNo ball, four through the covers\n\nSCORECARD")
 }
 
 test "an export has the mark on a change of bowler within an over" {
-  paragraphs = ["Team: Kent: Ann", "Team: Essex: Zoe, Yas", "Bowler: Zoe", "dot", "Bowler: Yas"]
-  written = Commentary.new(paragraphs.map(text => Paragraph { text }))
+  written = samples.written("Team: Kent: Ann|Team: Essex: Zoe, Yas|Bowler: Zoe|dot|Bowler: Yas")
   expect text(written).contains("\n\nBowler: Yas\n[Check: The over has had 1 ball, so ")
 }

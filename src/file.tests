@@ -1,9 +1,8 @@
 import sim
 import system { FakeDisk }
+import ./samples { reopened }
 
 with Fs, Disk, FileInfo, FileControl = FakeDisk.new()
-
-fn one_line(text: Str) -> Commentary { Commentary.new([Paragraph { text }]) }
 
 test "a flag is still there when the file is opened again" {
   flagged = Paragraph {
@@ -11,9 +10,7 @@ test "a flag is still there when the file is opened again" {
     written_for: [Pair { striker: "Bea", non_striker: "Ann" }],
   }
 
-  var (file, _) = open("match")
-  file.save(Commentary.new([Paragraph { text: "Team: Kent: Ann, Bea" }, flagged]))
-  (_, again) = open("match")
+  again = reopened(Commentary.new([Paragraph { text: "Team: Kent: Ann, Bea" }, flagged]))
   expect again.paragraphs[1] == flagged and again.flags[1] is not none
 }
 
@@ -30,10 +27,8 @@ test "the pairs after a paragraph's first are saved apart from it" {
 }
 
 test "any paragraphs read back the same" (paragraphs: List<Paragraph>) {
-  var (file, _) = open("match")
   written = Commentary.new(paragraphs)
-  file.save(written)
-  expect open("match").1.paragraphs == written.paragraphs
+  expect reopened(written).paragraphs == written.paragraphs
 }
 
 test "an empty file is an empty commentary, and any other file is refused" {
@@ -46,23 +41,23 @@ test "an empty file is an empty commentary, and any other file is refused" {
 test "one editor doesn't save over another's work unless it's told to" {
   var (first, _) = open("match")
   var (second, _) = open("match")
-  first.save(one_line("four"))
-  expect second.save(one_line("six")) fails Changed {}
-  first.save(one_line("four!"))
-  second.save(one_line("six"), overwrites: true)
+  first.save(samples.written("four"))
+  expect second.save(samples.written("six")) fails Changed {}
+  first.save(samples.written("four!"))
+  second.save(samples.written("six"), overwrites: true)
   expect open("match").1.paragraphs[0].text == "six"
 }
 
 test "a failing disk leaves one whole version, and the next save goes through" {
   var (file, _) = open("match")
-  file.save(one_line("dot"))
+  file.save(samples.written("dot"))
   simulate(() => {
     for text in ["single", "two"] {
-      file.save(one_line(text)) catch io.Error(_) {}
+      file.save(samples.written(text)) catch io.Error(_) {}
     }
   })
 
   expect open("match").1.paragraphs[0].text is "dot" | "single" | "two"
-  file.save(one_line("three"))
+  file.save(samples.written("three"))
   expect open("match").1.paragraphs[0].text == "three"
 }

@@ -2,17 +2,10 @@ import unicode
 import ./editor
 import ./matches
 import ./model
-
-const sheets: List<Text> = [
-  "Team: Kent: Ann Abel, Bea Bell, Cat Cole, Dot Dean, Ann Eady",
-  "Team: Essex: Zoe Zane, Yas York, Xan Xu",
-]
-
-// The paragraphs are divided by bars.
-fn played(text: Str) -> Game { score(sheets + text.split('|').map(part => copy part)) }
+import ./samples { england_australia, kent_essex, played, split_at_bars }
 
 fn lines(game: Game) -> List<Text> {
-  game.labels[sheets.size..].map(label => match label.reading {
+  game.labels[split_at_bars(kent_essex).size..].map(label => match label.reading {
     :delivery(number, ball, total) => "{number} {label.crease.striker} {ball.mark()} {total}"
     :instruction(effect) => effect
     :ignored => label.problem else panic("an ignored paragraph has a problem")
@@ -38,7 +31,7 @@ test "every paragraph gets a label" {
 
 test "play needn't wait for the team sheets" {
   expect score(["single"]).crease().striker == "Batter 2"
-  expect score(["single"] + sheets).crease().striker == "Bea Bell"
+  expect score(["single"] + split_at_bars(kent_essex)).crease().striker == "Bea Bell"
   expect last_line("Team: Surrey: Sue").starts_with("A match has one sheet")
 }
 
@@ -499,7 +492,7 @@ test "a wicket or an instruction is the same whichever middle words a name leave
   // An opponent has the first name for a surname.
   sides: List<Text> = ["Team: Kent: Ann Abel, {whole}", "Team: Essex: Yas York, Zoe {first}"]
   for form in forms_with_names {
-    paragraphs = sides + form.split('|').map(text => copy text)
+    paragraphs = sides + split_at_bars(form)
     expected = score(paragraphs.map(text => text.replace("@", whole)))
     for name in ["{short} {last}", unicode.upper("{short}  {last}")] {
       game = score(paragraphs.map(text => text.replace("@", name)))
@@ -512,11 +505,6 @@ test "a wicket or an instruction is the same whichever middle words a name leave
   expect line_under(sides + ["Strike: {first} Foakes"]).starts_with("No player")
 }
 
-const ashes: List<Text> = [
-  "Team: England: Zak Crawley, Ben Duckett, Ollie Pope",
-  "Team: Australia: Travis Head, Steve Smith, Mitchell Starc",
-]
-
 test "a word in capitals makes a wicket only if it's a player's name, or an initial" {
   (text, total, out): (Text, Str, Str) = each([
     ("Two, RUN OUT CHANCE MISSED", "2/0", ""),
@@ -526,7 +514,7 @@ test "a word in capitals makes a wicket only if it's a player's name, or an init
     ("Two, run out B Duckett", "2/1", "Ben Duckett"),
     ("Wide, stumped Carey", "1/1", "Zak Crawley"),
   ])
-  innings = score(ashes + [text]).current.innings
+  innings = played(text, england_australia).current.innings
   expect innings.score() == total
   expect innings.falls.map(fall => innings.batters[fall.batter].name).join("") == out
 }
@@ -565,7 +553,8 @@ test "prose is scored the same in capitals as in small letters" {
     "CAREY",
   ] {
     text = "{opening} {words}"
-    expect (text, score(ashes + [text]).over) == (text, score(ashes + [unicode.lower(text)]).over)
+    expect (text, played(text, england_australia).over)
+      == (text, played(unicode.lower(text), england_australia).over)
   }
 }
 
@@ -586,7 +575,7 @@ test "a name makes a wicket, in capitals if it's on a sheet or has an initial" {
     "Batter 2",
   ] {
     text = "{opening} {name}"
-    expect (text, score(ashes + [text]).current.innings.falls.size) == (text, 1)
+    expect (text, played(text, england_australia).current.innings.falls.size) == (text, 1)
   }
 }
 
@@ -603,7 +592,7 @@ test "a number of wides is the ball's total" {
     ("2 wide of cover", 0, 2, "Zak Crawley"),
     ("Two, wide of cover", 0, 2, "Zak Crawley"),
   ])
-  game = score(ashes + [text])
+  game = played(text, england_australia)
   innings = game.current.innings
   expect (innings.extras.total(), innings.batters[0].runs) == (extras, runs)
   expect innings.legal_balls == if extras == 0 { 1 } else { 0 }

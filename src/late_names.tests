@@ -4,27 +4,22 @@ import random { Rng }
 import system { FakeDisk }
 import ./app { App }
 import ./commentary { Commentary }
-import ./editor { Desk, sheets }
+import ./editor { Desk }
 import ./export
 import ./file
 import ./keys
 import ./matches { pick }
+import ./samples { england_australia, reopened }
 
 with Fs, Disk, FileInfo, FileControl = FakeDisk.new()
 
 const crawley_flag = "Written with Zak Crawley on strike, but Ben Duckett faced it"
 
-fn reopened(written: Commentary) -> Commentary {
-  var (saved, _) = file.open("match")
-  saved.save(written)
-  file.open("match").1
-}
-
 test "a correction is flagged once the sheets give the batter's name" {
   var desk = editor.typed("two|Four! Crawley drives")
   desk.change("two", "three")
   if each(false, true) { desk = editor.with_match(reopened(desk.written().value)) }
-  desk.write(sheets)
+  desk.write(england_australia)
   expect desk.marked() == ["0.2 Four! Crawley drives"]
   expect desk.screen().contains("Written with Zak Crawley on strike")
   expect export.text(desk.written()).contains("\nFour! Crawley drives\n[Check: {crawley_flag}]")
@@ -37,7 +32,7 @@ test "late sheets flag nothing if there was no correction, or it was taken back"
     desk.change("three", "two")
   }
 
-  desk.write(sheets)
+  desk.write(england_australia)
   expect desk.marked().is_empty()
 }
 
@@ -63,13 +58,15 @@ test "a correction is flagged though nobody seems to move until there are sheets
   ])
   var desk = editor.typed("Hello|Four! Crawley drives")
   desk.change("Hello", correction)
-  desk.write(sheets)
+  desk.write(england_australia)
   expect desk.written().warnings(1)
     == ["Written with Zak Crawley on strike, but {striker} faced it"]
 }
 
 test "an instruction that only waits for a sheet isn't a correction" {
-  expect editor.typed("Batter: Pope|Four! Crawley can only watch|{sheets}").marked().is_empty()
+  expect editor.typed("Batter: Pope|Four! Crawley can only watch|{england_australia}")
+    .marked()
+    .is_empty()
 }
 
 test "a match that was saved with no sheets, and no side for its batters, can be corrected" {
@@ -80,7 +77,7 @@ test "a match that was saved with no sheets, and no side for its batters, can be
   )
   var desk = editor.with_match(file.open("match").1)
   desk.change("two", "three")
-  desk.write(sheets)
+  desk.write(england_australia)
   expect desk.written().warnings(1) == [crawley_flag]
 }
 
@@ -102,7 +99,7 @@ test "a correction that's waiting for a name keeps its saved form" {
 
   io.save("match", line)
   desk = editor.with_match(file.open("match").1)
-  desk.write(sheets)
+  desk.write(england_australia)
   expect desk.written().warnings(1) == [crawley_flag]
 }
 
@@ -111,7 +108,7 @@ test "prose that's reworded before the sheets is flagged only if the correction 
   desk.change("two", "three")
   desk.change("Four! Crawley drives", "Four! Duckett drives")
   desk = editor.with_match(reopened(desk.written().value))
-  desk.write(sheets)
+  desk.write(england_australia)
   expect desk.marked().is_empty()
 
   desk.change("three", "two")
@@ -122,7 +119,7 @@ test "prose that's reworded before the sheets is flagged only if the correction 
 test "late sheets flag the name in a dismissal, which takes the new striker" {
   var desk = editor.typed("two|Out! Crawley is bowled")
   desk.change("two", "three")
-  desk.write(sheets)
+  desk.write(england_australia)
   expect desk.written().game.labels[1].remarks == ["Ben Duckett b Bowler 1 0 (1)"]
   expect desk.written().warnings(1) == [crawley_flag]
 }

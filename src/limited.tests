@@ -1,9 +1,9 @@
 // Limited-overs matches, typed into the editor and read back from its screen and its export.
-import ./commentary { Commentary, Paragraph }
-import ./editor { Desk, expect_refused, sheets, unlimited }
+import ./editor { Desk, expect_refused, unlimited }
 import ./export
 import ./innings { Limit }
 import ./keys
+import ./samples { england_australia }
 import ./scorecard
 
 fn dots(count: Size) -> Text { List.filled(count, "dot").join("|") }
@@ -156,8 +156,7 @@ test "after the result, only notes and team sheets can be followed" {
   desk.write("Note: Two points|What a game")
   expect desk.marked().is_empty()
 
-  late =
-    Commentary.new("Overs: 1|four|Innings:|six|{sheets}".split('|').map(text => Paragraph { text }))
+  late = samples.written("Overs: 1|four|Innings:|six|{england_australia}")
   expect late.check_count() == 0 and scorecard.text(late.game).starts_with("Australia won")
 }
 

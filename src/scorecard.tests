@@ -1,18 +1,18 @@
 import ./matches
 import ./model
+import ./samples { played, starc_bowling }
 
-fn played(paragraphs: Str) -> Game {
-  sheets = "Team: Kent: Ann, Bea, Cat, Dot, Eve|Team: Essex: Zoe, Yas, Xan|Bowler: Zoe"
-  game.score("{sheets}|{paragraphs}".split('|').map(part => copy part))
-}
+const zoe_bowling = "Team: Kent: Ann, Bea, Cat, Dot, Eve|Team: Essex: Zoe, Yas, Xan|Bowler: Zoe"
 
 fn last_remarks(paragraphs: Str) -> List<Text> {
-  played(paragraphs).labels.last()?.remarks else panic("there's a paragraph")
+  played(paragraphs, zoe_bowling).labels.last()?.remarks else panic("there's a paragraph")
 }
 
 test "a scorecard" {
   first_over = "four|wide|single|caught Xan|no ball six|2 leg byes|dot|dot"
-  card = text(played("{first_over}|Bowler: Yas|1 run out by Zoe|Retired: Cat|Penalty: 5|bye"))
+  card = text(
+    played("{first_over}|Bowler: Yas|1 run out by Zoe|Retired: Cat|Penalty: 5|bye", zoe_bowling)
+  )
   expect card == """
     Kent 22/2
 
@@ -37,7 +37,7 @@ test "a scorecard" {
 }
 
 test "each innings has a card" {
-  card = text(played("four|Innings: Essex|six"))
+  card = text(played("four|Innings: Essex|six", zoe_bowling))
   expect card.starts_with("Kent 4/0\n") and card.contains("\n\nEssex 6/0\n")
 }
 
@@ -74,15 +74,9 @@ test "every row of a whole match's scorecard agrees with a plain scorer" (seed: 
   expect matches.rows(card) == model.keep_score(played).rows()
 }
 
-fn ashes(paragraphs: Str) -> Game {
-  england = "Team: England: Zak Crawley, Ben Duckett, Ollie Pope, Ben Stokes"
-  australia = "Team: Australia: Mitchell Starc, Josh Hazlewood, Steve Smith, Alex Carey"
-  game.score("{england}|{australia}|Bowler: Starc|{paragraphs}".split('|').map(part => copy part))
-}
-
 // The card has each `expected` row, written with single spaces, and `striker` faces the next ball.
 fn expect_card(paragraphs: Str, expected: [Str], striker: Str) {
-  scored = ashes(paragraphs)
+  scored = played(paragraphs, starc_bowling)
   card = matches.rows(text(scored))
   for row in expected { expect card.has(row) }
   expect scored.crease().striker == striker
@@ -208,5 +202,5 @@ test "an initial and a surname name a player in a wicket or an instruction" {
     ["Ben Duckett c Alex Carey b Josh Hazlewood 0 1 0 0"],
     striker: "Ollie Pope",
   )
-  expect ashes(paragraphs).labels.all(label => label.problem is none)
+  expect played(paragraphs, starc_bowling).labels.all(label => label.problem is none)
 }

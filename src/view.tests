@@ -1,7 +1,8 @@
 // A Session runs the view with no terminal.
-import ./commentary { Commentary, Paragraph }
+import ./commentary { Commentary }
 import ./export
 import ./keys
+import ./samples { starc_bowling }
 
 const sheets = "Team: Kent: Ann Abel, Bea Bell, Cat Bell\rTeam: Essex: Zoe Zane\rBowler: zane\r"
 
@@ -144,14 +145,13 @@ test "a line says that a bare number wasn't counted, but it's nothing to check" 
   expect screen.contains("Kent 5/0") and not screen.contains("counted")
 }
 
-const ashes = "Team: England: Zak Crawley, Ben Duckett, Ollie Pope, Ben Stokes\r"
-  + "Team: Australia: Mitchell Starc, Josh Hazlewood, Steve Smith, Alex Carey\rBowler: Starc\r"
-
 // Starc is bowling to Crawley, on a screen that's large enough for no message to wrap.
-fn screen_in_ashes(pressed: Str) -> Text { frame_after(ashes + pressed, (200, 50)).text() }
+fn screen_with_starc(pressed: Str) -> Text {
+  frame_after("{starc_bowling.replace("|", "\r")}\r{pressed}", (200, 50)).text()
+}
 
-fn expect_in_ashes(pressed: Str, expected: [Str]) {
-  screen = screen_in_ashes(pressed)
+fn expect_with_starc(pressed: Str, expected: [Str]) {
+  screen = screen_with_starc(pressed)
   for text in expected { expect screen.contains(text) }
 }
 
@@ -159,17 +159,17 @@ const all_clear = "Nothing needs checking."
 
 test "Bowler: is marked while a correction leaves the over before it a ball short" {
   typed = "dot\r".repeat(6) + "Bowler: Hazlewood\rdot\r"
-  expect_in_ashes(typed + keys.next_check, [all_clear])
+  expect_with_starc(typed + keys.next_check, [all_clear])
 
   corrected = "{typed}{keys.up.repeat(8)}{keys.clear_line}wide\r{keys.next_check}"
-  expect_in_ashes(corrected, [
+  expect_with_starc(corrected, [
     "!      set                      ┃ Bowler: Hazlewood",
     "The over has had 5 balls, so a ball may be missing or extra.",
     `If this change is meant, write "finishes the over" after the name`,
     "   0.6 •      Crawley       1/0 │ dot",
     "Josh Hazlewood 0.1-0-0-0",
   ])
-  expect_in_ashes("{corrected}{keys.insert}dot\r{keys.next_check}", [
+  expect_with_starc("{corrected}{keys.insert}dot\r{keys.next_check}", [
     all_clear,
     "Mitchell Starc 1.0-0-1-0",
     "Josh Hazlewood 0.1-0-0-0",
@@ -178,28 +178,28 @@ test "Bowler: is marked while a correction leaves the over before it a ball shor
 
 test "Bowler: is marked while a correction leaves the over before it a ball long" {
   typed = "wide\r" + "dot\r".repeat(6) + "Bowler: Hazlewood\rdot\r"
-  expect_in_ashes(typed + keys.next_check, [all_clear])
+  expect_with_starc(typed + keys.next_check, [all_clear])
 
   corrected = "{typed}{keys.up.repeat(9)}{keys.clear_line}dot\r"
-  expect_in_ashes(corrected, [
+  expect_with_starc(corrected, [
     "!      set                      │ Bowler: Hazlewood",
     "The over has had 1 ball,",
     "   1.2 •      Duckett       0/0 │ dot",
     "Josh Hazlewood 0.1-0-0-0",
   ])
-  expect_in_ashes("{corrected}{keys.undo}{keys.next_check}", [all_clear])
+  expect_with_starc("{corrected}{keys.undo}{keys.next_check}", [all_clear])
 }
 
 test "Bowler: is marked after only a wide, but not if it's meant or changes nothing" {
-  expect_in_ashes("wide\rBowler: Hazlewood\r", [
+  expect_with_starc("wide\rBowler: Hazlewood\r", [
     "The over has had 0 balls,",
     "1 paragraph to check",
   ])
-  expect_in_ashes("wide\rBowler: Starc\r{keys.next_check}", [all_clear])
+  expect_with_starc("wide\rBowler: Starc\r{keys.next_check}", [all_clear])
 
   replaced = "dot\rBowler: Hazlewood finishes the over\rdot\r"
-  expect_in_ashes(replaced + keys.next_check, [all_clear])
-  expect_in_ashes("{replaced}{keys.scorecard}", [
+  expect_with_starc(replaced + keys.next_check, [all_clear])
+  expect_with_starc("{replaced}{keys.scorecard}", [
     "Mitchell Starc  0.1  0  0  0",
     "Josh Hazlewood  0.1  0  0  0",
   ])
@@ -215,13 +215,13 @@ test "a line quotes words that may have been meant as the outcome, and is nothin
     ("Run out, 1 run", "0/1", "1 run"),
     ("Single, out!", "1/0", "out"),
   ])
-  expect_in_ashes("{paragraph}\r{keys.next_check}", [
+  expect_with_starc("{paragraph}\r{keys.next_check}", [
     "England {score}   0.1 overs",
     "│ {paragraph}\n{" ".repeat(32)}│ \"{words}\" wasn't counted. ",
     all_clear,
   ])
 
-  exported = export.text(Commentary.new([Paragraph { text: paragraph }]))
+  exported = export.text(samples.written(paragraph))
   expect not exported.contains("counted") and not exported.contains("[Check")
 }
 
@@ -236,6 +236,6 @@ test "there's no line for words that agree with the ball, or that don't stand al
     "No ball, four! Five runs.",
     "Bowled him! Out!",
   )
-  screen = screen_in_ashes("{paragraph}\r")
+  screen = screen_with_starc("{paragraph}\r")
   expect screen.contains(paragraph) and not screen.contains("counted")
 }
