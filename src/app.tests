@@ -1,50 +1,31 @@
-import ./samples
+import ./editor { retype, type_text }
 
 const sheet = "Team: Kent: Ann Abel, Bea Bell, Cat Cole, Bo Best"
-
-fn App.type_text(edit self, text: Str) {
-  for char in text.chars { _ = @edit_draft(:key(:char(char), :plain)) }
-}
-
-fn App.retype(edit self, position: Size, text: Str) {
-  @go_to(position)
-  _ = @edit_draft(:key(:char('u'), :ctrl))
-  @type_text(text)
-}
 
 fn App.texts(self) -> Text {
   @written().paragraphs.map(paragraph => paragraph.text).join("|")
 }
 
-// The paragraphs are divided by bars.
-fn typed(paragraphs: Str) -> App {
-  var app = App.new(Commentary.new([]))
-  for text in samples.split_at_bars(paragraphs) {
-    app.type_text(text)
-    app.go_to_end()
-  }
-
-  app
-}
+fn app_after(paragraphs: Str) -> App { editor.typed(paragraphs).app() }
 
 test "the score follows the draft as it's typed" {
-  var app = typed("four")
-  app.type_text("six")
+  var app = app_after("four")
+  type_text(edit app, "six")
   expect app.shown.game.current.innings.total == 10 and app.texts() == "four|six"
-  app.type_text("th")
+  type_text(edit app, "th")
   expect app.shown.game.current.innings.total == 4
 }
 
 test "a correction that ends with the same striker leaves no flag" {
-  var app = typed("{sheet}|single|dot, Abel backs up")
-  app.retype(1, "three")
+  var app = app_after("{sheet}|single|dot, Abel backs up")
+  retype(edit app, 1, "three")
   app.go_to_end()
   expect app.shown.check_count() == 0
 }
 
 test "a flag can be found and accepted, and undo brings it back" {
-  var app = typed("{sheet}|two|dot|four, Abel drives")
-  app.retype(1, "one")
+  var app = app_after("{sheet}|two|dot|four, Abel drives")
+  retype(edit app, 1, "one")
   expect app.go_to_next_check() and app.position == 3
   expect app.accept_flag() and not app.go_to_next_check()
   expect app.texts() == "{sheet}|one|dot|four, Abel drives"
@@ -52,30 +33,30 @@ test "a flag can be found and accepted, and undo brings it back" {
 }
 
 test "prose that's reworded for the new striker is flagged if the correction is taken back" {
-  var app = typed("{sheet}|two|four, Abel drives and Bell claps")
-  app.retype(1, "three")
-  app.retype(2, "four, Bell drives and Abel claps")
-  app.retype(1, "two")
+  var app = app_after("{sheet}|two|four, Abel drives and Bell claps")
+  retype(edit app, 1, "three")
+  retype(edit app, 2, "four, Bell drives and Abel claps")
+  retype(edit app, 1, "two")
   expect app.shown.flags[2]?.message == "Written with Bea Bell on strike, but Ann Abel faced it"
 }
 
 test "paragraphs are inserted, deleted and emptied" {
-  var app = typed("a|c|d|e")
+  var app = app_after("a|c|d|e")
   app.go_to(1)
   app.insert_above()
-  app.type_text("b")
+  type_text(edit app, "b")
   app.go_to(2)
   app.delete_paragraph()
   expect app.texts() == "a|b|d|e" and app.draft.text() == "d"
-  app.retype(1, " ")
+  retype(edit app, 1, " ")
   app.go_to(2)
   expect app.texts() == "a|d|e" and app.draft.text() == "d"
 }
 
 test "canceling drops only the draft's changes, which can be redone" {
-  var app = typed("a|b")
+  var app = app_after("a|b")
   app.cancel()
-  app.retype(0, "x")
+  retype(edit app, 0, "x")
   app.cancel()
   expect app.texts() == "a|b" and app.position == 2
   expect app.redo() and app.texts() == "x|b"
@@ -89,36 +70,36 @@ test "canceling leaves a blank paragraph that came from the file" {
 }
 
 test "a paste of several lines makes a paragraph of each" {
-  var app = typed("a")
+  var app = app_after("a")
   app.paste("b\n")
   app.paste("c\r\n\r\nd\te\r")
   expect app.texts() == "a|b|c|d e" and app.position == 4
 }
 
 test "Tab goes through the names that fit, starting with those at the crease" {
-  var app = typed("{sheet}|single")
-  app.type_text("four, ")
+  var app = app_after("{sheet}|single")
+  type_text(edit app, "four, ")
   expect app.complete() and app.draft.text() == "four, Bell"
-  app.type_text(" and b")
+  type_text(edit app, " and b")
   for expected in ["Bell", "Bea Bell", "Best", "Bo Best", "Bell"] {
     expect app.complete() and app.draft.text() == "four, Bell and {expected}"
   }
 
-  app.type_text(" q")
+  type_text(edit app, " q")
   expect not app.complete()
 }
 
 test "Tab carries on the name that has been started" {
   england = "Team: England: Zak Crawley, Ben Duckett, Ollie Pope, Ben Stokes"
-  var app = typed("{england}|Team: Australia: Mitchell Starc, Steve Smith|Bowler: Starc")
+  var app = app_after("{england}|Team: Australia: Mitchell Starc, Steve Smith|Bowler: Starc")
   (keys, expected) = each(("dot, Ben St", "dot, Ben Stokes"), ("dot, St", "dot, Starc"))
-  app.type_text(keys)
+  type_text(edit app, keys)
   expect app.complete() and app.draft.text() == expected
 }
 
 test "Tab spells all of a name with an apostrophe as the sheet does" {
-  var app = typed("Team: New Zealand: Will O'Rourke, Tom Latham, Rachin Ravindra")
-  app.type_text("Dot, o'r")
+  var app = app_after("Team: New Zealand: Will O'Rourke, Tom Latham, Rachin Ravindra")
+  type_text(edit app, "Dot, o'r")
   for expected in ["O'Rourke", "o'Ravindra", "o'Rachin Ravindra", "O'Rourke"] {
     expect app.complete() and app.draft.text() == "Dot, {expected}"
   }
@@ -143,9 +124,9 @@ type Step =
 
 fn App.take_step(edit self, step: Step) {
   match step {
-    :single => @type_text("1 ")
-    :wicket => @type_text("lbw ")
-    :prose => @type_text("Abel ")
+    :single => type_text(edit self, "1 ")
+    :wicket => type_text(edit self, "lbw ")
+    :prose => type_text(edit self, "Abel ")
     :erase => _ = @edit_draft(:key(:char('u'), :ctrl))
     :enter => @go_to_end()
     :go_to(target) => @go_to(target % 6)
@@ -162,7 +143,7 @@ fn App.take_step(edit self, step: Step) {
 }
 
 test "after any edits, undo goes back to the start and redo to the end" (steps: List<Step>) {
-  start = typed("{sheet}|2|4 Abel|0 Bell").written()
+  start = app_after("{sheet}|2|4 Abel|0 Bell").written()
   var app = App.new(start.value)
   for step in steps.first_items(40) {
     (before, revision) = (app.written(), app.revision)
@@ -195,22 +176,22 @@ type Move = correct(Opening) | add_striker | name_striker | name_both | reopen
 test "prose never goes unflagged with a name that was typed for another striker" (
   moves: List<Move>,
 ) {
-  var app = typed("{sheet}|two|four, Abel drives"), named: List<Text> = ["Ann Abel"]
+  var app = app_after("{sheet}|two|four, Abel drives"), named: List<Text> = ["Ann Abel"]
   for move in moves.first_items(20) {
     crease = copy app.shown.game.labels[2].crease
     match move {
-      :correct(opening) => app.retype(1, opening.words)
+      :correct(opening) => retype(edit app, 1, opening.words)
       :reopen => app = App.new(Commentary.new(app.written().paragraphs))
       :add_striker => {
         app.go_to(2)
-        app.type_text(" {crease.striker}")
+        type_text(edit app, " {crease.striker}")
         named.push(crease.striker)
       }
       :name_striker | :name_both => {
         partner = if move is :name_both { copy crease.non_striker } else { "nobody" }
         text = "four, {crease.striker} drives and {partner} claps"
         if text != app.shown.paragraphs[2].text { named = [crease.striker] }
-        app.retype(2, text)
+        retype(edit app, 2, text)
       }
     }
 

@@ -2,17 +2,14 @@
 // with a plain editor, which is a list of paragraphs that the plain scorer scores.
 import random { Rng }
 import system { FakeDisk }
-import extra/term_ui as ui
-import extra/tui { Event }
-import ./app { App }
 import ./commentary { Commentary }
+import ./editor { Desk }
 import ./export
 import ./keys
 import ./matches
 import ./model { Faced, Line }
 import ./samples
 import ./scorecard
-import ./view
 
 with Fs, Disk, FileInfo, FileControl = FakeDisk.new()
 
@@ -112,31 +109,8 @@ fn Plain.make_up(self, edit rng: Rng, at: Size) -> Written {
   Written { line, names }
 }
 
-type Desk { state: view.State, session: ui.Session = ui.Session.new((40, 8), view.theme) }
-
-fn Desk.new(take opened: Commentary) -> Desk {
-  var desk = Desk { state: view.State { app: App.new(opened) } }
-  desk.draw()
-  desk
-}
-
-fn Desk.draw(edit self) {
-  edit state = @state
-  _ = @session.render((edit provider) => with ui.View = edit provider { view.show(edit state) })
-}
-
-fn Desk.press(edit self, pressed: Str) {
-  @session.send_keys(pressed)
-  @draw()
-}
-
-fn Desk.send(edit self, event: Event) {
-  @session.send_event(event)
-  @draw()
-}
-
 // Replaces the draft. Its start is typed a key at a time, since the match is reworked at each.
-fn Desk.write(edit self, paragraph: Written) {
+fn Desk.put_in(edit self, paragraph: Written) {
   text = paragraph.text()
   start = text.first_bytes(10)
   @press("{keys.clear_line}{start}")
@@ -146,10 +120,8 @@ fn Desk.write(edit self, paragraph: Written) {
 // The team sheets come before the plain editor's first paragraph.
 const sheet_count = 2
 
-// Starts from the end.
-fn Desk.go_to(edit self, at: Size) {
-  @press(keys.up.repeat(@state.app.position - sheet_count - at))
-}
+// This is small, since it's drawn after each key.
+const screen_size = (40, 8)
 
 fn expect_same(written: Commentary, plain: Plain) {
   expect written.paragraphs.map(each => each.text)
@@ -224,7 +196,7 @@ fn act(action: Action, edit desk: Desk, edit plain: Plain, edit rng: Rng) {
   }
 
   made = plain.make_up(edit rng, at)
-  desk.go_to(at)
+  desk.go_up_to(sheet_count + at)
   match action {
     :undo => {
       desk.press(keys.undo)
@@ -235,16 +207,16 @@ fn act(action: Action, edit desk: Desk, edit plain: Plain, edit rng: Rng) {
       plain.redo()
     }
     :reopen => {
-      desk = Desk.new(samples.reopened(desk.state.app.written().value))
+      desk = Desk(samples.reopened(desk.written().value), screen_size)
       plain = Plain { ..plain, earlier: [], undone: [] }
     }
     _ if at == size => {
-      desk.write(made)
+      desk.put_in(made)
       plain.splice(at, 0, [made])
     }
     :add | :insert => {
       desk.press(keys.insert)
-      desk.write(made)
+      desk.put_in(made)
       plain.splice(at, 0, [made])
     }
     :paste => {
@@ -274,7 +246,7 @@ fn act(action: Action, edit desk: Desk, edit plain: Plain, edit rng: Rng) {
         now.seen.push(Batting { striker: card.striker(), other: card.other() })
       }
 
-      desk.write(now)
+      desk.put_in(now)
       if now.text() != was.text() { plain.splice(at, 1, [now]) }
       if action is :abandon {
         desk.send(:key(:escape, :plain))
@@ -303,20 +275,20 @@ fn correct_a_match(seed: u64, actions: [Action], is_limited: Bool = false) {
   plain.earlier.clear()
 
   texts = model.sheets() + plain.paragraphs.map(each => each.text())
-  var desk = Desk.new(samples.written(texts.join("|")))
+  var desk = Desk(samples.written(texts.join("|")), screen_size)
   corrected = Written { ..plain.paragraphs[0], line: :ball(:three) }
-  desk.go_to(0)
-  desk.write(corrected)
+  desk.go_up_to(sheet_count)
+  desk.put_in(corrected)
   desk.press("\r")
   plain.splice(0, 1, [corrected])
   expect plain.flagged().has(1)
 
   for action in actions {
     act(action, edit desk, edit plain, edit rng)
-    expect_same(desk.state.app.written(), plain)
+    expect_same(desk.written(), plain)
     desk.press("\r")
-    expect_same(desk.state.app.written(), plain)
-    expect_exported(desk.state.app.written(), plain)
+    expect_same(desk.written(), plain)
+    expect_exported(desk.written(), plain)
   }
 }
 

@@ -1,53 +1,91 @@
-// The editor with England and Australia in it, for other tests to type into and read back.
+// The editor, for other tests to type into and read back.
 import extra/term_ui as ui
+import extra/tui { Event, Frame }
 import ./app { App }
 import ./commentary { Commentary }
 import ./keys
 import ./matches
-import ./samples { england_australia }
+import ./samples { england_australia, starc_bowling }
 import ./scorecard
 import ./view
 
-pub type Desk { state: view.State }
+// Runs the view with no terminal. `frame` is what it drew last.
+pub type Desk { state: view.State, session: ui.Session, pub readonly frame: Frame }
 
-// The paragraphs are divided by bars.
-pub fn unlimited(paragraphs: Str) -> Desk {
-  with_match(samples.written("{england_australia}|{paragraphs}"))
+// The usual screen is tall enough to show most tests' matches whole.
+pub fn Desk.new(take opened: Commentary, size: (Int, Int) = (80, 70)) -> Desk {
+  var desk = Desk {
+    state: view.State { app: App.new(opened) },
+    session: ui.Session.new(size, view.theme),
+    frame: Frame.new((0, 0)),
+  }
+
+  desk.draw()
+  desk
 }
 
-pub fn with_match(take opened: Commentary) -> Desk {
-  Desk { state: view.State { app: App.new(opened) } }
+// A saved match between England and Australia. Here and below, paragraphs are divided by bars.
+pub fn with_sheets(paragraphs: Str) -> Desk {
+  Desk(samples.written("{england_australia}|{paragraphs}"))
 }
 
 // A new match, with no team sheets but those in `paragraphs`.
 pub fn typed(paragraphs: Str) -> Desk {
-  var desk = with_match(Commentary.new([]))
+  var desk = Desk(Commentary.new([]))
   desk.write(paragraphs)
   desk
 }
 
-// Returns the screen, which is 80 columns wide.
-pub fn Desk.press(edit self, pressed: Str) -> Text {
-  var session = ui.Session.new((80, 70), view.theme)
-  edit state = @state
-  _ = session.render((edit provider) => with ui.View = edit provider { view.show(edit state) })
-  session.send_keys(pressed)
-  session.render((edit provider) => with ui.View = edit provider { view.show(edit state) }).text()
+// A new match, on a terminal of the usual size.
+pub fn after_keys(pressed: Str, size: (Int, Int) = (80, 24)) -> Desk {
+  var desk = Desk(Commentary.new([]), size)
+  desk.press(pressed)
+  desk
 }
 
-pub fn Desk.write(edit self, paragraphs: Str) { _ = @press(paragraphs.replace("|", "\r") + "\r") }
+// Starc is bowling to Crawley, on a screen that's large enough for no message to wrap.
+pub fn with_starc_on(pressed: Str) -> Desk {
+  after_keys(keys_for(starc_bowling) + pressed, (200, 50))
+}
 
-// Retypes the first paragraph that says `was`.
+fn keys_for(paragraphs: Str) -> Text { paragraphs.replace("|", "\r") + "\r" }
+
+fn Desk.draw(edit self) {
+  edit state = @state
+  @frame =
+    @session.render((edit provider) => with ui.View = edit provider { view.show(edit state) })
+}
+
+pub fn Desk.press(edit self, pressed: Str) {
+  @session.send_keys(pressed)
+  @draw()
+}
+
+pub fn Desk.send(edit self, event: Event) {
+  @session.send_event(event)
+  @draw()
+}
+
+pub fn Desk.write(edit self, paragraphs: Str) { @press(keys_for(paragraphs)) }
+
+pub fn Desk.go_up_to(edit self, at: Size) { @press(keys.up.repeat(@state.app.position - at)) }
+
+// Corrects the first paragraph that says `was`, and goes to the end.
 pub fn Desk.change(edit self, was: Str, now: Str) {
   at = @written().paragraphs.find_where(each => each.text == was) else panic("there's no {was}")
-  _ = @press(keys.up.repeat(@state.app.position - at) + "{keys.clear_line}{now}\r")
+  @go_up_to(at)
+  @press("{keys.clear_line}{now}\r")
 }
+
+pub fn Desk.app(self) -> App { @state.app }
 
 pub fn Desk.written(self) -> Frozen<Commentary> { @state.app.written() }
 
-pub fn Desk.screen(self) -> Text {
-  var shown = copy self
-  shown.press("")
+pub fn Desk.screen(self) -> Text { @frame.text() }
+
+pub fn Desk.expect_screen(self, expected: [Str]) {
+  screen = @screen()
+  for text in expected { expect screen.contains(text) }
 }
 
 // What's above the line.
@@ -87,4 +125,16 @@ pub fn expect_refused(before: Desk, instruction: Str, reason: Str) {
   expect after.written().game.labels.last()?.problem is some(problem) and problem.contains(reason)
   expect after.top() == before.top() and after.card() == before.card()
   expect after.written().game.limit == before.written().game.limit
+}
+
+// This and `retype` are for tests that need no screen.
+pub fn type_text(edit app: App, text: Str) {
+  for char in text.chars { _ = app.edit_draft(:key(:char(char), :plain)) }
+}
+
+// Leaves the cursor in that paragraph.
+pub fn retype(edit app: App, at: Size, text: Str) {
+  app.go_to(at)
+  _ = app.edit_draft(:key(:char('u'), :ctrl))
+  type_text(edit app, text)
 }

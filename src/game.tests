@@ -49,14 +49,14 @@ test "a wicket's mark takes the place of the one for two overs in a row, but not
   misnamed = "Ollie Pope isn't batting, so the striker is given out"
   (limit, share) =
     each([("", ""), ("Overs: 5|", ". Mitchell Starc has already had a bowler's share of 1 over")])
-  desk = editor.unlimited(limit + balls)
+  desk = editor.with_sheets(limit + balls)
   written = desk.written()
   expect desk.last_remarks() == ["Ben Duckett run out 0 (1)"]
   expect written.warnings(written.paragraphs.size - 1) == [misnamed + share]
 }
 
 test "six dots aren't a maiden after another bowler's wide" {
-  desk = editor.unlimited("Bowler: Starc|wide|Bowler: Smith finishes the over{"|dot".repeat(6)}")
+  desk = editor.with_sheets("Bowler: Starc|wide|Bowler: Smith finishes the over{"|dot".repeat(6)}")
   expect desk.card().last_items(2) == ["Mitchell Starc 0.0 0 1 0", "Steve Smith 1.0 0 0 0"]
   expect desk.marked().is_empty()
 }
@@ -382,7 +382,7 @@ test "a run out keeps its batter and its fielder when a no-ball is called after 
     ("Run out B Duckett by Smith, no ball! Two runs", "3/1"),
     ("Run out the non-striker by S. Smith. No ball!", "1/1"),
   ])
-  desk = editor.unlimited(text)
+  desk = editor.with_sheets(text)
   desk.expect_top(["England {total}   0.0 overs", "On strike: Zak Crawley"])
   expect desk.last_remarks() == ["Ben Duckett run out (Steve Smith) 0 (0)"]
 }

@@ -4,7 +4,7 @@ import random { Rng }
 import system { FakeDisk }
 import ./app { App }
 import ./commentary { Commentary }
-import ./editor { Desk }
+import ./editor { Desk, retype }
 import ./export
 import ./file
 import ./keys
@@ -18,7 +18,7 @@ const crawley_flag = "Written with Zak Crawley on strike, but Ben Duckett faced 
 test "a correction is flagged once the sheets give the batter's name" {
   var desk = editor.typed("two|Four! Crawley drives")
   desk.change("two", "three")
-  if each(false, true) { desk = editor.with_match(reopened(desk.written().value)) }
+  if each(false, true) { desk = Desk(reopened(desk.written().value)) }
   desk.write(england_australia)
   expect desk.marked() == ["0.2 Four! Crawley drives"]
   expect desk.screen().contains("Written with Zak Crawley on strike")
@@ -44,7 +44,7 @@ test "a correction is flagged once a short sheet gains the name, until it's acce
   expect desk.written().warnings(3)
     == ["Written with Ollie Pope on strike, but Ben Duckett faced it"]
 
-  _ = desk.press("{keys.next_check}{keys.accept}")
+  desk.press("{keys.next_check}{keys.accept}")
   expect desk.marked().is_empty() and reopened(desk.written().value).check_count() == 0
 }
 
@@ -75,7 +75,7 @@ test "a match that was saved with no sheets, and no side for its batters, can be
     "match",
     `{"paragraphs":[{"text":"two",@},{"text":"Four! Crawley drives",@}]}`.replace("@", pair),
   )
-  var desk = editor.with_match(file.open("match").1)
+  var desk = Desk(file.open("match").1)
   desk.change("two", "three")
   desk.write(england_australia)
   expect desk.written().warnings(1) == [crawley_flag]
@@ -98,7 +98,7 @@ test "a correction that's waiting for a name keeps its saved form" {
   expect io.read_text("match") == "{line}\n"
 
   io.save("match", line)
-  desk = editor.with_match(file.open("match").1)
+  desk = Desk(file.open("match").1)
   desk.write(england_australia)
   expect desk.written().warnings(1) == [crawley_flag]
 }
@@ -107,7 +107,7 @@ test "prose that's reworded before the sheets is flagged only if the correction 
   var desk = editor.typed("two|Four! Crawley drives")
   desk.change("two", "three")
   desk.change("Four! Crawley drives", "Four! Duckett drives")
-  desk = editor.with_match(reopened(desk.written().value))
+  desk = Desk(reopened(desk.written().value))
   desk.write(england_australia)
   expect desk.marked().is_empty()
 
@@ -158,30 +158,27 @@ fn paragraph(opening: Str, words: Str) -> Text {
   if opening == "Innings:" { opening } else { "{opening}. So {words}" }
 }
 
-fn retype(edit app: App, at: Size, text: Str) {
-  app.go_to(at)
-  _ = app.edit_draft(:key(:char('u'), :ctrl))
-  app.paste(text)
-  app.go_to_end()
-}
-
 // The same match in two editors. One began with full sheets, and the other has `listed` players.
 type Twins { early: App, late: App, listed: [Size; 2] = [0, 0] }
 
-fn with_sheets(listed: [Size; 2]) -> App {
+fn app_with(listed: [Size; 2]) -> App {
   var app = App.new(Commentary.new([]))
   app.paste("{sheet(0, listed)}\r{sheet(1, listed)}")
   app
 }
 
+// Each is left with the cursor at the end.
 fn Twins.in_both(edit self, action: fn(edit App)) {
   action(edit @early)
   action(edit @late)
+  @early.go_to_end()
+  @late.go_to_end()
 }
 
 fn Twins.list(edit self, side: Size, count: Size) {
   @listed[side] = min(@listed[side] + count, sides[side].size)
   for at in 0..2 { retype(edit @late, at, sheet(at, @listed)) }
+  @late.go_to_end()
 }
 
 type Action = correct | reword | insert | delete | accept | list | reopen
@@ -209,13 +206,11 @@ fn Twins.act(edit self, action: Action, edit rng: Rng) {
     :list => @list(rng.below(2), 1)
     :reopen => @late = App.new(reopened(@late.written().value))
   }
-
-  @in_both((edit app) => app.go_to_end())
 }
 
 test "whenever the names are given, the flags end up as if the sheets had come first" (seed: u64) {
   var rng = random.new(seed)
-  var twins = Twins { early: with_sheets([4, 3]), late: with_sheets([0, 0]) }
+  var twins = Twins { early: app_with([4, 3]), late: app_with([0, 0]) }
   for _ in 0..6 { twins.act(:insert, edit rng) }
   for _ in 0..rng.below(24) {
     twins.act(if rng.chance(0.3) { :correct } else { pick(edit rng, Action.all) }, edit rng)
@@ -235,7 +230,7 @@ test "a ball that's changed back and forth is flagged as with the sheets, and ta
   words = each("Abel", "Dean", "Cole", "Abel and Dean", "Dean and Cole")
   balls = ["two", "three", "bowled", "run out non-striker"]
   (first, second) = (each(balls), each(balls))
-  var twins = Twins { early: with_sheets([4, 3]), late: with_sheets([0, 0]) }, sizes = List<Int>()
+  var twins = Twins { early: app_with([4, 3]), late: app_with([0, 0]) }, sizes = List<Int>()
   twins.in_both((edit app) => app.paste("two\rFour! {words}"))
   for turn in 0..10 {
     twins.in_both((edit app) => retype(edit app, 2, if turn % 2 == 0 { first } else { second }))

@@ -1,5 +1,5 @@
 // Limited-overs matches, typed into the editor and read back from its screen and its export.
-import ./editor { Desk, expect_refused, unlimited }
+import ./editor { Desk, expect_refused, with_sheets }
 import ./export
 import ./innings { Limit }
 import ./keys
@@ -11,7 +11,7 @@ fn dots(count: Size) -> Text { List.filled(count, "dot").join("|") }
 // England make 11/0 in two overs.
 const first = "four|wide|six|{dots(10)}"
 
-fn two_overs(paragraphs: Str) -> Desk { unlimited("Overs: 2|{paragraphs}") }
+fn two_overs(paragraphs: Str) -> Desk { with_sheets("Overs: 2|{paragraphs}") }
 
 test "an innings ends at its limit, with a line that says so" {
   var desk = two_overs(first)
@@ -29,7 +29,7 @@ test "an innings ends at its limit, with a line that says so" {
 
 test "Overs: takes a whole number from 1 to 99, which words may follow" {
   for (text, limit) in [("1", 1), ("99", 99), ("5 a side", 5), ("20.", 20), (" 8, after rain", 8)] {
-    expect unlimited("overs:{text}").written().game.limit == Limit.of(limit)
+    expect with_sheets("overs:{text}").written().game.limit == Limit.of(limit)
   }
 
   text = each("0", "2.3", "100", "", "five", "-5", "2nd", "1,000", "99999999999999999999")
@@ -61,13 +61,13 @@ test "with a limit, each side bats once" {
     each("Innings:", "Innings: Australia"),
     "bats once",
   )
-  expect_refused(unlimited("dot|Innings: England"), "Overs: 2", "bats once")
-  expect_refused(unlimited("dot|Innings:|dot|Innings:"), "Overs: 2", "bats once")
+  expect_refused(with_sheets("dot|Innings: England"), "Overs: 2", "bats once")
+  expect_refused(with_sheets("dot|Innings:|dot|Innings:"), "Overs: 2", "bats once")
   expect two_overs("Innings: Australia|dot|Innings:|Innings: England|dot").marked().is_empty()
 }
 
 test "nobody new comes in after a wicket on the last ball" {
-  card = each([two_overs("{dots(11)}|bowled"), unlimited("{dots(11)}|bowled|Overs: 2")]).card()
+  card = each([two_overs("{dots(11)}|bowled"), with_sheets("{dots(11)}|bowled|Overs: 2")]).card()
   expect card.has("Zak Crawley not out 0 6 0 0")
   expect card.any(row => row.starts_with("Not batted: Ollie Pope, "))
 }
@@ -102,7 +102,7 @@ test "the result follows each correction of the first innings" {
   expect not desk.screen().contains("won") and not export.text(desk.written()).contains("won")
   desk.expect_top(["Target 14   Need 2 from 8 balls   Required rate 1.50"])
 
-  _ = desk.press(keys.undo)
+  desk.press(keys.undo)
   desk.expect_top([won])
 }
 
@@ -162,16 +162,16 @@ test "after the result, only notes and team sheets can be followed" {
 
 test "a late Overs: can decide the match, but not by no wickets" {
   two_overs("{first}|Innings:|{dots(6)}|Overs: 1").expect_result("England won by 11 runs")
-  unlimited("four|Innings:|six|Overs: 2")
+  with_sheets("four|Innings:|six|Overs: 2")
     .expect_result("Australia won by 10 wickets with 11 balls left")
 
   all_out = "bowled|".repeat(9) + "bowled"
-  unlimited("four|Innings:|four|{all_out}|Overs: 2").expect_result("Match tied")
-  expect_refused(unlimited("four|Innings:|six|{all_out}"), "Overs: 2", "Put Overs: earlier")
+  with_sheets("four|Innings:|four|{all_out}|Overs: 2").expect_result("Match tied")
+  expect_refused(with_sheets("four|Innings:|six|{all_out}"), "Overs: 2", "Put Overs: earlier")
 }
 
 test "a match with no limit has no result" {
-  desk = unlimited("four|Innings:|six|six")
+  desk = with_sheets("four|Innings:|six|six")
   expect desk.marked().is_empty() and desk.card()[0] == "England 4/0"
   desk.expect_top(["Australia 12/0", "On strike"])
   expect not desk.top().contains("Target")
@@ -217,7 +217,7 @@ test "a target that has already been reached ends the chase" {
 }
 
 test "Target: takes a whole number from 1 to 999, and only in the chase" {
-  for before in [two_overs("dot"), two_overs(first), unlimited("dot|Innings:")] {
+  for before in [two_overs("dot"), two_overs(first), with_sheets("dot|Innings:")] {
     expect_refused(before, "Target: 50", "only be given in the chase")
   }
 
@@ -286,8 +286,8 @@ test "a correction that takes away a free hit gives the wicket, and flags the pr
 }
 
 test "a free hit needs a limit by then, and doesn't outlast its innings" {
-  expect unlimited("no ball|Overs: 2|lbw").free_hits() == ["lbw"]
-  expect unlimited("no ball|wide|Overs: 2|lbw").free_hits().is_empty()
+  expect with_sheets("no ball|Overs: 2|lbw").free_hits() == ["lbw"]
+  expect with_sheets("no ball|wide|Overs: 2|lbw").free_hits().is_empty()
   expect two_overs("no ball|Innings:|lbw").free_hits().is_empty()
   expect two_overs("dot|Innings:|no ball").free_hits().is_empty()
   expect two_overs("{"bowled|".repeat(9)}no ball, run out|lbw").free_hits().is_empty()
@@ -314,22 +314,22 @@ test "a bowler's first delivery in each over beyond their share counts, but is m
   desk.change("Overs: 5 a side", "Overs: 6 a side")
   expect desk.marked().is_empty()
 
-  expect unlimited("Overs: 5|Bowler: Starc|{dots(12)}|wide|{dots(18)}").marked()
+  expect with_sheets("Overs: 5|Bowler: Starc|{dots(12)}|wide|{dots(18)}").marked()
     == ["2.1 wide", "4.1 dot"]
-  expect unlimited("Overs: 5|{dots(30)}").marked().is_empty()
-  expect unlimited("Bowler: Starc|{dots(30)}").marked().is_empty()
+  expect with_sheets("Overs: 5|{dots(30)}").marked().is_empty()
+  expect with_sheets("Bowler: Starc|{dots(30)}").marked().is_empty()
 }
 
 test "a part of an over counts as one, however often the bowler comes back to it" {
   (starc, head) = ("Bowler: Starc finishes the over", "Bowler: Head finishes the over")
   shared = "{starc}|wide|{head}|dot|{starc}|{dots(5)}"
-  expect unlimited("Overs: 5|{shared}|{dots(6)}|two|{head}|four|{starc}|six").marked()
+  expect with_sheets("Overs: 5|{shared}|{dots(6)}|two|{head}|four|{starc}|six").marked()
     == ["2.1 two", "2.2 four"]
-  expect unlimited("Overs: 6|{shared}|{dots(6)}|two|{head}|four").marked().is_empty()
+  expect with_sheets("Overs: 6|{shared}|{dots(6)}|two|{head}|four").marked().is_empty()
 }
 
 test "a share goes by the limit at that ball, and is given beside any other warning" {
-  expect unlimited("Overs: 20|Bowler: Starc|{dots(24)}|Overs: 5|two").marked() == ["4.1 two"]
+  expect with_sheets("Overs: 20|Bowler: Starc|{dots(24)}|Overs: 5|two").marked() == ["4.1 two"]
   expect two_overs("Bowler: Starc|{dots(6)}|Bowler: Starc|dot")
       .written().game.labels
       .last()?.problem
@@ -337,9 +337,7 @@ test "a share goes by the limit at that ball, and is given beside any other warn
 }
 
 test "the help has the rules of a limited-overs match" {
-  var desk = unlimited("dot")
-  help = desk.press(keys.help)
-  for words in ["Overs: 20", "Target: 110", "free hit", "is a tie", "bowler's share"] {
-    expect help.contains(words)
-  }
+  var desk = with_sheets("dot")
+  desk.press(keys.help)
+  desk.expect_screen(["Overs: 20", "Target: 110", "free hit", "is a tie", "bowler's share"])
 }

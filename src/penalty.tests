@@ -1,5 +1,5 @@
 // Penalties that name their side, typed into the editor and read back from its screen and export.
-import ./editor { Desk, expect_refused, unlimited }
+import ./editor { Desk, expect_refused, with_sheets }
 import ./export
 import ./game
 import ./keys
@@ -9,15 +9,15 @@ import ./matches
 fn Desk.scores(self) -> List<Text> { @card().filter(row => row.contains("/")) }
 
 test "a penalty to the side that's batting is like one that names no side" {
-  desk = unlimited("four|Penalty: 5 to England|Penalty: 5 to the batting side|Penalty: 5")
+  desk = with_sheets("four|Penalty: 5 to England|Penalty: 5 to the batting side|Penalty: 5")
   desk.expect_top(["England 19/0   0.1 overs"])
   expect desk.marked().is_empty() and desk.screen().count("│ 5 penalty runs to England") == 3
-  expect desk.card() == unlimited("four|Penalty: 5|Penalty: 5|Penalty: 5").card()
+  expect desk.card() == with_sheets("four|Penalty: 5|Penalty: 5|Penalty: 5").card()
 }
 
 test "the fielding side's runs go on its innings, and follow a correction" {
   penalty = "Penalty: 5 runs to england, for damaging the pitch"
-  var desk = unlimited("four|Innings:|two|{penalty}")
+  var desk = with_sheets("four|Innings:|two|{penalty}")
   desk.expect_top(["Australia 2/0", "England 9/0"])
   expect desk.scores() == ["England 9/0", "Australia 2/0"] and desk.card().has("Extras (pen 5) 5")
   expect desk.screen().contains(" 4/0 │ four")
@@ -27,29 +27,29 @@ test "the fielding side's runs go on its innings, and follow a correction" {
   desk.expect_top(["Australia 7/0", "England 4/0"])
   expect desk.screen().contains("│ 5 penalty runs to Australia")
 
-  _ = desk.press(keys.undo)
+  desk.press(keys.undo)
   desk.expect_top(["Australia 2/0", "England 9/0"])
 }
 
 test "the fielding side's runs go on its latest innings alone" {
   penalty = "dot|Penalty: 5 to the fielding side"
-  expect unlimited("four|Innings:|six|Innings:|two|Innings:|{penalty}").scores()
+  expect with_sheets("four|Innings:|six|Innings:|two|Innings:|{penalty}").scores()
     == ["England 4/0", "Australia 6/0", "England 7/0", "Australia 0/0"]
 
   // Australia follow on.
-  expect unlimited("four|Innings:|two|Innings: Australia|{penalty}").scores()
+  expect with_sheets("four|Innings:|two|Innings: Australia|{penalty}").scores()
     == ["England 9/0", "Australia 2/0", "Australia 0/0"]
 }
 
 test "what was said of an innings keeps the score as it then stood" {
-  desk = unlimited("four|{"bowled|".repeat(10)}Innings:|Penalty: 5 to England")
+  desk = with_sheets("four|{"bowled|".repeat(10)}Innings:|Penalty: 5 to England")
   expect desk.scores() == ["England 9/10", "Australia 0/0"]
   exported = export.text(desk.written())
   expect exported.contains("-- England all out for 4 --") and exported.contains(" 10-4 (")
 }
 
 test "a penalty whose \"to\" names no one side is marked, and has no effect" {
-  before = each([unlimited("dot"), unlimited("dot|Innings:|dot")])
+  before = each([with_sheets("dot"), with_sheets("dot|Innings:|dot")])
   name = each(" India", " Smith", "", " the bowling side", " the fielding sides", " Eng")
   expect_refused(before, "Penalty: 5 to{name}", "name one side")
 }
@@ -80,7 +80,7 @@ test "a side is named in any case, and words may follow" {
 }
 
 test "no other wording names a side" {
-  desk = unlimited("Penalty: 5, as the ball ran on to the helmet")
+  desk = with_sheets("Penalty: 5, as the ball ran on to the helmet")
   expect desk.scores() == ["England 5/0"] and desk.marked().is_empty()
 
   words = each(
@@ -120,22 +120,24 @@ test "a penalty that names a side still needs its number" {
 
 test "a penalty in the chase raises the target, unless I've set it" {
   chase = "Overs: 2|four|Innings:|two"
-  unlimited("{chase}|Penalty: 5 to England").expect_top(["England 9/0", "Target 10   Need 8 from"])
-  unlimited("{chase}|Target: 7|Penalty: 5 to England").expect_top(["England 9/0", "Target 7 "])
-  expect_refused(unlimited("{chase}|four"), "Penalty: 5 to England", "the match is over")
+  with_sheets("{chase}|Penalty: 5 to England")
+    .expect_top(["England 9/0", "Target 10   Need 8 from"])
+  with_sheets("{chase}|Target: 7|Penalty: 5 to England").expect_top(["England 9/0", "Target 7 "])
+  expect_refused(with_sheets("{chase}|four"), "Penalty: 5 to England", "the match is over")
 }
 
 // What the scorecard says that a side will start with, which the export has to agree with.
 fn Desk.head_start(self) -> Text? {
   var shown = copy self
-  lines = matches.rows(shown.press(keys.scorecard)).filter(row => row.contains("will start"))
+  shown.press(keys.scorecard)
+  lines = matches.rows(shown.screen()).filter(row => row.contains("will start"))
   expect matches.rows(export.text(@written())).filter(row => row.contains("will start")) == lines
   expect lines.size <= 1
   lines.first()
 }
 
 test "a side that hasn't batted starts its first innings with its penalty runs" {
-  var desk = unlimited("four|Penalty: 5 to Australia|single")
+  var desk = with_sheets("four|Penalty: 5 to Australia|single")
   desk.expect_top(["England 5/0   0.2 overs", "On strike: Ben Duckett"])
   expect desk.head_start() == "Australia will start with 5 penalty runs"
   expect desk.screen().contains("│ 5 penalty runs to Australia") and desk.marked().is_empty()
@@ -150,33 +152,34 @@ test "a side that hasn't batted starts its first innings with its penalty runs" 
 }
 
 test "several penalties add up, and only the first innings starts with them" {
-  var desk = unlimited("dot|Penalty: 5 to Australia|Penalty: 5 to Australia")
+  var desk = with_sheets("dot|Penalty: 5 to Australia|Penalty: 5 to Australia")
   expect desk.head_start() == "Australia will start with 10 penalty runs"
   desk.write("Innings:|dot|Innings:|dot|Innings:")
   expect desk.scores() == ["England 0/0", "Australia 10/0", "England 0/0", "Australia 0/0"]
 
-  expect unlimited("Penalty: 1 to Australia").head_start()
+  expect with_sheets("Penalty: 1 to Australia").head_start()
     == "Australia will start with 1 penalty run"
-  expect unlimited("Penalty: 0 to Australia").head_start() is none
+  expect with_sheets("Penalty: 0 to Australia").head_start() is none
 }
 
 test "an innings with nothing but its head start can be replaced, and the runs are kept once" {
   started = "six|Penalty: 5 to Australia|Innings:"
-  again = unlimited("{each("", "Overs: 2|")}{started}|Innings: Australia")
+  again = with_sheets("{each("", "Overs: 2|")}{started}|Innings: Australia")
   expect again.scores() == ["England 6/0", "Australia 5/0"] and again.marked().is_empty()
 
-  var desk = unlimited("Penalty: 5 to Australia|Innings: Australia|Penalty: 2 to England|Innings:")
+  var desk =
+    with_sheets("Penalty: 5 to Australia|Innings: Australia|Penalty: 2 to England|Innings:")
   expect desk.scores() == ["England 2/0"]
   expect desk.head_start() == "Australia will start with 5 penalty runs"
   desk.write("dot|Innings:")
   expect desk.scores() == ["England 2/0", "Australia 5/0"]
 
-  expect unlimited("{started}|{each("wide", "Penalty: 1")}|Innings:").scores()
+  expect with_sheets("{started}|{each("wide", "Penalty: 1")}|Innings:").scores()
     == ["England 6/0", "Australia 6/0", "England 0/0"]
 }
 
 test "a penalty stays with the team that it names when a correction changes who is batting" {
-  var desk = unlimited("four|Lunch|two|Penalty: 5 to Australia|Penalty: 1 to the fielding side")
+  var desk = with_sheets("four|Lunch|two|Penalty: 5 to Australia|Penalty: 1 to the fielding side")
   expect desk.head_start() == "Australia will start with 6 penalty runs"
   desk.change("Lunch", "Innings:")
   expect desk.scores() == ["England 5/0", "Australia 7/0"] and desk.head_start() is none
@@ -184,16 +187,16 @@ test "a penalty stays with the team that it names when a correction changes who 
 
 test "a head start counts in the chase, and can win it" {
   penalty = "Penalty: 5 to the fielding side"
-  unlimited("Overs: 1|{"two|".repeat(6)}{penalty}|Innings:")
+  with_sheets("Overs: 1|{"two|".repeat(6)}{penalty}|Innings:")
     .expect_top(["Australia 5/0", "Target 13   Need 8 from 6 balls"])
 
-  desk = unlimited("Overs: 1|four|{penalty}|Innings:")
+  desk = with_sheets("Overs: 1|four|{penalty}|Innings:")
   won = "Australia won by 10 wickets with 6 balls left"
   expect desk.last_remarks() == [won] and desk.card()[0] == won
 }
 
 test "a penalty leaves the ball count, the wickets, the strike and a free hit alone" {
-  before = unlimited("Overs: 2|{each("", "six|six|Innings:|")}bowled|no ball, single")
+  before = with_sheets("Overs: 2|{each("", "six|six|Innings:|")}bowled|no ball, single")
   var after = copy before
   after.write("Penalty: {each(1, 5)} to {each("England", "Australia")}")
   (was, now) = (before.written().game, after.written().game)
@@ -202,7 +205,7 @@ test "a penalty leaves the ball count, the wickets, the strike and a free hit al
 }
 
 test "the help has the form that names a side" {
-  var desk = unlimited("dot")
-  help = desk.press(keys.help)
-  expect help.contains("Penalty: 5 to Australia") and help.contains("5 runs to the fielding side")
+  var desk = with_sheets("dot")
+  desk.press(keys.help)
+  desk.expect_screen(["Penalty: 5 to Australia", "5 runs to the fielding side"])
 }

@@ -1,22 +1,11 @@
-// A Session runs the view with no terminal.
-import ./commentary { Commentary }
+import ./editor { after_keys, with_starc_on }
 import ./export
 import ./keys
-import ./samples { starc_bowling }
+import ./samples
 
 const sheets = "Team: Kent: Ann Abel, Bea Bell, Cat Bell\rTeam: Essex: Zoe Zane\rBowler: zane\r"
 
-fn frame_after(pressed: Str, size: (Int, Int) = (80, 24)) -> tui.Frame {
-  var state = State { app: App.new(Commentary.new([])) }, session = ui.Session.new(size, theme)
-  _ = session.render((edit provider) => with ui.View = edit provider { show(edit state) })
-  session.send_keys(pressed)
-  session.render((edit provider) => with ui.View = edit provider { show(edit state) })
-}
-
-fn expect_on_screen(pressed: Str, expected: [Str]) {
-  screen = frame_after(pressed).text()
-  for text in expected { expect screen.contains(text) }
-}
+fn expect_on_screen(pressed: Str, expected: [Str]) { after_keys(pressed).expect_screen(expected) }
 
 test "each paragraph is labeled, and so is the ball to come" {
   expect_on_screen("{sheets}Hello\rfour, a\t drives\rwide\rsingle\r", [
@@ -42,7 +31,7 @@ test "teammates have different labels, whatever part of a name they share" {
   players = ["Ann Bell", "Amy Bell", "Bea Bell", "A Bell", "Bell", "Ann Abel", "Ann de Bell"]
   (first, second) = (each(players), each(players))
   if first == second { return }
-  screen = frame_after("Team: Kent: {first}, {second}\r1\r1").text()
+  screen = after_keys("Team: Kent: {first}, {second}\r1\r1").screen()
   labels = screen.lines().filter(line => line.ends_with("│ 1") or line.ends_with("┃ 1"))
   expect labels.size == 2 and labels[0][14..25] != labels[1][14..25]
 }
@@ -91,7 +80,7 @@ test "the screen says when the side is all out" {
 
 test "the cursor stays on the screen in a long match, and in a long paragraph" {
   pressed = each("dot\r".repeat(40), "dot\r".repeat(40) + keys.up.repeat(30), "word ".repeat(150))
-  frame = frame_after("{pressed}§", (40, 12))
+  frame = after_keys("{pressed}§", (40, 12)).frame
   (_, row) = frame.cursor else panic("there's no cursor")
   expect frame.text().lines()[row].contains("§")
 }
@@ -123,7 +112,7 @@ test "any keys can be pressed on a screen of any size" (
   rows: u8,
 ) {
   pressed = presses.first_items(20).map(press => press.code).join("")
-  _ = frame_after("Team: K: Abel, Bell\r{pressed}", (columns % 100, rows % 30))
+  _ = after_keys("Team: K: Abel, Bell\r{pressed}", (columns % 100, rows % 30))
 }
 
 test "the labels follow from runs off a no-ball" {
@@ -141,68 +130,51 @@ test "a line says that a bare number wasn't counted, but it's nothing to check" 
     "Nothing needs checking.",
   ])
 
-  screen = frame_after("{sheets}No ball, four! Through the covers\r").text()
+  screen = after_keys("{sheets}No ball, four! Through the covers\r").screen()
   expect screen.contains("Kent 5/0") and not screen.contains("counted")
-}
-
-// Starc is bowling to Crawley, on a screen that's large enough for no message to wrap.
-fn screen_with_starc(pressed: Str) -> Text {
-  frame_after("{starc_bowling.replace("|", "\r")}\r{pressed}", (200, 50)).text()
-}
-
-fn expect_with_starc(pressed: Str, expected: [Str]) {
-  screen = screen_with_starc(pressed)
-  for text in expected { expect screen.contains(text) }
 }
 
 const all_clear = "Nothing needs checking."
 
 test "Bowler: is marked while a correction leaves the over before it a ball short" {
   typed = "dot\r".repeat(6) + "Bowler: Hazlewood\rdot\r"
-  expect_with_starc(typed + keys.next_check, [all_clear])
+  with_starc_on(typed + keys.next_check).expect_screen([all_clear])
 
   corrected = "{typed}{keys.up.repeat(8)}{keys.clear_line}wide\r{keys.next_check}"
-  expect_with_starc(corrected, [
+  with_starc_on(corrected).expect_screen([
     "!      set                      ┃ Bowler: Hazlewood",
     "The over has had 5 balls, so a ball may be missing or extra.",
     `If this change is meant, write "finishes the over" after the name`,
     "   0.6 •      Crawley       1/0 │ dot",
     "Josh Hazlewood 0.1-0-0-0",
   ])
-  expect_with_starc("{corrected}{keys.insert}dot\r{keys.next_check}", [
-    all_clear,
-    "Mitchell Starc 1.0-0-1-0",
-    "Josh Hazlewood 0.1-0-0-0",
-  ])
+  with_starc_on("{corrected}{keys.insert}dot\r{keys.next_check}")
+    .expect_screen([all_clear, "Mitchell Starc 1.0-0-1-0", "Josh Hazlewood 0.1-0-0-0"])
 }
 
 test "Bowler: is marked while a correction leaves the over before it a ball long" {
   typed = "wide\r" + "dot\r".repeat(6) + "Bowler: Hazlewood\rdot\r"
-  expect_with_starc(typed + keys.next_check, [all_clear])
+  with_starc_on(typed + keys.next_check).expect_screen([all_clear])
 
   corrected = "{typed}{keys.up.repeat(9)}{keys.clear_line}dot\r"
-  expect_with_starc(corrected, [
+  with_starc_on(corrected).expect_screen([
     "!      set                      │ Bowler: Hazlewood",
     "The over has had 1 ball,",
     "   1.2 •      Duckett       0/0 │ dot",
     "Josh Hazlewood 0.1-0-0-0",
   ])
-  expect_with_starc("{corrected}{keys.undo}{keys.next_check}", [all_clear])
+  with_starc_on("{corrected}{keys.undo}{keys.next_check}").expect_screen([all_clear])
 }
 
 test "Bowler: is marked after only a wide, but not if it's meant or changes nothing" {
-  expect_with_starc("wide\rBowler: Hazlewood\r", [
-    "The over has had 0 balls,",
-    "1 paragraph to check",
-  ])
-  expect_with_starc("wide\rBowler: Starc\r{keys.next_check}", [all_clear])
+  with_starc_on("wide\rBowler: Hazlewood\r")
+    .expect_screen(["The over has had 0 balls,", "1 paragraph to check"])
+  with_starc_on("wide\rBowler: Starc\r{keys.next_check}").expect_screen([all_clear])
 
   replaced = "dot\rBowler: Hazlewood finishes the over\rdot\r"
-  expect_with_starc(replaced + keys.next_check, [all_clear])
-  expect_with_starc("{replaced}{keys.scorecard}", [
-    "Mitchell Starc  0.1  0  0  0",
-    "Josh Hazlewood  0.1  0  0  0",
-  ])
+  with_starc_on(replaced + keys.next_check).expect_screen([all_clear])
+  with_starc_on("{replaced}{keys.scorecard}")
+    .expect_screen(["Mitchell Starc  0.1  0  0  0", "Josh Hazlewood  0.1  0  0  0"])
 }
 
 test "a line quotes words that may have been meant as the outcome, and is nothing to check" {
@@ -215,7 +187,7 @@ test "a line quotes words that may have been meant as the outcome, and is nothin
     ("Run out, 1 run", "0/1", "1 run"),
     ("Single, out!", "1/0", "out"),
   ])
-  expect_with_starc("{paragraph}\r{keys.next_check}", [
+  with_starc_on("{paragraph}\r{keys.next_check}").expect_screen([
     "England {score}   0.1 overs",
     "│ {paragraph}\n{" ".repeat(32)}│ \"{words}\" wasn't counted. ",
     all_clear,
@@ -236,6 +208,6 @@ test "there's no line for words that agree with the ball, or that don't stand al
     "No ball, four! Five runs.",
     "Bowled him! Out!",
   )
-  screen = screen_with_starc("{paragraph}\r")
+  screen = with_starc_on("{paragraph}\r").screen()
   expect screen.contains(paragraph) and not screen.contains("counted")
 }
