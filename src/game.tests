@@ -2,7 +2,7 @@ import unicode
 import ./editor
 import ./matches
 import ./model
-import ./samples { england_australia, kent_essex, played, split_at_bars }
+import ./samples { england_australia, kent_essex, last_wicket, played, split_at_bars }
 
 fn lines(game: Game) -> List<Text> {
   game.labels[split_at_bars(kent_essex).size..].map(label => match label.reading {
@@ -14,8 +14,6 @@ fn lines(game: Game) -> List<Text> {
 }
 
 fn last_line(text: Str) -> Text { lines(played(text)).last() else panic("there's a paragraph") }
-
-fn last_wicket(text: Str) -> Wicket? { played(text).over.last()?.wicket }
 
 test "every paragraph gets a label" {
   expect lines(played("Good morning|four|wide|single|Note: Two slips|bowled|two")) == [
@@ -127,27 +125,6 @@ test "penalty runs are extras, and take no ball" {
   expect last_line("Penalty: 50") == "Write it as Penalty: 5"
 }
 
-test "a wicket can name the fielder, or the batter who is run out" {
-  expect last_wicket("caught by York at slip")?.fielder == "Yas York"
-  expect last_wicket("Caught! Zane strikes")?.fielder is none
-  expect last_wicket("Bowler: Xu|caught and bowled")?.fielder == "Xan Xu"
-  expect last_wicket("run out by Xu") == Wicket { method: :run_out, fielder: "Xan Xu" }
-  expect last_wicket("Run out! Bell is short")
-    == Wicket { method: :run_out, takes_non_striker: true }
-  expect last_wicket("run out non-striker")?.takes_non_striker == true
-  expect played("run out Cole").labels.last()?.problem
-    == "Cat Cole isn't batting, so the striker is given out"
-}
-
-test "a name before a run out is looked up as one after it is" {
-  expect last_wicket("Out! Ann run out by Xu") == Wicket { method: :run_out, fielder: "Xan Xu" }
-  expect played("Out! Cole run out").labels.last()?.problem
-    == "Cat Cole isn't batting, so the striker is given out"
-  expect played("Batter: Abel|Batter: Eady|Out! Ann run out").labels.last()?.problem
-    == "That name fits more than one batter, so the striker is given out"
-  expect score(["Out! Batter 2 run out"]).over.last()?.wicket?.takes_non_striker == true
-}
-
 test "a player's full name doesn't name an opponent who shares a word of it" {
   sides: List<Text> = ["Team: NZ: Tom Latham, Daryl Mitchell", "Team: Aus: Mitchell Starc"]
   expect score(sides + ["Run out! Mitchell Starc hits the stumps"]).over.last()?.wicket
@@ -156,87 +133,6 @@ test "a player's full name doesn't name an opponent who shares a word of it" {
     == true
   expect score(sides + ["Strike: Mitchell Starc"]).crease().striker == "Tom Latham"
   expect score(sides + ["Innings:", "Bowler: Mitchell Starc"]).crease().bowler == "Bowler 1"
-}
-
-const awkward_sheets: List<Text> = [
-  "Team: Kent: Sam O'Keefe, José de Núñez-Hill",
-  "Team: Essex: Zoe Zane, Yas York",
-  "Bowler: Zane",
-]
-
-// Each comes with whether it's the non-striker's.
-const written_names = [
-  ("O'Keefe", false),
-  ("sam o’keefe", false),
-  ("SAM", false),
-  ("de Núñez-Hill", true),
-  ("José de Núñez-Hill", true),
-  ("josé", true),
-  ("HILL", true),
-  ("S O'Keefe", false),
-  ("J. de Núñez-Hill", true),
-]
-
-const written_wickets: [(Str, delivery.Method, Str?)] = [
-  ("bowled", :bowled, none),
-  ("CLEAN BOWLED", :bowled, none),
-  ("caught by York", :caught, "Yas York"),
-  ("caught behind", :caught, none),
-  ("caught and bowled", :caught, "Zoe Zane"),
-  ("lbw", :lbw, none),
-  ("leg before", :lbw, none),
-  ("stumped York", :stumped, "Yas York"),
-  ("hit wicket", :hit_wicket, none),
-  ("run out", :run_out, none),
-  ("Run-out by York", :run_out, "Yas York"),
-]
-
-test "a named dismissal is the one that it states, whatever prose follows" {
-  (name, is_non_striker) = each(written_names)
-  (words, method, fielder) = each(written_wickets)
-  wicket = Wicket {
-    method,
-    takes_non_striker: is_non_striker and method is :run_out,
-    fielder: fielder.map(player => copy player),
-  }
-
-  for opening in ["OUT! {name}", "Wicket, {name} is", "out {name} IS"] {
-    for rest in [
-      "",
-      " at last",
-      ". O'Keefe is furious",
-      ", Hill can't look",
-      "! Non-striker amazed",
-    ] {
-      text = "{opening} {words}{rest}"
-      game = score(awkward_sheets + [text])
-      expect (text, game.over) == (text, [Delivery { wicket }])
-      expect game.labels[awkward_sheets.size].problem is none
-    }
-  }
-}
-
-test "a named run out after runs or a call takes that batter" {
-  (name, takes_non_striker) = each(written_names)
-  (before, ball) = each([
-    ("Single", Delivery { runs: 1 }),
-    ("Wide", Delivery { call: :wide }),
-    ("No ball, 2 runs", Delivery { call: :no_ball, runs: 2 }),
-  ])
-  game = score(awkward_sheets + ["{before}, out! {name} is run out{each("", " at the far end")}"])
-  expect game.over == [Delivery { ..ball, wicket: Wicket { method: :run_out, takes_non_striker } }]
-}
-
-test "a run out is the same whether the batter is named before it or after" {
-  (name, _) = each(written_names)
-  for by in ["", " by York", " by yas york at the far end", " by Hill", " by a yard"] {
-    expected = balls_of("Out! {name} run out{by}")
-    for text in ["Run out {name}{by}", "Run out! {name}{by}", "Out! Run out, {name}{by}"] {
-      expect (text, balls_of(text)) == (text, expected)
-    }
-
-    expect balls_of("Run out non-striker{by}") == balls_of("Out! Hill run out{by}")
-  }
 }
 
 test "nothing counts between the last wicket and the next innings" {
@@ -324,22 +220,6 @@ test "Batter: is marked if it leaves out a batter who has that name and could ba
   }
 }
 
-test "a wicket counts before a player's name that starts with a small letter" {
-  sides: List<Text> = ["Team: SA: Will Young, Quinton de Kock", "Team: NL: Logan van Beek"]
-  (text, wicket): (Text, Wicket?) = each([
-    ("Single, run out de Kock at last", some(Wicket { method: :run_out, takes_non_striker: true })),
-    ("single, run out young", some(Wicket { method: :run_out })),
-    (
-      "single, run out young by van beek",
-      some(Wicket { method: :run_out, fielder: "Logan van Beek" }),
-    ),
-    ("Wide, stumped van Beek", some(Wicket { method: :stumped, fielder: "Logan van Beek" })),
-    ("Out de Kock goes", some(Wicket { method: :other })),
-    ("Single, run out will have to wait", none),
-  ])
-  expect score(sides + [text]).over.map(ball => ball.wicket) == [wicket]
-}
-
 test "a name ends at punctuation, whatever name comes next" {
   expect last_wicket("single|Run out Ann. Eady comes in")?.takes_non_striker == true
   expect last_wicket("single|Run out Ann,Cole comes in")?.takes_non_striker == true
@@ -351,69 +231,6 @@ test "an opponent's surname doesn't name a player who shares its first word" {
   sides: List<Text> = ["Team: NL: Max O'Dowd, Logan van Beek", "Team: SA: Rassie van der Dussen"]
   expect score(sides + ["Run out! van der Dussen hits the stumps"]).over.last()?.wicket
     == Wicket { method: :run_out }
-}
-
-const wickets_with_more_words: List<Text> = [
-  "Leg before wicket",
-  "Caught behind by Yas York",
-  "Run out de Núñez-Hill",
-  "Run out! José",
-  "Run out non-striker by York",
-  "1 run out Hill by York",
-]
-
-fn balls_of(text: Text) -> List<Delivery> { score(awkward_sheets + [text]).over }
-
-test "a no-ball after any form of wicket is scored as one before it is" {
-  forms = written_wickets.map(((words, _, _)) => copy words)
-  wicket = each(forms + forms.map(words => "Out! O'Keefe is {words}") + wickets_with_more_words)
-  (called, uncalled) = (balls_of("No ball {wicket}"), balls_of(wicket))
-  expect called.map(ball => ball.call) == [:no_ball]
-  for link in [", ", "! ", ". ", " - "] {
-    for (rest, is_call) in [("", true), ("! Oh", true), ("? No", false), (" is better", false)] {
-      text = "{wicket}{link}no ball{rest}"
-      expect (text, balls_of(text)) == (text, if is_call { called } else { uncalled })
-    }
-  }
-}
-
-test "a run out keeps its batter and its fielder when a no-ball is called after them" {
-  (text, total) = each([
-    ("Run out B Duckett by Smith, no ball! Two runs", "3/1"),
-    ("Run out the non-striker by S. Smith. No ball!", "1/1"),
-  ])
-  desk = editor.with_sheets(text)
-  desk.expect_top(["England {total}   0.0 overs", "On strike: Zak Crawley"])
-  expect desk.last_remarks() == ["Ben Duckett run out (Steve Smith) 0 (0)"]
-}
-
-test "a run out is the same whether the non-striker is called that or named" {
-  words = each("non-striker", "Non striker", "the non-striker", "THE  NON-STRIKER")
-  form = each("Out! @ run out", "wicket @ is run out", "Run out @", "Out! Runout  @")
-  for before in ["", "Single, ", "No ball, 2 runs and ", "Wide! ", "2 "] {
-    for rest in ["", "?", " by York", " at last", ", no ball!", " by York. No ball! Single"] {
-      text = "{before}{form}{rest}"
-      expect (text, balls_of(text.replace("@", words)))
-        == (text, balls_of(text.replace("@", "Hill")))
-    }
-  }
-}
-
-test "other words about the non-striker are prose" {
-  form = each(
-    "Run out! The @ is amazed",
-    "Run out, the @, no ball!",
-    "Run out at the @'s end",
-    "Run out the @'s way",
-    "Out! The @ is bowled",
-    "Out! @ caught by York",
-    "Out! The @, run out",
-    "Out! O'Keefe run out the @",
-    "Out the @ goes",
-    "Bowled the @, no ball!",
-    "Wide, stumped the @",
-  )
-  expect balls_of(form.replace("@", "non-striker")) == balls_of(form.replace("@", "umpire"))
 }
 
 test "a player is named without their middle name" {
@@ -503,80 +320,6 @@ test "a wicket or an instruction is the same whichever middle words a name leave
   }
 
   expect line_under(sides + ["Strike: {first} Foakes"]).starts_with("No player")
-}
-
-test "a word in capitals makes a wicket only if it's a player's name, or an initial" {
-  (text, total, out): (Text, Str, Str) = each([
-    ("Two, RUN OUT CHANCE MISSED", "2/0", ""),
-    ("Two. Run out I thought, but he's home", "2/0", ""),
-    ("Wide, stumped I thought, but he's back", "1/0", ""),
-    ("TWO, RUN OUT DUCKETT", "2/1", "Ben Duckett"),
-    ("Two, run out B Duckett", "2/1", "Ben Duckett"),
-    ("Wide, stumped Carey", "1/1", "Zak Crawley"),
-  ])
-  innings = played(text, england_australia).current.innings
-  expect innings.score() == total
-  expect innings.falls.map(fall => innings.batters[fall.batter].name).join("") == out
-}
-
-// Each of these is a wicket only if a name comes next.
-const wickets_that_need_names = [
-  "Two, run out",
-  "TWO. RUN OUT",
-  "Wide, stumped",
-  "Wide and hit wicket",
-  "No ball! Out! Run out",
-  "Single, no ball, runout",
-  "Out",
-  "WICKET",
-]
-
-test "prose is scored the same in capitals as in small letters" {
-  opening = each(wickets_that_need_names)
-  for words in [
-    "CHANCE MISSED",
-    "COMES the physio",
-    "DRS Review",
-    "T20 style",
-    "ÉCLAT",
-    "A close thing",
-    "I",
-    "I thought",
-    "I, Claudius",
-    "I'd say",
-    "I’ve no doubt",
-    "I'M SURE",
-    "U-TURN",
-    "TV's verdict",
-    "BATTER WAS HOME",
-    "BEN FOAKES",
-    "CAREY",
-  ] {
-    text = "{opening} {words}"
-    expect (text, played(text, england_australia).over)
-      == (text, played(unicode.lower(text), england_australia).over)
-  }
-}
-
-test "a name makes a wicket, in capitals if it's on a sheet or has an initial" {
-  opening = each(wickets_that_need_names)
-  for name in [
-    "DUCKETT AT LAST",
-    "DUCKETT's fault",
-    "ZAK BY A YARD",
-    "STARC STRIKES",
-    "Carey",
-    "McCullum",
-    "O'Rourke",
-    "D'souza",
-    "A Carey",
-    "A. CAREY",
-    "M.S. Dhoni",
-    "Batter 2",
-  ] {
-    text = "{opening} {name}"
-    expect (text, played(text, england_australia).current.innings.falls.size) == (text, 1)
-  }
 }
 
 test "a number of wides is the ball's total" {

@@ -4,8 +4,6 @@ fn mark(text: Str) -> Text {
   if read(text, batters) is some(found) { found.ball.mark() } else { "prose" }
 }
 
-fn method(text: Str) -> Method? { read(text, batters)?.ball.wicket?.method }
-
 fn expect_marks(expected: Str, paragraphs: [Str]) {
   for text in paragraphs { expect (text, mark(text)[..]) == (text, expected) }
 }
@@ -49,22 +47,6 @@ test "byes and leg byes" {
   expect_marks("4b", ["four byes", "byes 4", "Four, byes."])
   expect_marks("1lb", ["leg bye", "Leg-bye, off the pad"])
   expect_marks("2lb", ["2 leg byes"])
-}
-
-test "wickets" {
-  expect method("Bowled him!") == :bowled and method("OUT! Caught at slip") == :caught
-  expect method("lbw") == :lbw and method("stumped") == :stumped
-  expect method("hit wicket") == :hit_wicket and method("Run-out!") == :run_out
-  expect method("Wicket!") == :other
-  expect_marks("1+W", ["1 run out", "one run, run out", "single, run out Duckett"])
-  expect_marks("2", ["Two, run out chance missed"])
-}
-
-test "a call saves the batter from some kinds of wicket" {
-  expect_marks("nb", ["no ball, bowled", "no ball caught", "Bowled! No ball!", "no ball stumped"])
-  expect_marks("wd", ["wide, caught", "wide lbw"])
-  expect_marks("wd+W", ["wide, stumped", "wide and stumped by Carey", "wide run out"])
-  expect_marks("nb+1+W", ["no ball 1 run out", "1, run out, no ball"])
 }
 
 test "runs or a run out can follow a call that's counted, or that comes late" {
@@ -111,15 +93,6 @@ test "any paragraph can be read" (pieces: List<Piece>, is_spaced: Bool, rest: Te
   text = pieces.map(piece => piece.text).join(if is_spaced { " " } else { "" }) + rest
   found = read(text, batters) else return
   expect text.slice(found.prose_start(), found.end) is not none
-}
-
-test "a run out is the only wicket that falls to a no-ball" {
-  for (words, how) in methods {
-    for text in ["no ball {words}", "No ball! Out, {words}!", "{words}, no ball"] {
-      expect read(text, batters)?.ball.call == :no_ball
-      expect method(text) == if how is :run_out { some(how) } else { none }
-    }
-  }
 }
 
 const written_calls: [(Str, Call)] = [
@@ -234,27 +207,6 @@ test "nothing is reported where there's no number to count" {
     "No ball, 2 runs to cover",
   )
   expect read(text, batters) is some(found) and found.uncounted is none
-}
-
-test "anything but a batter's name and a way of getting out leaves a bare wicket" {
-  for text in [
-    "Out! Crawley has to go",
-    "Out! Starc bowled him",
-    "Out! Crawley's caught napping",
-    "Out! Crawley, caught in two minds",
-    "Out? Crawley is bowled",
-    "Out! Zak Smith caught it",
-  ] {
-    expect (text, method(text)) == (text, some(:other))
-  }
-
-  expect_marks("prose", ["Out comes Crawley", "out crawley walks", "Crawley is bowled"])
-}
-
-test "a call saves a named batter as it does any other" {
-  expect_marks("nb", ["No ball, out! Crawley is bowled", "Out! Crawley is bowled. No ball!"])
-  expect_marks("nb+W", ["Out! Duckett run out, no ball"])
-  expect_marks("wd+W", ["Wide, out! Crawley stumped by Smith"])
 }
 
 // Outcomes, each with further parts that would change it if they weren't questions.

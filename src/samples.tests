@@ -1,7 +1,11 @@
-// Team sheets for other tests, and ways to make a match. Paragraphs are divided by bars.
+// Team sheets for other tests, and ways to make a match and read it back. Paragraphs are divided by
+// bars.
 import ./commentary { Commentary, Paragraph }
+import ./delivery { Wicket }
 import ./file
 import ./game { Game }
+import ./matches
+import ./scorecard
 
 // Two of Kent are called Ann, and one has an outcome for a name.
 pub const kent_essex = "Team: Kent: Ann Abel, Bea Bell, Cat Cole, Dot Dean, Ann Eady|"
@@ -29,4 +33,23 @@ pub fn reopened(kept: Commentary) -> Commentary {
   var (saved, _) = file.open("match")
   saved.save(kept)
   file.open("match").1
+}
+
+pub fn last_wicket(text: Str) -> Wicket? { played(text).over.last()?.wicket }
+
+// With Starc bowling, the card has each `expected` row, written with single spaces, and `striker`
+// faces the next ball.
+pub fn expect_card(paragraphs: Str, expected: [Str], striker: Str) {
+  scored = played(paragraphs, starc_bowling)
+  card = matches.rows(scorecard.text(scored))
+  for row in expected { expect card.has(row) }
+  expect scored.crease().striker == striker
+}
+
+pub fn expect_duckett_run_out(paragraph: Str) {
+  expect_card(
+    paragraph,
+    ["Ben Duckett run out 0 0 0 0", "Ollie Pope not out 0 0 0 0", "Total (1 wicket, 0.1 overs) 0"],
+    striker: "Zak Crawley",
+  )
 }

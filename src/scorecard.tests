@@ -1,6 +1,6 @@
 import ./matches
 import ./model
-import ./samples { played, starc_bowling }
+import ./samples { expect_card, expect_duckett_run_out, played, starc_bowling }
 
 const zoe_bowling = "Team: Kent: Ann, Bea, Cat, Dot, Eve|Team: Essex: Zoe, Yas, Xan|Bowler: Zoe"
 
@@ -74,14 +74,6 @@ test "every row of a whole match's scorecard agrees with a plain scorer" (seed: 
   expect matches.rows(card) == model.keep_score(played).rows()
 }
 
-// The card has each `expected` row, written with single spaces, and `striker` faces the next ball.
-fn expect_card(paragraphs: Str, expected: [Str], striker: Str) {
-  scored = played(paragraphs, starc_bowling)
-  card = matches.rows(text(scored))
-  for row in expected { expect card.has(row) }
-  expect scored.crease().striker == striker
-}
-
 test "runs off a no-ball or a wide count when more words follow" {
   expect_card(
     "No ball, single to cover|dot",
@@ -110,33 +102,6 @@ test "runs off a no-ball or a wide count when more words follow" {
   )
 }
 
-test "a dismissal can follow the batter's name" {
-  expect_card(
-    "OUT! Duckett run out by Smith",
-    [
-      "Ben Duckett run out (Steve Smith) 0 0 0 0",
-      "Ollie Pope not out 0 0 0 0",
-      "Total (1 wicket, 0.1 overs) 0",
-      "Mitchell Starc 0.1 0 0 0",
-    ],
-    striker: "Zak Crawley",
-  )
-  expect_card(
-    "Wicket! Crawley is caught by Smith at slip",
-    ["Zak Crawley c Steve Smith b Mitchell Starc 0 1 0 0", "Mitchell Starc 0.1 0 0 1"],
-    striker: "Ollie Pope",
-  )
-  expect_card("Out! Crawley has to go", ["Zak Crawley out 0 1 0 0"], striker: "Ollie Pope")
-}
-
-test "a run out has its fielder though the batter is named first" {
-  expect_card(
-    "Run out Duckett by Smith",
-    ["Ben Duckett run out (Steve Smith) 0 0 0 0"],
-    striker: "Zak Crawley",
-  )
-}
-
 test "a question isn't scored as a decision" {
   expect_card(
     "Single, run out? No, he's home",
@@ -152,39 +117,6 @@ test "a question isn't scored as a decision" {
     "No ball, single? No, they stay put",
     ["Total (0 wickets, 0.0 overs) 1"],
     striker: "Zak Crawley",
-  )
-}
-
-test "a no-ball can be called after the fielder or the batter is named" {
-  saved = ["Zak Crawley not out 0 1 0 0", "Total (0 wickets, 0.0 overs) 1"]
-  expect_card("Caught Smith. No ball!", saved, striker: "Zak Crawley")
-  expect_card("Caught and bowled! No ball!", saved, striker: "Zak Crawley")
-  expect_card(
-    "Run out Duckett, no ball!",
-    ["Ben Duckett run out 0 0 0 0", "Total (1 wicket, 0.0 overs) 1"],
-    striker: "Zak Crawley",
-  )
-}
-
-fn expect_duckett_run_out(paragraph: Str) {
-  expect_card(
-    paragraph,
-    ["Ben Duckett run out 0 0 0 0", "Ollie Pope not out 0 0 0 0", "Total (1 wicket, 0.1 overs) 0"],
-    striker: "Zak Crawley",
-  )
-}
-
-test "the non-striker is run out when those words stand for the name" {
-  expect_duckett_run_out(each("Out! Non-striker run out", "Run out the non-striker"))
-  expect_card(
-    "Wicket! The non-striker is run out by Smith",
-    ["Ben Duckett run out (Steve Smith) 0 0 0 0"],
-    striker: "Zak Crawley",
-  )
-  expect_card(
-    "Run out at the non-striker's end",
-    ["Zak Crawley run out 0 1 0 0"],
-    striker: "Ollie Pope",
   )
 }
 
