@@ -1,7 +1,3 @@
-fn outcome_of(text: Str) -> Outcome {
-  read(text, batters, ["Steve Smith"]) else panic("{text} starts with an outcome")
-}
-
 // What the paragraph's line has in quotes: the words that weren't counted, and then its examples.
 fn quotes(text: Str) -> List<Text> {
   line = advice(text, outcome_of(text)) else return []
@@ -122,29 +118,14 @@ test "the advice for wides that are left as prose scores that many" {
   expect outcome_of("Wide, {form}").ball.mark() == "5wd" and outcome_of(form).ball.mark() == "5wd"
 }
 
-fn ways_to_write_wides(count: Int) -> List<Text> {
-  word = scanner.number_words[count]
-  ["{count} wides", "{word} WIDES", "{count} wd", "{word} wd", "{count} Wide"]
-}
-
-const wide_calls = ["Wide", "wides", "WD", "Wide ball", "1 wide"]
-const links = [", ", "! ", ". ", " - ", " and "]
-
-test "however a number of wides is written, the ball scores that many" {
+test "a number of wides that's counted gets no advice" {
   count = each(1..=9)
-  ball = Delivery { call: :wide, runs: Runs(count - 1) }
-  starts: List<Text> =
-    [""] + wide_calls.flat_map(call => (links[..] + [" ", " + "]).map(link => "{call}{link}"))
-  for opening in starts {
-    for wides in ways_to_write_wides(count) {
-      for rest in ["", " ", "!", ", over the keeper", " - two men chase"] {
-        text = "{opening}{wides}{rest}"
-        expect (text, outcome_of(text).ball) == (text, ball)
-
-        // "1 wide" alone is just a call, which a bare number could still follow.
-        is_bare_call = count == 1 and opening.is_empty()
-        expect_quoted(text, if is_bare_call and rest.contains("two") { some("two") } else { none })
-      }
+  for wides in paragraphs_of_wides(count) {
+    for rest in after_wides {
+      // "1 wide" alone is just a call, which a bare number could still follow.
+      is_bare_call = ways_to_write_wides(1).has(wides)
+      expected = if is_bare_call and rest.contains("two") { some("two") } else { none }
+      expect_quoted("{wides}{rest}", expected)
     }
   }
 }

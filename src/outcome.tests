@@ -1,4 +1,10 @@
+import ./samples { england_australia, expect_card, played }
+
 const batters = [Batter { name: "Zak Crawley" }, Batter { name: "Ben Duckett" }]
+
+fn outcome_of(text: Str) -> Outcome {
+  read(text, batters, ["Steve Smith"]) else panic("{text} starts with an outcome")
+}
 
 fn mark(text: Str) -> Text {
   if read(text, batters) is some(found) { found.ball.mark() } else { "prose" }
@@ -263,4 +269,98 @@ test "only the part just before a question mark is in doubt" {
   expect_marks("nb+4", ["No ball, four, leg byes? No", "No ball, four! Was it?"])
   expect_marks("nb+1", ["No ball, 1 run out? No", "No ball, single to cover?"])
   expect_marks("1+W", ["Single, run out! Why did he go?", "Single, run out by Smith? It is"])
+}
+
+test "runs off a no-ball or a wide count when more words follow" {
+  expect_card(
+    "No ball, single to cover|dot",
+    ["Zak Crawley not out 1 1 0 0", "Extras (nb 1) 1", "Total (0 wickets, 0.1 overs) 2"],
+    striker: "Ben Duckett",
+  )
+  expect_card(
+    "No ball, four runs to Crawley",
+    ["Zak Crawley not out 4 1 1 0", "Total (0 wickets, 0.0 overs) 5"],
+    striker: "Zak Crawley",
+  )
+  expect_card(
+    "Wide, 2 runs as it beats the keeper",
+    ["Extras (w 3) 3", "Total (0 wickets, 0.0 overs) 3"],
+    striker: "Zak Crawley",
+  )
+  expect_card(
+    "No ball, leg bye off the hip",
+    ["Extras (lb 1, nb 1) 2", "Total (0 wickets, 0.0 overs) 2"],
+    striker: "Ben Duckett",
+  )
+  expect_card(
+    "No ball, 1 run out by Smith",
+    ["Zak Crawley run out (Steve Smith) 1 1 0 0", "Total (1 wicket, 0.0 overs) 2"],
+    striker: "Ben Duckett",
+  )
+}
+
+test "a question isn't scored as a decision" {
+  expect_card(
+    "Single, run out? No, he's home",
+    ["Total (0 wickets, 0.1 overs) 1"],
+    striker: "Ben Duckett",
+  )
+  expect_card(
+    "Four, no ball? No, he's fine",
+    ["Total (0 wickets, 0.1 overs) 4"],
+    striker: "Zak Crawley",
+  )
+  expect_card(
+    "No ball, single? No, they stay put",
+    ["Total (0 wickets, 0.0 overs) 1"],
+    striker: "Zak Crawley",
+  )
+}
+
+test "a number of wides is the ball's total" {
+  (text, extras, runs, striker): (Text, Int, Int, Str) = each([
+    ("Wide! Five wides", 5, 0, "Zak Crawley"),
+    ("Wide five wides", 5, 0, "Zak Crawley"),
+    ("Wide, 5 wides, over the keeper", 5, 0, "Zak Crawley"),
+    ("Wide, five wides in this spell", 1, 0, "Zak Crawley"),
+    ("Wide, four", 5, 0, "Zak Crawley"),
+    ("2 wd", 2, 0, "Ben Duckett"),
+    ("2 wide, down leg", 2, 0, "Ben Duckett"),
+    ("Wide, 2 wides", 2, 0, "Ben Duckett"),
+    ("2 wide of cover", 0, 2, "Zak Crawley"),
+    ("Two, wide of cover", 0, 2, "Zak Crawley"),
+  ])
+  scored = played(text, england_australia)
+  innings = scored.current.innings
+  expect (innings.extras.total(), innings.batters[0].runs) == (extras, runs)
+  expect innings.legal_balls == if extras == 0 { 1 } else { 0 }
+  expect scored.crease().striker == striker
+}
+
+fn ways_to_write_wides(count: Int) -> List<Text> {
+  word = scanner.number_words[count]
+  ["{count} wides", "{word} WIDES", "{count} wd", "{word} wd", "{count} Wide"]
+}
+
+const wide_calls = ["Wide", "wides", "WD", "Wide ball", "1 wide"]
+const links = [", ", "! ", ". ", " - ", " and "]
+
+// Each way to open a paragraph with `count` wides, with or without the call before them.
+fn paragraphs_of_wides(count: Int) -> List<Text> {
+  starts: List<Text> =
+    [""] + wide_calls.flat_map(call => (links[..] + [" ", " + "]).map(link => "{call}{link}"))
+  starts.flat_map(opening => ways_to_write_wides(count).map(wides => "{opening}{wides}"))
+}
+
+const after_wides = ["", " ", "!", ", over the keeper", " - two men chase"]
+
+test "however a number of wides is written, the ball scores that many" {
+  count = each(1..=9)
+  ball = Delivery { call: :wide, runs: Runs(count - 1) }
+  for wides in paragraphs_of_wides(count) {
+    for rest in after_wides {
+      text = "{wides}{rest}"
+      expect (text, outcome_of(text).ball) == (text, ball)
+    }
+  }
 }

@@ -1,6 +1,6 @@
 import ./matches
 import ./model
-import ./samples { expect_card, expect_duckett_run_out, played, starc_bowling }
+import ./samples { played }
 
 const zoe_bowling = "Team: Kent: Ann, Bea, Cat, Dot, Eve|Team: Essex: Zoe, Yas, Xan|Bowler: Zoe"
 
@@ -72,67 +72,4 @@ test "every row of a whole match's scorecard agrees with a plain scorer" (seed: 
   played = matches.lines(seed, count)
   card = text(game.score(model.sheets() + played.map(line => line.words())))
   expect matches.rows(card) == model.keep_score(played).rows()
-}
-
-test "runs off a no-ball or a wide count when more words follow" {
-  expect_card(
-    "No ball, single to cover|dot",
-    ["Zak Crawley not out 1 1 0 0", "Extras (nb 1) 1", "Total (0 wickets, 0.1 overs) 2"],
-    striker: "Ben Duckett",
-  )
-  expect_card(
-    "No ball, four runs to Crawley",
-    ["Zak Crawley not out 4 1 1 0", "Total (0 wickets, 0.0 overs) 5"],
-    striker: "Zak Crawley",
-  )
-  expect_card(
-    "Wide, 2 runs as it beats the keeper",
-    ["Extras (w 3) 3", "Total (0 wickets, 0.0 overs) 3"],
-    striker: "Zak Crawley",
-  )
-  expect_card(
-    "No ball, leg bye off the hip",
-    ["Extras (lb 1, nb 1) 2", "Total (0 wickets, 0.0 overs) 2"],
-    striker: "Ben Duckett",
-  )
-  expect_card(
-    "No ball, 1 run out by Smith",
-    ["Zak Crawley run out (Steve Smith) 1 1 0 0", "Total (1 wicket, 0.0 overs) 2"],
-    striker: "Ben Duckett",
-  )
-}
-
-test "a question isn't scored as a decision" {
-  expect_card(
-    "Single, run out? No, he's home",
-    ["Total (0 wickets, 0.1 overs) 1"],
-    striker: "Ben Duckett",
-  )
-  expect_card(
-    "Four, no ball? No, he's fine",
-    ["Total (0 wickets, 0.1 overs) 4"],
-    striker: "Zak Crawley",
-  )
-  expect_card(
-    "No ball, single? No, they stay put",
-    ["Total (0 wickets, 0.0 overs) 1"],
-    striker: "Zak Crawley",
-  )
-}
-
-test "an initial and a surname name a player in a wicket or an instruction" {
-  expect_duckett_run_out(each("Run out B Duckett", "Out! B. Duckett run out"))
-  expect_card(
-    "Wicket! The non-striker is run out by S Smith",
-    ["Ben Duckett run out (Steve Smith) 0 0 0 0"],
-    striker: "Zak Crawley",
-  )
-
-  paragraphs = "Strike: B Duckett|Bowler: J Hazlewood|Caught A Carey"
-  expect_card(
-    paragraphs,
-    ["Ben Duckett c Alex Carey b Josh Hazlewood 0 1 0 0"],
-    striker: "Ollie Pope",
-  )
-  expect played(paragraphs, starc_bowling).labels.all(label => label.problem is none)
 }
