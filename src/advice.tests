@@ -1,3 +1,8 @@
+import ./editor { after_keys, all_clear, with_starc_on }
+import ./export
+import ./keys
+import ./samples
+
 // What the paragraph's line has in quotes: the words that weren't counted, and then its examples.
 fn quotes(text: Str) -> List<Text> {
   line = advice(text, outcome_of(text)) else return []
@@ -146,4 +151,52 @@ test "wides that are left as prose get advice that scores that many, alone or in
       }
     }
   }
+}
+
+test "a line says that a bare number wasn't counted, but it's nothing to check" {
+  sheets = "Team: Kent: Ann Abel, Bea Bell\rTeam: Essex: Zoe Zane\rBowler: zane\r"
+  after_keys("{sheets}No ball, four through the covers\r{keys.next_check}").expect_screen([
+    "   0.1 nb     Abel          1/0 │ No ball, four through the covers",
+    `│ "four" wasn't counted. To count it, write`,
+    `"four!"`,
+    all_clear,
+  ])
+
+  screen = after_keys("{sheets}No ball, four! Through the covers\r").screen()
+  expect screen.contains("Kent 5/0") and not screen.contains("counted")
+}
+
+test "a line quotes words that may have been meant as the outcome, and is nothing to check" {
+  (paragraph, score, words) = each([
+    ("Bowled him! No ball!", "0/1", "No ball"),
+    ("Stumped, wide!", "0/1", "wide"),
+    ("Four, wides!", "4/0", "wides"),
+    ("Leg byes, two runs, off the pad", "1/0", "two runs"),
+    ("Byes, four", "1/0", "four"),
+    ("Run out, 1 run", "0/1", "1 run"),
+    ("Single, out!", "1/0", "out"),
+  ])
+  with_starc_on("{paragraph}\r{keys.next_check}").expect_screen([
+    "England {score}   0.1 overs",
+    "│ {paragraph}\n{" ".repeat(32)}│ \"{words}\" wasn't counted. ",
+    all_clear,
+  ])
+
+  exported = export.text(samples.written(paragraph))
+  expect not exported.contains("counted") and not exported.contains("[Check")
+}
+
+test "there's no line for words that agree with the ball, or that don't stand alone" {
+  paragraph = each(
+    "Four! Short, wide, and cut away. Four!",
+    "Dot, wide of off stump",
+    "Single, out? No",
+    "Dot, lbw appeal. Not out.",
+    "Wide, down leg. Wide!",
+    "Caught Smith, no ball!",
+    "No ball, four! Five runs.",
+    "Bowled him! Out!",
+  )
+  screen = with_starc_on("{paragraph}\r").screen()
+  expect screen.contains(paragraph) and not screen.contains("counted")
 }

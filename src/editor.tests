@@ -9,6 +9,9 @@ import ./samples { england_australia, starc_bowling }
 import ./scorecard
 import ./view
 
+// What Ctrl-N says when there's nothing to go to.
+pub const all_clear = "Nothing needs checking."
+
 // Runs the view with no terminal. `frame` is what it drew last.
 pub type Desk { state: view.State, session: ui.Session, pub readonly frame: Frame }
 

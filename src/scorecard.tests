@@ -69,7 +69,7 @@ test "the printed card agrees with a plain scorer, and adds up" (balls: List<mod
 }
 
 test "every row of a whole match's scorecard agrees with a plain scorer" (seed: u64, count: u8) {
-  played = matches.lines(seed, count)
-  card = text(game.score(model.sheets() + played.map(line => line.words())))
-  expect matches.rows(card) == model.keep_score(played).rows()
+  made = matches.lines(seed, count)
+  card = text(game.score(model.sheets() + made.map(line => line.words())))
+  expect matches.rows(card) == model.keep_score(made).rows()
 }

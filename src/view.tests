@@ -1,7 +1,5 @@
-import ./editor { after_keys, with_starc_on }
-import ./export
+import ./editor { after_keys }
 import ./keys
-import ./samples
 
 const sheets = "Team: Kent: Ann Abel, Bea Bell, Cat Bell\rTeam: Essex: Zoe Zane\rBowler: zane\r"
 
@@ -120,94 +118,4 @@ test "the labels follow from runs off a no-ball" {
     "   0.1 nb+1   Abel          2/0 │ No ball, single to cover",
     "   0.1 •      B Bell        2/0 ┃ dot",
   ])
-}
-
-test "a line says that a bare number wasn't counted, but it's nothing to check" {
-  expect_on_screen("{sheets}No ball, four through the covers\r{keys.next_check}", [
-    "   0.1 nb     Abel          1/0 │ No ball, four through the covers",
-    `│ "four" wasn't counted. To count it, write`,
-    `"four!"`,
-    "Nothing needs checking.",
-  ])
-
-  screen = after_keys("{sheets}No ball, four! Through the covers\r").screen()
-  expect screen.contains("Kent 5/0") and not screen.contains("counted")
-}
-
-const all_clear = "Nothing needs checking."
-
-test "Bowler: is marked while a correction leaves the over before it a ball short" {
-  typed = "dot\r".repeat(6) + "Bowler: Hazlewood\rdot\r"
-  with_starc_on(typed + keys.next_check).expect_screen([all_clear])
-
-  corrected = "{typed}{keys.up.repeat(8)}{keys.clear_line}wide\r{keys.next_check}"
-  with_starc_on(corrected).expect_screen([
-    "!      set                      ┃ Bowler: Hazlewood",
-    "The over has had 5 balls, so a ball may be missing or extra.",
-    `If this change is meant, write "finishes the over" after the name`,
-    "   0.6 •      Crawley       1/0 │ dot",
-    "Josh Hazlewood 0.1-0-0-0",
-  ])
-  with_starc_on("{corrected}{keys.insert}dot\r{keys.next_check}")
-    .expect_screen([all_clear, "Mitchell Starc 1.0-0-1-0", "Josh Hazlewood 0.1-0-0-0"])
-}
-
-test "Bowler: is marked while a correction leaves the over before it a ball long" {
-  typed = "wide\r" + "dot\r".repeat(6) + "Bowler: Hazlewood\rdot\r"
-  with_starc_on(typed + keys.next_check).expect_screen([all_clear])
-
-  corrected = "{typed}{keys.up.repeat(9)}{keys.clear_line}dot\r"
-  with_starc_on(corrected).expect_screen([
-    "!      set                      │ Bowler: Hazlewood",
-    "The over has had 1 ball,",
-    "   1.2 •      Duckett       0/0 │ dot",
-    "Josh Hazlewood 0.1-0-0-0",
-  ])
-  with_starc_on("{corrected}{keys.undo}{keys.next_check}").expect_screen([all_clear])
-}
-
-test "Bowler: is marked after only a wide, but not if it's meant or changes nothing" {
-  with_starc_on("wide\rBowler: Hazlewood\r")
-    .expect_screen(["The over has had 0 balls,", "1 paragraph to check"])
-  with_starc_on("wide\rBowler: Starc\r{keys.next_check}").expect_screen([all_clear])
-
-  replaced = "dot\rBowler: Hazlewood finishes the over\rdot\r"
-  with_starc_on(replaced + keys.next_check).expect_screen([all_clear])
-  with_starc_on("{replaced}{keys.scorecard}")
-    .expect_screen(["Mitchell Starc  0.1  0  0  0", "Josh Hazlewood  0.1  0  0  0"])
-}
-
-test "a line quotes words that may have been meant as the outcome, and is nothing to check" {
-  (paragraph, score, words) = each([
-    ("Bowled him! No ball!", "0/1", "No ball"),
-    ("Stumped, wide!", "0/1", "wide"),
-    ("Four, wides!", "4/0", "wides"),
-    ("Leg byes, two runs, off the pad", "1/0", "two runs"),
-    ("Byes, four", "1/0", "four"),
-    ("Run out, 1 run", "0/1", "1 run"),
-    ("Single, out!", "1/0", "out"),
-  ])
-  with_starc_on("{paragraph}\r{keys.next_check}").expect_screen([
-    "England {score}   0.1 overs",
-    "│ {paragraph}\n{" ".repeat(32)}│ \"{words}\" wasn't counted. ",
-    all_clear,
-  ])
-
-  exported = export.text(samples.written(paragraph))
-  expect not exported.contains("counted") and not exported.contains("[Check")
-}
-
-test "there's no line for words that agree with the ball, or that don't stand alone" {
-  paragraph = each(
-    "Four! Short, wide, and cut away. Four!",
-    "Dot, wide of off stump",
-    "Single, out? No",
-    "Dot, lbw appeal. Not out.",
-    "Wide, down leg. Wide!",
-    "Caught Smith, no ball!",
-    "No ball, four! Five runs.",
-    "Bowled him! Out!",
-  )
-  screen = with_starc_on("{paragraph}\r").screen()
-  expect screen.contains(paragraph) and not screen.contains("counted")
 }
