@@ -8,6 +8,125 @@ import ./samples {
 }
 import ./scorecard
 
+test "a player is found by any part of their name" {
+  expect leading(" starc, from the Pavilion End", players) == :found(0)
+  expect leading("Mitchell Starc Root", players) == :found(0)
+  expect leading("de Kock", players) == :found(4) and leading("o’keefe", players) == :found(6)
+  expect leading("NÚÑEZ", players) == :found(7)
+  expect leading("India", ["India A", "India"]) == :found(1)
+    and leading("b", ["A", "B"]) == :found(1)
+}
+
+test "a name that fits two players or none finds nobody" {
+  expect leading("Ben", players) == :ambiguous and leading("Mitchell", players) == :ambiguous
+  for text in ["", "Star", "a beauty", "Quinton Jones", "then Starc"] {
+    expect leading(text, players) == :missing
+  }
+}
+
+test "what follows punctuation has no bearing on whom the words before it name" {
+  for word in each(lookalikes).words() {
+    for next in lookalikes.flat_map(player => player.words().list()) {
+      for mark in [", ", ",", ". ", ".", "! ", "? ", ": ", " - ", "—", " ("] {
+        // An initial may have a full stop.
+        if word.size == 1 and mark[0] == '.' { continue }
+        text = "{word}{mark}{next}"
+        expect (text, leading(text, lookalikes), size_at_start(text, lookalikes))
+          == (text, leading(word, lookalikes), size_at_start(word, lookalikes))
+      }
+    }
+  }
+}
+
+test "no surname or full name of several words is taken for an opponent's" {
+  name = each(lookalikes)
+  opponents = lookalikes.filter(other => other != name)
+  for written in [name, surname(name)] {
+    if not written.contains(" ") { continue }
+    text = "{written} hits the stumps"
+    expect (text, leading(text, opponents, [name])) == (text, Lookup.missing)
+    expect (text, leading(text, [name], opponents)) == (text, Lookup.found(0))
+  }
+}
+
+test "a name is whole however its initials and hyphens are written" {
+  sheet: List<Text> = ["M S Dhoni", "A. B. de Villiers", "Inzamam ul Haq", "Sam St. John"]
+  (text, player) = each([
+    ("M.S. Dhoni", 0),
+    ("A.B. de Villiers", 1),
+    ("A B de Villiers", 1),
+    ("Inzamam-ul-Haq", 2),
+    ("Inzamam\u{a0}ul Haq", 2),
+    ("St. John", 3),
+    ("Sam  St John", 3),
+  ])
+  expect leading(text, sheet) == :found(player) and size_at_start(text, sheet) == text.size
+}
+
+// Each is a first name and a surname. They share initials, surnames and parts of surnames.
+const namesakes = [
+  ("Sam", "Brunt"),
+  ("Sue", "Sciver-Brunt"),
+  ("Nat", "Sciver-Brunt"),
+  ("Sal Jane", "Brunt"),
+  ("Sid", "O'Keefe"),
+  ("Oliver", "Keefe"),
+  ("SJ", "de Kock"),
+  ("Émile", "de Kock"),
+  ("Ed", "de Kock"),
+]
+
+test "a capital and a surname name just the players who have that initial and that surname" {
+  sheet = [each(namesakes), each(namesakes)]
+  if sheet[0] == sheet[1] { return }
+  listed = sheet.map(((first, last)) => "{first} {last}")
+  for (_, last) in sheet {
+    for initial in ["S", "N", "J", "O", "E", "É", "E\u{301}"] {
+      fits = sheet.map(((first, name)) => name == last and first.starts_with(unicode.nfc(initial)))
+      expected: Lookup = match fits {
+        [true, true] => :ambiguous
+        [true, false] => :found(0)
+        [false, true] => :found(1)
+        else => :missing
+      }
+
+      // "O Keefe" also spells O'Keefe.
+      if initial == "O" and last.ends_with("Keefe") { continue }
+      for gap in [" ", ". ", ".", "  "] {
+        for name in ["{initial}{gap}{last}", "{initial}{gap}{unicode.upper(last)}"] {
+          text = "{name} At last"
+          expect (text, listed, leading(text, listed)) == (text, listed, expected)
+          expect size_at_start(text, listed) == if fits.has(true) { some(name.size) } else { none }
+        }
+      }
+    }
+  }
+}
+
+test "an initial has to be a capital, and only a full stop may follow it" {
+  for text in ["b Duckett", "B, Duckett", "B-Duckett", "B'Duckett", "B", "B Ben", "Be Duckett"] {
+    expect (text, leading(text, players)) == (text, Lookup.missing)
+  }
+
+  expect leading("O'Keefe", ["Oliver Keefe"]) == :missing
+}
+
+test "a name as the sheet has it comes before another's initial" {
+  expect leading("A Smith", ["Alex Smith", "A Smith"]) == :found(1)
+  expect leading("F Du Plessis", ["Faf Du Plessis"]) == :found(0)
+  expect leading("M Dhoni", ["M S Dhoni"]) == :found(0)
+}
+
+test "only middle words can be left out, and two players can share what's left" {
+  sheet: List<Text> = ["Ann Bea Cat Dean", "A B Short", "Mohammad Ali Khan", "Mohammad Asif Khan"]
+  for text in ["Ann Cat", "Ann Cat Bea Dean", "Ann Eve Dean", "a short single"] {
+    expect (text, leading(text, sheet)) == (text, Lookup.missing)
+  }
+
+  expect leading("Mohammad Khan", sheet) == :ambiguous
+  expect size_at_start("Mitchell. Starc", ["Mitchell A. Starc"]) == "Mitchell".size
+}
+
 // What the last paragraph did, or else its mark.
 fn line_under(paragraphs: [Text]) -> Text {
   label = copy game.score(paragraphs).labels[paragraphs.size - 1]
