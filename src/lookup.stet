@@ -15,40 +15,47 @@ pub fn leading(
   is_person: Bool = true,
 ) -> Lookup {
   typed = words(text)
-  var best = Lookup.missing, best_rank = (0, false)
+  var best = Lookup.missing, best_fit = Fit { words: 0, is_whole: false }
   for player, name in players {
-    rank = Name(name).rank(text, typed, is_person, opponents)
-    if rank.0 == 0 { continue }
-    if rank > best_rank {
-      (best, best_rank) = (:found(player), rank)
-    } else if rank == best_rank {
+    fit = Name(name).fit(text, typed, is_person, opponents)
+    if fit.words == 0 { continue }
+    if fit > best_fit {
+      (best, best_fit) = (:found(player), fit)
+    } else if fit == best_fit {
       best = :ambiguous
     }
   }
 
-  is_opponent = 0 < best_rank.0 < typed.size
-    and opponents.any(name => Name(name).rank(text, typed, is_person, players).0 > best_rank.0)
+  is_opponent = 0 < best_fit.words < typed.size
+    and opponents.any(
+      name => Name(name).fit(text, typed, is_person, players).words > best_fit.words
+    )
 
   if is_opponent { :missing } else { best }
 }
 
-// How many words at the start of `typed` fit the name, and whether they spell out all of it.
-fn Name.rank(self, text: Str, typed: [Word], is_person: Bool, opponents: [Text]) -> (Int, Bool) {
-  size = @leading_size(text, typed)
-  shortened = if is_person { @shortened_size(text, typed, opponents) } else { 0 }
-  (max(size, shortened), size == @parts.size)
+// How many words at the start of a text fit a name, and whether they spell out all of it. Fits are
+// compared by those, in that order.
+data Fit { words: Size, is_whole: Bool }
+
+Fit is Ordered
+
+fn Name.fit(self, text: Str, typed: [Word], is_person: Bool, opponents: [Text]) -> Fit {
+  count = @leading_words(text, typed)
+  shortened = if is_person { @shortened_words(text, typed, opponents) } else { 0 }
+  Fit { words: max(count, shortened), is_whole: count == @parts.size }
 }
 
 // Returns the size in bytes of the longest name, or part of one, that's at the very start of
 // `text`.
-pub fn size_at_start(text: Str, players: [Text], opponents: [Text] = []) -> Size? {
+pub fn bytes_at_start(text: Str, players: [Text], opponents: [Text] = []) -> Size? {
   typed = words(text)
   if typed.first()?.start != some(0) { return none }
   var longest: Size = 0
   for name in players {
     whole = Name(name)
-    longest = max(longest, whole.shortened_size(text, typed, opponents))
-    for from in 0..whole.parts.size { longest = max(longest, whole.size_from(from, text, typed)) }
+    longest = max(longest, whole.shortened_words(text, typed, opponents))
+    for from in 0..whole.parts.size { longest = max(longest, whole.words_from(from, text, typed)) }
   }
 
   typed[..longest].last()?.end
@@ -73,17 +80,18 @@ pub fn looks_like_name(text: Str) -> Bool {
   false
 }
 
-fn Name.leading_size(self, text: Str, typed: [Word]) -> Size {
+// How many words at the start of `typed` spell out the name from any of its parts, or else 0.
+fn Name.leading_words(self, text: Str, typed: [Word]) -> Size {
   for from in 0..@parts.size {
-    size = @size_from(from, text, typed)
-    if size == 0 { continue }
+    count = @words_from(from, text, typed)
+    if count == 0 { continue }
 
     // "Mitchell Marsh" doesn't name Mitchell Starc.
-    is_another = from + size < @parts.size
-      and size < typed.size
-      and runs_on(text, typed, size)
-      and typed[size].is_capitalized(text)
-    if not is_another { return size }
+    is_another = from + count < @parts.size
+      and count < typed.size
+      and runs_on(text, typed, count)
+      and typed[count].is_capitalized(text)
+    if not is_another { return count }
   }
 
   0
@@ -91,58 +99,58 @@ fn Name.leading_size(self, text: Str, typed: [Word]) -> Size {
 
 // How many words at the start of `typed` spell out the name from its part `from`. That's 0 if they
 // aren't enough to identify it.
-fn Name.size_from(self, from: Size, text: Str, typed: [Word]) -> Size {
+fn Name.words_from(self, from: Size, text: Str, typed: [Word]) -> Size {
   shared = shared_words(typed, @parts[from..])
-  var size = min(shared, 1)
-  while size < shared
-      and (runs_on(text, typed, size)
-        or stands_for(gap_before(text, typed, size), gap_before(@text, @parts, from + size))) {
-    size += 1
+  var count = min(shared, 1)
+  while count < shared
+      and (runs_on(text, typed, count)
+        or stands_for(gap_before(text, typed, count), gap_before(@text, @parts, from + count))) {
+    count += 1
   }
 
-  if typed[..size].any(word => word.identifies(@parts)) { size } else { 0 }
+  if typed[..count].any(word => word.identifies(@parts)) { count } else { 0 }
 }
 
 // How many words at the start of `typed` are a short form of a person's name, or else 0.
-fn Name.shortened_size(self, text: Str, typed: [Word], opponents: [Text]) -> Size {
-  size = @size_without_middle(text, typed)
-  is_taken = size > 0 and opponents.any(name => {
+fn Name.shortened_words(self, text: Str, typed: [Word], opponents: [Text]) -> Size {
+  count = @words_without_middle(text, typed)
+  is_taken = count > 0 and opponents.any(name => {
     other = Name(name)
-    other.parts.size == size and other.size_from(0, text, typed) == size
+    other.parts.size == count and other.words_from(0, text, typed) == count
   })
 
-  max(@size_with_initial(text, typed), if is_taken { 0 } else { size })
+  max(@words_with_initial(text, typed), if is_taken { 0 } else { count })
 }
 
 // How many words at the start of `typed` are the name's first word, any of its middle words in
 // order, and its last word, or else 0.
-fn Name.size_without_middle(self, text: Str, typed: [Word]) -> Size {
+fn Name.words_without_middle(self, text: Str, typed: [Word]) -> Size {
   if @parts.size < 3 or shared_words(typed, @parts) == 0 { return 0 }
   if not (typed[0].identifies(@parts) or typed[0].is_capitalized(text)) { return 0 }
 
-  var size: Size = 0, next: Size = 1
+  var count: Size = 0, next: Size = 1
   for at in 1..min(typed.size, @parts.size) {
     skipped = @parts[next..].find_where(part => part.key == typed[at].key) else break
     has_own_gap =
       skipped == 0 and stands_for(gap_before(text, typed, at), gap_before(@text, @parts, next))
     if not (runs_on(text, typed, at) or has_own_gap) { break }
-    if typed[at].key == @parts[@parts.size - 1].key { size = at + 1 }
+    if typed[at].key == @parts[@parts.size - 1].key { count = at + 1 }
     next += skipped + 1
   }
 
-  size
+  count
 }
 
 // How many words at the start of `typed` are the name's first initial and its surname, or else 0.
-fn Name.size_with_initial(self, text: Str, typed: [Word]) -> Size {
+fn Name.words_with_initial(self, text: Str, typed: [Word]) -> Size {
   if @parts.is_empty() or not starts_with_initial(text, typed) { return 0 }
   if typed[0].key != unicode.first_graphemes(@parts[0].key, 1) { return 0 }
 
   // A surname can start earlier than `surname` can tell, as in "Faf Du Plessis".
   least = words(surname(@text)).size
   for from in 1..@parts.size {
-    size = @parts.size - from
-    if size >= least and @size_from(from, text, typed[1..]) == size { return size + 1 }
+    count = @parts.size - from
+    if count >= least and @words_from(from, text, typed[1..]) == count { return count + 1 }
   }
 
   0

@@ -31,8 +31,8 @@ test "what follows punctuation has no bearing on whom the words before it name" 
         // An initial may have a full stop.
         if word.size == 1 and mark[0] == '.' { continue }
         text = "{word}{mark}{next}"
-        expect (text, leading(text, lookalikes), size_at_start(text, lookalikes))
-          == (text, leading(word, lookalikes), size_at_start(word, lookalikes))
+        expect (text, leading(text, lookalikes), bytes_at_start(text, lookalikes))
+          == (text, leading(word, lookalikes), bytes_at_start(word, lookalikes))
       }
     }
   }
@@ -60,7 +60,7 @@ test "a name is whole however its initials and hyphens are written" {
     ("St. John", 3),
     ("Sam  St John", 3),
   ])
-  expect leading(text, sheet) == :found(player) and size_at_start(text, sheet) == text.size
+  expect leading(text, sheet) == :found(player) and bytes_at_start(text, sheet) == text.size
 }
 
 // Each is a first name and a surname. They share initials, surnames and parts of surnames.
@@ -96,7 +96,7 @@ test "a capital and a surname name just the players who have that initial and th
         for name in ["{initial}{gap}{last}", "{initial}{gap}{unicode.upper(last)}"] {
           text = "{name} At last"
           expect (text, listed, leading(text, listed)) == (text, listed, expected)
-          expect size_at_start(text, listed) == if fits.has(true) { some(name.size) } else { none }
+          expect bytes_at_start(text, listed) == if fits.has(true) { some(name.size) } else { none }
         }
       }
     }
@@ -124,7 +124,7 @@ test "only middle words can be left out, and two players can share what's left" 
   }
 
   expect leading("Mohammad Khan", sheet) == :ambiguous
-  expect size_at_start("Mitchell. Starc", ["Mitchell A. Starc"]) == "Mitchell".size
+  expect bytes_at_start("Mitchell. Starc", ["Mitchell A. Starc"]) == "Mitchell".size
 }
 
 // What the last paragraph did, or else its mark.

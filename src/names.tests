@@ -14,7 +14,7 @@ const lookalikes: List<Text> = players + [
 
 test "any text can be searched for any name" (text: Text, name: Text) {
   _ = leading(text, [name])
-  _ = size_at_start(text, [name])
+  _ = bytes_at_start(text, [name])
   _ = complete(text, [name])
   for span in mentions("{text} Joe {name}", ["Joe {name}"], [text]) { expect span.start < span.end }
 }

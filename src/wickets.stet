@@ -86,7 +86,7 @@ fn named_way_out(text: Str, at: Size, players: Players) -> HowOut? {
   start = skip_spaces(text, at)
   role_end = non_striker(text, start)
   end = role_end
-    else (start + try names.size_at_start(text[start..], players.batting(), players.fielders))
+    else (start + try names.bytes_at_start(text[start..], players.batting(), players.fielders))
   how = try way_out(text, phrase(text, end, "is") else end)
   if role_end is not none and how.method is not :run_out { return none }
   HowOut { ..how, batter: Span { start, end } }
@@ -110,7 +110,7 @@ fn is_before_name(text: Str, at: Size, players: Players, in_small_letters: Playe
   // What's left starts in all capitals or in small letters. Either could be prose, as in "RUN OUT
   // CHANCE MISSED" or "run out will have to wait", so it has to be a player's name.
   known = if has_capital { players.on_sheets() } else { in_small_letters.everyone() }
-  size = names.size_at_start(rest, known) else return false
+  size = names.bytes_at_start(rest, known) else return false
   if phrase(text, start + size, "by") is not none { return true }
   if has_capital { return names.leading(rest, known) is not :missing }
 
@@ -140,7 +140,7 @@ fn next_slot(text: Str, at: Size, known: [Text], follows_run_out: Bool = false) 
   start = skip_spaces(text, by_end else skip_link(text, at))
   role_end = phrase(text, start, "non striker")
     else if follows_run_out { non_striker(text, at) } else { none }
-  end = role_end else names.size_at_start(text[start..], known).map(size => start + size) else at
+  end = role_end else names.bytes_at_start(text[start..], known).map(size => start + size) else at
   Slot { start, end, is_after_by: by_end is not none, is_non_striker: role_end is not none }
 }
 
