@@ -39,35 +39,48 @@ pub fn complete(before_cursor: Str, players: [Text]) -> Completions {
   Completions { start, choices }
 }
 
+// `matched` words of a name had been typed before its `ending`.
+data Continuation { matched: Size, ending: Ending }
+
 // The rest of each name that `head` breaks off, if its next word starts with `key`. Those that
 // match more words come first, so that "Sarah Jane S" is Sarah Jane Stone before it's Mary Jane
 // Smith.
 fn continuations(head: Str, key: Str, players: [Text]) -> List<Ending> {
-  backward = words(head).reversed()
-  last = backward.first() else return []
-  var found = List<(Size, Ending)>()
-  for name in players {
-    parts = words(name)
-    for next in 1..parts.size {
-      matched = shared_words(backward, parts[..next].reversed())
-      if matched > 0
-          and parts[next].key.starts_with(key)
-          and stands_for(head[last.end..], gap_before(name, parts, next)) {
-        cut = parts[next].start
-        var ending = Ending { start: head.size, rest: name[cut..] }
-        for back, word in backward[..matched] {
-          gap = head[word.end..ending.start]
-          if unicode.trim(gap) != gap or not stands_for(gap, gap_before(name, parts, next - back)) {
-            break
-          }
-
-          (ending.start, ending.joined) = (word.start, name[parts[next - back - 1].start..cut])
-        }
-
-        found.push((matched, ending))
-      }
+  typed = words(head)
+  if typed.is_empty() { return [] }
+  var found = List<Continuation>()
+  for player in players {
+    name = Name(player)
+    for next in 1..name.parts.size {
+      if not name.parts[next].key.starts_with(key) { continue }
+      matched = name.words_before(next, head, typed)
+      if matched == 0 { continue }
+      ending = name.respelled_ending(next, head, typed.last_items(matched))
+      found.push(Continuation { matched, ending })
     }
   }
 
-  found.sorted_by(((matched, _)) => -matched).map(((_, ending)) => ending)
+  found.sorted_by(each => -each.matched).map(each => each.ending)
+}
+
+// How many words at the end of `head` are those before the name's part `next`. That's 0 if
+// punctuation has broken the name off since.
+fn Name.words_before(self, next: Size, head: Str, typed: [Word]) -> Size {
+  count = shared_words(typed.last_items(next).reversed(), @parts[..next].reversed())
+  gap = head[typed[typed.size - 1].end..]
+  if count > 0 and stands_for(gap, gap_before(@text, @parts, next)) { count } else { 0 }
+}
+
+// The name from its part `next`. That takes in, as the sheet spells them, any of the `matched`
+// words of `head` that are joined to it with no space.
+fn Name.respelled_ending(self, next: Size, head: Str, matched: [Word]) -> Ending {
+  var start = head.size, from = next
+  for word in reverse matched {
+    gap = head[word.end..start]
+    if unicode.trim(gap) != gap or not stands_for(gap, gap_before(@text, @parts, from)) { break }
+    (start, from) = (word.start, from - 1)
+  }
+
+  cut = @parts[next].start
+  Ending { start, joined: @text[@parts[from].start..cut], rest: @text[cut..] }
 }
