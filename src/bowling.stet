@@ -9,25 +9,24 @@ const second_stand_in = "Bowler 2"
 
 pub data Figures { balls: Size = 0, maidens: Size = 0, runs: Size = 0, wickets: Size = 0 }
 
+// The over in progress: who has bowled any of it, and whether a run has been charged to them.
+data Over { bowlers: List<Text> = [], has_runs: Bool = false }
+
 // A bowler stays on at their end, for every second over, until another is put on there.
 pub type Bowling {
   // These are in the order that the bowlers first bowled.
   pub readonly figures: Map<Text, Figures> = Map(),
   pub readonly bowler: Text = first_stand_in,
   pub readonly other_end: Text = second_stand_in,
-  // Who bowled the last ball, and how many in a row they've bowled in this over for no run.
-  last_bowler: Text = "",
-  scoreless_balls: Size = 0,
-  has_given_runs: Bool = false,
-  // How many overs each bowler has had any part in, and who has had a part in this one.
+  over: Over = Over {},
+  // How many overs each bowler has had any part in.
   overs_begun: Map<Text, Size> = Map(),
-  in_this_over: List<Text> = [],
 }
 
 pub fn Bowling.new() -> Bowling { Bowling {} }
 
 // An over has begun once it has had any delivery, even a wide.
-pub fn Bowling.is_mid_over(self) -> Bool { @has_given_runs or @scoreless_balls > 0 }
+pub fn Bowling.is_mid_over(self) -> Bool { not @over.bowlers.is_empty() }
 
 pub fn Bowling.put_on(edit self, name: Str) { @bowler = name }
 
@@ -38,29 +37,28 @@ pub fn share(limit: Size) -> Size { limit.ceil_div(5) }
 pub fn Bowling.starts_over_beyond_share(self, limit: Size) -> Bool {
   @bowler != first_stand_in
     and @bowler != second_stand_in
-    and not @in_this_over.has(@bowler)
+    and not @over.bowlers.has(@bowler)
     and (@overs_begun.get(@bowler) else 0) >= share(limit)
 }
 
 pub fn Bowling.record(edit self, ball: Delivery) {
-  if not @in_this_over.has(@bowler) {
-    @in_this_over.push(@bowler)
+  if not @over.bowlers.has(@bowler) {
+    @over.bowlers.push(@bowler)
     @overs_begun.get_or_insert(@bowler, 0) += 1
   }
+
+  if ball.bowler_runs() > 0 { @over.has_runs = true }
 
   edit figures = @figures.get_or_insert(@bowler, Figures {})
   figures.runs += ball.bowler_runs()
   if ball.is_legal() { figures.balls += 1 }
   if ball.wicket is some(wicket) and wicket.method.is_bowlers { figures.wickets += 1 }
-
-  if @bowler != @last_bowler { (@last_bowler, @scoreless_balls) = (@bowler, 0) }
-  if ball.bowler_runs() > 0 { @has_given_runs = true } else { @scoreless_balls += 1 }
-  if @scoreless_balls == balls_per_over and not @has_given_runs { figures.maidens += 1 }
 }
 
-pub fn Bowling.change_ends(edit self) {
+// This comes straight after the over's last ball.
+pub fn Bowling.end_over(edit self) {
+  is_maiden = @over.bowlers.size == 1 and not @over.has_runs
+  if is_maiden { @figures[@bowler].maidens += 1 }
   swap(edit @bowler, edit @other_end)
-  @scoreless_balls = 0
-  @has_given_runs = false
-  @in_this_over.clear()
+  @over = Over {}
 }

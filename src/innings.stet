@@ -178,7 +178,7 @@ pub fn Innings.play(edit self, ball: Delivery) {
   if ball.runs % 2 == 1 { @change_strike() }
   if ball.is_legal() and @legal_balls % balls_per_over == 0 {
     @change_strike()
-    @bowling.change_ends()
+    @bowling.end_over()
   }
 }
 
