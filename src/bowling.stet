@@ -30,6 +30,11 @@ pub fn Bowling.is_mid_over(self) -> Bool { not @over.bowlers.is_empty() }
 
 pub fn Bowling.put_on(edit self, name: Str) { @bowler = name }
 
+// Whether the next delivery starts an over, and its bowler ended the last one.
+pub fn Bowling.starts_second_over_running(self) -> Bool {
+  not @is_mid_over() and @bowler == @other_end
+}
+
 // The overs that a bowler may have of an innings that's limited to `limit`.
 pub fn share(limit: Size) -> Size { limit.ceil_div(5) }
 

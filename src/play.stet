@@ -18,29 +18,30 @@ fn Game.bowl(edit self, text: Str, found: Outcome, edit label: Label) {
   }
 
   @require_play()
-  var ball = found.ball
-  is_saved = @is_free_hit() and ball.wicket?.method != some(:run_out)
-  if is_saved or @is_winning(ball) { ball.wicket = none }
-  if edit ball.wicket is some(wicket) { label.problem = @name_wicket(edit wicket, text, found) }
+  var ball = found.ball, wicket_problem: Text? = none
+  if @is_not_out(ball) { ball.wicket = none }
+  if edit ball.wicket is some(wicket) { wicket_problem = @name_wicket(edit wicket, text, found) }
+  label.problem = @with_bowler_warnings(wicket_problem)
   label.stated = Outcome { ..found, ball }
 
-  if @is_between_overs() { @over.clear() }
-  edit innings = @current.innings
-  if @over.is_empty() and innings.bowling.bowler == innings.bowling.other_end {
-    label.problem = label.problem else "{innings.bowling.bowler} bowled the last over too"
-  }
-
-  if innings.limit is some(limit) and innings.bowling.starts_over_beyond_share(limit) {
-    share = bowling.share(limit).with_noun("over", "overs")
-    warning = "{innings.bowling.bowler} has already had a bowler's share of {share}"
-    label.problem = label.problem.map(problem => "{problem}. {warning}") else warning
-  }
-
-  number = innings.next_ball()
-  innings.play(ball)
-  label.reading = :delivery(number, ball, innings.score())
-  @over.push(ball)
+  number = @current.innings.next_ball()
+  @play(ball)
+  label.reading = :delivery(number, ball, @current.innings.score())
   label.remarks = scorecard.remarks(self, label.crease.bowler)
+}
+
+fn Game.play(edit self, ball: Delivery) {
+  proved require not @standing().is_closed()
+  proved require ball.wicket is none or not @standing().reaches_target(ball.team_runs())
+
+  if @is_between_overs() { @over.clear() }
+  @over.push(ball)
+  @current.innings.play(ball)
+}
+
+// Only a run out falls to a free hit, and no wicket falls once the winning runs are scored.
+fn Game.is_not_out(self, ball: Delivery) -> Bool {
+  (@is_free_hit() and ball.wicket?.method != some(:run_out)) or @is_winning(ball)
 }
 
 fn Game.is_winning(self, ball: Delivery) -> Bool {
@@ -69,4 +70,30 @@ fn Game.fielder_name(self, fielder: outcome.Fielder, text: Str) -> Text? {
   :named_at(start) = fielder else return @current.innings.bowling.bowler
   :found(player) = @look_up_fielder(text[start..]) else return none
   @fielding().players[player]
+}
+
+// The mark for the next delivery, given any problem with its wicket.
+fn Game.with_bowler_warnings(self, take wicket_problem: Text?) -> Text? {
+  // Two overs running only hint at a missed `Bowler:`, and that gives way to the wrong batter being
+  // out. But the help promises that each over beyond a share is marked, so that's always said.
+  problem = wicket_problem else @second_over_warning()
+  share = @share_warning() else return problem
+  problem.map(first => "{first}. {share}") else share
+}
+
+fn Game.second_over_warning(self) -> Text? {
+  attack = @current.innings.bowling
+  if attack.starts_second_over_running() {
+    "{attack.bowler} bowled the last over too"
+  } else {
+    none
+  }
+}
+
+fn Game.share_warning(self) -> Text? {
+  attack = @current.innings.bowling
+  limit = try @current.innings.limit
+  if not attack.starts_over_beyond_share(limit) { return none }
+  share = bowling.share(limit).with_noun("over", "overs")
+  "{attack.bowler} has already had a bowler's share of {share}"
 }
