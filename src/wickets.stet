@@ -125,23 +125,30 @@ fn non_striker(text: Str, at: Size) -> Size? {
 
 // A place for a name after a way of getting out. There are two in "run out, Duckett by Smith".
 data Slot {
+  // Where the words before it end.
+  at: Size,
+  // Where a name would start, after any punctuation or "by".
   start: Size,
-  // If it has no name, this is the end of what came before it.
-  end: Size,
   is_after_by: Bool,
-  is_non_striker: Bool,
+  // Where "non-striker" ends, if that stands for the name.
+  role_end: Size?,
 }
 
 // Reads ", Duckett", "non-striker" or "by Smith". It `follows_run_out` if those are the last words
 // before it, and only then does "the non-striker" count. After punctuation, that's probably the
 // start of the prose.
-fn next_slot(text: Str, at: Size, known: [Text], follows_run_out: Bool = false) -> Slot {
+fn next_slot(text: Str, at: Size, follows_run_out: Bool = false) -> Slot {
   by_end = phrase(text, at, "by")
   start = skip_spaces(text, by_end else skip_link(text, at))
   role_end = phrase(text, start, "non striker")
     else if follows_run_out { non_striker(text, at) } else { none }
-  end = role_end else names.bytes_at_start(text[start..], known).map(size => start + size) else at
-  Slot { start, end, is_after_by: by_end is not none, is_non_striker: role_end is not none }
+  Slot { at, start, is_after_by: by_end is not none, role_end }
+}
+
+// Where the name in it ends, or `at` if it has none. This goes through all of `known`, so it's
+// left until it's needed.
+fn Slot.end(self, text: Str, known: [Text]) -> Size {
+  @role_end else names.bytes_at_start(text[@start..], known).map(size => @start + size) else @at
 }
 
 // Where "and bowled", or else up to two names, end after a way of getting out. A late call can
@@ -149,8 +156,8 @@ fn next_slot(text: Str, at: Size, known: [Text], follows_run_out: Bool = false) 
 fn names_end(text: Str, at: Size, method: Method, players: Players) -> Size {
   if phrase(text, at, "and bowled") is some(end) { return end }
   known = players.everyone()
-  first = next_slot(text, at, known, follows_run_out: method is :run_out)
-  if first.end == at { at } else { next_slot(text, first.end, known).end }
+  first_end = next_slot(text, at, follows_run_out: method is :run_out).end(text, known)
+  if first_end == at { at } else { next_slot(text, first_end).end(text, known) }
 }
 
 pub type Fielder = bowler | named_at(Size)
@@ -169,18 +176,15 @@ pub fn Outcome.named(self, text: Str, batters: [Batter], look_up: fn(Str) -> Loo
     return Named { batter: look_up(text[name.start..name.end]), fielder }
   }
 
-  first = next_slot(text, at, batters.map(each => each.name), follows_run_out: true)
+  first = next_slot(text, at, follows_run_out: true)
   if first.is_after_by { return Named { fielder } }
-  batter = look_up(text[first.start..])
-  if batter is :missing and not first.is_non_striker { return Named { fielder } }
+  (batter, is_non_striker) = (look_up(text[first.start..]), first.role_end is not none)
+  if batter is :missing and not is_non_striker { return Named { fielder } }
 
   // Once the batter has been named, the fielder needs a "by".
-  has_by = phrase(text, first.end, "by") is not none
-  Named {
-    batter,
-    is_non_striker: first.is_non_striker,
-    fielder: if has_by { fielder_after(text, first.end) } else { none },
-  }
+  end = first.end(text, batters.map(each => each.name))
+  has_by = phrase(text, end, "by") is not none
+  Named { batter, is_non_striker, fielder: if has_by { fielder_after(text, end) } else { none } }
 }
 
 // After punctuation, as in "Caught! Starc strikes", a name is probably not the fielder's.
