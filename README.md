@@ -1,14 +1,17 @@
 # Commentary That Keeps Score
 
-A cricket commentary editor for the terminal. Type a paragraph for each delivery, starting with its
-outcome, and it works out the score, the ball number and the batter on strike. Fix an earlier ball
-and it reworks the rest, and flags any prose that now names the wrong batter.
+This is a terminal editor for someone who writes live cricket commentary. You type a paragraph for each
+delivery, starting with its outcome, and it works out the score, the ball number and the batter on
+strike. If you fix an earlier ball, it reworks the rest, and flags any prose that now names the wrong
+batter. It never rewrites that prose. At any time, it can export the commentary with a scorecard.
+
+## Try it
+Build the program, and start a match. The file is made for you, and is saved every second.
 
     stet build
-    tmp/main match.json            # edits the file, and saves it every second
-    tmp/main match.json --print    # prints the commentary and the scorecard
+    tmp/main match.json
 
-Type these, with Enter after each. Tab completes a name, so `cr` and Tab gives `Crawley`.
+Type these lines, with Enter after each. Tab completes a name, so `cr` and Tab gives `Crawley`.
 
     Team: England: Zak Crawley, Ben Duckett, Ollie Pope
     Team: Australia: Mitchell Starc, Steve Smith
@@ -17,7 +20,8 @@ Type these, with Enter after each. Tab completes a name, so `cr` and Tab gives `
     Four! Crawley drives.
     Wide, down leg.
 
-Now press Up three times, and change `Two` to `Three`:
+Now press Up three times, and change `Two` to `Three`. The batters have changed ends, so the four is
+flagged:
 
        0.1 3      Crawley       3/0 ┃ Three, clipped off the pads.
     !  0.2 4      Duckett       7/0 │ Four! Crawley drives.
@@ -26,15 +30,116 @@ Now press Up three times, and change `Two` to `Three`:
        0.3 wd     Duckett       8/0 │ Wide, down leg.
 
 Ctrl-N goes to the flag, where you can fix the name, or press Ctrl-K to keep it. Ctrl-T shows the
-scorecard, and Ctrl-Q quits. Ctrl-X exports to match-export.txt in the working folder, or to the file
-that `--out` names, and replaces what's there. Ctrl-G shows [every outcome, instruction and
-key](src/help.txt).
+scorecard, and Ctrl-G shows [every outcome, instruction and key](src/help.txt). Ctrl-X exports to
+match-export.txt in the working folder, or to the file that `--out` names, and replaces what's there.
+Ctrl-Q quits. After that, this prints the commentary and the scorecard:
+
+    tmp/main match.json --print
 
 Play needn't wait for the team sheets. A correction that you make while a batter is still "Batter 3" is
 flagged once a sheet gives the name, even if you've quit in between. A late sheet only puts names to who
 faced at the time, though, so it can miss two kinds of correction. One is changing or removing a
 paragraph that needed the sheet, such as `Batter: Root`, before the sheet is typed. The other is
 correcting a ball while the sheet misspells the batter's name.
+
+## What's proved
+`stet prove` checks all of this section.
+
+The proofs start from what has been read: which outcome or instruction a paragraph opens with, which
+number, player or side it means, and where its words begin and end. That reading is only tested. They
+say what an instruction does if it's followed. That a sound one is followed, and not refused, is only
+tested too. They don't rule out a crash, and they stop short of the screen, the export and the disk.
+
+**The score** keeps to these rules for any deliveries.
+- An innings' total is its batters' runs plus its extras. Runs off the bat go to the striker alone.
+- A wide or a no-ball leaves the ball count alone, and any other ball adds one.
+- The strike changes after odd runs and after six legal balls, and the two cancel out. The bowling
+  changes ends after those six balls, and after no other.
+- A wicket puts out the batter that it names and nobody else. Until the innings ends, two
+  different batters are in, and neither is out.
+
+**The labels** keep to these for any paragraphs.
+- A paragraph with an outcome is played as that ball, unless the innings has ended. Its label has the
+  ball's number, the batters and the bowler from before the ball, and the score from after it.
+- A ball's wicket always counts, except on the winning ball, or on a free hit if it isn't a run out.
+  Only a run out takes the non-striker.
+- A note, or a paragraph that's refused, leaves the match alone. Of the instructions, only `Penalty:`
+  and `Innings:` change the score, and only `Innings:` the ball count.
+- A new innings starts from nothing but the penalty runs that its side had waiting. The innings before
+  it stays on the card, unless it had no ball, no wicket and no runs but those it started with. Which
+  side comes in is only tested.
+- A `Bowler:` that's followed is marked if it changes the bowler within an over, unless it was read as
+  saying "finishes the over". No other instruction that's followed is marked, so a change between
+  overs never is.
+- The match depends on the text alone, and not on what it said before a correction.
+
+**Penalties** keep to these for any paragraphs, and so after any correction.
+- A penalty adds its runs once to the side that it was read as naming, and nothing to the other. They
+  go on that side's latest innings, or wait for its first.
+- Counting any runs that it has waiting, a side has just what its deliveries and penalties gave it. No
+  other paragraph, not even an `Innings:`, loses, repeats or moves a run.
+- A penalty itself changes no ball count, wickets, batters' or bowlers' figures, or who is on strike.
+  Like any runs, though, it can change when a chase is won, and so which later balls and wickets count.
+
+**Limited overs** keep to these for any paragraphs, and so after any correction.
+- No delivery counts once the overs are up or the target is reached, and nothing changes a match that
+  has been decided. With a limit, each side bats once.
+- Only `Overs:` changes the limit, never to fewer overs than have been begun, and never for a first
+  innings that has ended.
+- The target is the first innings' total plus one, until a `Target:` in the chase replaces it.
+- There's a result just when the chase has ended. Whether it's won, tied or lost, and the margin, follow
+  from the target and that innings' total, wickets and balls. Putting it into words, with the winner's
+  name, is only tested.
+- With a limit, the delivery after a no-ball is a free hit, as is the one after a free hit that's a
+  wide. Nobody is out on one except by a run out. Without a limit, there's no free hit, target or result.
+
+**The flags** keep to these through any number of corrections. The first two points leave out one step,
+which is only tested: when a sheet gains or loses players, a correction that was waiting for a name is
+checked again, and that can change who a paragraph remembers.
+- If a correction changes who faced a ball, each word of the other batter's name in its prose is
+  marked, unless it's within another player's full name. Only words of that name are marked.
+  Nothing is flagged afresh while the same batter faces, or when "Batter 4" is given a name.
+- A flagged paragraph remembers who was batting before the flag, and each time it's reworded. It
+  stays flagged while the rule above applies to any of those pairs, or until Ctrl-K accepts it. The
+  names are marked for one pair at a time.
+- The same paragraphs, when they're opened again, have the same flags.
+
+**The editor** keeps to these for any key that edits or moves.
+- Typing and Tab change the text of no paragraph but the one with the cursor. Moving changes no text,
+  though it drops a paragraph that's blank. Ctrl-D removes just its own paragraph, Ctrl-K clears its
+  flag and changes no text, and a paste either changes that one paragraph or only adds new ones.
+- Undo and redo give back exactly the version before or after, with its match and its flags. Esc
+  gives back the commentary as it was before the changes to the paragraph with the cursor.
+- Every edit is counted as something to save.
+
+## What's only tested
+`stet test --scripts` runs the tests. Many of them compare the program with a separate, plain scorer and
+a plain editor, on generated matches that have every instruction, several innings, names that share words
+and wickets that name the batter. Those are corrected through the editor's keys again and again, with
+Ctrl-K, undo, redo and reopening while flags stand.
+
+- Reading outcomes, instructions and names is tested with many kinds of punctuation, names and prose. So
+  is the rule that a word within another player's full name isn't flagged.
+- The plain scorer and editor check that a sound instruction is followed, who comes in next, which bowler
+  is put on, the bowlers' figures, the kinds of extras, a flag's message, and the printed scorecard and
+  export. They check the labels and the flags as well.
+- The plain scorer also checks the side that a penalty names, the scorecard's "will start with", a
+  bowler's share, and that nobody new is on the card after a wicket on the last ball. It checks the
+  target, the result and the free hits as well.
+- To test that late names give the flags that early ones would, two editors get the same generated
+  corrections. One has full sheets, and the other gets its names a few at a time.
+- Examples test a mark's message, the line under a penalty, the number in `Overs:` and `Target:`, the
+  runs needed, the required rate, and the lines that end an over or an innings.
+- Which words get a line of advice is tested. The line can't change the score, the checks or the export,
+  since a limit in package.stet lets only the drawing code ask for it.
+- Tests check what a key or a paste puts into a paragraph, where the cursor goes, that a key isn't
+  ignored, the names that Tab offers, and the screen.
+- Saving is tested with a failing disk, signals, a kill, two editors on one file, and a file that's
+  changed or removed before you quit. A kill can lose the last second's typing. That no other program has
+  changed the file is checked at each save, and at exit.
+
+test/run.stet types into the built program, and corrects a match of 450 overs, one that gets its
+sheets afterwards, one with a penalty in each of those overs, and one of 99 a side.
 
 ## How a paragraph is read
 A delivery's runs and wicket are those that its opening words state, and the rest is prose.
@@ -54,7 +159,7 @@ In a wicket or an instruction, a player is named by any word of their name, or b
 and the surname, as in `Run out B Duckett` or `Bowler: J. Hazlewood`. Middle words can be left out, so
 `Shaheen Afridi` names Shaheen Shah Afridi, unless it's the whole name of a player on either side.
 
-No wording can be read rightly every time, so watch the label as you type. These are the limits.
+No wording can be read rightly every time, so watch the label as you type. These are the fine points.
 - After a call and its punctuation, a bare number that more words follow is prose. `No ball, four
   through the covers` scores one, as `No ball, two men were out of place` does, and a line on the
   screen says so. Write `No ball, four! Through the covers` or `No ball, four runs through the covers`.
@@ -125,111 +230,24 @@ after a no-ball. A bowler's first delivery in an over beyond their share is mark
 Rain targets and super overs aren't worked out. Give a revised target with `Target:`, and write a super
 over as notes or in a file of its own.
 
-## What's proved
-The proofs start from what has been read: which outcome or instruction a paragraph opens with, which
-number, player or side it means, and where its words begin and end. That reading is only tested. They
-say what an instruction does if it's followed. That a sound one is followed, and not refused, is only
-tested too. They don't rule out a crash, and they stop short of the screen, the export and the disk.
-
-**The score,** for any deliveries.
-- An innings' total is its batters' runs plus its extras. Runs off the bat go to the striker alone.
-- A wide or a no-ball leaves the ball count alone, and any other ball adds one.
-- The strike changes after odd runs and after six legal balls, and the two cancel out. The bowling
-  changes ends after those six balls, and after no other.
-- A wicket puts out the batter that it names and nobody else. Until the innings ends, two
-  different batters are in, and neither is out.
-
-**The labels,** for any paragraphs.
-- A paragraph with an outcome is played as that ball, unless the innings has ended. Its label has the
-  ball's number, the batters and the bowler from before the ball, and the score from after it.
-- A ball's wicket always counts, except on the winning ball, or on a free hit if it isn't a run out.
-  Only a run out takes the non-striker.
-- A note, or a paragraph that's refused, leaves the match alone. Of the instructions, only `Penalty:`
-  and `Innings:` change the score, and only `Innings:` the ball count.
-- A new innings starts from nothing but the penalty runs that its side had waiting. The innings before
-  it stays on the card, unless it had no ball, no wicket and no runs but those it started with. Which
-  side comes in is only tested.
-- A `Bowler:` that's followed is marked if it changes the bowler within an over, unless it was read as
-  saying "finishes the over". No other instruction that's followed is marked, so a change between
-  overs never is.
-- The match depends on the text alone, and not on what it said before a correction.
-
-**Penalties,** for any paragraphs, and so after any correction.
-- A penalty adds its runs once to the side that it was read as naming, and nothing to the other. They
-  go on that side's latest innings, or wait for its first.
-- Counting any runs that it has waiting, a side has just what its deliveries and penalties gave it. No
-  other paragraph, not even an `Innings:`, loses, repeats or moves a run.
-- A penalty itself changes no ball count, wickets, batters' or bowlers' figures, or who is on strike.
-  Like any runs, though, it can change when a chase is won, and so which later balls and wickets count.
-
-**Limited overs,** for any paragraphs, and so after any correction.
-- No delivery counts once the overs are up or the target is reached, and nothing changes a match that
-  has been decided. With a limit, each side bats once.
-- Only `Overs:` changes the limit, never to fewer overs than have been begun, and never for a first
-  innings that has ended.
-- The target is the first innings' total plus one, until a `Target:` in the chase replaces it.
-- There's a result just when the chase has ended. Whether it's won, tied or lost, and the margin, follow
-  from the target and that innings' total, wickets and balls. Putting it into words, with the winner's
-  name, is only tested.
-- With a limit, the delivery after a no-ball is a free hit, as is the one after a free hit that's a
-  wide. Nobody is out on one except by a run out. Without a limit, there's no free hit, target or result.
-
-**The flags,** through any number of corrections. The first two points leave out one step, which is only
-tested: when a sheet gains or loses players, a correction that was waiting for a name is checked again,
-and that can change who a paragraph remembers.
-- If a correction changes who faced a ball, each word of the other batter's name in its prose is
-  marked, unless it's within another player's full name. Only words of that name are marked.
-  Nothing is flagged afresh while the same batter faces, or when "Batter 4" is given a name.
-- A flagged paragraph remembers who was batting before the flag, and each time it's reworded. It
-  stays flagged while the rule above applies to any of those pairs, or until Ctrl-K accepts it. The
-  names are marked for one pair at a time.
-- The same paragraphs, when they're opened again, have the same flags.
-
-**The editor,** for any key that edits or moves.
-- Typing and Tab change the text of no paragraph but the one with the cursor. Moving changes no text,
-  though it drops a paragraph that's blank. Ctrl-D removes just its own paragraph, Ctrl-K clears its
-  flag and changes no text, and a paste either changes that one paragraph or only adds new ones.
-- Undo and redo give back exactly the version before or after, with its match and its flags. Esc
-  gives back the commentary as it was before the changes to the paragraph with the cursor.
-- Every edit is counted as something to save.
-
-## What's only tested
-- Reading outcomes, instructions and names, and that a word within another player's full name isn't
-  flagged. The forms above are tried with many kinds of punctuation, names and prose.
-- That a sound instruction is followed, who comes in next, which bowler is put on, the bowlers'
-  figures, the kinds of extras, a flag's or a mark's message, and the printed scorecard and export.
-  All but a mark's message are compared with a separate, plain scorer and editor, as are the labels
-  and the flags. Their generated matches have every instruction, several innings, names that share
-  words and wickets that name the batter. They're corrected through the editor's keys again and
-  again, with Ctrl-K, undo, redo and reopening while flags stand.
-- That late names give the flags that early ones would. Two editors get the same generated corrections,
-  one with full sheets and one that gets its names a few at a time, and their flags are compared.
-- The number in `Overs:` and `Target:`, the runs needed and the required rate, the lines that end an
-  over or an innings, that nobody new is on the card after a wicket on the last ball, and a bowler's
-  share. The last two are compared with the plain scorer, as are the target, the result and the free
-  hits, in generated matches and through corrections.
-- The side that a penalty names, the line under it, and the scorecard's "will start with". The first
-  and the last are compared with the plain scorer too.
-- Which words get a line of advice. The line can't change the score, the checks or the export, since
-  a limit in package.stet lets only the drawing code ask for it.
-- What a key or a paste puts into a paragraph, where the cursor goes, that a key isn't ignored, the
-  names that Tab offers, and the screen.
-- Saving, which is tried with a failing disk, signals, a kill, two editors on one file, and a file
-  that's changed or removed before you quit. A kill can lose the last second's typing. That no other
-  program has changed the file is checked at each save, and at exit.
-
-test/run.stet types into the built program, and corrects a match of 450 overs, one that gets its
-sheets afterwards, one with a penalty in each of those overs, and one of 99 a side.
-
 ## The code
+[NOTES.md](NOTES.md) has the rules that must always hold, and the smaller ones that this page leaves out.
+
 | In src/ | What it has |
 |-|-|
 | delivery, innings, bowling, chase | The rules of scoring |
-| outcome, names, teams, advice | Reading the text, and the line about words that weren't counted |
-| game, instructions | The match and the labels that follow from the paragraphs |
+| scanner, outcome, wickets, advice | Reading an outcome and its wicket, and the line about words that weren't counted |
+| teams, names, lookup, mentions, completion | Team sheets, the player that a name means, names in prose, and Tab |
+| game, play, instructions | The match and the labels that follow from deliveries and instructions |
 | commentary, unnamed | Reworking after a correction, the flags, and corrections that wait for a name |
 | scorecard, export, file | What's printed and saved |
 | app, history, view, page, main | The editor's state, undo, its keys, its drawing, and the command |
 | labels, flags, edits | What the proofs say of game, commentary and app. None of it is run |
-| model, matches, corrections | Tests alone: the plain scorer, its matches, and the plain editor |
-| editor, limited, penalty, late_names | Tests alone: limited overs, penalties and late team sheets, on the screen and in the export |
+
+A file's tests are beside it, under the same name. These test files stand alone.
+
+| In src/ | What it has |
+|-|-|
+| keys, samples, editor | Helpers: the keys' names, team sheets and matches, and a `Desk` to type into |
+| model, matches, corrections | The plain scorer, its matches, and the plain editor |
+| limited, penalty, late_names | Limited overs, penalties and late team sheets, on the screen and in the export |
