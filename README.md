@@ -3,7 +3,8 @@
 This is a terminal editor for someone who writes live cricket commentary. You type a paragraph for each
 delivery, starting with its outcome, and it works out the score, the ball number and the batter on
 strike. If you fix an earlier ball, it reworks the rest, and flags any prose that now names the wrong
-batter. It never rewrites that prose. At any time, it can export the commentary with a scorecard.
+batter. It never rewrites that prose. At any time, it can export the commentary with a scorecard. Before
+you use it for a real match, read [what to watch for](#what-to-watch-for).
 
 ## Try it
 Build the program, and start a match. The file is made for you, and is saved every second.
@@ -141,6 +142,25 @@ Ctrl-K, undo, redo and reopening while flags stand.
 test/run.stet types into the built program, and corrects a match of 450 overs, one that gets its
 sheets afterwards, one with a penalty in each of those overs, and one of 99 a side.
 
+## What to watch for
+Each of these can publish a wrong match or lose work.
+- Put the first `Innings:` ahead of other instructions. Before any play, it drops an earlier `Bowler:` or
+  `Batter:`. A penalty before it can use up an innings, so `Overs: 20`, `Penalty: 5 to England` and
+  `Innings: Australia` leave England's innings over at 5, if their sheet is first.
+- When rain ends a chase, give `Target:` before `Overs:`. Otherwise the old target decides the match.
+- A chase can't end at nine wickets with a batter retired, since that batter is sent back in.
+- There's no wicket without a delivery, so a run out while backing up costs a ball.
+- Some wordings are misread with no advice. `No run, bowled!` has no wicket, `Four (leg byes)` goes to the
+  batter, and `Wide two yards outside off` is three wides. `Out! Duckett is bowled` takes the striker,
+  even if that isn't Duckett. Runs after a wicket on a free hit are lost, as in `Bowled, two byes`.
+- An ordinary word can be taken for a player. With Matthew Short at the other end, `Run out, short of his
+  ground` takes him.
+- "And" doesn't divide a team sheet, so `Ben Duckett and Ollie Pope` is one player. Use commas.
+- Case can matter in a team name of several words. `PENALTY: 5 TO AUSTRALIA FOR TIME WASTING` doesn't find
+  Australia Women, and is marked. `Penalty: 5 to south australia` finds South Africa, and isn't.
+- Ctrl-X replaces the file that `--out` names without asking, even if that's another match's file.
+- The mouse wheel or a click moves the cursor, so what you type next can land in another paragraph.
+
 ## How a paragraph is read
 A delivery's runs and wicket are those that its opening words state, and the rest is prose.
 
@@ -201,7 +221,8 @@ noticed until the bowler changes.
 ## Penalties
 `Penalty: 5` gives five extras to the batting side. To name a side, put `to` straight after the number
 or after `runs`, with only spaces between. Then comes a team, named as after `Innings:`, or `the batting
-side` or `the fielding side`. Case doesn't matter, and words may follow.
+side` or `the fielding side`. Words may follow. Case doesn't matter, except as above in a team name of
+several words.
 
     Penalty: 5 to Australia
     Penalty: 5 runs to the fielding side, for damaging the pitch
